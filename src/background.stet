@@ -1,0 +1,75 @@
+// Estimates the brightness of a picture's paper.
+import ./pictures { Picture }
+
+// How many pixels have each brightness.
+type Histogram { counts: [Int; 256] = [0; 256] }
+
+// Whether two brightnesses are too far apart to be the same color.
+pub inline fn differs(a: u8, b: u8, tolerance: u8) -> Bool { max(a, b) - min(a, b) > tolerance }
+
+// The background is usually the commonest brightness. But cards, chat bubbles or a large figure can
+// cover more than the paper does, so a brightness that fills both side margins wins if it also runs
+// clear across the picture between two things.
+pub fn estimate_background(picture: Picture, tolerance: u8) -> u8 {
+  if picture.pixels.is_empty() { return 255 }
+
+  margin = picture.width.ceil_div(32)
+  var whole = Histogram {}, sides = Histogram {}
+  whole.add(picture.pixels)
+  for y in 0..picture.height {
+    sides.add(picture.row(y).first_items(margin))
+    sides.add(picture.row(y).last_items(margin))
+  }
+
+  at_sides = sides.commonest(tolerance)
+  fills_sides = 4 * sides.count_near(at_sides, tolerance) >= 3 * sides.counts.sum()
+  if fills_sides and has_inner_band(picture, at_sides, tolerance) { return at_sides }
+  whole.commonest(tolerance)
+}
+
+pub simd fn is_blank(pixels: [u8], background: u8, tolerance: u8) -> Bool {
+  not pixels.any(pixel => differs(pixel, background, tolerance))
+}
+
+// Whether some row of just this brightness has other things both above and below it.
+fn has_inner_band(picture: Picture, level: u8, tolerance: u8) -> Bool {
+  var has_seen_ink = false, has_seen_band = false
+  for y in 0..picture.height {
+    if is_blank(picture.row(y), level, tolerance) {
+      has_seen_band = has_seen_ink
+    } else if has_seen_band {
+      return true
+    } else {
+      has_seen_ink = true
+    }
+  }
+
+  false
+}
+
+fn Histogram.add(edit self, pixels: [u8]) {
+  for pixel in pixels { @counts[pixel] += 1 }
+}
+
+fn Histogram.count_near(self, level: Int, tolerance: u8) -> Int {
+  @counts[max(level - tolerance, 0)..min(level + tolerance + 1, 256)].sum()
+}
+
+// The median of the largest group of similar pixels, so that noisy paper isn't outvoted by ink of
+// one exact shade. The lighter group wins a tie.
+fn Histogram.commonest(self, tolerance: u8) -> u8 {
+  var center = 0
+  for level in 1..256 {
+    if @count_near(level, tolerance) >= @count_near(center, tolerance) { center = level }
+  }
+
+  var median = max(center - tolerance, 0), left = @count_near(center, tolerance).ceil_div(2)
+  while left > @counts[median] {
+    decreases 256 - median
+
+    left -= @counts[median]
+    median += 1
+  }
+
+  u8(median)
+}

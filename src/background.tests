@@ -1,0 +1,27 @@
+import ./sketches { sketch }
+
+fn background_of(drawing: Str) -> u8 { estimate_background(sketch(drawing), 16) }
+
+test background_of {
+  "..... .#.#. ....."               => 255
+  "##### #.#.# #####"               => 0
+  "+++++ +#+.+ +++++"               => 128
+  ".# #."                           => 255
+  // Blocks that cover most of the paper.
+  ".#####. .#####. ....... .#####." => 255
+  // A frame, and a sidebar under a banner, aren't the paper.
+  "####### #.....# #.....# #.....# #.....# #.....# #######" => 255
+  "##.### ###### #..... #..... #..... #..... #....." => 255
+}
+
+test "a picture of one brightness is all background" (level: u8, tolerance: u8) {
+  expect estimate_background(Picture.new(2, 2, List.filled(4, level)), tolerance) == level
+}
+
+test "noisy paper outvotes ink of one exact shade" {
+  paper = List.filled_by(63, i => u8(220 + i % 21))
+  picture = Picture.new(100, 1, paper + List.filled(37, u8(0)))
+  expect estimate_background(picture, 16) == 230
+}
+
+test "an empty picture is white" { expect estimate_background(Picture.new(0, 5, []), 16) == 255 }

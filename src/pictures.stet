@@ -1,0 +1,42 @@
+// A grid of brightness values, and rectangles in it.
+
+// The origin is the top left corner, and y grows downward.
+pub data Rect { x: Size, y: Size, width: Size, height: Size }
+
+pub fn Rect.contains(self, x: Int, y: Int) -> Bool {
+  @x <= x < @x + @width and @y <= y < @y + @height
+}
+
+// One byte for each pixel, row by row from the top.
+pub type Picture {
+  pub readonly width: Size,
+  pub readonly height: Size,
+  pub readonly pixels: List<u8>,
+} where pixels.size == width * height
+
+pub data WrongSize { width: Size, height: Size, pixel_count: Size }
+
+WrongSize is Shown {
+  fn text(self) -> Text {
+    "{@pixel_count} pixels don't make a picture of {@width} by {@height}"
+  }
+}
+
+pub fn Picture.new(width: Size, height: Size, take pixels: List<u8>) -> Picture fails WrongSize {
+  claim fails == (old pixels.size != width * height)
+  claim if succeeds {
+    result.width == width and result.height == height and result.pixels == old pixels
+  }
+
+  if width.checked_mul(height) != pixels.size {
+    fail WrongSize { width, height, pixel_count: pixels.size }
+  }
+
+  Picture { width, height, pixels }
+}
+
+pub fn Picture.row(self, y: Int) -> [u8] {
+  require 0 <= y < @height
+
+  @pixels[y * @width..(y + 1) * @width]
+}
