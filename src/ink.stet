@@ -1,0 +1,120 @@
+// Finds a picture's ink, and measures the harm of cutting through it.
+//
+// A cut "at row y" runs between rows y - 1 and y. It crosses ink where an inked pixel below it
+// touches one above it, even by a corner.
+import ./background { differs }
+import ./pictures { Picture }
+
+// The bits of a pixel's mark.
+const is_ink: u8 = 1
+const joins_above: u8 = 2  // It's ink, and touches ink in the row above.
+const is_outline: u8 = 4   // It joins the row above, and differs from a pixel beside it.
+
+// Severing a pixel of flat color does a harm of 1, and severing an outline does this much more. So
+// a cut that can't avoid a sidebar or a chat bubble still goes between its lines of text.
+const outline_harm = 255
+
+pub type InkMap {
+  pub readonly width: Size,
+  pub readonly height: Size,
+  marks: List<u8>,
+  // For a cut at each row from 0 to the height, the rows between it and the nearest place where the
+  // picture changes from one row to the next. It's greatest in the middle of a wide quiet band.
+  pub readonly clearance: List<Int>,
+}
+
+pub fn InkMap.new(picture: Picture, background: u8, tolerance: u8) -> InkMap {
+  width = picture.width
+  var marks = List.filled(picture.pixels.size, u8(0))
+  var changes = List.filled(picture.height + 1, true)
+  for y in 0..picture.height {
+    start = y * width
+    mark_ink(picture.row(y), background, tolerance, edit marks[start..start + width])
+    if y == 0 { continue }
+    mark_joins(
+      picture.row(y),
+      tolerance,
+      marks[start - width..start],
+      edit marks[start..start + width],
+    )
+    changes[y] = ink_changes(picture.row(y - 1), picture.row(y), background, tolerance)
+  }
+
+  InkMap { width, height: picture.height, marks, clearance: distances_to(changes) }
+}
+
+// The harm of cutting at row y from x = left up to x = right. It's 0 if that crosses no ink.
+pub simd fn InkMap.harm(self, y: Int, left: Int, right: Int) -> Int {
+  var total = 0
+  for mark in @row(y)[left..right] { total += harm_of(mark) }
+  total
+}
+
+fn InkMap.row(self, y: Int) -> [u8] { @marks[y * @width..(y + 1) * @width] }
+
+inline fn harm_of(mark: u8) -> Int {
+  Int((mark & joins_above) != 0) + Int((mark & is_outline) != 0) * outline_harm
+}
+
+simd fn mark_ink(pixels: [u8], background: u8, tolerance: u8, edit marks: [u8]) {
+  require marks.size == pixels.size
+
+  for x, pixel in pixels {
+    marks[x] = if differs(pixel, background, tolerance) { is_ink } else { 0 }
+  }
+}
+
+simd fn mark_joins(pixels: [u8], tolerance: u8, above: [u8], edit marks: [u8]) {
+  require above.size == pixels.size, marks.size == pixels.size
+
+  last = pixels.size - 1
+  if last < 0 { return }
+
+  // The two ends are done apart, so that the loop between them can be vectorized.
+  for x in [0, last] {
+    marks[x] = joined(marks[x], pixels, tolerance, above, max(x - 1, 0), x, min(x + 1, last))
+  }
+
+  for x in 1..last {
+    marks[x] = joined(marks[x], pixels, tolerance, above, x - 1, x, x + 1)
+  }
+}
+
+// The mark of the pixel at x, whose neighbors are at left and right, with its joins added.
+inline fn joined(
+  mark: u8,
+  pixels: [u8],
+  tolerance: u8,
+  above: [u8],
+  left: Int,
+  x: Int,
+  right: Int,
+) -> u8 {
+  touches = (mark & (above[left] | above[x] | above[right]) & is_ink) != 0
+  stands_out =
+    differs(pixels[x], pixels[left], tolerance) | differs(pixels[x], pixels[right], tolerance)
+  joins = if stands_out { joins_above | is_outline } else { joins_above }
+  if touches { mark | joins } else { mark }
+}
+
+// Whether any ink begins, ends or changes its shade between two rows.
+simd fn ink_changes(above: [u8], below: [u8], background: u8, tolerance: u8) -> Bool {
+  require above.size == below.size
+
+  var changed: u8 = 0
+  for x in 0..below.size {
+    was_ink = differs(above[x], background, tolerance)
+    is_now_ink = differs(below[x], background, tolerance)
+    changed |= u8((was_ink != is_now_ink) | (was_ink & differs(above[x], below[x], tolerance)))
+  }
+
+  changed != 0
+}
+
+// How far each place is from the nearest one that's true.
+fn distances_to(places: [Bool]) -> List<Int> {
+  var distances = places.map(is_set => if is_set { 0 } else { places.size })
+  for i in 1..places.size { distances[i] = min(distances[i], distances[i - 1] + 1) }
+  for i in reverse 1..places.size { distances[i - 1] = min(distances[i - 1], distances[i] + 1) }
+  distances
+}
