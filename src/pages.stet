@@ -1,0 +1,94 @@
+// Turns the cuts that were chosen into pages.
+import ./pictures { Rect }
+
+// To print a page, draw each of its regions on blank paper.
+pub data Page { height: Int, regions: List<Region> }
+
+// A part of the picture, to be drawn with its top at page_y. Its x is the same on the page.
+pub data Region { source: Rect, page_y: Int }
+
+// Where one page ends and the next begins.
+pub data Seam {
+  rows: List<Size>,  // For each x, the first row that belongs to the later page.
+  end: Int,          // The earlier page's height reaches down to this row.
+  origin: Int,       // The row that lines up with the top of the later page.
+}
+
+// How many times a pixel is on these pages.
+pub spec fn times_printed(pages: [Page], x: Int, y: Int) -> Int {
+  pages.sum(page => times_in(page.regions, x, y))
+}
+
+spec fn times_in(regions: [Region], x: Int, y: Int) -> Int {
+  regions.count(region => region.source.contains(x, y))
+}
+
+// Divides a picture at the seams, which go from top to bottom and don't cross.
+pub fn lay_out(width: Size, height: Size, seams: [Seam]) -> List<Page> {
+  claim result.size == seams.size + 1
+  claim every x: Int, y: Int {
+    times_printed(result, x, y) == Int(0 <= x < width and 0 <= y < height)
+  }
+
+  var pages = List<Page>(), upper = edge(width, 0)
+  for index, lower in seams {
+    invariant pages.size == index and upper.rows.size == width
+    invariant every x: Int, y: Int {
+      times_printed(pages, x, y) == Int(0 <= x < width and 0 <= y < upper.rows[x])
+    }
+
+    pages.push(page_between(upper, lower))
+    upper = lower
+  }
+
+  pages.push(page_between(upper, edge(width, height)))
+  pages
+}
+
+fn edge(width: Size, row: Size) -> Seam {
+  Seam { rows: List.filled(width, row), end: row, origin: row }
+}
+
+fn page_between(upper: Seam, lower: Seam) -> Page {
+  Page {
+    height: lower.end - upper.origin,
+    regions: regions_between(upper.rows, lower.rows, upper.origin),
+  }
+}
+
+// The rectangles that fill the space between two outlines, each of which has a row for every x.
+fn regions_between(upper: [Size], lower: [Size], origin: Int) -> List<Region> {
+  require upper.size == lower.size
+  require every x in 0..upper.size { upper[x] <= lower[x] }
+  claim every x: Int, y: Int {
+    times_in(result, x, y) == Int(0 <= x < upper.size and upper[x] <= y < lower[x])
+  }
+
+  var regions = List<Region>(), left: Size = 0
+  for right in 1..upper.size + 1 {
+    invariant left < right and (right <= upper.size or left == upper.size)
+    invariant every x in left..min(right, upper.size) {
+      upper[x] == upper[left] and lower[x] == lower[left]
+    }
+
+    invariant every x: Int, y: Int {
+      times_in(regions, x, y) == Int(0 <= x < left and upper[x] <= y < lower[x])
+    }
+
+    if right < upper.size and upper[right] == upper[left] and lower[right] == lower[left] {
+      continue
+    }
+
+    source = Rect {
+      x: left,
+      y: upper[left],
+      width: right - left,
+      height: lower[left] - upper[left],
+    }
+
+    if source.height > 0 { regions.push(Region { source, page_y: source.y - origin }) }
+    left = right
+  }
+
+  regions
+}
