@@ -4,6 +4,8 @@ fn ink_of(drawing: Str) -> InkMap { InkMap.new(sketch(drawing), 255, 16) }
 
 // The harm of a cut between a drawing's two rows.
 fn harm_between(drawing: Str) -> Int {
+  require drawing.words().count() == 2
+
   ink = ink_of(drawing)
   ink.harm(1, 0, ink.width)
 }

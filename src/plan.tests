@@ -1,0 +1,63 @@
+import random
+
+fn straight(row: Size, harm: Int = 0) -> Cut { Cut { top: row, bottom: row, harm } }
+
+fn rows_chosen(cuts: [Cut], heights: [PageHeight], rows: Size) -> List<Int> {
+  choose_cuts(cuts, heights, rows).map(cut => cut.top)
+}
+
+test "an early cut is taken when filling the first page would lead into ink" {
+  cuts = [straight(7), straight(10), straight(14), straight(18, harm: 1)]
+  expect rows_chosen(cuts, [PageHeight { min: 6, max: 10 }], 24) == [7, 14]
+}
+
+test "each page has its own height, and the last height repeats" {
+  cuts = List.filled_by(19, i => straight(i + 1))
+  expect rows_chosen(cuts, [PageHeight { max: 3 }, PageHeight { max: 6 }], 20) == [3, 9, 15]
+}
+
+test "a failure says how far the pages got" {
+  expect rows_chosen([straight(4), straight(15)], [PageHeight { max: 5 }], 20) fails Stuck {
+    row: 4,
+  }
+}
+
+// What these cuts cost, or none if they make a page that isn't allowed.
+fn score(cuts: [Cut], heights: [PageHeight], rows: Int) -> (Int, Int, Int, Int, Int)? {
+  var upper = Cut { top: 0, bottom: 0 }
+  for page, cut in cuts {
+    height = heights[min(page, heights.size - 1)]
+    if cut.top <= upper.bottom { return none }
+    if not (height.min <= cut.bottom - upper.top + upper.lead <= height.max) { return none }
+    upper = cut
+  }
+
+  if rows - upper.top + upper.lead > heights[min(cuts.size, heights.size - 1)].max { return none }
+  stepping = cuts.sum(cut => cut.bottom - cut.top)
+  waste = cuts.sum(cut => cut.awkwardness) + rows - upper.top
+  (cuts.sum(cut => cut.harm), cuts.size, stepping, waste, -cuts.sum(cut => cut.top))
+}
+
+test "no other choice of cuts is better" (seed: u64) {
+  var rng = random.new(seed)
+  rows = 4 + rng.below(12)
+  cuts = List
+    .filled_by(rng.below(10), _ => {
+      top = 1 + rng.below(rows - 1)
+      bottom = min(top + rng.below(2) * rng.below(4), rows - 1)
+      Cut { top, bottom, harm: rng.below(3), lead: rng.below(3), awkwardness: rng.below(5) }
+    })
+    .sorted_by(cut => cut.top)
+  heights = List.filled_by(1 + rng.below(4), _ => {
+    least = 1 + rng.below(4)
+    PageHeight { min: least, max: least + rng.below(7) }
+  })
+
+  var choices: List<List<Cut>> = [[]]
+  for cut in cuts { choices.append(choices.map(choice => choice + [cut])) }
+  if choices.filter_map(choice => score(choice, heights, rows)).min() is some(best) {
+    expect score(choose_cuts(cuts, heights, rows), heights, rows) == best
+  } else {
+    expect choose_cuts(cuts, heights, rows) fails Stuck { .. }
+  }
+}
