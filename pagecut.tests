@@ -1,0 +1,69 @@
+import ./src/sketches { sketch }
+
+fn up_to(height: Int) -> List<PageHeight> { [PageHeight { max: height }] }
+
+fn heights_of(laid_out: [Page]) -> List<Int> { laid_out.map(page => page.height) }
+
+// A picture 40 pixels wide, of black bars. The runs are the rows of gap, bar, gap, bar and so on.
+fn bars(runs: [Int]) -> Picture {
+  var drawing = ""
+  for index, run in runs {
+    drawing.add(
+      "{if index % 2 == 0 { ".".repeat(40) } else { "....{"#".repeat(32)}...." }} ".repeat(run)
+    )
+  }
+
+  sketch(drawing)
+}
+
+test "a picture that fits is one page" {
+  whole = Rect { x: 0, y: 0, width: 40, height: 7 }
+  laid_out = split(bars([2, 3, 2]), up_to(each(7, Int.max_value())))
+  expect laid_out.size == 1 and laid_out[0].regions.map(region => region.source) == [whole]
+}
+
+test "a cut backs up to a blank band, on light or dark paper" {
+  light = bars([1, 4, 1, 4, 1])
+  dark = Picture.new(light.width, light.height, light.pixels.map(pixel => 255 - pixel))
+  expect heights_of(split(each(light, dark), up_to(8))) == [6, 5]
+}
+
+test "a cut goes in the middle of its band" {
+  expect heights_of(split(bars([10, 980, 8, 500, 10]), up_to(1000))) == [994, 514]
+}
+
+test "a paragraph break is worth a line or two, but not half a page" {
+  expect heights_of(split(bars([0, 940, 20, 30, 2, 500]), up_to(1000)))[0] == 950
+  expect heights_of(split(bars([0, 600, 20, 370, 2, 500]), up_to(1000)))[0] == 991
+}
+
+test "a band that would leave a page too short isn't used" {
+  expect heights_of(split(bars([0, 2, 1, 9]), up_to(10)))[0] == 3
+  expect heights_of(split(bars([0, 2, 1, 9]), [PageHeight { min: 5, max: 10 }]))[0] == 10
+}
+
+test "a cut that can't avoid a sidebar goes between its lines" {
+  picture = sketch("+++..... +.+..... +++..... +.+..... +.+..... +.+..... +++.....")
+  expect heights_of(split(picture, up_to(5)))[0] == 2
+}
+
+test "the caller's background overrides the estimate" {
+  expect heights_of(split(sketch("# # . . . . ."), up_to(5)))[0] == 5
+  expect heights_of(split(sketch("# # . . . . ."), up_to(5), Options { background: 0 }))[0] == 2
+}
+
+test "a picture with no pixels has no pages" {
+  expect split(each(Picture.new(0, 9, []), Picture.new(9, 0, [])), up_to(5)).is_empty()
+}
+
+test "heights that no page could have are refused" {
+  expect split(bars([3]), []) fails :no_heights
+  expect split(bars([3]), up_to(each(0, -1))) fails :bad_height(0)
+  expect split(bars([3]), up_to(5) + [PageHeight { min: 6, max: 5 }]) fails :bad_height(1)
+}
+
+test "the check of heights notices a tall page, and a region that's off its page" {
+  laid_out = split(bars([6]), up_to(6))
+  expect all_fit(laid_out, up_to(6)) and not all_fit(laid_out, up_to(5))
+  expect not all_fit([Page { ..laid_out[0], height: 5 }], up_to(6))
+}

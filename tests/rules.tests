@@ -1,0 +1,120 @@
+// Tries the rules in NOTES.md on random pictures. The checks go pixel by pixel, and use nothing of
+// the package's but its answer.
+import pagecut { Options, Page, PageHeight, Picture, Rect, split }
+import random { Rng }
+
+data Job { picture: Picture, heights: List<PageHeight>, options: Options }
+
+fn random_rect(edit rng: Rng, width: Int, height: Int) -> Rect {
+  Rect {
+    x: rng.below(width),
+    y: rng.below(height),
+    width: 1 + rng.below(4),
+    height: 1 + rng.below(7),
+  }
+}
+
+fn random_job(edit rng: Rng) -> Job {
+  width = 1 + rng.below(10)
+  height = 1 + rng.below(28)
+  blots = List.filled_by(rng.below(14), _ => random_rect(edit rng, width, height))
+  pixels = List.filled_by(width * height, i => {
+    is_inked = blots.any(blot => blot.contains(i % width, i / width))
+    u8(if is_inked { rng.below(239) } else { 239 + rng.below(17) })
+  })
+
+  heights = List.filled_by(1 + rng.below(3), _ => {
+    most = 1 + rng.below(12)
+    PageHeight { max: most, min: 1 + rng.below(2) * rng.below(most) }
+  })
+
+  options = Options { background: 255 }
+  Job { picture: Picture.new(width, height, pixels), heights, options }
+}
+
+fn Job.height_of(self, page: Int) -> PageHeight { @heights[min(page, @heights.size - 1)] }
+
+fn Job.is_ink(self, x: Int, y: Int) -> Bool {
+  0 <= x < @picture.width
+    and 0 <= y < @picture.height
+    and @picture.pixels[y * @picture.width + x] < 239
+}
+
+fn Job.is_blank_row(self, y: Int) -> Bool {
+  every x in 0..@picture.width { not @is_ink(x, y) }
+}
+
+// Whether straight cuts can divide the picture, using only the rows that `may_cut` allows.
+fn Job.can_divide(self, may_cut: fn(Int) -> Bool) -> Bool {
+  var starts = Set.of([0])
+  for page in 0..@picture.height {
+    allowed = @height_of(page)
+    var ends = Set<Int>()
+    for start in starts {
+      if @picture.height - start <= allowed.max { return true }
+      for end in start + 1..@picture.height {
+        if allowed.min <= end - start <= allowed.max and may_cut(end) { ends.add(end) }
+      }
+    }
+
+    starts = ends
+  }
+
+  false
+}
+
+// The page of each pixel, by row and then by x.
+fn owners(job: Job, pages: [Page]) -> List<List<Int>> {
+  var owner = List.filled(job.picture.height, List.filled(job.picture.width, -1))
+  for index, page in pages {
+    for region in page.regions {
+      for y in region.source.y..region.source.y + region.source.height {
+        for x in region.source.x..region.source.x + region.source.width {
+          expect owner[y][x] == -1
+          owner[y][x] = index
+        }
+      }
+    }
+  }
+
+  expect owner.all(row => not row.has(-1))
+  owner
+}
+
+// The inked pixels that touch ink on an earlier page.
+fn severed(job: Job, owner: [List<Int>]) -> List<(Int, Int)> {
+  var found = List<(Int, Int)>()
+  for y, row in owner {
+    for x, page in row {
+      touches = any near_y in y - 1..y + 2 {
+        any near_x in x - 1..x + 2 { job.is_ink(near_x, near_y) and owner[near_y][near_x] < page }
+      }
+
+      if job.is_ink(x, y) and touches { found.push((x, y)) }
+    }
+  }
+
+  found
+}
+
+fn expect_heights(job: Job, pages: [Page]) {
+  for index, page in pages {
+    expect page.height <= job.height_of(index).max
+    expect page.height >= job.height_of(index).min or index == pages.size - 1
+    expect page.regions.all(r => r.page_y >= 0 and r.page_y + r.source.height <= page.height)
+  }
+}
+
+fn expect_rules(job: Job) {
+  pages = split(job.picture, job.heights, job.options)
+  owner = owners(job, pages)
+  expect_heights(job, pages)
+  if job.can_divide(y => job.is_blank_row(y - 1) or job.is_blank_row(y)) {
+    expect severed(job, owner).is_empty()
+  }
+}
+
+test "the rules hold for random pictures" (seed: u64) {
+  var rng = random.new(seed)
+  for _ in 0..20 { expect_rules(random_job(edit rng)) }
+}
