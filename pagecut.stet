@@ -19,6 +19,8 @@ pub type Region = pages.Region
 pub const default_tolerance: u8 = 16
 
 pub data Options {
+  // Rectangles that no cut may pass through. Any part that's outside the picture is ignored.
+  protected: List<Rect> = [],
   // The paper's brightness, which is estimated if it isn't given.
   background: u8? = none,
   // How far a pixel's brightness may be from the background's without being ink.
@@ -35,7 +37,7 @@ SplitError is Shown {
     match self {
       :no_heights => "no page heights were given"
       :bad_height(index) => "page height {index} needs a min from 1 to its max"
-      :stuck(row) => "no page of the allowed height fits after row {row}"
+      :stuck(row) => "what follows row {row} can't be divided into pages of the allowed heights"
     }
   }
 }
@@ -63,7 +65,8 @@ pub fn split(picture: Picture, heights: [PageHeight], options: Options = Options
   if picture.pixels.is_empty() { return [] }
 
   paper = options.background else estimate_background(picture, options.tolerance)
-  ink = InkMap.new(picture, paper, options.tolerance)
+  var ink = InkMap.new(picture, paper, options.tolerance)
+  for rect in options.protected { ink.protect(rect) }
   page_height = min(typical_height(heights), picture.height)
   cuts = choose_cuts(straight_cuts(ink, page_height), heights, picture.height) catch e {
     fail SplitError.stuck(e.row)

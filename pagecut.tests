@@ -67,3 +67,23 @@ test "the check of heights notices a tall page, and a region that's off its page
   expect all_fit(laid_out, up_to(6)) and not all_fit(laid_out, up_to(5))
   expect not all_fit([Page { ..laid_out[0], height: 5 }], up_to(6))
 }
+
+fn protecting(x: Size, y: Size, width: Size, height: Size) -> Options {
+  Options { protected: [Rect { x, y, width, height }] }
+}
+
+test "a protected rectangle stays whole, even if that means crossing ink" {
+  expect heights_of(split(bars([12]), up_to(8), protecting(3, 5, 1, 6))) == [5, 7]
+  expect heights_of(split(bars([0, 5, 2, 5]), up_to(8), protecting(3, 4, 1, 6)))[0] == 4
+}
+
+test "a rectangle that's as tall as a page gets one, and a taller one is refused" {
+  expect heights_of(split(bars([12]), up_to(6), protecting(0, 2, 9, 6))) == [2, 6, 4]
+  expect split(bars([12]), up_to(6), protecting(0, 2, 9, 7)) fails :stuck(2)
+}
+
+test "only the part of a rectangle that's in the picture is protected" {
+  expect heights_of(split(bars([12]), up_to(8), protecting(39, 5, 1 << 56, 1 << 56))) == [5, 7]
+  nothing = each(protecting(40, 0, 5, 12), protecting(3, 0, 0, 12), protecting(3, 50, 5, 50))
+  expect heights_of(split(bars([12]), up_to(8), nothing)) == [8, 4]
+}

@@ -3,12 +3,13 @@
 // A cut "at row y" runs between rows y - 1 and y. It crosses ink where an inked pixel below it
 // touches one above it, even by a corner.
 import ./background { differs }
-import ./pictures { Picture }
+import ./pictures { Picture, Rect }
 
 // The bits of a pixel's mark.
 const is_ink: u8 = 1
 const joins_above: u8 = 2  // It's ink, and touches ink in the row above.
 const is_outline: u8 = 4   // It joins the row above, and differs from a pixel beside it.
+const is_tied: u8 = 8      // It's on the left edge of a protected rectangle, below its first row.
 
 // Severing a pixel of flat color does a harm of 1, and severing an outline does this much more. So
 // a cut that can't avoid a sidebar or a chat bubble still goes between its lines of text.
@@ -43,18 +44,29 @@ pub fn InkMap.new(picture: Picture, background: u8, tolerance: u8) -> InkMap {
   InkMap { width, height: picture.height, marks, clearance: distances_to(changes) }
 }
 
-// The harm of cutting at row y from x = left up to x = right. It's 0 if that crosses no ink.
+// Forbids any cut through the part of a rectangle that's in the picture.
+pub fn InkMap.protect(edit self, rect: Rect) {
+  right = min(rect.x + rect.width, @width)
+  if rect.x >= right { return }
+  for y in rect.y + 1..min(rect.y + rect.height, @height) { @marks[y * @width + rect.x] |= is_tied }
+}
+
+// The least harm of a cut through a protected rectangle, which is more than any other cut can do.
+pub fn InkMap.forbidden(self) -> Int { (1 + outline_harm) * @width + 1 }
+
+// The harm of cutting at row y from x = left up to x = right. It's 0 if that crosses nothing.
 pub simd fn InkMap.harm(self, y: Int, left: Int, right: Int) -> Int {
-  var total = 0
-  for mark in @row(y)[left..right] { total += harm_of(mark) }
-  total
+  var joins = 0, outlines = 0, ties = 0
+  for mark in @row(y)[left..right] {
+    joins += Int((mark & joins_above) != 0)
+    outlines += Int((mark & is_outline) != 0)
+    ties += Int((mark & is_tied) != 0)
+  }
+
+  joins + outlines * outline_harm + ties * @forbidden()
 }
 
 fn InkMap.row(self, y: Int) -> [u8] { @marks[y * @width..(y + 1) * @width] }
-
-inline fn harm_of(mark: u8) -> Int {
-  Int((mark & joins_above) != 0) + Int((mark & is_outline) != 0) * outline_harm
-}
 
 simd fn mark_ink(pixels: [u8], background: u8, tolerance: u8, edit marks: [u8]) {
   require marks.size == pixels.size

@@ -9,6 +9,7 @@ pub fn straight_cuts(ink: InkMap, page_height: Int) -> List<Cut> {
   var cuts = List<Cut>()
   for row in 1..ink.height {
     harm = ink.harm(row, 0, ink.width)
+    if harm >= ink.forbidden() { continue }
     cuts.push(Cut {
       top: row,
       bottom: row,

@@ -28,7 +28,11 @@ fn random_job(edit rng: Rng) -> Job {
     PageHeight { max: most, min: 1 + rng.below(2) * rng.below(most) }
   })
 
-  options = Options { background: 255 }
+  options = Options {
+    background: 255,
+    protected: List.filled_by(rng.below(3), _ => random_rect(edit rng, width, height)),
+  }
+
   Job { picture: Picture.new(width, height, pixels), heights, options }
 }
 
@@ -44,8 +48,8 @@ fn Job.is_blank_row(self, y: Int) -> Bool {
   every x in 0..@picture.width { not @is_ink(x, y) }
 }
 
-// Whether straight cuts can divide the picture, using only the rows that `may_cut` allows.
-fn Job.can_divide(self, may_cut: fn(Int) -> Bool) -> Bool {
+// Whether straight cuts that miss what's protected can divide the picture, at rows that are wanted.
+fn Job.can_divide(self, is_wanted: fn(Int) -> Bool) -> Bool {
   var starts = Set.of([0])
   for page in 0..@picture.height {
     allowed = @height_of(page)
@@ -53,7 +57,10 @@ fn Job.can_divide(self, may_cut: fn(Int) -> Bool) -> Bool {
     for start in starts {
       if @picture.height - start <= allowed.max { return true }
       for end in start + 1..@picture.height {
-        if allowed.min <= end - start <= allowed.max and may_cut(end) { ends.add(end) }
+        is_safe = not @options.protected.any(rect => rect.y < end < rect.y + rect.height)
+        if allowed.min <= end - start <= allowed.max and is_safe and is_wanted(end) {
+          ends.add(end)
+        }
       }
     }
 
@@ -105,10 +112,21 @@ fn expect_heights(job: Job, pages: [Page]) {
   }
 }
 
+fn expect_whole(rect: Rect, owner: [List<Int>]) {
+  for row in owner[rect.y..].first_items(rect.height) {
+    expect row[rect.x..].first_items(rect.width).all(page => page == owner[rect.y][rect.x])
+  }
+}
+
 fn expect_rules(job: Job) {
-  pages = split(job.picture, job.heights, job.options)
+  pages = split(job.picture, job.heights, job.options) catch e {
+    expect e is :stuck(_) and not job.can_divide(_ => true)
+    return
+  }
+
   owner = owners(job, pages)
   expect_heights(job, pages)
+  for rect in job.options.protected { expect_whole(rect, owner) }
   if job.can_divide(y => job.is_blank_row(y - 1) or job.is_blank_row(y)) {
     expect severed(job, owner).is_empty()
   }
