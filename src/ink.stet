@@ -10,6 +10,7 @@ const is_ink: u8 = 1
 const joins_above: u8 = 2  // It's ink, and touches ink in the row above.
 const is_outline: u8 = 4   // It joins the row above, and differs from a pixel beside it.
 const is_tied: u8 = 8      // It's on the left edge of a protected rectangle, below its first row.
+const is_protected: u8 = 16
 
 // Severing a pixel of flat color does a harm of 1, and severing an outline does this much more. So
 // a cut that can't avoid a sidebar or a chat bubble still goes between its lines of text.
@@ -48,7 +49,10 @@ pub fn InkMap.new(picture: Picture, background: u8, tolerance: u8) -> InkMap {
 pub fn InkMap.protect(edit self, rect: Rect) {
   right = min(rect.x + rect.width, @width)
   if rect.x >= right { return }
-  for y in rect.y + 1..min(rect.y + rect.height, @height) { @marks[y * @width + rect.x] |= is_tied }
+  for y in rect.y..min(rect.y + rect.height, @height) {
+    for edit mark in @marks[y * @width + rect.x..y * @width + right] { mark |= is_protected }
+    if y > rect.y { @marks[y * @width + rect.x] |= is_tied }
+  }
 }
 
 // The least harm of a cut through a protected rectangle, which is more than any other cut can do.
@@ -66,7 +70,10 @@ pub simd fn InkMap.harm(self, y: Int, left: Int, right: Int) -> Int {
   joins + outlines * outline_harm + ties * @forbidden()
 }
 
-fn InkMap.row(self, y: Int) -> [u8] { @marks[y * @width..(y + 1) * @width] }
+// The marks of a row's pixels.
+pub fn InkMap.row(self, y: Int) -> [u8] { @marks[y * @width..(y + 1) * @width] }
+
+pub inline fn is_occupied(mark: u8) -> Bool { (mark & (is_ink | is_protected)) != 0 }
 
 simd fn mark_ink(pixels: [u8], background: u8, tolerance: u8, edit marks: [u8]) {
   require marks.size == pixels.size
