@@ -4,9 +4,10 @@ pub module
 
 import ./src/background
 import ./src/ink { InkMap }
-import ./src/pages { Seam, lay_out, times_printed }
+import ./src/pages { lay_out, times_printed }
 import ./src/pictures
-import ./src/plan { Cut, choose_cuts }
+import ./src/plan { choose_cuts }
+import ./src/seams { seam_of, with_overlap }
 import ./src/straight { straight_cuts }
 
 pub type Picture = pictures.Picture
@@ -15,9 +16,13 @@ pub type WrongSize = pictures.WrongSize
 pub type PageHeight = plan.PageHeight
 pub type Page = pages.Page
 pub type Region = pages.Region
+pub type RegionKind = pages.RegionKind
 
 pub const default_tolerance: u8 = 16
 
+pub type GutterWidth = Size where it >= 1
+
+// Sizes are in pixels. Those that are left out grow with the page, so they suit any resolution.
 pub data Options {
   // Rectangles that no cut may pass through. Any part that's outside the picture is ignored.
   protected: List<Rect> = [],
@@ -25,6 +30,10 @@ pub data Options {
   background: u8? = none,
   // How far a pixel's brightness may be from the background's without being ink.
   tolerance: u8 = default_tolerance,
+  // The rows to repeat where a cut crosses ink. By default it's a fiftieth of a page.
+  overlap: Size? = none,
+  // The least blank space that separates two columns. By default it's an eightieth of the width.
+  min_gutter: GutterWidth? = none,
 }
 
 pub type SplitError =
@@ -51,7 +60,7 @@ pub fn estimate_background(picture: Picture, tolerance: u8 = default_tolerance) 
 // used for all the rest. A picture with no pixels has no pages.
 pub fn split(picture: Picture, heights: [PageHeight], options: Options = Options {}) -> List<Page>
     fails SplitError {
-  // Each of the picture's pixels is on exactly one page, and nothing else is on any.
+  // Each of the picture's pixels is in exactly one page's body, and nothing else is in any.
   claim if succeeds {
     every x: Int, y: Int {
       times_printed(result, x, y) == Int(0 <= x < picture.width and 0 <= y < picture.height)
@@ -67,12 +76,15 @@ pub fn split(picture: Picture, heights: [PageHeight], options: Options = Options
   paper = options.background else estimate_background(picture, options.tolerance)
   var ink = InkMap.new(picture, paper, options.tolerance)
   for rect in options.protected { ink.protect(rect) }
-  page_height = min(typical_height(heights), picture.height)
-  cuts = choose_cuts(straight_cuts(ink, page_height), heights, picture.height) catch e {
-    fail SplitError.stuck(e.row)
-  }
 
-  laid_out = lay_out(picture.width, picture.height, cuts.map(cut => seam_of(cut, ink)))
+  page_height = min(typical_height(heights), picture.height)
+  overlap = options.overlap else min(page_height.ceil_div(50), page_height - 1)
+  min_gutter = options.min_gutter else picture.width.ceil_div(80)
+
+  candidates = straight_cuts(ink, page_height).map(cut => with_overlap(cut, overlap))
+  cuts = choose_cuts(candidates, heights, picture.height) catch e { fail SplitError.stuck(e.row) }
+  seams = cuts.map(cut => seam_of(cut, ink, overlap, min_gutter))
+  laid_out = lay_out(picture.width, picture.height, seams)
   if not all_fit(laid_out, heights) { panic("the cuts that were chosen make a page too tall") }
   laid_out
 }
@@ -88,10 +100,6 @@ fn check_heights(heights: [PageHeight]) {
 // that may be only the space that's left under something else.
 fn typical_height(heights: [PageHeight]) -> Int {
   heights[1..].map(height => height.max).min() else heights[0].max
-}
-
-fn seam_of(cut: Cut, ink: InkMap) -> Seam {
-  Seam { rows: List.filled(ink.width, cut.top), end: cut.bottom, origin: cut.origin() }
 }
 
 // Whether each page is within its height, and each of its regions is within the page.

@@ -2,6 +2,10 @@ import ./src/sketches { sketch }
 
 fn up_to(height: Int) -> List<PageHeight> { [PageHeight { max: height }] }
 
+fn sources(page: Page, kind: RegionKind) -> List<Rect> {
+  page.regions.filter(region => region.kind == kind).map(region => region.source)
+}
+
 fn heights_of(laid_out: [Page]) -> List<Int> { laid_out.map(page => page.height) }
 
 // A picture 40 pixels wide, of black bars. The runs are the rows of gap, bar, gap, bar and so on.
@@ -44,7 +48,7 @@ test "a band that would leave a page too short isn't used" {
 
 test "a cut that can't avoid a sidebar goes between its lines" {
   picture = sketch("+++..... +.+..... +++..... +.+..... +.+..... +.+..... +++.....")
-  expect heights_of(split(picture, up_to(5)))[0] == 2
+  expect heights_of(split(picture, up_to(5), Options { overlap: 0 }))[0] == 2
 }
 
 test "the caller's background overrides the estimate" {
@@ -86,4 +90,39 @@ test "only the part of a rectangle that's in the picture is protected" {
   expect heights_of(split(bars([12]), up_to(8), protecting(39, 5, 1 << 56, 1 << 56))) == [5, 7]
   nothing = each(protecting(40, 0, 5, 12), protecting(3, 0, 0, 12), protecting(3, 50, 5, 50))
   expect heights_of(split(bars([12]), up_to(8), nothing)) == [8, 4]
+}
+
+test "a cut through ink repeats an overlap, which counts toward the page's height" {
+  laid_out = split(bars([0, 20]), up_to(10), Options { overlap: 2 })
+  expect heights_of(laid_out) == [10, 10, 4]
+  expect laid_out.map(page => page.starts_in_ink) == [false, true, true]
+  expect laid_out[1].regions == [
+    Region { kind: :overlap, source: Rect { x: 0, y: 8, width: 40, height: 2 }, page_y: 0 },
+    Region { kind: :body, source: Rect { x: 0, y: 10, width: 40, height: 8 }, page_y: 2 },
+  ]
+}
+
+test "only the column whose ink is crossed is repeated" {
+  laid_out = split(sketch("#.#.. #.#.. #.... #.#.. #.#.."), up_to(4), Options { overlap: 1 })
+  expect sources(laid_out[1], :overlap) == [Rect { x: 0, y: 2, width: 1, height: 1 }]
+}
+
+test "a page says that it starts in ink even with no overlap" {
+  second = split(bars([0, 15]), up_to(10), Options { overlap: 0 })[1]
+  expect second.starts_in_ink and sources(second, :overlap).is_empty()
+}
+
+test "the default overlap is a fiftieth of a page, and always leaves room" {
+  expect heights_of(split(bars([0, 600]), up_to(500))) == [500, 110]
+  expect heights_of(split(bars([0, 3]), up_to(1))) == [1, 1, 1]
+}
+
+test "pages of one exact height can have overlaps" {
+  exact = [PageHeight { min: 10, max: 10 }]
+  expect heights_of(split(bars([0, 20]), exact, Options { overlap: 2 })) == [10, 10, 4]
+}
+
+test "an overlap that fills the page is refused only if it's needed" {
+  expect split(bars([0, 20]), up_to(10), Options { overlap: 10 }) fails :stuck(10)
+  expect split(bars([20]), up_to(10), Options { overlap: 10 }).size == 2
 }

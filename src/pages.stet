@@ -2,25 +2,35 @@
 import ./pictures { Rect }
 
 // To print a page, draw each of its regions on blank paper.
-pub data Page { height: Int, regions: List<Region> }
+pub data Page {
+  height: Int,
+  regions: List<Region>,
+  starts_in_ink: Bool,  // Whether the cut above this page passes through ink.
+}
 
 // A part of the picture, to be drawn with its top at page_y. Its x is the same on the page.
-pub data Region { source: Rect, page_y: Int }
+pub data Region { kind: RegionKind, source: Rect, page_y: Int }
+
+pub type RegionKind =
+  | body     // Each pixel is in the body of exactly one page.
+  | overlap  // This repeats the rows above a place where a cut crossed ink.
 
 // Where one page ends and the next begins.
 pub data Seam {
-  rows: List<Size>,  // For each x, the first row that belongs to the later page.
-  end: Int,          // The earlier page's height reaches down to this row.
-  origin: Int,       // The row that lines up with the top of the later page.
+  rows: List<Size>,          // For each x, the first row that belongs to the later page.
+  overlap_rows: List<Size>,  // For each x, the first row that the later page shows.
+  crosses_ink: Bool,
+  end: Int,     // The earlier page's height reaches down to this row.
+  origin: Int,  // The row that lines up with the top of the later page.
 }
 
-// How many times a pixel is on these pages.
+// How many times a pixel is in the bodies of these pages.
 pub spec fn times_printed(pages: [Page], x: Int, y: Int) -> Int {
   pages.sum(page => times_in(page.regions, x, y))
 }
 
 spec fn times_in(regions: [Region], x: Int, y: Int) -> Int {
-  regions.count(region => region.source.contains(x, y))
+  regions.count(region => region.kind is :body and region.source.contains(x, y))
 }
 
 // Divides a picture at the seams, which go from top to bottom and don't cross.
@@ -46,22 +56,27 @@ pub fn lay_out(width: Size, height: Size, seams: [Seam]) -> List<Page> {
 }
 
 fn edge(width: Size, row: Size) -> Seam {
-  Seam { rows: List.filled(width, row), end: row, origin: row }
+  rows = List.filled(width, row)
+  Seam { rows, overlap_rows: rows, crosses_ink: false, end: row, origin: row }
 }
 
 fn page_between(upper: Seam, lower: Seam) -> Page {
+  overlaps = regions_between(:overlap, upper.overlap_rows, upper.rows, upper.origin)
+  body = regions_between(:body, upper.rows, lower.rows, upper.origin)
   Page {
     height: lower.end - upper.origin,
-    regions: regions_between(upper.rows, lower.rows, upper.origin),
+    regions: overlaps + body,
+    starts_in_ink: upper.crosses_ink,
   }
 }
 
 // The rectangles that fill the space between two outlines, each of which has a row for every x.
-fn regions_between(upper: [Size], lower: [Size], origin: Int) -> List<Region> {
+fn regions_between(kind: RegionKind, upper: [Size], lower: [Size], origin: Int) -> List<Region> {
   require upper.size == lower.size
   require every x in 0..upper.size { upper[x] <= lower[x] }
   claim every x: Int, y: Int {
-    times_in(result, x, y) == Int(0 <= x < upper.size and upper[x] <= y < lower[x])
+    times_in(result, x, y)
+      == Int(kind is :body and 0 <= x < upper.size and upper[x] <= y < lower[x])
   }
 
   var regions = List<Region>(), left: Size = 0
@@ -72,7 +87,7 @@ fn regions_between(upper: [Size], lower: [Size], origin: Int) -> List<Region> {
     }
 
     invariant every x: Int, y: Int {
-      times_in(regions, x, y) == Int(0 <= x < left and upper[x] <= y < lower[x])
+      times_in(regions, x, y) == Int(kind is :body and 0 <= x < left and upper[x] <= y < lower[x])
     }
 
     if right < upper.size and upper[right] == upper[left] and lower[right] == lower[left] {
@@ -86,7 +101,10 @@ fn regions_between(upper: [Size], lower: [Size], origin: Int) -> List<Region> {
       height: lower[left] - upper[left],
     }
 
-    if source.height > 0 { regions.push(Region { source, page_y: source.y - origin }) }
+    if source.height > 0 {
+      regions.push(Region { kind, source, page_y: source.y - origin })
+    }
+
     left = right
   }
 

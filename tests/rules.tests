@@ -30,6 +30,8 @@ fn random_job(edit rng: Rng) -> Job {
 
   options = Options {
     background: 255,
+    overlap: rng.below(4),
+    min_gutter: 1 + rng.below(2),
     protected: List.filled_by(rng.below(3), _ => random_rect(edit rng, width, height)),
   }
 
@@ -48,6 +50,17 @@ fn Job.is_blank_row(self, y: Int) -> Bool {
   every x in 0..@picture.width { not @is_ink(x, y) }
 }
 
+fn Job.overlap(self) -> Int { @options.overlap else panic("every job sets it") }
+
+// The rows that a page repeats if it begins with a straight cut at this row.
+fn Job.repeated_at(self, y: Int) -> Int {
+  crosses_ink = any x in 0..@picture.width {
+    @is_ink(x, y) and (@is_ink(x - 1, y - 1) or @is_ink(x, y - 1) or @is_ink(x + 1, y - 1))
+  }
+
+  if crosses_ink { min(@overlap(), y) } else { 0 }
+}
+
 // Whether straight cuts that miss what's protected can divide the picture, at rows that are wanted.
 fn Job.can_divide(self, is_wanted: fn(Int) -> Bool) -> Bool {
   var starts = Set.of([0])
@@ -55,10 +68,11 @@ fn Job.can_divide(self, is_wanted: fn(Int) -> Bool) -> Bool {
     allowed = @height_of(page)
     var ends = Set<Int>()
     for start in starts {
-      if @picture.height - start <= allowed.max { return true }
+      origin = start - @repeated_at(start)
+      if @picture.height - origin <= allowed.max { return true }
       for end in start + 1..@picture.height {
         is_safe = not @options.protected.any(rect => rect.y < end < rect.y + rect.height)
-        if allowed.min <= end - start <= allowed.max and is_safe and is_wanted(end) {
+        if allowed.min <= end - origin <= allowed.max and is_safe and is_wanted(end) {
           ends.add(end)
         }
       }
@@ -74,7 +88,7 @@ fn Job.can_divide(self, is_wanted: fn(Int) -> Bool) -> Bool {
 fn owners(job: Job, pages: [Page]) -> List<List<Int>> {
   var owner = List.filled(job.picture.height, List.filled(job.picture.width, -1))
   for index, page in pages {
-    for region in page.regions {
+    for region in page.regions.filter(region => region.kind is :body) {
       for y in region.source.y..region.source.y + region.source.height {
         for x in region.source.x..region.source.x + region.source.width {
           expect owner[y][x] == -1
@@ -112,6 +126,36 @@ fn expect_heights(job: Job, pages: [Page]) {
   }
 }
 
+fn expect_overlaps(job: Job, pages: [Page], owner: [List<Int>]) {
+  cut_pixels = severed(job, owner)
+  for index, page in pages {
+    on_page = cut_pixels.filter(((x, y)) => owner[y][x] == index)
+    overlaps = page.regions.filter(region => region.kind is :overlap)
+    expect page.starts_in_ink == not on_page.is_empty()
+    expect page.starts_in_ink or overlaps.is_empty()
+    for (x, y) in on_page {
+      for above in max(y - job.overlap(), 0)..y {
+        expect overlaps.any(region => region.source.contains(x, above))
+      }
+    }
+  }
+}
+
+// No region is drawn over another, and they all line up as they do in the picture.
+fn expect_placed(page: Page) {
+  var drawn = Set<(Int, Int)>()
+  for region in page.regions {
+    for y in region.page_y..region.page_y + region.source.height {
+      for x in region.source.x..region.source.x + region.source.width {
+        expect not drawn.has((x, y))
+        drawn.add((x, y))
+      }
+    }
+  }
+
+  expect Set.of(page.regions.map(region => region.source.y - region.page_y)).size == 1
+}
+
 fn expect_whole(rect: Rect, owner: [List<Int>]) {
   for row in owner[rect.y..].first_items(rect.height) {
     expect row[rect.x..].first_items(rect.width).all(page => page == owner[rect.y][rect.x])
@@ -126,6 +170,8 @@ fn expect_rules(job: Job) {
 
   owner = owners(job, pages)
   expect_heights(job, pages)
+  expect_overlaps(job, pages, owner)
+  for page in pages { expect_placed(page) }
   for rect in job.options.protected { expect_whole(rect, owner) }
   if job.can_divide(y => job.is_blank_row(y - 1) or job.is_blank_row(y)) {
     expect severed(job, owner).is_empty()
