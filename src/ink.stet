@@ -60,14 +60,26 @@ pub fn InkMap.forbidden(self) -> Int { (1 + outline_harm) * @width + 1 }
 
 // The harm of cutting at row y from x = left up to x = right. It's 0 if that crosses nothing.
 pub simd fn InkMap.harm(self, y: Int, left: Int, right: Int) -> Int {
-  var joins = 0, outlines = 0, ties = 0
-  for mark in @row(y)[left..right] {
-    joins += Int((mark & joins_above) != 0)
-    outlines += Int((mark & is_outline) != 0)
-    ties += Int((mark & is_tied) != 0)
-  }
+  forbidden = @forbidden()
+  var total = 0
+  for mark in @row(y)[left..right] { total += harm_of(mark, forbidden) }
+  total
+}
 
-  joins + outlines * outline_harm + ties * @forbidden()
+// Replaces the totals with the harm of cutting at row y from the left edge up to each x.
+pub fn InkMap.total_harms(self, y: Int, edit totals: List<Int>) {
+  forbidden = @forbidden()
+  totals.grow_to(@width + 1, 0)
+  var total = 0
+  for x, mark in @row(y) {
+    total += harm_of(mark, forbidden)
+    totals[x + 1] = total
+  }
+}
+
+inline fn harm_of(mark: u8, forbidden: Int) -> Int {
+  ink_harm = Int((mark & joins_above) != 0) + Int((mark & is_outline) != 0) * outline_harm
+  if (mark & is_tied) != 0 { forbidden } else { ink_harm }
 }
 
 // The marks of a row's pixels.

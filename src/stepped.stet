@@ -1,0 +1,141 @@
+// Lists the cuts that step up or down between columns.
+//
+// Given a cut's top and bottom, each column between them takes its own least harmful row. Such a
+// cut is listed only if it does less harm than every cut, straight or stepped, that lies within the
+// same rows. So there's never a step where a straight cut would do as well.
+import ./ink { InkMap, is_occupied }
+import ./plan { Cut }
+
+// A column, as a cut's bottom moves down through it.
+data Lane {
+  left: Int,
+  right: Int,
+  reach: Int,  // The lowest bottom at which the gutter on its right is still open.
+  harm: Int,   // That of its best row so far.
+}
+
+// Running totals of the harm along each of the last few rows that were added. Row y is in slot
+// y % slots.size.
+type RecentRows { slots: List<List<Int>> }
+
+// Returns cuts whose bottom is at most max_step below their top, in no particular order. Their
+// gutters are the ones that columns_at finds, but they're worked out here in one sweep upward.
+pub fn stepped_cuts(ink: InkMap, max_step: Size, min_gutter: Int) -> List<Cut> {
+  require min_gutter >= 1
+
+  var cuts = List<Cut>()
+  if max_step == 0 or min_gutter > ink.width - 2 { return cuts }
+
+  var recent = RecentRows { slots: List.filled(min(max_step + 1, ink.height), List<Int>()) }
+
+  // For each x, the lowest bottom that a gutter there allows for a cut with the current top.
+  var reach = List<Int>.filled(ink.width, ink.height), scanned = ink.height
+
+  // For each row, the least harm of any cut that lies between the current top and that row.
+  var least = List.filled(ink.height, 0)
+  for top in reverse 1..ink.height {
+    while scanned > max(top - min_gutter, 0) {
+      scanned -= 1
+      limit_reach(ink.row(scanned), scanned - min_gutter, edit reach)
+    }
+
+    least[top] = min(ink.harm(top, 0, ink.width), ink.forbidden())
+    if least[top] == 0 { continue }
+    recent.add(ink, top)
+
+    var lanes = lanes_at(top, reach, min_gutter, recent)
+    for bottom in top + 1..min(top + max_step + 1, ink.height) {
+      to_beat = min(least[bottom], least[bottom - 1])
+      if to_beat == 0 or lanes.size == 1 { break }
+      harm = deepen(edit lanes, top, bottom, recent)
+      if harm < to_beat { cuts.push(Cut { top, bottom, harm }) }
+      least[bottom] = min(harm, to_beat)
+    }
+  }
+
+  cuts
+}
+
+simd fn limit_reach(marks: [u8], limit: Int, edit reach: [Int]) {
+  require marks.size == reach.size
+
+  for x, mark in marks {
+    reach[x] = if is_occupied(mark) { limit } else { reach[x] }
+  }
+}
+
+// The lanes of a cut at this top, which meet at each place where a gutter reaches further down than
+// it does on either side. A gutter that narrows or forks on the way down has such a place in each
+// branch, so lanes only ever merge.
+fn lanes_at(top: Int, reach: [Int], min_gutter: Int, recent: RecentRows) -> List<Lane> {
+  depths = window_minimums(reach, min_gutter)
+  var lanes = List<Lane>(), left = 0, is_rising = false
+  for x in 1..depths.size {
+    if depths[x] == depths[x - 1] { continue }
+    if is_rising and depths[x] < depths[x - 1] and depths[x - 1] > top {
+      lanes.push(Lane {
+        left,
+        right: x - 1,
+        reach: depths[x - 1],
+        harm: recent.harm(top, left, x - 1),
+      })
+
+      left = x - 1
+    }
+
+    is_rising = depths[x] > depths[x - 1]
+  }
+
+  right = reach.size
+  lanes.push(Lane { left, right, reach: Int.max_value(), harm: recent.harm(top, left, right) })
+  lanes
+}
+
+// The least of each run of `size` neighboring values.
+simd fn window_minimums(values: [Int], size: Int) -> List<Int> {
+  require 1 <= size <= values.size
+
+  var minimums = copy values, covered = 1
+  while covered < size {
+    decreases size - covered
+
+    shift = min(covered, size - covered)
+    minimums = List.filled_by(minimums.size - shift, i => min(minimums[i], minimums[i + shift]))
+    covered += shift
+  }
+
+  minimums
+}
+
+// Moves a cut's bottom down to this row, and returns the cut's harm.
+fn deepen(edit lanes: List<Lane>, top: Int, bottom: Int, recent: RecentRows) -> Int {
+  var total = 0, kept = 0, left = 0
+  for index in 0..lanes.size {
+    var lane = lanes[index]
+    if lane.reach < bottom { continue }
+    if lane.left != left {
+      // It takes over the lanes whose gutters have closed, so its best row may be another one.
+      lane.left = left
+      lane.harm = Int.max_value()
+      for y in top..bottom { lane.harm = min(lane.harm, recent.harm(y, left, lane.right)) }
+    }
+
+    lane.harm = min(lane.harm, recent.harm(bottom, left, lane.right))
+    total += lane.harm
+    lanes[kept] = lane
+    kept += 1
+    left = lane.right
+  }
+
+  lanes.truncate(kept)
+  total
+}
+
+fn RecentRows.add(edit self, ink: InkMap, y: Int) {
+  ink.total_harms(y, edit @slots[y % @slots.size])
+}
+
+fn RecentRows.harm(self, y: Int, left: Int, right: Int) -> Int {
+  totals = @slots[y % @slots.size]
+  totals[right] - totals[left]
+}

@@ -1,0 +1,60 @@
+import random
+import ./columns { columns_at }
+import ./pictures { Picture, Rect }
+import ./sketches { sketch }
+
+test "a step joins the gaps of two staggered columns" {
+  ink = InkMap.new(sketch("#.# ..# #.# #.# #.. #.#"), 255, 16)
+  expect stepped_cuts(ink, 3, 1) == [Cut { top: 2, bottom: 4 }]
+  expect stepped_cuts(ink, 1, 1).is_empty()
+  expect stepped_cuts(ink, 3, 2).is_empty()
+}
+
+// The harm of a cut, worked out from nothing but its own rows.
+fn plain_harm(ink: InkMap, top: Int, bottom: Int, min_gutter: Int) -> Int {
+  columns_at(ink, top, bottom, min_gutter).sum(column => {
+    harms = List.filled_by(bottom - top + 1, i => ink.harm(top + i, column.left, column.right))
+    harms.min() else panic("there's a row")
+  })
+}
+
+fn plain_stepped_cuts(ink: InkMap, max_step: Int, min_gutter: Int) -> List<Cut> {
+  var all = List<Cut>()
+  for top in reverse 1..ink.height {
+    for bottom in top..min(top + max_step + 1, ink.height) {
+      all.push(Cut { top, bottom, harm: plain_harm(ink, top, bottom, min_gutter) })
+    }
+  }
+
+  all.filter(cut => {
+    others =
+      all.filter(other => other != cut and cut.top <= other.top and other.bottom <= cut.bottom)
+    cut.top < cut.bottom
+      and cut.harm < ink.forbidden()
+      and others.all(other => cut.harm < other.harm)
+  })
+}
+
+test "the sweep finds the same cuts as trying each top and bottom" (seed: u64) {
+  var rng = random.new(seed)
+  width = 3 + rng.below(22)
+  height = 2 + rng.below(20)
+  rects = List.filled_by(1 + rng.below(20), _ => {
+    Rect {
+      x: rng.below(width),
+      y: rng.below(height),
+      width: 1 + rng.below(3),
+      height: 1 + rng.below(8),
+    }
+  })
+
+  pixels = List.filled_by(width * height, i => {
+    u8(if rects[1..].any(rect => rect.contains(i % width, i / width)) { 0 } else { 255 })
+  })
+
+  var ink = InkMap.new(Picture.new(width, height, pixels), 255, 16)
+  ink.protect(rects[0])
+  max_step = rng.below(9)
+  min_gutter = 1 + rng.below(4)
+  expect stepped_cuts(ink, max_step, min_gutter) == plain_stepped_cuts(ink, max_step, min_gutter)
+}
