@@ -8,6 +8,7 @@ import ./src/pages { lay_out, times_printed }
 import ./src/pictures
 import ./src/plan { choose_cuts }
 import ./src/seams { seam_of, with_overlap }
+import ./src/stepped { stepped_cuts }
 import ./src/straight { straight_cuts }
 
 pub type Picture = pictures.Picture
@@ -34,6 +35,9 @@ pub data Options {
   overlap: Size? = none,
   // The least blank space that separates two columns. By default it's an eightieth of the width.
   min_gutter: GutterWidth? = none,
+  // The most rows between a cut's highest and lowest parts. By default it's an eighth of a page,
+  // and 0 keeps every cut straight.
+  max_step: Size? = none,
 }
 
 pub type SplitError =
@@ -80,8 +84,10 @@ pub fn split(picture: Picture, heights: [PageHeight], options: Options = Options
   page_height = min(typical_height(heights), picture.height)
   overlap = options.overlap else min(page_height.ceil_div(50), page_height - 1)
   min_gutter = options.min_gutter else picture.width.ceil_div(80)
+  max_step = options.max_step else page_height.ceil_div(8)
 
-  candidates = straight_cuts(ink, page_height).map(cut => with_overlap(cut, overlap))
+  places = straight_cuts(ink, page_height) + stepped_cuts(ink, max_step, min_gutter)
+  candidates = places.map(cut => with_overlap(cut, overlap)).sorted_by(cut => cut.top)
   cuts = choose_cuts(candidates, heights, picture.height) catch e { fail SplitError.stuck(e.row) }
   seams = cuts.map(cut => seam_of(cut, ink, overlap, min_gutter))
   laid_out = lay_out(picture.width, picture.height, seams)

@@ -126,3 +126,44 @@ test "an overlap that fills the page is refused only if it's needed" {
   expect split(bars([0, 20]), up_to(10), Options { overlap: 10 }) fails :stuck(10)
   expect split(bars([20]), up_to(10), Options { overlap: 10 }).size == 2
 }
+
+// Two columns whose gaps are never level.
+const staggered = """
+  ##...##
+  ##...##
+  .....##
+  ##...##
+  ##...##
+  ##.....
+  ##...##
+  ##...##
+  """
+
+test "a cut steps between columns to miss their ink" {
+  laid_out = split(sketch(staggered), up_to(6), Options { background: 255, max_step: 2 })
+  expect laid_out.map(page => sources(page, :body)) == [
+    [Rect { x: 0, y: 0, width: 3, height: 3 }, Rect { x: 3, y: 0, width: 4, height: 5 }],
+    [Rect { x: 0, y: 3, width: 3, height: 5 }, Rect { x: 3, y: 5, width: 4, height: 3 }],
+  ]
+  expect heights_of(laid_out) == [5, 5] and not laid_out[1].starts_in_ink
+}
+
+test "a step keeps to its limits" {
+  options = each(Options { max_step: 1 }, Options { max_step: 2, min_gutter: 4 })
+  expect split(sketch(staggered), up_to(6), Options { ..options, background: 255 })[1].starts_in_ink
+}
+
+test "a cut steps around protected rectangles that no straight cut could miss" {
+  protected = [
+    Rect { x: 0, y: 0, width: 15, height: 7 },
+    Rect { x: 25, y: 5, width: 15, height: 7 },
+  ]
+  expect split(bars([12]), up_to(8), Options { protected, max_step: 0 }) fails :stuck(0)
+  expect heights_of(split(bars([12]), up_to(8), Options { protected, max_step: 2 })) == [7, 7]
+}
+
+test "a straight band is preferred to a step that saves no page" {
+  picture = sketch("##...## ##...## ....... {staggered}")
+  laid_out = split(picture, up_to(8), Options { background: 255, max_step: 2 })
+  expect heights_of(laid_out) == [3, 8]
+}

@@ -31,6 +31,7 @@ fn random_job(edit rng: Rng) -> Job {
   options = Options {
     background: 255,
     overlap: rng.below(4),
+    max_step: rng.below(6),
     min_gutter: 1 + rng.below(2),
     protected: List.filled_by(rng.below(3), _ => random_rect(edit rng, width, height)),
   }
