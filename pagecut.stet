@@ -3,8 +3,9 @@
 pub module
 
 import ./src/background
+import ./src/headers { HeaderMap }
 import ./src/ink { InkMap }
-import ./src/pages { lay_out, times_printed }
+import ./src/pages { Seam, lay_out, times_printed }
 import ./src/pictures
 import ./src/plan { choose_cuts }
 import ./src/seams { seam_of, with_overlap }
@@ -15,6 +16,7 @@ pub type Picture = pictures.Picture
 pub type Rect = pictures.Rect
 pub type WrongSize = pictures.WrongSize
 pub type PageHeight = plan.PageHeight
+pub type Header = headers.Header
 pub type Page = pages.Page
 pub type Region = pages.Region
 pub type RegionKind = pages.RegionKind
@@ -27,6 +29,8 @@ pub type GutterWidth = Size where it >= 1
 pub data Options {
   // Rectangles that no cut may pass through. Any part that's outside the picture is ignored.
   protected: List<Rect> = [],
+  // Each is kept whole, and printed again on the pages that begin among the rows that it heads.
+  headers: List<Header> = [],
   // The paper's brightness, which is estimated if it isn't given.
   background: u8? = none,
   // How far a pixel's brightness may be from the background's without being ink.
@@ -43,6 +47,7 @@ pub data Options {
 pub type SplitError =
   | no_heights
   | bad_height(index: Int)  // Its min is below 1, or above its max.
+  | bad_header(index: Int)  // It has no rows, or some that aren't in the picture.
   | stuck(row: Int)         // No pages of the allowed heights get any further down than this row.
 
 SplitError is Shown {
@@ -50,6 +55,7 @@ SplitError is Shown {
     match self {
       :no_heights => "no page heights were given"
       :bad_height(index) => "page height {index} needs a min from 1 to its max"
+      :bad_header(index) => "header {index} needs at least one row, and all of them in the picture"
       :stuck(row) => "what follows row {row} can't be divided into pages of the allowed heights"
     }
   }
@@ -75,24 +81,43 @@ pub fn split(picture: Picture, heights: [PageHeight], options: Options = Options
   claim if succeeds { all_fit(result, heights) }
 
   check_heights(heights)
+  check_headers(options.headers, picture)
   if picture.pixels.is_empty() { return [] }
 
-  paper = options.background else estimate_background(picture, options.tolerance)
-  var ink = InkMap.new(picture, paper, options.tolerance)
-  for rect in options.protected { ink.protect(rect) }
+  laid_out = lay_out(picture.width, picture.height, find_seams(picture, heights, options))
+  if not all_fit(laid_out, heights) { panic("the cuts that were chosen make a page too tall") }
+  laid_out
+}
 
+fn find_seams(picture: Picture, heights: [PageHeight], options: Options) -> List<Seam> {
   page_height = min(typical_height(heights), picture.height)
   overlap = options.overlap else min(page_height.ceil_div(50), page_height - 1)
   min_gutter = options.min_gutter else picture.width.ceil_div(80)
   max_step = options.max_step else page_height.ceil_div(8)
 
+  paper = options.background else estimate_background(picture, options.tolerance)
+  var ink = InkMap.new(picture, paper, options.tolerance)
+  for rect in options.protected { ink.protect(rect) }
+  for header in options.headers { ink.protect(header.rect(picture.width)) }
+
+  is_blank = background.blank_rows(picture, paper, options.tolerance)
+  header_map = HeaderMap.new(options.headers, is_blank, page_height)
+
   places = straight_cuts(ink, page_height) + stepped_cuts(ink, max_step, min_gutter)
-  candidates = places.map(cut => with_overlap(cut, overlap)).sorted_by(cut => cut.top)
+  var candidates = places.map(cut => header_map.adjust(with_overlap(cut, overlap)))
+  candidates.sort_by_int(cut => cut.top)
+
   cuts = choose_cuts(candidates, heights, picture.height) catch e { fail SplitError.stuck(e.row) }
-  seams = cuts.map(cut => seam_of(cut, ink, overlap, min_gutter))
-  laid_out = lay_out(picture.width, picture.height, seams)
-  if not all_fit(laid_out, heights) { panic("the cuts that were chosen make a page too tall") }
-  laid_out
+  cuts.map(cut => {
+    header = header_map.after(cut).map(repeated => repeated.rect(picture.width))
+    seam_of(cut, header, ink, overlap, min_gutter)
+  })
+}
+
+fn check_headers(given: [Header], picture: Picture) {
+  if given.find_where(header => not (header.top < header.bottom <= picture.height)) is some(index) {
+    fail SplitError.bad_header(index)
+  }
 }
 
 fn check_heights(heights: [PageHeight]) {

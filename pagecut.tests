@@ -167,3 +167,44 @@ test "a straight band is preferred to a step that saves no page" {
   laid_out = split(picture, up_to(8), Options { background: 255, max_step: 2 })
   expect heights_of(laid_out) == [3, 8]
 }
+
+// The top row of each page's header, or -1 if it has none.
+fn header_tops(laid_out: [Page]) -> List<Int> {
+  laid_out.map(page => sources(page, :header).first()?.y else -1)
+}
+
+test "a header goes above the overlap, and both count toward the page's height" {
+  options = Options { headers: [Header { top: 0, bottom: 2 }], overlap: 1 }
+  expect split(bars([0, 17]), up_to(10), options)[1].regions == [
+    Region { kind: :header, source: Rect { x: 0, y: 0, width: 40, height: 2 }, page_y: 0 },
+    Region { kind: :overlap, source: Rect { x: 0, y: 9, width: 40, height: 1 }, page_y: 2 },
+    Region { kind: :body, source: Rect { x: 0, y: 10, width: 40, height: 7 }, page_y: 3 },
+  ]
+  expect split(bars([0, 18]), up_to(10), options).size == 3
+}
+
+test "a header is repeated only over the rows that it heads, and the lowest one wins" {
+  given = [Header { top: 22, bottom: 23, until: 35 }, Header { top: 12, bottom: 13, until: 45 }]
+  laid_out = split(bars([0, 57]), up_to(10), Options { headers: given, overlap: 0 })
+  expect header_tops(laid_out) == [-1, -1, 12, 22, 12, -1]
+}
+
+test "a page that opens with a header repeats no other" {
+  given = [Header { top: 0, bottom: 2 }, Header { top: 11, bottom: 13 }]
+  laid_out = split(bars([0, 2, 1, 6, 2, 2, 1, 4]), up_to(10), Options { headers: given })
+  expect header_tops(laid_out) == [-1, -1] and heights_of(laid_out) == [10, 8]
+}
+
+test "a header isn't stranded at the foot of a page" {
+  picture = bars([0, 15, 1, 2, 1, 9])
+  expect heights_of(split(picture, up_to(20)))[0] == 19
+  options = Options { headers: [Header { top: 16, bottom: 18 }] }
+  expect heights_of(split(picture, up_to(20), options))[0] == 16
+}
+
+test "a header that's empty, outside the picture or as tall as a page is refused" {
+  bad = each(Header { top: 3, bottom: 3 }, Header { top: 8, bottom: 10 })
+  expect split(bars([9]), up_to(5), Options { headers: [bad] }) fails :bad_header(0)
+  tall = Header { top: 0, bottom: 5 }
+  expect split(bars([9]), up_to(5), Options { headers: [tall] }) fails :stuck(5)
+}

@@ -27,7 +27,12 @@ pub fn estimate_background(picture: Picture, tolerance: u8) -> u8 {
   whole.commonest(tolerance)
 }
 
-pub simd fn is_blank(pixels: [u8], background: u8, tolerance: u8) -> Bool {
+// Whether each row has no ink.
+pub fn blank_rows(picture: Picture, background: u8, tolerance: u8) -> List<Bool> {
+  List.filled_by(picture.height, y => is_blank(picture.row(y), background, tolerance))
+}
+
+simd fn is_blank(pixels: [u8], background: u8, tolerance: u8) -> Bool {
   not pixels.any(pixel => differs(pixel, background, tolerance))
 }
 

@@ -14,14 +14,16 @@ pub data Region { kind: RegionKind, source: Rect, page_y: Int }
 pub type RegionKind =
   | body     // Each pixel is in the body of exactly one page.
   | overlap  // This repeats the rows above a place where a cut crossed ink.
+  | header   // This repeats a header from further up.
 
 // Where one page ends and the next begins.
 pub data Seam {
   rows: List<Size>,          // For each x, the first row that belongs to the later page.
   overlap_rows: List<Size>,  // For each x, the first row that the later page shows.
   crosses_ink: Bool,
-  end: Int,     // The earlier page's height reaches down to this row.
-  origin: Int,  // The row that lines up with the top of the later page.
+  header: Rect? = none,  // What the later page repeats at its very top.
+  end: Int,              // The earlier page's height reaches down to this row.
+  origin: Int,           // The row that lines up with the top of the later page.
 }
 
 // How many times a pixel is in the bodies of these pages.
@@ -61,11 +63,13 @@ fn edge(width: Size, row: Size) -> Seam {
 }
 
 fn page_between(upper: Seam, lower: Seam) -> Page {
+  var headers = List<Region>()
+  if upper.header is some(source) { headers.push(Region { kind: :header, source, page_y: 0 }) }
   overlaps = regions_between(:overlap, upper.overlap_rows, upper.rows, upper.origin)
   body = regions_between(:body, upper.rows, lower.rows, upper.origin)
   Page {
     height: lower.end - upper.origin,
-    regions: overlaps + body,
+    regions: headers + overlaps + body,
     starts_in_ink: upper.crosses_ink,
   }
 }

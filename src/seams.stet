@@ -2,6 +2,7 @@
 import ./columns { Column, columns_at }
 import ./ink { InkMap }
 import ./pages { Seam }
+import ./pictures { Rect }
 import ./plan { Cut }
 
 // A level part of a cut, from x = left up to x = right.
@@ -12,7 +13,7 @@ pub fn with_overlap(cut: Cut, overlap: Size) -> Cut {
   Cut { ..cut, lead: if cut.harm > 0 { min(overlap, cut.top) } else { 0 } }
 }
 
-pub fn seam_of(cut: Cut, ink: InkMap, overlap: Size, min_gutter: Int) -> Seam {
+pub fn seam_of(cut: Cut, header: Rect?, ink: InkMap, overlap: Size, min_gutter: Int) -> Seam {
   var rows = List<Size>(), overlap_rows = List<Size>()
   for tread in treads_of(cut, ink, min_gutter) {
     rows.grow_to(tread.right, tread.row)
@@ -30,7 +31,14 @@ pub fn seam_of(cut: Cut, ink: InkMap, overlap: Size, min_gutter: Int) -> Seam {
     }
   }
 
-  Seam { rows, overlap_rows, crosses_ink: cut.harm > 0, end: cut.bottom, origin: cut.origin() }
+  Seam {
+    rows,
+    overlap_rows,
+    crosses_ink: cut.harm > 0,
+    header,
+    end: cut.bottom,
+    origin: cut.origin(),
+  }
 }
 
 // Takes each column at one of its least harmful rows, with as few steps as that allows.

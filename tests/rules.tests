@@ -1,6 +1,6 @@
 // Tries the rules in NOTES.md on random pictures. The checks go pixel by pixel, and use nothing of
 // the package's but its answer.
-import pagecut { Options, Page, PageHeight, Picture, Rect, split }
+import pagecut { Header, Options, Page, PageHeight, Picture, Rect, split }
 import random { Rng }
 
 data Job { picture: Picture, heights: List<PageHeight>, options: Options }
@@ -28,7 +28,13 @@ fn random_job(edit rng: Rng) -> Job {
     PageHeight { max: most, min: 1 + rng.below(2) * rng.below(most) }
   })
 
+  headers = List.filled_by(rng.below(2) * rng.below(3), _ => {
+    top = rng.below(height)
+    Header { top, bottom: min(top + 1 + rng.below(3), height), until: top + rng.below(30) }
+  })
+
   options = Options {
+    headers,
     background: 255,
     overlap: rng.below(4),
     max_step: rng.below(6),
@@ -53,17 +59,37 @@ fn Job.is_blank_row(self, y: Int) -> Bool {
 
 fn Job.overlap(self) -> Int { @options.overlap else panic("every job sets it") }
 
+// The header that a page repeats if it begins at this row.
+fn Job.header_at(self, y: Int) -> Header? {
+  opens_with_one = @options.headers.any(header => {
+    y <= header.top and every between in y..header.top { @is_blank_row(between) }
+  })
+
+  if opens_with_one { return none }
+  applying = @options.headers.filter(header => header.bottom <= y < header.until)
+  applying.sorted_by(header => header.top).last()
+}
+
+// The protected rectangles and the headers.
+fn Job.kept_whole(self) -> List<Rect> {
+  @options.protected + @options.headers.map(header => {
+    Rect { x: 0, y: header.top, width: @picture.width, height: header.bottom - header.top }
+  })
+}
+
 // The rows that a page repeats if it begins with a straight cut at this row.
 fn Job.repeated_at(self, y: Int) -> Int {
   crosses_ink = any x in 0..@picture.width {
     @is_ink(x, y) and (@is_ink(x - 1, y - 1) or @is_ink(x, y - 1) or @is_ink(x + 1, y - 1))
   }
 
-  if crosses_ink { min(@overlap(), y) } else { 0 }
+  header_rows = if @header_at(y) is some(header) { header.bottom - header.top } else { 0 }
+  header_rows + if crosses_ink { min(@overlap(), y) } else { 0 }
 }
 
 // Whether straight cuts that miss what's protected can divide the picture, at rows that are wanted.
 fn Job.can_divide(self, is_wanted: fn(Int) -> Bool) -> Bool {
+  kept_whole = @kept_whole()
   var starts = Set.of([0])
   for page in 0..@picture.height {
     allowed = @height_of(page)
@@ -72,7 +98,7 @@ fn Job.can_divide(self, is_wanted: fn(Int) -> Bool) -> Bool {
       origin = start - @repeated_at(start)
       if @picture.height - origin <= allowed.max { return true }
       for end in start + 1..@picture.height {
-        is_safe = not @options.protected.any(rect => rect.y < end < rect.y + rect.height)
+        is_safe = not kept_whole.any(rect => rect.y < end < rect.y + rect.height)
         if allowed.min <= end - origin <= allowed.max and is_safe and is_wanted(end) {
           ends.add(end)
         }
@@ -142,7 +168,7 @@ fn expect_overlaps(job: Job, pages: [Page], owner: [List<Int>]) {
   }
 }
 
-// No region is drawn over another, and they all line up as they do in the picture.
+// No region is drawn over another, and all but the header line up as they do in the picture.
 fn expect_placed(page: Page) {
   var drawn = Set<(Int, Int)>()
   for region in page.regions {
@@ -154,7 +180,15 @@ fn expect_placed(page: Page) {
     }
   }
 
-  expect Set.of(page.regions.map(region => region.source.y - region.page_y)).size == 1
+  others = page.regions.filter(region => region.kind is not :header)
+  expect Set.of(others.map(region => region.source.y - region.page_y)).size == 1
+}
+
+fn expect_header(job: Job, page: Page) {
+  start = page.regions.filter(region => region.kind is :body).map(region => region.source.y).min()
+  wanted = job.header_at(start else panic("a page has no body"))
+  shown = page.regions.first_where(region => region.kind is :header)
+  expect shown?.source.y == wanted?.top
 }
 
 fn expect_whole(rect: Rect, owner: [List<Int>]) {
@@ -172,8 +206,12 @@ fn expect_rules(job: Job) {
   owner = owners(job, pages)
   expect_heights(job, pages)
   expect_overlaps(job, pages, owner)
-  for page in pages { expect_placed(page) }
-  for rect in job.options.protected { expect_whole(rect, owner) }
+  for page in pages {
+    expect_placed(page)
+    expect_header(job, page)
+  }
+
+  for rect in job.kept_whole() { expect_whole(rect, owner) }
   if job.can_divide(y => job.is_blank_row(y - 1) or job.is_blank_row(y)) {
     expect severed(job, owner).is_empty()
   }
