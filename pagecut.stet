@@ -8,6 +8,7 @@ import ./src/ink { InkMap }
 import ./src/pages { Seam, lay_out, times_printed }
 import ./src/pictures
 import ./src/plan { choose_cuts }
+import ./src/recurring { recurring_header }
 import ./src/seams { seam_of, with_overlap }
 import ./src/stepped { stepped_cuts }
 import ./src/straight { straight_cuts }
@@ -31,6 +32,8 @@ pub data Options {
   protected: List<Rect> = [],
   // Each is kept whole, and printed again on the pages that begin among the rows that it heads.
   headers: List<Header> = [],
+  // Whether cuts favor the places just above what find_headers finds. That alone repeats nothing.
+  seek_headers: Bool = true,
   // The paper's brightness, which is estimated if it isn't given.
   background: u8? = none,
   // How far a pixel's brightness may be from the background's without being ink.
@@ -66,6 +69,18 @@ pub fn estimate_background(picture: Picture, tolerance: u8 = default_tolerance) 
   background.estimate_background(picture, tolerance)
 }
 
+// Finds a header that recurs pixel for pixel, with blank rows above and below it, and returns each
+// occurrence. To have them printed again, pass them to `split` as Options.headers. It's a guess:
+// any line that recurs far enough apart can pass for a header. Of the options, only the background
+// and the tolerance matter here.
+pub fn find_headers(picture: Picture, options: Options = Options {}) -> List<Header> {
+  if picture.pixels.is_empty() { return [] }
+  recurring_header(
+    picture,
+    background.blank_rows(picture, paper_of(picture, options), options.tolerance),
+  )
+}
+
 // Divides a picture into pages. Each page takes the next of the heights, and the last of those is
 // used for all the rest. A picture with no pixels has no pages.
 pub fn split(picture: Picture, heights: [PageHeight], options: Options = Options {}) -> List<Page>
@@ -95,13 +110,14 @@ fn find_seams(picture: Picture, heights: [PageHeight], options: Options) -> List
   min_gutter = options.min_gutter else picture.width.ceil_div(80)
   max_step = options.max_step else page_height.ceil_div(8)
 
-  paper = options.background else estimate_background(picture, options.tolerance)
+  paper = paper_of(picture, options)
   var ink = InkMap.new(picture, paper, options.tolerance)
   for rect in options.protected { ink.protect(rect) }
   for header in options.headers { ink.protect(header.rect(picture.width)) }
 
   is_blank = background.blank_rows(picture, paper, options.tolerance)
-  header_map = HeaderMap.new(options.headers, is_blank, page_height)
+  found = if options.seek_headers { recurring_header(picture, is_blank) } else { [] }
+  header_map = HeaderMap.new(options.headers, found, is_blank, page_height)
 
   places = straight_cuts(ink, page_height) + stepped_cuts(ink, max_step, min_gutter)
   var candidates = places.map(cut => header_map.adjust(with_overlap(cut, overlap)))
@@ -112,6 +128,10 @@ fn find_seams(picture: Picture, heights: [PageHeight], options: Options) -> List
     header = header_map.after(cut).map(repeated => repeated.rect(picture.width))
     seam_of(cut, header, ink, overlap, min_gutter)
   })
+}
+
+fn paper_of(picture: Picture, options: Options) -> u8 {
+  options.background else estimate_background(picture, options.tolerance)
 }
 
 fn check_headers(given: [Header], picture: Picture) {

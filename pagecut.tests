@@ -208,3 +208,24 @@ test "a header that's empty, outside the picture or as tall as a page is refused
   tall = Header { top: 0, bottom: 5 }
   expect split(bars([9]), up_to(5), Options { headers: [tall] }) fails :stuck(5)
 }
+
+// A header at rows 0 and 17, each followed by lines that are one row tall.
+fn two_sections() -> Picture {
+  header = ".##.#... .#..#... ........ "
+  lines = ".###.... ........ "
+  sketch("{header}{lines.repeat(7)}{header}{".#...... ........ ".repeat(7)}")
+}
+
+test "a cut favors the place above a header that recurs, and repeats nothing unasked" {
+  expect heights_of(split(two_sections(), up_to(22))) == [17, 17]
+  expect heights_of(split(two_sections(), up_to(22), Options { seek_headers: false })) == [22, 12]
+  expect header_tops(split(two_sections(), up_to(12))) == [-1, -1, -1]
+}
+
+test "the headers that were found can be repeated" {
+  found = find_headers(two_sections())
+  expect found
+    == [Header { top: 0, bottom: 2, until: 16 }, Header { top: 17, bottom: 19, until: 33 }]
+  expect header_tops(split(two_sections(), up_to(10), Options { headers: found }))
+    == [-1, 0, -1, 17]
+}

@@ -12,19 +12,27 @@ pub fn Header.rect(self, width: Size) -> Rect {
 // What the headers mean for a cut at each row.
 pub type HeaderMap { repeated: List<Header?>, awkwardness: List<Int> }
 
-// Where several headers apply, a page repeats the lowest one.
-pub fn HeaderMap.new(headers: [Header], is_blank: [Bool], page_height: Int) -> HeaderMap {
+// Only the given headers are repeated, and where several apply, a page repeats the lowest one.
+pub fn HeaderMap.new(
+  given: [Header],
+  found: [Header],
+  is_blank: [Bool],
+  page_height: Int,
+) -> HeaderMap {
   rows = is_blank.size
-  var repeated = List<Header?>.filled(rows, none), awkwardness = List.filled(rows, 0)
-  worth = page_height.ceil_div(4)
-  for header in headers.sorted_by(header => header.top) {
+  var repeated = List<Header?>.filled(rows, none)
+  for header in given.sorted_by(header => header.top) {
     for row in header.bottom..min(header.until, rows) { repeated[row] = header }
 
     // A page that opens with a header of its own needs no other.
-    for row in first_cut_above(header, is_blank)..=header.top {
-      repeated[row] = none
-      awkwardness[row] = -worth
-    }
+    for row in first_cut_above(header, is_blank)..=header.top { repeated[row] = none }
+  }
+
+  headers = given + found
+  worth = page_height.ceil_div(4)
+  var awkwardness = List.filled(rows, 0)
+  for header in headers {
+    for row in first_cut_above(header, is_blank)..=header.top { awkwardness[row] = -worth }
   }
 
   // A header shouldn't be stranded at the foot of a page.

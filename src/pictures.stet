@@ -40,3 +40,10 @@ pub fn Picture.row(self, y: Int) -> [u8] {
 
   @pixels[y * @width..(y + 1) * @width]
 }
+
+// The pixels of the rows from top up to bottom.
+pub fn Picture.rows(self, top: Int, bottom: Int) -> [u8] {
+  require 0 <= top <= bottom <= @height
+
+  @pixels[top * @width..bottom * @width]
+}

@@ -1,0 +1,76 @@
+// Finds a header that occurs several times in a picture.
+import ./headers { Header }
+import ./pictures { Picture }
+
+// A run of rows with ink, between blank ones. It's usually one line of text.
+data Block { top: Size, bottom: Size }
+
+// What a header heads, with the header itself, is at least this many times as tall as the header.
+const section_ratio = 4
+
+// Returns each occurrence of the picture's header, or nothing if it has none. The header starts
+// with the first block that recurs pixel for pixel, and takes in the blocks that always follow that
+// one.
+pub fn recurring_header(picture: Picture, is_blank: [Bool]) -> List<Header> {
+  blocks = blocks_of(is_blank)
+  var occurrences = Map<[u8], List<Int>>()
+  for index, block in blocks {
+    occurrences.get_or_insert(picture.rows(block.top, block.bottom), []).push(index)
+  }
+
+  for _, starts in occurrences {
+    if starts.size < 2 or is_plain(picture, blocks[starts[0]]) { continue }
+    count = header_blocks(picture, blocks, starts)
+    if count == 0 { continue }
+
+    return List.filled_by(starts.size, i => {
+      next = starts.get(i + 1) else blocks.size
+      bottom = blocks[starts[i] + count - 1].bottom
+      Header { top: blocks[starts[i]].top, bottom, until: blocks[next - 1].bottom }
+    })
+  }
+
+  []
+}
+
+fn blocks_of(is_blank: [Bool]) -> List<Block> {
+  var blocks = List<Block>()
+  for y, blank in is_blank {
+    if blank { continue }
+    if y == 0 or is_blank[y - 1] { blocks.push(Block { top: y, bottom: y }) }
+    blocks[blocks.size - 1].bottom = y + 1
+  }
+
+  blocks
+}
+
+// A rule or a line of dashes is the same all the way down.
+fn is_plain(picture: Picture, block: Block) -> Bool {
+  picture.rows(block.top, block.bottom - 1) == picture.rows(block.top + 1, block.bottom)
+}
+
+// How many blocks make up a header that begins at each of these. It's 0 if they're too close
+// together to be headers, or if the last of them heads nothing.
+fn header_blocks(picture: Picture, blocks: [Block], starts: [Int]) -> Int {
+  var spacing = picture.height
+  for i in 1..starts.size {
+    spacing = min(spacing, blocks[starts[i]].top - blocks[starts[i - 1]].top)
+  }
+
+  first = starts[0]
+  most = blocks.size - 1 - starts[starts.size - 1]
+  for count in 0..most {
+    if (blocks[first + count].bottom - blocks[first].top) * section_ratio > spacing { return count }
+    if count == 0 { continue }
+    wanted = with_gap_above(picture, blocks, first + count)
+    if starts.any(start => with_gap_above(picture, blocks, start + count) != wanted) {
+      return count
+    }
+  }
+
+  most
+}
+
+fn with_gap_above(picture: Picture, blocks: [Block], index: Int) -> [u8] {
+  picture.rows(blocks[index - 1].bottom, blocks[index].bottom)
+}
