@@ -1,0 +1,73 @@
+// Splits pictures of a realistic size, checks the pages, and prints how long each took.
+import pagecut { Options, Page, PageHeight, Picture, split }
+import random { Rng }
+
+const width = 1000
+const height = 100_000
+const page_height = 1400
+
+fn paint(edit pixels: [u8], left: Int, right: Int, top: Int, bottom: Int, level: u8) {
+  for y in top..min(bottom, height) { pixels[y * width + left..y * width + right].fill(level) }
+}
+
+// Lines of upright strokes, with a gap of 6 rows after each.
+fn write_lines(edit pixels: [u8], left: Int, right: Int, top: Int, edit rng: Rng) {
+  for y in top..height by 24 {
+    for x in left..right - rng.below(60) by 5 {
+      paint(edit pixels, x, x + 2, y + rng.below(6), y + 18, 20)
+    }
+  }
+}
+
+// Three columns, whose gaps are level with each other only if the stagger is 0.
+fn text(stagger: Int) -> Picture {
+  var pixels = List.filled(width * height, u8(255)), rng = random.new(1)
+  for column in 0..3 {
+    write_lines(edit pixels, 40 + 320 * column, 320 + 320 * column, stagger * column, edit rng)
+  }
+
+  Picture.new(width, height, pixels) catch _ { panic("the size is right") }
+}
+
+// Strips of noise side by side, where every cut crosses ink and many are worth stepping.
+fn noise(strips: Int) -> Picture {
+  var pixels = List.filled(width * height, u8(255)), rng = random.new(1)
+  pitch = width / strips
+  for y in 0..height {
+    for strip in 0..strips {
+      start = y * width + strip * pitch
+      pixels[start..start + pitch - 15].copy_from(rng.bytes(pitch - 15))
+    }
+  }
+
+  Picture.new(width, height, pixels) catch _ { panic("the size is right") }
+}
+
+fn timed(name: Str, picture: Picture, heights: [PageHeight], is_clean: Bool) {
+  start = Clock.monotonic()
+  pages = split(picture, heights, Options { background: if is_clean { none } else { 255 } })
+  Console.print("{name}: {pages.size} pages in {Clock.monotonic() - start}")
+
+  if pages.sum(body_area) != width * height { panic("the bodies don't add up to the picture") }
+  if pages.any(page => page.height > page_height) { panic("a page is too tall") }
+  if pages[1..].any(page => page.starts_in_ink == is_clean) { panic("a cut is in the wrong place") }
+}
+
+fn body_area(page: Page) -> Int {
+  page.regions.sum(region => Int(region.kind is :body) * region.source.width * region.source.height)
+}
+
+fn main() {
+  same = [PageHeight { max: page_height }]
+  level = text(0)
+  timed("level columns", level, same, true)
+  timed(
+    "100 different heights",
+    level,
+    List.filled_by(100, i => PageHeight { max: page_height - i }),
+    true,
+  )
+  timed("staggered columns", text(9), same, true)
+  timed("2 strips of noise", noise(2), same, false)
+  timed("40 strips of noise", noise(40), same, false)
+}
