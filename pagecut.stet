@@ -104,6 +104,21 @@ pub fn split(picture: Picture, heights: [PageHeight], options: Options = Options
   laid_out
 }
 
+// Draws one of a picture's pages. Whatever its regions don't cover has the paper's brightness.
+pub fn render(picture: Picture, page: Page, paper: u8) -> Picture {
+  var pixels = List.filled(picture.width * page.height, paper)
+  for region in page.regions {
+    source = region.source
+    for row in 0..source.height {
+      start = (region.page_y + row) * picture.width + source.x
+      from = picture.row(source.y + row)[source.x..source.x + source.width]
+      pixels[start..start + source.width].copy_from(from)
+    }
+  }
+
+  Picture.new(picture.width, page.height, pixels) catch _ { panic("the pixels were made to fit") }
+}
+
 fn find_seams(picture: Picture, heights: [PageHeight], options: Options) -> List<Seam> {
   page_height = min(typical_height(heights), picture.height)
   overlap = options.overlap else min(page_height.ceil_div(50), page_height - 1)

@@ -229,3 +229,9 @@ test "the headers that were found can be repeated" {
   expect header_tops(split(two_sections(), up_to(10), Options { headers: found }))
     == [-1, 0, -1, 17]
 }
+
+test "a rendered page has its regions, and paper beside a step" {
+  picture = sketch(staggered)
+  second = split(picture, up_to(6), Options { background: 255, max_step: 2 })[1]
+  expect render(picture, second, 128) == sketch("##.++++ ##.++++ ##..... ##...## ##...##")
+}
