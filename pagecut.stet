@@ -42,8 +42,8 @@ pub data Options {
   overlap: Size? = none,
   // The least blank space that separates two columns. By default it's an eightieth of the width.
   min_gutter: GutterWidth? = none,
-  // The most rows between a cut's highest and lowest parts. By default it's an eighth of a page,
-  // and 0 keeps every cut straight.
+  // The most rows between a cut's highest and lowest parts, where 0 keeps every cut straight. The
+  // search takes longer as this grows. By default it's an eighth of a page, or the width if less.
   max_step: Size? = none,
 }
 
@@ -120,10 +120,12 @@ pub fn render(picture: Picture, page: Page, paper: u8) -> Picture {
 }
 
 fn find_seams(picture: Picture, heights: [PageHeight], options: Options) -> List<Seam> {
+  if picture.height <= heights[0].max { return [] }
+
   page_height = min(typical_height(heights), picture.height)
   overlap = options.overlap else min(page_height.ceil_div(50), page_height - 1)
   min_gutter = options.min_gutter else picture.width.ceil_div(80)
-  max_step = options.max_step else page_height.ceil_div(8)
+  max_step = options.max_step else min(page_height.ceil_div(8), picture.width)
 
   paper = paper_of(picture, options)
   var ink = InkMap.new(picture, paper, options.tolerance)

@@ -235,3 +235,16 @@ test "a rendered page has its regions, and paper beside a step" {
   second = split(picture, up_to(6), Options { background: 255, max_step: 2 })[1]
   expect render(picture, second, 128) == sketch("##.++++ ##.++++ ##..... ##...## ##...##")
 }
+
+test "the largest sizes that can be asked for don't overflow" {
+  huge = 1 << 56
+  options = Options {
+    overlap: huge,
+    max_step: huge,
+    min_gutter: each(1, huge),
+    tolerance: each(0, 255),
+  }
+
+  heights = [PageHeight { max: 3 }, PageHeight { min: Int.max_value(), max: Int.max_value() }]
+  expect split(sketch(staggered), heights, options).size == 2
+}
