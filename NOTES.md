@@ -20,3 +20,25 @@
 4. A rectangle that I protected is whole on one page.
 5. Wherever a cut does pass through ink, the next page says so, and repeats the rows above it.
 6. My picture isn't refused if straight cuts could divide it.
+
+## Other rules that a user would notice
+- A cut crosses ink where it parts two inked pixels that touch, even by a corner. So one blank row
+  is band enough.
+- There's one background for the whole picture. It's the commonest brightness, unless another fills
+  both side margins and also runs clear across the picture between two things. A sidebar or a
+  vertical rule is ink.
+- Rules 3 and 6 only count cuts that miss the protected rectangles and the caller's headers.
+- A cut steps only in a gutter that has no ink and nothing protected, from `min_gutter` rows above
+  the cut to `min_gutter` rows below it. It never steps if a straight cut within the same rows would
+  do as little harm.
+- All of a cut is below all of the one before it.
+- An overlap covers only the columns whose ink was crossed. Room for it is left above the cut's
+  highest part, so a page that follows a stepped cut may begin with a few empty rows.
+- The "page" in the options' defaults is the shortest height after the first, or the only one, or
+  the picture's height if that's less. They round up, but the default overlap is less than a page.
+- Where several headers apply, a page repeats the lowest. A page that opens with one of the caller's
+  headers, after nothing but blank rows, repeats none.
+- `find_headers` takes the first run of inked rows that recurs pixel for pixel, with the runs that
+  always follow it. It passes over plain rules, and anything that's taller than a quarter of the
+  distance between its occurrences, or whose last occurrence has nothing below it.
+- A picture with no pixels has no pages. Blank rows are never dropped, so a page can be all blank.
