@@ -248,3 +248,15 @@ test "the largest sizes that can be asked for don't overflow" {
   heights = [PageHeight { max: 3 }, PageHeight { min: Int.max_value(), max: Int.max_value() }]
   expect split(sketch(staggered), heights, options).size == 2
 }
+
+test "a picture with no pixels has no headers" {
+  expect find_headers(each(Picture.new(0, 9, []), Picture.new(9, 0, []))).is_empty()
+}
+
+test "a failure's message says where the trouble is" {
+  expect "{SplitError.stuck(120)}".contains("row 120")
+  expect "{SplitError.bad_height(2)}".contains("page height 2")
+  expect "{SplitError.bad_header(3)}".contains("header 3")
+  wrong = WrongSize { width: 2, height: 2, pixel_count: 3 }
+  expect "{wrong}" == "3 pixels don't make a picture of 2 by 2"
+}
