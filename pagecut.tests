@@ -56,6 +56,20 @@ test "the caller's background overrides the estimate" {
   expect heights_of(split(sketch("# # . . . . ."), up_to(5), Options { background: 0 }))[0] == 2
 }
 
+test "the caller's tolerance decides what's ink" {
+  // The gray line is 127 from the paper.
+  picture = sketch("...... ...... ..++.. ..++.. ..++.. ......")
+  expect heights_of(split(picture, up_to(4), Options { tolerance: 126 })) == [2, 4]
+  expect heights_of(split(picture, up_to(4), Options { tolerance: 127 })) == [4, 2]
+}
+
+test "by default, ink is more than 16 from the background" {
+  shade: u8 = each(238, 239)
+  picture = Picture.new(1, 6, [255, 255, shade, shade, shade, 255])
+  first = split(picture, up_to(4), Options { background: 255 })[0]
+  expect first.height == if shade == 238 { 2 } else { 4 }
+}
+
 test "a picture with no pixels has no pages" {
   expect split(each(Picture.new(0, 9, []), Picture.new(9, 0, [])), up_to(5)).is_empty()
 }
@@ -117,6 +131,23 @@ test "the default overlap is a fiftieth of a page, and always leaves room" {
   expect heights_of(split(bars([0, 3]), up_to(1))) == [1, 1, 1]
 }
 
+// The rows that the second page repeats, in a picture that's ink all the way down.
+fn default_overlap(rows: Int, maxes: [Int]) -> Int {
+  heights = maxes.map(most => PageHeight { max: most })
+  laid_out = split(bars([0, rows]), heights, Options { background: 255 }) catch _ { return -1 }
+  sources(laid_out[1], :overlap).sum(rect => rect.height)
+}
+
+// The defaults go by the shortest page after the first, or by the picture if that's shorter.
+test default_overlap {
+  900, [101]           => 3
+  900, [50, 300]       => 6
+  900, [500, 100]      => 2
+  900, [500, 300, 200] => 4
+  900, [500, 200, 300] => 4
+  150, [50, 5000]      => 3
+}
+
 test "pages of one exact height can have overlaps" {
   exact = [PageHeight { min: 10, max: 10 }]
   expect heights_of(split(bars([0, 20]), exact, Options { overlap: 2 })) == [10, 10, 4]
@@ -153,6 +184,39 @@ test "a step keeps to its limits" {
   expect split(sketch(staggered), up_to(6), Options { ..options, background: 255 })[1].starts_in_ink
 }
 
+// Whether a cut with the default sizes steps between two columns. The left one's only gap is `drop`
+// rows above the right one's, which is at the foot of the first page.
+fn steps_by_default(width: Int, gutter: Int, page_height: Int, drop: Int) -> Bool {
+  rows = page_height + 5
+  pixels = List.filled_by(width * rows, i => {
+    (x, y) = (i % width, i / width)
+    is_ink = if x < 2 { y != page_height - drop - 1 } else { x >= 2 + gutter and y != page_height }
+    u8(if is_ink { 0 } else { 255 })
+  })
+
+  picture = Picture.new(width, rows, pixels) catch _ { panic("the size is right") }
+  laid_out = split(picture, up_to(page_height), Options { background: 255 }) catch _ {
+    panic("straight cuts could divide it")
+  }
+
+  not laid_out[1].starts_in_ink
+}
+
+test steps_by_default {
+  // A gutter is an eightieth of the width.
+  80, 1, 16, 1  => true
+  81, 1, 16, 1  => false
+  240, 2, 16, 1 => false
+  240, 3, 16, 1 => true
+  // A step is at most an eighth of a page,
+  40, 1, 32, 4  => true
+  40, 1, 32, 5  => false
+  40, 1, 33, 5  => true
+  // and at most the width.
+  5, 1, 80, 5   => true
+  5, 1, 80, 6   => false
+}
+
 test "a cut steps around protected rectangles that no straight cut could miss" {
   protected = [
     Rect { x: 0, y: 0, width: 15, height: 7 },
@@ -181,6 +245,14 @@ test "a header goes above the overlap, and both count toward the page's height" 
     Region { kind: :body, source: Rect { x: 0, y: 10, width: 40, height: 7 }, page_y: 3 },
   ]
   expect split(bars([0, 18]), up_to(10), options).size == 3
+}
+
+test "all the rows of a tall header are repeated" {
+  options = Options { headers: [Header { top: 1, bottom: 6 }], overlap: 0 }
+  expect split(bars([0, 15]), up_to(10), options)[1].regions == [
+    Region { kind: :header, source: Rect { x: 0, y: 1, width: 40, height: 5 }, page_y: 0 },
+    Region { kind: :body, source: Rect { x: 0, y: 10, width: 40, height: 5 }, page_y: 5 },
+  ]
 }
 
 test "a header is repeated only over the rows that it heads, and the lowest one wins" {
@@ -228,6 +300,27 @@ test "the headers that were found can be repeated" {
     == [Header { top: 0, bottom: 2, until: 16 }, Header { top: 17, bottom: 19, until: 33 }]
   expect header_tops(split(two_sections(), up_to(10), Options { headers: found }))
     == [-1, 0, -1, 17]
+}
+
+test "headers are sought with the caller's background and tolerance" {
+  gray = Picture.new(8, 34, two_sections().pixels.map(pixel => max(pixel, 200)))
+  expect find_headers(gray, Options { tolerance: 54 }).size == 2
+  expect find_headers(gray, each(Options { tolerance: 55 }, Options { background: 0 })).is_empty()
+
+  // Specks in the blank rows hide the header, unless they're within the tolerance.
+  specked = Picture.new(8, 34, List.filled_by(8 * 34, i => {
+    if i % 8 == 7 { 200 } else { two_sections().pixels[i] }
+  }))
+
+  expect heights_of(split(specked, up_to(22), Options { tolerance: 55 })) == [17, 17]
+}
+
+test "a rendered page has its header, then its overlap, and then its body" {
+  picture = sketch("#.. .#. ..# #.# ### .## ##. .#.")
+  options = Options { headers: [Header { top: 0, bottom: 3 }], background: 255, overlap: 1 }
+  second = split(picture, [PageHeight { min: 6, max: 6 }], options)[1]
+  expect render(picture, second, 128) == sketch("#.. .#. ..# .## ##. .#.")
+  expect second.regions.map(region => region.kind) == [:header, :overlap, :body]
 }
 
 test "a rendered page has its regions, and paper beside a step" {
