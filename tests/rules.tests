@@ -1,9 +1,11 @@
 // Tries the rules in NOTES.md on random pictures. The checks go pixel by pixel, and use nothing of
-// the package's but its answer.
-import pagecut { Header, Options, Page, PageHeight, Picture, Rect, split }
+// the package's but its answers.
+import pagecut { Header, Options, Page, PageHeight, Picture, Rect }
+import pagecut { estimate_background, render, split }
 import random { Rng }
 
-data Job { picture: Picture, heights: List<PageHeight>, options: Options }
+// A call of split, and which of the picture's pixels are ink.
+data Job { picture: Picture, heights: List<PageHeight>, options: Options, inked: List<Bool> }
 
 fn random_rect(edit rng: Rng, width: Int, height: Int) -> Rect {
   Rect {
@@ -14,50 +16,104 @@ fn random_rect(edit rng: Rng, width: Int, height: Int) -> Rect {
   }
 }
 
-fn random_job(edit rng: Rng) -> Job {
+fn random_heights(edit rng: Rng, shortest: Int, tallest: Int) -> List<PageHeight> {
+  List.filled_by(1 + rng.below(3), _ => {
+    most = shortest + rng.below(tallest - shortest + 1)
+    PageHeight { max: most, min: 1 + rng.below(2) * rng.below(most) }
+  })
+}
+
+// A brightness that's from `least` to `most` away from the paper's.
+fn random_shade(edit rng: Rng, paper: Int, least: Int, most: Int) -> u8 {
+  distance = least + rng.below(min(most, max(paper, 255 - paper)) - least + 1)
+  is_darker = paper + distance > 255 or (distance <= paper and rng.below(2) == 0)
+  u8(if is_darker { paper - distance } else { paper + distance })
+}
+
+// A small picture of blots on paper of any brightness, where each option may be left out.
+fn small_job(edit rng: Rng) -> Job {
   width = 1 + rng.below(10)
   height = 1 + rng.below(28)
+  paper = [255, 0, rng.below(256)][rng.below(3)]
+  tolerance = u8([16, 0, rng.below(100)][rng.below(3)])
   blots = List.filled_by(rng.below(14), _ => random_rect(edit rng, width, height))
   pixels = List.filled_by(width * height, i => {
-    is_inked = blots.any(blot => blot.contains(i % width, i / width))
-    u8(if is_inked { rng.below(239) } else { 239 + rng.below(17) })
-  })
-
-  heights = List.filled_by(1 + rng.below(3), _ => {
-    most = 1 + rng.below(12)
-    PageHeight { max: most, min: 1 + rng.below(2) * rng.below(most) }
+    if blots.any(blot => blot.contains(i % width, i / width)) {
+      random_shade(edit rng, paper, tolerance + 1, 255)
+    } else {
+      random_shade(edit rng, paper, 0, tolerance)
+    }
   })
 
   headers = List.filled_by(rng.below(2) * rng.below(3), _ => {
     top = rng.below(height)
-    Header { top, bottom: min(top + 1 + rng.below(3), height), until: top + rng.below(30) }
+    Header { top, bottom: min(top + 1 + rng.below(5), height), until: top + rng.below(30) }
   })
 
-  options = Options {
-    headers,
-    background: 255,
-    overlap: rng.below(4),
-    max_step: rng.below(6),
-    min_gutter: 1 + rng.below(2),
-    protected: List.filled_by(rng.below(3), _ => random_rect(edit rng, width, height)),
+  var options = Options { headers, tolerance, seek_headers: rng.below(2) == 0 }
+  options.protected = List.filled_by(rng.below(3), _ => random_rect(edit rng, width, height))
+  if rng.below(4) > 0 { options.background = u8(paper) }
+  if rng.below(4) > 0 { options.overlap = rng.below(4) }
+  if rng.below(4) > 0 { options.max_step = rng.below(6) }
+  if rng.below(4) > 0 { options.min_gutter = 1 + rng.below(2) }
+
+  // The blots may cover more than the paper does. The rules then go by whatever was estimated.
+  picture = Picture.new(width, height, pixels)
+  background = options.background else estimate_background(picture, tolerance)
+  inked = pixels.map(pixel => (Int(pixel) - background).abs() > tolerance)
+  Job { picture, heights: random_heights(edit rng, 1, 12), options, inked }
+}
+
+// Columns of text and figures on noisy paper, light or dark, with no options at all. What's ink is
+// known from how it was drawn, so this tries the estimate of the background too.
+fn ordinary_job(edit rng: Rng) -> Job {
+  width = 40 + rng.below(140)
+  height = 60 + rng.below(140)
+  columns = 1 + rng.below(3)
+  pitch = (width - 12) / columns
+  var inked = List.filled(width * height, false)
+  for column in 0..columns {
+    left = 6 + column * pitch
+    var top = rng.below(6)
+    while top < height {
+      bottom = top + if rng.below(8) == 0 { 10 + rng.below(70) } else { 3 + rng.below(5) }
+      for x in left..left + pitch - rng.below(5) by 3 {
+        for y in top + rng.below(2)..min(bottom, height) { inked[y * width + x] = true }
+      }
+
+      top = bottom + 1 + rng.below(3)
+    }
   }
 
-  Job { picture: Picture.new(width, height, pixels), heights, options }
+  paper = [255, 0, 215 + rng.below(40), rng.below(40)][rng.below(4)]
+  pixels = inked.map(is_ink => {
+    if is_ink {
+      random_shade(edit rng, paper, 60, 255)
+    } else {
+      random_shade(edit rng, paper, 0, 5)
+    }
+  })
+
+  picture = Picture.new(width, height, pixels)
+  Job { picture, heights: random_heights(edit rng, 20, 110), options: Options {}, inked }
 }
 
 fn Job.height_of(self, page: Int) -> PageHeight { @heights[min(page, @heights.size - 1)] }
 
 fn Job.is_ink(self, x: Int, y: Int) -> Bool {
-  0 <= x < @picture.width
-    and 0 <= y < @picture.height
-    and @picture.pixels[y * @picture.width + x] < 239
+  0 <= x < @picture.width and 0 <= y < @picture.height and @inked[y * @picture.width + x]
 }
 
 fn Job.is_blank_row(self, y: Int) -> Bool {
   every x in 0..@picture.width { not @is_ink(x, y) }
 }
 
-fn Job.overlap(self) -> Int { @options.overlap else panic("every job sets it") }
+fn Job.overlap(self) -> Int {
+  if @options.overlap is some(rows) { return rows }
+  var page = @picture.height
+  for index in 1..=@heights.size { page = min(page, @height_of(index).max) }
+  if page == 1 { 0 } else { (page + 49) / 50 }
+}
 
 // The header that a page repeats if it begins at this row.
 fn Job.header_at(self, y: Int) -> Header? {
@@ -70,11 +126,13 @@ fn Job.header_at(self, y: Int) -> Header? {
   applying.sorted_by(header => header.top).last()
 }
 
+fn Job.rect_of(self, header: Header) -> Rect {
+  Rect { x: 0, y: header.top, width: @picture.width, height: header.bottom - header.top }
+}
+
 // The protected rectangles and the headers.
 fn Job.kept_whole(self) -> List<Rect> {
-  @options.protected + @options.headers.map(header => {
-    Rect { x: 0, y: header.top, width: @picture.width, height: header.bottom - header.top }
-  })
+  @options.protected + @options.headers.map(header => @rect_of(header))
 }
 
 // The rows that a page repeats if it begins with a straight cut at this row.
@@ -90,6 +148,10 @@ fn Job.repeated_at(self, y: Int) -> Int {
 // Whether straight cuts that miss what's protected can divide the picture, at rows that are wanted.
 fn Job.can_divide(self, is_wanted: fn(Int) -> Bool) -> Bool {
   kept_whole = @kept_whole()
+  is_usable = List.filled_by(@picture.height, y => {
+    y > 0 and is_wanted(y) and not kept_whole.any(rect => rect.y < y < rect.y + rect.height)
+  })
+
   var starts = Set.of([0])
   for page in 0..@picture.height {
     allowed = @height_of(page)
@@ -98,10 +160,7 @@ fn Job.can_divide(self, is_wanted: fn(Int) -> Bool) -> Bool {
       origin = start - @repeated_at(start)
       if @picture.height - origin <= allowed.max { return true }
       for end in start + 1..@picture.height {
-        is_safe = not kept_whole.any(rect => rect.y < end < rect.y + rect.height)
-        if allowed.min <= end - origin <= allowed.max and is_safe and is_wanted(end) {
-          ends.add(end)
-        }
+        if allowed.min <= end - origin <= allowed.max and is_usable[end] { ends.add(end) }
       }
     }
 
@@ -134,11 +193,12 @@ fn severed(job: Job, owner: [List<Int>]) -> List<(Int, Int)> {
   var found = List<(Int, Int)>()
   for y, row in owner {
     for x, page in row {
+      if not job.is_ink(x, y) { continue }
       touches = any near_y in y - 1..y + 2 {
         any near_x in x - 1..x + 2 { job.is_ink(near_x, near_y) and owner[near_y][near_x] < page }
       }
 
-      if job.is_ink(x, y) and touches { found.push((x, y)) }
+      if touches { found.push((x, y)) }
     }
   }
 
@@ -160,6 +220,14 @@ fn expect_overlaps(job: Job, pages: [Page], owner: [List<Int>]) {
     overlaps = page.regions.filter(region => region.kind is :overlap)
     expect page.starts_in_ink == not on_page.is_empty()
     expect page.starts_in_ink or overlaps.is_empty()
+    for region in overlaps {
+      // It's no taller than was asked for, and ends where the page's body begins.
+      Rect { x, y, width, height } = region.source
+      expect height == min(job.overlap(), y + height)
+      expect owner[y + height][x..x + width].all(page_below => page_below == index)
+      expect owner[y + height - 1][x..x + width].all(page_above => page_above < index)
+    }
+
     for (x, y) in on_page {
       for above in max(y - job.overlap(), 0)..y {
         expect overlaps.any(region => region.source.contains(x, above))
@@ -168,17 +236,22 @@ fn expect_overlaps(job: Job, pages: [Page], owner: [List<Int>]) {
   }
 }
 
-// No region is drawn over another, and all but the header line up as they do in the picture.
-fn expect_placed(page: Page) {
-  var drawn = Set<(Int, Int)>()
+// No region is drawn over another, all but the header line up as they do in the picture, and the
+// rendered page has just those regions.
+fn expect_placed(picture: Picture, page: Page) {
+  var drawn = List<u8?>.filled(picture.width * page.height, none)
   for region in page.regions {
-    for y in region.page_y..region.page_y + region.source.height {
+    for row in 0..region.source.height {
       for x in region.source.x..region.source.x + region.source.width {
-        expect not drawn.has((x, y))
-        drawn.add((x, y))
+        at = (region.page_y + row) * picture.width + x
+        expect drawn[at] is none
+        drawn[at] = picture.pixels[(region.source.y + row) * picture.width + x]
       }
     }
   }
+
+  expect render(picture, page, 77)
+    == Picture.new(picture.width, page.height, drawn.map(pixel => pixel else 77))
 
   others = page.regions.filter(region => region.kind is not :header)
   expect Set.of(others.map(region => region.source.y - region.page_y)).size == 1
@@ -187,8 +260,11 @@ fn expect_placed(page: Page) {
 fn expect_header(job: Job, page: Page) {
   start = page.regions.filter(region => region.kind is :body).map(region => region.source.y).min()
   wanted = job.header_at(start else panic("a page has no body"))
-  shown = page.regions.first_where(region => region.kind is :header)
-  expect shown?.source.y == wanted?.top
+  shown = page.regions.filter(region => region.kind is :header)
+  expect shown.size == Int(wanted is not none)
+  if wanted is some(header) {
+    expect shown[0].source == job.rect_of(header) and shown[0].page_y == 0
+  }
 }
 
 fn expect_whole(rect: Rect, owner: [List<Int>]) {
@@ -207,7 +283,7 @@ fn expect_rules(job: Job) {
   expect_heights(job, pages)
   expect_overlaps(job, pages, owner)
   for page in pages {
-    expect_placed(page)
+    expect_placed(job.picture, page)
     expect_header(job, page)
   }
 
@@ -217,7 +293,12 @@ fn expect_rules(job: Job) {
   }
 }
 
-test "the rules hold for random pictures" (seed: u64) {
+test "the rules hold for small pictures, with any options" (seed: u64) {
   var rng = random.new(seed)
-  for _ in 0..20 { expect_rules(random_job(edit rng)) }
+  for _ in 0..30 { expect_rules(small_job(edit rng)) }
+}
+
+test "the rules hold for the ordinary call, on light and dark paper" (seed: u64) {
+  var rng = random.new(seed)
+  expect_rules(ordinary_job(edit rng))
 }
