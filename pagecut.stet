@@ -120,6 +120,8 @@ pub fn render(picture: Picture, page: Page, paper: u8) -> Picture {
 }
 
 fn find_seams(picture: Picture, heights: [PageHeight], options: Options) -> List<Seam> {
+  proved require every header in options.headers { header.top < header.bottom <= picture.height }
+
   if picture.height <= heights[0].max { return [] }
 
   page_height = min(typical_height(heights), picture.height)

@@ -11,6 +11,7 @@ pub fn Header.rect(self, width: Size) -> Rect {
 
 // What the headers mean for a cut at each row.
 pub type HeaderMap { repeated: List<Header?>, awkwardness: List<Int> }
+  claim every entry in @repeated { entry is not some(header) or header.top < header.bottom }
 
 // Only the given headers are repeated, and where several apply, a page repeats the lowest one.
 pub fn HeaderMap.new(
@@ -19,6 +20,8 @@ pub fn HeaderMap.new(
   is_blank: [Bool],
   page_height: Int,
 ) -> HeaderMap {
+  proved require every header in given { header.top < header.bottom <= is_blank.size }
+
   rows = is_blank.size
   var repeated = List<Header?>.filled(rows, none)
   for header in given.sorted_by(header => header.top) {

@@ -1,6 +1,8 @@
 // Chooses all the cuts together, as the cheapest route from the top of the picture to its bottom.
 import ./range_min { RangeMin, lesser }
 
+part proofs/plan
+
 // The heights that a page may have, in pixels. The last page of a picture may be below its min.
 pub data PageHeight { max: Int, min: Int = 1 }
 
@@ -15,6 +17,48 @@ pub data Cut {
 
 // The row that lines up with the top of the page that follows the cut.
 pub fn Cut.origin(self) -> Int { @top - @lead }
+
+// The heights that a page may have. The first page is page 0.
+pub spec fn height_of(heights: [PageHeight], page: Int) -> PageHeight {
+  require heights.size > 0, page >= 0
+
+  heights[min(page, heights.size - 1)]
+}
+
+// The cut that a page begins at.
+pub spec fn cut_above(cuts: [Cut], page: Int) -> Cut {
+  require 0 <= page <= cuts.size
+
+  if page == 0 { Cut { top: 0, bottom: 0 } } else { cuts[page - 1] }
+}
+
+// Whether one cut is wholly above the other, and the page between them has an allowed height.
+pub spec fn fits(upper: Cut, lower: Cut, height: PageHeight) -> Bool {
+  upper.bottom < lower.top and height.min <= lower.bottom - upper.top + upper.lead <= height.max
+}
+
+pub spec fn fits_last(upper: Cut, rows: Int, height: PageHeight) -> Bool {
+  rows - upper.top + upper.lead <= height.max
+}
+
+// Whether these cuts, from the top down, divide a picture into pages of the allowed heights.
+pub spec fn divides(cuts: [Cut], heights: [PageHeight], rows: Int) -> Bool {
+  require heights.size > 0
+
+  (every page in 0..cuts.size {
+    fits(cut_above(cuts, page), cuts[page], height_of(heights, page))
+  }) and fits_last(cut_above(cuts, cuts.size), rows, height_of(heights, cuts.size))
+}
+
+pub spec fn is_inside(cut: Cut, rows: Int) -> Bool {
+  0 < cut.top <= cut.bottom < rows and cut.lead >= 0
+}
+
+spec fn is_in_order(cuts: [Cut]) -> Bool {
+  every j in 0..cuts.size {
+    every i in 0..j { cuts[i].top <= cuts[j].top }
+  }
+}
 
 // No pages of the allowed heights get any further down than this row.
 pub data Stuck { row: Int }
@@ -41,10 +85,14 @@ type Stage {
   previous: List<Int>,  // For each cut that has a cost, the cut that its page begins at.
 }
 
-// Returns the best cuts, from the top down. The candidates have to be inside the picture, and in
-// order of their tops. Each page takes the next of the heights, and the last of those repeats.
+// Returns the best cuts, from the top down. Each page takes the next of the heights, and the last
+// of those repeats.
 pub fn choose_cuts(candidates: [Cut], heights: [PageHeight], rows: Size) -> List<Cut> fails Stuck {
   require heights.size > 0
+  proved require is_in_order(candidates) and every cut in candidates { is_inside(cut, rows) }
+  claim if succeeds {
+    divides(result, heights, rows) and every cut in result { candidates.has(cut) }
+  }
 
   cuts = [Cut { top: 0, bottom: 0 }] + candidates
   by_bottom = List.filled_by(cuts.size, i => i).sorted_by(i => cuts[i].bottom)
@@ -55,18 +103,37 @@ pub fn choose_cuts(candidates: [Cut], heights: [PageHeight], rows: Size) -> List
   repeated = heights[heights.size - 1]
   opening = (heights.find_last_where(height => height != repeated) else -1) + 1
   var best: Route? = none, furthest = 0
+  prove every page in opening..heights.size { heights[page] == repeated }
+  spec var tables: [List<Cost?>] = [costs]
   for page, height in heights[..opening + 1] {
+    invariant links.size == page and are_stages(cuts, heights, opening, tables, links)
+    invariant costs == tables[page]
+    invariant if best is some(route) { is_finished(cuts, heights, rows, tables, route) }
+
     best = lesser(best, finish(cuts, costs, height, rows))
-    Stage { costs: reached, previous } = advance(cuts, by_bottom, costs, height, page == opening)
+    Stage { costs: reached, previous } =
+      advance(cuts, by_bottom, costs, height, page == opening, proof_only(page))
     costs = reached
+    spec tables = tables + [costs]
     links.push(previous)
     last = costs.find_last_where(cost => cost is not none) else break
     furthest = max(furthest, cuts[last].top)
   }
 
   route = lesser(best, finish(cuts, costs, repeated, rows)) else fail Stuck { row: furthest }
+  prove is_finished(cuts, heights, rows, tables, route)
   var chosen = List<Cut>(), at = route.cut
   for page in reverse 0..route.cost.cuts {
+    spec count = route.cost.cuts
+
+    invariant chosen.size == count - page and 0 <= at < cuts.size
+    invariant tables[min(page, links.size)][at] is some(cost) and cost.cuts == page
+    invariant cuts[route.cut] == if page == count { cuts[at] } else { chosen[0] }
+    invariant every i in 0..chosen.size {
+      upper = if i + 1 < chosen.size { chosen[i + 1] } else { cuts[at] }
+      candidates.has(chosen[i]) and fits(upper, chosen[i], height_of(heights, count - 1 - i))
+    }
+
     chosen.push(cuts[at])
     at = links[min(page, opening)][at]
   }
@@ -81,7 +148,15 @@ fn advance(
   costs: [Cost?],
   height: PageHeight,
   repeats: Bool,
+  page: ProofOnly<Int>,
 ) -> Stage {
+  proved require cuts.size > 0 and is_in_order(cuts)
+  proved require every cut in cuts { cut.top <= cut.bottom and cut.lead >= 0 }
+  proved require is_by_bottom(cuts, by_bottom)
+  proved require costs.size == cuts.size
+    and every entry in costs { entry is not some(cost) or cost.cuts == page }
+  claim is_stage(cuts, costs, result.costs, result.previous, height, repeats, page)
+
   var stage = Stage {
     costs: List<Cost?>.filled(cuts.size, none),
     previous: List.filled(cuts.size, 0),
@@ -91,7 +166,30 @@ fn advance(
   shift = cuts.map(cut => cut.lead).max() else 0
   var above = RangeMin<Route>.new(cuts[cuts.size - 1].top + shift + 1), passed = 0
   for index, cut in cuts {
+    invariant is_stage(cuts, costs, stage.costs, stage.previous, height, repeats, page)
+    invariant every i in index..cuts.size { stage.costs[i] is none }
+    invariant 0 <= passed <= cuts.size
+    invariant every i in 0..cuts.size { stage.costs[i] is none or stage.previous[i] < index }
+    invariant every slot, held in above.slots() {
+      if held is some(route) {
+        0 <= route.cut < index
+          and (index == cuts.size or cuts[route.cut].bottom < cuts[index].top)
+          and slot == cuts[route.cut].top - cuts[route.cut].lead + shift
+          and start_cost(costs, stage.costs, repeats, route.cut) == route.cost
+      }
+    }
+
     while cuts[by_bottom[passed]].bottom < cut.top {
+      invariant 0 <= passed <= cuts.size
+      invariant every slot, held in above.slots() {
+        if held is some(route) {
+          0 <= route.cut < index
+            and cuts[route.cut].bottom < cut.top
+            and slot == cuts[route.cut].top - cuts[route.cut].lead + shift
+            and start_cost(costs, stage.costs, repeats, route.cut) == route.cost
+        }
+      }
+
       decreases cuts.size - passed
 
       from = by_bottom[passed]
@@ -112,8 +210,17 @@ fn advance(
 
 // The best of the routes that leave no more than a last page.
 fn finish(cuts: [Cut], costs: [Cost?], height: PageHeight, rows: Size) -> Route? {
+  proved require costs.size == cuts.size
+  claim if result is some(route) {
+    ends_with(cuts, costs, route) and fits_last(cuts[route.cut], rows, height)
+  }
+
   var best: Route? = none
   for index, cut in cuts {
+    invariant if best is some(route) {
+      ends_with(cuts, costs, route) and fits_last(cuts[route.cut], rows, height)
+    }
+
     cost = costs[index] else continue
     if rows - cut.origin() > height.max { continue }
     best =

@@ -4,7 +4,7 @@
 // cut is listed only if it does less harm than every cut, straight or stepped, that lies within the
 // same rows. So there's never a step where a straight cut would do as well.
 import ./ink { InkMap, is_occupied }
-import ./plan { Cut }
+import ./plan { Cut, is_inside }
 
 // A column, as a cut's bottom moves down through it.
 data Lane {
@@ -22,6 +22,7 @@ type RecentRows { slots: List<List<Int>> }
 // gutters are the ones that columns_at finds, but they're worked out here in one sweep upward.
 pub fn stepped_cuts(ink: InkMap, max_step: Size, min_gutter: Int) -> List<Cut> {
   require min_gutter >= 1
+  claim every cut in result { is_inside(cut, ink.height) }
 
   var cuts = List<Cut>()
   if max_step == 0 or min_gutter > ink.width - 2 { return cuts }

@@ -1,11 +1,13 @@
 // Lists the straight cuts, and says how good a place each one is.
 import ./ink { InkMap }
-import ./plan { Cut }
+import ./plan { Cut, is_inside }
 
 // A cut may move up by this many rows for each row of clearance that it gains.
 const rows_per_clearance = 16
 
 pub fn straight_cuts(ink: InkMap, page_height: Int) -> List<Cut> {
+  claim every cut in result { is_inside(cut, ink.height) }
+
   var cuts = List<Cut>()
   for row in 1..ink.height {
     harm = ink.harm(row, 0, ink.width)
