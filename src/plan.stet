@@ -54,6 +54,17 @@ pub spec fn is_inside(cut: Cut, rows: Int) -> Bool {
   0 < cut.top <= cut.bottom < rows and cut.lead >= 0
 }
 
+// Whether one of the candidates is in the same place as a cut, and does no more harm.
+pub spec fn is_offered(cut: Cut, candidates: [Cut]) -> Bool {
+  any candidate in candidates { is_as_good(candidate, cut) }
+}
+
+pub spec fn is_as_good(a: Cut, b: Cut) -> Bool {
+  a.top == b.top and a.bottom == b.bottom and a.lead == b.lead and a.harm <= b.harm
+}
+
+pub spec fn total_harm(cuts: [Cut]) -> Int { cuts.sum(cut => cut.harm) }
+
 spec fn is_in_order(cuts: [Cut]) -> Bool {
   every j in 0..cuts.size {
     every i in 0..j { cuts[i].top <= cuts[j].top }
@@ -94,6 +105,13 @@ pub fn choose_cuts(candidates: [Cut], heights: [PageHeight], rows: Size) -> List
     divides(result, heights, rows) and every cut in result { candidates.has(cut) }
   }
 
+  // It finds a way if there is one, and no other way does less harm.
+  claim every rival: List<Cut> {
+    if divides(rival, heights, rows) and every cut in rival { is_offered(cut, candidates) } {
+      succeeds and total_harm(result) <= total_harm(rival)
+    }
+  }
+
   cuts = [Cut { top: 0, bottom: 0 }] + candidates
   by_bottom = List.filled_by(cuts.size, i => i).sorted_by(i => cuts[i].bottom)
   var costs = List<Cost?>.filled(cuts.size, none), links = List<List<Int>>()
@@ -108,6 +126,7 @@ pub fn choose_cuts(candidates: [Cut], heights: [PageHeight], rows: Size) -> List
   for page, height in heights[..opening + 1] {
     invariant links.size == page and are_stages(cuts, heights, opening, tables, links)
     invariant costs == tables[page]
+    invariant every done in 0..page { is_best(cuts, tables[done], heights[done], rows, best) }
     invariant if best is some(route) { is_finished(cuts, heights, rows, tables, route) }
 
     best = lesser(best, finish(cuts, costs, height, rows))
@@ -120,14 +139,26 @@ pub fn choose_cuts(candidates: [Cut], heights: [PageHeight], rows: Size) -> List
     furthest = max(furthest, cuts[last].top)
   }
 
-  route = lesser(best, finish(cuts, costs, repeated, rows)) else fail Stuck { row: furthest }
+  best = lesser(best, finish(cuts, costs, repeated, rows))
+  prove is_searched(cuts, heights, rows, opening, tables, links, best)
+  prove every rival: List<Cut> {
+    if divides(rival, heights, rows) and every cut in rival { is_offered(cut, candidates) } {
+      best is some(route) and route.cost.harm <= total_harm(rival)
+    }
+  } by {
+    no_rival_is_missed(cuts, heights, rows, opening, tables, links, best, rival)
+  }
+
+  route = best else fail Stuck { row: furthest }
   prove is_finished(cuts, heights, rows, tables, route)
   var chosen = List<Cut>(), at = route.cut
   for page in reverse 0..route.cost.cuts {
     spec count = route.cost.cuts
 
     invariant chosen.size == count - page and 0 <= at < cuts.size
-    invariant tables[min(page, links.size)][at] is some(cost) and cost.cuts == page
+    invariant tables[min(page, links.size)][at] is some(cost)
+      and cost.cuts == page
+      and cost.harm + total_harm(chosen) == route.cost.harm
     invariant cuts[route.cut] == if page == count { cuts[at] } else { chosen[0] }
     invariant every i in 0..chosen.size {
       upper = if i + 1 < chosen.size { chosen[i + 1] } else { cuts[at] }
@@ -156,6 +187,7 @@ fn advance(
   proved require costs.size == cuts.size
     and every entry in costs { entry is not some(cost) or cost.cuts == page }
   claim is_stage(cuts, costs, result.costs, result.previous, height, repeats, page)
+  claim misses_nothing(cuts, costs, result.costs, height, repeats, cuts.size)
 
   var stage = Stage {
     costs: List<Cost?>.filled(cuts.size, none),
@@ -167,29 +199,38 @@ fn advance(
   var above = RangeMin<Route>.new(cuts[cuts.size - 1].top + shift + 1), passed = 0
   for index, cut in cuts {
     invariant is_stage(cuts, costs, stage.costs, stage.previous, height, repeats, page)
-    invariant every i in index..cuts.size { stage.costs[i] is none }
-    invariant 0 <= passed <= cuts.size
-    invariant every i in 0..cuts.size { stage.costs[i] is none or stage.previous[i] < index }
-    invariant every slot, held in above.slots() {
-      if held is some(route) {
-        0 <= route.cut < index
-          and (index == cuts.size or cuts[route.cut].bottom < cuts[index].top)
-          and slot == cuts[route.cut].top - cuts[route.cut].lead + shift
-          and start_cost(costs, stage.costs, repeats, route.cut) == route.cost
-      }
+    invariant misses_nothing(cuts, costs, stage.costs, height, repeats, index)
+    invariant every i in 0..cuts.size {
+      stage.costs[i] is none or (i < index and stage.previous[i] < index)
     }
+
+    invariant 0 <= passed <= cuts.size
+    invariant every from in by_bottom[..passed] {
+      cuts[from].bottom < cuts[min(index, cuts.size - 1)].top and from < index
+    }
+
+    invariant are_filed(
+      cuts,
+      costs,
+      stage.costs,
+      repeats,
+      by_bottom[..passed],
+      above.slots(),
+      shift,
+    )
 
     while cuts[by_bottom[passed]].bottom < cut.top {
       invariant 0 <= passed <= cuts.size
-      invariant every slot, held in above.slots() {
-        if held is some(route) {
-          0 <= route.cut < index
-            and cuts[route.cut].bottom < cut.top
-            and slot == cuts[route.cut].top - cuts[route.cut].lead + shift
-            and start_cost(costs, stage.costs, repeats, route.cut) == route.cost
-        }
-      }
-
+      invariant every from in by_bottom[..passed] { cuts[from].bottom < cut.top and from < index }
+      invariant are_filed(
+        cuts,
+        costs,
+        stage.costs,
+        repeats,
+        by_bottom[..passed],
+        above.slots(),
+        shift,
+      )
       decreases cuts.size - passed
 
       from = by_bottom[passed]
@@ -197,6 +238,10 @@ fn advance(
       cost =
         (if repeats { lesser(costs[from], stage.costs[from]) } else { costs[from] }) else continue
       above.offer(cuts[from].origin() + shift, Route { cost, cut: from })
+    }
+
+    prove every from in 0..cuts.size {
+      if cuts[from].bottom < cut.top { by_bottom[..passed].has(from) }
     }
 
     end = cut.bottom + shift
@@ -211,12 +256,14 @@ fn advance(
 // The best of the routes that leave no more than a last page.
 fn finish(cuts: [Cut], costs: [Cost?], height: PageHeight, rows: Size) -> Route? {
   proved require costs.size == cuts.size
+  claim is_best(cuts, costs, height, rows, result)
   claim if result is some(route) {
     ends_with(cuts, costs, route) and fits_last(cuts[route.cut], rows, height)
   }
 
   var best: Route? = none
   for index, cut in cuts {
+    invariant is_best(cuts[..index], costs[..index], height, rows, best)
     invariant if best is some(route) {
       ends_with(cuts, costs, route) and fits_last(cuts[route.cut], rows, height)
     }

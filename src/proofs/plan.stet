@@ -43,6 +43,58 @@ spec fn is_stage(
     }
 }
 
+// Whether no page that ends at one of the first few cuts would reach it with less harm.
+spec fn misses_nothing(
+  cuts: [Cut],
+  costs: [Cost?],
+  reached: [Cost?],
+  height: PageHeight,
+  repeats: Bool,
+  count: Int,
+) -> Bool {
+  count <= cuts.size
+    and costs.size == cuts.size
+    and reached.size == cuts.size
+    and every i in 0..count {
+      every from in 0..cuts.size {
+        if fits(cuts[from], cuts[i], height)
+            and start_cost(costs, reached, repeats, from) is some(start) {
+          reached[i] is some(cost) and cost.harm <= start.harm + cuts[i].harm
+        }
+      }
+    }
+}
+
+// Whether the slots hold only routes to the cuts that were passed, filed by their origins, and the
+// least harmful one for each origin.
+spec fn are_filed(
+  cuts: [Cut],
+  costs: [Cost?],
+  reached: [Cost?],
+  repeats: Bool,
+  passed: [Int],
+  slots: [Route?],
+  shift: Int,
+) -> Bool {
+  require costs.size == cuts.size, reached.size == cuts.size
+  require every from in passed { 0 <= from < cuts.size }
+
+  has_only_those = every slot, held in slots {
+    if held is some(route) {
+      passed.has(route.cut)
+        and slot == cuts[route.cut].top - cuts[route.cut].lead + shift
+        and start_cost(costs, reached, repeats, route.cut) == route.cost
+    }
+  }
+
+  has_only_those and every from in passed {
+    slot = cuts[from].top - cuts[from].lead + shift
+    if start_cost(costs, reached, repeats, from) is some(start) {
+      0 <= slot < slots.size and slots[slot] is some(route) and route.cost.harm <= start.harm
+    }
+  }
+}
+
 // Table n has the costs of the routes with n cuts. The one after the opening pages' has those of
 // all the longer routes too.
 spec fn are_stages(
@@ -59,15 +111,23 @@ spec fn are_stages(
       tables[0][i] == if i == 0 { some(Cost {}) } else { none }
     })
     and every page in 0..links.size {
-      is_stage(
+      misses_nothing(
         cuts,
         tables[page],
         tables[page + 1],
-        links[page],
         heights[page],
         page == opening,
-        page,
+        cuts.size,
       )
+        and is_stage(
+          cuts,
+          tables[page],
+          tables[page + 1],
+          links[page],
+          heights[page],
+          page == opening,
+          page,
+        )
     }
 }
 
@@ -92,4 +152,91 @@ spec fn is_finished(
   route.cost.cuts >= 0
     and ends_with(cuts, tables[min(route.cost.cuts, tables.size - 1)], route)
     and fits_last(cuts[route.cut], rows, height_of(heights, route.cost.cuts))
+}
+
+// Whether no route in this table leaves just a last page, and does less harm than the best.
+spec fn is_best(cuts: [Cut], costs: [Cost?], height: PageHeight, rows: Int, best: Route?) -> Bool {
+  costs.size == cuts.size and every i in 0..cuts.size {
+    if costs[i] is some(cost) and fits_last(cuts[i], rows, height) {
+      best is some(route) and route.cost.harm <= cost.harm
+    }
+  }
+}
+
+// What's known when the search has been through all the stages, or one that reached nothing.
+spec fn is_searched(
+  cuts: [Cut],
+  heights: [PageHeight],
+  rows: Int,
+  opening: Int,
+  tables: [List<Cost?>],
+  links: [List<Int>],
+  best: Route?,
+) -> Bool {
+  0 <= opening < heights.size
+    and (every page in opening..heights.size { heights[page] == heights[opening] })
+    and cuts.size > 0
+    and cuts[0] == Cut { top: 0, bottom: 0 }
+    and are_stages(cuts, heights, opening, tables, links)
+    and (links.size == opening + 1 or every entry in tables[links.size] { entry is none })
+    and every page in 0..tables.size {
+      is_best(cuts, tables[page], height_of(heights, page), rows, best)
+    }
+}
+
+// The tables have each of a rival's cuts, and reach it with no more harm than the rival does.
+proof fn rival_is_reached(
+  cuts: [Cut],
+  heights: [PageHeight],
+  rows: Int,
+  opening: Int,
+  tables: [List<Cost?>],
+  links: [List<Int>],
+  best: Route?,
+  rival: [Cut],
+  page: Int,
+) {
+  require is_searched(cuts, heights, rows, opening, tables, links, best)
+  require divides(rival, heights, rows) and every cut in rival { is_offered(cut, cuts) }
+  require 0 <= page <= rival.size
+  decreases page
+  claim any i in 0..cuts.size {
+    is_as_good(cuts[i], cut_above(rival, page))
+      and tables[min(page, links.size)][i] is some(cost)
+      and cost.harm <= total_harm(rival[..page])
+  }
+
+  if page > 0 {
+    rival_is_reached(cuts, heights, rows, opening, tables, links, best, rival, page - 1)
+    prove total_harm(rival[..page]) == total_harm(rival[..page - 1]) + rival[page - 1].harm
+    prove is_offered(rival[page - 1], cuts)
+    prove fits(cut_above(rival, page - 1), rival[page - 1], height_of(heights, page - 1))
+    stage = min(page - 1, opening)
+    prove stage < links.size
+    prove misses_nothing(
+      cuts,
+      tables[stage],
+      tables[stage + 1],
+      heights[stage],
+      stage == opening,
+      cuts.size,
+    )
+  }
+}
+
+proof fn no_rival_is_missed(
+  cuts: [Cut],
+  heights: [PageHeight],
+  rows: Int,
+  opening: Int,
+  tables: [List<Cost?>],
+  links: [List<Int>],
+  best: Route?,
+  rival: [Cut],
+) {
+  require is_searched(cuts, heights, rows, opening, tables, links, best)
+  require divides(rival, heights, rows) and every cut in rival { is_offered(cut, cuts) }
+  claim best is some(route) and route.cost.harm <= total_harm(rival)
+
+  rival_is_reached(cuts, heights, rows, opening, tables, links, best, rival, rival.size)
 }
