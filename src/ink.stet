@@ -24,12 +24,69 @@ pub type InkMap {
   // picture changes from one row to the next. It's greatest in the middle of a wide quiet band.
   pub readonly clearance: List<Int>,
 }
+  claim @marks.size == @width * @height and @clearance.size == @height + 1
+  claim every x: Int, y: Int { @has(joins_above, x, y) == @is_crossed(x, y) }
+  claim every x: Int, y: Int { @has(joins_above, x, y) or not @has(is_outline, x, y) }
+  claim every x: Int, y: Int { @has(is_protected, x, y) or not @has(is_tied, x, y) }
+
+spec fn InkMap.has(self, bit: u8, x: Int, y: Int) -> Bool {
+  (mark_at(@marks, @width, @height, x, y) & bit) != 0
+}
+
+// There are no marks outside the picture.
+spec fn mark_at(marks: [u8], width: Int, height: Int, x: Int, y: Int) -> u8 {
+  if 0 <= x < width and 0 <= y < height { marks.get(y * width + x) else 0 } else { 0 }
+}
+
+pub spec fn InkMap.is_inked(self, x: Int, y: Int) -> Bool { @has(is_ink, x, y) }
+
+// Whether a cut just above this pixel would cross ink.
+pub spec fn InkMap.is_crossed(self, x: Int, y: Int) -> Bool {
+  @is_inked(x, y) and (@is_inked(x - 1, y - 1) or @is_inked(x, y - 1) or @is_inked(x + 1, y - 1))
+}
+
+// Whether a cut just above this pixel is forbidden.
+pub spec fn InkMap.is_barred(self, x: Int, y: Int) -> Bool { @has(is_tied, x, y) }
+
+// Whether a pixel is neither ink nor protected.
+pub spec fn InkMap.is_free(self, x: Int, y: Int) -> Bool {
+  not @has(is_ink, x, y) and not @has(is_protected, x, y)
+}
+
+// The mark that a pixel has before anything is protected.
+spec fn is_first_mark(
+  mark: u8,
+  picture: Picture,
+  paper: u8,
+  tolerance: u8,
+  x: Int,
+  y: Int,
+) -> Bool {
+  inked = picture.has_ink(paper, tolerance, x, y)
+  touches = picture.has_ink(paper, tolerance, x - 1, y - 1)
+    or picture.has_ink(paper, tolerance, x, y - 1)
+    or picture.has_ink(paper, tolerance, x + 1, y - 1)
+  if not inked { mark == 0 } else if not touches { mark == 1 } else { mark == 3 or mark == 7 }
+}
 
 pub fn InkMap.new(picture: Picture, background: u8, tolerance: u8) -> InkMap {
+  claim result.width == picture.width and result.height == picture.height
+  claim every x: Int, y: Int {
+    result.is_inked(x, y) == picture.has_ink(background, tolerance, x, y)
+      and not result.is_barred(x, y)
+  }
+
   width = picture.width
   var marks = List.filled(picture.pixels.size, u8(0))
   var changes = List.filled(picture.height + 1, true)
   for y in 0..picture.height {
+    invariant marks.size == picture.pixels.size and changes.size == picture.height + 1
+    invariant every row in 0..y {
+      every x in 0..width {
+        is_first_mark(marks[row * width + x], picture, background, tolerance, x, row)
+      }
+    }
+
     start = y * width
     mark_ink(picture.row(y), background, tolerance, edit marks[start..start + width])
     if y == 0 { continue }
@@ -47,12 +104,54 @@ pub fn InkMap.new(picture: Picture, background: u8, tolerance: u8) -> InkMap {
 
 // Forbids any cut through the part of a rectangle that's in the picture.
 pub fn InkMap.protect(edit self, rect: Rect) {
+  claim @width == old @width and @height == old @height
+  claim every x: Int, y: Int {
+    is_inside = rect.contains(x, y) and x < @width and y < @height
+    @is_inked(x, y) == (old self).is_inked(x, y)
+      and @is_free(x, y) == ((old self).is_free(x, y) and not is_inside)
+      and @is_barred(x, y)
+        == ((old self).is_barred(x, y) or (is_inside and x == rect.x and y > rect.y))
+  }
+
   right = min(rect.x + rect.width, @width)
   if rect.x >= right { return }
   for y in rect.y..min(rect.y + rect.height, @height) {
+    invariant @marks.size == (old @marks).size
+    invariant every row in 0..@height {
+      every x in 0..@width {
+        @marks[row * @width + x]
+          == if row < y {
+            protected_mark((old @marks)[row * @width + x], rect, x, row)
+          } else {
+            (old @marks)[row * @width + x]
+          }
+      }
+    }
+
     for edit mark in @marks[y * @width + rect.x..y * @width + right] { mark |= is_protected }
     if y > rect.y { @marks[y * @width + rect.x] |= is_tied }
   }
+
+  prove every x: Int, y: Int {
+    before = mark_at(old @marks, @width, @height, x, y)
+    is_inside = 0 <= x < @width and 0 <= y < @height
+    mark_at(@marks, @width, @height, x, y)
+      == if is_inside { protected_mark(before, rect, x, y) } else { 0 }
+  }
+}
+
+spec fn protected_mark(mark: u8, rect: Rect, x: Int, y: Int) -> u8 {
+  opaque
+  spec is_inside = rect.x <= x < rect.x + rect.width and rect.y <= y < rect.y + rect.height
+  claim (result & is_ink) == (mark & is_ink)
+  claim (result & joins_above) == (mark & joins_above)
+  claim (result & is_outline) == (mark & is_outline)
+  claim ((result & is_protected) != 0) == (is_inside or (mark & is_protected) != 0)
+  claim ((result & is_tied) != 0)
+    == ((is_inside and x == rect.x and y > rect.y) or (mark & is_tied) != 0)
+
+  if not (rect.x <= x < rect.x + rect.width and rect.y <= y < rect.y + rect.height) { return mark }
+  if x == rect.x and y > rect.y { mark | is_protected | is_tied } else { mark | is_protected }
 }
 
 // The least harm of a cut through a protected rectangle, which is more than any other cut can do.
@@ -89,6 +188,7 @@ pub inline fn is_occupied(mark: u8) -> Bool { (mark & (is_ink | is_protected)) !
 
 simd fn mark_ink(pixels: [u8], background: u8, tolerance: u8, edit marks: [u8]) {
   require marks.size == pixels.size
+  claim every x, pixel in pixels { marks[x] == u8((Int(pixel) - background).abs() > tolerance) }
 
   for x, pixel in pixels {
     marks[x] = if differs(pixel, background, tolerance) { is_ink } else { 0 }
@@ -97,6 +197,8 @@ simd fn mark_ink(pixels: [u8], background: u8, tolerance: u8, edit marks: [u8]) 
 
 simd fn mark_joins(pixels: [u8], tolerance: u8, above: [u8], edit marks: [u8]) {
   require above.size == pixels.size, marks.size == pixels.size
+  proved require every mark in marks { mark <= is_ink }
+  claim every x in 0..marks.size { is_joined(marks[x], (old marks)[x], above, x) }
 
   last = pixels.size - 1
   if last < 0 { return }
@@ -107,8 +209,22 @@ simd fn mark_joins(pixels: [u8], tolerance: u8, above: [u8], edit marks: [u8]) {
   }
 
   for x in 1..last {
+    invariant marks.size == pixels.size
+    invariant every i in 0..marks.size {
+      if i < x or i == last {
+        is_joined(marks[i], (old marks)[i], above, i)
+      } else {
+        marks[i] == (old marks)[i]
+      }
+    }
+
     marks[x] = joined(marks[x], pixels, tolerance, above, x - 1, x, x + 1)
   }
+}
+
+spec fn is_joined(mark: u8, before: u8, above: [u8], x: Int) -> Bool {
+  touches = any near in max(x - 1, 0)..min(x + 2, above.size) { (above[near] & is_ink) != 0 }
+  if before == 1 and touches { mark == 3 or mark == 7 } else { mark == before }
 }
 
 // The mark of the pixel at x, whose neighbors are at left and right, with its joins added.
@@ -144,6 +260,8 @@ simd fn ink_changes(above: [u8], below: [u8], background: u8, tolerance: u8) -> 
 
 // How far each place is from the nearest one that's true.
 fn distances_to(places: [Bool]) -> List<Int> {
+  claim result.size == places.size
+
   var distances = places.map(is_set => if is_set { 0 } else { places.size })
   for i in 1..places.size { distances[i] = min(distances[i], distances[i - 1] + 1) }
   for i in reverse 1..places.size { distances[i - 1] = min(distances[i - 1], distances[i] + 1) }

@@ -47,3 +47,8 @@ pub fn Picture.rows(self, top: Int, bottom: Int) -> [u8] {
 
   @pixels[top * @width..bottom * @width]
 }
+
+// Whether a pixel is in the picture, and further than the tolerance from the paper's brightness.
+pub spec fn Picture.has_ink(self, paper: Int, tolerance: Int, x: Int, y: Int) -> Bool {
+  0 <= x < @width and 0 <= y < @height and (Int(@pixels[y * @width + x]) - paper).abs() > tolerance
+}
