@@ -4,6 +4,35 @@ import ./ink { InkMap, is_occupied }
 // Every x from left up to right.
 pub data Column { left: Int, right: Int }
 
+// The rows that a cut runs between, and the least width of a gutter there.
+pub spec data Band { top: Int, bottom: Int, min_gutter: Int }
+
+// Whether there's no ink and nothing protected at this x, in the band or near it.
+pub spec fn Band.is_open(self, ink: InkMap, x: Int) -> Bool {
+  every y in @top - @min_gutter..@bottom + @min_gutter { ink.is_free(x, y) }
+}
+
+pub spec fn Band.are_open(self, ink: InkMap, left: Int, right: Int) -> Bool {
+  every x in left..right { @is_open(ink, x) }
+}
+
+// Whether no gutter runs between any two things from left up to right.
+pub spec fn Band.is_one_column(self, ink: InkMap, left: Int, right: Int) -> Bool {
+  every x in left..right {
+    if @are_open(ink, x, x + @min_gutter) { @are_open(ink, left, x) or @are_open(ink, x, right) }
+  }
+}
+
+// Whether these columns follow each other, from the left edge up to an end.
+pub spec fn Band.are_columns(self, ink: InkMap, columns: [Column], end: Int) -> Bool {
+  end == (columns.last()?.right else 0) and every i, column in columns {
+    column.left == (if i == 0 { 0 } else { columns[i - 1].right })
+      and 0 <= column.left <= column.right <= end
+      and (i == 0 or @is_open(ink, column.left))
+      and @is_one_column(ink, column.left, column.right)
+  }
+}
+
 // The columns at a cut that runs between rows top and bottom. They cover the picture's width, and
 // meet in the middles of gutters.
 //
@@ -12,14 +41,29 @@ pub data Column { left: Int, right: Int }
 // two letters' tails would pass for one.
 pub fn columns_at(ink: InkMap, top: Int, bottom: Int, min_gutter: Int) -> List<Column> {
   require min_gutter >= 1
+  spec band = Band { top, bottom, min_gutter }
+  claim result.size > 0 and band.are_columns(ink, result, ink.width)
 
   var marks = List.filled(ink.width, u8(0))
   for y in max(top - min_gutter, 0)..min(bottom + min_gutter, ink.height) {
+    invariant marks.size == ink.width
+    invariant every x, mark in marks {
+      is_occupied(mark) != every above in top - min_gutter..y { ink.is_free(x, above) }
+    }
+
     merge_marks(ink.row(y), edit marks)
   }
 
+  prove every x, mark in marks { is_occupied(mark) != band.is_open(ink, x) }
   var columns = List<Column>(), left = 0, gap_start: Int? = none
   for x, mark in marks {
+    spec end = gap_start else 0
+
+    invariant 0 <= left <= end <= x and band.are_columns(ink, columns, left)
+    invariant columns.is_empty() or band.is_open(ink, left)
+    invariant gap_start is none or (left < end and not band.is_open(ink, end - 1))
+    invariant band.are_open(ink, end, x) and band.is_one_column(ink, left, end)
+
     if not is_occupied(mark) { continue }
     if gap_start is some(start) and x - start >= min_gutter {
       middle = (start + x) / 2
@@ -36,6 +80,9 @@ pub fn columns_at(ink: InkMap, top: Int, bottom: Int, min_gutter: Int) -> List<C
 
 simd fn merge_marks(row: [u8], edit marks: [u8]) {
   require row.size == marks.size
+  claim every x, mark in marks {
+    is_occupied(mark) == (is_occupied((old marks)[x]) or is_occupied(row[x]))
+  }
 
   for x, mark in row { marks[x] |= mark }
 }

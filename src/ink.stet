@@ -157,23 +157,73 @@ spec fn protected_mark(mark: u8, rect: Rect, x: Int, y: Int) -> u8 {
 // The least harm of a cut through a protected rectangle, which is more than any other cut can do.
 pub fn InkMap.forbidden(self) -> Int { (1 + outline_harm) * @width + 1 }
 
+// The harm of cutting just above one pixel.
+pub spec fn InkMap.harm_at(self, x: Int, y: Int) -> Int {
+  opaque
+
+  claim result >= 0 and (result == 0) == (not @is_crossed(x, y) and not @is_barred(x, y))
+  claim if @is_barred(x, y) { result == @forbidden() } else { result <= 1 + outline_harm }
+  claim if @is_free(x, y) { result == 0 }
+
+  if @is_barred(x, y) { return @forbidden() }
+  Int(@is_crossed(x, y)) + Int(@has(is_outline, x, y)) * outline_harm
+}
+
+pub spec fn InkMap.harm_along(self, y: Int, left: Int, right: Int) -> Int {
+  decreases right - left
+  claim result >= 0 and every x in left..right { @harm_at(x, y) <= result }
+  claim if every x in left..right { @harm_at(x, y) == 0 } { result == 0 }
+  claim if left <= right and every x in left..right { not @is_barred(x, y) } {
+    result <= (1 + outline_harm) * (right - left)
+  }
+
+  if left >= right { 0 } else { @harm_along(y, left, right - 1) + @harm_at(right - 1, y) }
+}
+
+pub proof fn harms_add_up(ink: InkMap, y: Int, left: Int, middle: Int, right: Int) {
+  require left <= middle <= right
+  claim ink.harm_along(y, left, right)
+    == ink.harm_along(y, left, middle) + ink.harm_along(y, middle, right)
+}
+
 // The harm of cutting at row y from x = left up to x = right. It's 0 if that crosses nothing.
 pub simd fn InkMap.harm(self, y: Int, left: Int, right: Int) -> Int {
+  require 0 <= y < @height and 0 <= left <= right <= @width
+  claim result == @harm_along(y, left, right)
+
   forbidden = @forbidden()
   var total = 0
-  for mark in @row(y)[left..right] { total += harm_of(mark, forbidden) }
+  for x, mark in @row(y)[left..right] {
+    invariant total == @harm_along(y, left, left + x)
+
+    prove harm_of(mark, forbidden) == @harm_at(left + x, y) by { unfold @harm_at(left + x, y) }
+    total += harm_of(mark, forbidden)
+  }
+
   total
 }
 
 // Replaces the totals with the harm of cutting at row y from the left edge up to each x.
 pub fn InkMap.total_harms(self, y: Int, edit totals: List<Int>) {
+  require 0 <= y < @height
+  require totals.is_empty() or (totals.size == @width + 1 and totals[0] == 0)
+  claim @are_totals(y, totals)
+
   forbidden = @forbidden()
   totals.grow_to(@width + 1, 0)
   var total = 0
   for x, mark in @row(y) {
+    invariant totals.size == @width + 1 and total == @harm_along(y, 0, x)
+    invariant every i in 0..=x { totals[i] == @harm_along(y, 0, i) }
+
+    prove harm_of(mark, forbidden) == @harm_at(x, y) by { unfold @harm_at(x, y) }
     total += harm_of(mark, forbidden)
     totals[x + 1] = total
   }
+}
+
+pub spec fn InkMap.are_totals(self, y: Int, totals: [Int]) -> Bool {
+  totals.size == @width + 1 and every x, total in totals { total == @harm_along(y, 0, x) }
 }
 
 inline fn harm_of(mark: u8, forbidden: Int) -> Int {
@@ -182,7 +232,14 @@ inline fn harm_of(mark: u8, forbidden: Int) -> Int {
 }
 
 // The marks of a row's pixels.
-pub fn InkMap.row(self, y: Int) -> [u8] { @marks[y * @width..(y + 1) * @width] }
+pub fn InkMap.row(self, y: Int) -> [u8] {
+  require 0 <= y < @height
+  claim result.size == @width
+  claim every x, mark in result { mark == mark_at(@marks, @width, @height, x, y) }
+  claim every x, mark in result { is_occupied(mark) != @is_free(x, y) }
+
+  @marks[y * @width..(y + 1) * @width]
+}
 
 pub inline fn is_occupied(mark: u8) -> Bool { (mark & (is_ink | is_protected)) != 0 }
 
