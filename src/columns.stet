@@ -1,5 +1,6 @@
 // Finds the side-by-side columns in a stretch of rows.
 import ./ink { InkMap, is_occupied }
+import ./plan { Cut }
 
 // Every x from left up to right.
 pub data Column { left: Int, right: Int }
@@ -30,6 +31,18 @@ pub spec fn Band.are_columns(self, ink: InkMap, columns: [Column], end: Int) -> 
       and 0 <= column.left <= column.right <= end
       and (i == 0 or @is_open(ink, column.left))
       and @is_one_column(ink, column.left, column.right)
+  }
+}
+
+// Whether a cut is allowed, and each column has a row in it that does no more than the cut's harm.
+pub spec fn is_priced(cut: Cut, ink: InkMap, min_gutter: Int) -> Bool {
+  band = Band { top: cut.top, bottom: cut.bottom, min_gutter }
+  0 <= cut.harm < ink.barred_harm() and every right in 0..=ink.width {
+    every left in 0..=right {
+      if band.is_one_column(ink, left, right) {
+        any y in cut.top..=cut.bottom { ink.harm_along(y, left, right) <= cut.harm }
+      }
+    }
   }
 }
 

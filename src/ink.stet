@@ -155,17 +155,23 @@ spec fn protected_mark(mark: u8, rect: Rect, x: Int, y: Int) -> u8 {
 }
 
 // The least harm of a cut through a protected rectangle, which is more than any other cut can do.
-pub fn InkMap.forbidden(self) -> Int { (1 + outline_harm) * @width + 1 }
+pub fn InkMap.forbidden(self) -> Int {
+  claim result == @barred_harm()
+
+  (1 + outline_harm) * @width + 1
+}
+
+pub spec fn InkMap.barred_harm(self) -> Int { (1 + outline_harm) * @width + 1 }
 
 // The harm of cutting just above one pixel.
 pub spec fn InkMap.harm_at(self, x: Int, y: Int) -> Int {
   opaque
 
   claim result >= 0 and (result == 0) == (not @is_crossed(x, y) and not @is_barred(x, y))
-  claim if @is_barred(x, y) { result == @forbidden() } else { result <= 1 + outline_harm }
+  claim if @is_barred(x, y) { result == @barred_harm() } else { result <= 1 + outline_harm }
   claim if @is_free(x, y) { result == 0 }
 
-  if @is_barred(x, y) { return @forbidden() }
+  if @is_barred(x, y) { return @barred_harm() }
   Int(@is_crossed(x, y)) + Int(@has(is_outline, x, y)) * outline_harm
 }
 

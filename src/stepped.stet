@@ -3,8 +3,11 @@
 // Given a cut's top and bottom, each column between them takes its own least harmful row. Such a
 // cut is listed only if it does less harm than every cut, straight or stepped, that lies within the
 // same rows. So there's never a step where a straight cut would do as well.
-import ./ink { InkMap, is_occupied }
+import ./columns { Band, is_priced }
+import ./ink { InkMap, harms_add_up, is_occupied }
 import ./plan { Cut, is_inside }
+
+part proofs/stepped
 
 // A column, as a cut's bottom moves down through it.
 data Lane {
@@ -22,7 +25,9 @@ type RecentRows { slots: List<List<Int>> }
 // gutters are the ones that columns_at finds, but they're worked out here in one sweep upward.
 pub fn stepped_cuts(ink: InkMap, max_step: Size, min_gutter: Int) -> List<Cut> {
   require min_gutter >= 1
-  claim every cut in result { is_inside(cut, ink.height) }
+  claim every cut in result {
+    is_inside(cut, ink.height) and is_priced(cut, ink, min_gutter)
+  }
 
   var cuts = List<Cut>()
   if max_step == 0 or min_gutter > ink.width - 2 { return cuts }
@@ -34,8 +39,22 @@ pub fn stepped_cuts(ink: InkMap, max_step: Size, min_gutter: Int) -> List<Cut> {
 
   // For each row, the least harm of any cut that lies between the current top and that row.
   var least = List.filled(ink.height, 0)
+  spec kept_rows = recent.slots.size
   for top in reverse 1..ink.height {
+    invariant every cut in cuts {
+      is_inside(cut, ink.height) and is_priced(cut, ink, min_gutter)
+    }
+
+    invariant 0 <= scanned <= ink.height and is_reach(ink, reach, scanned, min_gutter)
+    invariant least.size == ink.height and every harm in least { 0 <= harm <= ink.barred_harm() }
+    invariant recent.slots.size == kept_rows and recent.is_valid(ink)
+    invariant every y in top..min(top + kept_rows, ink.height) {
+      least[y] == 0 or recent.has(ink, y)
+    }
+
     while scanned > max(top - min_gutter, 0) {
+      invariant 0 <= scanned <= ink.height and is_reach(ink, reach, scanned, min_gutter)
+
       scanned -= 1
       limit_reach(ink.row(scanned), scanned - min_gutter, edit reach)
     }
@@ -44,11 +63,26 @@ pub fn stepped_cuts(ink: InkMap, max_step: Size, min_gutter: Int) -> List<Cut> {
     if least[top] == 0 { continue }
     recent.add(ink, top)
 
-    var lanes = lanes_at(top, reach, min_gutter, recent)
+    var lanes = lanes_at(top, reach, min_gutter, recent, proof_only(ink))
     for bottom in top + 1..min(top + max_step + 1, ink.height) {
+      invariant every cut in cuts {
+        is_inside(cut, ink.height) and is_priced(cut, ink, min_gutter)
+      }
+
+      invariant least.size == ink.height and every harm in least { 0 <= harm <= ink.barred_harm() }
+      invariant every y in top..min(top + kept_rows, ink.height) {
+        least[y] == 0 or recent.has(ink, y)
+      }
+
+      invariant every y in top..bottom { recent.has(ink, y) }
+      invariant are_lanes(ink, lanes, top, bottom - 1, min_gutter, ink.width)
+
       to_beat = min(least[bottom], least[bottom - 1])
       if to_beat == 0 or lanes.size == 1 { break }
-      harm = deepen(edit lanes, top, bottom, recent)
+      prove bottom < top + kept_rows and least[bottom] != 0
+      prove recent.has(ink, bottom)
+      harm = deepen(edit lanes, top, bottom, recent, proof_only(ink), proof_only(min_gutter))
+      proof lanes_price_cut(ink, lanes, Cut { top, bottom, harm }, min_gutter)
       if harm < to_beat { cuts.push(Cut { top, bottom, harm }) }
       least[bottom] = min(harm, to_beat)
     }
@@ -59,6 +93,9 @@ pub fn stepped_cuts(ink: InkMap, max_step: Size, min_gutter: Int) -> List<Cut> {
 
 simd fn limit_reach(marks: [u8], limit: Int, edit reach: [Int]) {
   require marks.size == reach.size
+  claim every x, mark in marks {
+    reach[x] == if is_occupied(mark) { limit } else { (old reach)[x] }
+  }
 
   for x, mark in marks {
     reach[x] = if is_occupied(mark) { limit } else { reach[x] }
@@ -68,10 +105,23 @@ simd fn limit_reach(marks: [u8], limit: Int, edit reach: [Int]) {
 // The lanes of a cut at this top, which meet at each place where a gutter reaches further down than
 // it does on either side. A gutter that narrows or forks on the way down has such a place in each
 // branch, so lanes only ever merge.
-fn lanes_at(top: Int, reach: [Int], min_gutter: Int, recent: RecentRows) -> List<Lane> {
+fn lanes_at(
+  top: Int,
+  reach: [Int],
+  min_gutter: Int,
+  recent: RecentRows,
+  ink: ProofOnly<InkMap>,
+) -> List<Lane> {
+  proved require 1 <= min_gutter <= ink.width
+    and is_reach(ink, reach, max(top - min_gutter, 0), min_gutter)
+  proved require recent.has(ink, top)
+  claim are_lanes(ink, result, top, top, min_gutter, ink.width)
+
   depths = window_minimums(reach, min_gutter)
   var lanes = List<Lane>(), left = 0, is_rising = false
   for x in 1..depths.size {
+    invariant left < x and left < ink.width and are_lanes(ink, lanes, top, top, min_gutter, left)
+
     if depths[x] == depths[x - 1] { continue }
     if is_rising and depths[x] < depths[x - 1] and depths[x - 1] > top {
       lanes.push(Lane {
@@ -95,9 +145,11 @@ fn lanes_at(top: Int, reach: [Int], min_gutter: Int, recent: RecentRows) -> List
 // The least of each run of `size` neighboring values.
 simd fn window_minimums(values: [Int], size: Int) -> List<Int> {
   require 1 <= size <= values.size
+  claim are_minimums(result, values, size)
 
   var minimums = copy values, covered = 1
   while covered < size {
+    invariant 1 <= covered <= size and are_minimums(minimums, values, covered)
     decreases size - covered
 
     shift = min(covered, size - covered)
@@ -109,16 +161,41 @@ simd fn window_minimums(values: [Int], size: Int) -> List<Int> {
 }
 
 // Moves a cut's bottom down to this row, and returns the cut's harm.
-fn deepen(edit lanes: List<Lane>, top: Int, bottom: Int, recent: RecentRows) -> Int {
+fn deepen(
+  edit lanes: List<Lane>,
+  top: Int,
+  bottom: Int,
+  recent: RecentRows,
+  ink: ProofOnly<InkMap>,
+  min_gutter: ProofOnly<Int>,
+) -> Int {
+  proved require top < bottom
+    and ink.width > 0
+    and are_lanes(ink, lanes, top, bottom - 1, min_gutter, ink.width)
+  proved require every y in top..=bottom { recent.has(ink, y) }
+  claim are_lanes(ink, lanes, top, bottom, min_gutter, ink.width)
+  claim every lane in lanes { 0 <= lane.harm <= result }
+
   var total = 0, kept = 0, left = 0
   for index in 0..lanes.size {
+    invariant 0 <= kept <= index and lanes.size == (old lanes).size
+    invariant every i in index..lanes.size { lanes[i] == (old lanes)[i] }
+    invariant if index < lanes.size { left <= lanes[index].left } else { left == ink.width }
+    invariant are_lanes(ink, lanes[..kept], top, bottom, min_gutter, left)
+    invariant total >= 0 and every lane in lanes[..kept] { 0 <= lane.harm <= total }
+
     var lane = lanes[index]
     if lane.reach < bottom { continue }
     if lane.left != left {
       // It takes over the lanes whose gutters have closed, so its best row may be another one.
       lane.left = left
       lane.harm = Int.max_value()
-      for y in top..bottom { lane.harm = min(lane.harm, recent.harm(y, left, lane.right)) }
+      for y in top..bottom {
+        invariant lane == Lane { ..lanes[index], left, harm: lane.harm }
+        invariant lane.harm == Int.max_value() or lane.has_best_row(ink, top, bottom)
+
+        lane.harm = min(lane.harm, recent.harm(y, left, lane.right))
+      }
     }
 
     lane.harm = min(lane.harm, recent.harm(bottom, left, lane.right))
@@ -133,10 +210,22 @@ fn deepen(edit lanes: List<Lane>, top: Int, bottom: Int, recent: RecentRows) -> 
 }
 
 fn RecentRows.add(edit self, ink: InkMap, y: Int) {
+  proved require 0 <= y < ink.height and @slots.size > 0 and @is_valid(ink)
+  claim @slots.size == old @slots.size and @is_valid(ink) and @has(ink, y)
+  claim every below in y + 1..y + @slots.size {
+    if (old self).has(ink, below) { @has(ink, below) }
+  }
+
   ink.total_harms(y, edit @slots[y % @slots.size])
 }
 
 fn RecentRows.harm(self, y: Int, left: Int, right: Int) -> Int {
+  claim every ink: InkMap {
+    if @has(ink, y) and 0 <= left <= right <= ink.width { result == ink.harm_along(y, left, right) }
+  } by {
+    harms_add_up(ink, y, 0, left, right)
+  }
+
   totals = @slots[y % @slots.size]
   totals[right] - totals[left]
 }
