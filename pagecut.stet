@@ -3,6 +3,7 @@
 pub module
 
 import ./src/background
+import ./src/columns { is_priced }
 import ./src/headers { HeaderMap }
 import ./src/ink { InkMap }
 import ./src/pages { Seam, lay_out, times_printed }
@@ -11,7 +12,7 @@ import ./src/plan { choose_cuts }
 import ./src/recurring { recurring_header }
 import ./src/seams { seam_of, with_overlap }
 import ./src/stepped { stepped_cuts }
-import ./src/straight { straight_cuts }
+import ./src/straight { straight_cuts, straight_is_priced }
 
 pub type Picture = pictures.Picture
 pub type Rect = pictures.Rect
@@ -138,9 +139,15 @@ fn find_seams(picture: Picture, heights: [PageHeight], options: Options) -> List
   found = if options.seek_headers { recurring_header(picture, is_blank) } else { [] }
   header_map = HeaderMap.new(options.headers, found, is_blank, page_height)
 
-  places = straight_cuts(ink, page_height) + stepped_cuts(ink, max_step, min_gutter)
+  straight = straight_cuts(ink, page_height)
+  prove every cut in straight { is_priced(cut, ink, min_gutter) } by {
+    straight_is_priced(cut, ink, min_gutter)
+  }
+
+  places = straight + stepped_cuts(ink, max_step, min_gutter)
   var candidates = places.map(cut => header_map.adjust(with_overlap(cut, overlap)))
   candidates.sort_by_int(cut => cut.top)
+  prove every cut in candidates { is_priced(cut, ink, min_gutter) }
 
   cuts = choose_cuts(candidates, heights, picture.height) catch e { fail SplitError.stuck(e.row) }
   cuts.map(cut => {

@@ -1,9 +1,9 @@
 // Works out the path of a cut that was chosen, and what the next page repeats.
-import ./columns { Column, columns_at }
+import ./columns { Band, Column, columns_at, is_priced }
 import ./ink { InkMap }
 import ./pages { Seam }
 import ./pictures { Rect }
-import ./plan { Cut }
+import ./plan { Cut, is_inside }
 
 // A level part of a cut, from x = left up to x = right.
 data Tread { left: Int, right: Int, row: Size }
@@ -13,16 +13,61 @@ pub fn with_overlap(cut: Cut, overlap: Size) -> Cut {
   Cut { ..cut, lead: if cut.harm > 0 { min(overlap, cut.top) } else { 0 } }
 }
 
+// Whether a seam stays between a cut's top and bottom, does no more harm at any x than the whole
+// cut was said to, and steps only in gutters.
+pub spec fn follows(rows: [Size], cut: Cut, ink: InkMap, min_gutter: Int) -> Bool {
+  band = Band { top: cut.top, bottom: cut.bottom, min_gutter }
+  every x, row in rows {
+    cut.top <= row <= cut.bottom
+      and ink.harm_at(x, row) <= cut.harm
+      and (x == 0 or rows[x - 1] == row or band.is_open(ink, x))
+  }
+}
+
+// Whether the overlap begins at `from`, for a seam that's at this x and row.
+pub spec fn is_overlap(from: Int, x: Int, row: Int, cut: Cut, ink: InkMap, overlap: Int) -> Bool {
+  (from == max(row - overlap, 0) and cut.harm > 0) or (from == row and not ink.is_crossed(x, row))
+}
+
+pub spec fn is_seam_of(seam: Seam, cut: Cut, ink: InkMap, overlap: Int, min_gutter: Int) -> Bool {
+  seam.rows.size == ink.width
+    and seam.overlap_rows.size == ink.width
+    and follows(seam.rows, cut, ink, min_gutter)
+    and (every x, row in seam.rows { is_overlap(seam.overlap_rows[x], x, row, cut, ink, overlap) })
+    and seam.crosses_ink == (cut.harm > 0)
+    and seam.end == cut.bottom
+    and seam.origin == cut.top - cut.lead
+}
+
 pub fn seam_of(cut: Cut, header: Rect?, ink: InkMap, overlap: Size, min_gutter: Int) -> Seam {
+  proved require min_gutter >= 1 and is_inside(cut, ink.height) and is_priced(cut, ink, min_gutter)
+  claim is_seam_of(result, cut, ink, overlap, min_gutter) and result.header == header
+
+  treads = treads_of(cut, ink, min_gutter)
   var rows = List<Size>(), overlap_rows = List<Size>()
-  for tread in treads_of(cut, ink, min_gutter) {
+  for index, tread in treads {
+    invariant rows.size == (if index == 0 { 0 } else { treads[index - 1].right })
+      and overlap_rows.size == rows.size
+    invariant follows(rows, cut, ink, min_gutter)
+    invariant every x, row in rows { is_overlap(overlap_rows[x], x, row, cut, ink, overlap) }
+
     rows.grow_to(tread.right, tread.row)
     overlap_rows.grow_to(tread.right, tread.row)
     if ink.harm(tread.row, tread.left, tread.right) == 0 { continue }
 
     // Only the columns whose ink is crossed are repeated, or the rest would show slices of lines.
     from = max(tread.row - overlap, 0)
-    for column in columns_at(ink, from, tread.row, min_gutter) {
+    columns = columns_at(ink, from, tread.row, min_gutter)
+    prove cut.harm > 0
+    for at, column in columns {
+      spec done = if at == 0 { 0 } else { columns[at - 1].right }
+
+      invariant overlap_rows.size == rows.size
+      invariant every x, row in rows {
+        is_overlap(overlap_rows[x], x, row, cut, ink, overlap)
+          or (x >= max(done, tread.left) and overlap_rows[x] == row)
+      }
+
       left = max(column.left, tread.left)
       right = min(column.right, tread.right)
       if left < right and ink.harm(tread.row, left, right) > 0 {
@@ -41,13 +86,45 @@ pub fn seam_of(cut: Cut, header: Rect?, ink: InkMap, overlap: Size, min_gutter: 
   }
 }
 
+// Whether a cut at this row does no more harm than the whole cut's, at each x from left up to
+// right.
+spec fn is_fair(row: Int, left: Int, right: Int, cut: Cut, ink: InkMap) -> Bool {
+  cut.top <= row <= cut.bottom and every x in left..right { ink.harm_at(x, row) <= cut.harm }
+}
+
+// Whether these treads of a cut follow each other from the left edge up to an end, and meet in
+// gutters.
+spec fn are_treads(treads: [Tread], cut: Cut, ink: InkMap, min_gutter: Int, end: Int) -> Bool {
+  band = Band { top: cut.top, bottom: cut.bottom, min_gutter }
+  end == (treads.last()?.right else 0) and every i, tread in treads {
+    tread.left == (if i == 0 { 0 } else { treads[i - 1].right })
+      and 0 <= tread.left <= tread.right <= end
+      and (i == 0 or band.is_open(ink, tread.left))
+      and is_fair(tread.row, tread.left, tread.right, cut, ink)
+  }
+}
+
 // Takes each column at one of its least harmful rows, with as few steps as that allows.
 fn treads_of(cut: Cut, ink: InkMap, min_gutter: Int) -> List<Tread> {
+  proved require min_gutter >= 1 and is_inside(cut, ink.height) and is_priced(cut, ink, min_gutter)
+  claim are_treads(result, cut, ink, min_gutter, ink.width)
+
+  spec band = Band { top: cut.top, bottom: cut.bottom, min_gutter }
+  prove every x in 0..ink.width { band.is_one_column(ink, x, x + 1) }
   if cut.top == cut.bottom { return [Tread { left: 0, right: ink.width, row: cut.top }] }
 
   var treads = List<Tread>(), left = 0, shared_rows = List<Int>()
-  for index, column in columns_at(ink, cut.top, cut.bottom, min_gutter) {
+  columns = columns_at(ink, cut.top, cut.bottom, min_gutter)
+  for index, column in columns {
+    spec done = if index == 0 { 0 } else { columns[index - 1].right }
+
+    invariant 0 <= left <= done and are_treads(treads, cut, ink, min_gutter, left)
+    invariant treads.is_empty() or band.is_open(ink, left)
+    invariant shared_rows.is_empty() == (index == 0)
+    invariant every row in shared_rows { is_fair(row, left, done, cut, ink) }
+
     own_rows = best_rows(cut, column, ink)
+    prove every row in own_rows { is_fair(row, column.left, column.right, cut, ink) }
     common = own_rows.filter(row => shared_rows.has(row))
     if common.is_empty() and index > 0 {
       treads.push(Tread { left, right: column.left, row: middle(shared_rows) })
@@ -61,8 +138,24 @@ fn treads_of(cut: Cut, ink: InkMap, min_gutter: Int) -> List<Tread> {
 }
 
 fn best_rows(cut: Cut, column: Column, ink: InkMap) -> List<Int> {
+  proved require is_inside(cut, ink.height) and 0 <= column.left <= column.right <= ink.width
+  claim not result.is_empty()
+  claim every row in result {
+    cut.top <= row <= cut.bottom and every other in cut.top..=cut.bottom {
+      ink.harm_along(row, column.left, column.right)
+        <= ink.harm_along(other, column.left, column.right)
+    }
+  }
+
   var rows = List<Int>(), least = Int.max_value()
-  for row in cut.top..=cut.bottom {
+  for row in cut.top..cut.bottom + 1 {
+    invariant if row == cut.top { least == Int.max_value() } else { not rows.is_empty() }
+    invariant every y in rows {
+      cut.top <= y < row and ink.harm_along(y, column.left, column.right) == least
+    }
+
+    invariant every y in cut.top..row { least <= ink.harm_along(y, column.left, column.right) }
+
     harm = ink.harm(row, column.left, column.right)
     if harm < least { rows.clear() }
     least = min(least, harm)

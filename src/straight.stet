@@ -1,15 +1,37 @@
 // Lists the straight cuts, and says how good a place each one is.
-import ./ink { InkMap }
+import ./columns { is_priced }
+import ./ink { InkMap, harms_add_up }
 import ./plan { Cut, is_inside }
 
 // A cut may move up by this many rows for each row of clearance that it gains.
 const rows_per_clearance = 16
 
+// Whether a cut is straight and allowed, and has the harm of its row.
+pub spec fn is_straight(cut: Cut, ink: InkMap) -> Bool {
+  cut.top == cut.bottom
+    and cut.harm == ink.harm_along(cut.top, 0, ink.width)
+    and cut.harm < ink.barred_harm()
+}
+
+pub proof fn straight_is_priced(cut: Cut, ink: InkMap, min_gutter: Int) {
+  require is_straight(cut, ink)
+  claim is_priced(cut, ink, min_gutter)
+
+  prove every right in 0..=ink.width {
+    every left in 0..=right { ink.harm_along(cut.top, left, right) <= cut.harm }
+  } by {
+    harms_add_up(ink, cut.top, 0, left, ink.width)
+    harms_add_up(ink, cut.top, left, right, ink.width)
+  }
+}
+
 pub fn straight_cuts(ink: InkMap, page_height: Int) -> List<Cut> {
-  claim every cut in result { is_inside(cut, ink.height) }
+  claim every cut in result { is_inside(cut, ink.height) and is_straight(cut, ink) }
 
   var cuts = List<Cut>()
   for row in 1..ink.height {
+    invariant every cut in cuts { is_inside(cut, ink.height) and is_straight(cut, ink) }
+
     harm = ink.harm(row, 0, ink.width)
     if harm >= ink.forbidden() { continue }
     cuts.push(Cut {
