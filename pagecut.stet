@@ -4,15 +4,17 @@ pub module
 
 import ./src/background
 import ./src/columns { is_priced }
-import ./src/headers { HeaderMap }
+import ./src/headers { HeaderMap, rows_of }
 import ./src/ink { InkMap }
-import ./src/pages { Seam, lay_out, times_printed }
+import ./src/pages { Seam, are_seams, height_between, lay_out, times_printed }
 import ./src/pictures
-import ./src/plan { choose_cuts }
+import ./src/plan { Cut, choose_cuts, divides, height_of, is_in_order, is_inside }
 import ./src/recurring { recurring_header }
-import ./src/seams { seam_of, with_overlap }
+import ./src/seams { is_seam_of, seam_of, with_overlap }
 import ./src/stepped { stepped_cuts }
 import ./src/straight { straight_cuts, straight_is_priced }
+
+part src/proofs/pagecut
 
 pub type Picture = pictures.Picture
 pub type Rect = pictures.Rect
@@ -93,16 +95,22 @@ pub fn split(picture: Picture, heights: [PageHeight], options: Options = Options
     }
   }
 
-  // This holds because it's checked at the end of every call.
-  claim if succeeds { all_fit(result, heights) }
+  // No page is taller than its max, counting its header and overlap. Only the last is below its
+  // min.
+  claim if succeeds {
+    every index, page in result {
+      allowed = height_of(heights, index)
+      page.height <= allowed.max
+        and (page.height >= allowed.min or index == result.size - 1)
+        and page.holds_its_regions()
+    }
+  }
 
   check_heights(heights)
   check_headers(options.headers, picture)
   if picture.pixels.is_empty() { return [] }
 
-  laid_out = lay_out(picture.width, picture.height, find_seams(picture, heights, options))
-  if not all_fit(laid_out, heights) { panic("the cuts that were chosen make a page too tall") }
-  laid_out
+  lay_out(picture.width, picture.height, find_seams(picture, heights, options))
 }
 
 // Draws one of a picture's pages. Whatever its regions don't cover has the paper's brightness.
@@ -122,6 +130,11 @@ pub fn render(picture: Picture, page: Page, paper: u8) -> Picture {
 
 fn find_seams(picture: Picture, heights: [PageHeight], options: Options) -> List<Seam> {
   proved require every header in options.headers { header.top < header.bottom <= picture.height }
+  proved require heights.size > 0 and picture.width > 0
+  claim if succeeds {
+    are_seams(result, picture.width, picture.height)
+      and make_allowed_pages(result, heights, picture.height)
+  }
 
   if picture.height <= heights[0].max { return [] }
 
@@ -139,6 +152,25 @@ fn find_seams(picture: Picture, heights: [PageHeight], options: Options) -> List
   found = if options.seek_headers { recurring_header(picture, is_blank) } else { [] }
   header_map = HeaderMap.new(options.headers, found, is_blank, page_height)
 
+  candidates = list_candidates(ink, header_map, page_height, overlap, min_gutter, max_step)
+  cuts = choose_cuts(candidates, heights, picture.height) catch e { fail SplitError.stuck(e.row) }
+  chosen = seams_of(cuts, ink, header_map, overlap, min_gutter)
+  proof seams_fit(cuts, chosen, heights, ink, header_map, overlap, min_gutter)
+  chosen
+}
+
+// All the places where a cut could go, in order of their tops.
+fn list_candidates(
+  ink: InkMap,
+  header_map: HeaderMap,
+  page_height: Int,
+  overlap: Size,
+  min_gutter: Int,
+  max_step: Size,
+) -> List<Cut> {
+  claim is_in_order(result)
+  claim every cut in result { is_candidate(cut, ink, header_map, overlap, min_gutter) }
+
   straight = straight_cuts(ink, page_height)
   prove every cut in straight { is_priced(cut, ink, min_gutter) } by {
     straight_is_priced(cut, ink, min_gutter)
@@ -147,11 +179,22 @@ fn find_seams(picture: Picture, heights: [PageHeight], options: Options) -> List
   places = straight + stepped_cuts(ink, max_step, min_gutter)
   var candidates = places.map(cut => header_map.adjust(with_overlap(cut, overlap)))
   candidates.sort_by_int(cut => cut.top)
-  prove every cut in candidates { is_priced(cut, ink, min_gutter) }
+  candidates
+}
 
-  cuts = choose_cuts(candidates, heights, picture.height) catch e { fail SplitError.stuck(e.row) }
+fn seams_of(
+  cuts: [Cut],
+  ink: InkMap,
+  header_map: HeaderMap,
+  overlap: Size,
+  min_gutter: Int,
+) -> List<Seam> {
+  proved require min_gutter >= 1
+  proved require every cut in cuts { is_candidate(cut, ink, header_map, overlap, min_gutter) }
+  claim are_seams_of(result, cuts, ink, header_map, overlap, min_gutter)
+
   cuts.map(cut => {
-    header = header_map.after(cut).map(repeated => repeated.rect(picture.width))
+    header = header_map.after(cut).map(repeated => repeated.rect(ink.width))
     seam_of(cut, header, ink, overlap, min_gutter)
   })
 }
@@ -177,12 +220,4 @@ fn check_heights(heights: [PageHeight]) {
 // that may be only the space that's left under something else.
 fn typical_height(heights: [PageHeight]) -> Int {
   heights[1..].map(height => height.max).min() else heights[0].max
-}
-
-// Whether each page is within its height, and each of its regions is within the page.
-fn all_fit(laid_out: [Page], heights: [PageHeight]) -> Bool {
-  every index, page in laid_out {
-    page.height <= heights[min(index, heights.size - 1)].max
-      and page.regions.all(region => 0 <= region.page_y <= page.height - region.source.height)
-  }
 }

@@ -80,12 +80,6 @@ test "heights that no page could have are refused" {
   expect split(bars([3]), up_to(5) + [PageHeight { min: 6, max: 5 }]) fails :bad_height(1)
 }
 
-test "the check of heights notices a tall page, and a region that's off its page" {
-  laid_out = split(bars([6]), up_to(6))
-  expect all_fit(laid_out, up_to(6)) and not all_fit(laid_out, up_to(5))
-  expect not all_fit([Page { ..laid_out[0], height: 5 }], up_to(6))
-}
-
 fn protecting(x: Size, y: Size, width: Size, height: Size) -> Options {
   Options { protected: [Rect { x, y, width, height }] }
 }

@@ -46,6 +46,15 @@ pub fn HeaderMap.new(
   HeaderMap { repeated, awkwardness }
 }
 
+// The header that's repeated on a page that begins at this row.
+pub spec fn HeaderMap.at(self, row: Int) -> Header? {
+  if 0 <= row < @repeated.size { @repeated[row] } else { none }
+}
+
+pub spec fn rows_of(header: Header?) -> Int {
+  if header is some(h) { h.bottom - h.top } else { 0 }
+}
+
 // The header that's repeated on the page after a cut.
 pub fn HeaderMap.after(self, cut: Cut) -> Header? { @repeated[cut.top] }
 

@@ -35,18 +35,57 @@ spec fn times_in(regions: [Region], x: Int, y: Int) -> Int {
   regions.count(region => region.kind is :body and region.source.contains(x, y))
 }
 
-// Divides a picture at the seams, which go from top to bottom and don't cross.
+// Whether each region is within the page's height.
+pub spec fn Page.holds_its_regions(self) -> Bool {
+  every region in @regions { 0 <= region.page_y <= @height - region.source.height }
+}
+
+// Whether the later page has room for the header and then the overlap, above the seam.
+pub spec fn Seam.is_valid(self, width: Int) -> Bool {
+  @rows.size == width and @overlap_rows.size == width and every x in 0..width {
+    @origin + (@header?.height else 0) <= @overlap_rows[x] <= @rows[x] <= @end
+  }
+}
+
+pub spec fn Seam.is_above(self, lower: Seam) -> Bool {
+  every row in lower.rows { @end <= row }
+}
+
+// Whether these seams are in the picture, go from top to bottom, and don't cross.
+pub spec fn are_seams(seams: [Seam], width: Int, height: Int) -> Bool {
+  every index, seam in seams {
+    seam.is_valid(width) and seam.end <= height and (index == 0 or seams[index - 1].is_above(seam))
+  }
+}
+
+pub spec fn height_between(seams: [Seam], height: Int, page: Int) -> Int {
+  require 0 <= page <= seams.size
+
+  (seams.get(page)?.end else height) - (seams.get(page - 1)?.origin else 0)
+}
+
+// Divides a picture at the seams.
 pub fn lay_out(width: Size, height: Size, seams: [Seam]) -> List<Page> {
+  proved require width > 0 and are_seams(seams, width, height)
   claim result.size == seams.size + 1
   claim every x: Int, y: Int {
     times_printed(result, x, y) == Int(0 <= x < width and 0 <= y < height)
   }
 
+  claim every index, page in result {
+    page.height == height_between(seams, height, index) and page.holds_its_regions()
+  }
+
   var pages = List<Page>(), upper = edge(width, 0)
   for index, lower in seams {
-    invariant pages.size == index and upper.rows.size == width
+    invariant pages.size == index and upper.is_valid(width)
+    invariant if index == 0 { upper.is_edge(0) } else { upper == seams[index - 1] }
     invariant every x: Int, y: Int {
       times_printed(pages, x, y) == Int(0 <= x < width and 0 <= y < upper.rows[x])
+    }
+
+    invariant every done, page in pages {
+      page.height == height_between(seams, height, done) and page.holds_its_regions()
     }
 
     pages.push(page_between(upper, lower))
@@ -57,12 +96,27 @@ pub fn lay_out(width: Size, height: Size, seams: [Seam]) -> List<Page> {
   pages
 }
 
+spec fn Seam.is_edge(self, row: Int) -> Bool {
+  @origin == row and @end == row and @header is none and not @crosses_ink
+}
+
 fn edge(width: Size, row: Size) -> Seam {
   rows = List.filled(width, row)
   Seam { rows, overlap_rows: rows, crosses_ink: false, end: row, origin: row }
 }
 
 fn page_between(upper: Seam, lower: Seam) -> Page {
+  spec width = upper.rows.size
+  proved require width > 0
+    and upper.is_valid(width)
+    and lower.is_valid(width)
+    and upper.is_above(lower)
+  claim result.height == lower.end - upper.origin and result.holds_its_regions()
+  claim every x: Int, y: Int {
+    times_in(result.regions, x, y) == Int(0 <= x < width and upper.rows[x] <= y < lower.rows[x])
+  }
+
+  prove upper.origin + (upper.header?.height else 0) <= upper.rows[0] <= lower.rows[0]
   var headers = List<Region>()
   if upper.header is some(source) { headers.push(Region { kind: :header, source, page_y: 0 }) }
   overlaps = regions_between(:overlap, upper.overlap_rows, upper.rows, upper.origin)
@@ -74,10 +128,26 @@ fn page_between(upper: Seam, lower: Seam) -> Page {
   }
 }
 
+spec fn is_between(
+  region: Region,
+  kind: RegionKind,
+  upper: [Size],
+  lower: [Size],
+  origin: Int,
+) -> Bool {
+  source = region.source
+  region.kind == kind
+    and source.x < source.x + source.width <= min(upper.size, lower.size)
+    and source.y == upper[source.x]
+    and source.y + source.height == lower[source.x]
+    and region.page_y == source.y - origin
+}
+
 // The rectangles that fill the space between two outlines, each of which has a row for every x.
 fn regions_between(kind: RegionKind, upper: [Size], lower: [Size], origin: Int) -> List<Region> {
   require upper.size == lower.size
-  require every x in 0..upper.size { upper[x] <= lower[x] }
+  proved require every x in 0..upper.size { upper[x] <= lower[x] }
+  claim every region in result { is_between(region, kind, upper, lower, origin) }
   claim every x: Int, y: Int {
     times_in(result, x, y)
       == Int(kind is :body and 0 <= x < upper.size and upper[x] <= y < lower[x])
@@ -86,6 +156,7 @@ fn regions_between(kind: RegionKind, upper: [Size], lower: [Size], origin: Int) 
   var regions = List<Region>(), left: Size = 0
   for right in 1..upper.size + 1 {
     invariant left < right and (right <= upper.size or left == upper.size)
+    invariant every region in regions { is_between(region, kind, upper, lower, origin) }
     invariant every x in left..min(right, upper.size) {
       upper[x] == upper[left] and lower[x] == lower[left]
     }

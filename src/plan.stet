@@ -65,7 +65,7 @@ pub spec fn is_as_good(a: Cut, b: Cut) -> Bool {
 
 pub spec fn total_harm(cuts: [Cut]) -> Int { cuts.sum(cut => cut.harm) }
 
-spec fn is_in_order(cuts: [Cut]) -> Bool {
+pub spec fn is_in_order(cuts: [Cut]) -> Bool {
   every j in 0..cuts.size {
     every i in 0..j { cuts[i].top <= cuts[j].top }
   }
