@@ -3,10 +3,12 @@
 pub module
 
 import ./src/background
-import ./src/columns { is_priced }
+import ./src/columns { Band, is_priced }
 import ./src/headers { HeaderMap, rows_of }
 import ./src/ink { InkMap }
-import ./src/pages { Seam, are_seams, height_between, lay_out, times_printed }
+import ./src/pages {
+  Seam, are_laid_out, seams_are_in_order, are_seams, height_between, lay_out, times_printed,
+}
 import ./src/pictures
 import ./src/plan { Cut, choose_cuts, divides, height_of, is_in_order, is_inside }
 import ./src/recurring { recurring_header }
@@ -14,7 +16,7 @@ import ./src/seams { is_seam_of, seam_of, with_overlap }
 import ./src/stepped { stepped_cuts }
 import ./src/straight { straight_cuts, straight_is_priced }
 
-part src/proofs/pagecut
+part src/promises, src/proofs/pagecut
 
 pub type Picture = pictures.Picture
 pub type Rect = pictures.Rect
@@ -88,6 +90,14 @@ pub fn find_headers(picture: Picture, options: Options = Options {}) -> List<Hea
 // used for all the rest. A picture with no pixels has no pages.
 pub fn split(picture: Picture, heights: [PageHeight], options: Options = Options {}) -> List<Page>
     fails SplitError {
+  spec job = Job {
+    picture,
+    heights,
+    options,
+    paper: paper_of(picture, options),
+    overlap: overlap_of(picture, heights, options),
+  }
+
   // Each of the picture's pixels is in exactly one page's body, and nothing else is in any.
   claim if succeeds {
     every x: Int, y: Int {
@@ -106,11 +116,17 @@ pub fn split(picture: Picture, heights: [PageHeight], options: Options = Options
     }
   }
 
+  // A cut that passes through ink is declared, and gets its overlap.
+  claim if succeeds { job.declares_crossed_ink(result) }
+
   check_heights(heights)
   check_headers(options.headers, picture)
   if picture.pixels.is_empty() { return [] }
 
-  lay_out(picture.width, picture.height, find_seams(picture, heights, options))
+  chosen = find_seams(picture, heights, options)
+  laid_out = lay_out(picture.width, picture.height, chosen)
+  proof pages_declare_ink(job, chosen, laid_out)
+  laid_out
 }
 
 // Draws one of a picture's pages. Whatever its regions don't cover has the paper's brightness.
@@ -129,6 +145,14 @@ pub fn render(picture: Picture, page: Page, paper: u8) -> Picture {
 }
 
 fn find_seams(picture: Picture, heights: [PageHeight], options: Options) -> List<Seam> {
+  spec job = Job {
+    picture,
+    heights,
+    options,
+    paper: paper_of(picture, options),
+    overlap: overlap_of(picture, heights, options),
+  }
+
   proved require every header in options.headers { header.top < header.bottom <= picture.height }
   proved require heights.size > 0 and picture.width > 0
   claim if succeeds {
@@ -136,18 +160,19 @@ fn find_seams(picture: Picture, heights: [PageHeight], options: Options) -> List
       and make_allowed_pages(result, heights, picture.height)
   }
 
+  claim if succeeds {
+    every seam in result { declares_ink(job, seam) }
+  }
+
   if picture.height <= heights[0].max { return [] }
 
-  page_height = min(typical_height(heights), picture.height)
-  overlap = options.overlap else min(page_height.ceil_div(50), page_height - 1)
+  page_height = typical_height(picture, heights)
+  overlap = overlap_of(picture, heights, options)
   min_gutter = options.min_gutter else picture.width.ceil_div(80)
   max_step = options.max_step else min(page_height.ceil_div(8), picture.width)
 
   paper = paper_of(picture, options)
-  var ink = InkMap.new(picture, paper, options.tolerance)
-  for rect in options.protected { ink.protect(rect) }
-  for header in options.headers { ink.protect(header.rect(picture.width)) }
-
+  ink = map_ink(picture, paper, options)
   is_blank = background.blank_rows(picture, paper, options.tolerance)
   found = if options.seek_headers { recurring_header(picture, is_blank) } else { [] }
   header_map = HeaderMap.new(options.headers, found, is_blank, page_height)
@@ -156,7 +181,24 @@ fn find_seams(picture: Picture, heights: [PageHeight], options: Options) -> List
   cuts = choose_cuts(candidates, heights, picture.height) catch e { fail SplitError.stuck(e.row) }
   chosen = seams_of(cuts, ink, header_map, overlap, min_gutter)
   proof seams_fit(cuts, chosen, heights, ink, header_map, overlap, min_gutter)
+  prove every index, seam in chosen { declares_ink(job, seam) } by {
+    seam_declares_ink(job, seam, cuts[index], ink, min_gutter)
+  }
+
   chosen
+}
+
+fn map_ink(picture: Picture, paper: u8, options: Options) -> InkMap {
+  claim shows_ink(result, picture, paper, options.tolerance)
+
+  var ink = InkMap.new(picture, paper, options.tolerance)
+  for rect in options.protected + options.headers.map(header => header.rect(picture.width)) {
+    invariant shows_ink(ink, picture, paper, options.tolerance)
+
+    ink.protect(rect)
+  }
+
+  ink
 }
 
 // All the places where a cut could go, in order of their tops.
@@ -203,6 +245,11 @@ fn paper_of(picture: Picture, options: Options) -> u8 {
   options.background else estimate_background(picture, options.tolerance)
 }
 
+fn overlap_of(picture: Picture, heights: [PageHeight], options: Options) -> Int {
+  page_height = typical_height(picture, heights)
+  options.overlap else min(page_height.ceil_div(50), page_height - 1)
+}
+
 fn check_headers(given: [Header], picture: Picture) {
   if given.find_where(header => not (header.top < header.bottom <= picture.height)) is some(index) {
     fail SplitError.bad_header(index)
@@ -218,6 +265,7 @@ fn check_heights(heights: [PageHeight]) {
 
 // The height that sets the scale of things. It leaves out a first page that others follow, since
 // that may be only the space that's left under something else.
-fn typical_height(heights: [PageHeight]) -> Int {
-  heights[1..].map(height => height.max).min() else heights[0].max
+fn typical_height(picture: Picture, heights: [PageHeight]) -> Int {
+  later = if heights.size > 1 { heights[1..] } else { heights }
+  min(later.min_by(height => height.max)?.max else picture.height, picture.height)
 }

@@ -35,6 +35,11 @@ spec fn times_in(regions: [Region], x: Int, y: Int) -> Int {
   regions.count(region => region.kind is :body and region.source.contains(x, y))
 }
 
+// Whether a pixel of the picture is in one of the page's regions of this kind.
+pub spec fn Page.shows(self, kind: RegionKind, x: Int, y: Int) -> Bool {
+  any region in @regions { region.kind == kind and region.source.contains(x, y) }
+}
+
 // Whether each region is within the page's height.
 pub spec fn Page.holds_its_regions(self) -> Bool {
   every region in @regions { 0 <= region.page_y <= @height - region.source.height }
@@ -64,10 +69,62 @@ pub spec fn height_between(seams: [Seam], height: Int, page: Int) -> Int {
   (seams.get(page)?.end else height) - (seams.get(page - 1)?.origin else 0)
 }
 
+// The first row of a page's body at this x.
+pub spec fn outline(seams: [Seam], height: Int, page: Int, x: Int) -> Int {
+  if page <= 0 {
+    0
+  } else if page > seams.size {
+    height
+  } else {
+    seams[page - 1].rows.get(x) else 0
+  }
+}
+
+// Whether a page has what's between its seams, and what the upper one says to repeat.
+spec fn Page.is_laid_out(self, seams: [Seam], width: Int, height: Int, index: Int) -> Bool {
+  require 0 <= index <= seams.size
+
+  has_body = every x: Int, y: Int {
+    @shows(:body, x, y)
+      == (0 <= x < width
+        and outline(seams, height, index, x) <= y < outline(seams, height, index + 1, x))
+  }
+
+  has_body and if index == 0 { not @starts_in_ink } else { @begins_at(seams[index - 1]) }
+}
+
+spec fn Page.begins_at(self, seam: Seam) -> Bool {
+  @starts_in_ink == seam.crosses_ink and every x in 0..min(seam.rows.size, seam.overlap_rows.size) {
+    every y in seam.overlap_rows[x]..seam.rows[x] { @shows(:overlap, x, y) }
+  }
+}
+
+pub spec fn are_laid_out(pages: [Page], seams: [Seam], width: Int, height: Int) -> Bool {
+  pages.size == seams.size + 1
+    and every index, page in pages { page.is_laid_out(seams, width, height, index) }
+}
+
+pub proof fn seams_are_in_order(
+  seams: [Seam],
+  width: Int,
+  height: Int,
+  upper: Int,
+  lower: Int,
+  x: Int,
+) {
+  require are_seams(seams, width, height) and 0 <= x < width and 0 <= upper <= lower < seams.size
+  decreases lower - upper
+  claim seams[upper].rows[x] <= seams[lower].rows[x]
+
+  if upper < lower {
+    seams_are_in_order(seams, width, height, upper, lower - 1, x)
+  }
+}
+
 // Divides a picture at the seams.
 pub fn lay_out(width: Size, height: Size, seams: [Seam]) -> List<Page> {
   proved require width > 0 and are_seams(seams, width, height)
-  claim result.size == seams.size + 1
+  claim are_laid_out(result, seams, width, height)
   claim every x: Int, y: Int {
     times_printed(result, x, y) == Int(0 <= x < width and 0 <= y < height)
   }
@@ -84,6 +141,7 @@ pub fn lay_out(width: Size, height: Size, seams: [Seam]) -> List<Page> {
       times_printed(pages, x, y) == Int(0 <= x < width and 0 <= y < upper.rows[x])
     }
 
+    invariant every done, page in pages { page.is_laid_out(seams, width, height, done) }
     invariant every done, page in pages {
       page.height == height_between(seams, height, done) and page.holds_its_regions()
     }
@@ -111,6 +169,11 @@ fn page_between(upper: Seam, lower: Seam) -> Page {
     and upper.is_valid(width)
     and lower.is_valid(width)
     and upper.is_above(lower)
+  claim result.begins_at(upper)
+  claim every x: Int, y: Int {
+    result.shows(:body, x, y) == (0 <= x < width and upper.rows[x] <= y < lower.rows[x])
+  }
+
   claim result.height == lower.end - upper.origin and result.holds_its_regions()
   claim every x: Int, y: Int {
     times_in(result.regions, x, y) == Int(0 <= x < width and upper.rows[x] <= y < lower.rows[x])
@@ -147,6 +210,11 @@ spec fn is_between(
 fn regions_between(kind: RegionKind, upper: [Size], lower: [Size], origin: Int) -> List<Region> {
   require upper.size == lower.size
   proved require every x in 0..upper.size { upper[x] <= lower[x] }
+  claim every x: Int, y: Int {
+    result.any(region => region.source.contains(x, y))
+      == (0 <= x < upper.size and upper[x] <= y < lower[x])
+  }
+
   claim every region in result { is_between(region, kind, upper, lower, origin) }
   claim every x: Int, y: Int {
     times_in(result, x, y)
@@ -156,6 +224,11 @@ fn regions_between(kind: RegionKind, upper: [Size], lower: [Size], origin: Int) 
   var regions = List<Region>(), left: Size = 0
   for right in 1..upper.size + 1 {
     invariant left < right and (right <= upper.size or left == upper.size)
+    invariant every x: Int, y: Int {
+      regions.any(region => region.source.contains(x, y))
+        == (0 <= x < left and upper[x] <= y < lower[x])
+    }
+
     invariant every region in regions { is_between(region, kind, upper, lower, origin) }
     invariant every x in left..min(right, upper.size) {
       upper[x] == upper[left] and lower[x] == lower[left]

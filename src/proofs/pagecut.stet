@@ -57,3 +57,67 @@ proof fn seams_fit(
 
   prove every seam in chosen { seam.is_valid(ink.width) }
 }
+
+spec fn shows_ink(ink: InkMap, picture: Picture, paper: Int, tolerance: Int) -> Bool {
+  ink.width == picture.width and ink.height == picture.height and every x: Int, y: Int {
+    ink.is_inked(x, y) == picture.has_ink(paper, tolerance, x, y)
+  }
+}
+
+// Whether an inked pixel below a seam touches this inked pixel above it.
+spec fn severs(job: Job, seam: Seam, x: Int, y: Int, near_x: Int, near_y: Int) -> Bool {
+  require seam.rows.size == job.picture.width
+
+  job.has_ink(x, y)
+    and job.has_ink(near_x, near_y)
+    and x - 1 <= near_x <= x + 1
+    and y - 1 <= near_y <= y + 1
+    and y >= seam.rows[x]
+    and near_y < seam.rows[near_x]
+}
+
+spec fn declares_ink(job: Job, seam: Seam) -> Bool {
+  seam.rows.size == job.picture.width
+    and seam.overlap_rows.size == seam.rows.size
+    and every x: Int, y: Int, near_x: Int, near_y: Int {
+      if severs(job, seam, x, y, near_x, near_y) {
+        seam.crosses_ink and y == seam.rows[x] and seam.overlap_rows[x] == max(y - job.overlap, 0)
+      }
+    }
+}
+
+// A seam steps only in a gutter, so it can't part two pixels that are side by side.
+proof fn seam_declares_ink(job: Job, seam: Seam, cut: Cut, ink: InkMap, min_gutter: Int) {
+  require min_gutter >= 1 and shows_ink(ink, job.picture, job.paper, job.options.tolerance)
+  require is_seam_of(seam, cut, ink, job.overlap, min_gutter)
+  claim declares_ink(job, seam)
+
+  prove every x: Int, y: Int, near_x: Int, near_y: Int {
+    if severs(job, seam, x, y, near_x, near_y) { y == seam.rows[x] and ink.is_crossed(x, y) }
+  } by {
+    band = Band { top: cut.top, bottom: cut.bottom, min_gutter }
+    prove ink.is_inked(x, y) and ink.is_inked(near_x, near_y)
+    prove cut.top <= y <= cut.bottom and cut.top - 1 <= near_y < cut.bottom
+    prove not band.is_open(ink, x) and not band.is_open(ink, near_x)
+    prove seam.rows[x] == seam.rows[near_x]
+  }
+}
+
+proof fn pages_declare_ink(job: Job, chosen: [Seam], laid_out: [Page]) {
+  spec (width, height) = (job.picture.width, job.picture.height)
+
+  require are_seams(chosen, width, height) and are_laid_out(laid_out, chosen, width, height)
+  require every seam in chosen { declares_ink(job, seam) }
+
+  claim job.declares_crossed_ink(laid_out)
+
+  prove every page in 0..laid_out.size {
+    every earlier in 0..page {
+      every x: Int, y: Int {
+        if laid_out[earlier].shows(:body, x, y) { 0 <= x < width and y < chosen[page - 1].rows[x] }
+      }
+    }
+  } by {
+    seams_are_in_order(chosen, width, height, earlier, page - 1, x)
+  }
+}

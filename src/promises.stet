@@ -1,0 +1,40 @@
+// The words that the claims of split use. They speak only of pixels, options and pages.
+part of pagecut
+
+// A call of split, with the paper's brightness and the overlap settled.
+spec data Job {
+  picture: Picture,
+  heights: List<PageHeight>,
+  options: Options,
+  paper: Int,
+  overlap: Int,
+}
+
+spec fn Job.has_ink(self, x: Int, y: Int) -> Bool {
+  @picture.has_ink(@paper, @options.tolerance, x, y)
+}
+
+// Whether this page has an inked pixel that touches ink on an earlier page, even by a corner.
+spec fn Job.is_severed(self, laid_out: [Page], page: Int, x: Int, y: Int) -> Bool {
+  require 0 <= page < laid_out.size
+
+  @has_ink(x, y) and laid_out[page].shows(:body, x, y) and any earlier in laid_out[..page] {
+    any near_x in x - 1..=x + 1 {
+      any near_y in y - 1..=y + 1 {
+        @has_ink(near_x, near_y) and earlier.shows(:body, near_x, near_y)
+      }
+    }
+  }
+}
+
+// Whether each page that has severed ink says so, and repeats the rows above it.
+spec fn Job.declares_crossed_ink(self, laid_out: [Page]) -> Bool {
+  every index, page in laid_out {
+    every x: Int, y: Int {
+      if @is_severed(laid_out, index, x, y) {
+        page.starts_in_ink
+          and every above in max(y - @overlap, 0)..y { page.shows(:overlap, x, above) }
+      }
+    }
+  }
+}
