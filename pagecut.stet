@@ -119,6 +119,11 @@ pub fn split(picture: Picture, heights: [PageHeight], options: Options = Options
   // A cut that passes through ink is declared, and gets its overlap.
   claim if succeeds { job.declares_crossed_ink(result) }
 
+  // What's protected is whole on one page.
+  claim every rect: Rect {
+    if succeeds and job.protects(rect) { job.keeps_whole(result, rect) }
+  }
+
   check_heights(heights)
   check_headers(options.headers, picture)
   if picture.pixels.is_empty() { return [] }
@@ -126,6 +131,7 @@ pub fn split(picture: Picture, heights: [PageHeight], options: Options = Options
   chosen = find_seams(picture, heights, options)
   laid_out = lay_out(picture.width, picture.height, chosen)
   proof pages_declare_ink(job, chosen, laid_out)
+  proof pages_keep_whole(job, chosen, laid_out)
   laid_out
 }
 
@@ -161,7 +167,7 @@ fn find_seams(picture: Picture, heights: [PageHeight], options: Options) -> List
   }
 
   claim if succeeds {
-    every seam in result { declares_ink(job, seam) }
+    every seam in result { declares_ink(job, seam) and misses_protected(job, seam) }
   }
 
   if picture.height <= heights[0].max { return [] }
@@ -172,7 +178,7 @@ fn find_seams(picture: Picture, heights: [PageHeight], options: Options) -> List
   max_step = options.max_step else min(page_height.ceil_div(8), picture.width)
 
   paper = paper_of(picture, options)
-  ink = map_ink(picture, paper, options)
+  ink = map_ink(picture, paper, options, proof_only(job))
   is_blank = background.blank_rows(picture, paper, options.tolerance)
   found = if options.seek_headers { recurring_header(picture, is_blank) } else { [] }
   header_map = HeaderMap.new(options.headers, found, is_blank, page_height)
@@ -181,19 +187,27 @@ fn find_seams(picture: Picture, heights: [PageHeight], options: Options) -> List
   cuts = choose_cuts(candidates, heights, picture.height) catch e { fail SplitError.stuck(e.row) }
   chosen = seams_of(cuts, ink, header_map, overlap, min_gutter)
   proof seams_fit(cuts, chosen, heights, ink, header_map, overlap, min_gutter)
-  prove every index, seam in chosen { declares_ink(job, seam) } by {
+  prove every index, seam in chosen { declares_ink(job, seam) and misses_protected(job, seam) } by {
     seam_declares_ink(job, seam, cuts[index], ink, min_gutter)
+    seam_misses_protected(job, seam, cuts[index], ink, min_gutter)
   }
 
   chosen
 }
 
-fn map_ink(picture: Picture, paper: u8, options: Options) -> InkMap {
+fn map_ink(picture: Picture, paper: u8, options: Options, job: ProofOnly<Job>) -> InkMap {
+  proved require job.picture == picture and job.paper == paper and job.options == options
   claim shows_ink(result, picture, paper, options.tolerance)
+  claim every rect: Rect {
+    if job.protects(rect) { guards(result, rect) }
+  }
 
+  rects = options.protected + options.headers.map(header => header.rect(picture.width))
+  prove every rect: Rect { job.protects(rect) == rects.has(rect) }
   var ink = InkMap.new(picture, paper, options.tolerance)
-  for rect in options.protected + options.headers.map(header => header.rect(picture.width)) {
+  for index, rect in rects {
     invariant shows_ink(ink, picture, paper, options.tolerance)
+    invariant every done in rects[..index] { guards(ink, done) }
 
     ink.protect(rect)
   }

@@ -38,3 +38,24 @@ spec fn Job.declares_crossed_ink(self, laid_out: [Page]) -> Bool {
     }
   }
 }
+
+// Whether this is a protected rectangle, or one of the caller's headers.
+spec fn Job.protects(self, rect: Rect) -> Bool {
+  @options.protected.has(rect) or any header in @options.headers {
+    rect.x == 0
+      and rect.width == @picture.width
+      and rect.y == header.top
+      and rect.y + rect.height == header.bottom
+  }
+}
+
+// Whether each pixel of a rectangle that's in the picture is on the same page as its corner.
+spec fn Job.keeps_whole(self, laid_out: [Page], rect: Rect) -> Bool {
+  every page in laid_out {
+    every x: Int, y: Int {
+      if rect.contains(x, y) and x < @picture.width and y < @picture.height {
+        page.shows(:body, x, y) == page.shows(:body, rect.x, rect.y)
+      }
+    }
+  }
+}

@@ -121,3 +121,63 @@ proof fn pages_declare_ink(job: Job, chosen: [Seam], laid_out: [Page]) {
     seams_are_in_order(chosen, width, height, earlier, page - 1, x)
   }
 }
+
+// Whether a rectangle closes any gutter, and its left edge forbids any cut.
+spec fn guards(ink: InkMap, rect: Rect) -> Bool {
+  every x: Int, y: Int {
+    if rect.contains(x, y) and x < ink.width and y < ink.height {
+      not ink.is_free(x, y) and (x > rect.x or y == rect.y or ink.is_barred(x, y))
+    }
+  }
+}
+
+// Whether each protected rectangle is all on one side of a seam.
+spec fn misses_protected(job: Job, seam: Seam) -> Bool {
+  seam.rows.size == job.picture.width and every rect: Rect, x: Int, y: Int {
+    if job.protects(rect)
+        and rect.contains(x, y)
+        and x < job.picture.width
+        and y < job.picture.height {
+      (y < seam.rows[x]) == (rect.y < seam.rows[rect.x])
+    }
+  }
+}
+
+proof fn seam_misses_protected(job: Job, seam: Seam, cut: Cut, ink: InkMap, min_gutter: Int) {
+  require min_gutter >= 1 and ink.width == job.picture.width and ink.height == job.picture.height
+  require every rect: Rect {
+    if job.protects(rect) { guards(ink, rect) }
+  }
+
+  require is_inside(cut, ink.height) and cut.harm < ink.barred_harm()
+  require is_seam_of(seam, cut, ink, job.overlap, min_gutter)
+  claim misses_protected(job, seam)
+
+  prove every rect: Rect, x: Int, y: Int {
+    if job.protects(rect) and rect.contains(x, y) and x < ink.width and y < ink.height {
+      (y < seam.rows[x]) == (rect.y < seam.rows[rect.x])
+    }
+  } by {
+    prove guards(ink, rect)
+    prove not ink.is_barred(rect.x, seam.rows[rect.x])
+    prove seam.rows[rect.x] <= rect.y or seam.rows[rect.x] >= rect.y + rect.height
+
+    // A seam that's near a rectangle is level all along it, as there's no gutter to step in.
+    if rect.y < cut.bottom and cut.top < rect.y + rect.height {
+      band = Band { top: cut.top, bottom: cut.bottom, min_gutter }
+      prove every along in rect.x..=x {
+        not ink.is_free(along, max(rect.y, cut.top)) and not band.is_open(ink, along)
+      }
+
+      prove every along in rect.x..x + 1 { seam.rows[along] == seam.rows[rect.x] }
+    }
+  }
+}
+
+proof fn pages_keep_whole(job: Job, chosen: [Seam], laid_out: [Page]) {
+  require are_laid_out(laid_out, chosen, job.picture.width, job.picture.height)
+  require every seam in chosen { misses_protected(job, seam) }
+  claim every rect: Rect {
+    if job.protects(rect) { job.keeps_whole(laid_out, rect) }
+  }
+}
