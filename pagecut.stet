@@ -4,7 +4,7 @@ pub module
 
 import ./src/background
 import ./src/columns { Band, is_priced }
-import ./src/headers { HeaderMap, rows_of }
+import ./src/headers { HeaderMap, header_at, rows_of }
 import ./src/ink { InkMap }
 import ./src/pages {
   Seam, are_laid_out, seams_are_in_order, are_seams, height_between, lay_out, times_printed,
@@ -124,6 +124,10 @@ pub fn split(picture: Picture, heights: [PageHeight], options: Options = Options
     if succeeds and job.protects(rect) { job.keeps_whole(result, rect) }
   }
 
+  claim if succeeds {
+    every page in result { job.repeats_whole_headers(page) }
+  }
+
   check_heights(heights)
   check_headers(options.headers, picture)
   if picture.pixels.is_empty() { return [] }
@@ -168,6 +172,10 @@ fn find_seams(picture: Picture, heights: [PageHeight], options: Options) -> List
 
   claim if succeeds {
     every seam in result { declares_ink(job, seam) and misses_protected(job, seam) }
+  }
+
+  claim if succeeds {
+    every seam in result { seam.header is not some(rect) or job.is_header(rect) }
   }
 
   if picture.height <= heights[0].max { return [] }

@@ -29,6 +29,8 @@ pub fn estimate_background(picture: Picture, tolerance: u8) -> u8 {
 
 // Whether each row has no ink.
 pub fn blank_rows(picture: Picture, background: u8, tolerance: u8) -> List<Bool> {
+  claim result == picture.blank_rows(background, tolerance)
+
   List.filled_by(picture.height, y => is_blank(picture.row(y), background, tolerance))
 }
 

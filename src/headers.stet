@@ -9,11 +9,35 @@ pub fn Header.rect(self, width: Size) -> Rect {
   Rect { x: 0, y: @top, width, height: @bottom - @top }
 }
 
+// The header that a page repeats if it begins at this row. A page that opens with a header of its
+// own, after nothing but blank rows, needs no other.
+pub spec fn header_at(given: [Header], is_blank: [Bool], row: Int) -> Header? {
+  if given.any(header => opens_with(header, is_blank, row)) {
+    none
+  } else {
+    lowest_over(given, row)
+  }
+}
+
+spec fn opens_with(header: Header, is_blank: [Bool], row: Int) -> Bool {
+  row <= header.top and every between in row..header.top { is_blank.get(between) == true }
+}
+
+// The lowest of the headers that head this row. The later one wins a tie.
+spec fn lowest_over(given: [Header], row: Int) -> Header? {
+  claim if result is some(header) { given.has(header) and header.bottom <= row < header.until }
+
+  last = given.last() else return none
+  other = lowest_over(given[..given.size - 1], row)
+  is_lower = other is not some(header) or header.top <= last.top
+  if last.bottom <= row < last.until and is_lower { last } else { other }
+}
+
 // What the headers mean for a cut at each row.
 pub type HeaderMap { repeated: List<Header?>, awkwardness: List<Int> }
   claim every entry in @repeated { entry is not some(header) or header.top < header.bottom }
 
-// Only the given headers are repeated, and where several apply, a page repeats the lowest one.
+// Only the given headers are repeated.
 pub fn HeaderMap.new(
   given: [Header],
   found: [Header],
@@ -21,16 +45,10 @@ pub fn HeaderMap.new(
   page_height: Int,
 ) -> HeaderMap {
   proved require every header in given { header.top < header.bottom <= is_blank.size }
+  claim every row in 0..is_blank.size { result.at(row) == header_at(given, is_blank, row) }
 
   rows = is_blank.size
-  var repeated = List<Header?>.filled(rows, none)
-  for header in given.sorted_by(header => header.top) {
-    for row in header.bottom..min(header.until, rows) { repeated[row] = header }
-
-    // A page that opens with a header of its own needs no other.
-    for row in first_cut_above(header, is_blank)..=header.top { repeated[row] = none }
-  }
-
+  repeated = repeated_headers(given, is_blank)
   headers = given + found
   worth = page_height.ceil_div(4)
   var awkwardness = List.filled(rows, 0)
@@ -64,8 +82,49 @@ pub fn HeaderMap.adjust(self, cut: Cut) -> Cut {
   Cut { ..cut, lead: cut.lead + room, awkwardness: cut.awkwardness + @awkwardness[cut.top] }
 }
 
+// The header that a page repeats, for each row that it could begin at.
+fn repeated_headers(given: [Header], is_blank: [Bool]) -> List<Header?> {
+  proved require every header in given { header.top < header.bottom <= is_blank.size }
+  claim result.size == is_blank.size
+  claim every row, entry in result { entry == header_at(given, is_blank, row) }
+
+  var repeated = List<Header?>.filled(is_blank.size, none)
+  for index, header in given {
+    invariant repeated.size == is_blank.size
+    invariant every row, entry in repeated { entry == lowest_over(given[..index], row) }
+
+    for row in header.bottom..min(header.until, is_blank.size) {
+      invariant repeated.size == is_blank.size
+      invariant every y, entry in repeated {
+        entry == lowest_over(given[..index + Int(y < row)], y)
+      }
+
+      if repeated[row] is not some(other) or other.top <= header.top { repeated[row] = header }
+    }
+  }
+
+  for index, header in given {
+    invariant repeated.size == is_blank.size
+    invariant every row, entry in repeated {
+      entry
+        == if given[..index].any(done => opens_with(done, is_blank, row)) {
+          none
+        } else {
+          lowest_over(given, row)
+        }
+    }
+
+    repeated[first_cut_above(header, is_blank)..=header.top].fill(none)
+  }
+
+  repeated
+}
+
 // The highest cut that has no ink between it and the header.
 fn first_cut_above(header: Header, is_blank: [Bool]) -> Int {
+  claim 0 <= result <= header.top
+  claim every row in 0..=header.top { (row >= result) == opens_with(header, is_blank, row) }
+
   (is_blank[..header.top].find_last_where(blank => not blank) else -1) + 1
 }
 

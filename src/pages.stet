@@ -90,13 +90,26 @@ spec fn Page.is_laid_out(self, seams: [Seam], width: Int, height: Int, index: In
         and outline(seams, height, index, x) <= y < outline(seams, height, index + 1, x))
   }
 
-  has_body and if index == 0 { not @starts_in_ink } else { @begins_at(seams[index - 1]) }
+  has_body
+    and if index == 0 {
+      not @starts_in_ink and @has_only_header(none)
+    } else {
+      @begins_at(seams[index - 1])
+    }
+}
+
+spec fn Page.has_only_header(self, header: Rect?) -> Bool {
+  every region in @regions {
+    if region.kind is :header { region.source == header and region.page_y == 0 }
+  }
 }
 
 spec fn Page.begins_at(self, seam: Seam) -> Bool {
-  @starts_in_ink == seam.crosses_ink and every x in 0..min(seam.rows.size, seam.overlap_rows.size) {
-    every y in seam.overlap_rows[x]..seam.rows[x] { @shows(:overlap, x, y) }
-  }
+  @starts_in_ink == seam.crosses_ink
+    and @has_only_header(seam.header)
+    and every x in 0..min(seam.rows.size, seam.overlap_rows.size) {
+      every y in seam.overlap_rows[x]..seam.rows[x] { @shows(:overlap, x, y) }
+    }
 }
 
 pub spec fn are_laid_out(pages: [Page], seams: [Seam], width: Int, height: Int) -> Bool {

@@ -52,3 +52,8 @@ pub fn Picture.rows(self, top: Int, bottom: Int) -> [u8] {
 pub spec fn Picture.has_ink(self, paper: Int, tolerance: Int, x: Int, y: Int) -> Bool {
   0 <= x < @width and 0 <= y < @height and (Int(@pixels[y * @width + x]) - paper).abs() > tolerance
 }
+
+// Whether each row has no ink.
+pub spec fn Picture.blank_rows(self, paper: Int, tolerance: Int) -> [Bool] {
+  range_list(0, @height).map(y => every x in 0..@width { not @has_ink(paper, tolerance, x, y) })
+}

@@ -39,15 +39,13 @@ spec fn Job.declares_crossed_ink(self, laid_out: [Page]) -> Bool {
   }
 }
 
-// Whether this is a protected rectangle, or one of the caller's headers.
-spec fn Job.protects(self, rect: Rect) -> Bool {
-  @options.protected.has(rect) or any header in @options.headers {
-    rect.x == 0
-      and rect.width == @picture.width
-      and rect.y == header.top
-      and rect.y + rect.height == header.bottom
+spec fn Job.is_header(self, rect: Rect) -> Bool {
+  rect.x == 0 and rect.width == @picture.width and any header in @options.headers {
+    rect.y == header.top and rect.y + rect.height == header.bottom
   }
 }
+
+spec fn Job.protects(self, rect: Rect) -> Bool { @options.protected.has(rect) or @is_header(rect) }
 
 // Whether each pixel of a rectangle that's in the picture is on the same page as its corner.
 spec fn Job.keeps_whole(self, laid_out: [Page], rect: Rect) -> Bool {
@@ -57,5 +55,12 @@ spec fn Job.keeps_whole(self, laid_out: [Page], rect: Rect) -> Bool {
         page.shows(:body, x, y) == page.shows(:body, rect.x, rect.y)
       }
     }
+  }
+}
+
+// Whether each header that a page repeats is all of one of the caller's, at the very top.
+spec fn Job.repeats_whole_headers(self, page: Page) -> Bool {
+  every region in page.regions {
+    if region.kind is :header { region.page_y == 0 and @is_header(region.source) }
   }
 }

@@ -16,6 +16,14 @@ spec fn is_candidate(
     and cut.lead == rows_of(header_map.at(cut.top)) + overlap_rows
 }
 
+spec fn is_rect_of(rect: Rect?, header: Header?, width: Int) -> Bool {
+  source = rect else return header is none
+  source.x == 0
+    and source.width == width
+    and header?.top == source.y
+    and source.height == rows_of(header)
+}
+
 spec fn are_seams_of(
   chosen: [Seam],
   cuts: [Cut],
@@ -26,7 +34,7 @@ spec fn are_seams_of(
 ) -> Bool {
   chosen.size == cuts.size and every index, cut in cuts {
     is_seam_of(chosen[index], cut, ink, overlap, min_gutter)
-      and (chosen[index].header?.height else 0) == rows_of(header_map.at(cut.top))
+      and is_rect_of(chosen[index].header, header_map.at(cut.top), ink.width)
   }
 }
 
