@@ -10,11 +10,13 @@ import ./src/pages {
   Seam, are_laid_out, seams_are_in_order, are_seams, height_between, lay_out, times_printed,
 }
 import ./src/pictures
-import ./src/plan { Cut, choose_cuts, divides, height_of, is_in_order, is_inside }
+import ./src/plan {
+  Cut, choose_cuts, divides, height_of, is_in_order, is_offered, total_harm, is_inside,
+}
 import ./src/recurring { recurring_header }
 import ./src/seams { is_seam_of, seam_of, with_overlap }
 import ./src/stepped { stepped_cuts }
-import ./src/straight { straight_cuts, straight_is_priced }
+import ./src/straight { has_straight_cuts, is_straight, straight_cuts, straight_is_priced }
 
 part src/promises, src/proofs/pagecut
 
@@ -116,6 +118,13 @@ pub fn split(picture: Picture, heights: [PageHeight], options: Options = Options
     }
   }
 
+  // If straight cuts through blank bands can divide the picture, no cut passes through ink.
+  claim every rows: List<Size> {
+    if job.has_valid_arguments() and job.is_divided_cleanly_at(rows) {
+      succeeds and job.severs_no_ink(result)
+    }
+  }
+
   // A cut that passes through ink is declared, and gets its overlap.
   claim if succeeds { job.declares_crossed_ink(result) }
 
@@ -126,6 +135,12 @@ pub fn split(picture: Picture, heights: [PageHeight], options: Options = Options
 
   claim if succeeds {
     every page in result { job.repeats_whole_headers(page) }
+  }
+
+  // A bad argument is refused, and a picture that straight cuts could divide isn't.
+  claim if job.has_valid_arguments() { succeeds or fails :stuck(_) } else { fails }
+  claim every rows: List<Size> {
+    if job.has_valid_arguments() and job.is_divided_at(rows) { succeeds }
   }
 
   check_heights(heights)
@@ -178,6 +193,16 @@ fn find_seams(picture: Picture, heights: [PageHeight], options: Options) -> List
     every seam in result { seam.header is not some(rect) or job.is_header(rect) }
   }
 
+  claim every rows: List<Size> {
+    if job.is_divided_at(rows) { succeeds }
+  }
+
+  claim every rows: List<Size> {
+    if succeeds and job.is_divided_cleanly_at(rows) {
+      every seam in result { not seam.crosses_ink }
+    }
+  }
+
   if picture.height <= heights[0].max { return [] }
 
   page_height = typical_height(picture, heights)
@@ -192,6 +217,14 @@ fn find_seams(picture: Picture, heights: [PageHeight], options: Options) -> List
   header_map = HeaderMap.new(options.headers, found, is_blank, page_height)
 
   candidates = list_candidates(ink, header_map, page_height, overlap, min_gutter, max_step)
+  prove every rows: List<Size> {
+    if job.is_divided_at(rows) {
+      is_rival(job, rows, rival_at(rows, candidates, ink), candidates)
+    }
+  } by {
+    division_is_a_rival(job, rows, candidates, ink, header_map, min_gutter)
+  }
+
   cuts = choose_cuts(candidates, heights, picture.height) catch e { fail SplitError.stuck(e.row) }
   chosen = seams_of(cuts, ink, header_map, overlap, min_gutter)
   proof seams_fit(cuts, chosen, heights, ink, header_map, overlap, min_gutter)
@@ -210,12 +243,19 @@ fn map_ink(picture: Picture, paper: u8, options: Options, job: ProofOnly<Job>) -
     if job.protects(rect) { guards(result, rect) }
   }
 
+  claim every x: Int, y: Int {
+    if result.is_barred(x, y) { job.crosses_protected(y) }
+  }
+
   rects = options.protected + options.headers.map(header => header.rect(picture.width))
   prove every rect: Rect { job.protects(rect) == rects.has(rect) }
   var ink = InkMap.new(picture, paper, options.tolerance)
   for index, rect in rects {
     invariant shows_ink(ink, picture, paper, options.tolerance)
     invariant every done in rects[..index] { guards(ink, done) }
+    invariant every x: Int, y: Int {
+      if ink.is_barred(x, y) { job.crosses_protected(y) }
+    }
 
     ink.protect(rect)
   }
@@ -232,7 +272,7 @@ fn list_candidates(
   min_gutter: Int,
   max_step: Size,
 ) -> List<Cut> {
-  claim is_in_order(result)
+  claim is_in_order(result) and has_straight_cuts(result, ink)
   claim every cut in result { is_candidate(cut, ink, header_map, overlap, min_gutter) }
 
   straight = straight_cuts(ink, page_height)
@@ -240,8 +280,15 @@ fn list_candidates(
     straight_is_priced(cut, ink, min_gutter)
   }
 
+  spec unadjusted = straight
   places = straight + stepped_cuts(ink, max_step, min_gutter)
   var candidates = places.map(cut => header_map.adjust(with_overlap(cut, overlap)))
+  prove has_straight_cuts(candidates, ink) by {
+    prove every index, cut in unadjusted {
+      candidates[index].top == cut.top and is_straight(candidates[index], ink)
+    }
+  }
+
   candidates.sort_by_int(cut => cut.top)
   candidates
 }

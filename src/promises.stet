@@ -64,3 +64,60 @@ spec fn Job.repeats_whole_headers(self, page: Page) -> Bool {
     if region.kind is :header { region.page_y == 0 and @is_header(region.source) }
   }
 }
+
+spec fn Job.has_valid_arguments(self) -> Bool {
+  @heights.size > 0
+    and (every height in @heights { 1 <= height.min <= height.max })
+    and every header in @options.headers { header.top < header.bottom <= @picture.height }
+}
+
+// Whether a straight cut above this row parts two inked pixels that touch. One that's in a blank
+// band, or at its edge, doesn't.
+spec fn Job.crosses_ink(self, y: Int) -> Bool {
+  any x in 0..@picture.width {
+    @has_ink(x, y) and (@has_ink(x - 1, y - 1) or @has_ink(x, y - 1) or @has_ink(x + 1, y - 1))
+  }
+}
+
+// Whether a straight cut above this row goes through something that's protected.
+spec fn Job.crosses_protected(self, y: Int) -> Bool {
+  any rect: Rect {
+    @protects(rect)
+      and rect.width > 0
+      and rect.x < @picture.width
+      and rect.y < y < rect.y + rect.height
+  }
+}
+
+// The rows of header and overlap on a page that begins with a straight cut above this row.
+spec fn Job.repeated_at(self, y: Int) -> Int {
+  header = header_at(@options.headers, @picture.blank_rows(@paper, @options.tolerance), y)
+  rows_of(header) + if @crosses_ink(y) { min(@overlap, y) } else { 0 }
+}
+
+// Whether straight cuts above these rows miss what's protected, and make pages of allowed heights.
+spec fn Job.is_divided_at(self, rows: [Size]) -> Bool {
+  @heights.size > 0 and every page in 0..=rows.size {
+    start = if page == 0 { 0 } else { rows[page - 1] }
+    repeated = if page == 0 { 0 } else { @repeated_at(start) }
+    allowed = height_of(@heights, page)
+    if page == rows.size {
+      repeated + @picture.height - start <= allowed.max
+    } else {
+      start < rows[page] < @picture.height
+        and not @crosses_protected(rows[page])
+        and allowed.min <= repeated + rows[page] - start <= allowed.max
+    }
+  }
+}
+
+spec fn Job.is_divided_cleanly_at(self, rows: [Size]) -> Bool {
+  @is_divided_at(rows) and every row in rows { not @crosses_ink(row) }
+}
+
+// Whether no two inked pixels that touch are on different pages, and no page says that they are.
+spec fn Job.severs_no_ink(self, laid_out: [Page]) -> Bool {
+  every index, page in laid_out {
+    not page.starts_in_ink and every x: Int, y: Int { not @is_severed(laid_out, index, x, y) }
+  }
+}

@@ -13,6 +13,16 @@ pub spec fn is_straight(cut: Cut, ink: InkMap) -> Bool {
     and cut.harm < ink.barred_harm()
 }
 
+// Whether these cuts include a straight one at each row where that isn't forbidden.
+pub spec fn has_straight_cuts(cuts: [Cut], ink: InkMap) -> Bool {
+  every row in 1..ink.height { has_cut_at(cuts, ink, row) }
+}
+
+spec fn has_cut_at(cuts: [Cut], ink: InkMap, row: Int) -> Bool {
+  ink.harm_along(row, 0, ink.width) >= ink.barred_harm()
+    or any cut in cuts { cut.top == row and is_straight(cut, ink) }
+}
+
 pub proof fn straight_is_priced(cut: Cut, ink: InkMap, min_gutter: Int) {
   require is_straight(cut, ink)
   claim is_priced(cut, ink, min_gutter)
@@ -26,10 +36,12 @@ pub proof fn straight_is_priced(cut: Cut, ink: InkMap, min_gutter: Int) {
 }
 
 pub fn straight_cuts(ink: InkMap, page_height: Int) -> List<Cut> {
+  claim has_straight_cuts(result, ink)
   claim every cut in result { is_inside(cut, ink.height) and is_straight(cut, ink) }
 
   var cuts = List<Cut>()
   for row in 1..ink.height {
+    invariant every above in 1..row { has_cut_at(cuts, ink, above) }
     invariant every cut in cuts { is_inside(cut, ink.height) and is_straight(cut, ink) }
 
     harm = ink.harm(row, 0, ink.width)

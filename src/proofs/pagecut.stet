@@ -189,3 +189,66 @@ proof fn pages_keep_whole(job: Job, chosen: [Seam], laid_out: [Page]) {
     if job.protects(rect) { job.keeps_whole(laid_out, rect) }
   }
 }
+
+// The straight candidates at these rows.
+spec fn rival_at(rows: [Size], candidates: [Cut], ink: InkMap) -> [Cut] {
+  rows.map(row => straight_at(row, candidates, ink))
+}
+
+spec fn straight_at(row: Int, candidates: [Cut], ink: InkMap) -> Cut {
+  candidates.first_where(cut => cut.top == row and is_straight(cut, ink))
+    else Cut { top: 0, bottom: 0 }
+}
+
+// Whether the planner has to do as well as these cuts, which are harmless if the rows are clean.
+spec fn is_rival(job: Job, rows: [Size], rival: [Cut], candidates: [Cut]) -> Bool {
+  job.heights.size > 0
+    and rival.size == rows.size
+    and divides(rival, job.heights, job.picture.height)
+    and (every cut in rival { is_offered(cut, candidates) })
+    and (total_harm(rival) == 0 or any row in rows { job.crosses_ink(row) })
+}
+
+proof fn division_is_a_rival(
+  job: Job,
+  rows: [Size],
+  candidates: [Cut],
+  ink: InkMap,
+  header_map: HeaderMap,
+  min_gutter: Int,
+) {
+  spec is_blank = job.picture.blank_rows(job.paper, job.options.tolerance)
+
+  require job.is_divided_at(rows) and shows_ink(ink, job.picture, job.paper, job.options.tolerance)
+  require every x: Int, y: Int {
+    if ink.is_barred(x, y) { job.crosses_protected(y) }
+  }
+
+  require every row in 0..ink.height {
+    header_map.at(row) == header_at(job.options.headers, is_blank, row)
+  }
+
+  require every cut in candidates { is_candidate(cut, ink, header_map, job.overlap, min_gutter) }
+  require has_straight_cuts(candidates, ink)
+
+  claim is_rival(job, rows, rival_at(rows, candidates, ink), candidates)
+
+  rival = rival_at(rows, candidates, ink)
+  prove every page, row in rows {
+    cut = rival[page]
+    candidates.has(cut)
+      and cut.top == row
+      and cut.bottom == row
+      and cut.lead == job.repeated_at(row)
+      and (cut.harm != 0) == job.crosses_ink(row)
+  } by {
+    prove 0 < row < ink.height and not job.crosses_protected(row)
+    prove every x in 0..ink.width { not ink.is_barred(x, row) }
+    prove ink.harm_along(row, 0, ink.width) < ink.barred_harm()
+    prove (ink.harm_along(row, 0, ink.width) > 0) == job.crosses_ink(row)
+    found = straight_at(row, candidates, ink)
+    prove candidates.has(found) and found.top == row and is_straight(found, ink)
+  }
+
+  prove divides(rival, job.heights, job.picture.height)
+}
