@@ -1,5 +1,8 @@
 // A grid of brightness values, and rectangles in it.
 
+// No list is longer than this.
+pub const most_pixels = 1 << 48
+
 // The origin is the top left corner, and y grows downward.
 pub data Rect { x: Size, y: Size, width: Size, height: Size }
 

@@ -5,6 +5,21 @@ import ./pictures { Picture }
 // A run of rows with ink, between blank ones. It's usually one line of text.
 data Block { top: Size, bottom: Size }
 
+// Whether each block has some of these rows, and is below the ones before it.
+spec fn are_blocks(blocks: [Block], rows: Int) -> Bool {
+  every index, block in blocks {
+    block.top < block.bottom <= rows
+      and every above in 0..index { blocks[above].bottom <= block.top }
+  }
+}
+
+// Whether these are the indexes of some of the first few blocks, in order.
+spec fn are_starts(starts: [Int], count: Int) -> Bool {
+  every i, start in starts {
+    0 <= start < count and every before in 0..i { starts[before] < start }
+  }
+}
+
 // What a header heads, with the header itself, is at least this many times as tall as the header.
 const section_ratio = 4
 
@@ -12,9 +27,15 @@ const section_ratio = 4
 // with the first block that recurs pixel for pixel, and takes in the blocks that always follow that
 // one.
 pub fn recurring_header(picture: Picture, is_blank: [Bool]) -> List<Header> {
+  proved require is_blank.size == picture.height
+  claim every header in result { header.top < header.bottom <= picture.height }
+  claim never panics
+
   blocks = blocks_of(is_blank)
   var occurrences = Map<[u8], List<Int>>()
   for index, block in blocks {
+    invariant every _, starts in occurrences { are_starts(starts, index) }
+
     occurrences.get_or_insert(picture.rows(block.top, block.bottom), []).push(index)
   }
 
@@ -34,8 +55,13 @@ pub fn recurring_header(picture: Picture, is_blank: [Bool]) -> List<Header> {
 }
 
 fn blocks_of(is_blank: [Bool]) -> List<Block> {
+  claim are_blocks(result, is_blank.size)
+  claim never panics
+
   var blocks = List<Block>()
   for y, blank in is_blank {
+    invariant are_blocks(blocks, y) and (y == 0 or is_blank[y - 1] or blocks.size > 0)
+
     if blank { continue }
     if y == 0 or is_blank[y - 1] { blocks.push(Block { top: y, bottom: y }) }
     blocks[blocks.size - 1].bottom = y + 1
@@ -46,12 +72,21 @@ fn blocks_of(is_blank: [Bool]) -> List<Block> {
 
 // A rule or a line of dashes is the same all the way down.
 fn is_plain(picture: Picture, block: Block) -> Bool {
+  proved require block.top < block.bottom <= picture.height
+  claim never panics
+
   picture.rows(block.top, block.bottom - 1) == picture.rows(block.top + 1, block.bottom)
 }
 
 // How many blocks make up a header that begins at each of these. It's 0 if they're too close
 // together to be headers, or if the last of them heads nothing.
 fn header_blocks(picture: Picture, blocks: [Block], starts: [Int]) -> Int {
+  proved require are_blocks(blocks, picture.height)
+    and starts.size > 0
+    and are_starts(starts, blocks.size)
+  claim result >= 0 and every start in starts { start + result < blocks.size }
+  claim never panics
+
   var spacing = picture.height
   for i in 1..starts.size {
     spacing = min(spacing, blocks[starts[i]].top - blocks[starts[i - 1]].top)
