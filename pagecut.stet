@@ -4,14 +4,15 @@ pub module
 
 import ./src/background
 import ./src/columns { Band, is_priced }
+import ./src/costs { add_costs }
 import ./src/headers { HeaderMap, header_at, rows_of }
 import ./src/ink { InkMap }
 import ./src/pages {
-  Seam, are_laid_out, seams_are_in_order, are_seams, height_between, lay_out, times_printed,
+  Seam, are_laid_out, are_seams, height_between, lay_out, seams_are_in_order, times_printed,
 }
 import ./src/pictures
 import ./src/plan {
-  Cut, choose_cuts, divides, height_of, is_in_order, is_offered, total_harm, is_inside,
+  Cut, choose_cuts, divides, height_of, is_in_order, is_inside, is_offered, total_harm,
 }
 import ./src/recurring { recurring_header }
 import ./src/seams { is_seam_of, seam_of, with_overlap }
@@ -81,6 +82,10 @@ pub fn estimate_background(picture: Picture, tolerance: u8 = default_tolerance) 
 // any line that recurs far enough apart can pass for a header. Of the options, only the background
 // and the tolerance matter here.
 pub fn find_headers(picture: Picture, options: Options = Options {}) -> List<Header> {
+  claim every header in result { header.top < header.bottom <= picture.height }
+  claim never panics
+  claim terminates
+
   if picture.pixels.is_empty() { return [] }
   recurring_header(
     picture,
@@ -107,8 +112,7 @@ pub fn split(picture: Picture, heights: [PageHeight], options: Options = Options
     }
   }
 
-  // No page is taller than its max, counting its header and overlap. Only the last is below its
-  // min.
+  // No page exceeds its max, counting its header and overlap, and only the last is below its min.
   claim if succeeds {
     every index, page in result {
       allowed = height_of(heights, index)
@@ -133,6 +137,7 @@ pub fn split(picture: Picture, heights: [PageHeight], options: Options = Options
     if succeeds and job.protects(rect) { job.keeps_whole(result, rect) }
   }
 
+  // A header that's repeated is all of one of the caller's.
   claim if succeeds {
     every page in result { job.repeats_whole_headers(page) }
   }
@@ -142,6 +147,9 @@ pub fn split(picture: Picture, heights: [PageHeight], options: Options = Options
   claim every rows: List<Size> {
     if job.has_valid_arguments() and job.is_divided_at(rows) { succeeds }
   }
+
+  claim never panics except [add_costs]
+  claim terminates
 
   check_heights(heights)
   check_headers(options.headers, picture)
@@ -178,8 +186,8 @@ fn find_seams(picture: Picture, heights: [PageHeight], options: Options) -> List
     overlap: overlap_of(picture, heights, options),
   }
 
-  proved require every header in options.headers { header.top < header.bottom <= picture.height }
-  proved require heights.size > 0 and picture.width > 0
+  proved require job.has_valid_arguments()
+  proved require not picture.pixels.is_empty()
   claim if succeeds {
     are_seams(result, picture.width, picture.height)
       and make_allowed_pages(result, heights, picture.height)
@@ -202,6 +210,8 @@ fn find_seams(picture: Picture, heights: [PageHeight], options: Options) -> List
       every seam in result { not seam.crosses_ink }
     }
   }
+
+  claim never panics except [add_costs]
 
   if picture.height <= heights[0].max { return [] }
 
@@ -238,6 +248,7 @@ fn find_seams(picture: Picture, heights: [PageHeight], options: Options) -> List
 
 fn map_ink(picture: Picture, paper: u8, options: Options, job: ProofOnly<Job>) -> InkMap {
   proved require job.picture == picture and job.paper == paper and job.options == options
+  proved require job.has_valid_arguments() and not picture.pixels.is_empty()
   claim shows_ink(result, picture, paper, options.tolerance)
   claim every rect: Rect {
     if job.protects(rect) { guards(result, rect) }
@@ -246,6 +257,8 @@ fn map_ink(picture: Picture, paper: u8, options: Options, job: ProofOnly<Job>) -
   claim every x: Int, y: Int {
     if result.is_barred(x, y) { job.crosses_protected(y) }
   }
+
+  claim never panics
 
   rects = options.protected + options.headers.map(header => header.rect(picture.width))
   prove every rect: Rect { job.protects(rect) == rects.has(rect) }
@@ -267,13 +280,15 @@ fn map_ink(picture: Picture, paper: u8, options: Options, job: ProofOnly<Job>) -
 fn list_candidates(
   ink: InkMap,
   header_map: HeaderMap,
-  page_height: Int,
+  page_height: Size,
   overlap: Size,
-  min_gutter: Int,
+  min_gutter: Size,
   max_step: Size,
 ) -> List<Cut> {
+  proved require min_gutter >= 1 and header_map.rows() == ink.height
   claim is_in_order(result) and has_straight_cuts(result, ink)
   claim every cut in result { is_candidate(cut, ink, header_map, overlap, min_gutter) }
+  claim never panics except [add_costs]
 
   straight = straight_cuts(ink, page_height)
   prove every cut in straight { is_priced(cut, ink, min_gutter) } by {
@@ -298,11 +313,12 @@ fn seams_of(
   ink: InkMap,
   header_map: HeaderMap,
   overlap: Size,
-  min_gutter: Int,
+  min_gutter: Size,
 ) -> List<Seam> {
-  proved require min_gutter >= 1
+  proved require min_gutter >= 1 and header_map.rows() == ink.height
   proved require every cut in cuts { is_candidate(cut, ink, header_map, overlap, min_gutter) }
   claim are_seams_of(result, cuts, ink, header_map, overlap, min_gutter)
+  claim never panics except [add_costs]
 
   cuts.map(cut => {
     header = header_map.after(cut).map(repeated => repeated.rect(ink.width))
@@ -311,12 +327,18 @@ fn seams_of(
 }
 
 fn paper_of(picture: Picture, options: Options) -> u8 {
+  claim never panics
+  claim terminates
+
   options.background else estimate_background(picture, options.tolerance)
 }
 
 fn overlap_of(picture: Picture, heights: [PageHeight], options: Options) -> Int {
+  claim never panics
+  claim terminates
+
   page_height = typical_height(picture, heights)
-  options.overlap else min(page_height.ceil_div(50), page_height - 1)
+  options.overlap else if page_height > 1 { page_height.ceil_div(50) } else { 0 }
 }
 
 fn check_headers(given: [Header], picture: Picture) {

@@ -52,10 +52,12 @@ pub spec fn is_priced(cut: Cut, ink: InkMap, min_gutter: Int) -> Bool {
 // A gutter is at least min_gutter wide, and has no ink and nothing protected from min_gutter rows
 // above the top to min_gutter rows below the bottom. Without those extra rows, the space between
 // two letters' tails would pass for one.
-pub fn columns_at(ink: InkMap, top: Int, bottom: Int, min_gutter: Int) -> List<Column> {
+pub fn columns_at(ink: InkMap, top: Int, bottom: Int, min_gutter: Size) -> List<Column> {
   require min_gutter >= 1
+  proved require 0 <= top <= bottom < ink.height
   spec band = Band { top, bottom, min_gutter }
   claim result.size > 0 and band.are_columns(ink, result, ink.width)
+  claim never panics
 
   var marks = List.filled(ink.width, u8(0))
   for y in max(top - min_gutter, 0)..min(bottom + min_gutter, ink.height) {

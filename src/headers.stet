@@ -1,4 +1,5 @@
 // Says which header a page repeats, and steers cuts to just above headers.
+import ./costs { add_costs }
 import ./pictures { Rect }
 import ./plan { Cut }
 
@@ -35,17 +36,25 @@ spec fn lowest_over(given: [Header], row: Int) -> Header? {
 
 // What the headers mean for a cut at each row.
 pub type HeaderMap { repeated: List<Header?>, awkwardness: List<Int> }
-  claim every entry in @repeated { entry is not some(header) or header.top < header.bottom }
+  claim @awkwardness.size == @repeated.size
+  claim every entry in @repeated {
+    entry is not some(header) or header.top < header.bottom <= @repeated.size
+  }
+
+pub spec fn HeaderMap.rows(self) -> Int { @repeated.size }
 
 // Only the given headers are repeated.
 pub fn HeaderMap.new(
   given: [Header],
   found: [Header],
   is_blank: [Bool],
-  page_height: Int,
+  page_height: Size,
 ) -> HeaderMap {
   proved require every header in given { header.top < header.bottom <= is_blank.size }
+  proved require every header in found { header.top < header.bottom <= is_blank.size }
+  claim result.rows() == is_blank.size
   claim every row in 0..is_blank.size { result.at(row) == header_at(given, is_blank, row) }
+  claim never panics
 
   rows = is_blank.size
   repeated = repeated_headers(given, is_blank)
@@ -79,7 +88,11 @@ pub fn HeaderMap.after(self, cut: Cut) -> Header? { @repeated[cut.top] }
 // Leaves room on the next page for its header, and makes the cut more or less attractive.
 pub fn HeaderMap.adjust(self, cut: Cut) -> Cut {
   room = if @after(cut) is some(header) { header.bottom - header.top } else { 0 }
-  Cut { ..cut, lead: cut.lead + room, awkwardness: cut.awkwardness + @awkwardness[cut.top] }
+  Cut {
+    ..cut,
+    lead: cut.lead + room,
+    awkwardness: add_costs(cut.awkwardness, @awkwardness[cut.top]),
+  }
 }
 
 // The header that a page repeats, for each row that it could begin at.
@@ -87,6 +100,7 @@ fn repeated_headers(given: [Header], is_blank: [Bool]) -> List<Header?> {
   proved require every header in given { header.top < header.bottom <= is_blank.size }
   claim result.size == is_blank.size
   claim every row, entry in result { entry == header_at(given, is_blank, row) }
+  claim never panics
 
   var repeated = List<Header?>.filled(is_blank.size, none)
   for index, header in given {

@@ -3,7 +3,8 @@
 // A cut "at row y" runs between rows y - 1 and y. It crosses ink where an inked pixel below it
 // touches one above it, even by a corner.
 import ./background { differs }
-import ./pictures { Picture, Rect }
+import ./costs { add_costs }
+import ./pictures { Picture, Rect, most_pixels }
 
 // The bits of a pixel's mark.
 const is_ink: u8 = 1
@@ -25,6 +26,8 @@ pub type InkMap {
   pub readonly clearance: List<Int>,
 }
   claim @marks.size == @width * @height and @clearance.size == @height + 1
+  claim 0 < @width <= most_pixels and @height <= most_pixels
+  claim every rows in @clearance { rows >= 0 }
   claim every x: Int, y: Int { @has(joins_above, x, y) == @is_crossed(x, y) }
   claim every x: Int, y: Int { @has(joins_above, x, y) or not @has(is_outline, x, y) }
   claim every x: Int, y: Int { @has(is_protected, x, y) or not @has(is_tied, x, y) }
@@ -70,11 +73,14 @@ spec fn is_first_mark(
 }
 
 pub fn InkMap.new(picture: Picture, background: u8, tolerance: u8) -> InkMap {
+  proved require not picture.pixels.is_empty()
   claim result.width == picture.width and result.height == picture.height
   claim every x: Int, y: Int {
     result.is_inked(x, y) == picture.has_ink(background, tolerance, x, y)
       and not result.is_barred(x, y)
   }
+
+  claim never panics
 
   width = picture.width
   var marks = List.filled(picture.pixels.size, u8(0))
@@ -112,6 +118,8 @@ pub fn InkMap.protect(edit self, rect: Rect) {
       and @is_barred(x, y)
         == ((old self).is_barred(x, y) or (is_inside and x == rect.x and y > rect.y))
   }
+
+  claim never panics
 
   right = min(rect.x + rect.width, @width)
   if rect.x >= right { return }
@@ -196,6 +204,7 @@ pub proof fn harms_add_up(ink: InkMap, y: Int, left: Int, middle: Int, right: In
 pub simd fn InkMap.harm(self, y: Int, left: Int, right: Int) -> Int {
   require 0 <= y < @height and 0 <= left <= right <= @width
   claim result == @harm_along(y, left, right)
+  claim never panics except [add_costs]
 
   forbidden = @forbidden()
   var total = 0
@@ -203,7 +212,7 @@ pub simd fn InkMap.harm(self, y: Int, left: Int, right: Int) -> Int {
     invariant total == @harm_along(y, left, left + x)
 
     prove harm_of(mark, forbidden) == @harm_at(left + x, y) by { unfold @harm_at(left + x, y) }
-    total += harm_of(mark, forbidden)
+    total = add_costs(total, harm_of(mark, forbidden))
   }
 
   total
@@ -214,6 +223,7 @@ pub fn InkMap.total_harms(self, y: Int, edit totals: List<Int>) {
   require 0 <= y < @height
   require totals.is_empty() or (totals.size == @width + 1 and totals[0] == 0)
   claim @are_totals(y, totals)
+  claim never panics except [add_costs]
 
   forbidden = @forbidden()
   totals.grow_to(@width + 1, 0)
@@ -223,7 +233,7 @@ pub fn InkMap.total_harms(self, y: Int, edit totals: List<Int>) {
     invariant every i in 0..=x { totals[i] == @harm_along(y, 0, i) }
 
     prove harm_of(mark, forbidden) == @harm_at(x, y) by { unfold @harm_at(x, y) }
-    total += harm_of(mark, forbidden)
+    total = add_costs(total, harm_of(mark, forbidden))
     totals[x + 1] = total
   }
 }
@@ -243,6 +253,7 @@ pub fn InkMap.row(self, y: Int) -> [u8] {
   claim result.size == @width
   claim every x, mark in result { mark == mark_at(@marks, @width, @height, x, y) }
   claim every x, mark in result { is_occupied(mark) != @is_free(x, y) }
+  claim never panics
 
   @marks[y * @width..(y + 1) * @width]
 }
@@ -262,6 +273,7 @@ simd fn mark_joins(pixels: [u8], tolerance: u8, above: [u8], edit marks: [u8]) {
   require above.size == pixels.size, marks.size == pixels.size
   proved require every mark in marks { mark <= is_ink }
   claim every x in 0..marks.size { is_joined(marks[x], (old marks)[x], above, x) }
+  claim never panics
 
   last = pixels.size - 1
   if last < 0 { return }
@@ -323,7 +335,8 @@ simd fn ink_changes(above: [u8], below: [u8], background: u8, tolerance: u8) -> 
 
 // How far each place is from the nearest one that's true.
 fn distances_to(places: [Bool]) -> List<Int> {
-  claim result.size == places.size
+  claim result.size == places.size and every distance in result { distance >= 0 }
+  claim never panics
 
   var distances = places.map(is_set => if is_set { 0 } else { places.size })
   for i in 1..places.size { distances[i] = min(distances[i], distances[i - 1] + 1) }

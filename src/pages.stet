@@ -1,5 +1,5 @@
 // Turns the cuts that were chosen into pages.
-import ./pictures { Rect }
+import ./pictures { Rect, most_pixels }
 
 // To print a page, draw each of its regions on blank paper.
 pub data Page {
@@ -47,9 +47,13 @@ pub spec fn Page.holds_its_regions(self) -> Bool {
 
 // Whether the later page has room for the header and then the overlap, above the seam.
 pub spec fn Seam.is_valid(self, width: Int) -> Bool {
-  @rows.size == width and @overlap_rows.size == width and every x in 0..width {
-    @origin + (@header?.height else 0) <= @overlap_rows[x] <= @rows[x] <= @end
-  }
+  @rows.size == width
+    and @overlap_rows.size == width
+    and @origin >= -2 * most_pixels
+    and @end <= most_pixels
+    and every x in 0..width {
+      @origin + (@header?.height else 0) <= @overlap_rows[x] <= @rows[x] <= @end
+    }
 }
 
 pub spec fn Seam.is_above(self, lower: Seam) -> Bool {
@@ -136,7 +140,7 @@ pub proof fn seams_are_in_order(
 
 // Divides a picture at the seams.
 pub fn lay_out(width: Size, height: Size, seams: [Seam]) -> List<Page> {
-  proved require width > 0 and are_seams(seams, width, height)
+  proved require width > 0 and height <= most_pixels and are_seams(seams, width, height)
   claim are_laid_out(result, seams, width, height)
   claim every x: Int, y: Int {
     times_printed(result, x, y) == Int(0 <= x < width and 0 <= y < height)
@@ -145,6 +149,8 @@ pub fn lay_out(width: Size, height: Size, seams: [Seam]) -> List<Page> {
   claim every index, page in result {
     page.height == height_between(seams, height, index) and page.holds_its_regions()
   }
+
+  claim never panics
 
   var pages = List<Page>(), upper = edge(width, 0)
   for index, lower in seams {
@@ -192,6 +198,8 @@ fn page_between(upper: Seam, lower: Seam) -> Page {
     times_in(result.regions, x, y) == Int(0 <= x < width and upper.rows[x] <= y < lower.rows[x])
   }
 
+  claim never panics
+
   prove upper.origin + (upper.header?.height else 0) <= upper.rows[0] <= lower.rows[0]
   var headers = List<Region>()
   if upper.header is some(source) { headers.push(Region { kind: :header, source, page_y: 0 }) }
@@ -222,6 +230,7 @@ spec fn is_between(
 // The rectangles that fill the space between two outlines, each of which has a row for every x.
 fn regions_between(kind: RegionKind, upper: [Size], lower: [Size], origin: Int) -> List<Region> {
   require upper.size == lower.size
+  proved require origin >= -2 * most_pixels
   proved require every x in 0..upper.size { upper[x] <= lower[x] }
   claim every x: Int, y: Int {
     result.any(region => region.source.contains(x, y))
@@ -233,6 +242,8 @@ fn regions_between(kind: RegionKind, upper: [Size], lower: [Size], origin: Int) 
     times_in(result, x, y)
       == Int(kind is :body and 0 <= x < upper.size and upper[x] <= y < lower[x])
   }
+
+  claim never panics
 
   var regions = List<Region>(), left: Size = 0
   for right in 1..upper.size + 1 {

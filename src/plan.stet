@@ -1,4 +1,6 @@
 // Chooses all the cuts together, as the cheapest route from the top of the picture to its bottom.
+import ./costs { add_costs }
+import ./pictures { most_pixels }
 import ./range_min { RangeMin, lesser }
 
 part proofs/plan
@@ -51,7 +53,7 @@ pub spec fn divides(cuts: [Cut], heights: [PageHeight], rows: Int) -> Bool {
 }
 
 pub spec fn is_inside(cut: Cut, rows: Int) -> Bool {
-  0 < cut.top <= cut.bottom < rows and cut.lead >= 0
+  0 < cut.top <= cut.bottom < rows and 0 <= cut.lead <= 2 * rows
 }
 
 // Whether one of the candidates is in the same place as a cut, and does no more harm.
@@ -100,6 +102,7 @@ type Stage {
 // of those repeats.
 pub fn choose_cuts(candidates: [Cut], heights: [PageHeight], rows: Size) -> List<Cut> fails Stuck {
   require heights.size > 0
+  proved require rows <= most_pixels and every height in heights { 1 <= height.min <= height.max }
   proved require is_in_order(candidates) and every cut in candidates { is_inside(cut, rows) }
   claim if succeeds {
     divides(result, heights, rows) and every cut in result { candidates.has(cut) }
@@ -111,6 +114,8 @@ pub fn choose_cuts(candidates: [Cut], heights: [PageHeight], rows: Size) -> List
       succeeds and total_harm(result) <= total_harm(rival)
     }
   }
+
+  claim never panics except [add_costs]
 
   cuts = [Cut { top: 0, bottom: 0 }] + candidates
   by_bottom = List.filled_by(cuts.size, i => i).sorted_by(i => cuts[i].bottom)
@@ -182,12 +187,13 @@ fn advance(
   page: ProofOnly<Int>,
 ) -> Stage {
   proved require cuts.size > 0 and is_in_order(cuts)
-  proved require every cut in cuts { cut.top <= cut.bottom and cut.lead >= 0 }
+  proved require are_in_range(cuts) and 1 <= height.min <= height.max
   proved require is_by_bottom(cuts, by_bottom)
   proved require costs.size == cuts.size
     and every entry in costs { entry is not some(cost) or cost.cuts == page }
   claim is_stage(cuts, costs, result.costs, result.previous, height, repeats, page)
   claim misses_nothing(cuts, costs, result.costs, height, repeats, cuts.size)
+  claim never panics except [add_costs]
 
   var stage = Stage {
     costs: List<Cost?>.filled(cuts.size, none),
@@ -255,11 +261,13 @@ fn advance(
 
 // The best of the routes that leave no more than a last page.
 fn finish(cuts: [Cut], costs: [Cost?], height: PageHeight, rows: Size) -> Route? {
-  proved require costs.size == cuts.size
+  proved require costs.size == cuts.size and are_in_range(cuts)
   claim is_best(cuts, costs, height, rows, result)
   claim if result is some(route) {
     ends_with(cuts, costs, route) and fits_last(cuts[route.cut], rows, height)
   }
+
+  claim never panics except [add_costs]
 
   var best: Route? = none
   for index, cut in cuts {
@@ -270,8 +278,10 @@ fn finish(cuts: [Cut], costs: [Cost?], height: PageHeight, rows: Size) -> Route?
 
     cost = costs[index] else continue
     if rows - cut.origin() > height.max { continue }
-    best =
-      lesser(best, Route { cost: Cost { ..cost, waste: cost.waste + rows - cut.top }, cut: index })
+    best = lesser(best, Route {
+      cost: Cost { ..cost, waste: add_costs(cost.waste, rows - cut.top) },
+      cut: index,
+    })
   }
 
   best
@@ -279,10 +289,10 @@ fn finish(cuts: [Cut], costs: [Cost?], height: PageHeight, rows: Size) -> Route?
 
 fn Cost.plus(self, cut: Cut) -> Cost {
   Cost {
-    harm: @harm + cut.harm,
-    cuts: @cuts + 1,
-    stepping: @stepping + cut.bottom - cut.top,
-    waste: @waste + cut.awkwardness,
-    earliness: @earliness - cut.top,
+    harm: add_costs(@harm, cut.harm),
+    cuts: add_costs(@cuts, 1),
+    stepping: add_costs(@stepping, cut.bottom - cut.top),
+    waste: add_costs(@waste, cut.awkwardness),
+    earliness: add_costs(@earliness, -cut.top),
   }
 }

@@ -74,6 +74,9 @@ spec fn Job.has_valid_arguments(self) -> Bool {
 // Whether a straight cut above this row parts two inked pixels that touch. One that's in a blank
 // band, or at its edge, doesn't.
 spec fn Job.crosses_ink(self, y: Int) -> Bool {
+  spec is_blank = @picture.blank_rows(@paper, @options.tolerance)
+  claim if is_blank.get(y - 1) == true or is_blank.get(y) == true { not result }
+
   any x in 0..@picture.width {
     @has_ink(x, y) and (@has_ink(x - 1, y - 1) or @has_ink(x, y - 1) or @has_ink(x + 1, y - 1))
   }

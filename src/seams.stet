@@ -1,5 +1,6 @@
 // Works out the path of a cut that was chosen, and what the next page repeats.
 import ./columns { Band, Column, columns_at, is_priced }
+import ./costs { add_costs }
 import ./ink { InkMap }
 import ./pages { Seam }
 import ./pictures { Rect }
@@ -39,9 +40,10 @@ pub spec fn is_seam_of(seam: Seam, cut: Cut, ink: InkMap, overlap: Int, min_gutt
     and seam.origin == cut.top - cut.lead
 }
 
-pub fn seam_of(cut: Cut, header: Rect?, ink: InkMap, overlap: Size, min_gutter: Int) -> Seam {
+pub fn seam_of(cut: Cut, header: Rect?, ink: InkMap, overlap: Size, min_gutter: Size) -> Seam {
   proved require min_gutter >= 1 and is_inside(cut, ink.height) and is_priced(cut, ink, min_gutter)
   claim is_seam_of(result, cut, ink, overlap, min_gutter) and result.header == header
+  claim never panics except [add_costs]
 
   treads = treads_of(cut, ink, min_gutter)
   var rows = List<Size>(), overlap_rows = List<Size>()
@@ -105,11 +107,13 @@ spec fn are_treads(treads: [Tread], cut: Cut, ink: InkMap, min_gutter: Int, end:
 }
 
 // Takes each column at one of its least harmful rows, with as few steps as that allows.
-fn treads_of(cut: Cut, ink: InkMap, min_gutter: Int) -> List<Tread> {
+fn treads_of(cut: Cut, ink: InkMap, min_gutter: Size) -> List<Tread> {
   proved require min_gutter >= 1 and is_inside(cut, ink.height) and is_priced(cut, ink, min_gutter)
   claim are_treads(result, cut, ink, min_gutter, ink.width)
 
   spec band = Band { top: cut.top, bottom: cut.bottom, min_gutter }
+  claim never panics except [add_costs]
+
   prove every x in 0..ink.width { band.is_one_column(ink, x, x + 1) }
   if cut.top == cut.bottom { return [Tread { left: 0, right: ink.width, row: cut.top }] }
 
@@ -146,6 +150,8 @@ fn best_rows(cut: Cut, column: Column, ink: InkMap) -> List<Int> {
         <= ink.harm_along(other, column.left, column.right)
     }
   }
+
+  claim never panics except [add_costs]
 
   var rows = List<Int>(), least = Int.max_value()
   for row in cut.top..cut.bottom + 1 {

@@ -4,6 +4,7 @@
 // cut is listed only if it does less harm than every cut, straight or stepped, that lies within the
 // same rows. So there's never a step where a straight cut would do as well.
 import ./columns { Band, is_priced }
+import ./costs { add_costs }
 import ./ink { InkMap, harms_add_up, is_occupied }
 import ./plan { Cut, is_inside }
 
@@ -23,11 +24,13 @@ type RecentRows { slots: List<List<Int>> }
 
 // Returns cuts whose bottom is at most max_step below their top, in no particular order. Their
 // gutters are the ones that columns_at finds, but they're worked out here in one sweep upward.
-pub fn stepped_cuts(ink: InkMap, max_step: Size, min_gutter: Int) -> List<Cut> {
+pub fn stepped_cuts(ink: InkMap, max_step: Size, min_gutter: Size) -> List<Cut> {
   require min_gutter >= 1
   claim every cut in result {
     is_inside(cut, ink.height) and is_priced(cut, ink, min_gutter)
   }
+
+  claim never panics except [add_costs]
 
   var cuts = List<Cut>()
   if max_step == 0 or min_gutter > ink.width - 2 { return cuts }
@@ -116,6 +119,7 @@ fn lanes_at(
     and is_reach(ink, reach, max(top - min_gutter, 0), min_gutter)
   proved require recent.has(ink, top)
   claim are_lanes(ink, result, top, top, min_gutter, ink.width)
+  claim never panics
 
   depths = window_minimums(reach, min_gutter)
   var lanes = List<Lane>(), left = 0, is_rising = false
@@ -146,6 +150,7 @@ fn lanes_at(
 simd fn window_minimums(values: [Int], size: Int) -> List<Int> {
   require 1 <= size <= values.size
   claim are_minimums(result, values, size)
+  claim never panics
 
   var minimums = copy values, covered = 1
   while covered < size {
@@ -175,6 +180,7 @@ fn deepen(
   proved require every y in top..=bottom { recent.has(ink, y) }
   claim are_lanes(ink, lanes, top, bottom, min_gutter, ink.width)
   claim every lane in lanes { 0 <= lane.harm <= result }
+  claim never panics except [add_costs]
 
   var total = 0, kept = 0, left = 0
   for index in 0..lanes.size {
@@ -199,7 +205,7 @@ fn deepen(
     }
 
     lane.harm = min(lane.harm, recent.harm(bottom, left, lane.right))
-    total += lane.harm
+    total = add_costs(total, lane.harm)
     lanes[kept] = lane
     kept += 1
     left = lane.right
@@ -215,6 +221,8 @@ fn RecentRows.add(edit self, ink: InkMap, y: Int) {
   claim every below in y + 1..y + @slots.size {
     if (old self).has(ink, below) { @has(ink, below) }
   }
+
+  claim never panics except [add_costs]
 
   ink.total_harms(y, edit @slots[y % @slots.size])
 }

@@ -1,5 +1,6 @@
 // Lists the straight cuts, and says how good a place each one is.
 import ./columns { is_priced }
+import ./costs { add_costs }
 import ./ink { InkMap, harms_add_up }
 import ./plan { Cut, is_inside }
 
@@ -35,9 +36,10 @@ pub proof fn straight_is_priced(cut: Cut, ink: InkMap, min_gutter: Int) {
   }
 }
 
-pub fn straight_cuts(ink: InkMap, page_height: Int) -> List<Cut> {
+pub fn straight_cuts(ink: InkMap, page_height: Size) -> List<Cut> {
   claim has_straight_cuts(result, ink)
   claim every cut in result { is_inside(cut, ink.height) and is_straight(cut, ink) }
+  claim never panics except [add_costs]
 
   var cuts = List<Cut>()
   for row in 1..ink.height {

@@ -1,6 +1,12 @@
 // What the planner's tables hold.
 part of plan
 
+spec fn are_in_range(cuts: [Cut]) -> Bool {
+  every cut in cuts {
+    cut.top <= cut.bottom <= most_pixels and 0 <= cut.lead <= 2 * most_pixels
+  }
+}
+
 // Whether these are the indexes of all the cuts, in order of their bottoms.
 spec fn is_by_bottom(cuts: [Cut], order: [Int]) -> Bool {
   order.size == cuts.size
