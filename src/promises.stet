@@ -115,6 +115,21 @@ spec fn Job.is_divided_at(self, rows: [Size]) -> Bool {
 }
 
 spec fn Job.is_divided_cleanly_at(self, rows: [Size]) -> Bool {
+  // A slip above could leave no rows that count. So this says in plain terms that some do.
+  spec is_blank = @picture.blank_rows(@paper, @options.tolerance)
+  spec is_plain =
+    @heights.size == 1 and @options.protected.is_empty() and @options.headers.is_empty()
+  spec are_in_bands = every row in rows { is_blank.get(row) == true and row > 0 }
+  claim if is_plain
+      and are_in_bands
+      and @heights[0].min >= 1
+      and (every page, row in rows {
+        @heights[0].min <= row - (rows.get(page - 1) else 0) <= @heights[0].max
+      })
+      and @picture.height - (rows.last() else 0) <= @heights[0].max {
+    result
+  }
+
   @is_divided_at(rows) and every row in rows { not @crosses_ink(row) }
 }
 
