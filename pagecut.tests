@@ -63,6 +63,11 @@ test "the caller's tolerance decides what's ink" {
   expect heights_of(split(picture, up_to(4), Options { tolerance: 127 })) == [4, 2]
 }
 
+test "the estimate of the background takes the caller's tolerance" {
+  picture = Picture.new(7, 1, [0, 0, 0, 250, 250, 255, 255])
+  expect estimate_background(picture) == 250 and estimate_background(picture, 2) == 0
+}
+
 test "by default, ink is more than 16 from the background" {
   shade: u8 = each(238, 239)
   picture = Picture.new(1, 6, [255, 255, shade, shade, shade, 255])
@@ -113,6 +118,13 @@ test "a cut through ink repeats an overlap, which counts toward the page's heigh
 test "only the column whose ink is crossed is repeated" {
   laid_out = split(sketch("#.#.. #.#.. #.... #.#.. #.#.."), up_to(4), Options { overlap: 1 })
   expect sources(laid_out[1], :overlap) == [Rect { x: 0, y: 2, width: 1, height: 1 }]
+}
+
+test "an overlap doesn't part a line that's just above the cut" {
+  picture = sketch("#.... ###.. #.... #.#.. #.... #.#.. #.#..")
+  options = Options { background: 255, overlap: 3, max_step: 0 }
+  second = split(picture, [PageHeight { min: 5, max: 5 }], options)[1]
+  expect sources(second, :overlap) == [Rect { x: 0, y: 2, width: 5, height: 3 }]
 }
 
 test "a page says that it starts in ink even with no overlap" {
@@ -171,6 +183,12 @@ test "a cut steps between columns to miss their ink" {
     [Rect { x: 0, y: 3, width: 3, height: 5 }, Rect { x: 3, y: 5, width: 4, height: 3 }],
   ]
   expect heights_of(laid_out) == [5, 5] and not laid_out[1].starts_in_ink
+}
+
+test "columns that have a clear row in common share one level of a step" {
+  picture = sketch("#.#.# #...# ....# ..#.# #.#.# #.#.# #.#.. #.#.# #.#.#")
+  laid_out = split(picture, up_to(8), Options { background: 255, max_step: 5 })
+  expect sources(laid_out[0], :body).map(rect => rect.width) == [3, 2]
 }
 
 test "a step keeps to its limits" {
@@ -266,6 +284,13 @@ test "a header isn't stranded at the foot of a page" {
   expect heights_of(split(picture, up_to(20)))[0] == 19
   options = Options { headers: [Header { top: 16, bottom: 18 }] }
   expect heights_of(split(picture, up_to(20), options))[0] == 16
+}
+
+test "a cut above a header is worth a quarter of a page, and no more" {
+  top: Size = each(32, 28)
+  options = Options { headers: [Header { top, bottom: top + 1, until: 0 }], overlap: 0 }
+  picture = bars([0, top - 1, 1, 39 - top, 1, 9])
+  expect heights_of(split(picture, up_to(40), options))[0] == if top == 32 { 32 } else { 40 }
 }
 
 test "a header that's empty, outside the picture or as tall as a page is refused" {

@@ -14,6 +14,11 @@ test background_of {
   "##.### ###### #..... #..... #..... #..... #....." => 255
 }
 
+test "a hairline at each side isn't a margin" {
+  row = "#{".".repeat(62)}# "
+  expect background_of("{row}{row}{"#".repeat(64)} {row}{row}") == 255
+}
+
 test "a picture of one brightness is all background" (level: u8, tolerance: u8) {
   expect estimate_background(Picture.new(2, 2, List.filled(4, level)), tolerance) == level
 }

@@ -22,6 +22,11 @@ test "a failure says how far the pages got" {
   }
 }
 
+test "a failure gives the lowest row that any number of pages reached" {
+  heights = [PageHeight { max: 9 }, PageHeight { max: 1 }, PageHeight { max: 2 }]
+  expect rows_chosen([straight(2), straight(3), straight(9)], heights, 20) fails Stuck { row: 9 }
+}
+
 // What these cuts cost, or none if they make a page that isn't allowed.
 fn score(cuts: [Cut], heights: [PageHeight], rows: Int) -> (Int, Int, Int, Int, Int)? {
   var upper = Cut { top: 0, bottom: 0 }

@@ -28,6 +28,7 @@ test found_in {
   "abcdef"             => []
   "-abc-de"            => []
   "aabcde"             => []
+  "HaHb"               => []
   "abcda"              => []
   ""                   => []
 }
