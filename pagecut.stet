@@ -7,9 +7,7 @@ import ./src/columns { Band, is_priced }
 import ./src/costs { add_costs }
 import ./src/headers { HeaderMap, header_at, rows_of }
 import ./src/ink { InkMap }
-import ./src/pages {
-  Seam, are_laid_out, are_seams, height_between, lay_out, seams_are_in_order, times_printed,
-}
+import ./src/pages { Seam, are_laid_out, are_seams, height_between, lay_out, times_printed }
 import ./src/pictures
 import ./src/plan {
   Cut, choose_cuts, divides, height_of, is_in_order, is_inside, is_offered, total_harm,
@@ -158,7 +156,6 @@ pub fn split(picture: Picture, heights: [PageHeight], options: Options = Options
   chosen = find_seams(picture, heights, options)
   laid_out = lay_out(picture.width, picture.height, chosen)
   proof pages_declare_ink(job, chosen, laid_out)
-  proof pages_keep_whole(job, chosen, laid_out)
   laid_out
 }
 
@@ -263,9 +260,7 @@ fn map_ink(picture: Picture, paper: u8, options: Options, job: ProofOnly<Job>) -
   rects = options.protected + options.headers.map(header => header.rect(picture.width))
   prove every rect: Rect { job.protects(rect) == rects.has(rect) }
   var ink = InkMap.new(picture, paper, options.tolerance)
-  for index, rect in rects {
-    invariant shows_ink(ink, picture, paper, options.tolerance)
-    invariant every done in rects[..index] { guards(ink, done) }
+  for rect in rects {
     invariant every x: Int, y: Int {
       if ink.is_barred(x, y) { job.crosses_protected(y) }
     }

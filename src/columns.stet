@@ -61,7 +61,6 @@ pub fn columns_at(ink: InkMap, top: Int, bottom: Int, min_gutter: Size) -> List<
 
   var marks = List.filled(ink.width, u8(0))
   for y in max(top - min_gutter, 0)..min(bottom + min_gutter, ink.height) {
-    invariant marks.size == ink.width
     invariant every x, mark in marks {
       is_occupied(mark) != every above in top - min_gutter..y { ink.is_free(x, above) }
     }
@@ -69,7 +68,6 @@ pub fn columns_at(ink: InkMap, top: Int, bottom: Int, min_gutter: Size) -> List<
     merge_marks(ink.row(y), edit marks)
   }
 
-  prove every x, mark in marks { is_occupied(mark) != band.is_open(ink, x) }
   var columns = List<Column>(), left = 0, gap_start: Int? = none
   for x, mark in marks {
     spec end = gap_start else 0

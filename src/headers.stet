@@ -103,22 +103,13 @@ fn repeated_headers(given: [Header], is_blank: [Bool]) -> List<Header?> {
   claim never panics
 
   var repeated = List<Header?>.filled(is_blank.size, none)
-  for index, header in given {
-    invariant repeated.size == is_blank.size
-    invariant every row, entry in repeated { entry == lowest_over(given[..index], row) }
-
+  for header in given {
     for row in header.bottom..min(header.until, is_blank.size) {
-      invariant repeated.size == is_blank.size
-      invariant every y, entry in repeated {
-        entry == lowest_over(given[..index + Int(y < row)], y)
-      }
-
       if repeated[row] is not some(other) or other.top <= header.top { repeated[row] = header }
     }
   }
 
   for index, header in given {
-    invariant repeated.size == is_blank.size
     invariant every row, entry in repeated {
       entry
         == if given[..index].any(done => opens_with(done, is_blank, row)) {

@@ -86,7 +86,6 @@ pub fn InkMap.new(picture: Picture, background: u8, tolerance: u8) -> InkMap {
   var marks = List.filled(picture.pixels.size, u8(0))
   var changes = List.filled(picture.height + 1, true)
   for y in 0..picture.height {
-    invariant marks.size == picture.pixels.size and changes.size == picture.height + 1
     invariant every row in 0..y {
       every x in 0..width {
         is_first_mark(marks[row * width + x], picture, background, tolerance, x, row)
@@ -124,7 +123,6 @@ pub fn InkMap.protect(edit self, rect: Rect) {
   right = min(rect.x + rect.width, @width)
   if rect.x >= right { return }
   for y in rect.y..min(rect.y + rect.height, @height) {
-    invariant @marks.size == (old @marks).size
     invariant every row in 0..@height {
       every x in 0..@width {
         @marks[row * @width + x]
@@ -209,9 +207,7 @@ pub simd fn InkMap.harm(self, y: Int, left: Int, right: Int) -> Int {
   forbidden = @forbidden()
   var total = 0
   for x, mark in @row(y)[left..right] {
-    invariant total == @harm_along(y, left, left + x)
-
-    prove harm_of(mark, forbidden) == @harm_at(left + x, y) by { unfold @harm_at(left + x, y) }
+    prove harm_of(mark, forbidden) == @harm_at(left + x, y)
     total = add_costs(total, harm_of(mark, forbidden))
   }
 
@@ -230,9 +226,8 @@ pub fn InkMap.total_harms(self, y: Int, edit totals: List<Int>) {
   var total = 0
   for x, mark in @row(y) {
     invariant totals.size == @width + 1 and total == @harm_along(y, 0, x)
-    invariant every i in 0..=x { totals[i] == @harm_along(y, 0, i) }
 
-    prove harm_of(mark, forbidden) == @harm_at(x, y) by { unfold @harm_at(x, y) }
+    prove harm_of(mark, forbidden) == @harm_at(x, y)
     total = add_costs(total, harm_of(mark, forbidden))
     totals[x + 1] = total
   }
@@ -284,7 +279,6 @@ simd fn mark_joins(pixels: [u8], tolerance: u8, above: [u8], edit marks: [u8]) {
   }
 
   for x in 1..last {
-    invariant marks.size == pixels.size
     invariant every i in 0..marks.size {
       if i < x or i == last {
         is_joined(marks[i], (old marks)[i], above, i)

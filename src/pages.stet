@@ -121,23 +121,6 @@ pub spec fn are_laid_out(pages: [Page], seams: [Seam], width: Int, height: Int) 
     and every index, page in pages { page.is_laid_out(seams, width, height, index) }
 }
 
-pub proof fn seams_are_in_order(
-  seams: [Seam],
-  width: Int,
-  height: Int,
-  upper: Int,
-  lower: Int,
-  x: Int,
-) {
-  require are_seams(seams, width, height) and 0 <= x < width and 0 <= upper <= lower < seams.size
-  decreases lower - upper
-  claim seams[upper].rows[x] <= seams[lower].rows[x]
-
-  if upper < lower {
-    seams_are_in_order(seams, width, height, upper, lower - 1, x)
-  }
-}
-
 // Divides a picture at the seams.
 pub fn lay_out(width: Size, height: Size, seams: [Seam]) -> List<Page> {
   proved require width > 0 and height <= most_pixels and are_seams(seams, width, height)
@@ -161,9 +144,6 @@ pub fn lay_out(width: Size, height: Size, seams: [Seam]) -> List<Page> {
     }
 
     invariant every done, page in pages { page.is_laid_out(seams, width, height, done) }
-    invariant every done, page in pages {
-      page.height == height_between(seams, height, done) and page.holds_its_regions()
-    }
 
     pages.push(page_between(upper, lower))
     upper = lower
@@ -200,7 +180,6 @@ fn page_between(upper: Seam, lower: Seam) -> Page {
 
   claim never panics
 
-  prove upper.origin + (upper.header?.height else 0) <= upper.rows[0] <= lower.rows[0]
   var headers = List<Region>()
   if upper.header is some(source) { headers.push(Region { kind: :header, source, page_y: 0 }) }
   overlaps = regions_between(:overlap, upper.overlap_rows, upper.rows, upper.origin)
@@ -247,13 +226,11 @@ fn regions_between(kind: RegionKind, upper: [Size], lower: [Size], origin: Int) 
 
   var regions = List<Region>(), left: Size = 0
   for right in 1..upper.size + 1 {
-    invariant left < right and (right <= upper.size or left == upper.size)
     invariant every x: Int, y: Int {
       regions.any(region => region.source.contains(x, y))
         == (0 <= x < left and upper[x] <= y < lower[x])
     }
 
-    invariant every region in regions { is_between(region, kind, upper, lower, origin) }
     invariant every x in left..min(right, upper.size) {
       upper[x] == upper[left] and lower[x] == lower[left]
     }

@@ -271,11 +271,6 @@ fn finish(cuts: [Cut], costs: [Cost?], height: PageHeight, rows: Size) -> Route?
 
   var best: Route? = none
   for index, cut in cuts {
-    invariant is_best(cuts[..index], costs[..index], height, rows, best)
-    invariant if best is some(route) {
-      ends_with(cuts, costs, route) and fits_last(cuts[route.cut], rows, height)
-    }
-
     cost = costs[index] else continue
     if rows - cut.origin() > height.max { continue }
     best = lesser(best, Route {

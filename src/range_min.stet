@@ -29,7 +29,6 @@ pub fn RangeMin.offer(edit self, slot: Int, value: T) {
   spec start = @nodes
   var node = @nodes.size / 2 + slot
   while node > 0 {
-    invariant @nodes.size == start.size and 0 <= node < @nodes.size
     invariant node == size + slot or node < size
     invariant every i in size..2 * size {
       @nodes[i] == if i == size + slot and node < size { lesser(start[i], value) } else { start[i] }
@@ -58,7 +57,9 @@ pub fn RangeMin.least(self, first: Int, last: Int) -> T? {
   var best: T? = none
   while low < high {
     invariant 0 <= low and high <= 2 * size and (low >= high or low >= 1)
-    invariant best is none or any slot in from..to { @slots()[slot] == best }
+
+    // The nodes that are left hold only values from the range, and stand for all that isn't seen
+    // yet.
     invariant every node in low..high {
       any slot in from..to { @slots()[slot] == @nodes[node] }
     }

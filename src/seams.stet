@@ -50,7 +50,6 @@ pub fn seam_of(cut: Cut, header: Rect?, ink: InkMap, overlap: Size, min_gutter: 
   for index, tread in treads {
     invariant rows.size == (if index == 0 { 0 } else { treads[index - 1].right })
       and overlap_rows.size == rows.size
-    invariant follows(rows, cut, ink, min_gutter)
     invariant every x, row in rows { is_overlap(overlap_rows[x], x, row, cut, ink, overlap) }
 
     rows.grow_to(tread.right, tread.row)
@@ -60,7 +59,6 @@ pub fn seam_of(cut: Cut, header: Rect?, ink: InkMap, overlap: Size, min_gutter: 
     // Only the columns whose ink is crossed are repeated, or the rest would show slices of lines.
     from = max(tread.row - overlap, 0)
     columns = columns_at(ink, from, tread.row, min_gutter)
-    prove cut.harm > 0
     for at, column in columns {
       spec done = if at == 0 { 0 } else { columns[at - 1].right }
 
@@ -124,7 +122,6 @@ fn treads_of(cut: Cut, ink: InkMap, min_gutter: Size) -> List<Tread> {
 
     invariant 0 <= left <= done and are_treads(treads, cut, ink, min_gutter, left)
     invariant treads.is_empty() or band.is_open(ink, left)
-    invariant shared_rows.is_empty() == (index == 0)
     invariant every row in shared_rows { is_fair(row, left, done, cut, ink) }
 
     own_rows = best_rows(cut, column, ink)
@@ -155,7 +152,6 @@ fn best_rows(cut: Cut, column: Column, ink: InkMap) -> List<Int> {
 
   var rows = List<Int>(), least = Int.max_value()
   for row in cut.top..cut.bottom + 1 {
-    invariant if row == cut.top { least == Int.max_value() } else { not rows.is_empty() }
     invariant every y in rows {
       cut.top <= y < row and ink.harm_along(y, column.left, column.right) == least
     }

@@ -44,13 +44,9 @@ pub fn stepped_cuts(ink: InkMap, max_step: Size, min_gutter: Size) -> List<Cut> 
   var least = List.filled(ink.height, 0)
   spec kept_rows = recent.slots.size
   for top in reverse 1..ink.height {
-    invariant every cut in cuts {
-      is_inside(cut, ink.height) and is_priced(cut, ink, min_gutter)
-    }
-
     invariant 0 <= scanned <= ink.height and is_reach(ink, reach, scanned, min_gutter)
-    invariant least.size == ink.height and every harm in least { 0 <= harm <= ink.barred_harm() }
-    invariant recent.slots.size == kept_rows and recent.is_valid(ink)
+
+    // A harmless row is never added, but no cut's bottom gets as far as one.
     invariant every y in top..min(top + kept_rows, ink.height) {
       least[y] == 0 or recent.has(ink, y)
     }
@@ -68,22 +64,15 @@ pub fn stepped_cuts(ink: InkMap, max_step: Size, min_gutter: Size) -> List<Cut> 
 
     var lanes = lanes_at(top, reach, min_gutter, recent, proof_only(ink))
     for bottom in top + 1..min(top + max_step + 1, ink.height) {
-      invariant every cut in cuts {
-        is_inside(cut, ink.height) and is_priced(cut, ink, min_gutter)
-      }
-
       invariant least.size == ink.height and every harm in least { 0 <= harm <= ink.barred_harm() }
-      invariant every y in top..min(top + kept_rows, ink.height) {
-        least[y] == 0 or recent.has(ink, y)
-      }
-
       invariant every y in top..bottom { recent.has(ink, y) }
+
+      // The lanes cover the width, meet in open gutters, and each has the harm of one of its rows.
       invariant are_lanes(ink, lanes, top, bottom - 1, min_gutter, ink.width)
 
       to_beat = min(least[bottom], least[bottom - 1])
       if to_beat == 0 or lanes.size == 1 { break }
       prove bottom < top + kept_rows and least[bottom] != 0
-      prove recent.has(ink, bottom)
       harm = deepen(edit lanes, top, bottom, recent, proof_only(ink), proof_only(min_gutter))
       proof lanes_price_cut(ink, lanes, Cut { top, bottom, harm }, min_gutter)
       if harm < to_beat { cuts.push(Cut { top, bottom, harm }) }
@@ -154,7 +143,6 @@ simd fn window_minimums(values: [Int], size: Int) -> List<Int> {
 
   var minimums = copy values, covered = 1
   while covered < size {
-    invariant 1 <= covered <= size and are_minimums(minimums, values, covered)
     decreases size - covered
 
     shift = min(covered, size - covered)
@@ -197,7 +185,6 @@ fn deepen(
       lane.left = left
       lane.harm = Int.max_value()
       for y in top..bottom {
-        invariant lane == Lane { ..lanes[index], left, harm: lane.harm }
         invariant lane.harm == Int.max_value() or lane.has_best_row(ink, top, bottom)
 
         lane.harm = min(lane.harm, recent.harm(y, left, lane.right))
@@ -230,8 +217,6 @@ fn RecentRows.add(edit self, ink: InkMap, y: Int) {
 fn RecentRows.harm(self, y: Int, left: Int, right: Int) -> Int {
   claim every ink: InkMap {
     if @has(ink, y) and 0 <= left <= right <= ink.width { result == ink.harm_along(y, left, right) }
-  } by {
-    harms_add_up(ink, y, 0, left, right)
   }
 
   totals = @slots[y % @slots.size]

@@ -30,9 +30,6 @@ pub proof fn straight_is_priced(cut: Cut, ink: InkMap, min_gutter: Int) {
 
   prove every right in 0..=ink.width {
     every left in 0..=right { ink.harm_along(cut.top, left, right) <= cut.harm }
-  } by {
-    harms_add_up(ink, cut.top, 0, left, ink.width)
-    harms_add_up(ink, cut.top, left, right, ink.width)
   }
 }
 
@@ -44,7 +41,6 @@ pub fn straight_cuts(ink: InkMap, page_height: Size) -> List<Cut> {
   var cuts = List<Cut>()
   for row in 1..ink.height {
     invariant every above in 1..row { has_cut_at(cuts, ink, above) }
-    invariant every cut in cuts { is_inside(cut, ink.height) and is_straight(cut, ink) }
 
     harm = ink.harm(row, 0, ink.width)
     if harm >= ink.forbidden() { continue }

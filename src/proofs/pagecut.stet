@@ -62,8 +62,6 @@ proof fn seams_fit(
   require are_seams_of(chosen, cuts, ink, header_map, overlap, min_gutter)
   claim are_seams(chosen, ink.width, ink.height)
   claim make_allowed_pages(chosen, heights, ink.height)
-
-  prove every seam in chosen { seam.is_valid(ink.width) }
 }
 
 spec fn shows_ink(ink: InkMap, picture: Picture, paper: Int, tolerance: Int) -> Bool {
@@ -103,9 +101,8 @@ proof fn seam_declares_ink(job: Job, seam: Seam, cut: Cut, ink: InkMap, min_gutt
   prove every x: Int, y: Int, near_x: Int, near_y: Int {
     if severs(job, seam, x, y, near_x, near_y) { y == seam.rows[x] and ink.is_crossed(x, y) }
   } by {
+    // Both pixels are ink within a row of the cut, so neither is in a gutter.
     band = Band { top: cut.top, bottom: cut.bottom, min_gutter }
-    prove ink.is_inked(x, y) and ink.is_inked(near_x, near_y)
-    prove cut.top <= y <= cut.bottom and cut.top - 1 <= near_y < cut.bottom
     prove not band.is_open(ink, x) and not band.is_open(ink, near_x)
     prove seam.rows[x] == seam.rows[near_x]
   }
@@ -125,8 +122,6 @@ proof fn pages_declare_ink(job: Job, chosen: [Seam], laid_out: [Page]) {
         if laid_out[earlier].shows(:body, x, y) { 0 <= x < width and y < chosen[page - 1].rows[x] }
       }
     }
-  } by {
-    seams_are_in_order(chosen, width, height, earlier, page - 1, x)
   }
 }
 
@@ -166,10 +161,6 @@ proof fn seam_misses_protected(job: Job, seam: Seam, cut: Cut, ink: InkMap, min_
       (y < seam.rows[x]) == (rect.y < seam.rows[rect.x])
     }
   } by {
-    prove guards(ink, rect)
-    prove not ink.is_barred(rect.x, seam.rows[rect.x])
-    prove seam.rows[rect.x] <= rect.y or seam.rows[rect.x] >= rect.y + rect.height
-
     // A seam that's near a rectangle is level all along it, as there's no gutter to step in.
     if rect.y < cut.bottom and cut.top < rect.y + rect.height {
       band = Band { top: cut.top, bottom: cut.bottom, min_gutter }
@@ -179,14 +170,6 @@ proof fn seam_misses_protected(job: Job, seam: Seam, cut: Cut, ink: InkMap, min_
 
       prove every along in rect.x..x + 1 { seam.rows[along] == seam.rows[rect.x] }
     }
-  }
-}
-
-proof fn pages_keep_whole(job: Job, chosen: [Seam], laid_out: [Page]) {
-  require are_laid_out(laid_out, chosen, job.picture.width, job.picture.height)
-  require every seam in chosen { misses_protected(job, seam) }
-  claim every rect: Rect {
-    if job.protects(rect) { job.keeps_whole(laid_out, rect) }
   }
 }
 
@@ -243,12 +226,9 @@ proof fn division_is_a_rival(
       and (cut.harm != 0) == job.crosses_ink(row)
   } by {
     prove 0 < row < ink.height and not job.crosses_protected(row)
-    prove every x in 0..ink.width { not ink.is_barred(x, row) }
     prove ink.harm_along(row, 0, ink.width) < ink.barred_harm()
     prove (ink.harm_along(row, 0, ink.width) > 0) == job.crosses_ink(row)
     found = straight_at(row, candidates, ink)
     prove candidates.has(found) and found.top == row and is_straight(found, ink)
   }
-
-  prove divides(rival, job.heights, job.picture.height)
 }

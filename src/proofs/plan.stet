@@ -215,10 +215,7 @@ proof fn rival_is_reached(
   if page > 0 {
     rival_is_reached(cuts, heights, rows, opening, tables, links, best, rival, page - 1)
     prove total_harm(rival[..page]) == total_harm(rival[..page - 1]) + rival[page - 1].harm
-    prove is_offered(rival[page - 1], cuts)
-    prove fits(cut_above(rival, page - 1), rival[page - 1], height_of(heights, page - 1))
     stage = min(page - 1, opening)
-    prove stage < links.size
     prove misses_nothing(
       cuts,
       tables[stage],

@@ -101,7 +101,11 @@ proof fn column_is_in_one_lane(
     from = max(left, lane.left)
     to = min(right, lane.right)
     prove from <= x < to
+
+    // Wherever the column reaches past the lane, it reaches into a gutter, and has nothing beyond.
     prove if left < from { band.are_open(ink, from, from + band.min_gutter) }
+
+    // The same goes for the right.
     prove if to < right { band.are_open(ink, to, to + band.min_gutter) }
     prove band.are_open(ink, left, from) and band.are_open(ink, to, right)
     prove every y in band.top..=band.bottom {
