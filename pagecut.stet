@@ -72,6 +72,8 @@ SplitError is Shown {
 
 // Estimates the brightness of the picture's paper, which may be dark.
 pub fn estimate_background(picture: Picture, tolerance: u8 = default_tolerance) -> u8 {
+  claim never panics
+
   background.estimate_background(picture, tolerance)
 }
 
@@ -322,6 +324,7 @@ fn seams_of(
 }
 
 fn paper_of(picture: Picture, options: Options) -> u8 {
+  claim if options.background is some(given) { result == given }
   claim never panics
   claim terminates
 
@@ -329,6 +332,7 @@ fn paper_of(picture: Picture, options: Options) -> u8 {
 }
 
 fn overlap_of(picture: Picture, heights: [PageHeight], options: Options) -> Int {
+  claim if options.overlap is some(given) { result == given }
   claim never panics
   claim terminates
 
