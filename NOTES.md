@@ -36,8 +36,9 @@
   highest part, so a page that follows a stepped cut may begin with a few empty rows.
 - The "page" in the options' defaults is the shortest height after the first, or the only one, or
   the picture's height if that's less. They round up, but the default overlap is less than a page.
-- Where several headers apply, a page repeats the lowest. A page that opens with one of the caller's
-  headers, after nothing but blank rows, repeats none.
+- Where several headers apply, a page repeats the lowest, and of two with the same top, the one that
+  was given later. A page that opens with one of the caller's headers, after nothing but blank rows,
+  repeats none.
 - `find_headers` takes the first run of inked rows that recurs pixel for pixel, with the runs that
   always follow it. It passes over plain rules, and anything that's taller than a quarter of the
   distance between its occurrences, or whose last occurrence has nothing below it.

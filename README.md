@@ -72,16 +72,43 @@ picture. Time grows with `max_step` and with the number of different heights. Th
 that size that were tried, with forty columns of noise or two of opposed wedges, took 5 s, and the
 wedges 1.6 GB.
 
-## What's proved, checked and tested
-- **Proved:** whenever `split` returns pages, each pixel of the picture is in exactly one `body`
-  region, and no body has anything outside the picture.
-- **Checked on every call:** no page is taller than its `max`, and each region is within its page's
-  height. A bug there would panic.
-- **Only tested,** pixel by pixel on random pictures with a given background: no cut crosses ink if
-  straight blank bands can divide the picture; protected rectangles stay whole; crossed ink gets its
-  overlap; pages have the right header and meet their `min`; and a picture isn't refused if straight
-  cuts could divide it. The choice of cuts and the search for steps are compared with exhaustive
-  searches.
-- **Only tested, mostly by example:** the estimate of the background, `find_headers` and `render`.
+## What's proved and what's tested
+**Proved** of `split`, for every picture and all options. The claims are at the top of `split`, and
+src/promises.stet defines their words.
+- Each pixel of the picture is in exactly one `body` region, and no body has anything outside it.
+- No page is taller than its `max`, only the last is shorter than its `min`, and each region,
+  including a header or an overlap, is within its page's height.
+- If straight cuts through blank bands can divide the picture into pages of the allowed heights,
+  then it returns pages, and no two inked pixels that touch are on different ones. That holds even
+  if it chooses stepped cuts. Only cuts that miss the protected rectangles and the caller's headers
+  count, and a repeated header counts toward a page's height.
+- A page whose ink touches ink on an earlier page has `starts_in_ink`, and repeats the `overlap`
+  rows above each such pixel.
+- Each protected rectangle, and each of the caller's headers, is whole on one page. A `header`
+  region is all of one of the caller's headers, at the top of its page.
+- It fails on a bad height or header. Otherwise it can only fail with `stuck`, and doesn't if
+  straight cuts could divide the picture, with room for their headers and overlaps.
+- It always ends. It never panics, unless memory runs out or a total of costs overflows 64 bits in
+  `add_costs`. By a calculation that isn't proved, an overflow takes a picture with more than a
+  hundred million pixels along one side.
 
-Indexes and sums that aren't proved safe are checked as the code runs.
+It's also proved that `estimate_background` and `find_headers` never panic, and that `split` accepts
+the tops and bottoms of the headers that were found.
+
+**Where the proofs stop.** "Ink" is whatever is further than the tolerance from the background that
+was given or estimated. So if the estimate is wrong, the promises hold for the wrong ink. They take
+the default overlap from the code too, and they rely on the standard library's own claims.
+
+**Only tested:**
+- Pixel by pixel on random pictures, with light, dark and gray paper, and with options given or left
+  out: a page has the header that it should; regions line up, and aren't drawn over each other; a
+  page has `starts_in_ink` and an overlap only if ink was crossed; and `render` draws just the
+  regions. The proved rules about pages are tried there too.
+- Against exhaustive searches: the steps that are worth taking are all found, and the cuts are the
+  best in the order given above.
+- Mostly by example: the estimate of the background, what `find_headers` finds, the options'
+  defaults, and which row or index a failure names.
+- The time that large pictures take is only measured, by test/large.stet.
+
+None of the rules rests on a check at run time. But `render` checks its indexes as it runs, and may
+panic if it's given a page of some other picture.
