@@ -154,10 +154,13 @@ pub fn split(picture: Picture, heights: [PageHeight], options: Options = Options
   check_heights(heights)
   check_headers(options.headers, picture)
   if picture.pixels.is_empty() { return [] }
+  if picture.height <= heights[0].max { return lay_out(picture.width, picture.height, []) }
 
-  chosen = find_seams(picture, heights, options)
+  paper = paper_of(picture, options)
+  overlap = overlap_of(picture, heights, options)
+  chosen = find_seams(picture, heights, options, paper, overlap)
   laid_out = lay_out(picture.width, picture.height, chosen)
-  proof pages_declare_ink(job, chosen, laid_out)
+  proof pages_declare_ink(Job { picture, heights, options, paper, overlap }, chosen, laid_out)
   laid_out
 }
 
@@ -176,14 +179,14 @@ pub fn render(picture: Picture, page: Page, paper: u8) -> Picture {
   Picture.new(picture.width, page.height, pixels) catch _ { panic("the pixels were made to fit") }
 }
 
-fn find_seams(picture: Picture, heights: [PageHeight], options: Options) -> List<Seam> {
-  spec job = Job {
-    picture,
-    heights,
-    options,
-    paper: paper_of(picture, options),
-    overlap: overlap_of(picture, heights, options),
-  }
+fn find_seams(
+  picture: Picture,
+  heights: [PageHeight],
+  options: Options,
+  paper: u8,
+  overlap: Size,
+) -> List<Seam> {
+  spec job = Job { picture, heights, options, paper, overlap }
 
   proved require job.has_valid_arguments()
   proved require not picture.pixels.is_empty()
@@ -212,14 +215,10 @@ fn find_seams(picture: Picture, heights: [PageHeight], options: Options) -> List
 
   claim never panics except [add_costs]
 
-  if picture.height <= heights[0].max { return [] }
-
   page_height = typical_height(picture, heights)
-  overlap = overlap_of(picture, heights, options)
   min_gutter = options.min_gutter else picture.width.ceil_div(80)
   max_step = options.max_step else min(page_height.ceil_div(8), picture.width)
 
-  paper = paper_of(picture, options)
   ink = map_ink(picture, paper, options, proof_only(job))
   is_blank = background.blank_rows(picture, paper, options.tolerance)
   found = if options.seek_headers { recurring_header(picture, is_blank) } else { [] }
@@ -317,10 +316,16 @@ fn seams_of(
   claim are_seams_of(result, cuts, ink, header_map, overlap, min_gutter)
   claim never panics except [add_costs]
 
-  cuts.map(cut => {
+  // With `map` in place of this loop, the proof fails in a program that imports the package.
+  var chosen = List<Seam>()
+  for index, cut in cuts {
+    invariant are_seams_of(chosen, cuts[..index], ink, header_map, overlap, min_gutter)
+
     header = header_map.after(cut).map(repeated => repeated.rect(ink.width))
-    seam_of(cut, header, ink, overlap, min_gutter)
-  })
+    chosen.push(seam_of(cut, header, ink, overlap, min_gutter))
+  }
+
+  chosen
 }
 
 fn paper_of(picture: Picture, options: Options) -> u8 {
@@ -331,7 +336,7 @@ fn paper_of(picture: Picture, options: Options) -> u8 {
   options.background else estimate_background(picture, options.tolerance)
 }
 
-fn overlap_of(picture: Picture, heights: [PageHeight], options: Options) -> Int {
+fn overlap_of(picture: Picture, heights: [PageHeight], options: Options) -> Size {
   claim if options.overlap is some(given) { result == given }
   claim never panics
   claim terminates
