@@ -4,7 +4,8 @@ estimates the background, finds the quiet bands and chooses all the cuts togethe
 or down between side-by-side columns. Where one has to cross ink, the next page repeats a small
 overlap.
 
-Add it to a Stet project with `stet add DIR local/pagecut`, where DIR is this folder.
+Add it to a Stet project with `stet add DIR local/pagecut`, where DIR is this folder. Your first
+`stet prove` or release then takes about half a minute more, to prove part of the package again.
 
 ```stet
 import local/pagecut { Options, PageHeight, Picture, Rect }
