@@ -238,6 +238,25 @@ test "a cut steps around protected rectangles that no straight cut could miss" {
   expect heights_of(split(bars([12]), up_to(8), Options { protected, max_step: 2 })) == [7, 7]
 }
 
+test "a step goes lower than it has to, if its page would be too short otherwise" {
+  exact = [PageHeight { min: 6, max: 6 }]
+  laid_out = split(sketch(staggered), exact, Options { background: 255, max_step: 3 })
+  expect not laid_out[1].starts_in_ink
+  expect sources(laid_out[0], :body).map(rect => rect.height) == [3, 6]
+}
+
+test "a step goes higher than it has to, if the next page would be too short otherwise" {
+  // The first page has to end with a step, and the second at row 12, below the left rectangle.
+  protected = [
+    Rect { x: 0, y: 5, width: 15, height: 7 },
+    Rect { x: 25, y: 0, width: 15, height: 7 },
+    Rect { x: 0, y: 12, width: 40, height: 8 },
+  ]
+  heights = [PageHeight { min: each(1, 8), max: 8 }, PageHeight { min: 8, max: 8 }]
+  laid_out = split(bars([20]), heights, Options { protected, max_step: 4 })
+  expect sources(laid_out[1], :body).first()?.y == 4
+}
+
 test "a straight band is preferred to a step that saves no page" {
   picture = sketch("##...## ##...## ....... {staggered}")
   laid_out = split(picture, up_to(8), Options { background: 255, max_step: 2 })
