@@ -98,6 +98,25 @@ fn ordinary_job(edit rng: Rng) -> Job {
   Job { picture, heights: random_heights(edit rng, 20, 110), options: Options {}, inked }
 }
 
+// Columns whose gaps are seldom level, on pages that have little choice of height.
+fn tight_job(edit rng: Rng) -> Job {
+  columns = 2 + rng.below(2)
+  width = 2 * columns - 1
+  height = 8 + rng.below(20)
+  inked = List.filled_by(width * height, i => i % width % 2 == 0 and rng.below(6) > 0)
+  picture = Picture.new(width, height, inked.map(is_ink => u8(if is_ink { 0 } else { 255 })))
+  heights = List.filled_by(1 + rng.below(2), _ => {
+    least = 4 + rng.below(8)
+    PageHeight { min: least, max: least + rng.below(3) }
+  })
+
+  protected =
+    List.filled_by(rng.below(3), _ => { Rect { ..random_rect(edit rng, width, height), width: 1 } })
+
+  options = Options { protected, background: 255, max_step: rng.below(8) }
+  Job { picture, heights, options, inked }
+}
+
 fn Job.height_of(self, page: Int) -> PageHeight { @heights[min(page, @heights.size - 1)] }
 
 fn Job.is_ink(self, x: Int, y: Int) -> Bool {
@@ -108,11 +127,19 @@ fn Job.is_blank_row(self, y: Int) -> Bool {
   every x in 0..@picture.width { not @is_ink(x, y) }
 }
 
-fn Job.overlap(self) -> Int {
-  if @options.overlap is some(rows) { return rows }
+// The page that the options' defaults go by.
+fn Job.typical_page(self) -> Int {
   var page = @picture.height
   for index in 1..=@heights.size { page = min(page, @height_of(index).max) }
-  if page == 1 { 0 } else { (page + 49) / 50 }
+  page
+}
+
+fn Job.overlap(self) -> Int {
+  @options.overlap else if @typical_page() == 1 { 0 } else { (@typical_page() + 49) / 50 }
+}
+
+fn Job.is_crossed(self, x: Int, y: Int) -> Bool {
+  @is_ink(x, y) and (@is_ink(x - 1, y - 1) or @is_ink(x, y - 1) or @is_ink(x + 1, y - 1))
 }
 
 // The header that a page repeats if it begins at this row.
@@ -135,14 +162,14 @@ fn Job.kept_whole(self) -> List<Rect> {
   @options.protected + @options.headers.map(header => @rect_of(header))
 }
 
+fn Job.header_rows(self, y: Int) -> Int {
+  if @header_at(y) is some(header) { header.bottom - header.top } else { 0 }
+}
+
 // The rows that a page repeats if it begins with a straight cut at this row.
 fn Job.repeated_at(self, y: Int) -> Int {
-  crosses_ink = any x in 0..@picture.width {
-    @is_ink(x, y) and (@is_ink(x - 1, y - 1) or @is_ink(x, y - 1) or @is_ink(x + 1, y - 1))
-  }
-
-  header_rows = if @header_at(y) is some(header) { header.bottom - header.top } else { 0 }
-  header_rows + if crosses_ink { min(@overlap(), y) } else { 0 }
+  crosses_ink = any x in 0..@picture.width { @is_crossed(x, y) }
+  @header_rows(y) + if crosses_ink { min(@overlap(), y) } else { 0 }
 }
 
 // Whether straight cuts that miss what's protected can divide the picture, at rows that are wanted.
@@ -165,6 +192,74 @@ fn Job.can_divide(self, is_wanted: fn(Int) -> Bool) -> Bool {
     }
 
     starts = ends
+  }
+
+  false
+}
+
+// The x's of each column that a cut from top to bottom goes through, leaving out the blank ones.
+fn Job.columns_at(self, top: Int, bottom: Int) -> List<List<Int>> {
+  gutter = @options.min_gutter else (@picture.width + 79) / 80
+  kept_whole = @kept_whole()
+  var columns = List<List<Int>>(), last = -1
+  for x in 0..@picture.width {
+    is_used = any y in top - gutter..min(bottom + gutter, @picture.height) {
+      @is_ink(x, y) or kept_whole.any(rect => rect.contains(x, y))
+    }
+
+    if not is_used { continue }
+    if columns.is_empty() or x - last > gutter { columns.push([]) }
+    columns[columns.size - 1].push(x)
+    last = x
+  }
+
+  columns
+}
+
+// Whether NOTES.md allows a cut from top to bottom that parts no ink and nothing protected.
+fn Job.has_clean_cut(self, top: Int, bottom: Int) -> Bool {
+  kept_whole = @kept_whole()
+  clean_rows = @columns_at(top, bottom).map(column => {
+    List.filled_by(bottom - top + 1, i => top + i).filter(y => {
+      not column.any(x => {
+        @is_crossed(x, y) or kept_whole.any(rect => rect.contains(x, y) and rect.y < y)
+      })
+    })
+  })
+
+  if clean_rows.any(rows => rows.is_empty()) { return false }
+  has_straight_cut = any y in top..bottom + 1 { clean_rows.all(rows => rows.has(y)) }
+  top == bottom
+    or (not has_straight_cut
+      and clean_rows.any(rows => rows.has(top) and not rows.has(bottom))
+      and clean_rows.any(rows => rows.has(bottom) and not rows.has(top)))
+}
+
+// Whether clean cuts, straight or stepped, can divide the picture. It tries every top and bottom.
+fn Job.can_divide_cleanly(self) -> Bool {
+  max_step = @options.max_step else min((@typical_page() + 7) / 8, @picture.width)
+  var clean = List<(Int, Int)>()
+  for top in 1..@picture.height {
+    for bottom in top..min(top + max_step + 1, @picture.height) {
+      if @has_clean_cut(top, bottom) { clean.push((top, bottom)) }
+    }
+  }
+
+  var uppers = Set.of([(0, 0)])
+  for page in 0..@picture.height {
+    allowed = @height_of(page)
+    var lowers = Set<(Int, Int)>()
+    for upper in uppers {
+      origin = upper.0 - @header_rows(upper.0)
+      if @picture.height - origin <= allowed.max { return true }
+      for (top, bottom) in clean {
+        if upper.1 < top and allowed.min <= bottom - origin <= allowed.max {
+          lowers.add((top, bottom))
+        }
+      }
+    }
+
+    uppers = lowers
   }
 
   false
@@ -210,6 +305,11 @@ fn expect_heights(job: Job, pages: [Page]) {
     expect page.height <= job.height_of(index).max
     expect page.height >= job.height_of(index).min or index == pages.size - 1
     expect page.regions.all(r => r.page_y >= 0 and r.page_y + r.source.height <= page.height)
+
+    // It isn't padded to reach its min. Only the room for an overlap can be left empty.
+    expect page.regions.any(r => r.page_y + r.source.height == page.height)
+    header_rows = page.regions.sum(r => Int(r.kind is :header) * r.source.height)
+    expect page.starts_in_ink or page.regions.any(r => r.page_y == header_rows)
   }
 }
 
@@ -301,4 +401,14 @@ test "the rules hold for small pictures, with any options" (seed: u64) {
 test "the rules hold for the ordinary call, on light and dark paper" (seed: u64) {
   var rng = random.new(seed)
   expect_rules(ordinary_job(edit rng))
+}
+
+test "no ink is crossed, and nothing refused, if steps could divide the picture" (seed: u64) {
+  var rng = random.new(seed)
+  for job in [tight_job(edit rng), tight_job(edit rng), small_job(edit rng)] {
+    expect_rules(job)
+    if job.can_divide_cleanly() {
+      expect not split(job.picture, job.heights, job.options).any(page => page.starts_in_ink)
+    }
+  }
 }
