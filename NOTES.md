@@ -31,6 +31,9 @@
 - A cut steps only in a gutter that has no ink and nothing protected, from `min_gutter` rows above
   the cut to `min_gutter` rows below it. It never steps if a straight cut within the same rows would
   do as little harm.
+- A step is as short as it can be, unless the pages' `min`s would then force more ink to be crossed,
+  or a refusal. Then it may be stretched, so long as each of its ends suits some column better than
+  the other end does. It isn't stretched just to save a page, and no page is padded to its `min`.
 - All of a cut is below all of the one before it.
 - An overlap covers only the columns whose ink was crossed. Room for it is left above the cut's
   highest part, so a page that follows a stepped cut may begin with a few empty rows.

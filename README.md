@@ -71,7 +71,8 @@ goes between its lines of text.
 A picture of 1,000 by 100,000 pixels takes about a second, and about as much memory again as the
 picture. Time grows with `max_step` and with the number of different heights. The worst pictures of
 that size that were tried, with forty columns of noise or two of opposed wedges, took 5 s, and the
-wedges 1.6 GB.
+wedges 1.6 GB. Staggered columns can take about as much if a `min` forces a cut through ink, as it
+then searches again with longer steps.
 
 ## What's proved and what's tested
 **Proved** of `split`, for every picture and all options. The claims are at the top of `split`, and
@@ -106,7 +107,7 @@ the default overlap from the code too, and they rely on the standard library's o
   page has `starts_in_ink` and an overlap only if ink was crossed; and `render` draws just the
   regions. The proved rules about pages are tried there too.
 - Against exhaustive searches: the steps that are worth taking are all found, and the cuts are the
-  best in the order given above.
+  best of those in the order given above. If clean steps can divide the picture, no ink is crossed.
 - Mostly by example: the estimate of the background, what `find_headers` finds, the options'
   defaults, and which row or index a failure names.
 - The time that large pictures take is only measured, by test/large.stet.

@@ -10,7 +10,8 @@ import ./src/ink { InkMap }
 import ./src/pages { Seam, are_laid_out, are_seams, height_between, lay_out, times_printed }
 import ./src/pictures
 import ./src/plan {
-  Cut, choose_cuts, divides, height_of, is_in_order, is_inside, is_offered, total_harm,
+  Cut, choose_cuts, divides, height_of, is_in_order, is_inside, is_offered, mins_do_harm,
+  total_harm,
 }
 import ./src/recurring { recurring_header }
 import ./src/seams { is_seam_of, seam_of, with_overlap }
@@ -224,7 +225,13 @@ fn find_seams(
   found = if options.seek_headers { recurring_header(picture, is_blank) } else { [] }
   header_map = HeaderMap.new(options.headers, found, is_blank, page_height)
 
-  candidates = list_candidates(ink, header_map, page_height, overlap, min_gutter, max_step)
+  var candidates =
+    list_candidates(ink, header_map, page_height, overlap, min_gutter, max_step, stretches: false)
+  if mins_do_harm(candidates, heights, picture.height) {
+    candidates =
+      list_candidates(ink, header_map, page_height, overlap, min_gutter, max_step, stretches: true)
+  }
+
   prove every rows: List<Size> {
     if job.is_divided_at(rows) {
       is_rival(job, rows, rival_at(rows, candidates, ink), candidates)
@@ -280,6 +287,7 @@ fn list_candidates(
   overlap: Size,
   min_gutter: Size,
   max_step: Size,
+  stretches: Bool,
 ) -> List<Cut> {
   proved require min_gutter >= 1 and header_map.rows() == ink.height
   claim is_in_order(result) and has_straight_cuts(result, ink)
@@ -292,7 +300,7 @@ fn list_candidates(
   }
 
   spec unadjusted = straight
-  places = straight + stepped_cuts(ink, max_step, min_gutter)
+  places = straight + stepped_cuts(ink, max_step, min_gutter, stretches)
   var candidates = places.map(cut => header_map.adjust(with_overlap(cut, overlap)))
   prove has_straight_cuts(candidates, ink) by {
     prove every index, cut in unadjusted {

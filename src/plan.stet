@@ -177,6 +177,32 @@ pub fn choose_cuts(candidates: [Cut], heights: [PageHeight], rows: Size) -> List
   chosen.reversed()
 }
 
+// Whether the pages' mins force more harm, or leave no way at all where there would have been one.
+pub fn mins_do_harm(candidates: [Cut], heights: [PageHeight], rows: Size) -> Bool {
+  require heights.size > 0
+  proved require rows <= most_pixels and every height in heights { 1 <= height.min <= height.max }
+  proved require is_in_order(candidates) and every cut in candidates { is_inside(cut, rows) }
+  claim never panics except [add_costs]
+
+  if heights.all(height => height.min == 1) { return false }
+  no_mins = heights.map(height => PageHeight { max: height.max })
+  harm = least_harm(candidates, heights, rows)
+  harm > 0 and harm > least_harm(candidates, no_mins, rows)
+}
+
+// It's the greatest Int if there's no way.
+fn least_harm(candidates: [Cut], heights: [PageHeight], rows: Size) -> Int {
+  proved require heights.size > 0 and rows <= most_pixels
+  proved require every height in heights { 1 <= height.min <= height.max }
+  proved require is_in_order(candidates) and every cut in candidates { is_inside(cut, rows) }
+  claim never panics except [add_costs]
+
+  cuts = choose_cuts(candidates, heights, rows) catch _ { return Int.max_value() }
+  var total = 0
+  for cut in cuts { total = add_costs(total, cut.harm) }
+  total
+}
+
 // Adds a page to the routes that have these costs, or one or more pages if it repeats.
 fn advance(
   cuts: [Cut],

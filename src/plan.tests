@@ -27,6 +27,13 @@ test "a failure gives the lowest row that any number of pages reached" {
   expect rows_chosen([straight(2), straight(3), straight(9)], heights, 20) fails Stuck { row: 9 }
 }
 
+test "mins do harm only if they rule out every best way" {
+  cuts = [straight(4, harm: 1), straight(6, harm: 1), straight(8, harm: 2)]
+  least = each(1, 5, 7, 9)
+  expect mins_do_harm(cuts, [PageHeight { min: least, max: 10 }], 12) == (least > 6)
+  expect not mins_do_harm(cuts, [PageHeight { min: least, max: 10 }], 30)
+}
+
 // What these cuts cost, or none if they make a page that isn't allowed.
 fn score(cuts: [Cut], heights: [PageHeight], rows: Int) -> (Int, Int, Int, Int, Int)? {
   var upper = Cut { top: 0, bottom: 0 }

@@ -117,6 +117,7 @@ fn treads_of(cut: Cut, ink: InkMap, min_gutter: Size) -> List<Tread> {
 
   var treads = List<Tread>(), left = 0, shared_rows = List<Int>()
   columns = columns_at(ink, cut.top, cut.bottom, min_gutter)
+  choices = choices_of(cut, columns, ink)
   for index, column in columns {
     spec done = if index == 0 { 0 } else { columns[index - 1].right }
 
@@ -124,7 +125,7 @@ fn treads_of(cut: Cut, ink: InkMap, min_gutter: Size) -> List<Tread> {
     invariant treads.is_empty() or band.is_open(ink, left)
     invariant every row in shared_rows { is_fair(row, left, done, cut, ink) }
 
-    own_rows = best_rows(cut, column, ink)
+    own_rows = choices[index]
     prove every row in own_rows { is_fair(row, column.left, column.right, cut, ink) }
     common = own_rows.filter(row => shared_rows.has(row))
     if common.is_empty() and index > 0 {
@@ -138,16 +139,53 @@ fn treads_of(cut: Cut, ink: InkMap, min_gutter: Size) -> List<Tread> {
   treads + [Tread { left, right: ink.width, row: middle(shared_rows) }]
 }
 
-fn best_rows(cut: Cut, column: Column, ink: InkMap) -> List<Int> {
-  proved require is_inside(cut, ink.height) and 0 <= column.left <= column.right <= ink.width
-  claim not result.is_empty()
-  claim every row in result {
+// The rows that each column may be cut at.
+fn choices_of(cut: Cut, columns: [Column], ink: InkMap) -> List<List<Int>> {
+  proved require is_inside(cut, ink.height)
+  proved require every column in columns { 0 <= column.left <= column.right <= ink.width }
+  claim result.size == columns.size
+  claim every i, rows in result {
+    not rows.is_empty() and are_best_rows(rows, cut, columns[i], ink)
+  }
+
+  claim never panics except [add_costs]
+
+  var choices = List<List<Int>>()
+  for column in columns { choices.push(best_rows(cut, column, ink)) }
+  pin_end(edit choices, cut.top, cut.bottom)
+  pin_end(edit choices, cut.bottom, cut.top)
+  choices
+}
+
+// Has a column take one end of a cut, so that a stretched cut is as long as was planned. It's the
+// one with the fewest rows to choose from, of those that favor this end over the other.
+fn pin_end(edit choices: List<List<Int>>, end: Int, other_end: Int) {
+  claim choices.size == (old choices).size
+  claim every i, rows in choices {
+    rows == (old choices)[i] or (rows == [end] and (old choices)[i].has(end))
+  }
+
+  claim never panics
+
+  favoring = List
+    .filled_by(choices.size, i => i)
+    .filter(i => choices[i].has(end) and not choices[i].has(other_end))
+  if favoring.min_by(i => choices[i].size) is some(at) { choices[at] = [end] }
+}
+
+spec fn are_best_rows(rows: [Int], cut: Cut, column: Column, ink: InkMap) -> Bool {
+  every row in rows {
     cut.top <= row <= cut.bottom and every other in cut.top..=cut.bottom {
       ink.harm_along(row, column.left, column.right)
         <= ink.harm_along(other, column.left, column.right)
     }
   }
+}
 
+fn best_rows(cut: Cut, column: Column, ink: InkMap) -> List<Int> {
+  proved require is_inside(cut, ink.height) and 0 <= column.left <= column.right <= ink.width
+  claim not result.is_empty()
+  claim are_best_rows(result, cut, column, ink)
   claim never panics except [add_costs]
 
   var rows = List<Int>(), least = Int.max_value()

@@ -3,6 +3,10 @@
 // Given a cut's top and bottom, each column between them takes its own least harmful row. Such a
 // cut is listed only if it does less harm than every cut, straight or stepped, that lies within the
 // same rows. So there's never a step where a straight cut would do as well.
+//
+// A page's min can rule out such a cut, and yet allow a longer one that does no less harm. Those
+// stretched cuts are far more numerous, so they're only listed on request. One has to beat just the
+// straight cuts within its rows, and to have a column that favors each of its ends.
 import ./columns { Band, is_priced }
 import ./costs { add_costs }
 import ./ink { InkMap, harms_add_up, is_occupied }
@@ -24,7 +28,12 @@ type RecentRows { slots: List<List<Int>> }
 
 // Returns cuts whose bottom is at most max_step below their top, in no particular order. Their
 // gutters are the ones that columns_at finds, but they're worked out here in one sweep upward.
-pub fn stepped_cuts(ink: InkMap, max_step: Size, min_gutter: Size) -> List<Cut> {
+pub fn stepped_cuts(
+  ink: InkMap,
+  max_step: Size,
+  min_gutter: Size,
+  stretches: Bool = false,
+) -> List<Cut> {
   require min_gutter >= 1
   claim every cut in result {
     is_inside(cut, ink.height) and is_priced(cut, ink, min_gutter)
@@ -40,7 +49,8 @@ pub fn stepped_cuts(ink: InkMap, max_step: Size, min_gutter: Size) -> List<Cut> 
   // For each x, the lowest bottom that a gutter there allows for a cut with the current top.
   var reach = List<Int>.filled(ink.width, ink.height), scanned = ink.height
 
-  // For each row, the least harm of any cut that lies between the current top and that row.
+  // For each row, the least harm of any cut that lies between the current top and that row. If cuts
+  // are stretched, it's just that of the straight cut there.
   var least = List.filled(ink.height, 0)
   spec kept_rows = recent.slots.size
   for top in reverse 1..ink.height {
@@ -62,25 +72,53 @@ pub fn stepped_cuts(ink: InkMap, max_step: Size, min_gutter: Size) -> List<Cut> 
     if least[top] == 0 { continue }
     recent.add(ink, top)
 
-    var lanes = lanes_at(top, reach, min_gutter, recent, proof_only(ink))
+    var lanes = lanes_at(top, reach, min_gutter, recent, proof_only(ink)), to_beat = least[top]
     for bottom in top + 1..min(top + max_step + 1, ink.height) {
       invariant least.size == ink.height and every harm in least { 0 <= harm <= ink.barred_harm() }
-      invariant every y in top..bottom { recent.has(ink, y) }
+      invariant 0 <= to_beat <= ink.barred_harm() and every y in top..bottom { recent.has(ink, y) }
 
       // The lanes cover the width, meet in open gutters, and each has the harm of one of its rows.
       invariant are_lanes(ink, lanes, top, bottom - 1, min_gutter, ink.width)
 
-      to_beat = min(least[bottom], least[bottom - 1])
+      to_beat = min(to_beat, least[bottom])
       if to_beat == 0 or lanes.size == 1 { break }
       prove bottom < top + kept_rows and least[bottom] != 0
       harm = deepen(edit lanes, top, bottom, recent, proof_only(ink), proof_only(min_gutter))
       proof lanes_price_cut(ink, lanes, Cut { top, bottom, harm }, min_gutter)
-      if harm < to_beat { cuts.push(Cut { top, bottom, harm }) }
-      least[bottom] = min(harm, to_beat)
+      if not stretches {
+        if harm < to_beat { cuts.push(Cut { top, bottom, harm }) }
+        to_beat = min(to_beat, harm)
+        least[bottom] = to_beat
+      } else if harm < to_beat and favor_each_end(lanes, top, bottom, recent, proof_only(ink)) {
+        cuts.push(Cut { top, bottom, harm })
+      }
     }
   }
 
   cuts
+}
+
+// Whether some lane does its least harm at the top and not at the bottom, and another the reverse.
+fn favor_each_end(
+  lanes: [Lane],
+  top: Int,
+  bottom: Int,
+  recent: RecentRows,
+  ink: ProofOnly<InkMap>,
+) -> Bool {
+  proved require recent.has(ink, top) and recent.has(ink, bottom)
+  proved require every lane in lanes { 0 <= lane.left <= lane.right <= ink.width }
+  claim never panics
+
+  var favors_top = false, favors_bottom = false
+  for lane in lanes {
+    at_top = recent.harm(top, lane.left, lane.right)
+    at_bottom = recent.harm(bottom, lane.left, lane.right)
+    if at_top == lane.harm and at_top < at_bottom { favors_top = true }
+    if at_bottom == lane.harm and at_bottom < at_top { favors_bottom = true }
+  }
+
+  favors_top and favors_bottom
 }
 
 simd fn limit_reach(marks: [u8], limit: Int, edit reach: [Int]) {

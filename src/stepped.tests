@@ -10,15 +10,19 @@ test "a step joins the gaps of two staggered columns" {
   expect stepped_cuts(ink, 3, 2).is_empty()
 }
 
-// The harm of a cut, worked out from nothing but its own rows.
-fn plain_harm(ink: InkMap, top: Int, bottom: Int, min_gutter: Int) -> Int {
-  columns_at(ink, top, bottom, min_gutter).sum(column => {
-    harms = List.filled_by(bottom - top + 1, i => ink.harm(top + i, column.left, column.right))
-    harms.min() else panic("there's a row")
+// For each of a cut's columns, the harm at each of its rows.
+fn column_harms(ink: InkMap, top: Int, bottom: Int, min_gutter: Int) -> List<List<Int>> {
+  columns_at(ink, top, bottom, min_gutter).map(column => {
+    List.filled_by(bottom - top + 1, i => ink.harm(top + i, column.left, column.right))
   })
 }
 
-fn plain_stepped_cuts(ink: InkMap, max_step: Int, min_gutter: Int) -> List<Cut> {
+// The harm of a cut, worked out from nothing but its own rows.
+fn plain_harm(ink: InkMap, top: Int, bottom: Int, min_gutter: Int) -> Int {
+  column_harms(ink, top, bottom, min_gutter).sum(harms => harms.min() else panic("there's a row"))
+}
+
+fn every_cut(ink: InkMap, max_step: Int, min_gutter: Int) -> List<Cut> {
   var all = List<Cut>()
   for top in reverse 1..ink.height {
     for bottom in top..min(top + max_step + 1, ink.height) {
@@ -26,12 +30,27 @@ fn plain_stepped_cuts(ink: InkMap, max_step: Int, min_gutter: Int) -> List<Cut> 
     }
   }
 
+  all
+}
+
+fn plain_stepped_cuts(ink: InkMap, max_step: Int, min_gutter: Int) -> List<Cut> {
+  all = every_cut(ink, max_step, min_gutter)
   all.filter(cut => {
     others =
       all.filter(other => other != cut and cut.top <= other.top and other.bottom <= cut.bottom)
     cut.top < cut.bottom
       and cut.harm < ink.forbidden()
       and others.all(other => cut.harm < other.harm)
+  })
+}
+
+fn plain_stretched_cuts(ink: InkMap, max_step: Int, min_gutter: Int) -> List<Cut> {
+  every_cut(ink, max_step, min_gutter).filter(cut => {
+    columns = column_harms(ink, cut.top, cut.bottom, min_gutter)
+    cut.harm < ink.forbidden()
+      and (every y in cut.top..cut.bottom + 1 { cut.harm < ink.harm(y, 0, ink.width) })
+      and columns.any(harms => harms.first() == harms.min() and harms.last() != harms.min())
+      and columns.any(harms => harms.last() == harms.min() and harms.first() != harms.min())
   })
 }
 
@@ -57,4 +76,6 @@ test "the sweep finds the same cuts as trying each top and bottom" (seed: u64) {
   max_step = rng.below(9)
   min_gutter = 1 + rng.below(4)
   expect stepped_cuts(ink, max_step, min_gutter) == plain_stepped_cuts(ink, max_step, min_gutter)
+  expect stepped_cuts(ink, max_step, min_gutter, stretches: true)
+    == plain_stretched_cuts(ink, max_step, min_gutter)
 }

@@ -68,6 +68,7 @@ fn main() {
     true,
   )
   timed("staggered columns", text(9), same, true)
+  timed("stretched steps", text(9), [PageHeight { min: page_height, max: page_height }], true)
   timed("2 strips of noise", noise(2), same, false)
   timed("40 strips of noise", noise(40), same, false)
 }
