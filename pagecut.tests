@@ -340,6 +340,14 @@ test "the headers that were found can be repeated" {
     == [-1, 0, -1, 17]
 }
 
+test "a rule with a smoothed edge isn't taken for the header" {
+  rule = "######## ++++++++ ........ "
+  header = ".##.#... .#..#... ........ "
+  lines = ".###.... ........ ".repeat(5)
+  picture = sketch("{rule}#....... ........ {header}{lines}{rule}{lines}{header}{lines}")
+  expect find_headers(picture, Options { background: 255 }).map(found => found.top) == [5, 31]
+}
+
 test "headers are sought with the caller's background and tolerance" {
   gray = Picture.new(8, 34, two_sections().pixels.map(pixel => max(pixel, 200)))
   expect find_headers(gray, Options { tolerance: 54 }).size == 2
