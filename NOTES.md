@@ -43,6 +43,7 @@
   was given later. A page that opens with one of the caller's headers, after nothing but blank rows,
   repeats none.
 - `find_headers` takes the first run of inked rows that recurs pixel for pixel, with the runs that
-  always follow it. It passes over plain rules, and anything that's taller than a quarter of the
-  distance between its occurrences, or whose last occurrence has nothing below it.
+  always follow it. It passes over rules, whose rows are the same but for being fainter or bolder.
+  It also passes over anything that's taller than a quarter of the distance between its occurrences,
+  or whose last occurrence has nothing below it.
 - A picture with no pixels has no pages. Blank rows are never dropped, so a page can be all blank.

@@ -88,10 +88,9 @@ pub fn find_headers(picture: Picture, options: Options = Options {}) -> List<Hea
   claim terminates
 
   if picture.pixels.is_empty() { return [] }
-  recurring_header(
-    picture,
-    background.blank_rows(picture, paper_of(picture, options), options.tolerance),
-  )
+  paper = paper_of(picture, options)
+  is_blank = background.blank_rows(picture, paper, options.tolerance)
+  recurring_header(picture, is_blank, paper, options.tolerance)
 }
 
 // Divides a picture into pages. Each page takes the next of the heights, and the last of those is
@@ -222,7 +221,12 @@ fn find_seams(
 
   ink = map_ink(picture, paper, options, proof_only(job))
   is_blank = background.blank_rows(picture, paper, options.tolerance)
-  found = if options.seek_headers { recurring_header(picture, is_blank) } else { [] }
+  found = if options.seek_headers {
+    recurring_header(picture, is_blank, paper, options.tolerance)
+  } else {
+    []
+  }
+
   header_map = HeaderMap.new(options.headers, found, is_blank, page_height)
 
   var candidates =

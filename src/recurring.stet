@@ -26,7 +26,12 @@ const section_ratio = 4
 // Returns each occurrence of the picture's header, or nothing if it has none. The header starts
 // with the first block that recurs pixel for pixel, and takes in the blocks that always follow that
 // one.
-pub fn recurring_header(picture: Picture, is_blank: [Bool]) -> List<Header> {
+pub fn recurring_header(
+  picture: Picture,
+  is_blank: [Bool],
+  paper: u8,
+  tolerance: u8,
+) -> List<Header> {
   proved require is_blank.size == picture.height
   claim every header in result { header.top < header.bottom <= picture.height }
   claim never panics
@@ -40,7 +45,7 @@ pub fn recurring_header(picture: Picture, is_blank: [Bool]) -> List<Header> {
   }
 
   for _, starts in occurrences {
-    if starts.size < 2 or is_plain(picture, blocks[starts[0]]) { continue }
+    if starts.size < 2 or is_plain(picture, blocks[starts[0]], paper, tolerance) { continue }
     count = header_blocks(picture, blocks, starts)
     if count == 0 { continue }
 
@@ -70,12 +75,31 @@ fn blocks_of(is_blank: [Bool]) -> List<Block> {
   blocks
 }
 
-// A rule or a line of dashes is the same all the way down.
-fn is_plain(picture: Picture, block: Block) -> Bool {
+// A rule or a line of dashes is the same all the way down, except that smoothing makes some of its
+// rows fainter. So each row is compared with the boldest one, faded to match it at the boldest x.
+fn is_plain(picture: Picture, block: Block, paper: u8, tolerance: u8) -> Bool {
   proved require block.top < block.bottom <= picture.height
   claim never panics
 
-  picture.rows(block.top, block.bottom - 1) == picture.rows(block.top + 1, block.bottom)
+  var boldest_row = picture.row(block.top), boldest_x = 0, boldest = 0
+  for y in block.top..block.bottom {
+    for x, pixel in picture.row(y) {
+      if (Int(pixel) - paper).abs() <= boldest.abs() { continue }
+      boldest_row = picture.row(y)
+      boldest_x = x
+      boldest = Int(pixel) - paper
+    }
+  }
+
+  for y in block.top..block.bottom {
+    row = picture.row(y)
+    for x, pixel in row {
+      faded = (Int(boldest_row[x]) - paper) * (Int(row[boldest_x]) - paper)
+      if ((Int(pixel) - paper) * boldest - faded).abs() > tolerance * boldest.abs() { return false }
+    }
+  }
+
+  true
 }
 
 // How many blocks make up a header that begins at each of these. It's 0 if they're too close
