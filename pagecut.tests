@@ -405,6 +405,12 @@ test "the largest sizes that can be asked for don't overflow" {
   expect split(sketch(staggered), heights, options).size == 2
 }
 
+test "heights for pages that are never reached take no time" {
+  picture = Picture.new(1, 30_000, List.filled(30_000, u8(255)))
+  left_and_right = List.filled_by(30_000, page => PageHeight { max: 9000 + page % 2 })
+  expect heights_of(split(picture, left_and_right)) == [9000, 9001, 9000, 2999]
+}
+
 test "a picture with no pixels has no headers" {
   expect find_headers(each(Picture.new(0, 9, []), Picture.new(9, 0, []))).is_empty()
 }
