@@ -411,6 +411,20 @@ test "heights for pages that are never reached take no time" {
   expect heights_of(split(picture, left_and_right)) == [9000, 9001, 9000, 2999]
 }
 
+// A search whose time grew with the list would run out of time here.
+test "any long list of heights is only read as far as it's needed" (seed: u64) {
+  var rng = random.new(seed)
+
+  // With a vertical rule, every cut crosses ink.
+  picture = sketch([".... ", "#... "][rng.below(2)].repeat(20_000))
+  heights = List.filled_by(20_000, _ => {
+    PageHeight { min: 1 + rng.below(2), max: 4000 + rng.below(4000) }
+  })
+
+  used = heights_of(split(picture, heights))
+  for page in 0..used.size - 1 { expect used[page] == heights[page].max }
+}
+
 test "a picture with no pixels has no headers" {
   expect find_headers(each(Picture.new(0, 9, []), Picture.new(9, 0, []))).is_empty()
 }
