@@ -421,8 +421,12 @@ test "any long list of heights is only read as far as it's needed" (seed: u64) {
     PageHeight { min: 1 + rng.below(2), max: 4000 + rng.below(4000) }
   })
 
-  used = heights_of(split(picture, heights))
-  for page in 0..used.size - 1 { expect used[page] == heights[page].max }
+  // Each page is full, unless its cut backs up to be a hundredth of a page from the picture's end.
+  laid_out = split(picture, heights)
+  for page in 0..laid_out.size - 1 {
+    next_body = sources(laid_out[page + 1], :body)[0]
+    expect laid_out[page].height == heights[page].max or next_body.y == 20_000 - 40
+  }
 }
 
 test "a picture with no pixels has no headers" {

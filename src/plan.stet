@@ -73,6 +73,10 @@ pub spec fn is_in_order(cuts: [Cut]) -> Bool {
   }
 }
 
+spec fn are_candidates(cuts: [Cut], rows: Int) -> Bool {
+  is_in_order(cuts) and every cut in cuts { is_inside(cut, rows) and cut.harm >= 0 }
+}
+
 // No pages of the allowed heights get any further down than this row.
 pub data Stuck { row: Int }
 
@@ -103,7 +107,7 @@ type Stage {
 pub fn choose_cuts(candidates: [Cut], heights: [PageHeight], rows: Size) -> List<Cut> fails Stuck {
   require heights.size > 0
   proved require rows <= most_pixels and every height in heights { 1 <= height.min <= height.max }
-  proved require is_in_order(candidates) and every cut in candidates { is_inside(cut, rows) }
+  proved require are_candidates(candidates, rows)
   claim if succeeds {
     divides(result, heights, rows) and every cut in result { candidates.has(cut) }
   }
@@ -142,9 +146,15 @@ pub fn choose_cuts(candidates: [Cut], heights: [PageHeight], rows: Size) -> List
     links.push(previous)
     last = costs.find_last_where(cost => cost is not none) else break
     furthest = max(furthest, cuts[last].top)
+
+    // These routes have more cuts than the best one, so they could only win by doing less harm.
+    if best is some(route)
+        and costs.all(entry => entry is not some(cost) or cost.harm >= route.cost.harm) {
+      break
+    }
   }
 
-  best = lesser(best, finish(cuts, costs, repeated, rows))
+  best = lesser(best, finish(cuts, costs, heights[min(links.size, opening)], rows))
   prove is_searched(cuts, heights, rows, opening, tables, links, best)
   prove every rival: List<Cut> {
     if divides(rival, heights, rows) and every cut in rival { is_offered(cut, candidates) } {
@@ -181,7 +191,7 @@ pub fn choose_cuts(candidates: [Cut], heights: [PageHeight], rows: Size) -> List
 pub fn mins_do_harm(candidates: [Cut], heights: [PageHeight], rows: Size) -> Bool {
   require heights.size > 0
   proved require rows <= most_pixels and every height in heights { 1 <= height.min <= height.max }
-  proved require is_in_order(candidates) and every cut in candidates { is_inside(cut, rows) }
+  proved require are_candidates(candidates, rows)
   claim never panics except [add_costs]
 
   if heights.all(height => height.min == 1) { return false }
@@ -194,7 +204,7 @@ pub fn mins_do_harm(candidates: [Cut], heights: [PageHeight], rows: Size) -> Boo
 fn least_harm(candidates: [Cut], heights: [PageHeight], rows: Size) -> Int {
   proved require heights.size > 0 and rows <= most_pixels
   proved require every height in heights { 1 <= height.min <= height.max }
-  proved require is_in_order(candidates) and every cut in candidates { is_inside(cut, rows) }
+  proved require are_candidates(candidates, rows)
   claim never panics except [add_costs]
 
   cuts = choose_cuts(candidates, heights, rows) catch _ { return Int.max_value() }

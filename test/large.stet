@@ -67,6 +67,8 @@ fn main() {
     List.filled_by(100, i => PageHeight { max: page_height - i }),
     true,
   )
+  left_and_right = List.filled_by(4000, i => PageHeight { max: page_height - i % 2 * 100 })
+  timed("4,000 alternating heights", level, left_and_right, true)
   timed("staggered columns", text(9), same, true)
   timed("stretched steps", text(9), [PageHeight { min: page_height, max: page_height }], true)
   timed("2 strips of noise", noise(2), same, false)

@@ -169,7 +169,12 @@ spec fn is_best(cuts: [Cut], costs: [Cost?], height: PageHeight, rows: Int, best
   }
 }
 
-// What's known when the search has been through all the stages, or one that reached nothing.
+spec fn is_within(best: Route?, harm: Int) -> Bool {
+  best is some(route) and route.cost.harm <= harm
+}
+
+// What's known when the search has been through all the stages, or one that can't improve on the
+// best.
 spec fn is_searched(
   cuts: [Cut],
   heights: [PageHeight],
@@ -184,13 +189,17 @@ spec fn is_searched(
     and cuts.size > 0
     and cuts[0] == Cut { top: 0, bottom: 0 }
     and are_stages(cuts, heights, opening, tables, links)
-    and (links.size == opening + 1 or every entry in tables[links.size] { entry is none })
+    and (links.size == opening + 1 or every entry in tables[links.size] {
+      entry is not some(cost) or is_within(best, cost.harm)
+    })
+    and (every cut in cuts { cut.harm >= 0 })
     and every page in 0..tables.size {
       is_best(cuts, tables[page], height_of(heights, page), rows, best)
     }
 }
 
-// The tables have each of a rival's cuts, and reach it with no more harm than the rival does.
+// The tables have each of a rival's cuts, and reach it with no more harm than the rival does, until
+// the rival has done as much harm as the best route.
 proof fn rival_is_reached(
   cuts: [Cut],
   heights: [PageHeight],
@@ -206,7 +215,7 @@ proof fn rival_is_reached(
   require divides(rival, heights, rows) and every cut in rival { is_offered(cut, cuts) }
   require 0 <= page <= rival.size
   decreases page
-  claim any i in 0..cuts.size {
+  claim is_within(best, total_harm(rival[..page])) or any i in 0..cuts.size {
     is_as_good(cuts[i], cut_above(rival, page))
       and tables[min(page, links.size)][i] is some(cost)
       and cost.harm <= total_harm(rival[..page])
@@ -216,14 +225,16 @@ proof fn rival_is_reached(
     rival_is_reached(cuts, heights, rows, opening, tables, links, best, rival, page - 1)
     prove total_harm(rival[..page]) == total_harm(rival[..page - 1]) + rival[page - 1].harm
     stage = min(page - 1, opening)
-    prove misses_nothing(
-      cuts,
-      tables[stage],
-      tables[stage + 1],
-      heights[stage],
-      stage == opening,
-      cuts.size,
-    )
+    prove rival[page - 1].harm >= 0
+    prove stage >= links.size
+      or misses_nothing(
+        cuts,
+        tables[stage],
+        tables[stage + 1],
+        heights[stage],
+        stage == opening,
+        cuts.size,
+      )
   }
 }
 
