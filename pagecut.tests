@@ -429,6 +429,15 @@ test "any long list of heights is only read as far as it's needed" (seed: u64) {
   }
 }
 
+// A vertical rule, and two columns whose gaps are never level.
+fn ruled_columns(rows: Int) -> Picture { sketch("#.#.. #.#.# #...# #.#.# ".repeat(rows / 4)) }
+
+test "a max_step that's far more than a page takes no more time" {
+  picture = ruled_columns(100_000)
+  expect split(picture, up_to(20), Options { background: 255, max_step: 1 << 56 })
+    == split(picture, up_to(20), Options { background: 255, max_step: 20 })
+}
+
 test "a picture with no pixels has no headers" {
   expect find_headers(each(Picture.new(0, 9, []), Picture.new(9, 0, []))).is_empty()
 }
