@@ -438,6 +438,21 @@ test "a max_step that's far more than a page takes no more time" {
     == split(picture, up_to(20), Options { background: 255, max_step: 20 })
 }
 
+// Work that grew with an option, beyond what a page can use, would run out of time here.
+test "sizes past what could matter give the same pages, and soon" {
+  picture = ruled_columns(100_000)
+  usual = Options { background: 255, max_step: 2, min_gutter: 1, overlap: 1 }
+  huge = 1 << 56
+  (excessive, enough) = each(
+    (Options { ..usual, min_gutter: huge }, Options { ..usual, min_gutter: 5 }),
+    (Options { ..usual, max_step: huge }, Options { ..usual, max_step: 4 }),
+    (Options { ..usual, overlap: huge }, Options { ..usual, overlap: 4 }),
+  )
+
+  expect (split(picture, up_to(4), excessive) catch _ { [] })
+    == (split(picture, up_to(4), enough) catch _ { [] })
+}
+
 test "a picture with no pixels has no headers" {
   expect find_headers(each(Picture.new(0, 9, []), Picture.new(9, 0, []))).is_empty()
 }
