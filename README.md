@@ -73,9 +73,9 @@ picture. The worst pictures of that size that were tried, with forty columns of 
 opposed wedges, took 5 s, and the wedges 1.6 GB. Staggered columns can take about as much if a `min`
 forces a cut through ink, as it then searches again with longer steps.
 
-Time also grows with `max_step`, and by some 20 ms for each page of that picture if the heights
-vary. Heights that are left over cost nothing, unless the search is still hoping for one that will
-hold a tall figure whole. So don't list thousands for a picture that may have such a figure.
+Time also grows with `max_step`, up to a page, and by some 20 ms for each page of that picture if
+the heights vary. Heights that are left over cost nothing, unless the search is still hoping for one
+that will hold a tall figure whole. So don't list thousands if there may be such a figure.
 
 ## What's proved and what's tested
 **Proved** of `split`, for every picture and all options. The claims are at the top of `split`, and

@@ -216,8 +216,8 @@ fn find_seams(
   claim never panics except [add_costs]
 
   page_height = typical_height(picture, heights)
-  min_gutter = options.min_gutter else picture.width.ceil_div(80)
-  max_step = options.max_step else min(page_height.ceil_div(8), picture.width)
+  min_gutter = min_gutter_of(picture, options)
+  max_step = max_step_of(picture, heights, options)
 
   ink = map_ink(picture, paper, options, proof_only(job))
   is_blank = background.blank_rows(picture, paper, options.tolerance)
@@ -355,6 +355,24 @@ fn overlap_of(picture: Picture, heights: [PageHeight], options: Options) -> Size
 
   page_height = typical_height(picture, heights)
   options.overlap else if page_height > 1 { page_height.ceil_div(50) } else { 0 }
+}
+
+// No gutter is as wide as the picture, so asking for more would only take time.
+fn min_gutter_of(picture: Picture, options: Options) -> GutterWidth {
+  proved require picture.width > 0
+  claim never panics
+
+  min(options.min_gutter else picture.width.ceil_div(80), picture.width)
+}
+
+// No step can be as tall as a page, so allowing more would only take time.
+fn max_step_of(picture: Picture, heights: [PageHeight], options: Options) -> Size {
+  proved require heights.size > 0 and every height in heights { height.max >= 1 }
+  claim never panics
+
+  tallest = heights.max_by(height => height.max) else panic("there's a height")
+  usual = min(typical_height(picture, heights).ceil_div(8), picture.width)
+  min(options.max_step else usual, tallest.max)
 }
 
 fn check_headers(given: [Header], picture: Picture) {
