@@ -68,10 +68,14 @@ that end in wide bands or above headers. So it will leave a page short to miss i
 a `min`. Outlines count for much more than flat color, so a cut that can't avoid a sidebar still
 goes between its lines of text.
 
+To save a page it may step in the middle of a line, and part an item from its price. So give a
+`max_step` of 0 for a receipt or a table, whose columns are read across.
+
 A picture of 1,000 by 100,000 pixels takes about a second, and about as much memory again as the
 picture. The worst pictures of that size that were tried, with forty columns of noise or two of
 opposed wedges, took 5 s, and the wedges 1.6 GB. Staggered columns can take about as much if a `min`
-forces a cut through ink, as it then searches again with longer steps.
+forces a cut through ink, as it then searches again with longer steps. That search's memory grows
+with `max_step`.
 
 Time also grows with `max_step`, up to a page, and by some 20 ms for each page of that picture if
 the heights vary. Heights that are left over cost nothing, unless the search is still hoping for one
@@ -116,4 +120,4 @@ the default overlap from the code too, and they rely on the standard library's o
 - The time that large pictures take is only measured, by test/large.stet.
 
 None of the rules rests on a check at run time. But `render` checks its indexes as it runs, and may
-panic if it's given a page of some other picture.
+panic or draw the wrong pixels if it's given a page of some other picture.

@@ -58,7 +58,7 @@ pub type SplitError =
   | no_heights
   | bad_height(index: Int)  // Its min is below 1, or above its max.
   | bad_header(index: Int)  // It has no rows, or some that aren't in the picture.
-  | stuck(row: Int)         // No pages of the allowed heights get any further down than this row.
+  | stuck(row: Int)         // It found no pages of the allowed heights that get past this row.
 
 SplitError is Shown {
   fn text(self) -> Text {
