@@ -1,27 +1,10 @@
 # Notes
 
 ## Open questions about the spec
-- **Who names the headers?** The spec's caller supplies none, yet pages may repeat them. A line that
-  merely occurs twice, such as an item on a receipt, would mislead if it were printed again. So
-  headers that the package finds only guide the cuts, and a header is printed again only if the
-  caller passes it in.
-- **Does a repeated header count toward a page's length?** Here it does, also in the rule about
-  blank bands. A header is never dropped to make room.
-- **What are "the allowed page lengths"?** Here each page has a greatest height and, if the caller
-  wants one, a least height. The last page may be as short as it likes.
-- **What if a protected rectangle can't fit on a page?** Here the call fails, and doesn't cut it.
-  It also fails if the rectangle fits but not with an overlap above it, as beside a vertical rule.
-  The overlap could shrink instead.
 - **Is saving a page worth parting a line?** Here it is, so long as no ink is crossed. A step can
   put a receipt's item on one page and its price on another, and a cut can go between a capital and
   its accent. The page doesn't say so. A narrow gap or a short step could count as harm instead,
   which would sometimes cost a page.
-- **Can there be more than one background?** Here there's one. So a dark section of a light page,
-  or a card on a darker page, is ink all over, and a cut between its lines gets an overlap. And if
-  cards or solid blocks cover most of the picture, with side margins of less than about a fortieth
-  of its width, they're taken for the paper. With no margins, they're then cut without a warning.
-- **May an overlap show part of a protected rectangle?** Here it may, if the cut is just below one.
-  The rectangle is still whole on the page before.
 - **Does it matter which page is short?** Here it doesn't. If a later cut is forced, as by a tall
   figure, an earlier one may move far up to a wider band, and even leave the first page with nothing
   but the top margin. A `min` prevents that.
@@ -41,7 +24,15 @@
   is band enough.
 - There's one background for the whole picture. It's the commonest brightness, unless another fills
   both side margins and also runs clear across the picture between two things. A sidebar or a
-  vertical rule is ink.
+  vertical rule is ink. So is a dark section of a light page, or a card on a darker page, and a cut
+  between its lines gets an overlap. Cards or solid blocks that cover most of the picture, with side
+  margins of less than about a fortieth of its width, are taken for the paper.
+- A page has a greatest height and, optionally, a least. The last page may be as short as it likes.
+- A header is repeated only if the caller passes it in. It counts toward its page's height, also in
+  rule 3, and is never dropped to make room.
+- A protected rectangle that can't fit, with any overlap that its page needs, fails the call. The
+  overlap never shrinks by itself.
+- An overlap may show part of a protected rectangle that's whole on the page before.
 - Rules 3 and 6 only count cuts that miss the protected rectangles and the caller's headers,
   and leave room for the next page's header and overlap.
 - A cut steps only in a gutter that has no ink and nothing protected, from `min_gutter` rows above

@@ -49,7 +49,9 @@ A page's `starts_in_ink` says whether the cut above it crossed ink.
 
 `split` fails with `no_heights`, `bad_height(index)` or `bad_header(index)` for a bad argument. It
 fails with `stuck(row)` if it finds no pages that fit, as when a protected rectangle is taller than
-a page, or a header and an overlap leave no room.
+a page, or a header and an overlap leave no room. A rectangle has to fit with any overlap that its
+page needs, as beside a vertical rule. The overlap never shrinks by itself, so a smaller `overlap`
+may help.
 
 | Option | Default | Meaning |
 |-|-|-|
@@ -61,6 +63,9 @@ a page, or a header and an overlap leave no room.
 | `overlap` | page / 50 | The rows that are repeated where a cut crosses ink. |
 | `min_gutter` | width / 80 | The least blank space between two columns. |
 | `max_step` | page / 8, at most the width | The most rows between a cut's highest and lowest parts. 0 keeps cuts straight. |
+
+There's one background for the whole picture. Full-width blocks that cover most of it can be taken
+for the paper, and then they get cut without warning. Giving `background` prevents that.
 
 ## How cuts are chosen
 In order, it wants the least ink crossed, the fewest pages, the least stepping, and then full pages

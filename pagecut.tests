@@ -57,6 +57,12 @@ test "the caller's background overrides the estimate" {
   expect heights_of(split(sketch("# # . . . . ."), up_to(5), Options { background: 0 }))[0] == 2
 }
 
+test "full-width blocks that are taken for the paper are cut without warning, unless it's given" {
+  picture = sketch("## ## ## ## ## ## ## ..")
+  expect not split(picture, up_to(5))[1].starts_in_ink
+  expect split(picture, up_to(5), Options { background: 255 })[1].starts_in_ink
+}
+
 test "the caller's tolerance decides what's ink" {
   // The gray line is 127 from the paper.
   picture = sketch("...... ...... ..++.. ..++.. ..++.. ......")
@@ -98,6 +104,19 @@ test "a protected rectangle stays whole, even if that means crossing ink" {
 test "a rectangle that's as tall as a page gets one, and a taller one is refused" {
   expect heights_of(split(bars([12]), up_to(6), protecting(0, 2, 9, 6))) == [2, 6, 4]
   expect split(bars([12]), up_to(6), protecting(0, 2, 9, 7)) fails :stuck(2)
+}
+
+test "a rectangle that doesn't fit with its overlap is refused, and a smaller overlap helps" {
+  ruled = sketch("#... ".repeat(12))
+  options = protecting(2, 4, 2, 5)
+  expect split(ruled, up_to(6), Options { ..options, overlap: 2 }) fails :stuck(4)
+  expect heights_of(split(ruled, up_to(6), Options { ..options, overlap: 1 })) == [4, 6, 4]
+}
+
+test "an overlap may show part of a rectangle that's whole on the page before" {
+  options = Options { ..protecting(0, 2, 4, 4), overlap: 2 }
+  second = split(sketch("#... ".repeat(9)), up_to(6), options)[1]
+  expect sources(second, :overlap) == [Rect { x: 0, y: 4, width: 4, height: 2 }]
 }
 
 test "only the part of a rectangle that's in the picture is protected" {
