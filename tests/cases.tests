@@ -1,0 +1,75 @@
+// Pictures of a realistic size, whose pages the owner has specified.
+import pagecut { Options, Page, PageHeight, Picture, Rect, split }
+
+const width = 600
+const free = [PageHeight { max: 1000 }]
+const exact = [PageHeight { min: 1000, max: 1000 }]
+
+fn box(left: Size, right: Size, top: Size, bottom: Size) -> Rect {
+  Rect { x: left, y: top, width: right - left, height: bottom - top }
+}
+
+// Splits a white picture that has these black boxes, and expects no ink to be crossed.
+fn pages_of(rows: Size, boxes: [Rect], heights: [PageHeight]) -> List<Page> {
+  var pixels = List.filled(width * rows, u8(255))
+  for rect in boxes {
+    for y in rect.y..rect.y + rect.height {
+      pixels[y * width + rect.x..y * width + rect.x + rect.width].fill(0)
+    }
+  }
+
+  pages = split(Picture.new(width, rows, pixels), heights, Options { background: 255 })
+  expect not pages.any(page => page.starts_in_ink)
+  pages
+}
+
+// For each cut, the rows of its level parts from left to right.
+fn cut_rows(pages: [Page]) -> List<List<Int>> {
+  pages[1..].map(page => page.regions.map(region => Int(region.source.y)))
+}
+
+fn are_on_one_page(pages: [Page], boxes: [Rect]) -> Bool {
+  pages.any(page => boxes.all(rect => page.regions.any(region => {
+    region.source.contains(rect.x, rect.y)
+      and region.source.contains(rect.x + rect.width - 1, rect.y + rect.height - 1)
+  })))
+}
+
+// Each item is followed by its price, which is a little lower.
+fn receipt() -> List<Rect> {
+  List
+    .filled_by(99, line => 8 + 20 * line)
+    .flat_map(y => [box(50, 250, y, y + 12), box(480, 550, y + 2, y + 15)])
+}
+
+// Each accent is followed by the line below it.
+fn accented_lines() -> List<Rect> {
+  List
+    .filled_by(99, line => 17 + 20 * line)
+    .flat_map(y => [box(50, 56, y, y + 2), box(50, 550, y + 3, y + 15)])
+}
+
+test "an item isn't parted from its price to save a page" {
+  pages = pages_of(1990, receipt(), free)
+  expect cut_rows(pages).map(rows => rows.size) == [1, 1]
+  for line in receipt().chunks(2) { expect are_on_one_page(pages, line) }
+}
+
+test "an accent isn't parted from its line to save a page" {
+  pages = pages_of(2000, accented_lines(), free)
+  expect pages.size == 3
+  for line in accented_lines().chunks(2) { expect are_on_one_page(pages, line) }
+}
+
+test "a tight cut is still made where it avoids ink" {
+  expect cut_rows(pages_of(2000, accented_lines(), exact)) == [[1000]]
+  expect cut_rows(pages_of(1990, receipt(), exact)) == [[1000, 990]]
+}
+
+test "a step that's far from any clean straight cut still saves a page" {
+  left = [(20, 800), (820, 1000), (1010, 1200), (1220, 1970)]
+  right = [(20, 800), (820, 980), (990, 1200), (1220, 1970)]
+  boxes = left.map(((top, bottom)) => box(50, 250, top, bottom))
+    + right.map(((top, bottom)) => box(350, 550, top, bottom))
+  expect cut_rows(pages_of(1990, boxes, free)) == [[1000, 990]]
+}
