@@ -1,5 +1,6 @@
 // Pictures of a realistic size, whose pages the owner has specified.
 import pagecut { Options, Page, PageHeight, Picture, Rect, split }
+import random
 
 const width = 600
 const free = [PageHeight { max: 1000 }]
@@ -59,6 +60,32 @@ test "an accent isn't parted from its line to save a page" {
   pages = pages_of(2000, accented_lines(), free)
   expect pages.size == 3
   for line in accented_lines().chunks(2) { expect are_on_one_page(pages, line) }
+}
+
+// This goes by how the lines were drawn, and not by the rule about tight cuts. Each has a small
+// accent close above its item, and a price that's up to three rows lower.
+test "no receipt's line is parted, whatever its pitch and however full its pages" (seed: u64) {
+  var rng = random.new(seed)
+  accent = 1 + rng.below(3)
+  capital = 9 + rng.below(6)
+  item = 2 * accent
+  pitch = item + capital + 8 + rng.below(6)
+  top = rng.below(pitch)
+  lines = List.filled_by(60, line => {
+    y = top + pitch * line
+    accent_top = y + rng.below(accent + 1)
+    price = y + item + rng.below(4)
+    [
+      box(50, 56, accent_top, accent_top + accent),
+      box(50, 250, y + item, y + item + capital),
+      box(480, 550, price, price + capital),
+    ]
+  })
+
+  rows = top + 60 * pitch
+  pages =
+    pages_of(rows, lines.flat_map(line => line), [PageHeight { max: rows / 2 + rng.below(4) }])
+  for line in lines { expect are_on_one_page(pages, line) }
 }
 
 test "a tight cut is still made where it avoids ink" {

@@ -117,6 +117,35 @@ fn tight_job(edit rng: Rng) -> Job {
   Job { picture, heights, options, inked }
 }
 
+// Two columns of lines, specks and figures, on pages so tall that a hundredth of one is a few rows.
+fn lined_job(edit rng: Rng) -> Job {
+  width = 6
+  page = [100, 101, 200, 201 + rng.below(100)][rng.below(4)]
+  height = page * (2 + rng.below(2)) - rng.below(30)
+  var inked = List.filled(width * height, false), top = rng.below(20)
+  while top < height {
+    rows = [1 + rng.below(4), 3 + rng.below(10), 1 + rng.below(page)][rng.below(9) / 4]
+
+    // Two marks with no row between them don't touch if they're at different x's.
+    for x in [2 * rng.below(2), 5].first_items(1 + rng.below(2)) {
+      start = top + if x == 5 { rng.below(2) * rng.below(6) } else { 0 }
+      for y in start..min(start + rows, height) { inked[y * width + x] = true }
+    }
+
+    top += rows + rng.below(5)
+  }
+
+  picture = Picture.new(width, height, inked.map(is_ink => u8(if is_ink { 0 } else { 255 })))
+  heights = List.filled_by(1 + rng.below(3), index => {
+    most = page + Int(index != 1) * rng.below(2) * rng.below(20)
+    PageHeight { max: most, min: [1, 1, most - rng.below(10), 1 + rng.below(most)][rng.below(4)] }
+  })
+
+  protected = List.filled_by(rng.below(3), _ => random_rect(edit rng, width, height))
+  options = Options { protected, background: 255, max_step: rng.below(8) }
+  Job { picture, heights, options, inked }
+}
+
 fn Job.height_of(self, page: Int) -> PageHeight { @heights[min(page, @heights.size - 1)] }
 
 fn Job.is_ink(self, x: Int, y: Int) -> Bool {
@@ -140,6 +169,10 @@ fn Job.overlap(self) -> Int {
 
 fn Job.is_crossed(self, x: Int, y: Int) -> Bool {
   @is_ink(x, y) and (@is_ink(x - 1, y - 1) or @is_ink(x, y - 1) or @is_ink(x + 1, y - 1))
+}
+
+fn Job.crosses_ink(self, y: Int) -> Bool {
+  any x in 0..@picture.width { @is_crossed(x, y) }
 }
 
 // The header that a page repeats if it begins at this row.
@@ -168,8 +201,7 @@ fn Job.header_rows(self, y: Int) -> Int {
 
 // The rows that a page repeats if it begins with a straight cut at this row.
 fn Job.repeated_at(self, y: Int) -> Int {
-  crosses_ink = any x in 0..@picture.width { @is_crossed(x, y) }
-  @header_rows(y) + if crosses_ink { min(@overlap(), y) } else { 0 }
+  @header_rows(y) + if @crosses_ink(y) { min(@overlap(), y) } else { 0 }
 }
 
 // Whether straight cuts that miss what's protected can divide the picture, at rows that are wanted.
@@ -235,26 +267,70 @@ fn Job.has_clean_cut(self, top: Int, bottom: Int) -> Bool {
       and clean_rows.any(rows => rows.has(bottom) and not rows.has(top)))
 }
 
-// Whether clean cuts, straight or stepped, can divide the picture. It tries every top and bottom.
-fn Job.can_divide_cleanly(self) -> Bool {
+// Whether a straight cut at this row crosses no ink and nothing protected.
+fn Job.is_clean_row(self, y: Int) -> Bool {
+  0 < y < @picture.height
+    and not @crosses_ink(y)
+    and not @kept_whole().any(rect => rect.y < y < rect.y + rect.height)
+}
+
+// The blank rows and then the rows of the run that are next to a cut, going up (-1) or down (1).
+fn Job.gap_and_run(self, cut: Int, direction: Int) -> (Int, Int) {
+  var y = if direction < 0 { cut - 1 } else { cut }, gap = 0
+  while 0 <= y < @picture.height and @is_blank_row(y) {
+    gap += 1
+    y += direction
+  }
+
+  if not (0 <= y < @picture.height) { return (gap, 0) }
+  var run = 1
+  while @crosses_ink(max(y, y + direction)) {
+    run += 1
+    y += direction
+  }
+
+  (gap, run)
+}
+
+// Whether README.md calls a cut from top to bottom tight.
+fn Job.is_tight(self, top: Int, bottom: Int) -> Bool {
+  small = (@typical_page() + 99) / 100
+  if top < bottom {
+    return any y in top - small..bottom + small + 1 { @is_clean_row(y) }
+  }
+
+  if @crosses_ink(top) { return false }
+  (gap_above, above) = @gap_and_run(top, -1)
+  (gap_below, below) = @gap_and_run(top, 1)
+  [(above, below), (below, above)].any(((one, other)) => {
+    0 < one <= small and 3 * one <= other and gap_above + gap_below <= one
+  })
+}
+
+// The fewest tight cuts, and then the fewest pages, with which clean cuts, straight or stepped, can
+// divide the picture. It tries every top and bottom.
+fn Job.best_clean_division(self) -> (Int, Int)? {
   max_step = @options.max_step else min((@typical_page() + 7) / 8, @picture.width)
-  var clean = List<(Int, Int)>()
+  var clean = List<(Int, Int, Bool)>()
   for top in 1..@picture.height {
     for bottom in top..min(top + max_step + 1, @picture.height) {
-      if @has_clean_cut(top, bottom) { clean.push((top, bottom)) }
+      if @has_clean_cut(top, bottom) { clean.push((top, bottom, @is_tight(top, bottom))) }
     }
   }
 
-  var uppers = Set.of([(0, 0)])
+  // For each cut that a page can begin at, the fewest tight cuts down to there.
+  var uppers = Map.of_pairs([((0, 0), 0)]), best: (Int, Int)? = none
   for page in 0..@picture.height {
     allowed = @height_of(page)
-    var lowers = Set<(Int, Int)>()
-    for upper in uppers {
+    var lowers = Map<(Int, Int), Int>()
+    for upper, tight_cuts in uppers {
+      if best is some(found) and found.0 <= tight_cuts { continue }
       origin = upper.0 - @header_rows(upper.0)
-      if @picture.height - origin <= allowed.max { return true }
-      for (top, bottom) in clean {
+      if @picture.height - origin <= allowed.max { best = (tight_cuts, page + 1) }
+      for (top, bottom, is_tight) in clean {
         if upper.1 < top and allowed.min <= bottom - origin <= allowed.max {
-          lowers.add((top, bottom))
+          count = tight_cuts + Int(is_tight)
+          lowers[(top, bottom)] = min(count, lowers.get((top, bottom)) else count)
         }
       }
     }
@@ -262,7 +338,7 @@ fn Job.can_divide_cleanly(self) -> Bool {
     uppers = lowers
   }
 
-  false
+  best
 }
 
 // The page of each pixel, by row and then by x.
@@ -281,6 +357,15 @@ fn owners(job: Job, pages: [Page]) -> List<List<Int>> {
 
   expect owner.all(row => not row.has(-1))
   owner
+}
+
+// The highest and lowest rows of the cut above each page but the first.
+fn cuts_of(pages: [Page]) -> List<(Int, Int)> {
+  List.filled_by(pages.size - 1, index => {
+    starts =
+      pages[index + 1].regions.filter(r => r.kind is :body).map(r => Int(r.source.y)).sorted()
+    (starts[0], starts[starts.size - 1])
+  })
 }
 
 // The inked pixels that touch ink on an earlier page.
@@ -407,8 +492,24 @@ test "no ink is crossed, and nothing refused, if steps could divide the picture"
   var rng = random.new(seed)
   for job in [tight_job(edit rng), tight_job(edit rng), small_job(edit rng)] {
     expect_rules(job)
-    if job.can_divide_cleanly() {
+    if job.best_clean_division() is not none {
       expect not split(job.picture, job.heights, job.options).any(page => page.starts_in_ink)
+    }
+  }
+}
+
+test "there are as few tight cuts as can be, and then as few pages" (seed: u64) {
+  var rng = random.new(seed)
+  for job in [lined_job(edit rng), tight_job(edit rng), small_job(edit rng)] {
+    expect_rules(job)
+    (fewest_tight_cuts, fewest_pages) = job.best_clean_division() else continue
+    pages = split(job.picture, job.heights, job.options)
+    expect not pages.any(page => page.starts_in_ink)
+    expect cuts_of(pages).count(((top, bottom)) => job.is_tight(top, bottom)) == fewest_tight_cuts
+
+    // A step isn't stretched just to fit a min or a header's room, and so save a page.
+    if job.heights.all(height => height.min == 1) and job.options.headers.is_empty() {
+      expect pages.size == fewest_pages
     }
   }
 }
