@@ -1,10 +1,6 @@
 # Notes
 
 ## Open questions about the spec
-- **Is saving a page worth parting a line?** Here it is, so long as no ink is crossed. A step can
-  put a receipt's item on one page and its price on another, and a cut can go between a capital and
-  its accent. The page doesn't say so. A narrow gap or a short step could count as harm instead,
-  which would sometimes cost a page.
 - **Does it matter which page is short?** Here it doesn't. If a later cut is forced, as by a tall
   figure, an earlier one may move far up to a wider band, and even leave the first page with nothing
   but the top margin. A `min` prevents that.
@@ -18,6 +14,8 @@
 4. A rectangle that I protected is whole on one page.
 5. Wherever a cut does pass through ink, the next page says so, and repeats the rows above it.
 6. My picture isn't refused if straight cuts could divide it.
+7. A line is never parted by a tight cut just to save a page.
+8. Avoiding a tight cut never makes a cut cross more ink, and never gets my picture refused.
 
 ## Other rules that a user would notice
 - A cut crosses ink where it parts two inked pixels that touch, even by a corner. So one blank row
@@ -41,11 +39,13 @@
 - A step is as short as it can be, unless the pages' `min`s would then force more ink to be crossed,
   or a refusal. Then it may be stretched, so long as each of its ends suits some column better than
   the other end does. It isn't stretched just to save a page, and no page is padded to its `min`.
+- A step is tight by any clean straight cut that's near it, even one that the pages' heights rule
+  out. The picture's top and bottom edges aren't cuts.
 - All of a cut is below all of the one before it.
 - An overlap covers only the columns whose ink was crossed. Room for it is left above the cut's
   highest part, so a page that follows a stepped cut may begin with a few empty rows.
-- The "page" in the options' defaults is the shortest height after the first, or the only one, or
-  the picture's height if that's less. They round up, but the default overlap is less than a page.
+- A "page", as a size, is the shortest height after the first, or the only one, or the picture's
+  height if that's less. The options' defaults round up, but the overlap's is less than a page.
 - Where several headers apply, a page repeats the lowest, and of two with the same top, the one that
   was given later. A page that opens with one of the caller's headers, after nothing but blank rows,
   repeats none.

@@ -68,13 +68,26 @@ There's one background for the whole picture. Full-width blocks that cover most 
 for the paper, and then they get cut without warning. Giving `background` prevents that.
 
 ## How cuts are chosen
-In order, it wants the least ink crossed, the fewest pages, the least stepping, and then full pages
-that end in wide bands or above headers. So it will leave a page short to miss ink, unless you give
-a `min`. Outlines count for much more than flat color, so a cut that can't avoid a sidebar still
-goes between its lines of text.
+In order, it wants the least ink crossed, the fewest tight cuts, the fewest pages, the least
+stepping, and then full pages that end in wide bands or above headers. So it will leave a page short
+to miss ink, unless you give a `min`. Outlines count for much more than flat color, so a cut that
+can't avoid a sidebar still goes between its lines of text.
 
-To save a page it may step in the middle of a line, and part an item from its price. So give a
-`max_step` of 0 for a receipt or a table, whose columns are read across.
+A *tight* cut is one that's likely to part a line, such as an item from its price or an accent from
+its capital. Call a straight cut *clean* if it crosses no ink and nothing protected. The straight
+cuts that cross no ink divide the inked rows into *runs*, even where there's no blank row between
+two. Let S be a hundredth of a page, rounded up. A cut is tight if either of these is so:
+- It steps, and a clean straight cut could be made at most S rows above its top or below its bottom.
+- It's straight, and lies between two neighboring runs, of which one is at most S rows tall, is at
+  most a third as tall as the other, and has no more blank rows between it and the other than its
+  own height.
+
+A tight cut is still made where it avoids ink or a refusal. It gets no overlap and no
+`starts_in_ink` for being tight.
+
+Pixels can't always show what belongs together, so other lines can still be parted by a step that
+saves a page. `max_step: 0` prevents that, so give it for a receipt or a table, whose columns are
+read across.
 
 A picture of 1,000 by 100,000 pixels takes about a second, and about as much memory again as the
 picture. The worst pictures of that size that were tried, with forty columns of noise or two of

@@ -17,6 +17,7 @@ import ./src/recurring { recurring_header }
 import ./src/seams { is_seam_of, seam_of, with_overlap }
 import ./src/stepped { stepped_cuts }
 import ./src/straight { has_straight_cuts, is_straight, straight_cuts, straight_is_priced }
+import ./src/tight { TightMap }
 
 part src/promises, src/proofs/pagecut
 
@@ -229,11 +230,27 @@ fn find_seams(
 
   header_map = HeaderMap.new(options.headers, found, is_blank, page_height)
 
-  var candidates =
-    list_candidates(ink, header_map, page_height, overlap, min_gutter, max_step, stretches: false)
+  var candidates = list_candidates(
+    ink,
+    is_blank,
+    header_map,
+    page_height,
+    overlap,
+    min_gutter,
+    max_step,
+    stretches: false,
+  )
   if mins_do_harm(candidates, heights, picture.height) {
-    candidates =
-      list_candidates(ink, header_map, page_height, overlap, min_gutter, max_step, stretches: true)
+    candidates = list_candidates(
+      ink,
+      is_blank,
+      header_map,
+      page_height,
+      overlap,
+      min_gutter,
+      max_step,
+      stretches: true,
+    )
   }
 
   prove every rows: List<Size> {
@@ -286,6 +303,7 @@ fn map_ink(picture: Picture, paper: u8, options: Options, job: ProofOnly<Job>) -
 // All the places where a cut could go, in order of their tops.
 fn list_candidates(
   ink: InkMap,
+  is_blank: [Bool],
   header_map: HeaderMap,
   page_height: Size,
   overlap: Size,
@@ -293,7 +311,7 @@ fn list_candidates(
   max_step: Size,
   stretches: Bool,
 ) -> List<Cut> {
-  proved require min_gutter >= 1 and header_map.rows() == ink.height
+  proved require min_gutter >= 1 and header_map.rows() == ink.height and is_blank.size == ink.height
   claim is_in_order(result) and has_straight_cuts(result, ink)
   claim every cut in result { is_candidate(cut, ink, header_map, overlap, min_gutter) }
   claim never panics except [add_costs]
@@ -304,8 +322,12 @@ fn list_candidates(
   }
 
   spec unadjusted = straight
+  tight_map = TightMap.new(ink, is_blank, straight, page_height)
   places = straight + stepped_cuts(ink, max_step, min_gutter, stretches)
-  var candidates = places.map(cut => header_map.adjust(with_overlap(cut, overlap)))
+  var candidates = places.map(cut => {
+    Cut { ..header_map.adjust(with_overlap(cut, overlap)), is_tight: tight_map.is_tight(cut) }
+  })
+
   prove has_straight_cuts(candidates, ink) by {
     prove every index, cut in unadjusted {
       candidates[index].top == cut.top and is_straight(candidates[index], ink)

@@ -214,6 +214,13 @@ pub simd fn InkMap.harm(self, y: Int, left: Int, right: Int) -> Int {
   total
 }
 
+// Whether a straight cut at row y crosses ink, whatever is protected there.
+pub simd fn InkMap.crosses_ink(self, y: Int) -> Bool {
+  require 0 <= y < @height
+
+  @row(y).any(mark => (mark & joins_above) != 0)
+}
+
 // Replaces the totals with the harm of cutting at row y from the left edge up to each x.
 pub fn InkMap.total_harms(self, y: Int, edit totals: List<Int>) {
   require 0 <= y < @height
@@ -328,7 +335,7 @@ simd fn ink_changes(above: [u8], below: [u8], background: u8, tolerance: u8) -> 
 }
 
 // How far each place is from the nearest one that's true.
-fn distances_to(places: [Bool]) -> List<Int> {
+pub fn distances_to(places: [Bool]) -> List<Int> {
   claim result.size == places.size and every distance in result { distance >= 0 }
   claim never panics
 

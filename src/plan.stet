@@ -13,6 +13,7 @@ pub data Cut {
   top: Size,
   bottom: Size,
   harm: Int = 0,  // This is 0 unless it crosses ink.
+  is_tight: Bool = false,  // Whether it's likely to part a line.
   lead: Int = 0,  // The rows that the next page needs above the cut's top, for what it repeats.
   awkwardness: Int = 0,  // How many rows of paper it's worth wasting to avoid it.
 }
@@ -83,6 +84,7 @@ pub data Stuck { row: Int }
 // Costs are compared field by field, so any amount of one outweighs all of those after it.
 data Cost {
   harm: Int = 0,
+  tight_cuts: Int = 0,
   cuts: Int = 0,
   stepping: Int = 0,
   waste: Int = 0,      // Each cut's awkwardness, and the rows that are left over for the last page.
@@ -90,6 +92,9 @@ data Cost {
 }
 
 Cost is Ordered
+
+// The costs that are worth any number of pages.
+fn Cost.damage(self) -> (Int, Int) { (@harm, @tight_cuts) }
 
 // The cheapest way to reach the cut with this index.
 data Route { cost: Cost, cut: Int }
@@ -147,9 +152,9 @@ pub fn choose_cuts(candidates: [Cut], heights: [PageHeight], rows: Size) -> List
     last = costs.find_last_where(cost => cost is not none) else break
     furthest = max(furthest, cuts[last].top)
 
-    // These routes have more cuts than the best one, so they could only win by doing less harm.
+    // These routes have more cuts than the best one, so they could only win by doing less damage.
     if best is some(route)
-        and costs.all(entry => entry is not some(cost) or cost.harm >= route.cost.harm) {
+        and costs.all(entry => entry is not some(cost) or cost.damage() >= route.cost.damage()) {
       break
     }
   }
@@ -321,6 +326,7 @@ fn finish(cuts: [Cut], costs: [Cost?], height: PageHeight, rows: Size) -> Route?
 fn Cost.plus(self, cut: Cut) -> Cost {
   Cost {
     harm: add_costs(@harm, cut.harm),
+    tight_cuts: add_costs(@tight_cuts, Int(cut.is_tight)),
     cuts: add_costs(@cuts, 1),
     stepping: add_costs(@stepping, cut.bottom - cut.top),
     waste: add_costs(@waste, cut.awkwardness),

@@ -16,6 +16,18 @@ test "each page has its own height, and the last height repeats" {
   expect rows_chosen(cuts, [PageHeight { max: 3 }, PageHeight { max: 6 }], 20) == [3, 9, 15]
 }
 
+test "a tight cut is worth any number of pages, but no harm" {
+  heights = [
+    PageHeight { max: 5 },
+    PageHeight { max: 6 },
+    PageHeight { max: 2 },
+    PageHeight { max: 3 },
+  ]
+  tight = Cut { top: 5, bottom: 5, is_tight: true }
+  expect rows_chosen([straight(1), tight, straight(7), straight(8)], heights, 11) == [1, 7, 8]
+  expect rows_chosen([straight(1), tight, straight(7), straight(8, harm: 1)], heights, 11) == [5]
+}
+
 test "a failure says how far the pages got" {
   expect rows_chosen([straight(4), straight(15)], [PageHeight { max: 5 }], 20) fails Stuck {
     row: 4,
@@ -35,7 +47,7 @@ test "mins do harm only if they rule out every best way" {
 }
 
 // What these cuts cost, or none if they make a page that isn't allowed.
-fn score(cuts: [Cut], heights: [PageHeight], rows: Int) -> (Int, Int, Int, Int, Int)? {
+fn score(cuts: [Cut], heights: [PageHeight], rows: Int) -> (Int, Int, Int, Int, Int, Int)? {
   var upper = Cut { top: 0, bottom: 0 }
   for page, cut in cuts {
     height = heights[min(page, heights.size - 1)]
@@ -47,7 +59,8 @@ fn score(cuts: [Cut], heights: [PageHeight], rows: Int) -> (Int, Int, Int, Int, 
   if rows - upper.top + upper.lead > heights[min(cuts.size, heights.size - 1)].max { return none }
   stepping = cuts.sum(cut => cut.bottom - cut.top)
   waste = cuts.sum(cut => cut.awkwardness) + rows - upper.top
-  (cuts.sum(cut => cut.harm), cuts.size, stepping, waste, -cuts.sum(cut => cut.top))
+  tight_cuts = cuts.count(cut => cut.is_tight)
+  (cuts.sum(cut => cut.harm), tight_cuts, cuts.size, stepping, waste, -cuts.sum(cut => cut.top))
 }
 
 test "no other choice of cuts is better" (seed: u64) {
@@ -57,7 +70,14 @@ test "no other choice of cuts is better" (seed: u64) {
     .filled_by(rng.below(10), _ => {
       top = 1 + rng.below(rows - 1)
       bottom = min(top + rng.below(2) * rng.below(4), rows - 1)
-      Cut { top, bottom, harm: rng.below(3), lead: rng.below(3), awkwardness: rng.below(5) }
+      Cut {
+        top,
+        bottom,
+        harm: rng.below(3),
+        is_tight: rng.below(3) == 0,
+        lead: rng.below(3),
+        awkwardness: rng.below(5),
+      }
     })
     .sorted_by(cut => cut.top)
   heights = List.filled_by(1 + rng.below(4), _ => {
