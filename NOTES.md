@@ -37,8 +37,9 @@
   the cut to `min_gutter` rows below it. It never steps if a straight cut within the same rows would
   do as little harm.
 - A step is as short as it can be, unless the pages' `min`s would then force more ink to be crossed,
-  or a refusal. Then it may be stretched, so long as each of its ends suits some column better than
-  the other end does. It isn't stretched just to save a page, and no page is padded to its `min`.
+  more tight cuts or a refusal. Then it may be stretched, so long as each of its ends suits some
+  column better than the other end does. It isn't stretched just to save a page, and no page is
+  padded to its `min`.
 - A step is tight by any clean straight cut that's near it, even one that the pages' heights rule
   out. The picture's top and bottom edges aren't cuts.
 - All of a cut is below all of the one before it.

@@ -92,8 +92,8 @@ read across.
 A picture of 1,000 by 100,000 pixels takes about a second, and about as much memory again as the
 picture. The worst pictures of that size that were tried, with forty columns of noise or two of
 opposed wedges, took 5 s, and the wedges 1.6 GB. Staggered columns can take about as much if a `min`
-forces a cut through ink, as it then searches again with longer steps. That search's memory grows
-with `max_step`.
+forces a cut through ink or a tight one, as it then searches again with longer steps. That search's
+memory grows with `max_step`.
 
 Time also grows with `max_step`, up to a page, and by some 20 ms for each page of that picture if
 the heights vary. Heights that are left over cost nothing, unless the search is still hoping for one

@@ -10,8 +10,8 @@ import ./src/ink { InkMap }
 import ./src/pages { Seam, are_laid_out, are_seams, height_between, lay_out, times_printed }
 import ./src/pictures
 import ./src/plan {
-  Cut, choose_cuts, divides, height_of, is_in_order, is_inside, is_offered, mins_do_harm,
-  total_harm,
+  Cut, choose_cuts, divides, forced_by_mins, height_of, is_in_order, is_inside, is_offered,
+  least_damage, total_harm,
 }
 import ./src/recurring { recurring_header }
 import ./src/seams { is_seam_of, seam_of, with_overlap }
@@ -240,8 +240,9 @@ fn find_seams(
     max_step,
     stretches: false,
   )
-  if mins_do_harm(candidates, heights, picture.height) {
-    candidates = list_candidates(
+  forced = forced_by_mins(candidates, heights, picture.height)
+  if forced is not :nothing {
+    stretched = list_candidates(
       ink,
       is_blank,
       header_map,
@@ -251,6 +252,13 @@ fn find_seams(
       max_step,
       stretches: true,
     )
+
+    // Where they avoid no tight cut either, longer steps could only save a page.
+    if forced is :harm
+        or least_damage(stretched, heights, picture.height)
+          < least_damage(candidates, heights, picture.height) {
+      candidates = stretched
+    }
   }
 
   prove every rows: List<Size> {

@@ -277,6 +277,20 @@ test "a step goes higher than it has to, if the next page would be too short oth
   expect sources(laid_out[1], :body).first()?.y == 4
 }
 
+test "a step is stretched to avoid a tight cut that a min would force" {
+  // The shortest step ends at row 5, and the only clean straight cuts part the last row.
+  picture = sketch("#.# #.# ..# #.# #.# #.. #.# #.# #.# ... #.#")
+  options = Options { background: 255, max_step: 3 }
+  expect heights_of(split(picture, [PageHeight { min: 6, max: 9 }], options)) == [6, 8]
+}
+
+test "a step isn't stretched to save a page, where a tight cut is forced either way" {
+  picture = sketch("#.# ..# #.# #.# #.. #.# ..# ... ..# #.# #.# #.. #.# ... #.. #.#")
+  heights = [PageHeight { min: 4, max: 6 }, PageHeight { min: 4, max: 5 }]
+  options = Options { background: 255, max_step: 5, overlap: 1 }
+  expect heights_of(split(picture, heights, options)) == [4, 5, 4, 5, 2]
+}
+
 test "a straight band is preferred to a step that saves no page" {
   picture = sketch("##...## ##...## ....... {staggered}")
   laid_out = split(picture, up_to(8), Options { background: 255, max_step: 2 })

@@ -81,6 +81,9 @@ spec fn are_candidates(cuts: [Cut], rows: Int) -> Bool {
 // No pages of the allowed heights get any further down than this row.
 pub data Stuck { row: Int }
 
+// Having no way at all counts as harm.
+pub type Forced = nothing | tight_cuts | harm
+
 // Costs are compared field by field, so any amount of one outweighs all of those after it.
 data Cost {
   harm: Int = 0,
@@ -192,30 +195,31 @@ pub fn choose_cuts(candidates: [Cut], heights: [PageHeight], rows: Size) -> List
   chosen.reversed()
 }
 
-// Whether the pages' mins force more harm, or leave no way at all where there would have been one.
-pub fn mins_do_harm(candidates: [Cut], heights: [PageHeight], rows: Size) -> Bool {
+// The worst thing that the pages' mins force, and that could be avoided without them.
+pub fn forced_by_mins(candidates: [Cut], heights: [PageHeight], rows: Size) -> Forced {
   require heights.size > 0
   proved require rows <= most_pixels and every height in heights { 1 <= height.min <= height.max }
   proved require are_candidates(candidates, rows)
   claim never panics except [add_costs]
 
-  if heights.all(height => height.min == 1) { return false }
-  no_mins = heights.map(height => PageHeight { max: height.max })
-  harm = least_harm(candidates, heights, rows)
-  harm > 0 and harm > least_harm(candidates, no_mins, rows)
+  if heights.all(height => height.min == 1) { return :nothing }
+  damage = least_damage(candidates, heights, rows)
+  if damage == (0, 0) { return :nothing }
+  unforced = least_damage(candidates, heights.map(height => PageHeight { max: height.max }), rows)
+  if damage.0 > unforced.0 { :harm } else if damage > unforced { :tight_cuts } else { :nothing }
 }
 
-// It's the greatest Int if there's no way.
-fn least_harm(candidates: [Cut], heights: [PageHeight], rows: Size) -> Int {
+// The harm and the tight cuts of the best way. The harm is the greatest Int if there's no way.
+pub fn least_damage(candidates: [Cut], heights: [PageHeight], rows: Size) -> (Int, Int) {
   proved require heights.size > 0 and rows <= most_pixels
   proved require every height in heights { 1 <= height.min <= height.max }
   proved require are_candidates(candidates, rows)
   claim never panics except [add_costs]
 
-  cuts = choose_cuts(candidates, heights, rows) catch _ { return Int.max_value() }
+  cuts = choose_cuts(candidates, heights, rows) catch _ { return (Int.max_value(), 0) }
   var total = 0
   for cut in cuts { total = add_costs(total, cut.harm) }
-  total
+  (total, cuts.count(cut => cut.is_tight))
 }
 
 // Adds a page to the routes that have these costs, or one or more pages if it repeats.

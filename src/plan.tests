@@ -42,8 +42,16 @@ test "a failure gives the lowest row that any number of pages reached" {
 test "mins do harm only if they rule out every best way" {
   cuts = [straight(4, harm: 1), straight(6, harm: 1), straight(8, harm: 2)]
   least = each(1, 5, 7, 9)
-  expect mins_do_harm(cuts, [PageHeight { min: least, max: 10 }], 12) == (least > 6)
-  expect not mins_do_harm(cuts, [PageHeight { min: least, max: 10 }], 30)
+  heights = [PageHeight { min: least, max: 10 }]
+  expect forced_by_mins(cuts, heights, 12) == if least > 6 { :harm } else { :nothing }
+  expect forced_by_mins(cuts, heights, 30) == :nothing
+}
+
+test "mins force a tight cut only if there's a way without one" {
+  heights = [PageHeight { min: 5, max: 10 }]
+  tight = Cut { top: 6, bottom: 6, is_tight: true }
+  expect forced_by_mins([straight(4), tight], heights, 12) == :tight_cuts
+  expect forced_by_mins([straight(4, harm: 1), tight], heights, 12) == :nothing
 }
 
 // What these cuts cost, or none if they make a page that isn't allowed.
