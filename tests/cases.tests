@@ -100,3 +100,13 @@ test "a step that's far from any clean straight cut still saves a page" {
     + right.map(((top, bottom)) => box(350, 550, top, bottom))
   expect cut_rows(pages_of(1990, boxes, free)) == [[1000, 990]]
 }
+
+test "the page that a tall figure leaves short is the one just before it" {
+  full_pages: Size = each(1, 3)
+  lines = List.filled_by(50 * full_pages - 1, line => box(50, 550, 40 + 20 * line, 56 + 20 * line))
+  figure = box(50, 550, 1000 * full_pages + 20, 1000 * full_pages + 1010)
+  pages = pages_of(1000 * full_pages + 1010, lines + [figure], free)
+  expect pages.size == full_pages + 2
+  expect pages[..full_pages].all(page => page.height >= 800)
+  expect are_on_one_page(pages[full_pages + 1..], [figure])
+}
