@@ -1,7 +1,7 @@
 // Tries the rules in NOTES.md on random pictures. The checks go pixel by pixel, and use nothing of
 // the package's but its answers.
 import pagecut { Header, Options, Page, PageHeight, Picture, Rect }
-import pagecut { estimate_background, render, split }
+import pagecut { estimate_background, find_headers, render, split }
 import random { Rng }
 
 // A call of split, and which of the picture's pixels are ink.
@@ -135,6 +135,11 @@ fn lined_job(edit rng: Rng) -> Job {
     top += rows + rng.below(5)
   }
 
+  // Beside a vertical rule, every cut crosses ink.
+  if rng.below(8) == 0 {
+    for y in 0..height { inked[y * width + 3] = true }
+  }
+
   picture = Picture.new(width, height, inked.map(is_ink => u8(if is_ink { 0 } else { 255 })))
   heights = List.filled_by(1 + rng.below(3), index => {
     most = page + Int(index != 1) * rng.below(2) * rng.below(20)
@@ -142,7 +147,12 @@ fn lined_job(edit rng: Rng) -> Job {
   })
 
   protected = List.filled_by(rng.below(3), _ => random_rect(edit rng, width, height))
-  options = Options { protected, background: 255, max_step: rng.below(8) }
+  headers = List.filled_by(rng.below(2) * rng.below(4), _ => {
+    row = rng.below(height)
+    Header { top: row, bottom: min(row + 1 + rng.below(8), height), until: row + rng.below(height) }
+  })
+
+  options = Options { protected, headers, background: 255, max_step: rng.below(8) }
   Job { picture, heights, options, inked }
 }
 
@@ -267,11 +277,13 @@ fn Job.has_clean_cut(self, top: Int, bottom: Int) -> Bool {
       and clean_rows.any(rows => rows.has(bottom) and not rows.has(top)))
 }
 
+fn Job.crosses_protected(self, y: Int) -> Bool {
+  @kept_whole().any(rect => rect.y < y < rect.y + rect.height)
+}
+
 // Whether a straight cut at this row crosses no ink and nothing protected.
 fn Job.is_clean_row(self, y: Int) -> Bool {
-  0 < y < @picture.height
-    and not @crosses_ink(y)
-    and not @kept_whole().any(rect => rect.y < y < rect.y + rect.height)
+  0 < y < @picture.height and not @crosses_ink(y) and not @crosses_protected(y)
 }
 
 // The blank rows and then the rows of the run that are next to a cut, going up (-1) or down (1).
@@ -458,6 +470,44 @@ fn expect_whole(rect: Rect, owner: [List<Int>]) {
   }
 }
 
+// The ink that a cut crosses just above this pixel, where an outline counts for much more.
+fn Job.harm_at(self, x: Int, y: Int) -> Int {
+  if not @is_crossed(x, y) { return 0 }
+  row = @picture.row(y)
+  beside = row[max(x - 1, 0)..min(x + 2, row.size)]
+  if beside.any(pixel => (Int(pixel) - row[x]).abs() > @options.tolerance) { 256 } else { 1 }
+}
+
+fn Job.are_blank_rows(self, top: Int, bottom: Int) -> Bool {
+  every y in top..bottom { @is_blank_row(y) }
+}
+
+// Tries each cut straight, at each row that's more than a fifth of a page further down.
+fn expect_filled(job: Job, pages: [Page], owner: [List<Int>]) {
+  found = if job.options.seek_headers { find_headers(job.picture, job.options) } else { [] }
+  headers = job.options.headers + found
+  xs = List.filled_by(job.picture.width, x => x)
+  cuts = cuts_of(pages)
+  for index, (top, bottom) in cuts {
+    if headers.any(header => top <= header.top and job.are_blank_rows(top, header.top)) { continue }
+
+    harm = xs.sum(x => job.harm_at(x, owner.count(row => row[x] <= index)))
+    (next_top, next_bottom) = cuts.get(index + 1) else (job.picture.height, job.picture.height)
+    (allowed, next_allowed) = (job.height_of(index), job.height_of(index + 1))
+    for y in top + job.typical_page() / 5 + 1..next_top {
+      next_height = job.repeated_at(y) + next_bottom - y
+      could_be_here = allowed.min <= pages[index].height + y - bottom <= allowed.max
+        and next_height <= next_allowed.max
+        and (next_height >= next_allowed.min or index == cuts.size - 1)
+        and not job.crosses_protected(y)
+        and xs.sum(x => job.harm_at(x, y)) <= harm
+        and (job.is_tight(top, bottom) or not job.is_tight(y, y))
+      expect not could_be_here
+        or headers.any(header => header.top < y and job.are_blank_rows(header.bottom, y))
+    }
+  }
+}
+
 fn expect_rules(job: Job) {
   pages = split(job.picture, job.heights, job.options) catch e {
     expect e is :stuck(_) and not job.can_divide(_ => true)
@@ -467,6 +517,7 @@ fn expect_rules(job: Job) {
   owner = owners(job, pages)
   expect_heights(job, pages)
   expect_overlaps(job, pages, owner)
+  expect_filled(job, pages, owner)
   for page in pages {
     expect_placed(job.picture, page)
     expect_header(job, page)
@@ -486,6 +537,11 @@ test "the rules hold for small pictures, with any options" (seed: u64) {
 test "the rules hold for the ordinary call, on light and dark paper" (seed: u64) {
   var rng = random.new(seed)
   expect_rules(ordinary_job(edit rng))
+}
+
+test "the rules hold for tall pages of lines and figures" (seed: u64) {
+  var rng = random.new(seed)
+  for _ in 0..5 { expect_rules(lined_job(edit rng)) }
 }
 
 test "no ink is crossed, and nothing refused, if steps could divide the picture" (seed: u64) {
