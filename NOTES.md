@@ -1,9 +1,7 @@
 # Notes
 
 ## Open questions about the spec
-- **Does it matter which page is short?** Here it doesn't. If a later cut is forced, as by a tall
-  figure, an earlier one may move far up to a wider band, and even leave the first page with nothing
-  but the top margin. A `min` prevents that.
+None.
 
 ## Rules that must always hold
 1. Nothing is lost or printed twice: apart from declared overlaps and headers, every pixel is on
@@ -15,7 +13,9 @@
 5. Wherever a cut does pass through ink, the next page says so, and repeats the rows above it.
 6. My picture isn't refused if straight cuts could divide it.
 7. A line is never parted by a tight cut just to save a page.
-8. Avoiding a tight cut never makes a cut cross more ink, and never gets my picture refused.
+8. Avoiding a tight cut, or filling a page, never makes a cut cross more ink, and never gets my
+   picture refused.
+9. Headers aside, no page ends more than a fifth of a page early without need.
 
 ## Other rules that a user would notice
 - A cut crosses ink where it parts two inked pixels that touch, even by a corner. So one blank row
@@ -42,6 +42,9 @@
   padded to its `min`.
 - A step is tight by any clean straight cut that's near it, even one that the pages' heights rule
   out. The picture's top and bottom edges aren't cuts.
+- Rule 9 only counts lower rows where the cut could be straight, and measures from a step's top. So
+  a page can end far up, even in the top margin, where all that's lower would be a step that saves
+  no page.
 - All of a cut is below all of the one before it.
 - An overlap covers only the columns whose ink was crossed. Room for it is left above the cut's
   highest part, so a page that follows a stepped cut may begin with a few empty rows.

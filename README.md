@@ -73,6 +73,12 @@ stepping, and then full pages that end in wide bands or above headers. So it wil
 to miss ink, unless you give a `min`. Outlines count for much more than flat color, so a cut that
 can't avoid a sidebar still goes between its lines of text.
 
+A cut may move up to a wider band, but not far. None is more than a fifth of a page above a row
+where it could be made instead, straight, with the other cuts left in place, the pages still of
+allowed heights, no more ink crossed and no more tight cuts. So the page that a tall figure leaves
+short is the one just before it. The exception is that a header, given or found, may draw a cut up
+to it or keep a cut from stranding it.
+
 A *tight* cut is one that's likely to part a line, such as an item from its price or an accent from
 its capital. Call a straight cut *clean* if it crosses no ink and nothing protected. The straight
 cuts that cross no ink divide the inked rows into *runs*, even where there's no blank row between

@@ -5,6 +5,7 @@ pub module
 import ./src/background
 import ./src/columns { Band, is_priced }
 import ./src/costs { add_costs }
+import ./src/fill { fill_pages }
 import ./src/headers { HeaderMap, header_at, rows_of }
 import ./src/ink { InkMap }
 import ./src/pages { Seam, are_laid_out, are_seams, height_between, lay_out, times_printed }
@@ -269,7 +270,11 @@ fn find_seams(
     division_is_a_rival(job, rows, candidates, ink, header_map, min_gutter)
   }
 
-  cuts = choose_cuts(candidates, heights, picture.height) catch e { fail SplitError.stuck(e.row) }
+  planned = choose_cuts(candidates, heights, picture.height) catch e {
+    fail SplitError.stuck(e.row)
+  }
+
+  cuts = fill_pages(planned, candidates, heights, picture.height, header_map, page_height)
   chosen = seams_of(cuts, ink, header_map, overlap, min_gutter)
   proof seams_fit(cuts, chosen, heights, ink, header_map, overlap, min_gutter)
   prove every index, seam in chosen { declares_ink(job, seam) and misses_protected(job, seam) } by {

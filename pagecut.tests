@@ -42,6 +42,20 @@ test "a paragraph break is worth a line or two, but not half a page" {
   expect heights_of(split(bars([0, 600, 20, 370, 2, 500]), up_to(1000)))[0] == 991
 }
 
+// The first cut's choice is a wide band that ends at this row, or a narrow one at row 1000. The
+// second is forced by a figure.
+fn first_page_with_band(end: Int) -> Int {
+  picture = bars([0, end - 20, 20, 998 - end, 2, 500, 2, 998])
+  laid_out = split(picture, up_to(1000), Options { background: 255 }) catch _ { return -1 }
+  laid_out[0].height
+}
+
+// A cut moves up to a wider band by at most a fifth of a page, even if a later one is forced.
+test first_page_with_band {
+  810 => 800
+  809 => 999
+}
+
 test "a band that would leave a page too short isn't used" {
   expect heights_of(split(bars([0, 2, 1, 9]), up_to(10)))[0] == 3
   expect heights_of(split(bars([0, 2, 1, 9]), [PageHeight { min: 5, max: 10 }]))[0] == 10
@@ -344,6 +358,20 @@ test "a cut above a header is worth a quarter of a page, and no more" {
   options = Options { headers: [Header { top, bottom: top + 1, until: 0 }], overlap: 0 }
   picture = bars([0, top - 1, 1, 39 - top, 1, 9])
   expect heights_of(split(picture, up_to(40), options))[0] == if top == 32 { 32 } else { 40 }
+}
+
+test "a header draws a cut up by more than a fifth of a page, if that wastes no paper" {
+  picture = bars([0, 19, 1, 19, 1, 9, 1, 40])
+  expect heights_of(split(picture, up_to(40))) == [40, 10, 40]
+  options = Options { headers: [Header { top: 20, bottom: 21, until: 0 }] }
+  expect heights_of(split(picture, up_to(40), options)) == [20, 30, 40]
+}
+
+test "a cut isn't moved down to where it would strand a header" {
+  // The header touches the line above it, so no cut can go between them.
+  picture = bars([0, 19, 1, 19, 1, 9, 1, 40])
+  options = Options { headers: [Header { top: 37, bottom: 39, until: 0 }] }
+  expect heights_of(split(picture, up_to(40), options)) == [20, 30, 40]
 }
 
 test "a header that's empty, outside the picture or as tall as a page is refused" {

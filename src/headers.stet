@@ -95,6 +95,11 @@ pub fn HeaderMap.adjust(self, cut: Cut) -> Cut {
   }
 }
 
+// Whether moving a cut to this place would take it from just above a header, or strand one.
+pub fn HeaderMap.holds_back(self, cut: Cut, place: Cut) -> Bool {
+  @awkwardness[place.top] > @awkwardness[cut.top]
+}
+
 // The header that a page repeats, for each row that it could begin at.
 fn repeated_headers(given: [Header], is_blank: [Bool]) -> List<Header?> {
   proved require every header in given { header.top < header.bottom <= is_blank.size }

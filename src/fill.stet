@@ -1,0 +1,71 @@
+// Moves down any cut that the planner left far too high.
+//
+// The planner only counts the paper that's left over at the end. So where a later cut is forced, it
+// moves an earlier one up any distance for a slightly wider band. Charging each cut for its height
+// would stop that, but a long picture's first cuts would then never move to a wider band at all.
+import ./costs { add_costs }
+import ./headers { HeaderMap }
+import ./plan { Cut, PageHeight }
+
+// A cut, with the ones on either side of it and the heights of the two pages between them.
+data Slot { upper: Cut, cut: Cut, lower: Cut, height: PageHeight, next_height: PageHeight }
+
+// Returns as many cuts, none of which could be made straight more than a fifth of a page lower.
+pub fn fill_pages(
+  planned: [Cut],
+  candidates: [Cut],
+  heights: [PageHeight],
+  rows: Size,
+  header_map: HeaderMap,
+  page_height: Size,
+) -> List<Cut> {
+  var cuts = copy planned, at = 0
+  while at < cuts.size {
+    slot = slot_at(cuts, at, heights, rows)
+    if slot.lower_place(candidates, header_map, page_height / 5) is some(place) {
+      cuts[at] = place
+
+      // That may have made room for the cut above.
+      at = max(at - 1, 0)
+    } else {
+      at += 1
+    }
+  }
+
+  cuts
+}
+
+fn slot_at(cuts: [Cut], at: Int, heights: [PageHeight], rows: Size) -> Slot {
+  next_height = heights[min(at + 1, heights.size - 1)]
+  Slot {
+    upper: cuts.get(at - 1) else Cut { top: 0, bottom: 0 },
+    cut: cuts[at],
+    lower: cuts.get(at + 1) else Cut { top: rows, bottom: rows },
+    height: heights[min(at, heights.size - 1)],
+    next_height: if at + 1 < cuts.size { next_height } else { PageHeight { max: next_height.max } },
+  }
+}
+
+// If the cut could be more than `leeway` rows lower, returns the best place for it that couldn't.
+fn Slot.lower_place(self, candidates: [Cut], header_map: HeaderMap, leeway: Size) -> Cut? {
+  start = candidates.partition_point(place => place.top <= @cut.top)
+  end = candidates.partition_point(place => place.top < @lower.top)
+  places = candidates[start..end].filter(place => {
+    @allows(place) and not header_map.holds_back(@cut, place)
+  })
+
+  lowest = try places.last()
+  if lowest.top - @cut.top <= leeway { return none }
+  places
+    .filter(place => lowest.top - place.top <= leeway)
+    .min_by(place => (add_costs(place.awkwardness, -place.top), -place.top))
+}
+
+// Whether the cut could be made straight at this place instead, and be no worse.
+fn Slot.allows(self, place: Cut) -> Bool {
+  place.top == place.bottom
+    and place.harm <= @cut.harm
+    and (@cut.is_tight or not place.is_tight)
+    and @height.min <= place.bottom - @upper.origin() <= @height.max
+    and @next_height.min <= @lower.bottom - place.origin() <= @next_height.max
+}
