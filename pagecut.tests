@@ -367,6 +367,14 @@ test "a header draws a cut up by more than a fifth of a page, if that wastes no 
   expect heights_of(split(picture, up_to(40), options)) == [20, 30, 40]
 }
 
+test "a header that already opens a page doesn't draw a cut up and leave that page blank" {
+  // It's below the top margin, or below the margin that follows a figure.
+  above: Size = each(0, 40)
+  picture = bars([0, above, 4, 2, 1, 20, 1, 8, 1, 5, 1, 40])
+  options = Options { headers: [Header { top: above + 4, bottom: above + 6, until: 0 }] }
+  expect heights_of(split(picture, up_to(40), options)).last_items(3) == [37, 6, 40]
+}
+
 test "a cut isn't moved down to where it would strand a header" {
   // The header touches the line above it, so no cut can go between them.
   picture = bars([0, 19, 1, 19, 1, 9, 1, 40])
