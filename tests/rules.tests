@@ -122,7 +122,8 @@ fn lined_job(edit rng: Rng) -> Job {
   width = 6
   page = [100, 101, 200, 201 + rng.below(100)][rng.below(4)]
   height = page * (2 + rng.below(2)) - rng.below(30)
-  var inked = List.filled(width * height, false), top = rng.below(20)
+  margin = rng.below(20)
+  var inked = List.filled(width * height, false), top = margin
   while top < height {
     rows = [1 + rng.below(4), 3 + rng.below(10), 1 + rng.below(page)][rng.below(9) / 4]
 
@@ -148,7 +149,7 @@ fn lined_job(edit rng: Rng) -> Job {
 
   protected = List.filled_by(rng.below(3), _ => random_rect(edit rng, width, height))
   headers = List.filled_by(rng.below(2) * rng.below(4), _ => {
-    row = rng.below(height)
+    row = [margin, rng.below(height)][rng.below(2)]
     Header { top: row, bottom: min(row + 1 + rng.below(8), height), until: row + rng.below(height) }
   })
 
@@ -489,7 +490,8 @@ fn expect_filled(job: Job, pages: [Page], owner: [List<Int>]) {
   xs = List.filled_by(job.picture.width, x => x)
   cuts = cuts_of(pages)
   for index, (top, bottom) in cuts {
-    if headers.any(header => top <= header.top and job.are_blank_rows(top, header.top)) { continue }
+    is_drawn = headers.any(header => top <= header.top and job.are_blank_rows(top, header.top))
+    if is_drawn and not job.are_blank_rows(cuts.get(index - 1)?.0 else 0, top) { continue }
 
     harm = xs.sum(x => job.harm_at(x, owner.count(row => row[x] <= index)))
     (next_top, next_bottom) = cuts.get(index + 1) else (job.picture.height, job.picture.height)
