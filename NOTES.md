@@ -45,6 +45,8 @@ None.
 - Rule 9 only counts lower rows where the cut could be straight, and measures from a step's top. So
   a page can end far up, even in the top margin, where all that's lower would be a step that saves
   no page.
+- A header may draw a cut up any distance if that wastes no paper, but rule 9 still holds for a page
+  that would be left blank.
 - All of a cut is below all of the one before it.
 - An overlap covers only the columns whose ink was crossed. Room for it is left above the cut's
   highest part, so a page that follows a stepped cut may begin with a few empty rows.

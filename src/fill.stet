@@ -50,8 +50,9 @@ fn slot_at(cuts: [Cut], at: Int, heights: [PageHeight], rows: Size) -> Slot {
 fn Slot.lower_place(self, candidates: [Cut], header_map: HeaderMap, leeway: Size) -> Cut? {
   start = candidates.partition_point(place => place.top <= @cut.top)
   end = candidates.partition_point(place => place.top < @lower.top)
+  most_awkwardness = header_map.most_awkwardness(@upper, @cut)
   places = candidates[start..end].filter(place => {
-    @allows(place) and not header_map.holds_back(@cut, place)
+    @allows(place) and header_map.awkwardness[place.top] <= most_awkwardness
   })
 
   lowest = try places.last()

@@ -35,7 +35,10 @@ spec fn lowest_over(given: [Header], row: Int) -> Header? {
 }
 
 // What the headers mean for a cut at each row.
-pub type HeaderMap { repeated: List<Header?>, awkwardness: List<Int> }
+pub type HeaderMap {
+  repeated: List<Header?>,
+  pub readonly awkwardness: List<Int>,  // It's below 0 just above a header, and above 0 just below.
+}
   claim @awkwardness.size == @repeated.size
   claim every entry in @repeated {
     entry is not some(header) or header.top < header.bottom <= @repeated.size
@@ -95,9 +98,12 @@ pub fn HeaderMap.adjust(self, cut: Cut) -> Cut {
   }
 }
 
-// Whether moving a cut to this place would take it from just above a header, or strand one.
-pub fn HeaderMap.holds_back(self, cut: Cut, place: Cut) -> Bool {
-  @awkwardness[place.top] > @awkwardness[cut.top]
+// The most awkwardness that headers may give a row, if a cut is to move there just to fill its
+// page. So it doesn't move to strand a header, or leave the place above one unless its page is
+// blank.
+pub fn HeaderMap.most_awkwardness(self, upper: Cut, cut: Cut) -> Int {
+  opens_with_header = @awkwardness[upper.top..=cut.top].all(amount => amount < 0)
+  if opens_with_header { 0 } else { @awkwardness[cut.top] }
 }
 
 // The header that a page repeats, for each row that it could begin at.
