@@ -5,7 +5,11 @@
 // would stop that, but a long picture's first cuts would then never move to a wider band at all.
 import ./costs { add_costs }
 import ./headers { HeaderMap }
-import ./plan { Cut, PageHeight }
+import ./pictures { most_pixels }
+import ./plan {
+  Cut, PageHeight, are_candidates, cut_above, divides, fits, height_of, is_inside, is_no_worse,
+  total_harm, total_tight,
+}
 
 // A cut, with the ones on either side of it and the heights of the two pages between them.
 data Slot { upper: Cut, cut: Cut, lower: Cut, height: PageHeight, next_height: PageHeight }
@@ -19,8 +23,24 @@ pub fn fill_pages(
   header_map: HeaderMap,
   page_height: Size,
 ) -> List<Cut> {
+  proved require heights.size > 0 and rows <= most_pixels and header_map.rows() == rows
+  proved require every height in heights { 1 <= height.min <= height.max }
+  proved require are_candidates(candidates, rows) and divides(planned, heights, rows)
+  proved require every cut in planned { candidates.has(cut) }
+  claim divides(result, heights, rows) and every cut in result { candidates.has(cut) }
+
+  // Filling costs no page, and makes no cut cross more ink or become tight.
+  claim result.size == planned.size and every at, cut in result { is_no_worse(cut, planned[at]) }
+  claim total_harm(result) <= total_harm(planned)
+  claim never panics except [add_costs]
+
   var cuts = copy planned, at = 0
   while at < cuts.size {
+    invariant at >= 0 and cuts.size == planned.size and divides(cuts, heights, rows)
+    invariant every i, cut in cuts { candidates.has(cut) and is_no_worse(cut, planned[i]) }
+    invariant total_harm(cuts) <= total_harm(planned)
+    decreases (cuts.sum(cut => max(rows - cut.top, 0)), cuts.size - at)
+
     slot = slot_at(cuts, at, heights, rows)
     if slot.lower_place(candidates, header_map, page_height / 5) is some(place) {
       cuts[at] = place
@@ -48,6 +68,17 @@ fn slot_at(cuts: [Cut], at: Int, heights: [PageHeight], rows: Size) -> Slot {
 
 // If the cut could be more than `leeway` rows lower, returns the best place for it that couldn't.
 fn Slot.lower_place(self, candidates: [Cut], header_map: HeaderMap, leeway: Size) -> Cut? {
+  spec rows = header_map.rows()
+
+  proved require rows <= most_pixels and are_candidates(candidates, rows)
+  proved require @upper.top <= @cut.top < @lower.top and @cut.top < rows
+  proved require 0 <= @upper.lead <= 2 * rows
+  claim if result is some(place) {
+    candidates.has(place) and @cut.top < place.top < @lower.top and @allows(place)
+  }
+
+  claim never panics except [add_costs]
+
   start = candidates.partition_point(place => place.top <= @cut.top)
   end = candidates.partition_point(place => place.top < @lower.top)
   most_awkwardness = header_map.most_awkwardness(@upper, @cut)

@@ -57,16 +57,25 @@ pub spec fn is_inside(cut: Cut, rows: Int) -> Bool {
   0 < cut.top <= cut.bottom < rows and 0 <= cut.lead <= 2 * rows
 }
 
-// Whether one of the candidates is in the same place as a cut, and does no more harm.
+// Whether one of the candidates is in the same place as a cut, and is no more harmful or tight.
 pub spec fn is_offered(cut: Cut, candidates: [Cut]) -> Bool {
   any candidate in candidates { is_as_good(candidate, cut) }
 }
 
 pub spec fn is_as_good(a: Cut, b: Cut) -> Bool {
-  a.top == b.top and a.bottom == b.bottom and a.lead == b.lead and a.harm <= b.harm
+  a.top == b.top and a.bottom == b.bottom and a.lead == b.lead and is_no_worse(a, b)
+}
+
+pub spec fn is_no_worse(a: Cut, b: Cut) -> Bool {
+  a.harm <= b.harm and (b.is_tight or not a.is_tight)
 }
 
 pub spec fn total_harm(cuts: [Cut]) -> Int { cuts.sum(cut => cut.harm) }
+
+pub spec fn total_tight(cuts: [Cut]) -> Int { cuts.sum(cut => Int(cut.is_tight)) }
+
+// Any harm outweighs any number of tight cuts.
+pub spec fn total_damage(cuts: [Cut]) -> (Int, Int) { (total_harm(cuts), total_tight(cuts)) }
 
 pub spec fn is_in_order(cuts: [Cut]) -> Bool {
   every j in 0..cuts.size {
@@ -74,7 +83,7 @@ pub spec fn is_in_order(cuts: [Cut]) -> Bool {
   }
 }
 
-spec fn are_candidates(cuts: [Cut], rows: Int) -> Bool {
+pub spec fn are_candidates(cuts: [Cut], rows: Int) -> Bool {
   is_in_order(cuts) and every cut in cuts { is_inside(cut, rows) and cut.harm >= 0 }
 }
 
@@ -120,10 +129,11 @@ pub fn choose_cuts(candidates: [Cut], heights: [PageHeight], rows: Size) -> List
     divides(result, heights, rows) and every cut in result { candidates.has(cut) }
   }
 
-  // It finds a way if there is one, and no other way does less harm.
+  // It finds a way if there is one, and no other way does less harm, or as little with fewer tight
+  // cuts.
   claim every rival: List<Cut> {
     if divides(rival, heights, rows) and every cut in rival { is_offered(cut, candidates) } {
-      succeeds and total_harm(result) <= total_harm(rival)
+      succeeds and total_damage(result) <= total_damage(rival)
     }
   }
 
@@ -166,7 +176,7 @@ pub fn choose_cuts(candidates: [Cut], heights: [PageHeight], rows: Size) -> List
   prove is_searched(cuts, heights, rows, opening, tables, links, best)
   prove every rival: List<Cut> {
     if divides(rival, heights, rows) and every cut in rival { is_offered(cut, candidates) } {
-      best is some(route) and route.cost.harm <= total_harm(rival)
+      is_within(best, total_damage(rival))
     }
   } by {
     no_rival_is_missed(cuts, heights, rows, opening, tables, links, best, rival)
@@ -182,6 +192,7 @@ pub fn choose_cuts(candidates: [Cut], heights: [PageHeight], rows: Size) -> List
     invariant tables[min(page, links.size)][at] is some(cost)
       and cost.cuts == page
       and cost.harm + total_harm(chosen) == route.cost.harm
+      and cost.tight_cuts + total_tight(chosen) == route.cost.tight_cuts
     invariant cuts[route.cut] == if page == count { cuts[at] } else { chosen[0] }
     invariant every i in 0..chosen.size {
       upper = if i + 1 < chosen.size { chosen[i + 1] } else { cuts[at] }

@@ -17,6 +17,10 @@ spec fn is_by_bottom(cuts: [Cut], order: [Int]) -> Bool {
     }
 }
 
+spec fn damage_with(start: Cost, cut: Cut) -> (Int, Int) {
+  (start.harm + cut.harm, start.tight_cuts + Int(cut.is_tight))
+}
+
 // The cost of reaching a cut, for a page of this stage that begins there.
 spec fn start_cost(costs: [Cost?], reached: [Cost?], repeats: Bool, index: Int) -> Cost? {
   require 0 <= index < costs.size, index < reached.size
@@ -43,13 +47,13 @@ spec fn is_stage(
           and fits(cuts[previous[i]], cuts[i], height)
           and start_cost(costs, reached, repeats, previous[i]) is some(start)
           and cost.cuts == start.cuts + 1
-          and cost.harm == start.harm + cuts[i].harm
+          and cost.damage() == damage_with(start, cuts[i])
           and (cost.cuts == page + 1 or (repeats and cost.cuts > page))
       }
     }
 }
 
-// Whether no page that ends at one of the first few cuts would reach it with less harm.
+// Whether no page that ends at one of the first few cuts would reach it with less damage.
 spec fn misses_nothing(
   cuts: [Cut],
   costs: [Cost?],
@@ -65,14 +69,14 @@ spec fn misses_nothing(
       every from in 0..cuts.size {
         if fits(cuts[from], cuts[i], height)
             and start_cost(costs, reached, repeats, from) is some(start) {
-          reached[i] is some(cost) and cost.harm <= start.harm + cuts[i].harm
+          reached[i] is some(cost) and cost.damage() <= damage_with(start, cuts[i])
         }
       }
     }
 }
 
 // Whether the slots hold only routes to the cuts that were passed, filed by their origins, and the
-// least harmful one for each origin.
+// least damaging one for each origin.
 spec fn are_filed(
   cuts: [Cut],
   costs: [Cost?],
@@ -96,7 +100,7 @@ spec fn are_filed(
   has_only_those and every from in passed {
     slot = cuts[from].top - cuts[from].lead + shift
     if start_cost(costs, reached, repeats, from) is some(start) {
-      0 <= slot < slots.size and slots[slot] is some(route) and route.cost.harm <= start.harm
+      0 <= slot < slots.size and is_within(slots[slot], start.damage())
     }
   }
 }
@@ -142,7 +146,7 @@ spec fn ends_with(cuts: [Cut], costs: [Cost?], route: Route) -> Bool {
   0 <= route.cut < min(cuts.size, costs.size)
     and costs[route.cut] is some(cost)
     and cost.cuts == route.cost.cuts
-    and cost.harm == route.cost.harm
+    and cost.damage() == route.cost.damage()
 }
 
 // Whether a route is in the tables, and leaves no more than a last page.
@@ -160,17 +164,17 @@ spec fn is_finished(
     and fits_last(cuts[route.cut], rows, height_of(heights, route.cost.cuts))
 }
 
-// Whether no route in this table leaves just a last page, and does less harm than the best.
+// Whether no route in this table leaves just a last page, and does less damage than the best.
 spec fn is_best(cuts: [Cut], costs: [Cost?], height: PageHeight, rows: Int, best: Route?) -> Bool {
   costs.size == cuts.size and every i in 0..cuts.size {
     if costs[i] is some(cost) and fits_last(cuts[i], rows, height) {
-      best is some(route) and route.cost.harm <= cost.harm
+      is_within(best, cost.damage())
     }
   }
 }
 
-spec fn is_within(best: Route?, harm: Int) -> Bool {
-  best is some(route) and route.cost.harm <= harm
+spec fn is_within(best: Route?, damage: (Int, Int)) -> Bool {
+  best is some(route) and route.cost.damage() <= damage
 }
 
 // What's known when the search has been through all the stages, or one that can't improve on the
@@ -190,7 +194,7 @@ spec fn is_searched(
     and cuts[0] == Cut { top: 0, bottom: 0 }
     and are_stages(cuts, heights, opening, tables, links)
     and (links.size == opening + 1 or every entry in tables[links.size] {
-      entry is not some(cost) or is_within(best, cost.harm)
+      entry is not some(cost) or is_within(best, cost.damage())
     })
     and (every cut in cuts { cut.harm >= 0 })
     and every page in 0..tables.size {
@@ -198,8 +202,8 @@ spec fn is_searched(
     }
 }
 
-// The tables have each of a rival's cuts, and reach it with no more harm than the rival does, until
-// the rival has done as much harm as the best route.
+// The tables have each of a rival's cuts, and reach it with no more damage than the rival does,
+// until the rival has done as much as the best route.
 proof fn rival_is_reached(
   cuts: [Cut],
   heights: [PageHeight],
@@ -215,15 +219,17 @@ proof fn rival_is_reached(
   require divides(rival, heights, rows) and every cut in rival { is_offered(cut, cuts) }
   require 0 <= page <= rival.size
   decreases page
-  claim is_within(best, total_harm(rival[..page])) or any i in 0..cuts.size {
+  claim is_within(best, total_damage(rival[..page])) or any i in 0..cuts.size {
     is_as_good(cuts[i], cut_above(rival, page))
       and tables[min(page, links.size)][i] is some(cost)
-      and cost.harm <= total_harm(rival[..page])
+      and cost.damage() <= total_damage(rival[..page])
   }
 
   if page > 0 {
     rival_is_reached(cuts, heights, rows, opening, tables, links, best, rival, page - 1)
     prove total_harm(rival[..page]) == total_harm(rival[..page - 1]) + rival[page - 1].harm
+    prove total_tight(rival[..page])
+      == total_tight(rival[..page - 1]) + Int(rival[page - 1].is_tight)
     stage = min(page - 1, opening)
     prove rival[page - 1].harm >= 0
     prove stage >= links.size
@@ -250,7 +256,7 @@ proof fn no_rival_is_missed(
 ) {
   require is_searched(cuts, heights, rows, opening, tables, links, best)
   require divides(rival, heights, rows) and every cut in rival { is_offered(cut, cuts) }
-  claim best is some(route) and route.cost.harm <= total_harm(rival)
+  claim is_within(best, total_damage(rival))
 
   rival_is_reached(cuts, heights, rows, opening, tables, links, best, rival, rival.size)
 }
