@@ -14,6 +14,26 @@ import ./plan {
 // A cut, with the ones on either side of it and the heights of the two pages between them.
 data Slot { upper: Cut, cut: Cut, lower: Cut, height: PageHeight, next_height: PageHeight }
 
+// Whether a cut could be made at a lower straight place instead, with the others left where they
+// are, and be no worse for ink, for tightness or for the headers.
+spec fn could_move(
+  cuts: [Cut],
+  at: Int,
+  place: Cut,
+  heights: [PageHeight],
+  rows: Int,
+  header_map: HeaderMap,
+) -> Bool {
+  require heights.size > 0, 0 <= at < cuts.size
+
+  upper = cut_above(cuts, at)
+  0 <= upper.top <= cuts[at].top < place.top < header_map.rows()
+    and place.top == place.bottom
+    and is_no_worse(place, cuts[at])
+    and divides(cuts.with_item_at(at, place), heights, rows)
+    and header_map.awkwardness[place.top] <= header_map.most_awkwardness(upper, cuts[at])
+}
+
 // Returns as many cuts, none of which could be made straight more than a fifth of a page lower.
 pub fn fill_pages(
   planned: [Cut],
@@ -32,6 +52,16 @@ pub fn fill_pages(
   // Filling costs no page, and makes no cut cross more ink or become tight.
   claim result.size == planned.size and every at, cut in result { is_no_worse(cut, planned[at]) }
   claim total_harm(result) <= total_harm(planned)
+
+  // No page ends more than a fifth of a page early without need.
+  claim every at, cut in result {
+    every place in candidates {
+      if could_move(result, at, place, heights, rows, header_map) {
+        5 * (place.top - cut.top) <= page_height
+      }
+    }
+  }
+
   claim never panics except [add_costs]
 
   var cuts = copy planned, at = 0
@@ -39,6 +69,10 @@ pub fn fill_pages(
     invariant at >= 0 and cuts.size == planned.size and divides(cuts, heights, rows)
     invariant every i, cut in cuts { candidates.has(cut) and is_no_worse(cut, planned[i]) }
     invariant total_harm(cuts) <= total_harm(planned)
+    invariant every i in 0..min(at, cuts.size) {
+      slot_at(cuts, i, heights, rows).is_settled(candidates, header_map, page_height / 5)
+    }
+
     decreases (cuts.sum(cut => max(rows - cut.top, 0)), cuts.size - at)
 
     slot = slot_at(cuts, at, heights, rows)
@@ -66,6 +100,14 @@ fn slot_at(cuts: [Cut], at: Int, heights: [PageHeight], rows: Size) -> Slot {
   }
 }
 
+spec fn Slot.is_settled(self, candidates: [Cut], header_map: HeaderMap, leeway: Int) -> Bool {
+  @upper.top <= @cut.top < header_map.rows() and every place in candidates {
+    not (@cut.top + leeway < place.top < min(@lower.top, header_map.rows())
+      and @allows(place)
+      and header_map.awkwardness[place.top] <= header_map.most_awkwardness(@upper, @cut))
+  }
+}
+
 // If the cut could be more than `leeway` rows lower, returns the best place for it that couldn't.
 fn Slot.lower_place(self, candidates: [Cut], header_map: HeaderMap, leeway: Size) -> Cut? {
   spec rows = header_map.rows()
@@ -77,6 +119,7 @@ fn Slot.lower_place(self, candidates: [Cut], header_map: HeaderMap, leeway: Size
     candidates.has(place) and @cut.top < place.top < @lower.top and @allows(place)
   }
 
+  claim if result is none { @is_settled(candidates, header_map, leeway) }
   claim never panics except [add_costs]
 
   start = candidates.partition_point(place => place.top <= @cut.top)
