@@ -6,10 +6,7 @@
 import ./costs { add_costs }
 import ./headers { HeaderMap }
 import ./pictures { most_pixels }
-import ./plan {
-  Cut, PageHeight, are_candidates, cut_above, divides, fits, height_of, is_inside, is_no_worse,
-  total_harm, total_tight,
-}
+import ./plan { Cut, PageHeight, are_candidates, cut_above, divides, is_no_worse, total_harm }
 
 // A cut, with the ones on either side of it and the heights of the two pages between them.
 data Slot { upper: Cut, cut: Cut, lower: Cut, height: PageHeight, next_height: PageHeight }
@@ -100,6 +97,7 @@ fn slot_at(cuts: [Cut], at: Int, heights: [PageHeight], rows: Size) -> Slot {
   }
 }
 
+// Whether the cut has no place to move to that's more than `leeway` rows lower.
 spec fn Slot.is_settled(self, candidates: [Cut], header_map: HeaderMap, leeway: Int) -> Bool {
   @upper.top <= @cut.top < header_map.rows() and every place in candidates {
     not (@cut.top + leeway < place.top < min(@lower.top, header_map.rows())
@@ -108,7 +106,8 @@ spec fn Slot.is_settled(self, candidates: [Cut], header_map: HeaderMap, leeway: 
   }
 }
 
-// If the cut could be more than `leeway` rows lower, returns the best place for it that couldn't.
+// If the cut could be more than `leeway` rows lower, returns the best of the places that are within
+// `leeway` rows of the lowest.
 fn Slot.lower_place(self, candidates: [Cut], header_map: HeaderMap, leeway: Size) -> Cut? {
   spec rows = header_map.rows()
 

@@ -72,7 +72,7 @@ pub spec fn is_no_worse(a: Cut, b: Cut) -> Bool {
 
 pub spec fn total_harm(cuts: [Cut]) -> Int { cuts.sum(cut => cut.harm) }
 
-pub spec fn total_tight(cuts: [Cut]) -> Int { cuts.sum(cut => Int(cut.is_tight)) }
+spec fn total_tight(cuts: [Cut]) -> Int { cuts.sum(cut => Int(cut.is_tight)) }
 
 // Any harm outweighs any number of tight cuts.
 pub spec fn total_damage(cuts: [Cut]) -> (Int, Int) { (total_harm(cuts), total_tight(cuts)) }

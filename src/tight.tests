@@ -40,6 +40,14 @@ test "a step is tight if it's within a hundredth of a page of a clean straight c
   expect not map.is_tight(Cut { top: 4, bottom: 9 })
 }
 
+test "a protected rectangle doesn't join two runs" {
+  // The speck at row 3 is a run of its own, though it's protected along with the line below it.
+  map = map_of(sketch("#.. #.. #.. ..# #.. #.. #.."), 100, [
+    Rect { x: 0, y: 3, width: 3, height: 4 },
+  ])
+  expect map.is_tight(Cut { top: 3, bottom: 3 })
+}
+
 test "neither the picture's edge nor a protected gap is a clean cut" {
   map = map_of(sketch("# # # . # # #"), 100, [Rect { x: 0, y: 2, width: 1, height: 3 }])
   expect not map.is_tight(each(Cut { top: 1, bottom: 2 }, Cut { top: 5, bottom: 6 }))

@@ -29,6 +29,22 @@ fn text(stagger: Int) -> Picture {
   Picture.new(width, height, pixels) catch _ { panic("the size is right") }
 }
 
+// Lines with accents, and after every three pages of them a figure that forces a cut.
+fn accents_and_figures() -> Picture {
+  var pixels = List.filled(width * height, u8(255))
+  for start in 0..height by 4 * page_height + 20 {
+    figure = start + 3 * page_height + 20
+    for y in start + 40..figure by 20 {
+      paint(edit pixels, 50, 56, y, y + 2, 20)
+      paint(edit pixels, 50, 950, y + 3, y + 15, 20)
+    }
+
+    paint(edit pixels, 50, 950, figure, figure + page_height - 10, 20)
+  }
+
+  Picture.new(width, height, pixels) catch _ { panic("the size is right") }
+}
+
 // Strips of noise side by side, where every cut crosses ink and many are worth stepping.
 fn noise(strips: Int) -> Picture {
   var pixels = List.filled(width * height, u8(255)), rng = random.new(1)
@@ -71,6 +87,7 @@ fn main() {
   timed("4,000 alternating heights", level, left_and_right, true)
   timed("staggered columns", text(9), same, true)
   timed("stretched steps", text(9), [PageHeight { min: page_height, max: page_height }], true)
+  timed("accents and figures", accents_and_figures(), same, true)
   timed("2 strips of noise", noise(2), same, false)
   timed("40 strips of noise", noise(40), same, false)
 }
