@@ -76,8 +76,8 @@ can't avoid a sidebar still goes between its lines of text.
 A cut may move up to a wider band, but not far. None is more than a fifth of a page above a row
 where it could be made instead, straight, with the other cuts left in place, the pages still of
 allowed heights, no more ink crossed and no more tight cuts. So the page that a tall figure leaves
-short is the one just before it. The exception is that a header, given or found, may draw a cut up
-to it or keep a cut from stranding it.
+short is the one just before it, where straight cuts allow. The exception is that a header, given or
+found, may draw a cut up to it or keep a cut from stranding it.
 
 A *tight* cut is one that's likely to part a line, such as an item from its price or an accent from
 its capital. Call a straight cut *clean* if it crosses no ink and nothing protected. The straight
@@ -97,13 +97,14 @@ read across.
 
 A picture of 1,000 by 100,000 pixels takes about a second, and about as much memory again as the
 picture. The worst pictures of that size that were tried, with forty columns of noise or two of
-opposed wedges, took 5 s, and the wedges 1.6 GB. Staggered columns can take about as much if a `min`
+opposed wedges, took 5 s, and the wedges 2.5 GB. Staggered columns can take about as much if a `min`
 forces a cut through ink or a tight one, as it then searches again with longer steps. That search's
 memory grows with `max_step`.
 
 Time also grows with `max_step`, up to a page, and by some 20 ms for each page of that picture if
 the heights vary. Heights that are left over cost nothing, unless the search is still hoping for one
-that will hold a tall figure whole. So don't list thousands if there may be such a figure.
+that will hold a tall figure whole, or avoid a tight cut beside one. So don't list thousands if
+there may be such a figure.
 
 ## What's proved and what's tested
 **Proved** of `split`, for every picture and all options. The claims are at the top of `split`, and
@@ -128,6 +129,14 @@ src/promises.stet defines their words.
 It's also proved that `estimate_background` and `find_headers` never panic, and that `split` accepts
 the tops and bottoms of the headers that were found.
 
+Two of the stages of `split` have claims of their own, about the places that were found for cuts:
+- No way to divide the picture at those places crosses less ink than the one that's planned, or as
+  little with fewer tight cuts. If there's any way, one is planned.
+- Filling the pages then adds no page, and makes no cut cross more ink or become tight. It leaves no
+  cut more than a fifth of a page above a straight place that it could take instead, headers aside.
+
+Which cuts are tight, and where a header holds a cut back, are only tested.
+
 **Where the proofs stop.** "Ink" is whatever is further than the tolerance from the background that
 was given or estimated. So if the estimate is wrong, the promises hold for the wrong ink. They take
 the default overlap from the code too, and they rely on the standard library's own claims.
@@ -137,8 +146,11 @@ the default overlap from the code too, and they rely on the standard library's o
   out: a page has the header that it should; regions line up, and aren't drawn over each other; a
   page has `starts_in_ink` and an overlap only if ink was crossed; and `render` draws just the
   regions. The proved rules about pages are tried there too.
-- Against exhaustive searches: the steps that are worth taking are all found, and the cuts are the
-  best of those in the order given above. If clean steps can divide the picture, no ink is crossed.
+- Against exhaustive searches: the steps that are worth taking are all found, and the planned cuts
+  are the best of those in the order given above. If clean cuts, straight or stepped, can divide the
+  picture, no ink is crossed and there are as few tight cuts as can be. No cut in the pages that are
+  returned could be more than a fifth of a page lower, headers aside.
+- On random receipts, each item is on the same page as its accent and its price.
 - Mostly by example: the estimate of the background, what `find_headers` finds, the options'
   defaults, and which row or index a failure names.
 - The time that large pictures take is only measured, by test/large.stet.
