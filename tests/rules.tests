@@ -571,3 +571,25 @@ test "there are as few tight cuts as can be, and then as few pages" (seed: u64) 
     }
   }
 }
+
+// A hash of all that's returned for the jobs of some seeds.
+fn digest_of_answers(seeds: Int) -> Int {
+  var digest = 0
+  for seed in 0..seeds {
+    var rng = random.new(u64(seed))
+    jobs = [small_job(edit rng), ordinary_job(edit rng), tight_job(edit rng), lined_job(edit rng)]
+    for job in jobs {
+      answer = "{split(job.picture, job.heights, job.options)}" catch e { "{e}" }
+      for byte in "{answer}{find_headers(job.picture, job.options)}".bytes {
+        digest = (digest * 257 + byte) % 1_000_000_007
+      }
+    }
+  }
+
+  digest
+}
+
+// The digest was taken before there was a seek_backdrop.
+test "without seek_backdrop, the answers are as they always were" {
+  expect digest_of_answers(300) == 941_219_106
+}
