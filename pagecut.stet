@@ -2,6 +2,7 @@
 
 pub module
 
+import ./src/backdrop { without_backdrop }
 import ./src/background
 import ./src/columns { Band, is_priced }
 import ./src/costs { add_costs }
@@ -34,6 +35,7 @@ pub type RegionKind = pages.RegionKind
 pub const default_tolerance: u8 = 16
 
 pub type GutterWidth = Size where it >= 1
+pub type BackdropLength = Size where it >= 2
 
 // Sizes are in pixels. Those that are left out grow with the page, so they suit any resolution.
 pub data Options {
@@ -54,6 +56,12 @@ pub data Options {
   // The most rows between a cut's highest and lowest parts, where 0 keeps every cut straight. The
   // search takes longer as this grows. By default it's an eighth of a page, or the width if less.
   max_step: Size? = none,
+  // Whether to tell backdrop, such as a table's border or a panel, from the rest of the ink, which
+  // is detail. Otherwise all ink is detail.
+  seek_backdrop: Bool = false,
+  // Ink is backdrop if it's in a horizontal or vertical line of this many pixels of exactly its
+  // brightness. By default it's a twelfth of the width.
+  min_backdrop: BackdropLength? = none,
 }
 
 pub type SplitError =
@@ -82,8 +90,8 @@ pub fn estimate_background(picture: Picture, tolerance: u8 = default_tolerance) 
 
 // Finds a header that recurs pixel for pixel, with blank rows above and below it, and returns each
 // occurrence. To have them printed again, pass them to `split` as Options.headers. It's a guess:
-// any line that recurs far enough apart can pass for a header. Of the options, only the background
-// and the tolerance matter here.
+// any line that recurs far enough apart can pass for a header. A row with no detail counts as
+// blank. Of the options, only the background, the tolerance and the two about backdrop matter here.
 pub fn find_headers(picture: Picture, options: Options = Options {}) -> List<Header> {
   claim every header in result { header.top < header.bottom <= picture.height }
   claim never panics
@@ -91,8 +99,9 @@ pub fn find_headers(picture: Picture, options: Options = Options {}) -> List<Hea
 
   if picture.pixels.is_empty() { return [] }
   paper = paper_of(picture, options)
-  is_blank = background.blank_rows(picture, paper, options.tolerance)
-  recurring_header(picture, is_blank, paper, options.tolerance)
+  detail = if options.seek_backdrop { detail_of(picture, paper, options) } else { picture }
+  lacks_detail = background.blank_rows(detail, paper, options.tolerance)
+  recurring_header(picture, detail, lacks_detail, paper, options.tolerance)
 }
 
 // Divides a picture into pages. Each page takes the next of the heights, and the last of those is
@@ -223,13 +232,15 @@ fn find_seams(
 
   ink = map_ink(picture, paper, options, proof_only(job))
   is_blank = background.blank_rows(picture, paper, options.tolerance)
+  detail = if options.seek_backdrop { detail_of(picture, paper, options) } else { picture }
+  lacks_detail = background.blank_rows(detail, paper, options.tolerance)
   found = if options.seek_headers {
-    recurring_header(picture, is_blank, paper, options.tolerance)
+    recurring_header(picture, detail, lacks_detail, paper, options.tolerance)
   } else {
     []
   }
 
-  header_map = HeaderMap.new(options.headers, found, is_blank, page_height)
+  header_map = HeaderMap.new(options.headers, found, lacks_detail, page_height)
 
   var candidates = list_candidates(
     ink,
@@ -381,6 +392,10 @@ fn paper_of(picture: Picture, options: Options) -> u8 {
   claim terminates
 
   options.background else estimate_background(picture, options.tolerance)
+}
+
+fn detail_of(picture: Picture, paper: u8, options: Options) -> Picture {
+  without_backdrop(picture, paper, options.min_backdrop else max(picture.width.ceil_div(12), 2))
 }
 
 fn overlap_of(picture: Picture, heights: [PageHeight], options: Options) -> Size {

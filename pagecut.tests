@@ -533,3 +533,28 @@ test "a failure's message says where the trouble is" {
   wrong = WrongSize { width: 2, height: 2, pixel_count: 3 }
   expect "{wrong}" == "3 pixels don't make a picture of 2 by 2"
 }
+
+// Whether a header is found beside a vertical line that's this tall, and would otherwise hide it.
+fn is_backdrop(width: Int, tall: Int, min_backdrop: BackdropLength?) -> Bool {
+  pixels = List.filled_by(width * 60, i => {
+    (x, y) = (i % width, i / width)
+    is_line = x == width - 1 and 2 <= y < 2 + tall
+    is_ink = is_line or (x, y % 30) is (0, 0) | (1, 1) or (x, y) is (0, 20) | (1, 50)
+    u8(if is_ink { 0 } else { 255 })
+  })
+
+  picture = Picture.new(width, 60, pixels) catch _ { panic("the size is right") }
+  not find_headers(picture, Options { seek_backdrop: true, min_backdrop }).is_empty()
+}
+
+test is_backdrop {
+  // By default, a line is a twelfth of the width, rounded up,
+  48, 3, none => false
+  48, 4, none => true
+  49, 4, none => false
+  // and at least 2 pixels.
+  9, 1, none  => false
+  9, 2, none  => true
+  48, 3, 3    => true
+  48, 4, 5    => false
+}

@@ -25,14 +25,15 @@ const section_ratio = 4
 
 // Returns each occurrence of the picture's header, or nothing if it has none. The header starts
 // with the first block that recurs pixel for pixel, and takes in the blocks that always follow that
-// one.
+// one. `detail` is the picture without its backdrop, which would keep a rule from looking plain.
 pub fn recurring_header(
   picture: Picture,
+  detail: Picture,
   is_blank: [Bool],
   paper: u8,
   tolerance: u8,
 ) -> List<Header> {
-  proved require is_blank.size == picture.height
+  proved require is_blank.size == picture.height and detail.height == picture.height
   claim every header in result { header.top < header.bottom <= picture.height }
   claim never panics
 
@@ -45,7 +46,7 @@ pub fn recurring_header(
   }
 
   for _, starts in occurrences {
-    if starts.size < 2 or is_plain(picture, blocks[starts[0]], paper, tolerance) { continue }
+    if starts.size < 2 or is_plain(detail, blocks[starts[0]], paper, tolerance) { continue }
     count = header_blocks(picture, blocks, starts)
     if count == 0 { continue }
 

@@ -11,7 +11,7 @@ fn found_in(lines: Str) -> List<(Int, Int, Int)> {
   }
 
   picture = sketch(drawing)
-  found = recurring_header(picture, blank_rows(picture, 255, 16), 255, 16)
+  found = recurring_header(picture, picture, blank_rows(picture, 255, 16), 255, 16)
   found.map(header => (header.top / 3, header.bottom / 3, header.until / 3))
 }
 
