@@ -265,7 +265,7 @@ fn find_seams(
       stretches: true,
     )
 
-    // Where they avoid no tight cut either, longer steps could only save a page.
+    // Where they avoid no tight cut or backdrop either, longer steps could only save a page.
     if forced is :harm
         or least_damage(stretched, heights, picture.height)
           < least_damage(candidates, heights, picture.height) {

@@ -12,7 +12,7 @@ import ./plan { Cut, PageHeight, are_candidates, cut_above, divides, is_no_worse
 data Slot { upper: Cut, cut: Cut, lower: Cut, height: PageHeight, next_height: PageHeight }
 
 // Whether a cut could be made at a lower straight place instead, with the others left where they
-// are, and be no worse for ink, for tightness or for the headers.
+// are, and be no worse for detail, tightness, backdrop or the headers.
 spec fn could_move(
   cuts: [Cut],
   at: Int,
@@ -46,7 +46,7 @@ pub fn fill_pages(
   proved require every cut in planned { candidates.has(cut) }
   claim divides(result, heights, rows) and every cut in result { candidates.has(cut) }
 
-  // Filling costs no page, and makes no cut cross more ink or become tight.
+  // Filling costs no page, and makes no cut cross more detail or backdrop, or become tight.
   claim result.size == planned.size and every at, cut in result { is_no_worse(cut, planned[at]) }
   claim total_harm(result) <= total_harm(planned)
 
@@ -140,6 +140,7 @@ fn Slot.allows(self, place: Cut) -> Bool {
   place.top == place.bottom
     and place.harm <= @cut.harm
     and (@cut.is_tight or not place.is_tight)
+    and place.backdrop <= @cut.backdrop
     and @height.min <= place.bottom - @upper.origin() <= @height.max
     and @next_height.min <= @lower.bottom - place.origin() <= @next_height.max
 }

@@ -21,6 +21,7 @@ test "a cut that moves still favors a wide band" {
 test "a cut doesn't move to more ink, a tight place, a step, or where the next page is too tall" {
   worse = each(
     Cut { top: 9, bottom: 9, harm: 1 },
+    Cut { top: 9, bottom: 9, backdrop: 1 },
     Cut { top: 9, bottom: 9, is_tight: true },
     Cut { top: 8, bottom: 9 },
     Cut { top: 9, bottom: 9, lead: 8 },

@@ -12,8 +12,9 @@ pub data PageHeight { max: Int, min: Int = 1 }
 pub data Cut {
   top: Size,
   bottom: Size,
-  harm: Int = 0,  // This is 0 unless it crosses ink.
+  harm: Int = 0,  // This is 0 unless it crosses detail.
   is_tight: Bool = false,  // Whether it's likely to part a line.
+  backdrop: Int = 0,  // How much backdrop it crosses.
   lead: Int = 0,  // The rows that the next page needs above the cut's top, for what it repeats.
   awkwardness: Int = 0,  // How many rows of paper it's worth wasting to avoid it.
 }
@@ -57,7 +58,7 @@ pub spec fn is_inside(cut: Cut, rows: Int) -> Bool {
   0 < cut.top <= cut.bottom < rows and 0 <= cut.lead <= 2 * rows
 }
 
-// Whether one of the candidates is in the same place as a cut, and is no more harmful or tight.
+// Whether one of the candidates is in the same place as a cut, and is no worse.
 pub spec fn is_offered(cut: Cut, candidates: [Cut]) -> Bool {
   any candidate in candidates { is_as_good(candidate, cut) }
 }
@@ -67,15 +68,19 @@ pub spec fn is_as_good(a: Cut, b: Cut) -> Bool {
 }
 
 pub spec fn is_no_worse(a: Cut, b: Cut) -> Bool {
-  a.harm <= b.harm and (b.is_tight or not a.is_tight)
+  a.harm <= b.harm and (b.is_tight or not a.is_tight) and a.backdrop <= b.backdrop
 }
 
 pub spec fn total_harm(cuts: [Cut]) -> Int { cuts.sum(cut => cut.harm) }
 
 spec fn total_tight(cuts: [Cut]) -> Int { cuts.sum(cut => Int(cut.is_tight)) }
 
-// Any harm outweighs any number of tight cuts.
-pub spec fn total_damage(cuts: [Cut]) -> (Int, Int) { (total_harm(cuts), total_tight(cuts)) }
+spec fn total_backdrop(cuts: [Cut]) -> Int { cuts.sum(cut => cut.backdrop) }
+
+// Any harm outweighs any number of tight cuts, and one of those outweighs any backdrop.
+pub spec fn total_damage(cuts: [Cut]) -> (Int, Int, Int) {
+  (total_harm(cuts), total_tight(cuts), total_backdrop(cuts))
+}
 
 pub spec fn is_in_order(cuts: [Cut]) -> Bool {
   every j in 0..cuts.size {
@@ -84,19 +89,21 @@ pub spec fn is_in_order(cuts: [Cut]) -> Bool {
 }
 
 pub spec fn are_candidates(cuts: [Cut], rows: Int) -> Bool {
-  is_in_order(cuts) and every cut in cuts { is_inside(cut, rows) and cut.harm >= 0 }
+  is_in_order(cuts)
+    and every cut in cuts { is_inside(cut, rows) and cut.harm >= 0 and cut.backdrop >= 0 }
 }
 
 // No pages of the allowed heights get any further down than this row.
 pub data Stuck { row: Int }
 
 // Having no way at all counts as harm.
-pub type Forced = nothing | tight_cuts | harm
+pub type Forced = nothing | backdrop | tight_cuts | harm
 
 // Costs are compared field by field, so any amount of one outweighs all of those after it.
 data Cost {
   harm: Int = 0,
   tight_cuts: Int = 0,
+  backdrop: Int = 0,
   cuts: Int = 0,
   stepping: Int = 0,
   waste: Int = 0,      // Each cut's awkwardness, and the rows that are left over for the last page.
@@ -106,7 +113,7 @@ data Cost {
 Cost is Ordered
 
 // The costs that are worth any number of pages.
-fn Cost.damage(self) -> (Int, Int) { (@harm, @tight_cuts) }
+fn Cost.damage(self) -> (Int, Int, Int) { (@harm, @tight_cuts, @backdrop) }
 
 // The cheapest way to reach the cut with this index.
 data Route { cost: Cost, cut: Int }
@@ -129,8 +136,7 @@ pub fn choose_cuts(candidates: [Cut], heights: [PageHeight], rows: Size) -> List
     divides(result, heights, rows) and every cut in result { candidates.has(cut) }
   }
 
-  // It finds a way if there is one, and no other way does less harm, or as little with fewer tight
-  // cuts.
+  // It finds a way if there is one, and no other way does less damage.
   claim every rival: List<Cut> {
     if divides(rival, heights, rows) and every cut in rival { is_offered(cut, candidates) } {
       succeeds and total_damage(result) <= total_damage(rival)
@@ -193,6 +199,7 @@ pub fn choose_cuts(candidates: [Cut], heights: [PageHeight], rows: Size) -> List
       and cost.cuts == page
       and cost.harm + total_harm(chosen) == route.cost.harm
       and cost.tight_cuts + total_tight(chosen) == route.cost.tight_cuts
+      and cost.backdrop + total_backdrop(chosen) == route.cost.backdrop
     invariant cuts[route.cut] == if page == count { cuts[at] } else { chosen[0] }
     invariant every i in 0..chosen.size {
       upper = if i + 1 < chosen.size { chosen[i + 1] } else { cuts[at] }
@@ -215,22 +222,30 @@ pub fn forced_by_mins(candidates: [Cut], heights: [PageHeight], rows: Size) -> F
 
   if heights.all(height => height.min == 1) { return :nothing }
   damage = least_damage(candidates, heights, rows)
-  if damage == (0, 0) { return :nothing }
+  if damage == (0, 0, 0) { return :nothing }
   unforced = least_damage(candidates, heights.map(height => PageHeight { max: height.max }), rows)
-  if damage.0 > unforced.0 { :harm } else if damage > unforced { :tight_cuts } else { :nothing }
+  if damage <= unforced { return :nothing }
+  if damage.0 > unforced.0 {
+    :harm
+  } else if damage.1 > unforced.1 {
+    :tight_cuts
+  } else {
+    :backdrop
+  }
 }
 
-// The harm and the tight cuts of the best way. The harm is the greatest Int if there's no way.
-pub fn least_damage(candidates: [Cut], heights: [PageHeight], rows: Size) -> (Int, Int) {
+// The harm, the tight cuts and the backdrop of the best way. The harm is the greatest Int if
+// there's no way.
+pub fn least_damage(candidates: [Cut], heights: [PageHeight], rows: Size) -> (Int, Int, Int) {
   proved require heights.size > 0 and rows <= most_pixels
   proved require every height in heights { 1 <= height.min <= height.max }
   proved require are_candidates(candidates, rows)
   claim never panics except [add_costs]
 
-  cuts = choose_cuts(candidates, heights, rows) catch _ { return (Int.max_value(), 0) }
-  var total = 0
-  for cut in cuts { total = add_costs(total, cut.harm) }
-  (total, cuts.count(cut => cut.is_tight))
+  cuts = choose_cuts(candidates, heights, rows) catch _ { return (Int.max_value(), 0, 0) }
+  var total = Cost {}
+  for cut in cuts { total = total.plus(cut) }
+  total.damage()
 }
 
 // Adds a page to the routes that have these costs, or one or more pages if it repeats.
@@ -342,6 +357,7 @@ fn Cost.plus(self, cut: Cut) -> Cost {
   Cost {
     harm: add_costs(@harm, cut.harm),
     tight_cuts: add_costs(@tight_cuts, Int(cut.is_tight)),
+    backdrop: add_costs(@backdrop, cut.backdrop),
     cuts: add_costs(@cuts, 1),
     stepping: add_costs(@stepping, cut.bottom - cut.top),
     waste: add_costs(@waste, cut.awkwardness),

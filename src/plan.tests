@@ -28,6 +28,14 @@ test "a tight cut is worth any number of pages, but no harm" {
   expect rows_chosen([straight(1), tight, straight(7), straight(8, harm: 1)], heights, 11) == [5]
 }
 
+test "backdrop is worth any number of pages, but no tight cut" {
+  heights = [PageHeight { max: 5 }]
+  (light, heavy) = (Cut { ..straight(5), backdrop: 1 }, Cut { ..straight(4), backdrop: 999 })
+  expect rows_chosen([straight(2), light, straight(7)], heights, 9) == [2, 7]
+  expect rows_chosen([heavy, light], heights, 9) == [5]
+  expect rows_chosen([heavy, Cut { ..light, is_tight: true }], heights, 9) == [4]
+}
+
 test "a failure says how far the pages got" {
   expect rows_chosen([straight(4), straight(15)], [PageHeight { max: 5 }], 20) fails Stuck {
     row: 4,
@@ -54,8 +62,15 @@ test "mins force a tight cut only if there's a way without one" {
   expect forced_by_mins([straight(4, harm: 1), tight], heights, 12) == :nothing
 }
 
+test "mins force backdrop only if there's a way with less" {
+  heights = [PageHeight { min: 5, max: 10 }]
+  (upper, lower) = (Cut { ..straight(4), backdrop: 2 }, Cut { ..straight(6), backdrop: 2 })
+  expect forced_by_mins([straight(4), lower], heights, 12) == :backdrop
+  expect forced_by_mins([upper, lower], heights, 12) == :nothing
+}
+
 // What these cuts cost, or none if they make a page that isn't allowed.
-fn score(cuts: [Cut], heights: [PageHeight], rows: Int) -> (Int, Int, Int, Int, Int, Int)? {
+fn score(cuts: [Cut], heights: [PageHeight], rows: Int) -> List<Int>? {
   var upper = Cut { top: 0, bottom: 0 }
   for page, cut in cuts {
     height = heights[min(page, heights.size - 1)]
@@ -68,7 +83,8 @@ fn score(cuts: [Cut], heights: [PageHeight], rows: Int) -> (Int, Int, Int, Int, 
   stepping = cuts.sum(cut => cut.bottom - cut.top)
   waste = cuts.sum(cut => cut.awkwardness) + rows - upper.top
   tight_cuts = cuts.count(cut => cut.is_tight)
-  (cuts.sum(cut => cut.harm), tight_cuts, cuts.size, stepping, waste, -cuts.sum(cut => cut.top))
+  (harm, backdrop) = (cuts.sum(cut => cut.harm), cuts.sum(cut => cut.backdrop))
+  [harm, tight_cuts, backdrop, cuts.size, stepping, waste, -cuts.sum(cut => cut.top)]
 }
 
 test "no other choice of cuts is better" (seed: u64) {
@@ -83,6 +99,7 @@ test "no other choice of cuts is better" (seed: u64) {
         bottom,
         harm: rng.below(3),
         is_tight: rng.below(3) == 0,
+        backdrop: rng.below(2) * rng.below(4),
         lead: rng.below(3),
         awkwardness: rng.below(5),
       }

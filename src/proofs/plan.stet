@@ -17,8 +17,8 @@ spec fn is_by_bottom(cuts: [Cut], order: [Int]) -> Bool {
     }
 }
 
-spec fn damage_with(start: Cost, cut: Cut) -> (Int, Int) {
-  (start.harm + cut.harm, start.tight_cuts + Int(cut.is_tight))
+spec fn damage_with(start: Cost, cut: Cut) -> (Int, Int, Int) {
+  (start.harm + cut.harm, start.tight_cuts + Int(cut.is_tight), start.backdrop + cut.backdrop)
 }
 
 // The cost of reaching a cut, for a page of this stage that begins there.
@@ -173,7 +173,7 @@ spec fn is_best(cuts: [Cut], costs: [Cost?], height: PageHeight, rows: Int, best
   }
 }
 
-spec fn is_within(best: Route?, damage: (Int, Int)) -> Bool {
+spec fn is_within(best: Route?, damage: (Int, Int, Int)) -> Bool {
   best is some(route) and route.cost.damage() <= damage
 }
 
@@ -196,7 +196,7 @@ spec fn is_searched(
     and (links.size == opening + 1 or every entry in tables[links.size] {
       entry is not some(cost) or is_within(best, cost.damage())
     })
-    and (every cut in cuts { cut.harm >= 0 })
+    and (every cut in cuts { cut.harm >= 0 and cut.backdrop >= 0 })
     and every page in 0..tables.size {
       is_best(cuts, tables[page], height_of(heights, page), rows, best)
     }
@@ -230,8 +230,10 @@ proof fn rival_is_reached(
     prove total_harm(rival[..page]) == total_harm(rival[..page - 1]) + rival[page - 1].harm
     prove total_tight(rival[..page])
       == total_tight(rival[..page - 1]) + Int(rival[page - 1].is_tight)
+    prove total_backdrop(rival[..page])
+      == total_backdrop(rival[..page - 1]) + rival[page - 1].backdrop
     stage = min(page - 1, opening)
-    prove rival[page - 1].harm >= 0
+    prove rival[page - 1].harm >= 0 and rival[page - 1].backdrop >= 0
     prove stage >= links.size
       or misses_nothing(
         cuts,
