@@ -230,7 +230,7 @@ fn find_seams(
   min_gutter = min_gutter_of(picture, options)
   max_step = max_step_of(picture, heights, options)
 
-  ink = map_ink(picture, paper, options, proof_only(job))
+  var ink = map_ink(picture, paper, options, proof_only(job))
   is_blank = background.blank_rows(picture, paper, options.tolerance)
   detail = if options.seek_backdrop { detail_of(picture, paper, options) } else { picture }
   lacks_detail = background.blank_rows(detail, paper, options.tolerance)
@@ -241,6 +241,11 @@ fn find_seams(
   }
 
   header_map = HeaderMap.new(options.headers, found, lacks_detail, page_height)
+
+  // Blank bands come first. Where they'll do, all ink stays detail, so that none is crossed.
+  if options.seek_backdrop and not blank_bands_divide(ink, header_map, heights) {
+    ink.set_aside_backdrop(InkMap.new(detail, paper, options.tolerance))
+  }
 
   var candidates = list_candidates(
     ink,
@@ -322,6 +327,19 @@ fn map_ink(picture: Picture, paper: u8, options: Options, job: ProofOnly<Job>) -
   }
 
   ink
+}
+
+// Whether straight cuts that do no harm can divide the picture.
+fn blank_bands_divide(ink: InkMap, header_map: HeaderMap, heights: [PageHeight]) -> Bool {
+  var clean = List<Cut>()
+  for row in 1..ink.height {
+    if ink.harm(row, 0, ink.width) == 0 {
+      clean.push(header_map.adjust(Cut { top: row, bottom: row }))
+    }
+  }
+
+  _ = choose_cuts(clean, heights, ink.height) catch _ { return false }
+  true
 }
 
 // All the places where a cut could go, in order of their tops.

@@ -1,17 +1,23 @@
 // Finds a picture's ink, and measures the harm of cutting through it.
 //
 // A cut "at row y" runs between rows y - 1 and y. It crosses ink where an inked pixel below it
-// touches one above it, even by a corner.
+// touches one above it, even by a corner. That's harm if both are detail, as all ink is unless its
+// backdrop has been set aside. Any other crossing is measured apart, as backdrop.
 import ./background { differs }
 import ./costs { add_costs }
 import ./pictures { Picture, Rect, most_pixels }
 
 // The bits of a pixel's mark.
 const is_ink: u8 = 1
-const joins_above: u8 = 2  // It's ink, and touches ink in the row above.
+const joins_above: u8 = 2  // It's detail, and touches detail in the row above.
 const is_outline: u8 = 4   // It joins the row above, and differs from a pixel beside it.
 const is_tied: u8 = 8      // It's on the left edge of a protected rectangle, below its first row.
 const is_protected: u8 = 16
+const is_backdrop: u8 = 32
+
+// These take the place of joins_above and is_outline, where ink touches but detail doesn't.
+const joins_backdrop: u8 = 64
+const is_backdrop_outline: u8 = 128
 
 // Severing a pixel of flat color does a harm of 1, and severing an outline does this much more. So
 // a cut that can't avoid a sidebar or a chat bubble still goes between its lines of text.
@@ -21,6 +27,7 @@ pub type InkMap {
   pub readonly width: Size,
   pub readonly height: Size,
   marks: List<u8>,
+  pub readonly has_backdrop: Bool = false,  // Whether any may have been set aside.
   // For a cut at each row from 0 to the height, the rows between it and the nearest place where the
   // picture changes from one row to the next. It's greatest in the middle of a wide quiet band.
   pub readonly clearance: List<Int>,
@@ -43,9 +50,14 @@ spec fn mark_at(marks: [u8], width: Int, height: Int, x: Int, y: Int) -> u8 {
 
 pub spec fn InkMap.is_inked(self, x: Int, y: Int) -> Bool { @has(is_ink, x, y) }
 
-// Whether a cut just above this pixel would cross ink.
+pub spec fn InkMap.is_detail(self, x: Int, y: Int) -> Bool {
+  @is_inked(x, y) and not @has(is_backdrop, x, y)
+}
+
+// Whether a cut just above this pixel would cross detail.
 pub spec fn InkMap.is_crossed(self, x: Int, y: Int) -> Bool {
-  @is_inked(x, y) and (@is_inked(x - 1, y - 1) or @is_inked(x, y - 1) or @is_inked(x + 1, y - 1))
+  @is_detail(x, y)
+    and (@is_detail(x - 1, y - 1) or @is_detail(x, y - 1) or @is_detail(x + 1, y - 1))
 }
 
 // Whether a cut just above this pixel is forbidden.
@@ -77,6 +89,7 @@ pub fn InkMap.new(picture: Picture, background: u8, tolerance: u8) -> InkMap {
   claim result.width == picture.width and result.height == picture.height
   claim every x: Int, y: Int {
     result.is_inked(x, y) == picture.has_ink(background, tolerance, x, y)
+      and result.is_detail(x, y) == result.is_inked(x, y)
       and not result.is_barred(x, y)
   }
 
@@ -113,6 +126,7 @@ pub fn InkMap.protect(edit self, rect: Rect) {
   claim every x: Int, y: Int {
     is_inside = rect.contains(x, y) and x < @width and y < @height
     @is_inked(x, y) == (old self).is_inked(x, y)
+      and @is_detail(x, y) == (old self).is_detail(x, y)
       and @is_free(x, y) == ((old self).is_free(x, y) and not is_inside)
       and @is_barred(x, y)
         == ((old self).is_barred(x, y) or (is_inside and x == rect.x and y > rect.y))
@@ -150,6 +164,7 @@ spec fn protected_mark(mark: u8, rect: Rect, x: Int, y: Int) -> u8 {
   opaque
   spec is_inside = rect.x <= x < rect.x + rect.width and rect.y <= y < rect.y + rect.height
   claim (result & is_ink) == (mark & is_ink)
+  claim (result & is_backdrop) == (mark & is_backdrop)
   claim (result & joins_above) == (mark & joins_above)
   claim (result & is_outline) == (mark & is_outline)
   claim ((result & is_protected) != 0) == (is_inside or (mark & is_protected) != 0)
@@ -159,6 +174,38 @@ spec fn protected_mark(mark: u8, rect: Rect, x: Int, y: Int) -> u8 {
   if not (rect.x <= x < rect.x + rect.width and rect.y <= y < rect.y + rect.height) { return mark }
   if x == rect.x and y > rect.y { mark | is_protected | is_tied } else { mark | is_protected }
 }
+
+// Makes backdrop of all the ink that another map, of just the picture's detail, doesn't have.
+pub fn InkMap.set_aside_backdrop(edit self, detail: InkMap) {
+  proved require detail.width == @width and detail.height == @height
+  proved require every x: Int, y: Int { @is_detail(x, y) or not detail.is_detail(x, y) }
+  claim @width == old @width and @height == old @height
+  claim every x: Int, y: Int {
+    @is_detail(x, y) == detail.is_detail(x, y)
+      and @is_inked(x, y) == (old self).is_inked(x, y)
+      and @is_free(x, y) == (old self).is_free(x, y)
+      and @is_barred(x, y) == (old self).is_barred(x, y)
+  }
+
+  claim never panics
+
+  mark_backdrop(detail.marks, edit @marks)
+  @has_backdrop = true
+}
+
+simd fn mark_backdrop(detail: [u8], edit marks: [u8]) {
+  require marks.size == detail.size
+
+  for i, detail_mark in detail { marks[i] = with_backdrop(marks[i], detail_mark) }
+}
+
+inline fn with_backdrop(mark: u8, detail_mark: u8) -> u8 {
+  kind = if is_detail(detail_mark) { 0 } else { (mark & is_ink) * is_backdrop }
+  joins = if (detail_mark & joins_above) != 0 { 0 } else { mark & (joins_above | is_outline) }
+  (mark ^ joins) | (joins * (joins_backdrop / joins_above)) | kind
+}
+
+inline fn is_detail(mark: u8) -> Bool { (mark & (is_ink | is_backdrop)) == is_ink }
 
 // The least harm of a cut through a protected rectangle, which is more than any other cut can do.
 pub fn InkMap.forbidden(self) -> Int {
@@ -214,11 +261,23 @@ pub simd fn InkMap.harm(self, y: Int, left: Int, right: Int) -> Int {
   total
 }
 
-// Whether a straight cut at row y crosses ink, whatever is protected there.
+// How much backdrop is crossed by cutting at row y from x = left up to x = right.
+pub simd fn InkMap.backdrop(self, y: Int, left: Int, right: Int) -> Int {
+  require 0 <= y < @height and 0 <= left <= right <= @width
+  claim result >= 0
+  claim never panics except [add_costs]
+
+  if not @has_backdrop { return 0 }
+  var total = 0
+  for mark in @row(y)[left..right] { total = add_costs(total, backdrop_of(mark)) }
+  total
+}
+
+// Whether a straight cut at row y crosses ink of either kind, whatever is protected there.
 pub simd fn InkMap.crosses_ink(self, y: Int) -> Bool {
   require 0 <= y < @height
 
-  @row(y).any(mark => (mark & joins_above) != 0)
+  @row(y).any(mark => (mark & (joins_above | joins_backdrop)) != 0)
 }
 
 // Replaces the totals with the harm of cutting at row y from the left edge up to each x.
@@ -247,6 +306,10 @@ pub spec fn InkMap.are_totals(self, y: Int, totals: [Int]) -> Bool {
 inline fn harm_of(mark: u8, forbidden: Int) -> Int {
   ink_harm = Int((mark & joins_above) != 0) + Int((mark & is_outline) != 0) * outline_harm
   if (mark & is_tied) != 0 { forbidden } else { ink_harm }
+}
+
+inline fn backdrop_of(mark: u8) -> Int {
+  Int((mark & joins_backdrop) != 0) + Int((mark & is_backdrop_outline) != 0) * outline_harm
 }
 
 // The marks of a row's pixels.

@@ -1,3 +1,4 @@
+import ./backdrop { without_backdrop }
 import ./sketches { sketch }
 
 fn ink_of(drawing: Str) -> InkMap { InkMap.new(sketch(drawing), 255, 16) }
@@ -22,6 +23,26 @@ test harm_between {
   "#.. .#." => 256
   ".#. #.." => 256
   ".#. ..#" => 256
+}
+
+// The detail and the backdrop that are crossed below a drawing's first row, if lines are 3 long.
+fn crossed_in(drawing: Str) -> (Int, Int) {
+  var ink = ink_of(drawing)
+  ink.set_aside_backdrop(InkMap.new(without_backdrop(sketch(drawing), 255, 3), 255, 16))
+  (ink.harm(1, 0, ink.width), ink.backdrop(1, 0, ink.width))
+}
+
+test crossed_in {
+  "### ..."     => (0, 0)
+  "### ###"     => (0, 3)
+  "#.. .#."     => (256, 0)
+  "#.. #.. #.." => (0, 256)
+  "#.# #.# #.." => (256, 256)
+  // It takes two pixels of detail to cross detail.
+  "### .#."     => (0, 256)
+  ".#. ###"     => (0, 3)
+  // An outline is one in the picture, and not where the backdrop was painted out.
+  "## ## #."    => (1, 1)
 }
 
 test "a stroke on a panel does more harm than the bare panel, whatever its color" {

@@ -5,7 +5,7 @@ import ./pictures { Rect, most_pixels }
 pub data Page {
   height: Int,
   regions: List<Region>,
-  starts_in_ink: Bool,  // Whether the cut above this page passes through ink.
+  starts_in_ink: Bool,  // Whether the cut above this page passes through detail.
 }
 
 // A part of the picture, to be drawn with its top at page_y. Its x is the same on the page.

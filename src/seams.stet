@@ -56,7 +56,8 @@ pub fn seam_of(cut: Cut, header: Rect?, ink: InkMap, overlap: Size, min_gutter: 
     overlap_rows.grow_to(tread.right, tread.row)
     if ink.harm(tread.row, tread.left, tread.right) == 0 { continue }
 
-    // Only the columns whose ink is crossed are repeated, or the rest would show slices of lines.
+    // Only the columns whose detail is crossed are repeated, or the rest would show slices of
+    // lines.
     from = max(tread.row - overlap, 0)
     columns = columns_at(ink, from, tread.row, min_gutter)
     for at, column in columns {

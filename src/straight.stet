@@ -48,6 +48,7 @@ pub fn straight_cuts(ink: InkMap, page_height: Size) -> List<Cut> {
       top: row,
       bottom: row,
       harm,
+      backdrop: ink.backdrop(row, 0, ink.width),
       awkwardness: crowding(ink.clearance[row], page_height),
     })
   }

@@ -28,7 +28,7 @@ pub fn TightMap.new(ink: InkMap, is_blank: [Bool], straight: [Cut], page_height:
   }
 
   var is_clean = List.filled(ink.height, false)
-  for cut in straight { is_clean[cut.top] = cut.harm == 0 }
+  for cut in straight { is_clean[cut.top] = cut.harm == 0 and cut.backdrop == 0 }
   TightMap { parts_runs, is_near_clean: distances_to(is_clean).map(rows => rows <= small) }
 }
 

@@ -1,8 +1,9 @@
 // Ruled tables, panels and sidebars of a realistic size, whose pages the owner has specified.
-import pagecut { Header, Options, Picture, Rect, find_headers }
+import pagecut { Header, Options, Page, PageHeight, Picture, Rect, find_headers, split }
 
 const width = 600
 const seeking = Options { background: 255, seek_backdrop: true }
+const free = [PageHeight { max: 1000 }]
 
 // A box of one brightness.
 data Patch { rect: Rect, level: u8 }
@@ -13,6 +14,23 @@ fn box(left: Size, right: Size, top: Size, bottom: Size, level: u8 = 0) -> Patch
 
 fn text(y: Size, level: u8 = 0) -> List<Patch> {
   List.filled_by(18, i => box(150 + 20 * i, 165 + 20 * i, y, y + 12, level))
+}
+
+fn lines(first: Size, last: Size, pitch: Size, level: u8 = 0) -> List<Patch> {
+  List.filled_by((last - first) / pitch + 1, i => first + pitch * i).flat_map(y => text(y, level))
+}
+
+fn ruled_table(top: Size, bottom: Size) -> List<Patch> {
+  var patches: List<Patch> = [
+    box(50, 52, top, bottom),
+    box(548, 550, top, bottom),
+    box(50, 550, bottom, bottom + 2),
+  ]
+  for y in top..bottom by 70 {
+    patches += [box(50, 550, y, y + 2)] + text(y + 15) + text(y + 40)
+  }
+
+  patches
 }
 
 fn sidebar(rows: Size) -> List<Patch> { [box(0, 100, 0, rows, 200)] }
@@ -27,6 +45,65 @@ fn drawn(rows: Size, patches: [Patch]) -> Picture {
   }
 
   Picture.new(width, rows, pixels)
+}
+
+// The row of each cut, all of which have to be straight.
+fn cut_rows(pages: [Page]) -> List<Int> {
+  pages[1..].map(page => {
+    [body] = page.regions.filter(region => region.kind is :body) else panic("a cut steps")
+    Int(body.source.y)
+  })
+}
+
+fn overlaps(page: Page) -> List<Rect> {
+  page.regions.filter(region => region.kind is :overlap).map(region => region.source)
+}
+
+fn repeat_nothing(pages: [Page]) -> Bool {
+  pages.all(page => not page.starts_in_ink and overlaps(page).is_empty())
+}
+
+fn dark_panel() -> Picture {
+  drawn(1990, [box(0, width, 0, 1990, 40)] + lines(10, 1960, 30, 200))
+}
+
+test "a cut between a panel's lines needs no overlap" {
+  pages = split(dark_panel(), free, seeking)
+  expect pages.size == 2 and 990 <= cut_rows(pages)[0] < 1001 and repeat_nothing(pages)
+  expect split(dark_panel(), free, Options { background: 255 }).size == 3
+}
+
+test "a cut through a panel's text still gets one" {
+  pages = split(dark_panel(), [PageHeight { min: 1010, max: 1010 }], seeking)
+  expect cut_rows(pages) == [1010] and pages[1].height == 1001 and pages[1].starts_in_ink
+  expect overlaps(pages[1]) == [box(0, width, 989, 1010).rect]
+}
+
+test "an overlap leaves out a column where only backdrop was crossed" {
+  picture = drawn(1990, sidebar(1990) + lines(10, 1960, 30))
+  pages = split(picture, [PageHeight { min: 1010, max: 1010 }], Options { ..seeking, max_step: 0 })
+  expect overlaps(pages[1]) == [box(125, width, 989, 1010).rect]
+}
+
+test "a table isn't cut if blank bands can divide the picture" {
+  picture = drawn(1900, lines(20, 470, 30) + ruled_table(510, 1420) + lines(1450, 1870, 30))
+  pages = split(picture, free, seeking)
+  [upper, lower] = cut_rows(pages) else panic("there aren't three pages")
+  expect upper <= 510 and lower >= 1422 and repeat_nothing(pages)
+}
+
+test "a tight cut in a blank band comes before a cut through backdrop" {
+  sidebars = [box(0, 100, 0, 997, 200), box(0, 100, 1000, 1900, 200)]
+  picture = drawn(1900, sidebars + [box(150, 156, 985, 997), box(150, 156, 998, 999)])
+  pages = split(picture, [PageHeight { min: 950, max: 997 }], seeking)
+  expect cut_rows(pages) == [997] and repeat_nothing(pages)
+}
+
+test "a page opens with its own header, though a sidebar comes before it" {
+  headers = [Header { top: 20, bottom: 32 }, Header { top: 1010, bottom: 1022 }]
+  picture = drawn(1900, sidebar(1900) + text(20) + text(1010))
+  pages = split(picture, [PageHeight { min: 1000, max: 1000 }], Options { ..seeking, headers })
+  expect pages.map(page => page.height) == [1000, 900]
 }
 
 fn two_sections() -> List<Patch> {
