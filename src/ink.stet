@@ -23,6 +23,11 @@ const is_backdrop_outline: u8 = 128
 // a cut that can't avoid a sidebar or a chat bubble still goes between its lines of text.
 const outline_harm = 255
 
+// What a cut crosses. Any harm outweighs any amount of backdrop.
+pub data Crossing { harm: Int = 0, backdrop: Int = 0 }
+
+pub Crossing is Ordered
+
 pub type InkMap {
   pub readonly width: Size,
   pub readonly height: Size,
@@ -261,8 +266,16 @@ pub simd fn InkMap.harm(self, y: Int, left: Int, right: Int) -> Int {
   total
 }
 
-// How much backdrop is crossed by cutting at row y from x = left up to x = right.
-pub simd fn InkMap.backdrop(self, y: Int, left: Int, right: Int) -> Int {
+// What's crossed by cutting at row y from x = left up to x = right.
+pub fn InkMap.crossing(self, y: Int, left: Int, right: Int) -> Crossing {
+  require 0 <= y < @height and 0 <= left <= right <= @width
+  claim result.harm == @harm_along(y, left, right) and result.backdrop >= 0
+  claim never panics except [add_costs]
+
+  Crossing { harm: @harm(y, left, right), backdrop: @backdrop(y, left, right) }
+}
+
+simd fn InkMap.backdrop(self, y: Int, left: Int, right: Int) -> Int {
   require 0 <= y < @height and 0 <= left <= right <= @width
   claim result >= 0
   claim never panics except [add_costs]
@@ -301,6 +314,29 @@ pub fn InkMap.total_harms(self, y: Int, edit totals: List<Int>) {
 
 pub spec fn InkMap.are_totals(self, y: Int, totals: [Int]) -> Bool {
   totals.size == @width + 1 and every x, total in totals { total == @harm_along(y, 0, x) }
+}
+
+// Does the same for the backdrop that's crossed, but leaves no totals if there's no backdrop.
+pub fn InkMap.total_backdrops(self, y: Int, edit totals: List<Int>) {
+  require 0 <= y < @height
+  require totals.is_empty() or (totals.size == @width + 1 and totals[0] == 0)
+  claim @are_backdrop_totals(totals)
+  claim never panics except [add_costs]
+
+  if not @has_backdrop { return totals.clear() }
+  totals.grow_to(@width + 1, 0)
+  var total = 0
+  for x, mark in @row(y) {
+    total = add_costs(total, backdrop_of(mark))
+    totals[x + 1] = total
+  }
+}
+
+pub spec fn InkMap.are_backdrop_totals(self, totals: [Int]) -> Bool {
+  totals.is_empty()
+    or (totals.size == @width + 1 and totals[0] == 0 and every j in 0..totals.size {
+      every i in 0..=j { 0 <= totals[i] <= totals[j] }
+    })
 }
 
 inline fn harm_of(mark: u8, forbidden: Int) -> Int {

@@ -1,7 +1,7 @@
 // Works out the path of a cut that was chosen, and what the next page repeats.
 import ./columns { Band, Column, columns_at, is_priced }
 import ./costs { add_costs }
-import ./ink { InkMap }
+import ./ink { Crossing, InkMap }
 import ./pages { Seam }
 import ./pictures { Rect }
 import ./plan { Cut, is_inside }
@@ -189,18 +189,18 @@ fn best_rows(cut: Cut, column: Column, ink: InkMap) -> List<Int> {
   claim are_best_rows(result, cut, column, ink)
   claim never panics except [add_costs]
 
-  var rows = List<Int>(), least = Int.max_value()
+  var rows = List<Int>(), least = Crossing { harm: Int.max_value(), backdrop: Int.max_value() }
   for row in cut.top..cut.bottom + 1 {
     invariant every y in rows {
-      cut.top <= y < row and ink.harm_along(y, column.left, column.right) == least
+      cut.top <= y < row and ink.harm_along(y, column.left, column.right) == least.harm
     }
 
-    invariant every y in cut.top..row { least <= ink.harm_along(y, column.left, column.right) }
+    invariant every y in cut.top..row { least.harm <= ink.harm_along(y, column.left, column.right) }
 
-    harm = ink.harm(row, column.left, column.right)
-    if harm < least { rows.clear() }
-    least = min(least, harm)
-    if harm == least { rows.push(row) }
+    crossing = ink.crossing(row, column.left, column.right)
+    if crossing < least { rows.clear() }
+    least = min(least, crossing)
+    if crossing == least { rows.push(row) }
   }
 
   rows

@@ -2,14 +2,15 @@
 //
 // Given a cut's top and bottom, each column between them takes its own least harmful row. Such a
 // cut is listed only if it does less harm than every cut, straight or stepped, that lies within the
-// same rows. So there's never a step where a straight cut would do as well.
+// same rows. So there's never a step where a straight cut would do as well. Of two rows or cuts
+// that do the same harm, the less harmful is the one that crosses less backdrop.
 //
 // A page's min can rule out such a cut, and yet allow a longer one that does no less harm. Those
 // stretched cuts are far more numerous, so they're only listed on request. One has to beat just the
 // straight cuts within its rows, and to have a column that favors each of its ends.
 import ./columns { Band, is_priced }
 import ./costs { add_costs }
-import ./ink { InkMap, harms_add_up, is_occupied }
+import ./ink { Crossing, InkMap, harms_add_up, is_occupied }
 import ./plan { Cut, is_inside }
 
 part proofs/stepped
@@ -18,13 +19,17 @@ part proofs/stepped
 data Lane {
   left: Int,
   right: Int,
-  reach: Int,  // The lowest bottom at which the gutter on its right is still open.
-  harm: Int,   // That of its best row so far.
+  reach: Int,      // The lowest bottom at which the gutter on its right is still open.
+  best: Crossing,  // That of its best row so far.
 }
 
-// Running totals of the harm along each of the last few rows that were added. Row y is in slot
-// y % slots.size.
-type RecentRows { slots: List<List<Int>> }
+// Running totals of what's crossed along a row. There are no backdrops if the picture has none.
+data Totals { harms: List<Int> = [], backdrops: List<Int> = [] }
+
+// The totals of each of the last few rows that were added. Row y is in slot y % slots.size.
+type RecentRows { slots: List<Totals> }
+
+const nothing = Crossing {}
 
 // Returns cuts whose bottom is at most max_step below their top, in no particular order. Their
 // gutters are the ones that columns_at finds, but they're worked out here in one sweep upward.
@@ -36,7 +41,7 @@ pub fn stepped_cuts(
 ) -> List<Cut> {
   require min_gutter >= 1
   claim every cut in result {
-    is_inside(cut, ink.height) and is_priced(cut, ink, min_gutter)
+    is_inside(cut, ink.height) and is_priced(cut, ink, min_gutter) and cut.backdrop >= 0
   }
 
   claim never panics except [add_costs]
@@ -44,21 +49,22 @@ pub fn stepped_cuts(
   var cuts = List<Cut>()
   if max_step == 0 or min_gutter > ink.width - 2 { return cuts }
 
-  var recent = RecentRows { slots: List.filled(min(max_step + 1, ink.height), List<Int>()) }
+  var recent = RecentRows { slots: List.filled(min(max_step + 1, ink.height), Totals {}) }
 
   // For each x, the lowest bottom that a gutter there allows for a cut with the current top.
   var reach = List<Int>.filled(ink.width, ink.height), scanned = ink.height
 
   // For each row, the least harm of any cut that lies between the current top and that row. If cuts
   // are stretched, it's just that of the straight cut there.
-  var least = List.filled(ink.height, 0)
+  var least = List.filled(ink.height, nothing)
+  barred = Crossing { harm: ink.forbidden() }
   spec kept_rows = recent.slots.size
   for top in reverse 1..ink.height {
     invariant 0 <= scanned <= ink.height and is_reach(ink, reach, scanned, min_gutter)
 
     // A harmless row is never added, but no cut's bottom gets as far as one.
     invariant every y in top..min(top + kept_rows, ink.height) {
-      least[y] == 0 or recent.has(ink, y)
+      least[y] == nothing or recent.has(ink, y)
     }
 
     while scanned > max(top - min_gutter, 0) {
@@ -68,29 +74,31 @@ pub fn stepped_cuts(
       limit_reach(ink.row(scanned), scanned - min_gutter, edit reach)
     }
 
-    least[top] = min(ink.harm(top, 0, ink.width), ink.forbidden())
-    if least[top] == 0 { continue }
+    least[top] = min(ink.crossing(top, 0, ink.width), barred)
+    if least[top] == nothing { continue }
     recent.add(ink, top)
 
     var lanes = lanes_at(top, reach, min_gutter, recent, proof_only(ink)), to_beat = least[top]
     for bottom in top + 1..min(top + max_step + 1, ink.height) {
-      invariant least.size == ink.height and every harm in least { 0 <= harm <= ink.barred_harm() }
-      invariant 0 <= to_beat <= ink.barred_harm() and every y in top..bottom { recent.has(ink, y) }
+      invariant least.size == ink.height
+        and every crossing in least { nothing <= crossing <= barred }
+      invariant nothing <= to_beat <= barred and every y in top..bottom { recent.has(ink, y) }
 
       // The lanes cover the width, meet in open gutters, and each has the harm of one of its rows.
       invariant are_lanes(ink, lanes, top, bottom - 1, min_gutter, ink.width)
 
       to_beat = min(to_beat, least[bottom])
-      if to_beat == 0 or lanes.size == 1 { break }
-      prove bottom < top + kept_rows and least[bottom] != 0
-      harm = deepen(edit lanes, top, bottom, recent, proof_only(ink), proof_only(min_gutter))
-      proof lanes_price_cut(ink, lanes, Cut { top, bottom, harm }, min_gutter)
+      if to_beat == nothing or lanes.size == 1 { break }
+      prove bottom < top + kept_rows and least[bottom] != nothing
+      crossing = deepen(edit lanes, top, bottom, recent, proof_only(ink), proof_only(min_gutter))
+      cut = Cut { top, bottom, harm: crossing.harm, backdrop: crossing.backdrop }
+      proof lanes_price_cut(ink, lanes, cut, min_gutter)
       if not stretches {
-        if harm < to_beat { cuts.push(Cut { top, bottom, harm }) }
-        to_beat = min(to_beat, harm)
+        if crossing < to_beat { cuts.push(cut) }
+        to_beat = min(to_beat, crossing)
         least[bottom] = to_beat
-      } else if harm < to_beat and favor_each_end(lanes, top, bottom, recent, proof_only(ink)) {
-        cuts.push(Cut { top, bottom, harm })
+      } else if crossing < to_beat and favor_each_end(lanes, top, bottom, recent, proof_only(ink)) {
+        cuts.push(cut)
       }
     }
   }
@@ -112,10 +120,10 @@ fn favor_each_end(
 
   var favors_top = false, favors_bottom = false
   for lane in lanes {
-    at_top = recent.harm(top, lane.left, lane.right)
-    at_bottom = recent.harm(bottom, lane.left, lane.right)
-    if at_top == lane.harm and at_top < at_bottom { favors_top = true }
-    if at_bottom == lane.harm and at_bottom < at_top { favors_bottom = true }
+    at_top = recent.crossing(top, lane.left, lane.right)
+    at_bottom = recent.crossing(bottom, lane.left, lane.right)
+    if at_top == lane.best and at_top < at_bottom { favors_top = true }
+    if at_bottom == lane.best and at_bottom < at_top { favors_bottom = true }
   }
 
   favors_top and favors_bottom
@@ -159,7 +167,7 @@ fn lanes_at(
         left,
         right: x - 1,
         reach: depths[x - 1],
-        harm: recent.harm(top, left, x - 1),
+        best: recent.crossing(top, left, x - 1),
       })
 
       left = x - 1
@@ -169,7 +177,7 @@ fn lanes_at(
   }
 
   right = reach.size
-  lanes.push(Lane { left, right, reach: Int.max_value(), harm: recent.harm(top, left, right) })
+  lanes.push(Lane { left, right, reach: Int.max_value(), best: recent.crossing(top, left, right) })
   lanes
 }
 
@@ -191,7 +199,7 @@ simd fn window_minimums(values: [Int], size: Int) -> List<Int> {
   minimums
 }
 
-// Moves a cut's bottom down to this row, and returns the cut's harm.
+// Moves a cut's bottom down to this row, and returns what the cut crosses.
 fn deepen(
   edit lanes: List<Lane>,
   top: Int,
@@ -199,38 +207,40 @@ fn deepen(
   recent: RecentRows,
   ink: ProofOnly<InkMap>,
   min_gutter: ProofOnly<Int>,
-) -> Int {
+) -> Crossing {
   proved require top < bottom
     and ink.width > 0
     and are_lanes(ink, lanes, top, bottom - 1, min_gutter, ink.width)
   proved require every y in top..=bottom { recent.has(ink, y) }
   claim are_lanes(ink, lanes, top, bottom, min_gutter, ink.width)
-  claim every lane in lanes { 0 <= lane.harm <= result }
+  claim result.backdrop >= 0 and every lane in lanes { 0 <= lane.best.harm <= result.harm }
   claim never panics except [add_costs]
 
-  var total = 0, kept = 0, left = 0
+  var total = nothing, kept = 0, left = 0
   for index in 0..lanes.size {
     invariant 0 <= kept <= index and lanes.size == (old lanes).size
     invariant every i in index..lanes.size { lanes[i] == (old lanes)[i] }
     invariant if index < lanes.size { left <= lanes[index].left } else { left == ink.width }
     invariant are_lanes(ink, lanes[..kept], top, bottom, min_gutter, left)
-    invariant total >= 0 and every lane in lanes[..kept] { 0 <= lane.harm <= total }
+    invariant total.harm >= 0 and total.backdrop >= 0
+    invariant every lane in lanes[..kept] { 0 <= lane.best.harm <= total.harm }
 
     var lane = lanes[index]
     if lane.reach < bottom { continue }
     if lane.left != left {
       // It takes over the lanes whose gutters have closed, so its best row may be another one.
       lane.left = left
-      lane.harm = Int.max_value()
-      for y in top..bottom {
-        invariant lane.harm == Int.max_value() or lane.has_best_row(ink, top, bottom)
+      lane.best = recent.crossing(top, left, lane.right)
+      for y in top + 1..bottom {
+        invariant lane.has_best_row(ink, top, bottom) and lane.best.backdrop >= 0
 
-        lane.harm = min(lane.harm, recent.harm(y, left, lane.right))
+        lane.best = min(lane.best, recent.crossing(y, left, lane.right))
       }
     }
 
-    lane.harm = min(lane.harm, recent.harm(bottom, left, lane.right))
-    total = add_costs(total, lane.harm)
+    lane.best = min(lane.best, recent.crossing(bottom, left, lane.right))
+    total.harm = add_costs(total.harm, lane.best.harm)
+    total.backdrop = add_costs(total.backdrop, lane.best.backdrop)
     lanes[kept] = lane
     kept += 1
     left = lane.right
@@ -249,14 +259,19 @@ fn RecentRows.add(edit self, ink: InkMap, y: Int) {
 
   claim never panics except [add_costs]
 
-  ink.total_harms(y, edit @slots[y % @slots.size])
+  edit totals = @slots[y % @slots.size]
+  ink.total_harms(y, edit totals.harms)
+  ink.total_backdrops(y, edit totals.backdrops)
 }
 
-fn RecentRows.harm(self, y: Int, left: Int, right: Int) -> Int {
+fn RecentRows.crossing(self, y: Int, left: Int, right: Int) -> Crossing {
   claim every ink: InkMap {
-    if @has(ink, y) and 0 <= left <= right <= ink.width { result == ink.harm_along(y, left, right) }
+    if @has(ink, y) and 0 <= left <= right <= ink.width {
+      result.harm == ink.harm_along(y, left, right) and result.backdrop >= 0
+    }
   }
 
-  totals = @slots[y % @slots.size]
-  totals[right] - totals[left]
+  Totals { harms, backdrops } = @slots[y % @slots.size]
+  backdrop = if backdrops.is_empty() { 0 } else { backdrops[right] - backdrops[left] }
+  Crossing { harm: harms[right] - harms[left], backdrop }
 }

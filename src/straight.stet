@@ -1,7 +1,7 @@
 // Lists the straight cuts, and says how good a place each one is.
 import ./columns { is_priced }
 import ./costs { add_costs }
-import ./ink { InkMap, harms_add_up }
+import ./ink { Crossing, InkMap, harms_add_up }
 import ./plan { Cut, is_inside }
 
 // A cut may move up by this many rows for each row of clearance that it gains.
@@ -42,13 +42,13 @@ pub fn straight_cuts(ink: InkMap, page_height: Size) -> List<Cut> {
   for row in 1..ink.height {
     invariant every above in 1..row { has_cut_at(cuts, ink, above) }
 
-    harm = ink.harm(row, 0, ink.width)
+    Crossing { harm, backdrop } = ink.crossing(row, 0, ink.width)
     if harm >= ink.forbidden() { continue }
     cuts.push(Cut {
       top: row,
       bottom: row,
       harm,
-      backdrop: ink.backdrop(row, 0, ink.width),
+      backdrop,
       awkwardness: crowding(ink.clearance[row], page_height),
     })
   }

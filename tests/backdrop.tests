@@ -99,6 +99,21 @@ test "a tight cut in a blank band comes before a cut through backdrop" {
   expect cut_rows(pages) == [997] and repeat_nothing(pages)
 }
 
+// Two panels whose only gaps are at rows 960..970 and 980..990, with something in between.
+fn staggered_panels(between: [Patch]) -> Picture {
+  left: List<Patch> = [box(50, 250, 0, 960, 200), box(50, 250, 970, 1900, 200)]
+  right = [box(350, 550, 0, 980, 200), box(350, 550, 990, 1900, 200)]
+  drawn(1900, left + right + between)
+}
+
+test "a cut steps to miss backdrop, but only in a gutter that has none" {
+  pages = split(staggered_panels([]), free, seeking)
+  expect pages[1].regions.map(region => region.source.y) == [970, 980] and repeat_nothing(pages)
+
+  joined = split(staggered_panels([box(250, 350, 0, 1900, 220)]), free, seeking)
+  expect cut_rows(joined).size == 1 and repeat_nothing(joined)
+}
+
 test "a page opens with its own header, though a sidebar comes before it" {
   headers = [Header { top: 20, bottom: 32 }, Header { top: 1010, bottom: 1022 }]
   picture = drawn(1900, sidebar(1900) + text(20) + text(1010))

@@ -16,17 +16,21 @@ spec fn are_minimums(minimums: [Int], values: [Int], size: Int) -> Bool {
 
 spec fn RecentRows.is_valid(self, ink: InkMap) -> Bool {
   every totals in @slots {
-    totals.is_empty() or (totals.size == ink.width + 1 and totals[0] == 0)
+    (totals.harms.is_empty() or (totals.harms.size == ink.width + 1 and totals.harms[0] == 0))
+      and ink.are_backdrop_totals(totals.backdrops)
   }
 }
 
 spec fn RecentRows.has(self, ink: InkMap, y: Int) -> Bool {
-  y >= 0 and @slots.size > 0 and ink.are_totals(y, @slots[y % @slots.size])
+  y >= 0
+    and @slots.size > 0
+    and ink.are_totals(y, @slots[y % @slots.size].harms)
+    and ink.are_backdrop_totals(@slots[y % @slots.size].backdrops)
 }
 
 // Whether some row of the cut does the lane's harm.
 spec fn Lane.has_best_row(self, ink: InkMap, top: Int, bottom: Int) -> Bool {
-  any y in top..=bottom { ink.harm_along(y, @left, @right) == @harm }
+  any y in top..=bottom { ink.harm_along(y, @left, @right) == @best.harm }
 }
 
 // Whether a lane ends at the picture's edge, or in a gutter that's open as far as its reach.
@@ -50,13 +54,14 @@ spec fn are_lanes(
       and lane.reach >= bottom
       and lane.has_gutter(ink, top, min_gutter)
       and lane.has_best_row(ink, top, bottom)
+      and lane.best.backdrop >= 0
   }
 }
 
 proof fn lanes_price_cut(ink: InkMap, lanes: [Lane], cut: Cut, min_gutter: Int) {
   require min_gutter >= 1 and cut.top <= cut.bottom and ink.width > 0
   require are_lanes(ink, lanes, cut.top, cut.bottom, min_gutter, ink.width)
-  require every lane in lanes { 0 <= lane.harm <= cut.harm }
+  require every lane in lanes { 0 <= lane.best.harm <= cut.harm }
   claim if cut.harm < ink.barred_harm() { is_priced(cut, ink, min_gutter) }
 
   band = Band { top: cut.top, bottom: cut.bottom, min_gutter }
@@ -91,7 +96,7 @@ proof fn column_is_in_one_lane(
 ) {
   require band.min_gutter >= 1 and band.top <= band.bottom
   require are_lanes(ink, lanes, band.top, band.bottom, band.min_gutter, ink.width)
-  require every lane in lanes { lane.harm <= harm }
+  require every lane in lanes { lane.best.harm <= harm }
   require 0 <= left <= x < right <= ink.width
   require band.is_one_column(ink, left, right) and not band.is_open(ink, x)
   claim any y in band.top..=band.bottom { ink.harm_along(y, left, right) <= harm }
