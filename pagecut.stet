@@ -231,7 +231,6 @@ fn find_seams(
   max_step = max_step_of(picture, heights, options)
 
   var ink = map_ink(picture, paper, options, proof_only(job))
-  is_blank = background.blank_rows(picture, paper, options.tolerance)
   detail = if options.seek_backdrop { detail_of(picture, paper, options) } else { picture }
   lacks_detail = background.blank_rows(detail, paper, options.tolerance)
   found = if options.seek_headers {
@@ -247,28 +246,12 @@ fn find_seams(
     ink.set_aside_backdrop(InkMap.new(detail, paper, options.tolerance))
   }
 
-  var candidates = list_candidates(
-    ink,
-    is_blank,
-    header_map,
-    page_height,
-    overlap,
-    min_gutter,
-    max_step,
-    stretches: false,
-  )
+  var candidates =
+    list_candidates(ink, header_map, page_height, overlap, min_gutter, max_step, stretches: false)
   forced = forced_by_mins(candidates, heights, picture.height)
   if forced is not :nothing {
-    stretched = list_candidates(
-      ink,
-      is_blank,
-      header_map,
-      page_height,
-      overlap,
-      min_gutter,
-      max_step,
-      stretches: true,
-    )
+    stretched =
+      list_candidates(ink, header_map, page_height, overlap, min_gutter, max_step, stretches: true)
 
     // Where they avoid no tight cut or backdrop either, longer steps could only save a page.
     if forced is :harm
@@ -345,7 +328,6 @@ fn blank_bands_divide(ink: InkMap, header_map: HeaderMap, heights: [PageHeight])
 // All the places where a cut could go, in order of their tops.
 fn list_candidates(
   ink: InkMap,
-  is_blank: [Bool],
   header_map: HeaderMap,
   page_height: Size,
   overlap: Size,
@@ -353,7 +335,7 @@ fn list_candidates(
   max_step: Size,
   stretches: Bool,
 ) -> List<Cut> {
-  proved require min_gutter >= 1 and header_map.rows() == ink.height and is_blank.size == ink.height
+  proved require min_gutter >= 1 and header_map.rows() == ink.height
   claim is_in_order(result) and has_straight_cuts(result, ink)
   claim every cut in result { is_candidate(cut, ink, header_map, overlap, min_gutter) }
   claim never panics except [add_costs]
@@ -364,7 +346,7 @@ fn list_candidates(
   }
 
   spec unadjusted = straight
-  tight_map = TightMap.new(ink, is_blank, straight, page_height)
+  tight_map = TightMap.new(ink, straight, page_height)
   places = straight + stepped_cuts(ink, max_step, min_gutter, stretches)
   var candidates = places.map(cut => {
     Cut { ..header_map.adjust(with_overlap(cut, overlap)), is_tight: tight_map.is_tight(cut) }

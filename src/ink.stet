@@ -28,6 +28,8 @@ pub data Crossing { harm: Int = 0, backdrop: Int = 0 }
 
 pub Crossing is Ordered
 
+pub type Counted = all_ink | detail
+
 pub type InkMap {
   pub readonly width: Size,
   pub readonly height: Size,
@@ -286,11 +288,20 @@ simd fn InkMap.backdrop(self, y: Int, left: Int, right: Int) -> Int {
   total
 }
 
-// Whether a straight cut at row y crosses ink of either kind, whatever is protected there.
-pub simd fn InkMap.crosses_ink(self, y: Int) -> Bool {
+// Whether a straight cut at row y crosses ink that counts, whatever is protected there.
+pub simd fn InkMap.crosses(self, counted: Counted, y: Int) -> Bool {
   require 0 <= y < @height
 
-  @row(y).any(mark => (mark & (joins_above | joins_backdrop)) != 0)
+  joins = if counted is :detail { joins_above } else { joins_above | joins_backdrop }
+  @row(y).any(mark => (mark & joins) != 0)
+}
+
+// Whether a row has any ink that counts.
+pub simd fn InkMap.row_has(self, counted: Counted, y: Int) -> Bool {
+  require 0 <= y < @height
+
+  bits = if counted is :detail { is_ink | is_backdrop } else { is_ink }
+  @row(y).any(mark => (mark & bits) == is_ink)
 }
 
 // Replaces the totals with the harm of cutting at row y from the left edge up to each x.
@@ -434,7 +445,7 @@ simd fn ink_changes(above: [u8], below: [u8], background: u8, tolerance: u8) -> 
 }
 
 // How far each place is from the nearest one that's true.
-pub fn distances_to(places: [Bool]) -> List<Int> {
+fn distances_to(places: [Bool]) -> List<Int> {
   claim result.size == places.size and every distance in result { distance >= 0 }
   claim never panics
 

@@ -1,41 +1,65 @@
 // Says which cuts are tight, and so likely to part a line even if they cross no ink.
-import ./ink { InkMap, distances_to }
+import ./ink { Counted, InkMap }
 import ./plan { Cut }
 
 // Inked rows that no straight cut can divide without crossing ink.
 data Run { top: Size, bottom: Size }
 
-// What makes a cut tight, for each row that it could be at.
-pub type TightMap {
-  parts_runs: List<Bool>,     // Whether it's between a run and a small one that belongs with it.
-  is_near_clean: List<Bool>,  // Whether it's close to a straight cut that crosses nothing.
+// What makes a cut tight, for each row that it could be at, going by the ink that's counted.
+type Layer {
+  parts_runs: List<Bool>,  // Whether it's between a run and a small one that belongs with it.
+  next_clean: List<Int>,   // The first straight cut from there down that crosses nothing.
 }
-  claim @parts_runs.size == @is_near_clean.size
+  claim @parts_runs.size == @next_clean.size
 
-pub spec fn TightMap.rows(self) -> Int { @parts_runs.size }
+pub type TightMap { small: Size, all_ink: Layer, detail: Layer? }
+  claim @detail is not some(layer) or layer.parts_runs.size == @all_ink.parts_runs.size
 
-pub fn TightMap.new(ink: InkMap, is_blank: [Bool], straight: [Cut], page_height: Size) -> TightMap {
-  proved require is_blank.size == ink.height and every cut in straight { cut.top < ink.height }
+pub spec fn TightMap.rows(self) -> Int { @all_ink.parts_runs.size }
+
+pub fn TightMap.new(ink: InkMap, straight: [Cut], page_height: Size) -> TightMap {
+  proved require every cut in straight { cut.top < ink.height }
   claim result.rows() == ink.height
   claim never panics
 
   small = page_height.ceil_div(100)
+  TightMap {
+    small,
+    all_ink: Layer.new(ink, :all_ink, straight, small),
+    detail: if ink.has_backdrop { Layer.new(ink, :detail, straight, small) } else { none },
+  }
+}
+
+// A cut that crosses backdrop is also tight if it would be with detail as the only ink.
+pub fn TightMap.is_tight(self, cut: Cut) -> Bool {
+  @all_ink.is_tight(cut, @small)
+    or (cut.backdrop > 0 and @detail is some(layer) and layer.is_tight(cut, @small))
+}
+
+fn Layer.new(ink: InkMap, counted: Counted, straight: [Cut], small: Size) -> Layer {
+  proved require every cut in straight { cut.top < ink.height }
+  claim result.parts_runs.size == ink.height
+  claim never panics
+
   var parts_runs = List.filled(ink.height, false)
-  runs = runs_of(ink, is_blank)
+  runs = runs_of(ink, counted)
   for index in 1..runs.size {
     (upper, lower) = (runs[index - 1], runs[index])
     if belong_together(upper, lower, small) { parts_runs[upper.bottom..=lower.top].fill(true) }
   }
 
-  var is_clean = List.filled(ink.height, false)
-  for cut in straight { is_clean[cut.top] = cut.harm == 0 and cut.backdrop == 0 }
-  TightMap { parts_runs, is_near_clean: distances_to(is_clean).map(rows => rows <= small) }
+  var next_clean = List.filled(ink.height, Int.max_value())
+  for cut in straight {
+    if cut.harm == 0 and (counted is :detail or cut.backdrop == 0) { next_clean[cut.top] = cut.top }
+  }
+
+  for y in reverse 1..ink.height { next_clean[y - 1] = min(next_clean[y - 1], next_clean[y]) }
+  Layer { parts_runs, next_clean }
 }
 
-// A step never has a clean straight cut within its own rows, so only its ends need a look.
-pub fn TightMap.is_tight(self, cut: Cut) -> Bool {
+fn Layer.is_tight(self, cut: Cut, small: Size) -> Bool {
   if cut.top == cut.bottom { return @parts_runs[cut.top] }
-  @is_near_clean[cut.top] or @is_near_clean[cut.bottom]
+  @next_clean[max(cut.top - small, 0)] <= cut.bottom + small
 }
 
 // Whether one of two neighbors is like an accent or an underline of the other.
@@ -45,8 +69,7 @@ fn belong_together(upper: Run, lower: Run, small: Int) -> Bool {
   shorter <= small and 3 * shorter <= taller and lower.top - upper.bottom <= shorter
 }
 
-fn runs_of(ink: InkMap, is_blank: [Bool]) -> List<Run> {
-  proved require is_blank.size == ink.height
+fn runs_of(ink: InkMap, counted: Counted) -> List<Run> {
   claim every index, run in result {
     run.top < run.bottom <= ink.height and (index == 0 or result[index - 1].bottom <= run.top)
   }
@@ -54,9 +77,9 @@ fn runs_of(ink: InkMap, is_blank: [Bool]) -> List<Run> {
   claim never panics
 
   var runs = List<Run>()
-  for y, blank in is_blank {
-    if blank { continue }
-    if runs.is_empty() or not ink.crosses_ink(y) { runs.push(Run { top: y, bottom: y }) }
+  for y in 0..ink.height {
+    if not ink.row_has(counted, y) { continue }
+    if runs.is_empty() or not ink.crosses(counted, y) { runs.push(Run { top: y, bottom: y }) }
     runs[runs.size - 1].bottom = y + 1
   }
 

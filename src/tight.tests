@@ -1,4 +1,4 @@
-import ./background { blank_rows }
+import ./backdrop { without_backdrop }
 import ./pictures { Picture, Rect }
 import ./sketches { sketch }
 import ./straight { straight_cuts }
@@ -6,7 +6,7 @@ import ./straight { straight_cuts }
 fn map_of(picture: Picture, page_height: Size, protected: [Rect] = []) -> TightMap {
   var ink = InkMap.new(picture, 255, 16)
   for rect in protected { ink.protect(rect) }
-  TightMap.new(ink, blank_rows(picture, 255, 16), straight_cuts(ink, page_height), page_height)
+  TightMap.new(ink, straight_cuts(ink, page_height), page_height)
 }
 
 // The rows where a straight cut is tight.
@@ -51,4 +51,23 @@ test "a protected rectangle doesn't join two runs" {
 test "neither the picture's edge nor a protected gap is a clean cut" {
   map = map_of(sketch("# # # . # # #"), 100, [Rect { x: 0, y: 2, width: 1, height: 3 }])
   expect not map.is_tight(each(Cut { top: 1, bottom: 2 }, Cut { top: 5, bottom: 6 }))
+}
+
+// Whether a cut that crosses this much backdrop is tight, beside a sidebar.
+fn is_tight_by_sidebar(drawing: Str, top: Size, bottom: Size, backdrop: Int) -> Bool {
+  picture = sketch(drawing.words().map(row => "+.{row}").join(" "))
+  var ink = InkMap.new(picture, 255, 16)
+  ink.set_aside_backdrop(InkMap.new(without_backdrop(picture, 255, picture.height), 255, 16))
+  TightMap.new(ink, straight_cuts(ink, 100), 100).is_tight(Cut { top, bottom, backdrop })
+}
+
+test is_tight_by_sidebar {
+  "# . # # #", 2, 2, 1         => true
+  "# . # #", 2, 2, 1           => false
+  // A step may be near a straight cut that misses the detail, or have one well within its rows.
+  ". # # # # # #", 2, 4, 1     => true
+  ". # # # # # #", 3, 4, 1     => false
+  "# # # # . # # # #", 1, 8, 1 => true
+  // That only counts if the step crosses backdrop itself.
+  "# # # # . # # # #", 1, 8, 0 => false
 }

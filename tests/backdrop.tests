@@ -114,6 +114,13 @@ test "a cut steps to miss backdrop, but only in a gutter that has none" {
   expect cut_rows(joined).size == 1 and repeat_nothing(joined)
 }
 
+test "an accent isn't parted from its line to cross a sidebar less often" {
+  accents = List.filled_by(99, i => box(150, 156, 17 + 20 * i, 19 + 20 * i))
+  pages = split(drawn(2000, sidebar(2000) + lines(20, 1980, 20) + accents), free, seeking)
+  expect pages.size == 3 and repeat_nothing(pages)
+  expect cut_rows(pages).all(row => 12 <= row % 20 <= 17)
+}
+
 test "a page opens with its own header, though a sidebar comes before it" {
   headers = [Header { top: 20, bottom: 32 }, Header { top: 1010, bottom: 1022 }]
   picture = drawn(1900, sidebar(1900) + text(20) + text(1010))
