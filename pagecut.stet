@@ -16,6 +16,7 @@ import ./src/plan {
   least_damage, total_harm,
 }
 import ./src/recurring { recurring_header }
+import ./src/ruled { ruled_cuts }
 import ./src/seams { is_seam_of, seam_of, with_overlap }
 import ./src/stepped { stepped_cuts }
 import ./src/straight { has_straight_cuts, is_straight, straight_cuts, straight_is_priced }
@@ -358,6 +359,7 @@ fn list_candidates(
     }
   }
 
+  candidates.append(ruled_cuts(candidates, ink, header_map, overlap, page_height))
   candidates.sort_by_int(cut => cut.top)
   candidates
 }

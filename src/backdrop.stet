@@ -76,7 +76,8 @@ simd fn erase_across(row: [u8], length: Size, paper: u8, edit detail: [u8]) {
   }
 }
 
-// Where the unbroken line of wanted pixels that includes x begins and ends.
+// Where the unbroken line of wanted pixels that includes x, or stops just short of it, begins and
+// ends.
 pub inline fn line_through(row: [u8], x: Int, is_wanted: pure fn(u8) -> Bool) -> (Int, Int) {
   left = (row[..x].find_last_where(pixel => not is_wanted(pixel)) else -1) + 1
   right = x + (row[x..].find_where(pixel => not is_wanted(pixel)) else row.size - x)

@@ -3,6 +3,7 @@
 // A cut "at row y" runs between rows y - 1 and y. It crosses ink where an inked pixel below it
 // touches one above it, even by a corner. That's harm if both are detail, as all ink is unless its
 // backdrop has been set aside. Any other crossing is measured apart, as backdrop.
+import ./backdrop { line_through }
 import ./background { differs }
 import ./costs { add_costs }
 import ./pictures { Picture, Rect, most_pixels }
@@ -302,6 +303,15 @@ pub simd fn InkMap.row_has(self, counted: Counted, y: Int) -> Bool {
 
   bits = if counted is :detail { is_ink | is_backdrop } else { is_ink }
   @row(y).any(mark => (mark & bits) == is_ink)
+}
+
+// Whether a row has an unbroken line of ink that's at least half as wide as the picture. Any such
+// line reaches the middle.
+pub simd fn InkMap.is_spanned(self, y: Int) -> Bool {
+  require 0 <= y < @height
+
+  (left, right) = line_through(@row(y), @width / 2, mark => (mark & is_ink) != 0)
+  2 * (right - left) >= @width
 }
 
 // Replaces the totals with the harm of cutting at row y from the left edge up to each x.

@@ -13,7 +13,7 @@ pub data Region { kind: RegionKind, source: Rect, page_y: Int }
 
 pub type RegionKind =
   | body     // Each pixel is in the body of exactly one page.
-  | overlap  // This repeats the rows above a place where a cut crossed ink.
+  | overlap  // This repeats the rows above a place where a cut crossed detail, or a table's rule.
   | header   // This repeats a header from further up.
 
 // Where one page ends and the next begins.

@@ -45,6 +45,8 @@ pub fn seam_of(cut: Cut, header: Rect?, ink: InkMap, overlap: Size, min_gutter: 
   claim is_seam_of(result, cut, ink, overlap, min_gutter) and result.header == header
   claim never panics except [add_costs]
 
+  // If a harmless cut leaves more room than the header needs, that's for a rule.
+  rule = if cut.harm == 0 { cut.lead - (header?.height else 0) } else { 0 }
   treads = treads_of(cut, ink, min_gutter)
   var rows = List<Size>(), overlap_rows = List<Size>()
   for index, tread in treads {
@@ -53,7 +55,7 @@ pub fn seam_of(cut: Cut, header: Rect?, ink: InkMap, overlap: Size, min_gutter: 
     invariant every x, row in rows { is_overlap(overlap_rows[x], x, row, cut, ink, overlap) }
 
     rows.grow_to(tread.right, tread.row)
-    overlap_rows.grow_to(tread.right, tread.row)
+    overlap_rows.grow_to(tread.right, tread.row - rule)
     if ink.harm(tread.row, tread.left, tread.right) == 0 { continue }
 
     // Only the columns whose detail is crossed are repeated, or the rest would show slices of

@@ -1,9 +1,9 @@
 // Ruled tables, panels and sidebars of a realistic size, whose pages the owner has specified.
-import pagecut { Header, Options, Page, PageHeight, Picture, Rect, find_headers, split }
+import pagecut { Header, Options, Page, PageHeight, Picture, Rect, Region, find_headers, split }
 
 const width = 600
 const seeking = Options { background: 255, seek_backdrop: true }
-const free = [PageHeight { max: 1000 }]
+const free: List<PageHeight> = [PageHeight { max: 1000 }]
 
 // A box of one brightness.
 data Patch { rect: Rect, level: u8 }
@@ -61,6 +61,56 @@ fn overlaps(page: Page) -> List<Rect> {
 
 fn repeat_nothing(pages: [Page]) -> Bool {
   pages.all(page => not page.starts_in_ink and overlaps(page).is_empty())
+}
+
+fn statement() -> Picture { drawn(1900, ruled_table(20, 1840)) }
+
+test "a table is cut below a rule, which the next page repeats" {
+  pages = split(statement(), free, seeking)
+  expect cut_rows(pages) == [932] and pages[1].height == 970
+  expect not pages.any(page => page.starts_in_ink)
+  expect pages[1].regions[0]
+    == Region { kind: :overlap, source: box(0, width, 930, 932).rect, page_y: 0 }
+  expect pages[1].regions.size == 2
+}
+
+test "without seek_backdrop, a table's border counts as any other ink" {
+  pages = split(statement(), free, Options { background: 255 })
+  expect cut_rows(pages) == [1000] and pages[1].starts_in_ink
+  expect overlaps(pages[1]).map(rect => (rect.y, rect.height)) == [(980, 20)]
+}
+
+test "a rule isn't repeated below a header that ends with one" {
+  options = Options { ..seeking, headers: [Header { top: 20, bottom: 92 }] }
+  pages = split(statement(), free + [PageHeight { max: each(1040, 1100) }], options)
+  expect cut_rows(pages) == [932] and pages[1].height == 1040 and repeat_nothing(pages)
+  expect pages[1].regions[0]
+    == Region { kind: :header, source: box(0, width, 20, 92).rect, page_y: 0 }
+}
+
+test "a rule is repeated below any other header" {
+  options = Options { ..seeking, headers: [Header { top: 20, bottom: 90 }] }
+  second = split(statement(), free + [PageHeight { max: 1040 }], options)[1]
+  expect second.regions.map(region => (region.kind, region.source.y, region.page_y))
+    == [(:header, 20, 0), (:overlap, 930, 70), (:body, 932, 72)]
+}
+
+test "a cut is still made below a rule if the overlap is 0, but nothing is repeated" {
+  pages = split(statement(), free, Options { ..seeking, overlap: 0 })
+  expect cut_rows(pages) == [932] and pages[1].height == 968 and repeat_nothing(pages)
+}
+
+test "a rule is left out where there's no room for it" {
+  options = Options { ..seeking, protected: [box(0, width, 932, 1900).rect] }
+  heights = free + [PageHeight { max: 968 }]
+  pages = split(statement(), heights, options)
+  expect pages.map(page => page.height) == [932, 968] and repeat_nothing(pages)
+  expect split(statement(), heights, Options { ..options, seek_backdrop: false }) fails :stuck(_)
+}
+
+test "a rule counts toward a page's min" {
+  heights = [PageHeight { min: 932, max: 932 }, PageHeight { min: 702, max: 702 }]
+  expect cut_rows(split(statement(), heights, seeking)) == [932, 1632]
 }
 
 fn dark_panel() -> Picture {
