@@ -1,11 +1,17 @@
 // Tries the rules in NOTES.md on random pictures. The checks go pixel by pixel, and use nothing of
 // the package's but its answers.
-import pagecut { Header, Options, Page, PageHeight, Picture, Rect }
+import pagecut { BackdropLength, Header, Options, Page, PageHeight, Picture, Rect }
 import pagecut { estimate_background, find_headers, render, split }
 import random { Rng }
 
-// A call of split, and which of the picture's pixels are ink.
-data Job { picture: Picture, heights: List<PageHeight>, options: Options, inked: List<Bool> }
+// A call of split, and which of the picture's pixels are ink and which of those are detail.
+data Job {
+  picture: Picture,
+  heights: List<PageHeight>,
+  options: Options,
+  inked: List<Bool>,
+  detail: List<Bool>,
+}
 
 fn random_rect(edit rng: Rng, width: Int, height: Int) -> Rect {
   Rect {
@@ -61,7 +67,7 @@ fn small_job(edit rng: Rng) -> Job {
   picture = Picture.new(width, height, pixels)
   background = options.background else estimate_background(picture, tolerance)
   inked = pixels.map(pixel => (Int(pixel) - background).abs() > tolerance)
-  Job { picture, heights: random_heights(edit rng, 1, 12), options, inked }
+  Job { picture, heights: random_heights(edit rng, 1, 12), options, inked, detail: inked }
 }
 
 // Columns of text and figures on noisy paper, light or dark, with no options at all. What's ink is
@@ -95,7 +101,13 @@ fn ordinary_job(edit rng: Rng) -> Job {
   })
 
   picture = Picture.new(width, height, pixels)
-  Job { picture, heights: random_heights(edit rng, 20, 110), options: Options {}, inked }
+  Job {
+    picture,
+    heights: random_heights(edit rng, 20, 110),
+    options: Options {},
+    inked,
+    detail: inked,
+  }
 }
 
 // Columns whose gaps are seldom level, on pages that have little choice of height.
@@ -114,7 +126,7 @@ fn tight_job(edit rng: Rng) -> Job {
     List.filled_by(rng.below(3), _ => { Rect { ..random_rect(edit rng, width, height), width: 1 } })
 
   options = Options { protected, background: 255, max_step: rng.below(8) }
-  Job { picture, heights, options, inked }
+  Job { picture, heights, options, inked, detail: inked }
 }
 
 // Two columns of lines, specks and figures, on pages so tall that a hundredth of one is a few rows.
@@ -154,7 +166,83 @@ fn lined_job(edit rng: Rng) -> Job {
   })
 
   options = Options { protected, headers, background: 255, max_step: rng.below(8) }
-  Job { picture, heights, options, inked }
+  Job { picture, heights, options, inked, detail: inked }
+}
+
+// Rules, borders, panels and specks of text, on pages where a rule may be one row or two.
+fn table_job(edit rng: Rng) -> Job {
+  width = 7 + rng.below(6)
+  page = [6 + rng.below(14), 6 + rng.below(14), 101][rng.below(3)]
+  height = page + 1 + rng.below(min(2 * page, 110))
+  var patches = List<(Rect, u8)>()
+  for _ in 0..rng.below(4) {
+    (y, rows) = (rng.below(2) * rng.below(height), [height, 1 + rng.below(height)][rng.below(2)])
+    x = [0, width - 1, rng.below(width)][rng.below(3)]
+    patches.push(
+      (Rect { x, y, width: [1, 1, 1 + rng.below(width)][rng.below(3)], height: rows }, 128)
+    )
+  }
+
+  (rule_rarity, text_rarity) = (2 + rng.below(page), 1 + rng.below(4))
+  for y in 0..height {
+    if rng.below(rule_rarity) == 0 {
+      rule = Rect { x: rng.below(3), y, width: 3 + rng.below(width), height: 1 + rng.below(3) / 2 }
+      patches.push((rule, 64))
+    }
+
+    if rng.below(text_rarity) == 0 {
+      mark = Rect { x: rng.below(width), y, width: 1 + rng.below(2), height: 1 + rng.below(4) }
+      patches.push((mark, u8(rng.below(3))))
+    }
+  }
+
+  pixels = List.filled_by(width * height, i => {
+    patches.last_where(patch => patch.0.contains(i % width, i / width))?.1 else 255
+  })
+
+  var options = Options { background: 255, max_step: rng.below(2) * rng.below(6) }
+  options.protected = List.filled_by(rng.below(2), _ => random_rect(edit rng, width, height))
+  options.headers = List.filled_by(rng.below(2) * rng.below(3), _ => {
+    top = rng.below(2) * rng.below(height)
+    Header { top, bottom: min(top + 1 + rng.below(3), height) }
+  })
+
+  if rng.below(2) == 0 { options.overlap = rng.below(4) }
+  heights = List.filled_by(1 + rng.below(2), _ => {
+    PageHeight { max: page, min: [1, 1, page - rng.below(4)][rng.below(3)] }
+  })
+
+  inked = pixels.map(pixel => pixel != 255)
+  job = Job { picture: Picture.new(width, height, pixels), heights, options, inked, detail: inked }
+  job.seeking_backdrop(3 + rng.below(4))
+}
+
+// The same call with seek_backdrop on.
+fn Job.seeking_backdrop(self, min_backdrop: BackdropLength?) -> Job {
+  width = @picture.width
+  length = min_backdrop else max((width + 11) / 12, 2)
+  detail = List.filled_by(@inked.size, i => {
+    @inked[i] and [(1, 0), (0, 1)].all(((dx, dy)) => {
+      @equal_pixels(i % width, i / width, dx, dy)
+          + @equal_pixels(i % width, i / width, -dx, -dy)
+          + 1
+        < length
+    })
+  })
+
+  Job { ..self, options: Options { ..@options, seek_backdrop: true, min_backdrop }, detail }
+}
+
+// How many pixels in a row, in one direction from this one, have exactly its brightness.
+fn Job.equal_pixels(self, x: Int, y: Int, dx: Int, dy: Int) -> Int {
+  var count = 0, at_x = x + dx, at_y = y + dy
+  while @is_ink(at_x, at_y) and @picture.row(at_y)[at_x] == @picture.row(y)[x] {
+    count += 1
+    at_x += dx
+    at_y += dy
+  }
+
+  count
 }
 
 fn Job.height_of(self, page: Int) -> PageHeight { @heights[min(page, @heights.size - 1)] }
@@ -165,6 +253,12 @@ fn Job.is_ink(self, x: Int, y: Int) -> Bool {
 
 fn Job.is_blank_row(self, y: Int) -> Bool {
   every x in 0..@picture.width { not @is_ink(x, y) }
+}
+
+fn Job.is_detail(self, x: Int, y: Int) -> Bool { @is_ink(x, y) and @detail[y * @picture.width + x] }
+
+fn Job.lacks_detail(self, y: Int) -> Bool {
+  every x in 0..@picture.width { not @is_detail(x, y) }
 }
 
 // The page that the options' defaults go by.
@@ -186,10 +280,40 @@ fn Job.crosses_ink(self, y: Int) -> Bool {
   any x in 0..@picture.width { @is_crossed(x, y) }
 }
 
+fn Job.is_detail_crossed(self, x: Int, y: Int) -> Bool {
+  @is_detail(x, y) and any near in x - 1..x + 2 { @is_detail(near, y - 1) }
+}
+
+fn Job.crosses_detail(self, y: Int) -> Bool {
+  any x in 0..@picture.width { @is_detail_crossed(x, y) }
+}
+
+fn Job.is_spanned(self, y: Int) -> Bool {
+  half = (@picture.width + 1) / 2
+  any left in 0..@picture.width {
+    every x in left..left + half { @is_ink(x, y) }
+  }
+}
+
+// The rows that a ruled cut at this row repeats. It's none if no cut there is ruled.
+fn Job.rule_at(self, y: Int) -> Int? {
+  if not @options.seek_backdrop or not @crosses_ink(y) or @is_spanned(y) { return none }
+  for top in max(y - (@typical_page() + 99) / 100, 1)..y {
+    if not @is_spanned(top - 1)
+        and every row in top..y { @is_spanned(row) and @lacks_detail(row) } {
+      is_left_out =
+        @overlap() == 0 or (@header_at(y) is some(header) and @is_spanned(header.bottom - 1))
+      return if is_left_out { 0 } else { y - top }
+    }
+  }
+
+  none
+}
+
 // The header that a page repeats if it begins at this row.
 fn Job.header_at(self, y: Int) -> Header? {
   opens_with_one = @options.headers.any(header => {
-    y <= header.top and every between in y..header.top { @is_blank_row(between) }
+    y <= header.top and every between in y..header.top { @lacks_detail(between) }
   })
 
   if opens_with_one { return none }
@@ -210,9 +334,9 @@ fn Job.header_rows(self, y: Int) -> Int {
   if @header_at(y) is some(header) { header.bottom - header.top } else { 0 }
 }
 
-// The rows that a page repeats if it begins with a straight cut at this row.
+// The rows that a page repeats if it begins with a straight cut at this row, but for any rule.
 fn Job.repeated_at(self, y: Int) -> Int {
-  @header_rows(y) + if @crosses_ink(y) { min(@overlap(), y) } else { 0 }
+  @header_rows(y) + if @crosses_detail(y) { min(@overlap(), y) } else { 0 }
 }
 
 // Whether straight cuts that miss what's protected can divide the picture, at rows that are wanted.
@@ -381,14 +505,14 @@ fn cuts_of(pages: [Page]) -> List<(Int, Int)> {
   })
 }
 
-// The inked pixels that touch ink on an earlier page.
-fn severed(job: Job, owner: [List<Int>]) -> List<(Int, Int)> {
+// The pixels of some kind that touch another on an earlier page.
+fn severed(owner: [List<Int>], is_of_kind: fn(Int, Int) -> Bool) -> List<(Int, Int)> {
   var found = List<(Int, Int)>()
   for y, row in owner {
     for x, page in row {
-      if not job.is_ink(x, y) { continue }
+      if not is_of_kind(x, y) { continue }
       touches = any near_y in y - 1..y + 2 {
-        any near_x in x - 1..x + 2 { job.is_ink(near_x, near_y) and owner[near_y][near_x] < page }
+        any near_x in x - 1..x + 2 { is_of_kind(near_x, near_y) and owner[near_y][near_x] < page }
       }
 
       if touches { found.push((x, y)) }
@@ -411,13 +535,29 @@ fn expect_heights(job: Job, pages: [Page]) {
   }
 }
 
+// A page that doesn't start in ink repeats just the rule above it, if there's one and room for it.
+fn expect_rule(job: Job, pages: [Page], index: Int) {
+  overlaps = pages[index].regions.filter(region => region.kind is :overlap).map(r => r.source)
+  (top, bottom) = cuts_of(pages).get(index - 1) else (0, 0)
+  rows = if top == bottom { job.rule_at(top) else 0 } else { 0 }
+  if overlaps.is_empty() {
+    expect rows == 0 or pages[index].height + rows > job.height_of(index).max
+  } else {
+    expect overlaps == [Rect { x: 0, y: top - rows, width: job.picture.width, height: rows }]
+  }
+}
+
 fn expect_overlaps(job: Job, pages: [Page], owner: [List<Int>]) {
-  cut_pixels = severed(job, owner)
+  cut_pixels = severed(owner, (x, y) => job.is_detail(x, y))
   for index, page in pages {
     on_page = cut_pixels.filter(((x, y)) => owner[y][x] == index)
     overlaps = page.regions.filter(region => region.kind is :overlap)
     expect page.starts_in_ink == not on_page.is_empty()
-    expect page.starts_in_ink or overlaps.is_empty()
+    if not page.starts_in_ink {
+      expect_rule(job, pages, index)
+      continue
+    }
+
     for region in overlaps {
       // It's no taller than was asked for, and ends where the page's body begins.
       Rect { x, y, width, height } = region.source
@@ -479,31 +619,74 @@ fn Job.harm_at(self, x: Int, y: Int) -> Int {
   if beside.any(pixel => (Int(pixel) - row[x]).abs() > @options.tolerance) { 256 } else { 1 }
 }
 
+// The detail and the backdrop that are crossed by a cut that's at these x's and rows.
+fn Job.crossed(self, places: [(Int, Int)]) -> (Int, Int) {
+  detail = places.sum(((x, y)) => Int(@is_detail_crossed(x, y)) * @harm_at(x, y))
+  (detail, places.sum(((x, y)) => @harm_at(x, y)) - detail)
+}
+
+// A cut, with the rows that the next page needs above its top, and what the cut is judged by.
+data Place { top: Int, bottom: Int, lead: Int, detail: Int, is_tight: Bool, backdrop: Int }
+
+// The cut that has this row at each x, without any rule.
+fn Job.place(self, rows: [Int]) -> Place {
+  (top, bottom) = (rows.min() else panic("no x"), rows.max() else panic("no x"))
+  (detail, backdrop) = @crossed(List.filled_by(rows.size, x => (x, rows[x])))
+  lead = @header_rows(top) + if detail > 0 { min(@overlap(), top) } else { 0 }
+  is_tight = @is_tight(top, bottom)
+    or (backdrop > 0 and Job { ..self, inked: @detail }.is_tight(top, bottom))
+  Place { top, bottom, lead, detail, is_tight, backdrop }
+}
+
+// The ways to cut straight at this row. The last is the ruled one, if there is one.
+fn Job.straight_places(self, y: Int) -> List<Place> {
+  if @crosses_protected(y) { return [] }
+  plain = @place(List.filled(@picture.width, y))
+  rule = @rule_at(y) else return [plain]
+  [plain, Place { ..plain, lead: plain.lead + rule, backdrop: 0 }]
+}
+
+// The cuts that were made.
+fn Job.places_of(self, pages: [Page], owner: [List<Int>]) -> List<Place> {
+  List.filled_by(pages.size - 1, index => {
+    place = @place(List.filled_by(@picture.width, x => owner.count(row => row[x] <= index)))
+    has_overlap = pages[index + 1].regions.any(region => region.kind is :overlap)
+    is_ruled =
+      place.top == place.bottom and @rule_at(place.top) is some(rows) and (rows == 0 or has_overlap)
+    if is_ruled { Place { ..place, backdrop: 0 } } else { place }
+  })
+}
+
+// Whether these rows are blank, as far as headers go.
 fn Job.are_blank_rows(self, top: Int, bottom: Int) -> Bool {
-  every y in top..bottom { @is_blank_row(y) }
+  every y in top..bottom { @lacks_detail(y) }
 }
 
 // Tries each cut straight, at each row that's more than a fifth of a page further down.
 fn expect_filled(job: Job, pages: [Page], owner: [List<Int>]) {
   found = if job.options.seek_headers { find_headers(job.picture, job.options) } else { [] }
   headers = job.options.headers + found
-  xs = List.filled_by(job.picture.width, x => x)
+  has_bands = job.can_divide(y => not job.crosses_ink(y))
   cuts = cuts_of(pages)
-  for index, (top, bottom) in cuts {
+  for index, cut in job.places_of(pages, owner) {
+    top = cut.top
     is_drawn = headers.any(header => top <= header.top and job.are_blank_rows(top, header.top))
     if is_drawn and not job.are_blank_rows(cuts.get(index - 1)?.0 else 0, top) { continue }
 
-    harm = xs.sum(x => job.harm_at(x, owner.count(row => row[x] <= index)))
     (next_top, next_bottom) = cuts.get(index + 1) else (job.picture.height, job.picture.height)
     (allowed, next_allowed) = (job.height_of(index), job.height_of(index + 1))
     for y in top + job.typical_page() / 5 + 1..next_top {
-      next_height = job.repeated_at(y) + next_bottom - y
-      could_be_here = allowed.min <= pages[index].height + y - bottom <= allowed.max
-        and next_height <= next_allowed.max
-        and (next_height >= next_allowed.min or index == cuts.size - 1)
-        and not job.crosses_protected(y)
-        and xs.sum(x => job.harm_at(x, y)) <= harm
-        and (job.is_tight(top, bottom) or not job.is_tight(y, y))
+      if not (allowed.min <= pages[index].height + y - cut.bottom <= allowed.max) { continue }
+      could_be_here = job.straight_places(y).any(place => {
+        next_height = place.lead + next_bottom - y
+        next_height <= next_allowed.max
+          and (next_height >= next_allowed.min or index == cuts.size - 1)
+          and not (has_bands and job.crosses_ink(y))
+          and place.detail <= cut.detail
+          and (cut.is_tight or not place.is_tight)
+          and place.backdrop <= cut.backdrop
+      })
+
       expect not could_be_here
         or headers.any(header => header.top < y and job.are_blank_rows(header.bottom, y))
     }
@@ -526,8 +709,12 @@ fn expect_rules(job: Job) {
   }
 
   for rect in job.kept_whole() { expect_whole(rect, owner) }
-  if job.can_divide(y => job.is_blank_row(y - 1) or job.is_blank_row(y)) {
-    expect severed(job, owner).is_empty()
+  if job.can_divide(y => not job.crosses_ink(y)) {
+    expect severed(owner, (x, y) => job.is_ink(x, y)).is_empty()
+  }
+
+  if job.can_divide(y => not job.crosses_detail(y)) {
+    expect severed(owner, (x, y) => job.is_detail(x, y)).is_empty()
   }
 }
 
@@ -544,6 +731,16 @@ test "the rules hold for the ordinary call, on light and dark paper" (seed: u64)
 test "the rules hold for tall pages of lines and figures" (seed: u64) {
   var rng = random.new(seed)
   for _ in 0..5 { expect_rules(lined_job(edit rng)) }
+}
+
+test "the rules hold for tables, panels and other pictures with backdrop" (seed: u64) {
+  var rng = random.new(seed)
+  for _ in 0..5 {
+    expect_rules(table_job(edit rng))
+    expect_rules(small_job(edit rng).seeking_backdrop([none, some(2), 3][rng.below(3)]))
+  }
+
+  expect_rules(lined_job(edit rng).seeking_backdrop(2 + rng.below(30)))
 }
 
 test "no ink is crossed, and nothing refused, if steps could divide the picture" (seed: u64) {
