@@ -646,6 +646,71 @@ fn Job.straight_places(self, y: Int) -> List<Place> {
   [plain, Place { ..plain, lead: plain.lead + rule, backdrop: 0 }]
 }
 
+// The step from top to bottom that takes each column at a best row, if NOTES.md allows one.
+fn Job.stepped_place(self, top: Int, bottom: Int) -> Place? {
+  kept_whole = @kept_whole()
+  ys = List.filled_by(bottom - top + 1, i => top + i)
+  var rows = List.filled(@picture.width, top), choices = List<List<Int>>()
+  for column in @columns_at(top, bottom) {
+    allowed = ys.filter(y => {
+      not column.any(x => kept_whole.any(rect => rect.contains(x, y) and rect.y < y))
+    })
+
+    least = try allowed.map(y => @crossed(column.map(x => (x, y)))).min()
+    best = allowed.filter(y => @crossed(column.map(x => (x, y))) == least)
+    for x in column {
+      rows[x] = if best.has(bottom) { bottom } else { best[0] }
+    }
+
+    choices.push(best)
+  }
+
+  is_allowed = not ys.any(y => choices.all(best => best.has(y)))
+    and choices.any(best => best.has(top) and not best.has(bottom))
+    and choices.any(best => best.has(bottom) and not best.has(top))
+  if is_allowed { @place(rows) } else { none }
+}
+
+// The least detail, tight cuts, backdrop and pages, in that order, of all the ways to divide the
+// picture that keep the promise about blank bands.
+fn Job.best_score(self, max_step: Int) -> (Int, Int, Int, Int)? {
+  has_bands = @can_divide(y => not @crosses_ink(y))
+  var places = List<Place>()
+  for top in 1..@picture.height {
+    if not (has_bands and @crosses_ink(top)) { places.append(@straight_places(top)) }
+    for bottom in top + 1..min(top + max_step + 1, @picture.height) {
+      step = @stepped_place(top, bottom) else continue
+      if not has_bands or step.detail + step.backdrop == 0 { places.push(step) }
+    }
+  }
+
+  // For each bottom and origin of a cut that a page can begin at, the least damage down to there.
+  var uppers = Map.of_pairs([((0, 0), (0, 0, 0))]), best: (Int, Int, Int, Int)? = none
+  for page in 0..@picture.height {
+    allowed = @height_of(page)
+    var lowers = Map<(Int, Int), (Int, Int, Int)>()
+    for (end, origin), (detail, tight_cuts, backdrop) in uppers {
+      score = (detail, tight_cuts, backdrop, page + 1)
+      if best is some(found) and found <= score { continue }
+      if @picture.height - origin <= allowed.max { best = score }
+      for place in places {
+        if end >= place.top or not (allowed.min <= place.bottom - origin <= allowed.max) {
+          continue
+        }
+
+        key = (place.bottom, place.top - place.lead)
+        damage =
+          (detail + place.detail, tight_cuts + Int(place.is_tight), backdrop + place.backdrop)
+        lowers[key] = min(damage, lowers.get(key) else damage)
+      }
+    }
+
+    uppers = lowers
+  }
+
+  best
+}
+
 // The cuts that were made.
 fn Job.places_of(self, pages: [Page], owner: [List<Int>]) -> List<Place> {
   List.filled_by(pages.size - 1, index => {
@@ -765,6 +830,39 @@ test "there are as few tight cuts as can be, and then as few pages" (seed: u64) 
     // A step isn't stretched just to fit a min or a header's room, and so save a page.
     if job.heights.all(height => height.min == 1) and job.options.headers.is_empty() {
       expect pages.size == fewest_pages
+    }
+  }
+}
+
+test "no division has less detail, or then tight cuts, backdrop or pages" (seed: u64) {
+  var rng = random.new(seed)
+  small = small_job(edit rng).seeking_backdrop(2)
+  columns = tight_job(edit rng).seeking_backdrop(2 + rng.below(8))
+  for job in [table_job(edit rng), table_job(edit rng), small, columns] {
+    max_step = job.options.max_step else min((job.typical_page() + 7) / 8, job.picture.width)
+    best = job.best_score(max_step)
+    pages = split(job.picture, job.heights, job.options) catch _ {
+      expect best is none or not job.options.headers.is_empty()
+      continue
+    }
+
+    places = job.places_of(pages, owners(job, pages))
+    damage = (
+      places.sum(place => place.detail),
+      places.count(place => place.is_tight),
+      places.sum(place => place.backdrop),
+    )
+
+    // A step isn't stretched to fit a header's room, or to save a page.
+    score = (damage.0, damage.1, damage.2, pages.size)
+    if max_step == 0 {
+      expect best == score
+    } else if not job.options.headers.is_empty() {
+      expect job.best_score(0) is not some(straight) or score <= straight
+    } else if job.heights.all(height => height.min == 1) {
+      expect best == score
+    } else {
+      expect best.map(found => (found.0, found.1, found.2)) == damage
     }
   }
 }
