@@ -1,4 +1,5 @@
-// Splits pictures of a realistic size, checks the pages, and prints how long each took.
+// Splits pictures of a realistic size, checks the pages, and prints how long each took, without
+// and with seek_backdrop.
 import pagecut { Options, Page, PageHeight, Picture, split }
 import random { Rng }
 
@@ -19,13 +20,23 @@ fn write_lines(edit pixels: [u8], left: Int, right: Int, top: Int, edit rng: Rng
   }
 }
 
-// Three columns, whose gaps are level with each other only if the stagger is 0.
-fn text(stagger: Int) -> Picture {
+// Three columns, whose gaps are level with each other only if the stagger is 0. They're on or
+// beside a panel of this width.
+fn text(stagger: Int, panel: Int = 0) -> Picture {
   var pixels = List.filled(width * height, u8(255)), rng = random.new(1)
+  paint(edit pixels, 0, panel, 0, height, 200)
   for column in 0..3 {
     write_lines(edit pixels, 40 + 320 * column, 320 + 320 * column, stagger * column, edit rng)
   }
 
+  Picture.new(width, height, pixels) catch _ { panic("the size is right") }
+}
+
+// A table with a border, and a rule below every tenth line.
+fn ruled_table() -> Picture {
+  var pixels = copy text(0).pixels
+  for x in [20, 978] { paint(edit pixels, x, x + 2, 0, height, 20) }
+  for y in 20..height by 240 { paint(edit pixels, 20, 980, y, y + 2, 20) }
   Picture.new(width, height, pixels) catch _ { panic("the size is right") }
 }
 
@@ -59,14 +70,26 @@ fn noise(strips: Int) -> Picture {
   Picture.new(width, height, pixels) catch _ { panic("the size is right") }
 }
 
-fn timed(name: Str, picture: Picture, heights: [PageHeight], is_clean: Bool) {
-  start = Clock.monotonic()
-  pages = split(picture, heights, Options { background: if is_clean { none } else { 255 } })
-  Console.print("{name}: {pages.size} pages in {Clock.monotonic() - start}")
+// What each of a picture's cuts has to cross.
+type Crossed = nothing | backdrop | detail
 
-  if pages.sum(body_area) != width * height { panic("the bodies don't add up to the picture") }
-  if pages.any(page => page.height > page_height) { panic("a page is too tall") }
-  if pages[1..].any(page => page.starts_in_ink == is_clean) { panic("a cut is in the wrong place") }
+fn timed(name: Str, picture: Picture, heights: [PageHeight], crossed: Crossed) {
+  background: u8? = if crossed is :nothing { none } else { 255 }
+  var times = List<Text>()
+  for seek_backdrop in [false, true] {
+    start = Clock.monotonic()
+    pages = split(picture, heights, Options { background, seek_backdrop })
+    times.push("{pages.size} pages in {Clock.monotonic() - start}")
+
+    is_clean = crossed is :nothing or (crossed is :backdrop and seek_backdrop)
+    if pages.sum(body_area) != width * height { panic("the bodies don't add up to the picture") }
+    if pages.any(page => page.height > page_height) { panic("a page is too tall") }
+    if pages[1..].any(page => page.starts_in_ink == is_clean) {
+      panic("a cut is in the wrong place")
+    }
+  }
+
+  Console.print("{name}: {times.join(", and with seek_backdrop ")}")
 }
 
 fn body_area(page: Page) -> Int {
@@ -76,18 +99,24 @@ fn body_area(page: Page) -> Int {
 fn main() {
   same = [PageHeight { max: page_height }]
   level = text(0)
-  timed("level columns", level, same, true)
+  timed("level columns", level, same, :nothing)
   timed(
     "100 different heights",
     level,
     List.filled_by(100, i => PageHeight { max: page_height - i }),
-    true,
+    :nothing,
   )
   left_and_right = List.filled_by(4000, i => PageHeight { max: page_height - i % 2 * 100 })
-  timed("4,000 alternating heights", level, left_and_right, true)
-  timed("staggered columns", text(9), same, true)
-  timed("stretched steps", text(9), [PageHeight { min: page_height, max: page_height }], true)
-  timed("accents and figures", accents_and_figures(), same, true)
-  timed("2 strips of noise", noise(2), same, false)
-  timed("40 strips of noise", noise(40), same, false)
+  timed("4,000 alternating heights", level, left_and_right, :nothing)
+  timed("staggered columns", text(9), same, :nothing)
+  timed("stretched steps", text(9), [PageHeight { min: page_height, max: page_height }], :nothing)
+  timed("accents and figures", accents_and_figures(), same, :nothing)
+  timed("a sidebar", text(0, panel: 20), same, :backdrop)
+  timed("a sidebar and staggered columns", text(9, panel: 20), same, :backdrop)
+  timed("a full-width panel", text(0, panel: width), same, :backdrop)
+  timed("a ruled table", ruled_table(), same, :backdrop)
+  nearly_full = [PageHeight { min: page_height - 50, max: page_height }]
+  timed("a ruled table on nearly full pages", ruled_table(), nearly_full, :backdrop)
+  timed("2 strips of noise", noise(2), same, :detail)
+  timed("40 strips of noise", noise(40), same, :detail)
 }
