@@ -216,14 +216,47 @@ fn deepen(
   claim result.backdrop >= 0 and every lane in lanes { 0 <= lane.best.harm <= result.harm }
   claim never panics except [add_costs]
 
-  var total = nothing, kept = 0, left = 0
+  if lanes.any(lane => lane.reach < bottom) {
+    merge(edit lanes, top, bottom, recent, ink, min_gutter)
+  }
+
+  harms = recent.slots[bottom % recent.slots.size].harms
+  var total = nothing
+  for edit lane in lanes {
+    // This is the sweep's innermost loop, and most rows are ruled out by their harm alone.
+    if harms[lane.right] - harms[lane.left] <= lane.best.harm {
+      lane.best = min(lane.best, recent.crossing(bottom, lane.left, lane.right))
+    }
+
+    total.harm = add_costs(total.harm, lane.best.harm)
+    total.backdrop = add_costs(total.backdrop, lane.best.backdrop)
+  }
+
+  total
+}
+
+// Joins the lanes whose gutters are closed at this bottom.
+fn merge(
+  edit lanes: List<Lane>,
+  top: Int,
+  bottom: Int,
+  recent: RecentRows,
+  ink: ProofOnly<InkMap>,
+  min_gutter: ProofOnly<Int>,
+) {
+  proved require top < bottom
+    and ink.width > 0
+    and are_lanes(ink, lanes, top, bottom - 1, min_gutter, ink.width)
+  proved require every y in top..=bottom { recent.has(ink, y) }
+  claim are_lanes(ink, lanes, top, bottom, min_gutter, ink.width)
+  claim never panics
+
+  var kept = 0, left = 0
   for index in 0..lanes.size {
     invariant 0 <= kept <= index and lanes.size == (old lanes).size
     invariant every i in index..lanes.size { lanes[i] == (old lanes)[i] }
     invariant if index < lanes.size { left <= lanes[index].left } else { left == ink.width }
     invariant are_lanes(ink, lanes[..kept], top, bottom, min_gutter, left)
-    invariant total.harm >= 0 and total.backdrop >= 0
-    invariant every lane in lanes[..kept] { 0 <= lane.best.harm <= total.harm }
 
     var lane = lanes[index]
     if lane.reach < bottom { continue }
@@ -238,16 +271,12 @@ fn deepen(
       }
     }
 
-    lane.best = min(lane.best, recent.crossing(bottom, left, lane.right))
-    total.harm = add_costs(total.harm, lane.best.harm)
-    total.backdrop = add_costs(total.backdrop, lane.best.backdrop)
     lanes[kept] = lane
     kept += 1
     left = lane.right
   }
 
   lanes.truncate(kept)
-  total
 }
 
 fn RecentRows.add(edit self, ink: InkMap, y: Int) {
