@@ -251,14 +251,24 @@ fn find_seams(
     list_candidates(ink, header_map, page_height, overlap, min_gutter, max_step, stretches: false)
   forced = forced_by_mins(candidates, heights, picture.height)
   if forced is not :nothing {
-    stretched =
-      list_candidates(ink, header_map, page_height, overlap, min_gutter, max_step, stretches: true)
+    // A stretched step has a shorter one within it that's no worse. So it's no use to search again
+    // if each step that was found does more damage than all of the best way.
+    damage = least_damage(candidates, heights, picture.height)
+    if candidates.any(cut => cut.top < cut.bottom and cut.damage() <= damage) {
+      stretched = list_candidates(
+        ink,
+        header_map,
+        page_height,
+        overlap,
+        min_gutter,
+        max_step,
+        stretches: true,
+      )
 
-    // Where they avoid no tight cut or backdrop either, longer steps could only save a page.
-    if forced is :harm
-        or least_damage(stretched, heights, picture.height)
-          < least_damage(candidates, heights, picture.height) {
-      candidates = stretched
+      // Where they avoid no tight cut or backdrop either, longer steps could only save a page.
+      if forced is :harm or least_damage(stretched, heights, picture.height) < damage {
+        candidates = stretched
+      }
     }
   }
 

@@ -22,6 +22,8 @@ pub data Cut {
 // The row that lines up with the top of the page that follows the cut.
 pub fn Cut.origin(self) -> Int { @top - @lead }
 
+pub fn Cut.damage(self) -> (Int, Int, Int) { (@harm, Int(@is_tight), @backdrop) }
+
 // The heights that a page may have. The first page is page 0.
 pub spec fn height_of(heights: [PageHeight], page: Int) -> PageHeight {
   require heights.size > 0, page >= 0
