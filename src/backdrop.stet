@@ -1,11 +1,49 @@
 // Tells a picture's detail from its backdrop, which is the ink in long lines of one brightness.
 import ./pictures { Picture }
 
+part proofs/backdrop
+
 // Paints the paper's brightness over each horizontal or vertical line of at least `length` equal
 // pixels. The ink that's left is the detail.
 pub fn without_backdrop(picture: Picture, paper: u8, length: Size) -> Picture {
   require length >= 1
   claim result.width == picture.width and result.height == picture.height
+  claim every y in 0..picture.height {
+    every x in 0..picture.width {
+      is_erased = picture.is_in_line_across(x, y, length) or picture.is_in_line_down(x, y, length)
+      result.level(x, y) == if is_erased { Int(paper) } else { picture.level(x, y) }
+    }
+  }
+
+  claim never panics
+
+  width = picture.width
+  var pixels = without_lines_down(picture, paper, length)
+  for y in 0..picture.height {
+    invariant pixels.size == picture.pixels.size and every row in 0..picture.height {
+      every x in 0..width {
+        is_erased = (row < y and picture.is_in_line_across(x, row, length))
+          or picture.is_in_line_down(x, row, length)
+        pixels[row * width + x] == erased_if(is_erased, picture, x, row, paper)
+      }
+    }
+
+    proof row_has_the_lines(picture, y, length)
+    erase_across(picture.row(y), length, paper, edit pixels[y * width..(y + 1) * width])
+  }
+
+  Picture.new(width, picture.height, pixels) catch _ { panic("the size hasn't changed") }
+}
+
+fn without_lines_down(picture: Picture, paper: u8, length: Size) -> List<u8> {
+  require length >= 1
+  claim result.size == picture.pixels.size and every y in 0..picture.height {
+    every x in 0..picture.width {
+      result[y * picture.width + x]
+        == erased_if(picture.is_in_line_down(x, y, length), picture, x, y, paper)
+    }
+  }
+
   claim never panics
 
   (width, height) = (picture.width, picture.height)
@@ -13,13 +51,44 @@ pub fn without_backdrop(picture: Picture, paper: u8, length: Size) -> Picture {
 
   // On the way down, a vertical line isn't known for one until it's long enough.
   for y in 0..height {
+    invariant are_runs(runs, picture, y - 1)
+    invariant pixels.size == picture.pixels.size and every row in 0..height {
+      every x in 0..width {
+        pixels[row * width + x]
+          == erased_if(row < y and ends_line(picture, x, row, length), picture, x, row, paper)
+      }
+    }
+
     above = picture.row(max(y - 1, 0))
     extend_runs(above, picture.row(y), edit runs)
+    prove are_runs(runs, picture, y)
+    prove every x, run in runs { (run >= length) == ends_line(picture, x, y, length) }
     erase_long_runs(runs, length, paper, edit pixels[y * width..(y + 1) * width])
   }
 
   // So its first rows are erased on the way back up.
   for y in reverse 1..height {
+    invariant pixels.size == picture.pixels.size and every row in 0..height {
+      every x in 0..width {
+        is_erased = if row >= y - 1 {
+          picture.is_in_line_down(x, row, length)
+        } else {
+          ends_line(picture, x, row, length)
+        }
+
+        pixels[row * width + x] == erased_if(is_erased, picture, x, row, paper)
+      }
+    }
+
+    prove every x in 0..width {
+      picture.is_in_line_down(x, y - 1, length)
+        == (ends_line(picture, x, y - 1, length)
+          or (picture.level(x, y - 1) == picture.level(x, y)
+            and picture.is_in_line_down(x, y, length)))
+    } by {
+      line_ends_or_goes_on(picture, x, y - 1, length)
+    }
+
     start = y * width
     erase_upward(
       picture.row(y - 1),
@@ -30,16 +99,15 @@ pub fn without_backdrop(picture: Picture, paper: u8, length: Size) -> Picture {
     )
   }
 
-  for y in 0..height {
-    erase_across(picture.row(y), length, paper, edit pixels[y * width..(y + 1) * width])
-  }
-
-  Picture.new(width, height, pixels) catch _ { panic("the size hasn't changed") }
+  pixels
 }
 
 // Each run counts the equal pixels that end at a row, at one x.
 simd fn extend_runs(above: [u8], row: [u8], edit runs: [Int]) {
   require above.size == row.size, runs.size == row.size
+  claim every x, pixel in row {
+    runs[x] == if pixel == above[x] { (old runs)[x] + 1 } else { 1 }
+  }
 
   for x, pixel in row {
     runs[x] = if pixel == above[x] { runs[x] + 1 } else { 1 }
@@ -48,6 +116,9 @@ simd fn extend_runs(above: [u8], row: [u8], edit runs: [Int]) {
 
 simd fn erase_long_runs(runs: [Int], length: Int, paper: u8, edit detail: [u8]) {
   require detail.size == runs.size
+  claim every x, run in runs {
+    detail[x] == if run >= length { paper } else { (old detail)[x] }
+  }
 
   for x, run in runs {
     detail[x] = if run >= length { paper } else { detail[x] }
@@ -57,6 +128,10 @@ simd fn erase_long_runs(runs: [Int], length: Int, paper: u8, edit detail: [u8]) 
 // Erases each pixel that's the same as an erased one just below it.
 simd fn erase_upward(row: [u8], below: [u8], paper: u8, edit detail: [u8], detail_below: [u8]) {
   require below.size == row.size, detail.size == row.size, detail_below.size == row.size
+  claim every x, pixel in row {
+    detail[x]
+      == if pixel == below[x] and detail_below[x] == paper { paper } else { (old detail)[x] }
+  }
 
   for x, pixel in row {
     detail[x] = if (pixel == below[x]) & (detail_below[x] == paper) { paper } else { detail[x] }
@@ -67,10 +142,25 @@ simd fn erase_upward(row: [u8], below: [u8], paper: u8, edit detail: [u8], detai
 // one's line is measured, and most of a row of text is never looked at.
 simd fn erase_across(row: [u8], length: Size, paper: u8, edit detail: [u8]) {
   require length >= 1, detail.size == row.size
+  claim every x in 0..row.size {
+    detail[x] == if is_in_line(row, x, length) { paper } else { (old detail)[x] }
+  }
+
+  claim never panics
 
   var start = 0
   while start + length <= row.size {
+    invariant 0 <= start <= row.size
+      and (start == 0 or start == row.size or row[start - 1] != row[start])
+    invariant every x in 0..row.size {
+      detail[x] == if x < start and is_in_line(row, x, length) { paper } else { (old detail)[x] }
+    }
+
+    decreases row.size - start
+
     (left, right) = line_through(row, start + length - 1, pixel => pixel == row[start + length - 1])
+    proof run_is_line(row, left, right, length)
+    prove start <= left and every x in start..left { not is_in_line(row, x, length) }
     if right - left >= length { detail[left..right].fill(paper) }
     start = right
   }

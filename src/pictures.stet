@@ -51,6 +51,24 @@ pub fn Picture.rows(self, top: Int, bottom: Int) -> [u8] {
   @pixels[top * @width..bottom * @width]
 }
 
+// A pixel's brightness, or -1 if it's outside the picture.
+pub spec fn Picture.level(self, x: Int, y: Int) -> Int {
+  if 0 <= x < @width and 0 <= y < @height { Int(@pixels[y * @width + x]) } else { -1 }
+}
+
+// Whether a pixel is in an unbroken line of `length` pixels of exactly its brightness.
+pub spec fn Picture.is_in_line_across(self, x: Int, y: Int, length: Int) -> Bool {
+  any left in x - length + 1..=x {
+    every along in left..left + length { @level(along, y) == @level(x, y) }
+  }
+}
+
+pub spec fn Picture.is_in_line_down(self, x: Int, y: Int, length: Int) -> Bool {
+  any top in y - length + 1..=y {
+    every along in top..top + length { @level(x, along) == @level(x, y) }
+  }
+}
+
 // Whether a pixel is in the picture, and further than the tolerance from the paper's brightness.
 pub spec fn Picture.has_ink(self, paper: Int, tolerance: Int, x: Int, y: Int) -> Bool {
   0 <= x < @width and 0 <= y < @height and (Int(@pixels[y * @width + x]) - paper).abs() > tolerance
