@@ -8,7 +8,7 @@ import ./src/columns { Band, is_priced }
 import ./src/costs { add_costs }
 import ./src/fill { fill_pages }
 import ./src/headers { HeaderMap, header_at, rows_of }
-import ./src/ink { InkMap }
+import ./src/ink { Counted, InkMap }
 import ./src/pages { Seam, are_laid_out, are_seams, height_between, lay_out, times_printed }
 import ./src/pictures
 import ./src/plan {
@@ -19,7 +19,7 @@ import ./src/recurring { recurring_header }
 import ./src/ruled { ruled_cuts }
 import ./src/seams { is_seam_of, seam_of, with_overlap }
 import ./src/stepped { stepped_cuts }
-import ./src/straight { has_straight_cuts, is_straight, straight_cuts, straight_is_priced }
+import ./src/straight { is_straight, straight_cuts, straight_is_priced }
 import ./src/tight { TightMap }
 
 part src/promises, src/proofs/pagecut
@@ -137,12 +137,24 @@ pub fn split(picture: Picture, heights: [PageHeight], options: Options = Options
   // If straight cuts through blank bands can divide the picture, no cut passes through ink.
   claim every rows: List<Size> {
     if job.has_valid_arguments() and job.is_divided_cleanly_at(rows) {
-      succeeds and job.severs_no_ink(result)
+      succeeds and job.severs_no(:all_ink, result)
     }
   }
 
-  // A cut that passes through ink is declared, and gets its overlap.
-  claim if succeeds { job.declares_crossed_ink(result) }
+  // If straight cuts that cross no detail can divide it, no cut passes through detail.
+  claim every rows: List<Size> {
+    if job.has_valid_arguments()
+        and job.is_divided_at(rows)
+        and every row in rows { not job.crosses(:detail, row) } {
+      succeeds and job.severs_no(:detail, result)
+    }
+  }
+
+  // A cut that passes through detail is declared, and gets its overlap.
+  claim if succeeds { job.declares_crossed(:detail, result) }
+
+  // No other cut is declared, or has any detail in its overlap.
+  claim if succeeds { job.declares_nothing_else(result) }
 
   // What's protected is whole on one page.
   claim every rect: Rect {
@@ -172,7 +184,9 @@ pub fn split(picture: Picture, heights: [PageHeight], options: Options = Options
   overlap = overlap_of(picture, heights, options)
   chosen = find_seams(picture, heights, options, paper, overlap)
   laid_out = lay_out(picture.width, picture.height, chosen)
-  proof pages_declare_ink(Job { picture, heights, options, paper, overlap }, chosen, laid_out)
+  proof pages_declare(job, :all_ink, chosen, laid_out)
+  proof pages_declare(job, :detail, chosen, laid_out)
+  proof pages_declare_nothing_else(job, chosen, laid_out)
   laid_out
 }
 
@@ -204,15 +218,12 @@ fn find_seams(
   proved require not picture.pixels.is_empty()
   claim if succeeds {
     are_seams(result, picture.width, picture.height)
+      and are_apart(result, picture.height)
       and make_allowed_pages(result, heights, picture.height)
   }
 
   claim if succeeds {
-    every seam in result { declares_ink(job, seam) and misses_protected(job, seam) }
-  }
-
-  claim if succeeds {
-    every seam in result { seam.header is not some(rect) or job.is_header(rect) }
+    every seam in result { is_sound(job, seam) and declares_nothing_else(job, seam) }
   }
 
   claim every rows: List<Size> {
@@ -221,6 +232,14 @@ fn find_seams(
 
   claim every rows: List<Size> {
     if succeeds and job.is_divided_cleanly_at(rows) {
+      every seam in result { not seam.crosses_ink and declares(job, :all_ink, seam) }
+    }
+  }
+
+  claim every rows: List<Size> {
+    if succeeds
+        and job.is_divided_at(rows)
+        and every row in rows { not job.crosses(:detail, row) } {
       every seam in result { not seam.crosses_ink }
     }
   }
@@ -233,7 +252,12 @@ fn find_seams(
 
   var ink = map_ink(picture, paper, options, proof_only(job))
   detail = if options.seek_backdrop { detail_of(picture, paper, options) } else { picture }
+  prove every x: Int, y: Int {
+    detail.has_ink(paper, options.tolerance, x, y) == job.has(:detail, x, y)
+  }
+
   lacks_detail = background.blank_rows(detail, paper, options.tolerance)
+  prove lacks_detail == job.lacks_detail()
   found = if options.seek_headers {
     recurring_header(picture, detail, lacks_detail, paper, options.tolerance)
   } else {
@@ -242,18 +266,65 @@ fn find_seams(
 
   header_map = HeaderMap.new(options.headers, found, lacks_detail, page_height)
 
+  prove are_maps_of(ink, header_map, job) and counts(ink, job, :all_ink)
+
   // Blank bands come first. Where they'll do, all ink stays detail, so that none is crossed.
-  if options.seek_backdrop and not blank_bands_divide(ink, header_map, heights) {
+  if options.seek_backdrop and not blank_bands_divide(ink, header_map, heights, proof_only(job)) {
     ink.set_aside_backdrop(InkMap.new(detail, paper, options.tolerance))
   }
 
+  prove are_maps_of(ink, header_map, job)
+  choose_seams(
+    ink,
+    header_map,
+    heights,
+    page_height,
+    overlap,
+    min_gutter,
+    max_step,
+    proof_only(job),
+  )
+}
+
+fn choose_seams(
+  ink: InkMap,
+  header_map: HeaderMap,
+  heights: [PageHeight],
+  page_height: Size,
+  overlap: Size,
+  min_gutter: Size,
+  max_step: Size,
+  job: ProofOnly<Job>,
+) -> List<Seam> {
+  proved require job.heights == heights and job.overlap == overlap and job.has_valid_arguments()
+  proved require min_gutter >= 1 and are_maps_of(ink, header_map, job)
+  claim if succeeds {
+    are_seams(result, ink.width, ink.height)
+      and are_apart(result, ink.height)
+      and make_allowed_pages(result, heights, ink.height)
+  }
+
+  claim if succeeds {
+    every seam in result { is_sound(job, seam) and is_as_counted(job, seam, ink) }
+  }
+
+  claim every rows: List<Size> {
+    if is_division_on(ink, job, rows) {
+      succeeds
+        and ((any row in rows { job.crosses(:detail, row) })
+          or every seam in result { not seam.crosses_ink })
+    }
+  }
+
+  claim never panics except [add_costs]
+
   var candidates =
     list_candidates(ink, header_map, page_height, overlap, min_gutter, max_step, stretches: false)
-  forced = forced_by_mins(candidates, heights, picture.height)
+  forced = forced_by_mins(candidates, heights, ink.height)
   if forced is not :nothing {
     // A stretched step has a shorter one within it that's no worse. So it's no use to search again
     // if each step that was found does more damage than all of the best way.
-    damage = least_damage(candidates, heights, picture.height)
+    damage = least_damage(candidates, heights, ink.height)
     if candidates.any(cut => cut.top < cut.bottom and cut.damage() <= damage) {
       stretched = list_candidates(
         ink,
@@ -266,29 +337,34 @@ fn find_seams(
       )
 
       // Where they avoid no tight cut or backdrop either, longer steps could only save a page.
-      if forced is :harm or least_damage(stretched, heights, picture.height) < damage {
+      if forced is :harm or least_damage(stretched, heights, ink.height) < damage {
         candidates = stretched
       }
     }
   }
 
   prove every rows: List<Size> {
-    if job.is_divided_at(rows) {
-      is_rival(job, rows, rival_at(rows, candidates, ink), candidates)
+    if is_division_on(ink, job, rows) {
+      is_rival(job, rows, rival_at(rows, candidates, ink, header_map, overlap), candidates)
     }
   } by {
-    division_is_a_rival(job, rows, candidates, ink, header_map, min_gutter)
+    division_is_a_rival(job, rows, candidates, ink.barred_harm(), ink, header_map)
   }
 
-  planned = choose_cuts(candidates, heights, picture.height) catch e {
-    fail SplitError.stuck(e.row)
-  }
+  planned = choose_cuts(candidates, heights, ink.height) catch e { fail SplitError.stuck(e.row) }
 
-  cuts = fill_pages(planned, candidates, heights, picture.height, header_map, page_height)
+  cuts = fill_pages(planned, candidates, heights, ink.height, header_map, page_height)
   chosen = seams_of(cuts, ink, header_map, overlap, min_gutter)
   proof seams_fit(cuts, chosen, heights, ink, header_map, overlap, min_gutter)
-  prove every index, seam in chosen { declares_ink(job, seam) and misses_protected(job, seam) } by {
-    seam_declares_ink(job, seam, cuts[index], ink, min_gutter)
+  prove every index, seam in chosen { cuts[index].harm > 0 or not seam.crosses_ink }
+  prove if total_harm(planned) <= 0 {
+    every index, seam in chosen { cuts[index].harm == 0 and not seam.crosses_ink }
+  }
+
+  prove every index, seam in chosen { is_sound(job, seam) and is_as_counted(job, seam, ink) } by {
+    seam_declares(job, :all_ink, seam, cuts[index], ink, min_gutter)
+    seam_declares(job, :detail, seam, cuts[index], ink, min_gutter)
+    seam_declares_nothing_else(job, seam, cuts[index], ink, header_map, min_gutter)
     seam_misses_protected(job, seam, cuts[index], ink, min_gutter)
   }
 
@@ -298,7 +374,7 @@ fn find_seams(
 fn map_ink(picture: Picture, paper: u8, options: Options, job: ProofOnly<Job>) -> InkMap {
   proved require job.picture == picture and job.paper == paper and job.options == options
   proved require job.has_valid_arguments() and not picture.pixels.is_empty()
-  claim shows_ink(result, picture, paper, options.tolerance)
+  claim shows_ink(result, picture, paper, options.tolerance) and counts(result, job, :all_ink)
   claim every rect: Rect {
     if job.protects(rect) { guards(result, rect) }
   }
@@ -324,15 +400,45 @@ fn map_ink(picture: Picture, paper: u8, options: Options, job: ProofOnly<Job>) -
 }
 
 // Whether straight cuts that do no harm can divide the picture.
-fn blank_bands_divide(ink: InkMap, header_map: HeaderMap, heights: [PageHeight]) -> Bool {
+fn blank_bands_divide(
+  ink: InkMap,
+  header_map: HeaderMap,
+  heights: [PageHeight],
+  job: ProofOnly<Job>,
+) -> Bool {
+  proved require job.heights == heights and job.has_valid_arguments()
+  proved require are_maps_of(ink, header_map, job) and counts(ink, job, :all_ink)
+  claim result == any rows: List<Size> { job.is_divided_cleanly_at(rows) }
+  claim never panics except [add_costs]
+
   var clean = List<Cut>()
   for row in 1..ink.height {
+    invariant is_in_order(clean) and every cut in clean {
+      cut.top < row
+        and is_inside(cut, ink.height)
+        and cut.harm == 0
+        and is_plain_at(cut, cut.top, ink, header_map, job.overlap)
+    }
+
+    invariant every above in 1..row {
+      ink.harm_along(above, 0, ink.width) > 0 or any cut in clean { cut.top == above }
+    }
+
     if ink.harm(row, 0, ink.width) == 0 {
       clean.push(header_map.adjust(Cut { top: row, bottom: row }))
     }
   }
 
-  _ = choose_cuts(clean, heights, ink.height) catch _ { return false }
+  prove every rows: List<Size> {
+    if job.is_divided_cleanly_at(rows) {
+      is_rival(job, rows, rival_at(rows, clean, ink, header_map, job.overlap), clean)
+    }
+  } by {
+    division_is_a_rival(job, rows, clean, 1, ink, header_map)
+  }
+
+  _cuts = choose_cuts(clean, heights, ink.height) catch _ { return false }
+  proof harmless_cuts_are_clean(job, _cuts, ink, header_map)
   true
 }
 
@@ -347,7 +453,7 @@ fn list_candidates(
   stretches: Bool,
 ) -> List<Cut> {
   proved require min_gutter >= 1 and header_map.rows() == ink.height
-  claim is_in_order(result) and has_straight_cuts(result, ink)
+  claim is_in_order(result) and has_plain_cuts(result, ink.barred_harm(), ink, header_map, overlap)
   claim every cut in result { is_candidate(cut, ink, header_map, overlap, min_gutter) }
   claim never panics except [add_costs]
 
@@ -363,10 +469,15 @@ fn list_candidates(
     Cut { ..header_map.adjust(with_overlap(cut, overlap)), is_tight: tight_map.is_tight(cut) }
   })
 
-  prove has_straight_cuts(candidates, ink) by {
+  prove has_plain_cuts(candidates, ink.barred_harm(), ink, header_map, overlap) by {
     prove every index, cut in unadjusted {
-      candidates[index].top == cut.top and is_straight(candidates[index], ink)
+      is_plain_at(candidates[index], cut.top, ink, header_map, overlap)
     }
+  }
+
+  prove every cut in candidates {
+    is_candidate(cut, ink, header_map, overlap, min_gutter)
+      and cut.lead == least_lead(cut, header_map, overlap)
   }
 
   candidates.append(ruled_cuts(candidates, ink, header_map, overlap, page_height))

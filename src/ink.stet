@@ -62,6 +62,13 @@ pub spec fn InkMap.is_detail(self, x: Int, y: Int) -> Bool {
   @is_inked(x, y) and not @has(is_backdrop, x, y)
 }
 
+// Whether there are this many rows above row y, and none of them has any detail.
+pub spec fn InkMap.lacks_detail_above(self, y: Int, rows: Int) -> Bool {
+  0 <= rows <= y and every above in y - rows..y {
+    every x in 0..@width { not @is_detail(x, above) }
+  }
+}
+
 // Whether a cut just above this pixel would cross detail.
 pub spec fn InkMap.is_crossed(self, x: Int, y: Int) -> Bool {
   @is_detail(x, y)
@@ -199,15 +206,45 @@ pub fn InkMap.set_aside_backdrop(edit self, detail: InkMap) {
 
   mark_backdrop(detail.marks, edit @marks)
   @has_backdrop = true
+  prove every x: Int, y: Int {
+    before = mark_at(old @marks, @width, @height, x, y)
+    is_set_aside(
+      mark_at(@marks, @width, @height, x, y),
+      before,
+      mark_at(detail.marks, @width, @height, x, y),
+    )
+  }
+
+  prove every x: Int, y: Int { @is_detail(x, y) == detail.is_detail(x, y) }
+  prove every x: Int, y: Int { @is_crossed(x, y) == detail.is_crossed(x, y) }
+  prove every x: Int, y: Int { @has(joins_above, x, y) == detail.has(joins_above, x, y) } by {
+    prove if detail.is_crossed(x, y) { (old self).is_crossed(x, y) }
+  }
+}
+
+// Whether a mark keeps just the detail and the joins that another has too.
+spec fn is_set_aside(mark: u8, before: u8, detail: u8) -> Bool {
+  joins = (before & joins_above) != 0 and (detail & joins_above) != 0
+  ((mark & is_ink) != 0) == ((before & is_ink) != 0)
+    and ((mark & is_tied) != 0) == ((before & is_tied) != 0)
+    and ((mark & is_protected) != 0) == ((before & is_protected) != 0)
+    and ((mark & joins_above) != 0) == joins
+    and ((mark & is_outline) != 0) == ((before & is_outline) != 0 and (detail & joins_above) != 0)
+    and ((mark & is_backdrop) != 0)
+      == ((before & is_backdrop) != 0
+        or ((before & is_ink) != 0 and ((detail & is_ink) == 0 or (detail & is_backdrop) != 0)))
 }
 
 simd fn mark_backdrop(detail: [u8], edit marks: [u8]) {
   require marks.size == detail.size
+  claim every i, mark in marks { is_set_aside(mark, (old marks)[i], detail[i]) }
 
   for i, detail_mark in detail { marks[i] = with_backdrop(marks[i], detail_mark) }
 }
 
 inline fn with_backdrop(mark: u8, detail_mark: u8) -> u8 {
+  claim is_set_aside(result, mark, detail_mark)
+
   kind = if is_detail(detail_mark) { 0 } else { (mark & is_ink) * is_backdrop }
   joins = if (detail_mark & joins_above) != 0 { 0 } else { mark & (joins_above | is_outline) }
   (mark ^ joins) | (joins * (joins_backdrop / joins_above)) | kind
@@ -300,6 +337,9 @@ pub simd fn InkMap.crosses(self, counted: Counted, y: Int) -> Bool {
 // Whether a row has any ink that counts.
 pub simd fn InkMap.row_has(self, counted: Counted, y: Int) -> Bool {
   require 0 <= y < @height
+  claim if counted is :detail {
+    result == any x in 0..@width { @is_detail(x, y) }
+  }
 
   bits = if counted is :detail { is_ink | is_backdrop } else { is_ink }
   @row(y).any(mark => (mark & bits) == is_ink)
@@ -348,6 +388,11 @@ pub fn InkMap.total_backdrops(self, y: Int, edit totals: List<Int>) {
   totals.grow_to(@width + 1, 0)
   var total = 0
   for x, mark in @row(y) {
+    invariant totals.size == @width + 1 and totals[0] == 0 and total == totals[x]
+    invariant every j in 0..=x {
+      every i in 0..=j { 0 <= totals[i] <= totals[j] }
+    }
+
     total = add_costs(total, backdrop_of(mark))
     totals[x + 1] = total
   }

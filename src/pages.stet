@@ -96,7 +96,9 @@ spec fn Page.is_laid_out(self, seams: [Seam], width: Int, height: Int, index: In
 
   has_body
     and if index == 0 {
-      not @starts_in_ink and @has_only_header(none)
+      not @starts_in_ink
+        and @has_only_header(none)
+        and every x: Int, y: Int { not @shows(:overlap, x, y) }
     } else {
       @begins_at(seams[index - 1])
     }
@@ -109,11 +111,11 @@ spec fn Page.has_only_header(self, header: Rect?) -> Bool {
 }
 
 spec fn Page.begins_at(self, seam: Seam) -> Bool {
-  @starts_in_ink == seam.crosses_ink
-    and @has_only_header(seam.header)
-    and every x in 0..min(seam.rows.size, seam.overlap_rows.size) {
-      every y in seam.overlap_rows[x]..seam.rows[x] { @shows(:overlap, x, y) }
-    }
+  @starts_in_ink == seam.crosses_ink and @has_only_header(seam.header) and every x: Int, y: Int {
+    @shows(:overlap, x, y)
+      == (0 <= x < min(seam.rows.size, seam.overlap_rows.size)
+        and seam.overlap_rows[x] <= y < seam.rows[x])
+  }
 }
 
 pub spec fn are_laid_out(pages: [Page], seams: [Seam], width: Int, height: Int) -> Bool {
@@ -154,7 +156,7 @@ pub fn lay_out(width: Size, height: Size, seams: [Seam]) -> List<Page> {
 }
 
 spec fn Seam.is_edge(self, row: Int) -> Bool {
-  @origin == row and @end == row and @header is none and not @crosses_ink
+  @origin == row and @end == row and @header is none and not @crosses_ink and @overlap_rows == @rows
 }
 
 fn edge(width: Size, row: Size) -> Seam {

@@ -14,27 +14,67 @@ spec fn Job.has_ink(self, x: Int, y: Int) -> Bool {
   @picture.has_ink(@paper, @options.tolerance, x, y)
 }
 
-// Whether this page has an inked pixel that touches ink on an earlier page, even by a corner.
-spec fn Job.is_severed(self, laid_out: [Page], page: Int, x: Int, y: Int) -> Bool {
+spec fn Job.is_backdrop(self, x: Int, y: Int) -> Bool {
+  opaque
+
+  claim @options.seek_backdrop or not result
+
+  length = @options.min_backdrop else max((@picture.width + 11) / 12, 2)
+  @options.seek_backdrop
+    and (@picture.is_in_line_across(x, y, length) or @picture.is_in_line_down(x, y, length))
+}
+
+// Whether a pixel is ink of a kind that's counted.
+spec fn Job.has(self, counted: Counted, x: Int, y: Int) -> Bool {
+  @has_ink(x, y) and (counted is :all_ink or not @is_backdrop(x, y))
+}
+
+// Whether each row has no detail, and so is blank as far as headers go.
+spec fn Job.lacks_detail(self) -> [Bool] {
+  range_list(0, @picture.height).map(y => every x in 0..@picture.width { not @has(:detail, x, y) })
+}
+
+// Whether this page has a counted pixel that touches one on an earlier page, even by a corner.
+spec fn Job.is_severed(
+  self,
+  counted: Counted,
+  laid_out: [Page],
+  page: Int,
+  x: Int,
+  y: Int,
+) -> Bool {
   require 0 <= page < laid_out.size
 
-  @has_ink(x, y) and laid_out[page].shows(:body, x, y) and any earlier in laid_out[..page] {
+  @has(counted, x, y) and laid_out[page].shows(:body, x, y) and any earlier in laid_out[..page] {
     any near_x in x - 1..=x + 1 {
       any near_y in y - 1..=y + 1 {
-        @has_ink(near_x, near_y) and earlier.shows(:body, near_x, near_y)
+        @has(counted, near_x, near_y) and earlier.shows(:body, near_x, near_y)
       }
     }
   }
 }
 
-// Whether each page that has severed ink says so, and repeats the rows above it.
-spec fn Job.declares_crossed_ink(self, laid_out: [Page]) -> Bool {
+// Whether each page that has such a pixel says so, and repeats the rows above it.
+spec fn Job.declares_crossed(self, counted: Counted, laid_out: [Page]) -> Bool {
   every index, page in laid_out {
     every x: Int, y: Int {
-      if @is_severed(laid_out, index, x, y) {
+      if @is_severed(counted, laid_out, index, x, y) {
         page.starts_in_ink
           and every above in max(y - @overlap, 0)..y { page.shows(:overlap, x, above) }
       }
+    }
+  }
+}
+
+// Whether each page that starts in ink has severed detail, and the others' overlaps have no detail.
+spec fn Job.declares_nothing_else(self, laid_out: [Page]) -> Bool {
+  every index, page in laid_out {
+    if page.starts_in_ink {
+      any x in 0..@picture.width {
+        any y in 0..@picture.height { @is_severed(:detail, laid_out, index, x, y) }
+      }
+    } else {
+      every x: Int, y: Int { not (page.shows(:overlap, x, y) and @has(:detail, x, y)) }
     }
   }
 }
@@ -71,14 +111,15 @@ spec fn Job.has_valid_arguments(self) -> Bool {
     and every header in @options.headers { header.top < header.bottom <= @picture.height }
 }
 
-// Whether a straight cut above this row parts two inked pixels that touch. One that's in a blank
+// Whether a straight cut above this row parts two counted pixels that touch. One that's in a blank
 // band, or at its edge, doesn't.
-spec fn Job.crosses_ink(self, y: Int) -> Bool {
+spec fn Job.crosses(self, counted: Counted, y: Int) -> Bool {
   spec is_blank = @picture.blank_rows(@paper, @options.tolerance)
   claim if is_blank.get(y - 1) == true or is_blank.get(y) == true { not result }
 
   any x in 0..@picture.width {
-    @has_ink(x, y) and (@has_ink(x - 1, y - 1) or @has_ink(x, y - 1) or @has_ink(x + 1, y - 1))
+    @has(counted, x, y)
+      and (@has(counted, x - 1, y - 1) or @has(counted, x, y - 1) or @has(counted, x + 1, y - 1))
   }
 }
 
@@ -92,10 +133,11 @@ spec fn Job.crosses_protected(self, y: Int) -> Bool {
   }
 }
 
-// The rows of header and overlap on a page that begins with a straight cut above this row.
+// The rows of header and overlap that a page needs if it begins with a straight cut above this row.
+// It can do without a rule.
 spec fn Job.repeated_at(self, y: Int) -> Int {
-  header = header_at(@options.headers, @picture.blank_rows(@paper, @options.tolerance), y)
-  rows_of(header) + if @crosses_ink(y) { min(@overlap, y) } else { 0 }
+  header = header_at(@options.headers, @lacks_detail(), y)
+  rows_of(header) + if @crosses(:detail, y) { min(@overlap, y) } else { 0 }
 }
 
 // Whether straight cuts above these rows miss what's protected, and make pages of allowed heights.
@@ -130,12 +172,13 @@ spec fn Job.is_divided_cleanly_at(self, rows: [Size]) -> Bool {
     result
   }
 
-  @is_divided_at(rows) and every row in rows { not @crosses_ink(row) }
+  @is_divided_at(rows) and every row in rows { not @crosses(:all_ink, row) }
 }
 
-// Whether no two inked pixels that touch are on different pages, and no page says that they are.
-spec fn Job.severs_no_ink(self, laid_out: [Page]) -> Bool {
+// Whether no two counted pixels that touch are on different pages, and no page says that they are.
+spec fn Job.severs_no(self, counted: Counted, laid_out: [Page]) -> Bool {
   every index, page in laid_out {
-    not page.starts_in_ink and every x: Int, y: Int { not @is_severed(laid_out, index, x, y) }
+    not page.starts_in_ink
+      and every x: Int, y: Int { not @is_severed(counted, laid_out, index, x, y) }
   }
 }

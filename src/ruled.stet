@@ -1,7 +1,17 @@
 // Finds the cuts that are just below a table's rules.
 import ./headers { HeaderMap }
 import ./ink { InkMap }
-import ./plan { Cut }
+import ./plan { Cut, is_inside }
+
+// Whether a cut is the same as a harmless straight one, but for its backdrop and its room for some
+// rows that have no detail.
+pub spec fn is_ruled_as(ruled: Cut, cut: Cut, ink: InkMap) -> Bool {
+  rows = ruled.lead - cut.lead
+  cut.top == cut.bottom
+    and cut.harm == 0
+    and (ruled.top, ruled.bottom, ruled.harm, ruled.backdrop) == (cut.top, cut.bottom, 0, 0)
+    and ink.lacks_detail_above(cut.top, rows)
+}
 
 // Returns a ruled cut for each of these that could be one. It counts as crossing no backdrop, and
 // leaves room for the next page to repeat the rule. The planner gets both, so it takes the one
@@ -13,23 +23,41 @@ pub fn ruled_cuts(
   overlap: Size,
   page_height: Size,
 ) -> List<Cut> {
+  proved require header_map.rows() == ink.height
+    and every cut in cuts { is_inside(cut, ink.height) }
+  claim every ruled in result {
+    any cut in cuts { is_ruled_as(ruled, cut, ink) }
+  }
+
+  claim never panics
+
   if not ink.has_backdrop { return [] }
 
   is_spanned = List.filled_by(ink.height, y => ink.is_spanned(y))
-  var ruled = List<Cut>()
+  var found = List<Cut>()
   for cut in cuts {
-    if cut.top < cut.bottom or cut.harm > 0 or cut.backdrop == 0 { continue }
+    invariant every other in found {
+      any plain in cuts { is_ruled_as(other, plain, ink) }
+    }
+
+    if cut.top < cut.bottom or cut.harm != 0 or cut.backdrop == 0 { continue }
     rows = rule_above(cut.top, is_spanned, ink, page_height.ceil_div(100)) else continue
     header_has_rule = header_map.after(cut) is some(header) and is_spanned[header.bottom - 1]
     room = if overlap == 0 or header_has_rule { 0 } else { rows }
-    ruled.push(Cut { ..cut, backdrop: 0, lead: cut.lead + room })
+    ruled = Cut { ..cut, backdrop: 0, lead: cut.lead + room }
+    prove is_ruled_as(ruled, cut, ink)
+    found.push(ruled)
   }
 
-  ruled
+  found
 }
 
 // How many rows there are in the rule that ends just above this row, if there is one.
 fn rule_above(row: Size, is_spanned: [Bool], ink: InkMap, most_rows: Size) -> Size? {
+  proved require row < ink.height and is_spanned.size == ink.height
+  claim if result is some(rows) { ink.lacks_detail_above(row, rows) }
+  claim never panics
+
   if is_spanned[row] { return none }
   top = (try is_spanned[..row].find_last_where(spanned => not spanned)) + 1
   is_rule = 1 <= row - top <= most_rows and every y in top..row { not ink.row_has(:detail, y) }

@@ -26,37 +26,55 @@ pub spec fn follows(rows: [Size], cut: Cut, ink: InkMap, min_gutter: Int) -> Boo
 }
 
 // Whether the overlap begins at `from`, for a seam that's at this x and row.
-pub spec fn is_overlap(from: Int, x: Int, row: Int, cut: Cut, ink: InkMap, overlap: Int) -> Bool {
-  (from == max(row - overlap, 0) and cut.harm > 0) or (from == row and not ink.is_crossed(x, row))
+pub spec fn is_overlap(
+  from: Int,
+  x: Int,
+  row: Int,
+  crosses_ink: Bool,
+  ink: InkMap,
+  overlap: Int,
+  rule: Int,
+) -> Bool {
+  (from == max(row - overlap, 0) and crosses_ink)
+    or (from == row - rule and not ink.is_crossed(x, row))
 }
 
 pub spec fn is_seam_of(seam: Seam, cut: Cut, ink: InkMap, overlap: Int, min_gutter: Int) -> Bool {
+  rule = if cut.harm == 0 { cut.lead - (seam.header?.height else 0) } else { 0 }
   seam.rows.size == ink.width
     and seam.overlap_rows.size == ink.width
     and follows(seam.rows, cut, ink, min_gutter)
-    and (every x, row in seam.rows { is_overlap(seam.overlap_rows[x], x, row, cut, ink, overlap) })
-    and seam.crosses_ink == (cut.harm > 0)
+    and (every x, row in seam.rows {
+      is_overlap(seam.overlap_rows[x], x, row, seam.crosses_ink, ink, overlap, rule)
+    })
+    and seam.crosses_ink == (any x in 0..ink.width { ink.is_crossed(x, seam.rows[x]) })
     and seam.end == cut.bottom
     and seam.origin == cut.top - cut.lead
 }
 
 pub fn seam_of(cut: Cut, header: Rect?, ink: InkMap, overlap: Size, min_gutter: Size) -> Seam {
   proved require min_gutter >= 1 and is_inside(cut, ink.height) and is_priced(cut, ink, min_gutter)
+  proved require cut.harm > 0 or 0 <= cut.lead - (header?.height else 0) <= cut.top
   claim is_seam_of(result, cut, ink, overlap, min_gutter) and result.header == header
   claim never panics except [add_costs]
 
   // If a harmless cut leaves more room than the header needs, that's for a rule.
   rule = if cut.harm == 0 { cut.lead - (header?.height else 0) } else { 0 }
   treads = treads_of(cut, ink, min_gutter)
-  var rows = List<Size>(), overlap_rows = List<Size>()
+  var rows = List<Size>(), overlap_rows = List<Size>(), crosses_ink = false
   for index, tread in treads {
     invariant rows.size == (if index == 0 { 0 } else { treads[index - 1].right })
       and overlap_rows.size == rows.size
-    invariant every x, row in rows { is_overlap(overlap_rows[x], x, row, cut, ink, overlap) }
+    invariant every x, row in rows {
+      is_overlap(overlap_rows[x], x, row, crosses_ink, ink, overlap, rule)
+    }
+
+    invariant crosses_ink == any x in 0..rows.size { ink.is_crossed(x, rows[x]) }
 
     rows.grow_to(tread.right, tread.row)
     overlap_rows.grow_to(tread.right, tread.row - rule)
     if ink.harm(tread.row, tread.left, tread.right) == 0 { continue }
+    crosses_ink = true
 
     // Only the columns whose detail is crossed are repeated, or the rest would show slices of
     // lines.
@@ -67,7 +85,7 @@ pub fn seam_of(cut: Cut, header: Rect?, ink: InkMap, overlap: Size, min_gutter: 
 
       invariant overlap_rows.size == rows.size
       invariant every x, row in rows {
-        is_overlap(overlap_rows[x], x, row, cut, ink, overlap)
+        is_overlap(overlap_rows[x], x, row, crosses_ink, ink, overlap, rule)
           or (x >= max(done, tread.left) and overlap_rows[x] == row)
       }
 
@@ -79,14 +97,7 @@ pub fn seam_of(cut: Cut, header: Rect?, ink: InkMap, overlap: Size, min_gutter: 
     }
   }
 
-  Seam {
-    rows,
-    overlap_rows,
-    crosses_ink: cut.harm > 0,
-    header,
-    end: cut.bottom,
-    origin: cut.origin(),
-  }
+  Seam { rows, overlap_rows, crosses_ink, header, end: cut.bottom, origin: cut.origin() }
 }
 
 // Whether a cut at this row does no more harm than the whole cut's, at each x from left up to

@@ -12,6 +12,7 @@ pub spec fn is_straight(cut: Cut, ink: InkMap) -> Bool {
   cut.top == cut.bottom
     and cut.harm == ink.harm_along(cut.top, 0, ink.width)
     and cut.harm < ink.barred_harm()
+    and cut.backdrop >= 0
 }
 
 // Whether these cuts include a straight one at each row where that isn't forbidden.

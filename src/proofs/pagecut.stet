@@ -2,7 +2,7 @@
 part of pagecut
 
 // Whether a cut is in the picture, doesn't understate its harm, and leaves just the room that the
-// next page needs.
+// next page needs, with or without a rule.
 spec fn is_candidate(
   cut: Cut,
   ink: InkMap,
@@ -10,10 +10,35 @@ spec fn is_candidate(
   overlap: Int,
   min_gutter: Int,
 ) -> Bool {
-  overlap_rows = if cut.harm > 0 { min(overlap, cut.top) } else { 0 }
+  rule = cut.lead - least_lead(cut, header_map, overlap)
   is_inside(cut, ink.height)
     and is_priced(cut, ink, min_gutter)
-    and cut.lead == rows_of(header_map.at(cut.top)) + overlap_rows
+    and cut.backdrop >= 0
+    and (rule == 0
+      or (cut.top == cut.bottom and cut.harm == 0 and ink.lacks_detail_above(cut.top, rule)))
+}
+
+spec fn least_lead(cut: Cut, header_map: HeaderMap, overlap: Int) -> Int {
+  rows_of(header_map.at(cut.top)) + if cut.harm > 0 { min(overlap, cut.top) } else { 0 }
+}
+
+// Whether a cut is the straight one at this row, and leaves no room for a rule.
+spec fn is_plain_at(cut: Cut, row: Int, ink: InkMap, header_map: HeaderMap, overlap: Int) -> Bool {
+  cut.top == row and is_straight(cut, ink) and cut.lead == least_lead(cut, header_map, overlap)
+}
+
+// Whether there's such a cut at each row where the harm is less than a limit.
+spec fn has_plain_cuts(
+  cuts: [Cut],
+  limit: Int,
+  ink: InkMap,
+  header_map: HeaderMap,
+  overlap: Int,
+) -> Bool {
+  every row in 1..ink.height {
+    ink.harm_along(row, 0, ink.width) >= limit
+      or any cut in cuts { is_plain_at(cut, row, ink, header_map, overlap) }
+  }
 }
 
 spec fn is_rect_of(rect: Rect?, header: Header?, width: Int) -> Bool {
@@ -48,6 +73,13 @@ spec fn make_allowed_pages(chosen: [Seam], heights: [PageHeight], rows: Int) -> 
   }
 }
 
+// Whether each page has at least a row of its own all the way across.
+spec fn are_apart(chosen: [Seam], rows: Int) -> Bool {
+  every index, seam in chosen {
+    seam.end < rows and every row in seam.rows { (chosen.get(index - 1)?.end else 0) < row }
+  }
+}
+
 proof fn seams_fit(
   cuts: [Cut],
   chosen: [Seam],
@@ -60,7 +92,7 @@ proof fn seams_fit(
   require heights.size > 0 and divides(cuts, heights, ink.height)
   require every cut in cuts { is_candidate(cut, ink, header_map, overlap, min_gutter) }
   require are_seams_of(chosen, cuts, ink, header_map, overlap, min_gutter)
-  claim are_seams(chosen, ink.width, ink.height)
+  claim are_seams(chosen, ink.width, ink.height) and are_apart(chosen, ink.height)
   claim make_allowed_pages(chosen, heights, ink.height)
 }
 
@@ -70,56 +102,156 @@ spec fn shows_ink(ink: InkMap, picture: Picture, paper: Int, tolerance: Int) -> 
   }
 }
 
-// Whether an inked pixel below a seam touches this inked pixel above it.
-spec fn severs(job: Job, seam: Seam, x: Int, y: Int, near_x: Int, near_y: Int) -> Bool {
+// Whether what the map takes for detail is just the ink that's counted.
+spec fn counts(ink: InkMap, job: Job, counted: Counted) -> Bool {
+  every x: Int, y: Int { ink.is_detail(x, y) == job.has(counted, x, y) }
+}
+
+// Whether the maps are of this job's picture, headers and protected rectangles.
+spec fn are_maps_of(ink: InkMap, header_map: HeaderMap, job: Job) -> Bool {
+  shows_ink(ink, job.picture, job.paper, job.options.tolerance)
+    and (counts(ink, job, :all_ink) or counts(ink, job, :detail))
+    and (every rect: Rect { not job.protects(rect) or guards(ink, rect) })
+    and (every x: Int, y: Int { not ink.is_barred(x, y) or job.crosses_protected(y) })
+    and header_map.rows() == ink.height
+    and every row in 0..ink.height {
+      header_map.at(row) == header_at(job.options.headers, job.lacks_detail(), row)
+    }
+}
+
+// Whether a counted pixel below a seam touches this one above it.
+spec fn severs(
+  job: Job,
+  counted: Counted,
+  seam: Seam,
+  x: Int,
+  y: Int,
+  near_x: Int,
+  near_y: Int,
+) -> Bool {
   require seam.rows.size == job.picture.width
 
-  job.has_ink(x, y)
-    and job.has_ink(near_x, near_y)
+  job.has(counted, x, y)
+    and job.has(counted, near_x, near_y)
     and x - 1 <= near_x <= x + 1
     and y - 1 <= near_y <= y + 1
     and y >= seam.rows[x]
     and near_y < seam.rows[near_x]
 }
 
-spec fn declares_ink(job: Job, seam: Seam) -> Bool {
+spec fn declares(job: Job, counted: Counted, seam: Seam) -> Bool {
   seam.rows.size == job.picture.width
     and seam.overlap_rows.size == seam.rows.size
     and every x: Int, y: Int, near_x: Int, near_y: Int {
-      if severs(job, seam, x, y, near_x, near_y) {
+      if severs(job, counted, seam, x, y, near_x, near_y) {
         seam.crosses_ink and y == seam.rows[x] and seam.overlap_rows[x] == max(y - job.overlap, 0)
       }
     }
 }
 
 // A seam steps only in a gutter, so it can't part two pixels that are side by side.
-proof fn seam_declares_ink(job: Job, seam: Seam, cut: Cut, ink: InkMap, min_gutter: Int) {
-  require min_gutter >= 1 and shows_ink(ink, job.picture, job.paper, job.options.tolerance)
+proof fn seam_declares(
+  job: Job,
+  counted: Counted,
+  seam: Seam,
+  cut: Cut,
+  ink: InkMap,
+  min_gutter: Int,
+) {
+  require min_gutter >= 1 and ink.width == job.picture.width
   require is_seam_of(seam, cut, ink, job.overlap, min_gutter)
-  claim declares_ink(job, seam)
+  claim if counts(ink, job, counted) or counts(ink, job, :all_ink) { declares(job, counted, seam) }
 
+  if not (counts(ink, job, counted) or counts(ink, job, :all_ink)) { return }
   prove every x: Int, y: Int, near_x: Int, near_y: Int {
-    if severs(job, seam, x, y, near_x, near_y) { y == seam.rows[x] and ink.is_crossed(x, y) }
+    if severs(job, counted, seam, x, y, near_x, near_y) {
+      y == seam.rows[x] and ink.is_crossed(x, y)
+    }
   } by {
     // Both pixels are ink within a row of the cut, so neither is in a gutter.
     band = Band { top: cut.top, bottom: cut.bottom, min_gutter }
+    prove ink.is_detail(x, y) and ink.is_detail(near_x, near_y)
     prove not band.is_open(ink, x) and not band.is_open(ink, near_x)
     prove seam.rows[x] == seam.rows[near_x]
   }
 }
 
-proof fn pages_declare_ink(job: Job, chosen: [Seam], laid_out: [Page]) {
+proof fn pages_declare(job: Job, counted: Counted, chosen: [Seam], laid_out: [Page]) {
   spec (width, height) = (job.picture.width, job.picture.height)
 
   require are_seams(chosen, width, height) and are_laid_out(laid_out, chosen, width, height)
-  require every seam in chosen { declares_ink(job, seam) }
 
-  claim job.declares_crossed_ink(laid_out)
+  claim if every seam in chosen { declares(job, counted, seam) } {
+    job.declares_crossed(counted, laid_out)
+  }
 
   prove every page in 0..laid_out.size {
     every earlier in 0..page {
       every x: Int, y: Int {
         if laid_out[earlier].shows(:body, x, y) { 0 <= x < width and y < chosen[page - 1].rows[x] }
+      }
+    }
+  }
+}
+
+// Whether a seam severs detail if it says so, and otherwise repeats none.
+spec fn declares_nothing_else(job: Job, seam: Seam) -> Bool {
+  seam.rows.size == job.picture.width
+    and seam.overlap_rows.size == seam.rows.size
+    and if seam.crosses_ink {
+      any x in 0..seam.rows.size {
+        any near_x in x - 1..=x + 1 {
+          severs(job, :detail, seam, x, seam.rows[x], near_x, seam.rows[x] - 1)
+        }
+      }
+    } else {
+      every x, row in seam.rows {
+        every y in seam.overlap_rows[x]..row { not job.has(:detail, x, y) }
+      }
+    }
+}
+
+proof fn seam_declares_nothing_else(
+  job: Job,
+  seam: Seam,
+  cut: Cut,
+  ink: InkMap,
+  header_map: HeaderMap,
+  min_gutter: Int,
+) {
+  require min_gutter >= 1 and ink.width == job.picture.width
+  require counts(ink, job, :all_ink) or counts(ink, job, :detail)
+  require is_candidate(cut, ink, header_map, job.overlap, min_gutter)
+  require is_seam_of(seam, cut, ink, job.overlap, min_gutter)
+  require is_rect_of(seam.header, header_map.at(cut.top), ink.width)
+  claim if counts(ink, job, :detail) or not seam.crosses_ink { declares_nothing_else(job, seam) }
+
+  band = Band { top: cut.top, bottom: cut.bottom, min_gutter }
+  prove every x, row in seam.rows {
+    every near_x in x - 1..=x + 1 {
+      if ink.is_detail(x, row) and ink.is_detail(near_x, row - 1) { seam.rows[near_x] == row }
+    }
+  } by {
+    prove not band.is_open(ink, x) and not band.is_open(ink, near_x)
+  }
+}
+
+proof fn pages_declare_nothing_else(job: Job, chosen: [Seam], laid_out: [Page]) {
+  spec (width, height) = (job.picture.width, job.picture.height)
+
+  require are_seams(chosen, width, height) and are_laid_out(laid_out, chosen, width, height)
+  require are_apart(chosen, height) and every seam in chosen { declares_nothing_else(job, seam) }
+
+  claim job.declares_nothing_else(laid_out)
+
+  prove every index, seam in chosen {
+    every x, row in seam.rows {
+      every near_x in x - 1..=x + 1 {
+        if severs(job, :detail, seam, x, row, near_x, row - 1) {
+          laid_out[index + 1].shows(:body, x, row)
+            and laid_out[index].shows(:body, near_x, row - 1)
+            and job.is_severed(:detail, laid_out, index + 1, x, row)
+        }
       }
     }
   }
@@ -173,62 +305,126 @@ proof fn seam_misses_protected(job: Job, seam: Seam, cut: Cut, ink: InkMap, min_
   }
 }
 
-// The straight candidates at these rows.
-spec fn rival_at(rows: [Size], candidates: [Cut], ink: InkMap) -> [Cut] {
-  rows.map(row => straight_at(row, candidates, ink))
+// What holds of a seam, whichever ink the map counts.
+spec fn is_sound(job: Job, seam: Seam) -> Bool {
+  declares(job, :detail, seam)
+    and misses_protected(job, seam)
+    and (seam.header is not some(rect) or job.is_header(rect))
 }
 
-spec fn straight_at(row: Int, candidates: [Cut], ink: InkMap) -> Cut {
-  candidates.first_where(cut => cut.top == row and is_straight(cut, ink))
+// What depends on that.
+spec fn is_as_counted(job: Job, seam: Seam, ink: InkMap) -> Bool {
+  (declares(job, :all_ink, seam) or not counts(ink, job, :all_ink))
+    and (declares_nothing_else(job, seam) or (seam.crosses_ink and not counts(ink, job, :detail)))
+}
+
+// The straight candidates at these rows.
+spec fn rival_at(
+  rows: [Size],
+  candidates: [Cut],
+  ink: InkMap,
+  header_map: HeaderMap,
+  overlap: Int,
+) -> [Cut] {
+  rows.map(row => straight_at(row, candidates, ink, header_map, overlap))
+}
+
+spec fn straight_at(
+  row: Int,
+  candidates: [Cut],
+  ink: InkMap,
+  header_map: HeaderMap,
+  overlap: Int,
+) -> Cut {
+  candidates.first_where(cut => is_plain_at(cut, row, ink, header_map, overlap))
     else Cut { top: 0, bottom: 0 }
 }
 
-// Whether the planner has to do as well as these cuts, which are harmless if the rows are clean.
+// Whether the planner has to do as well as these cuts, which are harmless if they cross no detail.
 spec fn is_rival(job: Job, rows: [Size], rival: [Cut], candidates: [Cut]) -> Bool {
   job.heights.size > 0
     and rival.size == rows.size
     and divides(rival, job.heights, job.picture.height)
     and (every cut in rival { is_offered(cut, candidates) })
-    and (total_harm(rival) == 0 or any row in rows { job.crosses_ink(row) })
+    and (total_harm(rival) == 0 or any row in rows { job.crosses(:detail, row) })
+}
+
+// Whether straight cuts at these rows divide the picture, and the map has their right harm.
+spec fn is_division_on(ink: InkMap, job: Job, rows: [Size]) -> Bool {
+  job.is_divided_cleanly_at(rows) or (job.is_divided_at(rows) and counts(ink, job, :detail))
+}
+
+proof fn harm_shows_crossing(job: Job, ink: InkMap, header_map: HeaderMap, row: Int) {
+  require are_maps_of(ink, header_map, job) and 0 < row < ink.height
+  claim (ink.harm_along(row, 0, ink.width) >= ink.barred_harm()) == job.crosses_protected(row)
+  claim job.crosses(:all_ink, row) or not job.crosses(:detail, row)
+  claim every counted: Counted {
+    if counts(ink, job, counted) and not job.crosses_protected(row) {
+      (ink.harm_along(row, 0, ink.width) > 0) == job.crosses(counted, row)
+    }
+  }
+
+  prove every rect: Rect {
+    if job.protects(rect)
+        and rect.width > 0
+        and rect.x < ink.width
+        and rect.y < row < rect.y + rect.height {
+      ink.harm_along(row, 0, ink.width) >= ink.barred_harm()
+    }
+  } by {
+    prove guards(ink, rect) and rect.contains(rect.x, row)
+    prove ink.is_barred(rect.x, row) and ink.harm_at(rect.x, row) == ink.barred_harm()
+  }
 }
 
 proof fn division_is_a_rival(
   job: Job,
   rows: [Size],
   candidates: [Cut],
+  limit: Int,
   ink: InkMap,
   header_map: HeaderMap,
-  min_gutter: Int,
 ) {
-  spec is_blank = job.picture.blank_rows(job.paper, job.options.tolerance)
+  require is_division_on(ink, job, rows) and are_maps_of(ink, header_map, job)
+  require has_plain_cuts(candidates, limit, ink, header_map, job.overlap)
+  require limit == ink.barred_harm() or (limit == 1 and job.is_divided_cleanly_at(rows))
+  claim is_rival(job, rows, rival_at(rows, candidates, ink, header_map, job.overlap), candidates)
 
-  require job.is_divided_at(rows) and shows_ink(ink, job.picture, job.paper, job.options.tolerance)
-  require every x: Int, y: Int {
-    if ink.is_barred(x, y) { job.crosses_protected(y) }
-  }
-
-  require every row in 0..ink.height {
-    header_map.at(row) == header_at(job.options.headers, is_blank, row)
-  }
-
-  require every cut in candidates { is_candidate(cut, ink, header_map, job.overlap, min_gutter) }
-  require has_straight_cuts(candidates, ink)
-
-  claim is_rival(job, rows, rival_at(rows, candidates, ink), candidates)
-
-  rival = rival_at(rows, candidates, ink)
+  rival = rival_at(rows, candidates, ink, header_map, job.overlap)
   prove every page, row in rows {
     cut = rival[page]
     candidates.has(cut)
       and cut.top == row
       and cut.bottom == row
       and cut.lead == job.repeated_at(row)
-      and (cut.harm != 0) == job.crosses_ink(row)
+      and (cut.harm != 0) == job.crosses(:detail, row)
   } by {
     prove 0 < row < ink.height and not job.crosses_protected(row)
-    prove ink.harm_along(row, 0, ink.width) < ink.barred_harm()
-    prove (ink.harm_along(row, 0, ink.width) > 0) == job.crosses_ink(row)
-    found = straight_at(row, candidates, ink)
-    prove candidates.has(found) and found.top == row and is_straight(found, ink)
+    harm_shows_crossing(job, ink, header_map, row)
+    prove (ink.harm_along(row, 0, ink.width) > 0) == job.crosses(:detail, row)
+    prove ink.harm_along(row, 0, ink.width) < limit
+    found = straight_at(row, candidates, ink, header_map, job.overlap)
+    prove candidates.has(found) and is_plain_at(found, row, ink, header_map, job.overlap)
+  }
+}
+
+// Harmless straight cuts are in blank bands, if the map counts all ink.
+proof fn harmless_cuts_are_clean(job: Job, cuts: [Cut], ink: InkMap, header_map: HeaderMap) {
+  require are_maps_of(ink, header_map, job) and counts(ink, job, :all_ink)
+  require job.heights.size > 0 and divides(cuts, job.heights, ink.height)
+  require every cut in cuts {
+    is_inside(cut, ink.height)
+      and cut.harm == 0
+      and is_plain_at(cut, cut.top, ink, header_map, job.overlap)
+  }
+
+  claim job.is_divided_cleanly_at(cuts.map(cut => cut.top))
+
+  prove every cut in cuts {
+    not job.crosses_protected(cut.top)
+      and not job.crosses(:all_ink, cut.top)
+      and cut.lead == job.repeated_at(cut.top)
+  } by {
+    harm_shows_crossing(job, ink, header_map, cut.top)
   }
 }
