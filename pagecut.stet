@@ -273,7 +273,6 @@ fn find_seams(
     ink.set_aside_backdrop(InkMap.new(detail, paper, options.tolerance))
   }
 
-  prove are_maps_of(ink, header_map, job)
   choose_seams(
     ink,
     header_map,

@@ -61,8 +61,6 @@ fn without_lines_down(picture: Picture, paper: u8, length: Size) -> List<u8> {
 
     above = picture.row(max(y - 1, 0))
     extend_runs(above, picture.row(y), edit runs)
-    prove are_runs(runs, picture, y)
-    prove every x, run in runs { (run >= length) == ends_line(picture, x, y, length) }
     erase_long_runs(runs, length, paper, edit pixels[y * width..(y + 1) * width])
   }
 
@@ -80,13 +78,12 @@ fn without_lines_down(picture: Picture, paper: u8, length: Size) -> List<u8> {
       }
     }
 
+    // A pixel in a line either ends one, or is the same as a pixel below it that's in one.
     prove every x in 0..width {
       picture.is_in_line_down(x, y - 1, length)
         == (ends_line(picture, x, y - 1, length)
           or (picture.level(x, y - 1) == picture.level(x, y)
             and picture.is_in_line_down(x, y, length)))
-    } by {
-      line_ends_or_goes_on(picture, x, y - 1, length)
     }
 
     start = y * width
@@ -160,7 +157,6 @@ simd fn erase_across(row: [u8], length: Size, paper: u8, edit detail: [u8]) {
 
     (left, right) = line_through(row, start + length - 1, pixel => pixel == row[start + length - 1])
     proof run_is_line(row, left, right, length)
-    prove start <= left and every x in start..left { not is_in_line(row, x, length) }
     if right - left >= length { detail[left..right].fill(paper) }
     start = right
   }

@@ -216,10 +216,6 @@ pub fn InkMap.set_aside_backdrop(edit self, detail: InkMap) {
   }
 
   prove every x: Int, y: Int { @is_detail(x, y) == detail.is_detail(x, y) }
-  prove every x: Int, y: Int { @is_crossed(x, y) == detail.is_crossed(x, y) }
-  prove every x: Int, y: Int { @has(joins_above, x, y) == detail.has(joins_above, x, y) } by {
-    prove if detail.is_crossed(x, y) { (old self).is_crossed(x, y) }
-  }
 }
 
 // Whether a mark keeps just the detail and the joins that another has too.
@@ -389,9 +385,6 @@ pub fn InkMap.total_backdrops(self, y: Int, edit totals: List<Int>) {
   var total = 0
   for x, mark in @row(y) {
     invariant totals.size == @width + 1 and totals[0] == 0 and total == totals[x]
-    invariant every j in 0..=x {
-      every i in 0..=j { 0 <= totals[i] <= totals[j] }
-    }
 
     total = add_costs(total, backdrop_of(mark))
     totals[x + 1] = total

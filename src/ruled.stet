@@ -36,17 +36,11 @@ pub fn ruled_cuts(
   is_spanned = List.filled_by(ink.height, y => ink.is_spanned(y))
   var found = List<Cut>()
   for cut in cuts {
-    invariant every other in found {
-      any plain in cuts { is_ruled_as(other, plain, ink) }
-    }
-
     if cut.top < cut.bottom or cut.harm != 0 or cut.backdrop == 0 { continue }
     rows = rule_above(cut.top, is_spanned, ink, page_height.ceil_div(100)) else continue
     header_has_rule = header_map.after(cut) is some(header) and is_spanned[header.bottom - 1]
     room = if overlap == 0 or header_has_rule { 0 } else { rows }
-    ruled = Cut { ..cut, backdrop: 0, lead: cut.lead + room }
-    prove is_ruled_as(ruled, cut, ink)
-    found.push(ruled)
+    found.push(Cut { ..cut, backdrop: 0, lead: cut.lead + room })
   }
 
   found

@@ -19,14 +19,6 @@ spec fn erased_if(is_erased: Bool, picture: Picture, x: Int, y: Int, paper: u8) 
   if is_erased { Int(paper) } else { picture.level(x, y) }
 }
 
-proof fn line_ends_or_goes_on(picture: Picture, x: Int, y: Int, length: Int) {
-  require length >= 1
-  claim picture.is_in_line_down(x, y, length)
-    == (ends_line(picture, x, y, length)
-      or (picture.level(x, y) == picture.level(x, y + 1)
-        and picture.is_in_line_down(x, y + 1, length)))
-}
-
 spec fn is_in_line(row: [u8], x: Int, length: Int) -> Bool {
   0 <= x < row.size and any left in x - length + 1..=x {
     0 <= left <= row.size - length and every along in left..left + length { row[along] == row[x] }

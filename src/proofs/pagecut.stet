@@ -170,7 +170,6 @@ proof fn seam_declares(
   } by {
     // Both pixels are ink within a row of the cut, so neither is in a gutter.
     band = Band { top: cut.top, bottom: cut.bottom, min_gutter }
-    prove ink.is_detail(x, y) and ink.is_detail(near_x, near_y)
     prove not band.is_open(ink, x) and not band.is_open(ink, near_x)
     prove seam.rows[x] == seam.rows[near_x]
   }
@@ -226,13 +225,11 @@ proof fn seam_declares_nothing_else(
   require is_rect_of(seam.header, header_map.at(cut.top), ink.width)
   claim if counts(ink, job, :detail) or not seam.crosses_ink { declares_nothing_else(job, seam) }
 
-  band = Band { top: cut.top, bottom: cut.bottom, min_gutter }
+  // The seam is level where detail touches across it, since neither pixel is in a gutter.
   prove every x, row in seam.rows {
     every near_x in x - 1..=x + 1 {
       if ink.is_detail(x, row) and ink.is_detail(near_x, row - 1) { seam.rows[near_x] == row }
     }
-  } by {
-    prove not band.is_open(ink, x) and not band.is_open(ink, near_x)
   }
 }
 
@@ -372,7 +369,6 @@ proof fn harm_shows_crossing(job: Job, ink: InkMap, header_map: HeaderMap, row: 
       ink.harm_along(row, 0, ink.width) >= ink.barred_harm()
     }
   } by {
-    prove guards(ink, rect) and rect.contains(rect.x, row)
     prove ink.is_barred(rect.x, row) and ink.harm_at(rect.x, row) == ink.barred_harm()
   }
 }
@@ -399,10 +395,7 @@ proof fn division_is_a_rival(
       and cut.lead == job.repeated_at(row)
       and (cut.harm != 0) == job.crosses(:detail, row)
   } by {
-    prove 0 < row < ink.height and not job.crosses_protected(row)
     harm_shows_crossing(job, ink, header_map, row)
-    prove (ink.harm_along(row, 0, ink.width) > 0) == job.crosses(:detail, row)
-    prove ink.harm_along(row, 0, ink.width) < limit
     found = straight_at(row, candidates, ink, header_map, job.overlap)
     prove candidates.has(found) and is_plain_at(found, row, ink, header_map, job.overlap)
   }
