@@ -55,6 +55,8 @@ test "neither the picture's edge nor a protected gap is a clean cut" {
 
 // Whether a cut that crosses this much backdrop is tight, beside a sidebar.
 fn is_tight_by_sidebar(drawing: Str, top: Size, bottom: Size, backdrop: Int) -> Bool {
+  require top <= bottom < drawing.words().count()
+
   picture = sketch(drawing.words().map(row => "+.{row}").join(" "))
   var ink = InkMap.new(picture, 255, 16)
   ink.set_aside_backdrop(InkMap.new(without_backdrop(picture, 255, picture.height), 255, 16))
