@@ -1,5 +1,5 @@
-// Splits pictures of a realistic size, checks the pages, and prints how long each took, without
-// and with seek_backdrop.
+// Splits pictures of a realistic size, checks the pages, and prints how long each took. Those with
+// backdrop get seek_backdrop. With the argument `both`, each is split without it and with it.
 import pagecut { Options, Page, PageHeight, Picture, split }
 import random { Rng }
 
@@ -77,9 +77,11 @@ fn timed(name: Str, picture: Picture, heights: [PageHeight], crossed: Crossed) {
   background: u8? = if crossed is :nothing { none } else { 255 }
   var times = List<Text>()
   for seek_backdrop in [false, true] {
+    if Env.args().is_empty() and seek_backdrop != (crossed is :backdrop) { continue }
     start = Clock.monotonic()
     pages = split(picture, heights, Options { background, seek_backdrop })
-    times.push("{pages.size} pages in {Clock.monotonic() - start}")
+    setting = if seek_backdrop { " with seek_backdrop" } else { "" }
+    times.push("{pages.size} pages in {Clock.monotonic() - start}{setting}")
 
     is_clean = crossed is :nothing or (crossed is :backdrop and seek_backdrop)
     if pages.sum(body_area) != width * height { panic("the bodies don't add up to the picture") }
@@ -89,7 +91,7 @@ fn timed(name: Str, picture: Picture, heights: [PageHeight], crossed: Crossed) {
     }
   }
 
-  Console.print("{name}: {times.join(", and with seek_backdrop ")}")
+  Console.print("{name}: {times.join(", and ")}")
 }
 
 fn body_area(page: Page) -> Int {
