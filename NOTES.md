@@ -1,7 +1,10 @@
 # Notes
 
 ## Open questions about the spec
-None.
+1. Which gives way, the order of choices or the limit of about twice the time? They clash for
+   staggered columns inside a ruled border, if a `min` forces more backdrop. Stretched steps might
+   then cross less, and the search for them took five times as long as the call does with
+   `seek_backdrop` off (3.4 s against 0.6 s, for 100 million pixels). The order wins for now.
 
 ## Rules that must always hold
 1. Nothing is lost or printed twice: apart from declared overlaps and headers, every pixel is on
@@ -41,7 +44,7 @@ None.
   and leave room for the next page's header and overlap. They needn't leave room for a rule.
 - A cut steps only in a gutter that has no ink and nothing protected, from `min_gutter` rows above
   the cut to `min_gutter` rows below it. It never steps if a straight cut within the same rows would
-  do as little harm.
+  cross as little, counting what a ruled cut does cross.
 - A step is as short as it can be, unless the pages' `min`s would then force more detail or
   backdrop to be crossed, more tight cuts or a refusal. Then it may be stretched, so long as each of
   its ends suits some column better than the other end does. It isn't stretched just to save a page,

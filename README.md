@@ -45,7 +45,7 @@ on pages that you can read: `stet build demo/main.stet -o tmp/demo && tmp/demo`.
 | `estimate_background(picture)` | Returns the paper's brightness, which may be dark. |
 
 A region's `kind` is `body`, `overlap` or `header`, and all three count toward the page's `height`.
-A page's `starts_in_ink` says whether the cut above it crossed ink.
+A page's `starts_in_ink` says whether the cut above it crossed ink, other than backdrop.
 
 `split` fails with `no_heights`, `bad_height(index)` or `bad_header(index)` for a bad argument. It
 fails with `stuck(row)` if it finds no pages that fit, as when a protected rectangle is taller than
@@ -63,6 +63,8 @@ may help.
 | `overlap` | page / 50 | The rows that are repeated where a cut crosses ink. |
 | `min_gutter` | width / 80 | The least blank space between two columns. |
 | `max_step` | page / 8, at most the width | The most rows between a cut's highest and lowest parts. 0 keeps cuts straight. |
+| `seek_backdrop` | false | Cuts through borders and panels get no usual overlap, and tables are cut at their rules. See below. |
+| `min_backdrop` | width / 12 | The shortest line that's backdrop. It's at least 2. |
 
 There's one background for the whole picture. Full-width blocks that cover most of it can be taken
 for the paper, and then they get cut without warning. Giving `background` prevents that.
@@ -106,9 +108,71 @@ the heights vary. Heights that are left over cost nothing, unless the search is 
 that will hold a tall figure whole, or avoid a tight cut beside one. So don't list thousands if
 there may be such a figure.
 
+## Ruled tables and colored panels
+A table's border or a dark panel is ink, so a cut between its lines gets an overlap, and may repeat
+some text. `seek_backdrop` prevents that.
+
+```stet
+import local/pagecut { Options, PageHeight, Picture }
+
+fn main() {
+  // A table with a border, a rule every 70 rows, and a line of text between each two rules.
+  pixels = List.filled_by(600 * 1900, i => {
+    (x, y) = (i % 600, i / 600)
+    is_line = x == 50 or x == 549 or (y % 70 < 2 and 50 <= x < 550)
+    is_text = 30 <= y % 70 < 42 and 150 <= x < 500 and x % 4 == 0
+    u8(if is_line or is_text { 0 } else { 255 })
+  })
+
+  options = Options { seek_backdrop: true }
+  for page in pagecut.split(Picture(600, 1900, pixels), [PageHeight { max: 1000 }], options) {
+    for region in page.regions {
+      Console.print("{region.kind}: {region.source.height} rows from row {region.source.y}")
+    }
+  }
+}
+```
+The first page ends with a rule, and the second begins with the same one:
+```text
+body: 982 rows from row 0
+overlap: 2 rows from row 980
+body: 918 rows from row 982
+```
+Ink is *backdrop* if it's in an unbroken horizontal or vertical line of at least `min_backdrop`
+pixels of exactly its brightness. Other ink is *detail*, as all of it is with the option off. A cut
+crosses detail where it parts two pixels of detail that touch, and crosses backdrop where it parts
+any other ink. Only crossing detail gives `starts_in_ink` and the usual overlap.
+
+A row is *spanned* if it has an unbroken line of ink at least half as wide as the picture. A *rule*
+is one to S spanned rows with no detail, between two rows that aren't spanned. A *ruled cut* is
+straight, just below a rule, and crosses backdrop. The next page repeats the rule as one full-width
+overlap, below any header, unless `overlap` is 0 or it repeats a header whose last row is spanned.
+If there's no room for the rule, the cut may be made without it, but then it isn't a ruled cut.
+
+If blank bands alone can divide the picture, no ink of either kind is crossed. Within that, it wants
+the least detail crossed, the fewest tight cuts, the least backdrop crossed, the fewest pages, and
+then the rest as above. A ruled cut counts as crossing no backdrop.
+- A cut that crosses backdrop is also tight if it would be with detail as the only ink.
+- A cut moves down to fill its page only where it's no worse for detail, tightness or backdrop, and
+  keeps the promise about blank bands.
+- A step still needs a gutter with no ink of either kind, so none is made inside a panel.
+- For headers, a row with no detail is blank. So `find_headers`, given the option, finds one beside
+  a sidebar or inside a border.
+
+Its limits:
+- A noisy scan has little backdrop, since few of its lines are of exactly one brightness.
+- A barcode or a solid figure is backdrop, and can be cut without warning unless it's `protected`.
+  So can a letter whose strokes are `min_backdrop` long.
+- A table that's narrow, or has shaded rows, may have no rules. It's still cut between its lines of
+  text, but isn't closed.
+- A large picture takes up to about twice as long, and needs room for two more copies of itself.
+  The search with longer steps also runs where a `min` forces more backdrop, so staggered columns
+  inside a ruled border can then take five times as long. Left-over heights also take time while
+  the search is hoping for a ruled cut.
+
 ## What's proved and what's tested
 **Proved** of `split`, for every picture and all options. The claims are at the top of `split`, and
-src/promises.stet defines their words.
+src/promises.stet defines their words, with backdrop and detail as they're given above.
 - Each pixel of the picture is in exactly one `body` region, and no body has anything outside it.
 - No page is taller than its `max`, only the last is shorter than its `min`, and each region,
   including a header or an overlap, is within its page's height.
@@ -116,12 +180,14 @@ src/promises.stet defines their words.
   then it returns pages, and no two inked pixels that touch are on different ones. That holds even
   if it chooses stepped cuts. Only cuts that miss the protected rectangles and the caller's headers
   count, and a repeated header counts toward a page's height.
-- A page whose ink touches ink on an earlier page has `starts_in_ink`, and repeats the `overlap`
-  rows above each such pixel.
+- If straight cuts that cross no detail can divide the picture in that way, then it returns pages,
+  and no two pixels of detail that touch are on different ones.
+- A page has `starts_in_ink` exactly when its detail touches detail on an earlier page. It then
+  repeats the `overlap` rows above each such pixel. No other page has any detail in an overlap.
 - Each protected rectangle, and each of the caller's headers, is whole on one page. A `header`
   region is all of one of the caller's headers, at the top of its page.
 - It fails on a bad height or header. Otherwise it can only fail with `stuck`, and doesn't if
-  straight cuts could divide the picture, with room for their headers and overlaps.
+  straight cuts could divide the picture, with room for their headers and the usual overlaps.
 - It always ends. It never panics, unless memory runs out or a total of costs overflows 64 bits in
   `add_costs`. By a calculation that isn't proved, an overflow takes a picture with more than a
   hundred million pixels along one side.
@@ -130,12 +196,15 @@ It's also proved that `estimate_background` and `find_headers` never panic, and 
 the tops and bottoms of the headers that were found.
 
 Two of the stages of `split` have claims of their own, about the places that were found for cuts:
-- No way to divide the picture at those places crosses less ink than the one that's planned, or as
-  little with fewer tight cuts. If there's any way, one is planned.
-- Filling the pages then adds no page, and makes no cut cross more ink or become tight. It leaves no
-  cut more than a fifth of a page above a straight place that it could take instead, headers aside.
+- No way to divide the picture at those places crosses less detail than the one that's planned, or
+  as little with fewer tight cuts, or as little of both with less backdrop. If there's any way, one
+  is planned.
+- Filling the pages then adds no page, and makes no cut cross more detail or backdrop, or become
+  tight. It leaves no cut more than a fifth of a page above a straight place that it could take
+  instead, headers aside.
 
-Which cuts are tight, and where a header holds a cut back, are only tested.
+Which cuts are tight or ruled, how much backdrop each crosses, and where a header holds a cut back,
+are only tested.
 
 **Where the proofs stop.** "Ink" is whatever is further than the tolerance from the background that
 was given or estimated. So if the estimate is wrong, the promises hold for the wrong ink. They take
@@ -144,16 +213,21 @@ the default overlap from the code too, and they rely on the standard library's o
 **Only tested:**
 - Pixel by pixel on random pictures, with light, dark and gray paper, and with options given or left
   out: a page has the header that it should; regions line up, and aren't drawn over each other; a
-  page has `starts_in_ink` and an overlap only if ink was crossed; and `render` draws just the
-  regions. The proved rules about pages are tried there too.
+  page without `starts_in_ink` repeats the rule above it if there's room, and has no other overlap;
+  and `render` draws just the regions. The proved rules about pages are tried there too.
 - Against exhaustive searches: the steps that are worth taking are all found, and the planned cuts
   are the best of those in the order given above. If clean cuts, straight or stepped, can divide the
   picture, no ink is crossed and there are as few tight cuts as can be. No cut in the pages that are
-  returned could be more than a fifth of a page lower, headers aside.
+  returned could be more than a fifth of a page lower, headers aside. With `seek_backdrop`, no
+  division is better for detail, tight cuts and backdrop, though where headers are given it's only
+  compared with straight ones.
+- With `seek_backdrop` off, 1,200 random calls give the answers that they did before there was such
+  an option.
 - On random receipts, each item is on the same page as its accent and its price.
 - Mostly by example: the estimate of the background, what `find_headers` finds, the options'
   defaults, and which row or index a failure names.
-- The time that large pictures take is only measured, by test/large.stet.
+- The time that large pictures take is only measured, by test/large.stet. slow/compare.sh times
+  them without and with `seek_backdrop`.
 
 None of the rules rests on a check at run time. But `render` checks its indexes as it runs, and may
 panic or draw the wrong pixels if it's given a page of some other picture.
