@@ -1,15 +1,12 @@
 # Notes
 
 ## Open questions about the spec
-1. Which gives way, the order of choices or the limit of about twice the time? They clash for
-   staggered columns inside a ruled border, if a `min` forces more backdrop. Stretched steps might
-   then cross less, and the search for them took five times as long as the call does with
-   `seek_backdrop` off (3.4 s against 0.6 s, for 100 million pixels). The order wins for now.
+None.
 
 ## Rules that must always hold
 1. Nothing is lost or printed twice: apart from declared overlaps and headers, every pixel is on
    exactly one page.
-2. No page is taller than its height, counting its overlap and its header.
+2. No page is taller than its height, counting its overlap, its header and the gap below that.
 3. If straight blank bands alone can divide my picture within the allowed page lengths, no cut
    passes through ink, be it detail or backdrop.
 4. A rectangle that I protected is whole on one page.
@@ -24,6 +21,10 @@
 11. Headers aside, a page repeats detail only if it has `starts_in_ink`, and it has that exactly
     when detail was crossed.
 12. With `seek_backdrop` off, every answer is as it was before there was such an option.
+13. Nothing is drawn in the gap below a repeated header, and the parts of the page below it still
+    line up as they do in my picture.
+14. With `header_gap` left out or 0, or with no headers given, every answer is as it was before
+    there was such an option.
 
 ## Other rules that a user would notice
 - A cut crosses ink where it parts two inked pixels that touch, even by a corner. So one blank row
@@ -35,13 +36,14 @@
   most of the picture, with side margins of less than about a fortieth of its width, are taken for
   the paper.
 - A page has a greatest height and, optionally, a least. The last page may be as short as it likes.
-- A header is repeated only if the caller passes it in. It counts toward its page's height, also in
-  rule 3, and is never dropped to make room.
+- A header is repeated only if the caller passes it in. It and its gap count toward the page's `min`
+  and `max`, also in rule 3. Neither is dropped or shrunk to make room, so a gap can move a cut,
+  crowd out a repeated rule or get the picture refused.
 - A protected rectangle that can't fit, with any overlap that its page needs, fails the call. The
   overlap never shrinks by itself.
 - An overlap may show part of a protected rectangle that's whole on the page before.
 - Rules 3, 6 and 10 only count cuts that miss the protected rectangles and the caller's headers,
-  and leave room for the next page's header and overlap. They needn't leave room for a rule.
+  and leave room for the next page's header, gap and overlap. They needn't leave room for a rule.
 - A cut steps only in a gutter that has no ink and nothing protected, from `min_gutter` rows above
   the cut to `min_gutter` rows below it. It never steps if a straight cut within the same rows would
   cross as little, counting what a ruled cut does cross.
@@ -60,7 +62,7 @@
 - An overlap covers only the columns whose detail was crossed, unless it's a rule. Only a gutter
   with no ink of either kind parts two columns, so all that's on one panel is one column. Room for
   the overlap is left above the cut's highest part, so a page that follows a stepped cut may begin
-  with a few empty rows.
+  with a few empty rows. Any `header_gap` is added to those.
 - Each inked pixel just below a cut counts once: as detail if it's detail and touches detail above
   the cut, and otherwise as backdrop if it touches any ink there.
 - A rule needs a row of the picture on each side, so a line along the top edge isn't one. A ruled
@@ -78,4 +80,6 @@
   or whose last occurrence has nothing below it. It finds nothing beside a sidebar or inside a
   table's border, where no row is blank, unless `seek_backdrop` is on. Then the backdrop in a
   header's rows has to recur with it, but is ignored in telling a header from a dashed rule.
+- With `seek_backdrop`, the order of choices comes before time, even where keeping to it takes more
+  than twice as long.
 - A picture with no pixels has no pages. Blank rows are never dropped, so a page can be all blank.
