@@ -1,6 +1,6 @@
 // Tries the rules in NOTES.md on random pictures. The checks go pixel by pixel, and use nothing of
 // the package's but its answers.
-import pagecut { BackdropLength, Header, Options, Page, PageHeight, Picture, Rect }
+import pagecut { BackdropLength, Header, Options, Page, PageHeight, Picture, Rect, WrongSize }
 import pagecut { estimate_background, find_headers, render, split }
 import random { Rng }
 
@@ -868,14 +868,12 @@ test "no division has less detail, or then tight cuts, backdrop or pages" (seed:
 }
 
 // A hash of all that's returned for the jobs of some seeds.
-fn digest_of_answers(seeds: Int) -> Int {
+fn digest_of_answers(seeds: Int, jobs_of: fn(edit Rng) -> List<Job> fails WrongSize) -> Int {
   var digest = 0
   for seed in 0..seeds {
     var rng = random.new(u64(seed))
-    jobs = [small_job(edit rng), ordinary_job(edit rng), tight_job(edit rng), lined_job(edit rng)]
-    for job in jobs {
-      answer = "{split(job.picture, job.heights, job.options)}" catch e { "{e}" }
-      for byte in "{answer}{find_headers(job.picture, job.options)}".bytes {
+    for job in jobs_of(edit rng) {
+      for byte in "{job.answer()}{find_headers(job.picture, job.options)}".bytes {
         digest = (digest * 257 + byte) % 1_000_000_007
       }
     }
@@ -884,7 +882,29 @@ fn digest_of_answers(seeds: Int) -> Int {
   digest
 }
 
+fn Job.answer(self) -> Text {
+  "{split(@picture, @heights, @options)}" catch e { "{e}" }
+}
+
+fn plain_jobs(edit rng: Rng) -> List<Job> {
+  [small_job(edit rng), ordinary_job(edit rng), tight_job(edit rng), lined_job(edit rng)]
+}
+
+fn backdrop_jobs(edit rng: Rng) -> List<Job> {
+  [
+    table_job(edit rng),
+    table_job(edit rng),
+    small_job(edit rng).seeking_backdrop(2),
+    lined_job(edit rng).seeking_backdrop(2 + rng.below(30)),
+  ]
+}
+
 // The digest was taken before there was a seek_backdrop.
 test "without seek_backdrop, the answers are as they always were" {
-  expect digest_of_answers(300) == 941_219_106
+  expect digest_of_answers(300, plain_jobs) == 941_219_106
+}
+
+// The digest was taken before there was a header_gap.
+test "with seek_backdrop, the answers are as they always were" {
+  expect digest_of_answers(300, backdrop_jobs) == 247_278_523
 }
