@@ -5,7 +5,7 @@
 // would stop that, but a long picture's first cuts would then never move to a wider band at all.
 import ./costs { add_costs }
 import ./headers { HeaderMap }
-import ./pictures { most_pixels }
+import ./pictures { most_lead, most_pixels }
 import ./plan { Cut, PageHeight, are_candidates, cut_above, divides, is_no_worse, total_harm }
 
 // A cut, with the ones on either side of it and the heights of the two pages between them.
@@ -113,7 +113,7 @@ fn Slot.lower_place(self, candidates: [Cut], header_map: HeaderMap, leeway: Size
 
   proved require rows <= most_pixels and are_candidates(candidates, rows)
   proved require @upper.top <= @cut.top < @lower.top and @cut.top < rows
-  proved require 0 <= @upper.lead <= 2 * rows
+  proved require 0 <= @upper.lead <= most_lead
   claim if result is some(place) {
     candidates.has(place) and @cut.top < place.top < @lower.top and @allows(place)
   }

@@ -1,5 +1,5 @@
 // Turns the cuts that were chosen into pages.
-import ./pictures { Rect, most_pixels }
+import ./pictures { Rect, most_lead, most_pixels }
 
 // To print a page, draw each of its regions on blank paper.
 pub data Page {
@@ -49,7 +49,7 @@ pub spec fn Page.holds_its_regions(self) -> Bool {
 pub spec fn Seam.is_valid(self, width: Int) -> Bool {
   @rows.size == width
     and @overlap_rows.size == width
-    and @origin >= -2 * most_pixels
+    and @origin >= -most_lead
     and @end <= most_pixels
     and every x in 0..width {
       @origin + (@header?.height else 0) <= @overlap_rows[x] <= @rows[x] <= @end
@@ -211,7 +211,7 @@ spec fn is_between(
 // The rectangles that fill the space between two outlines, each of which has a row for every x.
 fn regions_between(kind: RegionKind, upper: [Size], lower: [Size], origin: Int) -> List<Region> {
   require upper.size == lower.size
-  proved require origin >= -2 * most_pixels
+  proved require origin >= -most_lead
   proved require every x in 0..upper.size { upper[x] <= lower[x] }
   claim every x: Int, y: Int {
     result.any(region => region.source.contains(x, y))

@@ -1,6 +1,6 @@
 // Chooses all the cuts together, as the cheapest route from the top of the picture to its bottom.
 import ./costs { add_costs }
-import ./pictures { most_pixels }
+import ./pictures { most_lead, most_pixels }
 import ./range_min { RangeMin, lesser }
 
 part proofs/plan
@@ -57,7 +57,7 @@ pub spec fn divides(cuts: [Cut], heights: [PageHeight], rows: Int) -> Bool {
 }
 
 pub spec fn is_inside(cut: Cut, rows: Int) -> Bool {
-  0 < cut.top <= cut.bottom < rows and 0 <= cut.lead <= 2 * rows
+  0 < cut.top <= cut.bottom < rows and 0 <= cut.lead <= most_lead
 }
 
 // Whether one of the candidates is in the same place as a cut, and is no worse.
@@ -121,6 +121,27 @@ fn Cost.damage(self) -> (Int, Int, Int) { (@harm, @tight_cuts, @backdrop) }
 data Route { cost: Cost, cut: Int }
 
 Route is Ordered
+
+// Gives each cut's origin a slot, in order. A lead may be far taller than the picture, so a row
+// that's above the picture has a slot only if it's an origin.
+type Origins { outside: List<Int> }
+  claim @outside.is_sorted()
+
+fn Origins.new(cuts: [Cut]) -> Origins {
+  proved require are_in_range(cuts)
+  claim every cut in cuts { cut.origin() >= 0 or result.outside.has(cut.origin()) }
+  claim never panics
+
+  var outside = cuts.map(cut => cut.origin()).filter(origin => origin < 0)
+  outside.sort()
+  outside.dedup()
+  Origins { outside }
+}
+
+// A row's slot, or the next one if it has none.
+fn Origins.slot(self, row: Int) -> Int {
+  if row < 0 { @outside.partition_point(origin => origin < row) } else { @outside.size + row }
+}
 
 // The cuts that one more page can end at.
 type Stage {
@@ -274,8 +295,8 @@ fn advance(
   }
 
   // This has the routes to the cuts that are wholly above the current one, filed by their origins.
-  shift = cuts.map(cut => cut.lead).max() else 0
-  var above = RangeMin<Route>.new(cuts[cuts.size - 1].top + shift + 1), passed = 0
+  origins = Origins.new(cuts)
+  var above = RangeMin<Route>.new(origins.slot(cuts[cuts.size - 1].top) + 1), passed = 0
   for index, cut in cuts {
     invariant is_stage(cuts, costs, stage.costs, stage.previous, height, repeats, page)
     invariant misses_nothing(cuts, costs, stage.costs, height, repeats, index)
@@ -295,7 +316,7 @@ fn advance(
       repeats,
       by_bottom[..passed],
       above.slots(),
-      shift,
+      origins,
     )
 
     while cuts[by_bottom[passed]].bottom < cut.top {
@@ -308,7 +329,7 @@ fn advance(
         repeats,
         by_bottom[..passed],
         above.slots(),
-        shift,
+        origins,
       )
       decreases cuts.size - passed
 
@@ -316,15 +337,16 @@ fn advance(
       passed += 1
       cost =
         (if repeats { lesser(costs[from], stage.costs[from]) } else { costs[from] }) else continue
-      above.offer(cuts[from].origin() + shift, Route { cost, cut: from })
+      above.offer(origins.slot(cuts[from].origin()), Route { cost, cut: from })
     }
 
     prove every from in 0..cuts.size {
       if cuts[from].bottom < cut.top { by_bottom[..passed].has(from) }
     }
 
-    end = cut.bottom + shift
-    route = above.least(end - height.max, end - height.min) else continue
+    first = origins.slot(cut.bottom - height.max)
+    last = origins.slot(cut.bottom - height.min + 1) - 1
+    route = above.least(first, last) else continue
     stage.costs[index] = route.cost.plus(cut)
     stage.previous[index] = route.cut
   }

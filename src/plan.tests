@@ -36,6 +36,15 @@ test "backdrop is worth any number of pages, but no tight cut" {
   expect rows_chosen([heavy, Cut { ..light, is_tight: true }], heights, 9) == [4]
 }
 
+test "a lead that's far taller than the picture counts toward its page, and takes no memory" {
+  huge = 1 << 56
+  cuts = [Cut { ..straight(2), lead: huge }, straight(3), Cut { ..straight(6), lead: huge }]
+  exactly = PageHeight { min: huge + 4, max: huge + 4 }
+  expect rows_chosen(cuts, [PageHeight { max: 2 }, exactly], 10) == [2, 6]
+  expect rows_chosen(cuts, [PageHeight { max: 2 }, exactly], 11) fails Stuck { row: 6 }
+  expect rows_chosen(cuts, [PageHeight { max: 4 }], 7) == [3]
+}
+
 test "a failure says how far the pages got" {
   expect rows_chosen([straight(4), straight(15)], [PageHeight { max: 5 }], 20) fails Stuck {
     row: 4,
@@ -87,6 +96,16 @@ fn score(cuts: [Cut], heights: [PageHeight], rows: Int) -> List<Int>? {
   [harm, tight_cuts, backdrop, cuts.size, stepping, waste, -cuts.sum(cut => cut.top)]
 }
 
+fn expect_best(cuts: [Cut], heights: [PageHeight], rows: Size) {
+  var choices: List<List<Cut>> = [[]]
+  for cut in cuts { choices.append(choices.map(choice => choice + [cut])) }
+  if choices.filter_map(choice => score(choice, heights, rows)).min() is some(best) {
+    expect score(choose_cuts(cuts, heights, rows), heights, rows) == best
+  } else {
+    expect choose_cuts(cuts, heights, rows) fails Stuck { .. }
+  }
+}
+
 test "no other choice of cuts is better" (seed: u64) {
   var rng = random.new(seed)
   rows = 4 + rng.below(12)
@@ -110,11 +129,14 @@ test "no other choice of cuts is better" (seed: u64) {
     PageHeight { min: least, max: least + rng.below(7) }
   })
 
-  var choices: List<List<Cut>> = [[]]
-  for cut in cuts { choices.append(choices.map(choice => choice + [cut])) }
-  if choices.filter_map(choice => score(choice, heights, rows)).min() is some(best) {
-    expect score(choose_cuts(cuts, heights, rows), heights, rows) == best
-  } else {
-    expect choose_cuts(cuts, heights, rows) fails Stuck { .. }
-  }
+  expect_best(cuts, heights, rows)
+
+  // The same, where some of the leads and heights are taller, even by far more than the picture.
+  extra = [1 + rng.below(30), 1 << 56][rng.below(2)]
+  taller = heights.map(height => {
+    raised = rng.below(3)
+    PageHeight { min: height.min + raised / 2 * extra, max: height.max + min(raised, 1) * extra }
+  })
+
+  expect_best(cuts.map(cut => Cut { ..cut, lead: cut.lead + rng.below(2) * extra }), taller, rows)
 }

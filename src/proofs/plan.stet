@@ -3,7 +3,7 @@ part of plan
 
 spec fn are_in_range(cuts: [Cut]) -> Bool {
   every cut in cuts {
-    cut.top <= cut.bottom <= most_pixels and 0 <= cut.lead <= 2 * most_pixels
+    cut.top <= cut.bottom <= most_pixels and 0 <= cut.lead <= most_lead
   }
 }
 
@@ -84,7 +84,7 @@ spec fn are_filed(
   repeats: Bool,
   passed: [Int],
   slots: [Route?],
-  shift: Int,
+  origins: Origins,
 ) -> Bool {
   require costs.size == cuts.size, reached.size == cuts.size
   require every from in passed { 0 <= from < cuts.size }
@@ -92,13 +92,13 @@ spec fn are_filed(
   has_only_those = every slot, held in slots {
     if held is some(route) {
       passed.has(route.cut)
-        and slot == cuts[route.cut].top - cuts[route.cut].lead + shift
+        and slot == origins.slot(cuts[route.cut].origin())
         and start_cost(costs, reached, repeats, route.cut) == route.cost
     }
   }
 
   has_only_those and every from in passed {
-    slot = cuts[from].top - cuts[from].lead + shift
+    slot = origins.slot(cuts[from].origin())
     if start_cost(costs, reached, repeats, from) is some(start) {
       0 <= slot < slots.size and is_within(slots[slot], start.damage())
     }
