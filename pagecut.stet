@@ -44,6 +44,8 @@ pub data Options {
   protected: List<Rect> = [],
   // Each is kept whole, and printed again on the pages that begin among the rows that it heads.
   headers: List<Header> = [],
+  // The empty rows to leave below a header that's repeated. They count toward the page's height.
+  header_gap: Size = 0,
   // Whether cuts favor the places just above what find_headers finds. That alone repeats nothing.
   seek_headers: Bool = true,
   // The paper's brightness, which is estimated if it isn't given.
@@ -124,7 +126,8 @@ pub fn split(picture: Picture, heights: [PageHeight], options: Options = Options
     }
   }
 
-  // No page exceeds its max, counting its header and overlap, and only the last is below its min.
+  // No page exceeds its max, counting its header, gap and overlap, and only the last is below its
+  // min.
   claim if succeeds {
     every index, page in result {
       allowed = height_of(heights, index)
@@ -264,7 +267,7 @@ fn find_seams(
     []
   }
 
-  header_map = HeaderMap.new(options.headers, found, lacks_detail, page_height)
+  header_map = HeaderMap.new(options.headers, found, lacks_detail, page_height, options.header_gap)
 
   prove are_maps_of(ink, header_map, job) and counts(ink, job, :all_ink)
 
@@ -502,7 +505,7 @@ fn seams_of(
     invariant are_seams_of(chosen, cuts[..index], ink, header_map, overlap, min_gutter)
 
     header = header_map.after(cut).map(repeated => repeated.rect(ink.width))
-    chosen.push(seam_of(cut, header, ink, overlap, min_gutter))
+    chosen.push(seam_of(cut, header, header_map.gap, ink, overlap, min_gutter))
   }
 
   chosen

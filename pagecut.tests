@@ -326,6 +326,32 @@ test "a header goes above the overlap, and both count toward the page's height" 
   expect split(bars([0, 18]), up_to(10), options).size == 3
 }
 
+test "a header's gap counts toward the page's max and its min" {
+  options = Options { headers: [Header { top: 0, bottom: 2 }], header_gap: 3, overlap: 1 }
+  expect heights_of(split(bars([0, 14]), up_to(10), options)) == [10, 10]
+  expect split(bars([0, 15]), up_to(10), options).size == 3
+  exact = [PageHeight { min: 10, max: 10 }]
+  expect split(bars([0, 19]), exact, options).map(page => sources(page, :body)[0].y)
+    == [0, 10, 14, 18]
+}
+
+test "a gap that leaves no room is refused, unless no page repeats a header" {
+  options = Options { headers: [Header { top: 0, bottom: 2 }], header_gap: each(3, 1 << 56) }
+  expect split(bars([9]), up_to(5), options) fails :stuck(5)
+  expect heights_of(split(bars([9]), up_to(9), options)) == [9]
+  headers = [Header { top: 0, bottom: 2, until: 5 }]
+  expect heights_of(split(bars([9]), up_to(5), Options { ..options, headers })) == [5, 4]
+}
+
+test "a gap may be far taller than the picture" {
+  huge = 1 << 56
+  options = Options { headers: [Header { top: 0, bottom: 2 }], header_gap: huge }
+  heights = [PageHeight { min: 3, max: 3 }, PageHeight { min: huge + 6, max: huge + 6 }]
+  expect heights_of(split(bars([9]), heights, options)) == [3, huge + 6, huge + 4]
+  second = split(bars([9]), up_to(3) + up_to(Int.max_value()), options)[1]
+  expect second.regions.map(region => region.page_y) == [0, huge + 2]
+}
+
 test "all the rows of a tall header are repeated" {
   options = Options { headers: [Header { top: 1, bottom: 6 }], overlap: 0 }
   expect split(bars([0, 15]), up_to(10), options)[1].regions == [

@@ -38,6 +38,7 @@ spec fn lowest_over(given: [Header], row: Int) -> Header? {
 pub type HeaderMap {
   repeated: List<Header?>,
   pub readonly awkwardness: List<Int>,  // It's below 0 just above a header, and above 0 just below.
+  pub readonly gap: Size,               // The empty rows below a header that's repeated.
 }
   claim @awkwardness.size == @repeated.size
   claim every entry in @repeated {
@@ -52,10 +53,11 @@ pub fn HeaderMap.new(
   found: [Header],
   is_blank: [Bool],
   page_height: Size,
+  gap: Size = 0,
 ) -> HeaderMap {
   proved require every header in given { header.top < header.bottom <= is_blank.size }
   proved require every header in found { header.top < header.bottom <= is_blank.size }
-  claim result.rows() == is_blank.size
+  claim result.rows() == is_blank.size and result.gap == gap
   claim every row in 0..is_blank.size { result.at(row) == header_at(given, is_blank, row) }
   claim never panics
 
@@ -73,7 +75,7 @@ pub fn HeaderMap.new(
     for row in header.top + 1..last_cut_below(header, is_blank) + 1 { awkwardness[row] = worth }
   }
 
-  HeaderMap { repeated, awkwardness }
+  HeaderMap { repeated, awkwardness, gap }
 }
 
 // The header that's repeated on a page that begins at this row.
@@ -88,9 +90,9 @@ pub spec fn rows_of(header: Header?) -> Int {
 // The header that's repeated on the page after a cut.
 pub fn HeaderMap.after(self, cut: Cut) -> Header? { @repeated[cut.top] }
 
-// Leaves room on the next page for its header, and makes the cut more or less attractive.
+// Leaves room on the next page for its header and gap, and makes the cut more or less attractive.
 pub fn HeaderMap.adjust(self, cut: Cut) -> Cut {
-  room = if @after(cut) is some(header) { header.bottom - header.top } else { 0 }
+  room = if @after(cut) is some(header) { header.bottom - header.top + @gap } else { 0 }
   Cut {
     ..cut,
     lead: cut.lead + room,

@@ -22,6 +22,7 @@ pub data Seam {
   overlap_rows: List<Size>,  // For each x, the first row that the later page shows.
   crosses_ink: Bool,
   header: Rect? = none,  // What the later page repeats at its very top.
+  gap: Size = 0,         // The empty rows below that, if there's a header.
   end: Int,              // The earlier page's height reaches down to this row.
   origin: Int,           // The row that lines up with the top of the later page.
 }
@@ -45,14 +46,19 @@ pub spec fn Page.holds_its_regions(self) -> Bool {
   every region in @regions { 0 <= region.page_y <= @height - region.source.height }
 }
 
-// Whether the later page has room for the header and then the overlap, above the seam.
+// The rows that a header takes at the top of a page, with its gap.
+pub spec fn room_for(header: Rect?, gap: Int) -> Int {
+  if header is some(rect) { rect.height + gap } else { 0 }
+}
+
+// Whether the later page has room for the header, its gap and then the overlap, above the seam.
 pub spec fn Seam.is_valid(self, width: Int) -> Bool {
   @rows.size == width
     and @overlap_rows.size == width
     and @origin >= -most_lead
     and @end <= most_pixels
     and every x in 0..width {
-      @origin + (@header?.height else 0) <= @overlap_rows[x] <= @rows[x] <= @end
+      @origin + room_for(@header, @gap) <= @overlap_rows[x] <= @rows[x] <= @end
     }
 }
 

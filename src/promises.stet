@@ -133,11 +133,12 @@ spec fn Job.crosses_protected(self, y: Int) -> Bool {
   }
 }
 
-// The rows of header and overlap that a page needs if it begins with a straight cut above this row.
-// It can do without a rule.
+// The rows of header, gap and overlap that a page needs if it begins with a straight cut above this
+// row. It can do without a rule.
 spec fn Job.repeated_at(self, y: Int) -> Int {
   header = header_at(@options.headers, @lacks_detail(), y)
-  rows_of(header) + if @crosses(:detail, y) { min(@overlap, y) } else { 0 }
+  gap = if header is none { 0 } else { @options.header_gap }
+  rows_of(header) + gap + if @crosses(:detail, y) { min(@overlap, y) } else { 0 }
 }
 
 // Whether straight cuts above these rows miss what's protected, and make pages of allowed heights.

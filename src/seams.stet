@@ -2,7 +2,7 @@
 import ./columns { Band, Column, columns_at, is_priced }
 import ./costs { add_costs }
 import ./ink { Crossing, InkMap }
-import ./pages { Seam }
+import ./pages { Seam, room_for }
 import ./pictures { Rect }
 import ./plan { Cut, is_inside }
 
@@ -40,7 +40,7 @@ pub spec fn is_overlap(
 }
 
 pub spec fn is_seam_of(seam: Seam, cut: Cut, ink: InkMap, overlap: Int, min_gutter: Int) -> Bool {
-  rule = if cut.harm == 0 { cut.lead - (seam.header?.height else 0) } else { 0 }
+  rule = if cut.harm == 0 { cut.lead - room_for(seam.header, seam.gap) } else { 0 }
   seam.rows.size == ink.width
     and seam.overlap_rows.size == ink.width
     and follows(seam.rows, cut, ink, min_gutter)
@@ -52,14 +52,23 @@ pub spec fn is_seam_of(seam: Seam, cut: Cut, ink: InkMap, overlap: Int, min_gutt
     and seam.origin == cut.top - cut.lead
 }
 
-pub fn seam_of(cut: Cut, header: Rect?, ink: InkMap, overlap: Size, min_gutter: Size) -> Seam {
+pub fn seam_of(
+  cut: Cut,
+  header: Rect?,
+  gap: Size,
+  ink: InkMap,
+  overlap: Size,
+  min_gutter: Size,
+) -> Seam {
   proved require min_gutter >= 1 and is_inside(cut, ink.height) and is_priced(cut, ink, min_gutter)
-  proved require cut.harm > 0 or 0 <= cut.lead - (header?.height else 0) <= cut.top
-  claim is_seam_of(result, cut, ink, overlap, min_gutter) and result.header == header
+  proved require cut.harm > 0 or 0 <= cut.lead - room_for(header, gap) <= cut.top
+  claim is_seam_of(result, cut, ink, overlap, min_gutter)
+  claim result.header == header and result.gap == gap
   claim never panics except [add_costs]
 
-  // If a harmless cut leaves more room than the header needs, that's for a rule.
-  rule = if cut.harm == 0 { cut.lead - (header?.height else 0) } else { 0 }
+  // If a harmless cut leaves more room than the header and its gap need, that's for a rule.
+  header_room = if header is some(rect) { rect.height + gap } else { 0 }
+  rule = if cut.harm == 0 { cut.lead - header_room } else { 0 }
   treads = treads_of(cut, ink, min_gutter)
   var rows = List<Size>(), overlap_rows = List<Size>(), crosses_ink = false
   for index, tread in treads {
@@ -97,7 +106,7 @@ pub fn seam_of(cut: Cut, header: Rect?, ink: InkMap, overlap: Size, min_gutter: 
     }
   }
 
-  Seam { rows, overlap_rows, crosses_ink, header, end: cut.bottom, origin: cut.origin() }
+  Seam { rows, overlap_rows, crosses_ink, header, gap, end: cut.bottom, origin: cut.origin() }
 }
 
 // Whether a cut at this row does no more harm than the whole cut's, at each x from left up to

@@ -19,7 +19,9 @@ spec fn is_candidate(
 }
 
 spec fn least_lead(cut: Cut, header_map: HeaderMap, overlap: Int) -> Int {
-  rows_of(header_map.at(cut.top)) + if cut.harm > 0 { min(overlap, cut.top) } else { 0 }
+  header = header_map.at(cut.top)
+  gap = if header is none { 0 } else { header_map.gap }
+  rows_of(header) + gap + if cut.harm > 0 { min(overlap, cut.top) } else { 0 }
 }
 
 // Whether a cut is the straight one at this row, and leaves no room for a rule.
@@ -60,6 +62,7 @@ spec fn are_seams_of(
   chosen.size == cuts.size and every index, cut in cuts {
     is_seam_of(chosen[index], cut, ink, overlap, min_gutter)
       and is_rect_of(chosen[index].header, header_map.at(cut.top), ink.width)
+      and chosen[index].gap == header_map.gap
   }
 }
 
@@ -114,6 +117,7 @@ spec fn are_maps_of(ink: InkMap, header_map: HeaderMap, job: Job) -> Bool {
     and (every rect: Rect { not job.protects(rect) or guards(ink, rect) })
     and (every x: Int, y: Int { not ink.is_barred(x, y) or job.crosses_protected(y) })
     and header_map.rows() == ink.height
+    and header_map.gap == job.options.header_gap
     and every row in 0..ink.height {
       header_map.at(row) == header_at(job.options.headers, job.lacks_detail(), row)
     }
@@ -222,7 +226,7 @@ proof fn seam_declares_nothing_else(
   require counts(ink, job, :all_ink) or counts(ink, job, :detail)
   require is_candidate(cut, ink, header_map, job.overlap, min_gutter)
   require is_seam_of(seam, cut, ink, job.overlap, min_gutter)
-  require is_rect_of(seam.header, header_map.at(cut.top), ink.width)
+  require is_rect_of(seam.header, header_map.at(cut.top), ink.width) and seam.gap == header_map.gap
   claim if counts(ink, job, :detail) or not seam.crosses_ink { declares_nothing_else(job, seam) }
 
   // The seam is level where detail touches across it, since neither pixel is in a gutter.
