@@ -1,7 +1,7 @@
 // Tries the rules in NOTES.md on random pictures. The checks go pixel by pixel, and use nothing of
 // the package's but its answers.
-import pagecut { BackdropLength, Header, Options, Page, PageHeight, Picture, Rect, WrongSize }
-import pagecut { estimate_background, find_headers, render, split }
+import pagecut { BackdropLength, Header, Options, Page, PageHeight, Picture, Rect, Region }
+import pagecut { WrongSize, estimate_background, find_headers, render, split }
 import random { Rng }
 
 // A call of split, and which of the picture's pixels are ink and which of those are detail.
@@ -330,8 +330,9 @@ fn Job.kept_whole(self) -> List<Rect> {
   @options.protected + @options.headers.map(header => @rect_of(header))
 }
 
+// The rows of the header and its gap, on a page that begins at this row.
 fn Job.header_rows(self, y: Int) -> Int {
-  if @header_at(y) is some(header) { header.bottom - header.top } else { 0 }
+  if @header_at(y) is some(header) { header.bottom - header.top + @options.header_gap } else { 0 }
 }
 
 // The rows that a page repeats if it begins with a straight cut at this row, but for any rule.
@@ -528,9 +529,10 @@ fn expect_heights(job: Job, pages: [Page]) {
     expect page.height >= job.height_of(index).min or index == pages.size - 1
     expect page.regions.all(r => r.page_y >= 0 and r.page_y + r.source.height <= page.height)
 
-    // It isn't padded to reach its min. Only the room for an overlap can be left empty.
+    // It isn't padded to reach its min. Only a gap and the room for an overlap can be left empty.
     expect page.regions.any(r => r.page_y + r.source.height == page.height)
-    header_rows = page.regions.sum(r => Int(r.kind is :header) * r.source.height)
+    gap = job.options.header_gap
+    header_rows = page.regions.sum(r => Int(r.kind is :header) * (r.source.height + gap))
     expect page.starts_in_ink or page.regions.any(r => r.page_y == header_rows)
   }
 }
@@ -602,6 +604,8 @@ fn expect_header(job: Job, page: Page) {
   expect shown.size == Int(wanted is not none)
   if wanted is some(header) {
     expect shown[0].source == job.rect_of(header) and shown[0].page_y == 0
+    gap_end = header.bottom - header.top + job.options.header_gap
+    expect page.regions.all(region => region.kind is :header or region.page_y >= gap_end)
   }
 }
 
@@ -818,19 +822,51 @@ test "no ink is crossed, and nothing refused, if steps could divide the picture"
   }
 }
 
+fn expect_fewest_tight_cuts(job: Job) {
+  expect_rules(job)
+  (fewest_tight_cuts, fewest_pages) = job.best_clean_division() else return
+  pages = split(job.picture, job.heights, job.options)
+  expect not pages.any(page => page.starts_in_ink)
+  expect cuts_of(pages).count(((top, bottom)) => job.is_tight(top, bottom)) == fewest_tight_cuts
+
+  // A step isn't stretched just to fit a min or a header's room, and so save a page.
+  if job.heights.all(height => height.min == 1) and job.options.headers.is_empty() {
+    expect pages.size == fewest_pages
+  }
+}
+
 test "there are as few tight cuts as can be, and then as few pages" (seed: u64) {
   var rng = random.new(seed)
   for job in [lined_job(edit rng), tight_job(edit rng), small_job(edit rng)] {
-    expect_rules(job)
-    (fewest_tight_cuts, fewest_pages) = job.best_clean_division() else continue
-    pages = split(job.picture, job.heights, job.options)
-    expect not pages.any(page => page.starts_in_ink)
-    expect cuts_of(pages).count(((top, bottom)) => job.is_tight(top, bottom)) == fewest_tight_cuts
+    expect_fewest_tight_cuts(job)
+  }
+}
 
-    // A step isn't stretched just to fit a min or a header's room, and so save a page.
-    if job.heights.all(height => height.min == 1) and job.options.headers.is_empty() {
-      expect pages.size == fewest_pages
-    }
+fn expect_best_division(job: Job) {
+  max_step = job.options.max_step else min((job.typical_page() + 7) / 8, job.picture.width)
+  best = job.best_score(max_step)
+  pages = split(job.picture, job.heights, job.options) catch _ {
+    expect best is none or not job.options.headers.is_empty()
+    return
+  }
+
+  places = job.places_of(pages, owners(job, pages))
+  damage = (
+    places.sum(place => place.detail),
+    places.count(place => place.is_tight),
+    places.sum(place => place.backdrop),
+  )
+
+  // A step isn't stretched to fit a header's room, or to save a page.
+  score = (damage.0, damage.1, damage.2, pages.size)
+  if max_step == 0 {
+    expect best == score
+  } else if not job.options.headers.is_empty() {
+    expect job.best_score(0) is not some(straight) or score <= straight
+  } else if job.heights.all(height => height.min == 1) {
+    expect best == score
+  } else {
+    expect best.map(found => (found.0, found.1, found.2)) == damage
   }
 }
 
@@ -839,31 +875,63 @@ test "no division has less detail, or then tight cuts, backdrop or pages" (seed:
   small = small_job(edit rng).seeking_backdrop(2)
   columns = tight_job(edit rng).seeking_backdrop(2 + rng.below(8))
   for job in [table_job(edit rng), table_job(edit rng), small, columns] {
-    max_step = job.options.max_step else min((job.typical_page() + 7) / 8, job.picture.width)
-    best = job.best_score(max_step)
-    pages = split(job.picture, job.heights, job.options) catch _ {
-      expect best is none or not job.options.headers.is_empty()
-      continue
-    }
+    expect_best_division(job)
+  }
+}
 
-    places = job.places_of(pages, owners(job, pages))
-    damage = (
-      places.sum(place => place.detail),
-      places.count(place => place.is_tight),
-      places.sum(place => place.backdrop),
-    )
+// The same call with a gap, and with a header near the top if it had none.
+fn Job.with_gap(self, edit rng: Rng) -> Job {
+  header_gap = 1 + rng.below([3, @typical_page() / 2 + 1, 2 * @picture.height][rng.below(5) / 2])
+  top = rng.below(min(3, @picture.height))
+  header = Header { top, bottom: top + 1, until: top + rng.below(2 * @picture.height) }
+  headers = if @options.headers.is_empty() { [header] } else { @options.headers }
+  Job { ..self, options: Options { ..@options, header_gap, headers } }
+}
 
-    // A step isn't stretched to fit a header's room, or to save a page.
-    score = (damage.0, damage.1, damage.2, pages.size)
-    if max_step == 0 {
-      expect best == score
-    } else if not job.options.headers.is_empty() {
-      expect job.best_score(0) is not some(straight) or score <= straight
-    } else if job.heights.all(height => height.min == 1) {
-      expect best == score
-    } else {
-      expect best.map(found => (found.0, found.1, found.2)) == damage
-    }
+test "the rules and the order of choices hold with a gap below each header" (seed: u64) {
+  var rng = random.new(seed)
+  for job in [small_job(edit rng), tight_job(edit rng), lined_job(edit rng)] {
+    expect_fewest_tight_cuts(job.with_gap(edit rng))
+  }
+
+  for job in [table_job(edit rng), table_job(edit rng), small_job(edit rng).seeking_backdrop(2)] {
+    spaced = job.with_gap(edit rng)
+    expect_rules(spaced)
+    expect_best_division(spaced)
+  }
+}
+
+// This compares two calls, so it needs no model of where the cuts go or what's repeated.
+test "where there's room, a gap only moves what's below the header" (seed: u64) {
+  var rng = random.new(seed)
+  for job in backdrop_jobs(edit rng) + [small_job(edit rng), tight_job(edit rng)] {
+    options = job.with_gap(edit rng).options
+
+    // The second page has room for all that's left, with any gap.
+    heights = [job.heights[0], PageHeight { max: 5 * job.picture.height }]
+    spaced = split(job.picture, heights, options) catch _ { [] }
+    cramped = split(job.picture, heights, Options { ..options, header_gap: 0 }) catch _ { [] }
+    expect spaced.is_empty() == cramped.is_empty()
+    expect spaced == cramped.map(page => moved_down(page, options.header_gap))
+  }
+}
+
+fn moved_down(page: Page, gap: Int) -> Page {
+  if not page.regions.any(region => region.kind is :header) { return page }
+  regions = page.regions.map(region => {
+    Region { ..region, page_y: region.page_y + if region.kind is :header { 0 } else { gap } }
+  })
+
+  Page { ..page, height: page.height + gap, regions }
+}
+
+test "with no headers given, header_gap changes nothing" (seed: u64) {
+  var rng = random.new(seed)
+  for job in plain_jobs(edit rng) + backdrop_jobs(edit rng) {
+    options = Options { ..job.options, headers: [] }
+    spaced = Options { ..options, header_gap: [1 + rng.below(9), 1 << 56][rng.below(2)] }
+    expect Job { ..job, options: spaced }.answer() == Job { ..job, options }.answer()
+    expect find_headers(job.picture, spaced) == find_headers(job.picture, options)
   }
 }
 
