@@ -169,6 +169,11 @@ pub fn split(picture: Picture, heights: [PageHeight], options: Options = Options
     every page in result { job.repeats_whole_headers(page) }
   }
 
+  // Nothing is drawn in the gap below it, and the rest of each page lines up as in the picture.
+  claim if succeeds {
+    every page in result { job.leaves_gap(page) and page.is_lined_up() }
+  }
+
   // A bad argument is refused, and a picture that straight cuts could divide isn't.
   claim if job.has_valid_arguments() { succeeds or fails :stuck(_) } else { fails }
   claim every rows: List<Size> {

@@ -46,6 +46,18 @@ pub spec fn Page.holds_its_regions(self) -> Bool {
   every region in @regions { 0 <= region.page_y <= @height - region.source.height }
 }
 
+// Whether all the regions but a header are moved by the same amount from where they're in the
+// picture.
+pub spec fn Page.is_lined_up(self) -> Bool {
+  every one in @regions {
+    every other in @regions {
+      one.kind is :header
+        or other.kind is :header
+        or one.page_y - other.page_y == one.source.y - other.source.y
+    }
+  }
+}
+
 // The rows that a header takes at the top of a page, with its gap.
 pub spec fn room_for(header: Rect?, gap: Int) -> Int {
   if header is some(rect) { rect.height + gap } else { 0 }
@@ -116,12 +128,21 @@ spec fn Page.has_only_header(self, header: Rect?) -> Bool {
   }
 }
 
-spec fn Page.begins_at(self, seam: Seam) -> Bool {
-  @starts_in_ink == seam.crosses_ink and @has_only_header(seam.header) and every x: Int, y: Int {
-    @shows(:overlap, x, y)
-      == (0 <= x < min(seam.rows.size, seam.overlap_rows.size)
-        and seam.overlap_rows[x] <= y < seam.rows[x])
+spec fn Page.is_clear_of_header(self, seam: Seam) -> Bool {
+  every region in @regions {
+    region.kind is :header or region.page_y >= room_for(seam.header, seam.gap)
   }
+}
+
+spec fn Page.begins_at(self, seam: Seam) -> Bool {
+  @starts_in_ink == seam.crosses_ink
+    and @has_only_header(seam.header)
+    and @is_clear_of_header(seam)
+    and every x: Int, y: Int {
+      @shows(:overlap, x, y)
+        == (0 <= x < min(seam.rows.size, seam.overlap_rows.size)
+          and seam.overlap_rows[x] <= y < seam.rows[x])
+    }
 }
 
 pub spec fn are_laid_out(pages: [Page], seams: [Seam], width: Int, height: Int) -> Bool {
@@ -138,7 +159,9 @@ pub fn lay_out(width: Size, height: Size, seams: [Seam]) -> List<Page> {
   }
 
   claim every index, page in result {
-    page.height == height_between(seams, height, index) and page.holds_its_regions()
+    page.height == height_between(seams, height, index)
+      and page.holds_its_regions()
+      and page.is_lined_up()
   }
 
   claim never panics
@@ -181,7 +204,9 @@ fn page_between(upper: Seam, lower: Seam) -> Page {
     result.shows(:body, x, y) == (0 <= x < width and upper.rows[x] <= y < lower.rows[x])
   }
 
-  claim result.height == lower.end - upper.origin and result.holds_its_regions()
+  claim result.height == lower.end - upper.origin
+    and result.holds_its_regions()
+    and result.is_lined_up()
   claim every x: Int, y: Int {
     times_in(result.regions, x, y) == Int(0 <= x < width and upper.rows[x] <= y < lower.rows[x])
   }

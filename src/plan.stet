@@ -346,6 +346,14 @@ fn advance(
 
     first = origins.slot(cut.bottom - height.max)
     last = origins.slot(cut.bottom - height.min + 1) - 1
+    prove every upper in cuts {
+      (first <= origins.slot(upper.origin()) <= last)
+        == (height.min <= cut.bottom - upper.origin() <= height.max)
+    } by {
+      slots_keep_order(origins, upper.origin(), cut.bottom - height.max)
+      slots_keep_order(origins, upper.origin(), cut.bottom - height.min + 1)
+    }
+
     route = above.least(first, last) else continue
     stage.costs[index] = route.cost.plus(cut)
     stage.previous[index] = route.cut

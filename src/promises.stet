@@ -105,6 +105,16 @@ spec fn Job.repeats_whole_headers(self, page: Page) -> Bool {
   }
 }
 
+// Whether all else on a page is at least header_gap rows below any header that it repeats.
+spec fn Job.leaves_gap(self, page: Page) -> Bool {
+  every header in page.regions {
+    if header.kind is :header {
+      gap_end = header.page_y + header.source.height + @options.header_gap
+      every region in page.regions { region == header or region.page_y >= gap_end }
+    }
+  }
+}
+
 spec fn Job.has_valid_arguments(self) -> Bool {
   @heights.size > 0
     and (every height in @heights { 1 <= height.min <= height.max })

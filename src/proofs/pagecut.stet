@@ -311,6 +311,7 @@ spec fn is_sound(job: Job, seam: Seam) -> Bool {
   declares(job, :detail, seam)
     and misses_protected(job, seam)
     and (seam.header is not some(rect) or job.is_header(rect))
+    and seam.gap == job.options.header_gap
 }
 
 // What depends on that.

@@ -75,6 +75,12 @@ spec fn misses_nothing(
     }
 }
 
+proof fn slots_keep_order(origins: Origins, origin: Int, row: Int) {
+  require origin >= 0 or origins.outside.has(origin)
+  require origin <= most_pixels and row <= most_pixels
+  claim (origin < row) == (origins.slot(origin) < origins.slot(row))
+}
+
 // Whether the slots hold only routes to the cuts that were passed, filed by their origins, and the
 // least damaging one for each origin.
 spec fn are_filed(
