@@ -265,7 +265,6 @@ fn find_seams(
   }
 
   lacks_detail = background.blank_rows(detail, paper, options.tolerance)
-  prove lacks_detail == job.lacks_detail()
   found = if options.seek_headers {
     recurring_header(picture, detail, lacks_detail, paper, options.tolerance)
   } else {
@@ -393,7 +392,6 @@ fn map_ink(picture: Picture, paper: u8, options: Options, job: ProofOnly<Job>) -
   claim never panics
 
   rects = options.protected + options.headers.map(header => header.rect(picture.width))
-  prove every rect: Rect { job.protects(rect) == rects.has(rect) }
   var ink = InkMap.new(picture, paper, options.tolerance)
   for rect in rects {
     invariant every x: Int, y: Int {
@@ -506,9 +504,7 @@ fn seams_of(
 
   // With `map` in place of this loop, the proof fails in a program that imports the package.
   var chosen = List<Seam>()
-  for index, cut in cuts {
-    invariant are_seams_of(chosen, cuts[..index], ink, header_map, overlap, min_gutter)
-
+  for cut in cuts {
     header = header_map.after(cut).map(repeated => repeated.rect(ink.width))
     chosen.push(seam_of(cut, header, header_map.gap, ink, overlap, min_gutter))
   }

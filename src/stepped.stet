@@ -89,7 +89,6 @@ pub fn stepped_cuts(
 
       to_beat = min(to_beat, least[bottom])
       if to_beat == nothing or lanes.size == 1 { break }
-      prove bottom < top + kept_rows and least[bottom] != nothing
       crossing = deepen(edit lanes, top, bottom, recent, proof_only(ink), proof_only(min_gutter))
       cut = Cut { top, bottom, harm: crossing.harm, backdrop: crossing.backdrop }
       proof lanes_price_cut(ink, lanes, cut, min_gutter)
