@@ -1,6 +1,6 @@
 // Splits pictures of a realistic size, checks the pages, and prints how long each took. Those with
 // backdrop get seek_backdrop. With the argument `both`, each is split without it and with it.
-import pagecut { Options, Page, PageHeight, Picture, split }
+import pagecut { Header, Options, Page, PageHeight, Picture, split }
 import random { Rng }
 
 const width = 1000
@@ -73,19 +73,29 @@ fn noise(strips: Int) -> Picture {
 // What each of a picture's cuts has to cross.
 type Crossed = nothing | backdrop | detail
 
-fn timed(name: Str, picture: Picture, heights: [PageHeight], crossed: Crossed) {
-  background: u8? = if crossed is :nothing { none } else { 255 }
+// With a gap, the first line is repeated as a header.
+fn timed(name: Str, picture: Picture, heights: [PageHeight], crossed: Crossed, gap: Size = 0) {
+  var options = Options {
+    background: if crossed is :nothing { none } else { 255 },
+    header_gap: gap,
+  }
+
+  if gap > 0 { options.headers.push(Header { top: 0, bottom: 18 }) }
   var times = List<Text>()
   for seek_backdrop in [false, true] {
     if Env.args().is_empty() and seek_backdrop != (crossed is :backdrop) { continue }
+    options.seek_backdrop = seek_backdrop
     start = Clock.monotonic()
-    pages = split(picture, heights, Options { background, seek_backdrop })
+    pages = split(picture, heights, options)
     setting = if seek_backdrop { " with seek_backdrop" } else { "" }
     times.push("{pages.size} pages in {Clock.monotonic() - start}{setting}")
 
     is_clean = crossed is :nothing or (crossed is :backdrop and seek_backdrop)
     if pages.sum(body_area) != width * height { panic("the bodies don't add up to the picture") }
-    if pages.any(page => page.height > page_height) { panic("a page is too tall") }
+    for index, page in pages {
+      if page.height > heights[min(index, heights.size - 1)].max { panic("a page is too tall") }
+    }
+
     if pages[1..].any(page => page.starts_in_ink == is_clean) {
       panic("a cut is in the wrong place")
     }
@@ -119,6 +129,11 @@ fn main() {
   timed("a ruled table", ruled_table(), same, :backdrop)
   nearly_full = [PageHeight { min: page_height - 50, max: page_height }]
   timed("a ruled table on nearly full pages", ruled_table(), nearly_full, :backdrop)
+  for header_gap in [10, 1 << 56] {
+    heights = same[..] + [PageHeight { max: page_height + header_gap }]
+    timed("a header's gap of {header_gap}", ruled_table(), heights, :backdrop, header_gap)
+  }
+
   timed("2 strips of noise", noise(2), same, :detail)
   timed("40 strips of noise", noise(40), same, :detail)
 }
