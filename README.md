@@ -45,18 +45,20 @@ on pages that you can read: `stet build demo/main.stet -o tmp/demo && tmp/demo`.
 | `estimate_background(picture)` | Returns the paper's brightness, which may be dark. |
 
 A region's `kind` is `body`, `overlap` or `header`, and all three count toward the page's `height`.
-A page's `starts_in_ink` says whether the cut above it crossed ink, other than backdrop.
+So does a `header_gap`, which isn't a region. A page's `starts_in_ink` says whether the cut above it
+crossed ink, other than backdrop.
 
 `split` fails with `no_heights`, `bad_height(index)` or `bad_header(index)` for a bad argument. It
 fails with `stuck(row)` if it finds no pages that fit, as when a protected rectangle is taller than
-a page, or a header and an overlap leave no room. A rectangle has to fit with any overlap that its
-page needs, as beside a vertical rule. The overlap never shrinks by itself, so a smaller `overlap`
-may help.
+a page, or a header, its gap and an overlap leave no room. A rectangle has to fit with any overlap
+that its page needs, as beside a vertical rule. The overlap and the gap never shrink by themselves,
+so a smaller `overlap` or `header_gap` may help.
 
 | Option | Default | Meaning |
 |-|-|-|
 | `protected` | none | Rectangles that are never cut. |
 | `headers` | none | Each `Header { top, bottom, until }` is kept whole, and repeated on pages that begin from `bottom` up to `until`, which may be left out. |
+| `header_gap` | 0 | The empty rows just below a repeated header. The rest of that page moves down, with any overlap or repeated rule. |
 | `seek_headers` | true | Cuts favor the places just above what `find_headers` finds. That alone repeats nothing. |
 | `background` | estimated | Give it if you know it, and above all if one solid color covers more than the paper does. |
 | `tolerance` | 16 | A pixel that's further than this from the background is ink. |
@@ -146,8 +148,9 @@ any other ink. Only crossing detail gives `starts_in_ink` and the usual overlap.
 A row is *spanned* if it has an unbroken line of ink at least half as wide as the picture. A *rule*
 is one to S spanned rows with no detail, between two rows that aren't spanned. A *ruled cut* is
 straight, just below a rule, and crosses backdrop. The next page repeats the rule as one full-width
-overlap, below any header, unless `overlap` is 0 or it repeats a header whose last row is spanned.
-If there's no room for the rule, the cut may be made without it, but then it isn't a ruled cut.
+overlap, below any header and its gap, unless `overlap` is 0 or it repeats a header whose last row
+is spanned. If there's no room for the rule, the cut may be made without it, but then it isn't a
+ruled cut.
 
 If blank bands alone can divide the picture, no ink of either kind is crossed. Within that, it wants
 the least detail crossed, the fewest tight cuts, the least backdrop crossed, the fewest pages, and
@@ -179,15 +182,17 @@ src/promises.stet defines their words, with backdrop and detail as they're given
 - If straight cuts through blank bands can divide the picture into pages of the allowed heights,
   then it returns pages, and no two inked pixels that touch are on different ones. That holds even
   if it chooses stepped cuts. Only cuts that miss the protected rectangles and the caller's headers
-  count, and a repeated header counts toward a page's height.
+  count, and a repeated header and its gap count toward a page's height.
 - If straight cuts that cross no detail can divide the picture in that way, then it returns pages,
   and no two pixels of detail that touch are on different ones.
 - A page has `starts_in_ink` exactly when its detail touches detail on an earlier page. It then
   repeats the `overlap` rows above each such pixel. No other page has any detail in an overlap.
 - Each protected rectangle, and each of the caller's headers, is whole on one page. A `header`
   region is all of one of the caller's headers, at the top of its page.
+- No region is in the `header_gap` rows below a repeated header. All of a page's other regions line
+  up with each other as they do in the picture.
 - It fails on a bad height or header. Otherwise it can only fail with `stuck`, and doesn't if
-  straight cuts could divide the picture, with room for their headers and the usual overlaps.
+  straight cuts could divide the picture, with room for their headers, gaps and usual overlaps.
 - It always ends. It never panics, unless memory runs out or a total of costs overflows 64 bits in
   `add_costs`. By a calculation that isn't proved, an overflow takes a picture with more than a
   hundred million pixels along one side.
@@ -212,9 +217,10 @@ the default overlap from the code too, and they rely on the standard library's o
 
 **Only tested:**
 - Pixel by pixel on random pictures, with light, dark and gray paper, and with options given or left
-  out: a page has the header that it should; regions line up, and aren't drawn over each other; a
-  page without `starts_in_ink` repeats the rule above it if there's room, and has no other overlap;
-  and `render` draws just the regions. The proved rules about pages are tried there too.
+  out: a page has the header that it should; a gap is no taller than was asked for, and is only
+  below a repeated header; regions aren't drawn over each other; a page without `starts_in_ink`
+  repeats the rule above it if there's room, and has no other overlap; and `render` draws just the
+  regions. The proved rules about pages are tried there too.
 - Against exhaustive searches: the steps that are worth taking are all found, and the planned cuts
   are the best of those in the order given above. If clean cuts, straight or stepped, can divide the
   picture, no ink is crossed and there are as few tight cuts as can be. No cut in the pages that are
@@ -222,7 +228,9 @@ the default overlap from the code too, and they rely on the standard library's o
   division is better for detail, tight cuts and backdrop, though where headers are given it's only
   compared with straight ones.
 - With `seek_backdrop` off, 1,200 random calls give the answers that they did before there was such
-  an option.
+  an option. With it on, 1,200 more give those that they did before there was a `header_gap`.
+- On random calls, `header_gap` changes nothing if no headers are given. Where the second page has
+  room for all that's left, it only moves what's below the header.
 - On random receipts, each item is on the same page as its accent and its price.
 - Mostly by example: the estimate of the background, what `find_headers` finds, the options'
   defaults, and which row or index a failure names.
