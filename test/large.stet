@@ -80,7 +80,11 @@ fn timed(name: Str, picture: Picture, heights: [PageHeight], crossed: Crossed, g
     header_gap: gap,
   }
 
-  if gap > 0 { options.headers.push(Header { top: 0, bottom: 18 }) }
+  if gap > 0 {
+    options.headers.push(Header { top: 0, bottom: 18 })
+    options.overlap = page_height / 50  // The default would grow with a page that has a tall gap.
+  }
+
   var times = List<Text>()
   for seek_backdrop in [false, true] {
     if Env.args().is_empty() and seek_backdrop != (crossed is :backdrop) { continue }
