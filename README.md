@@ -179,48 +179,54 @@ src/promises.stet defines their words, with backdrop and detail as they're given
 - Each pixel of the picture is in exactly one `body` region, and no body has anything outside it.
 - No page is taller than its `max`, only the last is shorter than its `min`, and each region,
   including a header or an overlap, is within its page's height.
-- If straight cuts through blank bands can divide the picture into pages of the allowed heights,
-  then it returns pages, and no two inked pixels that touch are on different ones. That holds even
-  if it chooses stepped cuts. Only cuts that miss the protected rectangles and the caller's headers
-  count, and a repeated header and its gap count toward a page's height.
-- If straight cuts that cross no detail can divide the picture in that way, then it returns pages,
-  and no two pixels of detail that touch are on different ones.
+- If straight cuts through blank bands can divide the picture, no cut that's made crosses ink, even
+  one that steps.
+- If straight cuts that cross no detail can divide the picture, no cut that's made crosses detail.
 - A page has `starts_in_ink` exactly when its detail touches detail on an earlier page. It then
-  repeats the `overlap` rows above each such pixel. No other page has any detail in an overlap.
+  repeats at least the `overlap` rows above each such pixel. No other page has any detail in an
+  overlap.
 - Each protected rectangle, and each of the caller's headers, is whole on one page. A `header`
   region is all of one of the caller's headers, at the top of its page.
 - No region is in the `header_gap` rows below a repeated header. All of a page's other regions line
   up with each other as they do in the picture.
-- It fails on a bad height or header. Otherwise it can only fail with `stuck`, and doesn't if
-  straight cuts could divide the picture, with room for their headers, gaps and usual overlaps.
+- It fails on a bad height or header. Otherwise it returns pages whenever straight cuts can divide
+  the picture, and can only fail with `stuck`.
 - It always ends. It never panics, unless memory runs out or a total of costs overflows 64 bits in
   `add_costs`. By a calculation that isn't proved, an overflow takes a picture with more than a
   hundred million pixels along one side.
 
+Here, cuts "can divide the picture" if they miss the protected rectangles and the caller's headers,
+and make pages of the allowed heights. A page's height includes any repeated header, its gap and the
+usual overlap.
+
 It's also proved that `estimate_background` and `find_headers` never panic, and that `split` accepts
 the tops and bottoms of the headers that were found.
 
-Two of the stages of `split` have claims of their own, about the places that were found for cuts:
-- No way to divide the picture at those places crosses less detail than the one that's planned, or
-  as little with fewer tight cuts, or as little of both with less backdrop. If there's any way, one
-  is planned.
-- Filling the pages then adds no page, and makes no cut cross more detail or backdrop, or become
-  tight. It leaves no cut more than a fifth of a page above a straight place that it could take
-  instead, headers aside.
+**Partly proved:** that the best cuts are chosen. `split` lists the places where a cut could go, and
+scores each one. It then plans its cuts, and moves some down to fill their pages. Going by that list
+and those scores, it's proved that:
+- The plan crosses the least detail, then has the fewest tight cuts, and then crosses the least
+  backdrop. If those places can divide the picture at all, there is a plan.
+- Filling adds no page, and makes no cut cross more detail or backdrop, or become tight. It leaves no
+  cut more than a fifth of a page above a straight place that it could take instead, headers aside.
 
-Which cuts are tight or ruled, how much backdrop each crosses, and where a header holds a cut back,
-are only tested.
+The scores are mostly only tested: how much detail a stepped cut crosses, how much backdrop any cut
+crosses, which cuts are tight or ruled, and where a header holds a cut back. Having the fewest pages
+is only tested too.
 
 **Where the proofs stop.** "Ink" is whatever is further than the tolerance from the background that
 was given or estimated. So if the estimate is wrong, the promises hold for the wrong ink. They take
-the default overlap from the code too, and they rely on the standard library's own claims.
+the default overlap and the size of "a page" from the code too, and they rely on the standard
+library's own claims.
 
 **Only tested:**
 - Pixel by pixel on random pictures, with light, dark and gray paper, and with options given or left
-  out: a page has the header that it should; a gap is no taller than was asked for, and is only
-  below a repeated header; regions aren't drawn over each other; a page without `starts_in_ink`
-  repeats the rule above it if there's room, and has no other overlap; and `render` draws just the
-  regions. The proved rules about pages are tried there too.
+  out. The proved rules about pages are tried there too.
+  - A page repeats the header that it should.
+  - A gap or a usual overlap is no taller than was asked for. A gap is only below a repeated header.
+  - A page without `starts_in_ink` repeats the rule above it if there's room, and has no other
+    overlap.
+  - Regions aren't drawn over each other, and `render` draws just the regions.
 - Against exhaustive searches: the steps that are worth taking are all found, and the planned cuts
   are the best of those in the order given above. If clean cuts, straight or stepped, can divide the
   picture, no ink is crossed and there are as few tight cuts as can be. No cut in the pages that are
@@ -232,8 +238,8 @@ the default overlap from the code too, and they rely on the standard library's o
 - On random calls, `header_gap` changes nothing if no headers are given. Where the second page has
   room for all that's left, it only moves what's below the header.
 - On random receipts, each item is on the same page as its accent and its price.
-- Mostly by example: the estimate of the background, what `find_headers` finds, the options'
-  defaults, and which row or index a failure names.
+- Mostly by example: the estimate of the background, what `find_headers` finds, which columns an
+  overlap leaves out, the options' defaults, and which row or index a failure names.
 - The time that large pictures take is only measured, by test/large.stet. slow/compare.sh times
   them without and with `seek_backdrop`.
 
