@@ -69,3 +69,114 @@ All of it went through a caller that isn't committed.
 - Pictures of 100 million pixels, at two resolutions, with exact and alternating heights, a border,
   a `min_gutter` of 1 and a `max_step` of a page. Item 6 aside, the worst took 7 s and 1.6 GB.
 - `render` with a page of a taller picture. It panics, as README.md says it may.
+
+## 2027-01-09, second review, at 5429f3e
+The code is the same as above, so that bug is still open. Three more were found. Nothing that's
+proved was seen to fail. Inputs are written as above.
+
+"The statement" is 1,900 tall, and has two sections, at y = 20 and 920. Each has:
+- a title on rows y..y+12, at x 150..250 in the first section and x 150..260 in the second
+- a header, which is text at y+30, and a box at x 120..130 on rows y+30..y+36
+- a first row on rows y+60..y+72, at x 150..300 in the first section and x 150..310 in the second
+- boxes at x 150..200, each 12 rows tall, at y+90, y+120, … y+870.
+
+With a max of 700, and what `find_headers` returns as `headers`, it's right: the headers are rows
+50..62 and 950..962, and the second and third pages repeat them.
+
+### Bug 1: beside another column, `split` parts the dots from their letters, for no gain
+**Input.** The picture is 1,500 tall. For y = 20, 40, … 1460, there's a box at x 50..250 on rows
+y..y+12, and one at x 350..550 on rows y-14..y-2. Two dots, at x 52..55 and 60..63, are on rows
+976..978, above the left line at 980. The max is 985.
+
+**The right answer.** Two pages, with the dots on the page of their line, as when the cut is at row
+959. That's what it returns if the dots and their line are protected. With the right column erased,
+it keeps them together by itself.
+
+**What it did.** It cut straight at row 979, with no overlap and no `starts_in_ink`. The dots end
+the first page, and their line begins the second. `max_step: 0` and `seek_backdrop` change nothing.
+
+It's common in real type, with every option left out. I tried two columns of DejaVu Sans whose lines
+aren't level, at 16 and 24 pixels, in pictures 4,000 tall, with a max from 900 to 1,090. Some line
+lost its dots in 111 of 240 calls in German ("Über" became "Uber"), and in 60 of 240 in English (the
+dots of i and j). Each time, as few pages were possible with every line whole and no ink crossed. A
+noisy picture of one table, skewed by 1.7 degrees, lost the dot of a j at all three cuts.
+
+The cut isn't tight by the letter of README.md's rule, so the cure may need the owner's word. I count
+it as a bug because the only limit that README.md gives is "a step that saves a page", which
+`max_step: 0` prevents, and this cut is straight and saves none. The owner's ticket at 9198741 calls
+an accent parted from its capital a fault, and would "much rather use another sheet".
+
+### Bug 2: `find_headers` returns a bare accent as the header, or adds another line's dots to it
+This is akin to the last review's bug, but there a header lacked its own marks. Here the marks
+belong to a line that doesn't recur. Both inputs have a max of 700, and pass on what was found.
+
+**Input A.** The statement, with an accent on each title: x 158..161 on row y-4, and x 156..159 on
+row y-3.
+
+**Input B.** The statement, with two dots on each first row: x 152..155 and 160..163, on rows
+y+56..y+58.
+
+**The right answer,** for both, is the headers at rows 50..62 and 950..962. README.md allows a wrong
+guess, but a piece of a letter from a line that differs each time is no header, nor part of one.
+
+**What it did.** For A, it found rows 16..18 and 916..918. The second and third pages begin with a
+lone accent, and have no column header. For B, it found rows 50..78 and 950..978, so those pages
+have stray dots above whichever line comes first.
+
+In DejaVu Sans, plain and bold, at six sizes from 12 to 32 pixels, titles of "ÉCRITURES DE JANVIER",
+"… MARS" and "… AVRIL" gave just the accent all 12 times. "AÑO 2024", "AÑO 2025" and "AÑO 2026" gave
+just the tilde 10 times, where "ANO" gave the real header every time. First rows of "Übertrag" and
+an amount added their dots at 16 pixels and above.
+
+### Bug 3: exact heights that alternate take far longer than README.md says
+**Input.** The picture is 1,000 by 100,000. For c = 0, 1 and 2, there are boxes 200 wide at
+x = 50 + 320c, on rows y..y+18 for y = 8c, 8c + 24, … to the bottom. There are 80 heights, of 1,400
+and 1,300 by turns, each with its min equal to its max, as for left and right pages.
+
+**The right answer.** About 7 s. README.md gives 5 s for the search with longer steps, and "some
+20 ms for each page of that picture if the heights vary". Each holds alone: one exact height took
+5.4 s, and the alternating heights with no min took 2.1 s, against 0.9 s for one height.
+
+**What it did.** It took 35 s for 75 pages, which is some 400 ms more for each. Three columns of real
+type took 41 s. The time grows as the square of the picture's height: 50,000 rows took 9 s, and
+200,000 rows, with 160 heights, took 121 s, where one exact height took 11 s. No ink was crossed.
+
+### For the owner to decide
+These follow the rules as they're written, but could hurt a user.
+1. **Tall pages of an exact height can take 9 GB, with the default `max_step`.** Bug 3's picture,
+   with a min and a max of 8,000, took 27 s and 8.8 GB. With a `max_step` of 30, it took 2 s and
+   0.4 GB, for as many pages and no ink crossed. README.md says that the memory grows with
+   `max_step`, but the most that it names is 2.5 GB.
+2. **By default, a section's title is left at the foot of the page before its table.** The statement,
+   with a max of 1,000 and no headers given, is cut at row 941, between the second title and its
+   header. With `seek_headers` off, they stay together. With the found headers and a max of 915, the
+   second page has the first section's header, then the second title, and then that section's header.
+3. **With `seek_backdrop`, underlined headings beside a sidebar nearly double the pages.** The
+   picture is 4,000 tall, with a sidebar of brightness 200 at x 0..100, text at y = 20, 50, … 3950,
+   and a line at x 140..560 on rows 36, 576, … 3816. A max of 1,020 gives seven pages, and the first
+   six are about half full and end with a heading and its underline. Without the lines there are four.
+4. **Two copies of one receipt make its first items a header.** Each copy is 1,500 tall, with text
+   at 20, a box at x 120..130 on rows 20..26, and items 12 rows tall at y = 50, 80, … 1460, at
+   x 150..160, 150..161 and so on. It finds rows 20..392, so twelve items are printed again on each
+   copy's second page.
+5. **One empty section loses the header for the whole picture.** In the statement, put a copy of the
+   header in place of the first row at 980. Nothing is found. If two other rows are then the same
+   line of text, they're taken for the header instead.
+6. **The background can be the rarest brightness, though NOTES.md says that it's the commonest.**
+   The picture is 2,000 tall. Each 100 rows are 45 white, 25 of brightness 236 and 30 of 226, at full
+   width. The estimate is 236, and a max of 960 cuts a gray block without warning. README.md does
+   warn of full-width blocks, but here no one color covers more than the paper does.
+
+### What was tried
+All of it went through a caller that isn't committed. Besides the above:
+- 2,500 pictures built from known stepped cuts, with two to five columns, protected blocks, and a
+  height for each page that only just fits. None was refused or cut through ink. Repeating or
+  shuffling the rectangles, adding empty ones, adding noise within the tolerance, or turning on
+  `seek_backdrop` where there's no backdrop changed no page. With a rectangle that's too tall,
+  `stuck` never named a row below its top.
+- Noisy and skewed scans on gray and dark paper, a gradient, and a white page in a dark frame.
+- Receipts with separators of `*`, `~`, `=`, `-`, `.` and `•`. The header was found each time.
+- A recurring line with dots, in one column, in three typefaces at ten sizes. `seek_headers` never
+  drew a cut between the line and its dots.
+- Pictures of 100 million pixels in real type, with a sidebar or photos, and with free, exact and
+  nearly full heights that alternate.
