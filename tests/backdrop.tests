@@ -1,24 +1,9 @@
 // Ruled tables, panels and sidebars of a realistic size, whose pages the owner has specified.
 import pagecut { Header, Options, Page, PageHeight, Picture, Rect, Region, find_headers, split }
+import ./drawings { Patch, box, drawn, lines, sidebar, text, width }
 
-const width = 600
 const seeking = Options { background: 255, seek_backdrop: true }
 const free: List<PageHeight> = [PageHeight { max: 1000 }]
-
-// A box of one brightness.
-data Patch { rect: Rect, level: u8 }
-
-fn box(left: Size, right: Size, top: Size, bottom: Size, level: u8 = 0) -> Patch {
-  Patch { rect: Rect { x: left, y: top, width: right - left, height: bottom - top }, level }
-}
-
-fn text(y: Size, level: u8 = 0) -> List<Patch> {
-  List.filled_by(18, i => box(150 + 20 * i, 165 + 20 * i, y, y + 12, level))
-}
-
-fn lines(first: Size, last: Size, pitch: Size, level: u8 = 0) -> List<Patch> {
-  List.filled_by((last - first) / pitch + 1, i => first + pitch * i).flat_map(y => text(y, level))
-}
 
 fn ruled_table(top: Size, bottom: Size) -> List<Patch> {
   var patches: List<Patch> = [
@@ -31,20 +16,6 @@ fn ruled_table(top: Size, bottom: Size) -> List<Patch> {
   }
 
   patches
-}
-
-fn sidebar(rows: Size) -> List<Patch> { [box(0, 100, 0, rows, 200)] }
-
-// A white picture with these boxes, drawn in order.
-fn drawn(rows: Size, patches: [Patch]) -> Picture {
-  var pixels = List.filled(width * rows, u8(255))
-  for Patch { rect, level } in patches {
-    for y in rect.y..rect.y + rect.height {
-      pixels[y * width + rect.x..y * width + rect.x + rect.width].fill(level)
-    }
-  }
-
-  Picture.new(width, rows, pixels)
 }
 
 // The row of each cut, all of which have to be straight.
