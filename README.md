@@ -95,9 +95,13 @@ two. Let S be a hundredth of a page, rounded up. A cut is tight if either of the
 A tight cut is still made where it avoids ink or a refusal. It gets no overlap and no
 `starts_in_ink` for being tight.
 
-Pixels can't always show what belongs together, so other lines can still be parted by a step that
-saves a page. `max_step: 0` prevents that, so give it for a receipt or a table, whose columns are
-read across.
+Pixels can't always show what belongs together, so other lines can still be parted, without warning:
+- A step that saves a page can part one. `max_step: 0` prevents that, so give it for a receipt or a
+  table, whose columns are read across.
+- A straight cut can part a line from its dots or accents. Runs go across the whole picture, so
+  beside another column the dots may be in one run with that column's line, and then the cut below
+  them isn't tight. `max_step: 0` doesn't help. Protecting the line prevents it: give a rectangle in
+  `protected` that covers the line and its dots.
 
 A picture of 1,000 by 100,000 pixels takes about a second, and about as much memory again as the
 picture. The worst pictures of that size that were tried, with forty columns of noise or two of

@@ -11,7 +11,12 @@ fn box(left: Size, right: Size, top: Size, bottom: Size) -> Rect {
 }
 
 // Splits a white picture that has these black boxes, and expects no ink to be crossed.
-fn pages_of(rows: Size, boxes: [Rect], heights: [PageHeight]) -> List<Page> {
+fn pages_of(
+  rows: Size,
+  boxes: [Rect],
+  heights: [PageHeight],
+  protected: [Rect] = [],
+) -> List<Page> {
   var pixels = List.filled(width * rows, u8(255))
   for rect in boxes {
     for y in rect.y..rect.y + rect.height {
@@ -19,7 +24,7 @@ fn pages_of(rows: Size, boxes: [Rect], heights: [PageHeight]) -> List<Page> {
     }
   }
 
-  pages = split(Picture.new(width, rows, pixels), heights, Options { background: 255 })
+  pages = split(Picture.new(width, rows, pixels), heights, Options { background: 255, protected })
   expect not pages.any(page => page.starts_in_ink)
   pages
 }
@@ -109,4 +114,18 @@ test "the page that a tall figure leaves short is the one just before it" {
   expect pages.size == full_pages + 2
   expect pages[..full_pages].all(page => page.height >= 800)
   expect are_on_one_page(pages[full_pages + 1..], [figure])
+}
+
+// The other column's lines bridge the space below the dots, so no cut there is tight.
+test "beside another column, a straight cut can part a line's dots unless it's protected" {
+  columns = List
+    .filled_by(73, line => 20 + 20 * line)
+    .flat_map(y => [box(50, 250, y, y + 12), box(350, 550, y - 14, y - 2)])
+  dots = [box(52, 55, 976, 978), box(60, 63, 976, 978)]
+  heights = [PageHeight { max: 985 }]
+  expect cut_rows(pages_of(1500, columns + dots, heights)) == [[979]]
+
+  pages = pages_of(1500, columns + dots, heights, [box(50, 250, 976, 992)])
+  expect pages.size == 2 and are_on_one_page(pages, [box(50, 250, 980, 992)] + dots)
+  expect pages.all(page => page.regions.all(region => region.kind is :body))
 }
