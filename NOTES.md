@@ -20,11 +20,13 @@ None.
 10. If straight cuts that cross no detail can divide my picture, no cut crosses detail.
 11. Headers aside, a page repeats detail only if it has `starts_in_ink`, and it has that exactly
     when detail was crossed.
-12. With `seek_backdrop` off, every answer is as it was before there was such an option.
+12. With `seek_backdrop` off, every answer is as it was before there was such an option, but for
+    what follows from rule 15.
 13. Nothing is drawn in the gap below a repeated header, and the parts of the page below it still
     line up as they do in my picture.
 14. With `header_gap` left out or 0, or with no headers given, every answer is as it was before
-    there was such an option.
+    there was such an option, but for what follows from rule 15.
+15. A found header has all of a line and its marks, or none of it.
 
 ## Other rules that a user would notice
 - A cut crosses ink where it parts two inked pixels that touch, even by a corner. So one blank row
@@ -74,12 +76,14 @@ None.
 - Where several headers apply, a page repeats the lowest, and of two with the same top, the one that
   was given later. A page that opens with one of the caller's headers, after nothing but blank rows,
   repeats none.
-- `find_headers` takes the first run of inked rows that recurs pixel for pixel, with the runs that
-  always follow it. It passes over rules, whose rows are the same but for being fainter or bolder.
-  It also passes over anything that's taller than a quarter of the distance between its occurrences,
-  or whose last occurrence has nothing below it. It finds nothing beside a sidebar or inside a
-  table's border, where no row is blank, unless `seek_backdrop` is on. Then the backdrop in a
-  header's rows has to recur with it, but is ignored in telling a header from a dashed rule.
+- Marks are judged run by run, so a line is measured without its other marks, and a mark's own mark
+  is part of the same line.
+- `find_headers` takes the first line that recurs pixel for pixel, with the lines that always follow
+  it. It passes over rules, whose rows are the same but for being fainter or bolder. It also passes
+  over anything that's taller than a quarter of the distance between its occurrences, or whose last
+  occurrence has nothing below it. It finds nothing beside a sidebar or inside a table's border,
+  where no row is blank, unless `seek_backdrop` is on. Then the backdrop in a header's rows has to
+  recur with it, but is ignored in telling a header from a dashed rule.
 - With `seek_backdrop`, the order of choices comes before time, even where keeping to it takes more
   than twice as long.
 - A picture with no pixels has no pages. Blank rows are never dropped, so a page can be all blank.

@@ -114,6 +114,17 @@ the heights vary. Heights that are left over cost nothing, unless the search is 
 that will hold a tall figure whole, or avoid a tight cut beside one. So don't list thousands if
 there may be such a figure.
 
+## How headers are found
+`find_headers` looks for a line that recurs pixel for pixel. It takes the runs of rows between blank
+ones. A run is a *mark* of its neighbor, like an accent or a row of dots, if it's at most a third as
+tall, has no more blank rows between them than its own height, and is no taller than a hundredth of
+the picture's width, rounded up. If both neighbors qualify, it goes with the nearer, or the lower on
+a tie. A line and its marks count as one line, so a header has all of them or none.
+
+Other marks can still be missed, such as dots that are further from their letters than they're tall,
+or a large accent in a narrow picture. Those count as lines of their own, so a header may lack them,
+have another line's, or be nothing else.
+
 ## Ruled tables and colored panels
 A table's border or a dark panel is ink, so a cut between its lines gets an overlap, and may repeat
 some text. `seek_backdrop` prevents that.
@@ -242,8 +253,9 @@ library's own claims.
 - On random calls, `header_gap` changes nothing if no headers are given. Where the second page has
   room for all that's left, it only moves what's below the header.
 - On random receipts, each item is on the same page as its accent and its price.
-- Mostly by example: the estimate of the background, what `find_headers` finds, which columns an
-  overlap leaves out, the options' defaults, and which row or index a failure names.
+- On random lines with marks, a header that's found has all of a line and its marks, or none.
+- Mostly by example: the estimate of the background, what else `find_headers` finds, which columns
+  an overlap leaves out, the options' defaults, and which row or index a failure names.
 - The time that large pictures take is only measured, by test/large.stet. slow/compare.sh times
   them without and with `seek_backdrop`.
 

@@ -1,8 +1,9 @@
 // Finds a header that occurs several times in a picture.
 import ./headers { Header }
 import ./pictures { Picture }
+import ./range_min { lesser }
 
-// A run of rows with ink, between blank ones. It's usually one line of text.
+// Some rows that begin and end with ink. It's a run between blank rows, or a line with its marks.
 data Block { top: Size, bottom: Size }
 
 // Whether each block has some of these rows, and is below the ones before it.
@@ -24,7 +25,7 @@ spec fn are_starts(starts: [Int], count: Int) -> Bool {
 const section_ratio = 4
 
 // Returns each occurrence of the picture's header, or nothing if it has none. The header starts
-// with the first block that recurs pixel for pixel, and takes in the blocks that always follow that
+// with the first line that recurs pixel for pixel, and takes in the lines that always follow that
 // one. `detail` is the picture without its backdrop, which would keep a rule from looking plain.
 pub fn recurring_header(
   picture: Picture,
@@ -37,7 +38,7 @@ pub fn recurring_header(
   claim every header in result { header.top < header.bottom <= picture.height }
   claim never panics
 
-  blocks = blocks_of(is_blank)
+  blocks = lines_of(runs_of(is_blank), picture.width.ceil_div(100))
   var occurrences = Map<[u8], List<Int>>()
   for index, block in blocks {
     invariant every _, starts in occurrences { are_starts(starts, index) }
@@ -60,7 +61,7 @@ pub fn recurring_header(
   []
 }
 
-fn blocks_of(is_blank: [Bool]) -> List<Block> {
+fn runs_of(is_blank: [Bool]) -> List<Block> {
   claim are_blocks(result, is_blank.size)
   claim never panics
 
@@ -75,6 +76,46 @@ fn blocks_of(is_blank: [Bool]) -> List<Block> {
 
   blocks
 }
+
+// Joins each mark, such as an accent or a row of dots, to its line.
+fn lines_of(runs: [Block], tallest_mark: Size) -> List<Block> {
+  spec rows = runs.last()?.bottom else 0
+
+  proved require are_blocks(runs, rows)
+  claim are_blocks(result, rows)
+  claim never panics
+
+  var lines = List<Block>()
+  for index, run in runs {
+    invariant (index == 0 or lines.size > 0)
+      and are_blocks(lines, if index == 0 { 0 } else { runs[index - 1].bottom })
+
+    continues_line = index > 0
+      and (owner_of(runs, index, tallest_mark) == index - 1
+        or owner_of(runs, index - 1, tallest_mark) == index)
+    if continues_line { lines[lines.size - 1].bottom = run.bottom } else { lines.push(run) }
+  }
+
+  lines
+}
+
+// The neighbor that a run is a mark of. Of two, it's the nearer, or the lower on a tie.
+fn owner_of(runs: [Block], index: Int, tallest_mark: Size) -> Int? {
+  mark = runs[index]
+  if mark.height() > tallest_mark { return none }
+  above = if index > 0 { mark.distance_as_mark(runs[index - 1]) } else { none }
+  below = if index + 1 < runs.size { mark.distance_as_mark(runs[index + 1]) } else { none }
+  nearest = try lesser(above, below)
+  if below == nearest { index + 1 } else { index - 1 }
+}
+
+// The blank rows between this run and a neighbor, if it's small and near enough to be its mark.
+fn Block.distance_as_mark(self, neighbor: Block) -> Int? {
+  distance = max(neighbor.top - @bottom, @top - neighbor.bottom)
+  if 3 * @height() <= neighbor.height() and distance <= @height() { distance } else { none }
+}
+
+fn Block.height(self) -> Int { @bottom - @top }
 
 // A rule or a line of dashes is the same all the way down, except that smoothing makes some of its
 // rows fainter. So each row is compared with the boldest one, faded to match it at the boldest x.

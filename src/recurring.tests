@@ -32,3 +32,29 @@ test found_in {
   "abcda"              => []
   ""                   => []
 }
+
+// The height of each line, given the rows of run, blank, run, blank and so on.
+fn line_heights(rows: [Size], tallest_mark: Size) -> List<Int> {
+  var is_blank = List<Bool>()
+  for index, count in rows { is_blank.grow_by(count, index % 2 == 1) }
+  lines_of(runs_of(is_blank), tallest_mark).map(line => line.height())
+}
+
+test line_heights {
+  // A mark may be above its line or below, and may have a mark of its own.
+  [2, 2, 6], 2       => [10]
+  [6, 2, 2], 2       => [10]
+  [1, 1, 3, 3, 9], 3 => [17]
+  // It's at most a third as tall, no further off than its height, and no taller than the limit.
+  [2, 2, 5], 2       => [2, 5]
+  [2, 3, 6], 2       => [2, 6]
+  [2, 2, 6], 1       => [2, 6]
+  // Between two lines, it goes with the nearer, or the lower on a tie,
+  [6, 1, 2, 2, 7], 2 => [9, 7]
+  [6, 2, 2, 1, 7], 2 => [6, 10]
+  [6, 2, 2, 2, 7], 2 => [6, 11]
+  // unless only the further one is tall enough.
+  [6, 2, 2, 1, 5], 2 => [10, 5]
+  // A line is measured without its other marks.
+  [1, 1, 4, 2, 2], 2 => [6, 2]
+}
