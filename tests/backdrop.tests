@@ -175,3 +175,27 @@ test "a smoothed dashed rule beside a sidebar isn't taken for the header" {
   found = find_headers(drawn(1900, sidebar(1900) + dashes + two_sections()), seeking)
   expect found.map(header => header.top) == [20, 920]
 }
+
+test "a chart's gridline doesn't draw the cut through its bars" {
+  bars = List.filled_by(6, i => box(160 + 60 * i, 190 + 60 * i, 640, 900, 90))
+  chart = bars + [box(140, 560, 760, 761)]
+  picture = drawn(1700, sidebar(1700) + lines(20, 590, 30) + lines(940, 1660, 30) + chart)
+  pages = split(picture, free, seeking)
+  expect pages.size == 2 and cut_rows(pages)[0] >= 900 and repeat_nothing(pages)
+}
+
+test "underlined headings don't draw the cuts up, beside a sidebar or a line that they don't meet" {
+  underlines = List.filled_by(8, i => box(140, 560, 36 + 540 * i, 37 + 540 * i))
+  beside = each(sidebar(4000), [box(10, 12, 0, 4000)])
+  picture = drawn(4000, beside + lines(20, 3950, 30) + underlines)
+  pages = split(picture, [PageHeight { max: 1020 }], seeking)
+  expect pages.size == 4 and repeat_nothing(pages)
+}
+
+test "a table beside a sidebar is still cut below a rule" {
+  var patches = sidebar(1900) + [box(110, 112, 20, 1840), box(548, 550, 20, 1840)]
+  for y in 20..=1840 by 70 { patches.push(box(110, 550, y, y + 2)) }
+  pages = split(drawn(1900, patches + lines(35, 1785, 70) + lines(60, 1810, 70)), free, seeking)
+  expect pages.map(page => page.height) == [932, 970] and not pages.any(page => page.starts_in_ink)
+  expect overlaps(pages[1]) == [box(0, width, 930, 932).rect]
+}
