@@ -295,19 +295,42 @@ fn Job.is_spanned(self, y: Int) -> Bool {
   }
 }
 
-// The rows that a ruled cut at this row repeats. It's none if no cut there is ruled.
-fn Job.rule_at(self, y: Int) -> Int? {
-  if not @options.seek_backdrop or not @crosses_ink(y) or @is_spanned(y) { return none }
+// The height of the rule that ends just above this row, if there is one.
+fn Job.rule_above(self, y: Int) -> Int? {
+  if not @options.seek_backdrop or @is_spanned(y) { return none }
   for top in max(y - (@typical_page() + 99) / 100, 1)..y {
     if not @is_spanned(top - 1)
         and every row in top..y { @is_spanned(row) and @lacks_detail(row) } {
-      is_left_out =
-        @overlap() == 0 or (@header_at(y) is some(header) and @is_spanned(header.bottom - 1))
-      return if is_left_out { 0 } else { y - top }
+      return y - top
     }
   }
 
   none
+}
+
+// The x's of the unbroken ink that this pixel is in, along its row.
+fn Job.stretch_at(self, x: Int, y: Int) -> List<Int> {
+  List.filled_by(@picture.width, other => other).filter(other => {
+    every between in min(x, other)..max(x, other) + 1 { @is_ink(between, y) }
+  })
+}
+
+// Whether a pixel that's just below a rule is in an upright.
+fn Job.is_upright(self, x: Int, y: Int) -> Bool {
+  stretch = @stretch_at(x, y)
+  stretch.size <= (@typical_page() + 99) / 100 and stretch.any(along => {
+    any near in along - 1..along + 2 { 2 * @stretch_at(near, y - 1).size >= @picture.width }
+  })
+}
+
+// The rows that a ruled cut at this row repeats. It's none if no cut there is ruled.
+fn Job.rule_at(self, y: Int) -> Int? {
+  rows = try @rule_above(y)
+  crosses_upright = any x in 0..@picture.width { @is_crossed(x, y) and @is_upright(x, y) }
+  if not crosses_upright { return none }
+  is_left_out =
+    @overlap() == 0 or (@header_at(y) is some(header) and @is_spanned(header.bottom - 1))
+  if is_left_out { 0 } else { rows }
 }
 
 // The header that a page repeats if it begins at this row.
@@ -629,6 +652,11 @@ fn Job.crossed(self, places: [(Int, Int)]) -> (Int, Int) {
   (detail, places.sum(((x, y)) => @harm_at(x, y)) - detail)
 }
 
+// The backdrop that counts for a ruled cut at this row.
+fn Job.backdrop_beside_uprights(self, y: Int) -> Int {
+  @crossed(List.filled_by(@picture.width, x => (x, y)).filter(((x, _)) => not @is_upright(x, y))).1
+}
+
 // A cut, with the rows that the next page needs above its top, and what the cut is judged by.
 data Place { top: Int, bottom: Int, lead: Int, detail: Int, is_tight: Bool, backdrop: Int }
 
@@ -647,7 +675,7 @@ fn Job.straight_places(self, y: Int) -> List<Place> {
   if @crosses_protected(y) { return [] }
   plain = @place(List.filled(@picture.width, y))
   rule = @rule_at(y) else return [plain]
-  [plain, Place { ..plain, lead: plain.lead + rule, backdrop: 0 }]
+  [plain, Place { ..plain, lead: plain.lead + rule, backdrop: @backdrop_beside_uprights(y) }]
 }
 
 // The step from top to bottom that takes each column at a best row, if NOTES.md allows one.
@@ -722,7 +750,11 @@ fn Job.places_of(self, pages: [Page], owner: [List<Int>]) -> List<Place> {
     has_overlap = pages[index + 1].regions.any(region => region.kind is :overlap)
     is_ruled =
       place.top == place.bottom and @rule_at(place.top) is some(rows) and (rows == 0 or has_overlap)
-    if is_ruled { Place { ..place, backdrop: 0 } } else { place }
+    if is_ruled {
+      Place { ..place, backdrop: @backdrop_beside_uprights(place.top) }
+    } else {
+      place
+    }
   })
 }
 
@@ -975,4 +1007,18 @@ test "without seek_backdrop, the answers are as they always were" {
 // The digest was taken before there was a header_gap.
 test "with seek_backdrop, the answers are as they always were" {
   expect digest_of_answers(300, backdrop_jobs) == 247_278_523
+}
+
+// The backdrop jobs where a cut just below a rule can cross nothing but uprights.
+fn upright_jobs(edit rng: Rng) -> List<Job> {
+  backdrop_jobs(edit rng).filter(job => {
+    every y in 1..job.picture.height {
+      job.rule_above(y) is none or job.backdrop_beside_uprights(y) == 0
+    }
+  })
+}
+
+// The digest was taken before there were uprights, of answers that were older than header_gap.
+test "where rules have only uprights below them, the answers are as they always were" {
+  expect digest_of_answers(300, upright_jobs) == 161_402_719
 }
