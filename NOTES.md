@@ -1,7 +1,9 @@
 # Notes
 
 ## Open questions about the spec
-None.
+- Does an upright have to touch the rule's long line, or will any ink in the rule's rows do? It's
+  taken to be the line. Otherwise a page's thin border would make a table's rule of each underline,
+  though they never meet.
 
 ## Rules that must always hold
 1. Nothing is lost or printed twice: apart from declared overlaps and headers, every pixel is on
@@ -15,7 +17,8 @@ None.
 6. My picture isn't refused if straight cuts could divide it.
 7. A line is never parted by a tight cut just to save a page.
 8. Avoiding a tight cut, or filling a page, never makes a cut cross more detail, and never gets my
-   picture refused. Filling never makes one cross more backdrop, where a ruled cut counts as none.
+   picture refused. Filling never makes one cross more backdrop, not counting a ruled cut's
+   uprights.
 9. Headers aside, no page ends more than a fifth of a page early without need.
 10. If straight cuts that cross no detail can divide my picture, no cut crosses detail.
 11. Headers aside, a page repeats detail only if it has `starts_in_ink`, and it has that exactly
@@ -25,8 +28,9 @@ None.
 13. Nothing is drawn in the gap below a repeated header, and the parts of the page below it still
     line up as they do in my picture.
 14. With `header_gap` left out or 0, or with no headers given, every answer is as it was before
-    there was such an option, but for what follows from rule 15.
+    there was such an option, but for what follows from rules 15 and 16.
 15. A found header has all of a line and its marks, or none of it.
+16. A ruled cut is excused only its uprights.
 
 ## Other rules that a user would notice
 - A cut crosses ink where it parts two inked pixels that touch, even by a corner. So one blank row

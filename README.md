@@ -161,15 +161,17 @@ crosses detail where it parts two pixels of detail that touch, and crosses backd
 any other ink. Only crossing detail gives `starts_in_ink` and the usual overlap.
 
 A row is *spanned* if it has an unbroken line of ink at least half as wide as the picture. A *rule*
-is one to S spanned rows with no detail, between two rows that aren't spanned. A *ruled cut* is
-straight, just below a rule, and crosses backdrop. The next page repeats the rule as one full-width
-overlap, below any header and its gap, unless `overlap` is 0 or it repeats a header whose last row
-is spanned. If there's no room for the rule, the cut may be made without it, but then it isn't a
-ruled cut.
+is one to S spanned rows with no detail, between two rows that aren't spanned. An *upright* is a
+stretch of ink in the row just below a rule, which is at most S wide and touches the rule's line,
+even by a corner. A *ruled cut* is straight, just below a rule, and crosses an upright. The next
+page repeats the rule as one full-width overlap, below any header and its gap, unless `overlap` is 0
+or it repeats a header whose last row is spanned. If there's no room for the rule, the cut may be
+made without it, but then it isn't a ruled cut.
 
 If blank bands alone can divide the picture, no ink of either kind is crossed. Within that, it wants
 the least detail crossed, the fewest tight cuts, the least backdrop crossed, the fewest pages, and
-then the rest as above. A ruled cut counts as crossing no backdrop.
+then the rest as above. A ruled cut's uprights count as nothing, and its other backdrop counts as in
+any cut.
 - A cut that crosses backdrop is also tight if it would be with detail as the only ink.
 - A cut moves down to fill its page only where it's no worse for detail, tightness or backdrop, and
   keeps the promise about blank bands.
@@ -181,8 +183,10 @@ Its limits:
 - A noisy scan has little backdrop, since few of its lines are of exactly one brightness.
 - A barcode or a solid figure is backdrop, and can be cut without warning unless it's `protected`.
   So can a letter whose strokes are `min_backdrop` long.
-- A table that's narrow, or has shaded rows, may have no rules. It's still cut between its lines of
-  text, but isn't closed.
+- A chart's thin lines can still pass for a table's. Where an axis or a thin bar meets a gridline, a
+  cut may be drawn into the chart, without warning, unless it's `protected`.
+- A table that's narrow, or has shaded rows or thick sides, may have no ruled cuts. It's still cut
+  between its lines of text, but isn't closed.
 - A large picture takes up to about twice as long, and needs room for two more copies of itself.
   The search with longer steps also runs where a `min` forces more backdrop, so staggered columns
   inside a ruled border can then take five times as long. Left-over heights also take time while
@@ -249,7 +253,8 @@ library's own claims.
   division is better for detail, tight cuts and backdrop, though where headers are given it's only
   compared with straight ones.
 - With `seek_backdrop` off, 1,200 random calls give the answers that they did before there was such
-  an option. With it on, 1,200 more give those that they did before there was a `header_gap`.
+  an option. With it on, 1,200 more have their answers pinned. Those whose rules have only uprights
+  below them give the ones that they did before there was a `header_gap`.
 - On random calls, `header_gap` changes nothing if no headers are given. Where the second page has
   room for all that's left, it only moves what's below the header.
 - On random receipts, each item is on the same page as its accent and its price.

@@ -31,6 +31,9 @@ pub Crossing is Ordered
 
 pub type Counted = all_ink | detail
 
+// Unbroken ink in one row, from left up to right.
+pub data Stretch { left: Int, right: Int }
+
 pub type InkMap {
   pub readonly width: Size,
   pub readonly height: Size,
@@ -341,13 +344,30 @@ pub simd fn InkMap.row_has(self, counted: Counted, y: Int) -> Bool {
   @row(y).any(mark => (mark & bits) == is_ink)
 }
 
-// Whether a row has an unbroken line of ink that's at least half as wide as the picture. Any such
+// A row's unbroken line of ink that's at least half as wide as the picture, if it has one. Any such
 // line reaches the middle.
-pub simd fn InkMap.is_spanned(self, y: Int) -> Bool {
+pub simd fn InkMap.span(self, y: Int) -> Stretch? {
   require 0 <= y < @height
 
   (left, right) = line_through(@row(y), @width / 2, mark => (mark & is_ink) != 0)
-  2 * (right - left) >= @width
+  if 2 * (right - left) >= @width { Stretch { left, right } } else { none }
+}
+
+// All of a row's ink, from left to right.
+pub fn InkMap.stretches(self, y: Int) -> List<Stretch> {
+  require 0 <= y < @height
+  claim every stretch in result { 0 <= stretch.left < stretch.right <= @width }
+  claim never panics
+
+  marks = @row(y)
+  var found = List<Stretch>(), left = 0
+  for x in 0..marks.size + 1 {
+    if x < marks.size and (marks[x] & is_ink) != 0 { continue }
+    if left < x { found.push(Stretch { left, right: x }) }
+    left = x + 1
+  }
+
+  found
 }
 
 // Replaces the totals with the harm of cutting at row y from the left edge up to each x.

@@ -14,7 +14,7 @@ pub data Cut {
   bottom: Size,
   harm: Int = 0,  // This is 0 unless it crosses detail.
   is_tight: Bool = false,  // Whether it's likely to part a line.
-  backdrop: Int = 0,  // How much backdrop it crosses, where a ruled cut counts as none.
+  backdrop: Int = 0,  // How much backdrop it crosses, not counting a ruled cut's uprights.
   lead: Int = 0,  // The rows that the next page needs above the cut's top, for what it repeats.
   awkwardness: Int = 0,  // How many rows of paper it's worth wasting to avoid it.
 }

@@ -1,4 +1,5 @@
 // Finds the cuts that are just below a table's rules.
+import ./costs { add_costs }
 import ./headers { HeaderMap }
 import ./ink { InkMap }
 import ./plan { Cut, is_inside }
@@ -9,11 +10,12 @@ pub spec fn is_ruled_as(ruled: Cut, cut: Cut, ink: InkMap) -> Bool {
   rows = ruled.lead - cut.lead
   cut.top == cut.bottom
     and cut.harm == 0
-    and (ruled.top, ruled.bottom, ruled.harm, ruled.backdrop) == (cut.top, cut.bottom, 0, 0)
+    and (ruled.top, ruled.bottom, ruled.harm) == (cut.top, cut.bottom, 0)
+    and ruled.backdrop >= 0
     and ink.lacks_detail_above(cut.top, rows)
 }
 
-// Returns a ruled cut for each of these that could be one. It counts as crossing no backdrop, and
+// Returns a ruled cut for each of these that could be one. Its uprights count as nothing, and it
 // leaves room for the next page to repeat the rule. The planner gets both, so it takes the one
 // without the rule only where there's no room for it.
 pub fn ruled_cuts(
@@ -29,18 +31,20 @@ pub fn ruled_cuts(
     any cut in cuts { is_ruled_as(ruled, cut, ink) }
   }
 
-  claim never panics
+  claim never panics except [add_costs]
 
   if not ink.has_backdrop { return [] }
 
-  is_spanned = List.filled_by(ink.height, y => ink.is_spanned(y))
+  small = page_height.ceil_div(100)
+  is_spanned = List.filled_by(ink.height, y => ink.span(y) is not none)
   var found = List<Cut>()
   for cut in cuts {
     if cut.top < cut.bottom or cut.harm != 0 or cut.backdrop == 0 { continue }
-    rows = rule_above(cut.top, is_spanned, ink, page_height.ceil_div(100)) else continue
+    rows = rule_above(cut.top, is_spanned, ink, small) else continue
+    backdrop = backdrop_beside_uprights(cut.top, ink, small) else continue
     header_has_rule = header_map.after(cut) is some(header) and is_spanned[header.bottom - 1]
     room = if overlap == 0 or header_has_rule { 0 } else { rows }
-    found.push(Cut { ..cut, backdrop: 0, lead: cut.lead + room })
+    found.push(Cut { ..cut, backdrop, lead: cut.lead + room })
   }
 
   found
@@ -56,4 +60,25 @@ fn rule_above(row: Size, is_spanned: [Bool], ink: InkMap, most_rows: Size) -> Si
   top = (try is_spanned[..row].find_last_where(spanned => not spanned)) + 1
   is_rule = 1 <= row - top <= most_rows and every y in top..row { not ink.row_has(:detail, y) }
   if is_rule { row - top } else { none }
+}
+
+// The other backdrop that's crossed by a cut just below a rule, if it crosses an upright. That's a
+// thin stretch of ink that touches the rule's line, even by a corner.
+fn backdrop_beside_uprights(row: Size, ink: InkMap, widest: Size) -> Int? {
+  proved require 0 < row < ink.height
+  claim if result is some(backdrop) { backdrop >= 0 }
+  claim never panics except [add_costs]
+
+  line = try ink.span(row - 1)
+  var backdrop = 0, has_upright = false
+  for stretch in ink.stretches(row) {
+    touches = stretch.left <= line.right and line.left <= stretch.right
+    if touches and stretch.right - stretch.left <= widest {
+      has_upright = true
+    } else {
+      backdrop = add_costs(backdrop, ink.crossing(row, stretch.left, stretch.right).backdrop)
+    }
+  }
+
+  if has_upright { backdrop } else { none }
 }

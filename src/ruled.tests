@@ -2,14 +2,18 @@ import ./backdrop { without_backdrop }
 import ./sketches { sketch }
 import ./straight { straight_cuts }
 
-// The row of each ruled cut and the rows that it repeats, if backdrop's lines are 2 long.
-fn ruled_in(drawing: Str, page_height: Size) -> List<(Int, Int)> {
+// The ruled cuts, if backdrop's lines are 2 long.
+fn cuts_in(drawing: Str, page_height: Size) -> List<Cut> {
   picture = sketch(drawing)
   var ink = InkMap.new(picture, 255, 16)
   ink.set_aside_backdrop(InkMap.new(without_backdrop(picture, 255, 2), 255, 16))
   no_headers = HeaderMap.new([], [], List.filled(ink.height, true), page_height)
   ruled_cuts(straight_cuts(ink, page_height), ink, no_headers, 1, page_height)
-    .map(cut => (Int(cut.top), cut.lead))
+}
+
+// The row of each ruled cut and the rows that it repeats.
+fn ruled_in(drawing: Str, page_height: Size) -> List<(Int, Int)> {
+  cuts_in(drawing, page_height).map(cut => (Int(cut.top), cut.lead))
 }
 
 test ruled_in {
@@ -29,4 +33,21 @@ test ruled_in {
   // It has a row above it, and the cut below it crosses backdrop.
   "###### #..... #.....", 100        => []
   "#..... ###### ......", 100        => []
+}
+
+fn backdrop_counted(drawing: Str, page_height: Size) -> List<Int> {
+  cuts_in(drawing, page_height).map(cut => cut.backdrop)
+}
+
+test backdrop_counted {
+  // An upright is at most a hundredth of a page wide, rounded up,
+  "........ ####.... ##......", 100 => []
+  "........ ####.... ##......", 101 => [0]
+  // and touches the rule's line, if only by a corner.
+  "........ ####.... ....#...", 100 => [0]
+  "........ ....#### ...#....", 100 => [0]
+  ".....#.. ####.#.. .....#..", 100 => []
+  // All else counts as in any cut, where an outline is 256.
+  "........ ######.. #.###...", 100 => [513]
+  ".....#.. ####.#.. #....#..", 100 => [256]
 }

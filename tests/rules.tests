@@ -1004,9 +1004,9 @@ test "without seek_backdrop, the answers are as they always were" {
   expect digest_of_answers(300, plain_jobs) == 941_219_106
 }
 
-// The digest was taken before there was a header_gap.
-test "with seek_backdrop, the answers are as they always were" {
-  expect digest_of_answers(300, backdrop_jobs) == 247_278_523
+// The digest was taken when ruled cuts came to be excused only their uprights.
+test "with seek_backdrop, the answers stay as they are" {
+  expect digest_of_answers(300, backdrop_jobs) == 345_303_460
 }
 
 // The backdrop jobs where a cut just below a rule can cross nothing but uprights.
