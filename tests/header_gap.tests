@@ -115,3 +115,27 @@ test "the columns after a stepped cut move down together" {
   expect pages[1].regions[1].source.contains(50, 810)
     and pages[1].regions[2].source.contains(350, 790)
 }
+
+test "the gap gives way to keep a figure whole" {
+  picture = drawn(1890, text(20) + [box(50, 550, 60, 900), box(50, 550, 902, 1890)])
+  pages = split(picture, free, spaced)
+  expect heights_of(pages) == [902, 1000] and not pages[1].starts_in_ink
+  expect layout(pages[1]) == [(:header, 20, 32, 0), (:body, 902, 1890, 12)]
+}
+
+const short_pages: List<PageHeight> = [PageHeight { min: 800, max: 800 }, PageHeight { max: 716 }]
+
+test "the gap gives way to avoid a refusal, and keeps the rows that fit" {
+  pages =
+    split(the_list(), short_pages, Options { ..spaced, protected: [box(0, width, 800, 1500)] })
+  expect heights_of(pages) == [800, 716] and not pages[1].starts_in_ink
+  expect layout(pages[1]) == [(:header, 20, 32, 0), (:body, 800, 1500, 16)]
+}
+
+test "the gap doesn't give way to save a page" {
+  pages = split(the_list(), short_pages, spaced)
+  expect pages.size == 3 and not pages.any(page => page.starts_in_ink)
+  expect pages[1..].all(
+    page => layout(page)[1..].map(region => (region.0, region.3)) == [(:body, 22)]
+  )
+}
