@@ -143,26 +143,32 @@ spec fn Job.crosses_protected(self, y: Int) -> Bool {
   }
 }
 
-// The rows of header, gap and overlap that a page needs if it begins with a straight cut above this
-// row. It can do without a rule.
+// The rows of header and overlap that a page needs if it begins with a straight cut above this row.
+// It can do without a gap or a rule.
 spec fn Job.repeated_at(self, y: Int) -> Int {
   header = header_at(@options.headers, @lacks_detail(), y)
-  gap = if header is none { 0 } else { @options.header_gap }
-  rows_of(header) + gap + if @crosses(:detail, y) { min(@overlap, y) } else { 0 }
+  rows_of(header) + if @crosses(:detail, y) { min(@overlap, y) } else { 0 }
+}
+
+// The gap that such a page has if there's room.
+spec fn Job.gap_at(self, y: Int) -> Int {
+  if header_at(@options.headers, @lacks_detail(), y) is none { 0 } else { @options.header_gap }
 }
 
 // Whether straight cuts above these rows miss what's protected, and make pages of allowed heights.
+// A gap may help a page to reach its min, but never makes one too tall.
 spec fn Job.is_divided_at(self, rows: [Size]) -> Bool {
   @heights.size > 0 and every page in 0..=rows.size {
     start = if page == 0 { 0 } else { rows[page - 1] }
     repeated = if page == 0 { 0 } else { @repeated_at(start) }
+    gap = if page == 0 { 0 } else { @gap_at(start) }
     allowed = height_of(@heights, page)
     if page == rows.size {
       repeated + @picture.height - start <= allowed.max
     } else {
       start < rows[page] < @picture.height
         and not @crosses_protected(rows[page])
-        and allowed.min <= repeated + rows[page] - start <= allowed.max
+        and allowed.min - gap <= repeated + rows[page] - start <= allowed.max
     }
   }
 }

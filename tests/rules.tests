@@ -758,6 +758,16 @@ fn Job.places_of(self, pages: [Page], owner: [List<Int>]) -> List<Place> {
   })
 }
 
+// The detail, the tight cuts and the backdrop of the cuts that were made.
+fn Job.damage_of(self, pages: [Page]) -> (Int, Int, Int) {
+  places = @places_of(pages, owners(self, pages))
+  (
+    places.sum(place => place.detail),
+    places.count(place => place.is_tight),
+    places.sum(place => place.backdrop),
+  )
+}
+
 // Whether these rows are blank, as far as headers go.
 fn Job.are_blank_rows(self, top: Int, bottom: Int) -> Bool {
   every y in top..bottom { @lacks_detail(y) }
@@ -882,12 +892,7 @@ fn expect_best_division(job: Job) {
     return
   }
 
-  places = job.places_of(pages, owners(job, pages))
-  damage = (
-    places.sum(place => place.detail),
-    places.count(place => place.is_tight),
-    places.sum(place => place.backdrop),
-  )
+  damage = job.damage_of(pages)
 
   // A step isn't stretched to fit a header's room, or to save a page.
   score = (damage.0, damage.1, damage.2, pages.size)
@@ -930,6 +935,27 @@ test "the rules and the order of choices hold with a gap below each header" (see
     spaced = job.with_gap(edit rng)
     expect_rules(spaced)
     expect_best_division(spaced)
+  }
+}
+
+fn expect_harmless_gap(job: Job) {
+  cramped = split(job.picture, job.heights, Options { ..job.options, header_gap: 0 }) catch _ {
+    return
+  }
+
+  spaced = split(job.picture, job.heights, job.options)
+
+  // A gap may let blank bands meet the mins, and then they come first even if they're tight.
+  has_new_bands = job.options.seek_backdrop
+    and severed(owners(job, spaced), (x, y) => job.is_ink(x, y)).is_empty()
+    and not severed(owners(job, cramped), (x, y) => job.is_ink(x, y)).is_empty()
+  expect has_new_bands or job.damage_of(spaced) <= job.damage_of(cramped)
+}
+
+test "a gap never brings a refusal, or worse cuts than there'd be without it" (seed: u64) {
+  var rng = random.new(seed)
+  for job in backdrop_jobs(edit rng) + [small_job(edit rng), tight_job(edit rng)] {
+    expect_harmless_gap(job.with_gap(edit rng))
   }
 }
 
