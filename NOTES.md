@@ -4,6 +4,8 @@
 - Does an upright have to touch the rule's long line, or will any ink in the rule's rows do? It's
   taken to be the line. Otherwise a page's thin border would make a table's rule of each underline,
   though they never meet.
+- Should a gap that has to give way anyhow give more, to save a page? It's taken that it shouldn't,
+  so the cuts are chosen to lose as few of the gaps' rows as possible, even at the cost of a page.
 
 ## Rules that must always hold
 1. Nothing is lost or printed twice: apart from declared overlaps and headers, every pixel is on
@@ -31,6 +33,7 @@
     there was such an option, but for what follows from rules 15 and 16.
 15. A found header has all of a line and its marks, or none of it.
 16. A ruled cut is excused only its uprights.
+17. A gap never gets ink crossed or my picture refused.
 
 ## Other rules that a user would notice
 - A cut crosses ink where it parts two inked pixels that touch, even by a corner. So one blank row
@@ -42,21 +45,24 @@
   most of the picture, with side margins of less than about a fortieth of its width, are taken for
   the paper.
 - A page has a greatest height and, optionally, a least. The last page may be as short as it likes.
-- A header is repeated only if the caller passes it in. It and its gap count toward the page's `min`
-  and `max`, also in rule 3. Neither is dropped or shrunk to make room, so a gap can move a cut,
-  crowd out a repeated rule or get the picture refused.
+- A header is repeated only if the caller passes it in. It counts toward the page's `min` and `max`,
+  also in rule 3, and is never dropped to make room.
+- A gap counts toward its page's `min`, so it can let blank bands divide a picture that they
+  otherwise couldn't. They then come first, as in rule 3, even if they're tight.
+- Keeping a gap whole can move a cut or add a page. So can keeping more rows of one that has to give
+  way. For rule 9, a lower row doesn't count if either page would lose more of its gap.
 - A protected rectangle that can't fit, with any overlap that its page needs, fails the call. The
   overlap never shrinks by itself.
 - An overlap may show part of a protected rectangle that's whole on the page before.
-- Rules 3, 6 and 10 only count cuts that miss the protected rectangles and the caller's headers,
-  and leave room for the next page's header, gap and overlap. They needn't leave room for a rule.
+- Rules 3, 6 and 10 only count cuts that miss the protected rectangles and the caller's headers, and
+  leave room for the next page's header and overlap. They needn't leave room for a gap or a rule.
 - A cut steps only in a gutter that has no ink and nothing protected, from `min_gutter` rows above
   the cut to `min_gutter` rows below it. It never steps if a straight cut within the same rows would
   cross as little, counting what a ruled cut does cross.
-- A step is as short as it can be, unless the pages' `min`s would then force more detail or
-  backdrop to be crossed, more tight cuts or a refusal. Then it may be stretched, so long as each of
-  its ends suits some column better than the other end does. It isn't stretched just to save a page,
-  and no page is padded to its `min`.
+- A step is as short as it can be, unless the pages' `min`s would then force more detail or backdrop
+  to be crossed, more tight cuts, shorter gaps or a refusal, or would if there were no gaps. Then it
+  may be stretched, so long as each of its ends suits some column better than the other end does. It
+  isn't stretched just to save a page, and no page is padded to its `min`.
 - A step is tight by any clean straight cut that's near it or within its rows, even one that the
   pages' heights rule out. The picture's top and bottom edges aren't cuts.
 - Rule 9 only counts lower rows where the cut could be straight, and measures from a step's top. So

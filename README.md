@@ -50,15 +50,15 @@ crossed ink, other than backdrop.
 
 `split` fails with `no_heights`, `bad_height(index)` or `bad_header(index)` for a bad argument. It
 fails with `stuck(row)` if it finds no pages that fit, as when a protected rectangle is taller than
-a page, or a header, its gap and an overlap leave no room. A rectangle has to fit with any overlap
-that its page needs, as beside a vertical rule. The overlap and the gap never shrink by themselves,
-so a smaller `overlap` or `header_gap` may help.
+a page, or a header and an overlap leave no room. A rectangle has to fit with any overlap that its
+page needs, as beside a vertical rule. The overlap never shrinks by itself, so a smaller `overlap`
+may help.
 
 | Option | Default | Meaning |
 |-|-|-|
 | `protected` | none | Rectangles that are never cut. |
 | `headers` | none | Each `Header { top, bottom, until }` is kept whole, and repeated on pages that begin from `bottom` up to `until`, which may be left out. |
-| `header_gap` | 0 | The empty rows just below a repeated header. The rest of that page moves down, with any overlap or repeated rule. |
+| `header_gap` | 0 | The empty rows just below a repeated header. The rest of that page moves down, with any overlap or repeated rule. It can give way, as told below. |
 | `seek_headers` | true | Cuts favor the places just above what `find_headers` finds. That alone repeats nothing. |
 | `background` | estimated | Give it if you know it, and above all if one solid color covers more than the paper does. |
 | `tolerance` | 16 | A pixel that's further than this from the background is ink. |
@@ -77,11 +77,16 @@ stepping, and then full pages that end in wide bands or above headers. So it wil
 to miss ink, unless you give a `min`. Outlines count for much more than flat color, so a cut that
 can't avoid a sidebar still goes between its lines of text.
 
+A header's gap gives way where all of it would bring a refusal, more ink crossed or more tight cuts.
+As few pages as possible lose any of it, and they lose as few rows as possible, so each is exactly
+its `max` tall. That comes before the fewest pages, so a gap never shrinks to save or fill a page.
+Headers and overlaps never shrink.
+
 A cut may move up to a wider band, but not far. None is more than a fifth of a page above a row
 where it could be made instead, straight, with the other cuts left in place, the pages still of
-allowed heights, no more ink crossed and no more tight cuts. So the page that a tall figure leaves
-short is the one just before it, where straight cuts allow. The exception is that a header, given or
-found, may draw a cut up to it or keep a cut from stranding it.
+allowed heights, no more ink crossed, no more tight cuts and no gap shorter. So the page that a tall
+figure leaves short is the one just before it, where straight cuts allow. The exception is that a
+header, given or found, may draw a cut up to it or keep a cut from stranding it.
 
 A *tight* cut is one that's likely to part a line, such as an item from its price or an accent from
 its capital. Call a straight cut *clean* if it crosses no ink and nothing protected. The straight
@@ -111,8 +116,8 @@ memory grows with `max_step`.
 
 Time also grows with `max_step`, up to a page, and by some 20 ms for each page of that picture if
 the heights vary. Heights that are left over cost nothing, unless the search is still hoping for one
-that will hold a tall figure whole, or avoid a tight cut beside one. So don't list thousands if
-there may be such a figure.
+that will hold a tall figure whole, or avoid a tight cut or a short gap beside one. So don't list
+thousands if there may be such a figure.
 
 ## How headers are found
 `find_headers` looks for a line that recurs pixel for pixel. It takes the runs of rows between blank
@@ -165,13 +170,13 @@ is one to S spanned rows with no detail, between two rows that aren't spanned. A
 stretch of ink in the row just below a rule, which is at most S wide and touches the rule's line,
 even by a corner. A *ruled cut* is straight, just below a rule, and crosses an upright. The next
 page repeats the rule as one full-width overlap, below any header and its gap, unless `overlap` is 0
-or it repeats a header whose last row is spanned. If there's no room for the rule, the cut may be
-made without it, but then it isn't a ruled cut.
+or it repeats a header whose last row is spanned. The gap gives way to the rule. If there's still no
+room for it, the cut may be made without it, but then it isn't a ruled cut.
 
 If blank bands alone can divide the picture, no ink of either kind is crossed. Within that, it wants
-the least detail crossed, the fewest tight cuts, the least backdrop crossed, the fewest pages, and
-then the rest as above. A ruled cut's uprights count as nothing, and its other backdrop counts as in
-any cut.
+the least detail crossed, the fewest tight cuts, the least backdrop crossed, the fewest short gaps,
+and then the rest as above. A ruled cut's uprights count as nothing, and its other backdrop counts
+as in any cut.
 - A cut that crosses backdrop is also tight if it would be with detail as the only ink.
 - A cut moves down to fill its page only where it's no worse for detail, tightness or backdrop, and
   keeps the promise about blank bands.
@@ -206,17 +211,18 @@ src/promises.stet defines their words, with backdrop and detail as they're given
   overlap.
 - Each protected rectangle, and each of the caller's headers, is whole on one page. A `header`
   region is all of one of the caller's headers, at the top of its page.
-- No region is in the `header_gap` rows below a repeated header. All of a page's other regions line
-  up with each other as they do in the picture.
+- No region is in the `header_gap` rows below a repeated header, unless its page is exactly its
+  `max` tall, and even then none is over the header. All of a page's other regions line up with each
+  other as they do in the picture.
 - It fails on a bad height or header. Otherwise it returns pages whenever straight cuts can divide
   the picture, and can only fail with `stuck`.
 - It always ends. It never panics, unless memory runs out or a total of costs overflows 64 bits in
   `add_costs`. By a calculation that isn't proved, an overflow takes a picture with more than a
-  hundred million pixels along one side.
+  hundred million pixels along one side, or a `header_gap` and a `max` of over ten billion rows.
 
 Here, cuts "can divide the picture" if they miss the protected rectangles and the caller's headers,
-and make pages of the allowed heights. A page's height includes any repeated header, its gap and the
-usual overlap.
+and make pages of the allowed heights. A page's height includes any repeated header and the usual
+overlap. Its gap may help it to reach its `min`, but isn't counted against its `max`.
 
 It's also proved that `estimate_background` and `find_headers` never panic, and that `split` accepts
 the tops and bottoms of the headers that were found.
@@ -226,12 +232,13 @@ scores each one. It then plans its cuts, and moves some down to fill their pages
 and those scores, it's proved that:
 - The plan crosses the least detail, then has the fewest tight cuts, and then crosses the least
   backdrop. If those places can divide the picture at all, there is a plan.
-- Filling adds no page, and makes no cut cross more detail or backdrop, or become tight. It leaves no
-  cut more than a fifth of a page above a straight place that it could take instead, headers aside.
+- Filling adds no page, shortens no gap, and makes no cut cross more detail or backdrop, or become
+  tight. It leaves no cut more than a fifth of a page above a straight place that it could take
+  instead, headers aside.
 
 The scores are mostly only tested: how much detail a stepped cut crosses, how much backdrop any cut
-crosses, which cuts are tight or ruled, and where a header holds a cut back. Having the fewest pages
-is only tested too.
+crosses, which cuts are tight or ruled, and where a header holds a cut back. Having the fewest short
+gaps and the fewest pages is only tested too.
 
 **Where the proofs stop.** "Ink" is whatever is further than the tolerance from the background that
 was given or estimated. So if the estimate is wrong, the promises hold for the wrong ink. They take
@@ -249,14 +256,15 @@ library's own claims.
 - Against exhaustive searches: the steps that are worth taking are all found, and the planned cuts
   are the best of those in the order given above. If clean cuts, straight or stepped, can divide the
   picture, no ink is crossed and there are as few tight cuts as can be. No cut in the pages that are
-  returned could be more than a fifth of a page lower, headers aside. With `seek_backdrop`, no
-  division is better for detail, tight cuts and backdrop, though where headers are given it's only
-  compared with straight ones.
+  returned could be more than a fifth of a page lower, headers aside. With `seek_backdrop` or a gap,
+  no division is better for detail, tight cuts, backdrop and short gaps, though where several
+  headers are given it's only compared with straight ones.
 - With `seek_backdrop` off, 1,200 random calls give the answers that they did before there was such
   an option. With it on, 1,200 more have their answers pinned. Those whose rules have only uprights
   below them give the ones that they did before there was a `header_gap`.
 - On random calls, `header_gap` changes nothing if no headers are given. Where the second page has
-  room for all that's left, it only moves what's below the header.
+  room for all that's left, it only moves what's below the header. It never brings a refusal, or
+  worse cuts than the same call has without it.
 - On random receipts, each item is on the same page as its accent and its price.
 - On random lines with marks, a header that's found has all of a line and its marks, or none.
 - Mostly by example: the estimate of the background, what else `find_headers` finds, which columns

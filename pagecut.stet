@@ -13,7 +13,7 @@ import ./src/pages { Seam, are_laid_out, are_seams, height_between, lay_out, tim
 import ./src/pictures
 import ./src/plan {
   Cut, choose_cuts, divides, forced_by_mins, height_of, is_in_order, is_inside, is_offered,
-  least_damage, total_harm,
+  least_toll, total_harm, trim_gaps, are_trimmed,
 }
 import ./src/recurring { recurring_header }
 import ./src/ruled { ruled_cuts }
@@ -44,7 +44,8 @@ pub data Options {
   protected: List<Rect> = [],
   // Each is kept whole, and printed again on the pages that begin among the rows that it heads.
   headers: List<Header> = [],
-  // The empty rows to leave below a header that's repeated. They count toward the page's height.
+  // The empty rows to leave below a header that's repeated. They count toward the page's height,
+  // but give way where they'd bring a refusal, more ink crossed or more tight cuts.
   header_gap: Size = 0,
   // Whether cuts favor the places just above what find_headers finds. That alone repeats nothing.
   seek_headers: Bool = true,
@@ -169,9 +170,13 @@ pub fn split(picture: Picture, heights: [PageHeight], options: Options = Options
     every page in result { job.repeats_whole_headers(page) }
   }
 
-  // Nothing is drawn in the gap below it, and the rest of each page lines up as in the picture.
+  // Nothing is drawn in the gap below it, which is whole unless the page is exactly its max tall.
+  // The rest of each page lines up as in the picture.
   claim if succeeds {
-    every page in result { job.leaves_gap(page) and page.is_lined_up() }
+    every index, page in result {
+      is_full = page.height == height_of(heights, index).max
+      leaves_gap(page, if is_full { 0 } else { options.header_gap }) and page.is_lined_up()
+    }
   }
 
   // A bad argument is refused, and a picture that straight cuts could divide isn't.
@@ -228,6 +233,7 @@ fn find_seams(
     are_seams(result, picture.width, picture.height)
       and are_apart(result, picture.height)
       and make_allowed_pages(result, heights, picture.height)
+      and keep_gaps(result, heights, picture.height, options.header_gap)
   }
 
   claim if succeeds {
@@ -308,6 +314,7 @@ fn choose_seams(
     are_seams(result, ink.width, ink.height)
       and are_apart(result, ink.height)
       and make_allowed_pages(result, heights, ink.height)
+      and keep_gaps(result, heights, ink.height, header_map.gap)
   }
 
   claim if succeeds {
@@ -330,8 +337,8 @@ fn choose_seams(
   if forced is not :nothing {
     // A stretched step has a shorter one within it that's no worse. So it's no use to search again
     // if each step that was found does more damage than all of the best way.
-    damage = least_damage(candidates, heights, ink.height)
-    if candidates.any(cut => cut.top < cut.bottom and cut.damage() <= damage) {
+    toll = least_toll(candidates, heights, ink.height)
+    if candidates.any(cut => cut.top < cut.bottom and cut.damage() <= toll.damage) {
       stretched = list_candidates(
         ink,
         header_map,
@@ -342,8 +349,9 @@ fn choose_seams(
         stretches: true,
       )
 
-      // Where they avoid no tight cut or backdrop either, longer steps could only save a page.
-      if forced is :harm or least_damage(stretched, heights, ink.height) < damage {
+      // Where they avoid no tight cut, backdrop or short gap either, longer steps could only save a
+      // page.
+      if forced is :harm or least_toll(stretched, heights, ink.height) < toll {
         candidates = stretched
       }
     }
@@ -359,9 +367,10 @@ fn choose_seams(
 
   planned = choose_cuts(candidates, heights, ink.height) catch e { fail SplitError.stuck(e.row) }
 
-  cuts = fill_pages(planned, candidates, heights, ink.height, header_map, page_height)
+  filled = fill_pages(planned, candidates, heights, ink.height, header_map, page_height)
+  cuts = trim_gaps(filled, heights, ink.height)
   chosen = seams_of(cuts, ink, header_map, overlap, min_gutter)
-  proof seams_fit(cuts, chosen, heights, ink, header_map, overlap, min_gutter)
+  proof seams_fit(filled, cuts, chosen, heights, ink, header_map, overlap, min_gutter)
   prove every index, seam in chosen { cuts[index].harm > 0 or not seam.crosses_ink }
   prove if total_harm(planned) <= 0 {
     every index, seam in chosen { cuts[index].harm == 0 and not seam.crosses_ink }
@@ -459,7 +468,10 @@ fn list_candidates(
 ) -> List<Cut> {
   proved require min_gutter >= 1 and header_map.rows() == ink.height
   claim is_in_order(result) and has_plain_cuts(result, ink.barred_harm(), ink, header_map, overlap)
-  claim every cut in result { is_candidate(cut, ink, header_map, overlap, min_gutter) }
+  claim every cut in result {
+    is_candidate(cut, ink, header_map, overlap, min_gutter) and has_whole_gap(cut, header_map)
+  }
+
   claim never panics except [add_costs]
 
   straight = straight_cuts(ink, page_height)
@@ -483,6 +495,7 @@ fn list_candidates(
   prove every cut in candidates {
     is_candidate(cut, ink, header_map, overlap, min_gutter)
       and cut.lead == least_lead(cut, header_map, overlap)
+      and has_whole_gap(cut, header_map)
   }
 
   candidates.append(ruled_cuts(candidates, ink, header_map, overlap, page_height))
@@ -506,7 +519,7 @@ fn seams_of(
   var chosen = List<Seam>()
   for cut in cuts {
     header = header_map.after(cut).map(repeated => repeated.rect(ink.width))
-    chosen.push(seam_of(cut, header, header_map.gap, ink, overlap, min_gutter))
+    chosen.push(seam_of(cut, header, ink, overlap, min_gutter))
   }
 
   chosen

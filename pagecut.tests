@@ -329,18 +329,42 @@ test "a header goes above the overlap, and both count toward the page's height" 
 test "a header's gap counts toward the page's max and its min" {
   options = Options { headers: [Header { top: 0, bottom: 2 }], header_gap: 3, overlap: 1 }
   expect heights_of(split(bars([0, 14]), up_to(10), options)) == [10, 10]
-  expect split(bars([0, 15]), up_to(10), options).size == 3
+  expect heights_of(split(bars([15]), up_to(10), options)) == [10, 10]
+  expect split(bars([16]), up_to(10), options).size == 3
   exact = [PageHeight { min: 10, max: 10 }]
-  expect split(bars([0, 19]), exact, options).map(page => sources(page, :body)[0].y)
-    == [0, 10, 14, 18]
+  expect split(bars([21]), exact, options).map(page => sources(page, :body)[0].y) == [0, 10, 15, 20]
 }
 
-test "a gap that leaves no room is refused, unless no page repeats a header" {
+test "a gap gives way to cross ink less often, on as few pages as possible" {
+  options = Options { headers: [Header { top: 0, bottom: 2 }], header_gap: 3, overlap: 1 }
+  expect heights_of(split(bars([0, 15]), up_to(10), options)) == [10, 10]
+  exact = [PageHeight { min: 10, max: 10 }]
+  expect split(bars([0, 19]), exact, options)
+      .filter_map(page => page.regions.last()?.page_y)
+      .sorted()
+    == [0, 5, 6]
+}
+
+test "a gap that leaves no room gives way, however tall it is" {
   options = Options { headers: [Header { top: 0, bottom: 2 }], header_gap: each(3, 1 << 56) }
-  expect split(bars([9]), up_to(5), options) fails :stuck(5)
+  expect split(bars([8]), up_to(5), options)[1].regions.map(region => region.page_y) == [0, 2]
+  expect heights_of(split(bars([902]), up_to(5), options)) == List.filled(300, 5)
   expect heights_of(split(bars([9]), up_to(9), options)) == [9]
   headers = [Header { top: 0, bottom: 2, until: 5 }]
   expect heights_of(split(bars([9]), up_to(5), Options { ..options, headers })) == [5, 4]
+}
+
+test "a gap that helps a page to its min doesn't keep a better step from being found" {
+  // Only a stretched step begins above row 8, where the tall header takes over.
+  picture = sketch("""
+    #...# ..#.# #.#.# #.#.# ..#.. #.#.# #...# #.... #...# #.#.# ..#.#
+    #.#.# #.#.# ..... #.#.# #.#.# #.#.# #.#.# #.#.# #.#.# ..#.# ..#.#
+    """)
+  headers = [Header { top: 0, bottom: 4 }, Header { top: 1, bottom: 2, until: 8 }]
+  options = Options { headers, header_gap: each(0, 1), background: 255, max_step: 4 }
+  third = split(picture, [PageHeight { min: 4, max: 6 }], options)[2]
+  expect sources(third, :body).map(rect => rect.y).sorted().first() == 7
+    and sources(third, :body).any(rect => rect.y == 10)
 }
 
 test "a gap may be far taller than the picture" {

@@ -6,13 +6,15 @@
 import ./costs { add_costs }
 import ./headers { HeaderMap }
 import ./pictures { most_lead, most_pixels }
-import ./plan { Cut, PageHeight, are_candidates, cut_above, divides, is_no_worse, total_harm }
+import ./plan {
+  Cut, PageHeight, are_candidates, cut_above, divides, gap_lost, is_no_worse, total_harm,
+}
 
 // A cut, with the ones on either side of it and the heights of the two pages between them.
 data Slot { upper: Cut, cut: Cut, lower: Cut, height: PageHeight, next_height: PageHeight }
 
 // Whether a cut could be made at a lower straight place instead, with the others left where they
-// are, and be no worse for detail, tightness, backdrop or the headers.
+// are, and be no worse for detail, tightness, backdrop, the gaps or the headers.
 spec fn could_move(
   cuts: [Cut],
   at: Int,
@@ -24,10 +26,13 @@ spec fn could_move(
   require heights.size > 0, 0 <= at < cuts.size
 
   upper = cut_above(cuts, at)
+  moved = cuts.with_item_at(at, place)
   0 <= upper.top <= cuts[at].top < place.top < header_map.rows()
     and place.top == place.bottom
     and is_no_worse(place, cuts[at])
-    and divides(cuts.with_item_at(at, place), heights, rows)
+    and divides(moved, heights, rows)
+    and gap_lost(moved, at, heights, rows) <= gap_lost(cuts, at, heights, rows)
+    and gap_lost(moved, at + 1, heights, rows) <= gap_lost(cuts, at + 1, heights, rows)
     and header_map.awkwardness[place.top] <= header_map.most_awkwardness(upper, cuts[at])
 }
 
@@ -50,6 +55,11 @@ pub fn fill_pages(
   claim result.size == planned.size and every at, cut in result { is_no_worse(cut, planned[at]) }
   claim total_harm(result) <= total_harm(planned)
 
+  // It takes nothing from any page's gap.
+  claim every page in 0..=result.size {
+    gap_lost(result, page, heights, rows) <= gap_lost(planned, page, heights, rows)
+  }
+
   // No page ends more than a fifth of a page early without need.
   claim every at, cut in result {
     every place in candidates {
@@ -66,6 +76,10 @@ pub fn fill_pages(
     invariant at >= 0 and cuts.size == planned.size and divides(cuts, heights, rows)
     invariant every i, cut in cuts { candidates.has(cut) and is_no_worse(cut, planned[i]) }
     invariant total_harm(cuts) <= total_harm(planned)
+    invariant every page in 0..=cuts.size {
+      gap_lost(cuts, page, heights, rows) <= gap_lost(planned, page, heights, rows)
+    }
+
     invariant every i in 0..min(at, cuts.size) {
       slot_at(cuts, i, heights, rows).is_settled(candidates, header_map, page_height / 5)
     }
@@ -113,7 +127,7 @@ fn Slot.lower_place(self, candidates: [Cut], header_map: HeaderMap, leeway: Size
 
   proved require rows <= most_pixels and are_candidates(candidates, rows)
   proved require @upper.top <= @cut.top < @lower.top and @cut.top < rows
-  proved require 0 <= @upper.lead <= most_lead
+  proved require 0 <= @upper.lead <= most_lead and 0 <= @cut.lead <= most_lead
   claim if result is some(place) {
     candidates.has(place) and @cut.top < place.top < @lower.top and @allows(place)
   }
@@ -141,6 +155,9 @@ fn Slot.allows(self, place: Cut) -> Bool {
     and place.harm <= @cut.harm
     and (@cut.is_tight or not place.is_tight)
     and place.backdrop <= @cut.backdrop
-    and @height.min <= place.bottom - @upper.origin() <= @height.max
-    and @next_height.min <= @lower.bottom - place.origin() <= @next_height.max
+    and @height.min <= place.bottom - @upper.origin()
+    and @upper.excess(place.bottom, @height) <= @upper.excess(@cut.bottom, @height)
+    and @next_height.min <= @lower.bottom - place.origin()
+    and place.excess(@lower.bottom, @next_height)
+      <= min(place.gap, @cut.excess(@lower.bottom, @next_height))
 }

@@ -29,3 +29,13 @@ test "a cut doesn't move to more ink, a tight place, a step, or where the next p
 
   expect rows_filled([2], [straight(2), worse], PageHeight { max: 10 }, 12) == [2]
 }
+
+test "a cut doesn't move to where either page would lose more of its gap" {
+  height = PageHeight { max: 10 }
+  spaced = Cut { ..straight(9), lead: 8, gap: 7 }
+  expect rows_filled([2], [straight(2), spaced], height, 12) == [2]
+
+  cuts = [Cut { ..straight(2), lead: 5, gap: 4 }, straight(4), straight(8)]
+  no_headers = HeaderMap.new([], [], List.filled(12, true), 10)
+  expect fill_pages(cuts[..2], cuts, [height], 12, no_headers, 10) == cuts[..2]
+}

@@ -92,10 +92,16 @@ pub fn HeaderMap.after(self, cut: Cut) -> Header? { @repeated[cut.top] }
 
 // Leaves room on the next page for its header and gap, and makes the cut more or less attractive.
 pub fn HeaderMap.adjust(self, cut: Cut) -> Cut {
-  room = if @after(cut) is some(header) { header.bottom - header.top + @gap } else { 0 }
+  (rows, gap) = if @after(cut) is some(header) {
+    (header.bottom - header.top, @gap)
+  } else {
+    (0, 0)
+  }
+
   Cut {
     ..cut,
-    lead: cut.lead + room,
+    lead: cut.lead + rows + gap,
+    gap,
     awkwardness: add_costs(cut.awkwardness, @awkwardness[cut.top]),
   }
 }

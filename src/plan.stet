@@ -16,11 +16,18 @@ pub data Cut {
   is_tight: Bool = false,  // Whether it's likely to part a line.
   backdrop: Int = 0,  // How much backdrop it crosses, not counting a ruled cut's uprights.
   lead: Int = 0,  // The rows that the next page needs above the cut's top, for what it repeats.
+  gap: Size = 0,  // How many of those are the gap below a header, and so can give way.
   awkwardness: Int = 0,  // How many rows of paper it's worth wasting to avoid it.
 }
 
 // The row that lines up with the top of the page that follows the cut.
 pub fn Cut.origin(self) -> Int { @top - @lead }
+
+// How much too tall the next page would be with all of its gap, if it ended at this row.
+pub fn Cut.excess(self, end: Int, height: PageHeight) -> Int {
+  rows = end - @origin()
+  if rows > height.max { rows - height.max } else { 0 }
+}
 
 pub fn Cut.damage(self) -> (Int, Int, Int) { (@harm, Int(@is_tight), @backdrop) }
 
@@ -38,13 +45,30 @@ pub spec fn cut_above(cuts: [Cut], page: Int) -> Cut {
   if page == 0 { Cut { top: 0, bottom: 0 } } else { cuts[page - 1] }
 }
 
-// Whether one cut is wholly above the other, and the page between them has an allowed height.
+// Whether one cut is wholly above the other, and the page between them has an allowed height once
+// its gap has given way.
 pub spec fn fits(upper: Cut, lower: Cut, height: PageHeight) -> Bool {
-  upper.bottom < lower.top and height.min <= lower.bottom - upper.top + upper.lead <= height.max
+  upper.bottom < lower.top
+    and height.min <= lower.bottom - upper.top + upper.lead <= height.max + upper.gap
 }
 
 pub spec fn fits_last(upper: Cut, rows: Int, height: PageHeight) -> Bool {
-  rows - upper.top + upper.lead <= height.max
+  rows - upper.top + upper.lead <= height.max + upper.gap
+}
+
+// The height of a page with all of its gap.
+pub spec fn full_height(cuts: [Cut], page: Int, rows: Int) -> Int {
+  require 0 <= page <= cuts.size
+
+  upper = cut_above(cuts, page)
+  (cuts.get(page)?.bottom else rows) - upper.top + upper.lead
+}
+
+// How much of its gap a page has to give up.
+pub spec fn gap_lost(cuts: [Cut], page: Int, heights: [PageHeight], rows: Int) -> Int {
+  require heights.size > 0, 0 <= page <= cuts.size
+
+  max(full_height(cuts, page, rows) - height_of(heights, page).max, 0)
 }
 
 // Whether these cuts, from the top down, divide a picture into pages of the allowed heights.
@@ -57,7 +81,7 @@ pub spec fn divides(cuts: [Cut], heights: [PageHeight], rows: Int) -> Bool {
 }
 
 pub spec fn is_inside(cut: Cut, rows: Int) -> Bool {
-  0 < cut.top <= cut.bottom < rows and 0 <= cut.lead <= most_lead
+  0 < cut.top <= cut.bottom < rows and cut.gap <= cut.lead <= most_lead
 }
 
 // Whether one of the candidates is in the same place as a cut, and is no worse.
@@ -66,7 +90,11 @@ pub spec fn is_offered(cut: Cut, candidates: [Cut]) -> Bool {
 }
 
 pub spec fn is_as_good(a: Cut, b: Cut) -> Bool {
-  a.top == b.top and a.bottom == b.bottom and a.lead == b.lead and is_no_worse(a, b)
+  a.top == b.top
+    and a.bottom == b.bottom
+    and a.lead == b.lead
+    and a.gap == b.gap
+    and is_no_worse(a, b)
 }
 
 pub spec fn is_no_worse(a: Cut, b: Cut) -> Bool {
@@ -92,20 +120,31 @@ pub spec fn is_in_order(cuts: [Cut]) -> Bool {
 
 pub spec fn are_candidates(cuts: [Cut], rows: Int) -> Bool {
   is_in_order(cuts)
+    and (every a in cuts {
+      every b in cuts { a.gap == b.gap or a.gap == 0 or b.gap == 0 }
+    })
     and every cut in cuts { is_inside(cut, rows) and cut.harm >= 0 and cut.backdrop >= 0 }
 }
 
 // No pages of the allowed heights get any further down than this row.
 pub data Stuck { row: Int }
 
-// Having no way at all counts as harm.
-pub type Forced = nothing | backdrop | tight_cuts | harm
+// Having no way at all counts as harm. With `gaps`, they either give way or are needed to fill
+// pages.
+pub type Forced = nothing | gaps | backdrop | tight_cuts | harm
+
+// The costs that are worth any number of pages.
+pub data Toll { damage: (Int, Int, Int) = (0, 0, 0), short_gaps: Int = 0, gap_rows: Int = 0 }
+
+pub Toll is Ordered
 
 // Costs are compared field by field, so any amount of one outweighs all of those after it.
 data Cost {
   harm: Int = 0,
   tight_cuts: Int = 0,
   backdrop: Int = 0,
+  short_gaps: Int = 0,
+  gap_rows: Int = 0,  // Minus the rows that those keep. The rows that they lose could overflow.
   cuts: Int = 0,
   stepping: Int = 0,
   waste: Int = 0,      // Each cut's awkwardness, and the rows that are left over for the last page.
@@ -114,8 +153,11 @@ data Cost {
 
 Cost is Ordered
 
-// The costs that are worth any number of pages.
 fn Cost.damage(self) -> (Int, Int, Int) { (@harm, @tight_cuts, @backdrop) }
+
+fn Cost.toll(self) -> Toll {
+  Toll { damage: @damage(), short_gaps: @short_gaps, gap_rows: @gap_rows }
+}
 
 // The cheapest way to reach the cut with this index.
 data Route { cost: Cost, cut: Int }
@@ -170,6 +212,7 @@ pub fn choose_cuts(candidates: [Cut], heights: [PageHeight], rows: Size) -> List
 
   cuts = [Cut { top: 0, bottom: 0 }] + candidates
   by_bottom = List.filled_by(cuts.size, i => i).sorted_by(i => cuts[i].bottom)
+  gap = cuts.max_by(cut => cut.gap)?.gap else 0
   var costs = List<Cost?>.filled(cuts.size, none), links = List<List<Int>>()
   costs[0] = Cost {}
 
@@ -187,16 +230,16 @@ pub fn choose_cuts(candidates: [Cut], heights: [PageHeight], rows: Size) -> List
 
     best = lesser(best, finish(cuts, costs, height, rows))
     Stage { costs: reached, previous } =
-      advance(cuts, by_bottom, costs, height, page == opening, proof_only(page))
+      advance(cuts, by_bottom, gap, costs, height, page == opening, proof_only(page))
     costs = reached
     spec tables = tables + [costs]
     links.push(previous)
     last = costs.find_last_where(cost => cost is not none) else break
     furthest = max(furthest, cuts[last].top)
 
-    // These routes have more cuts than the best one, so they could only win by doing less damage.
+    // These routes have more cuts than the best one, so they could only win by a lesser toll.
     if best is some(route)
-        and costs.all(entry => entry is not some(cost) or cost.damage() >= route.cost.damage()) {
+        and costs.all(entry => entry is not some(cost) or cost.toll() >= route.cost.toll()) {
       break
     }
   }
@@ -236,6 +279,34 @@ pub fn choose_cuts(candidates: [Cut], heights: [PageHeight], rows: Size) -> List
   chosen.reversed()
 }
 
+pub spec fn are_trimmed(trimmed: [Cut], cuts: [Cut], heights: [PageHeight], rows: Int) -> Bool {
+  require heights.size > 0
+
+  trimmed.size == cuts.size and every index, cut in cuts {
+    lost = gap_lost(cuts, index + 1, heights, rows)
+    (trimmed[index].lead, trimmed[index].gap) == (cut.lead - lost, cut.gap - lost)
+      and Cut { ..trimmed[index], lead: cut.lead, gap: cut.gap } == cut
+  }
+}
+
+// Takes from each gap the rows that its page has no room for.
+pub fn trim_gaps(cuts: [Cut], heights: [PageHeight], rows: Size) -> List<Cut> {
+  proved require heights.size > 0 and rows <= most_pixels and divides(cuts, heights, rows)
+  proved require every height in heights { 1 <= height.min <= height.max }
+  proved require every cut in cuts { is_inside(cut, rows) }
+  claim are_trimmed(result, cuts, heights, rows)
+  claim never panics
+
+  var trimmed = List<Cut>()
+  for index, cut in cuts {
+    end = cuts.get(index + 1)?.bottom else rows
+    lost = cut.excess(end, heights[min(index + 1, heights.size - 1)])
+    trimmed.push(Cut { ..cut, lead: cut.lead - lost, gap: cut.gap - lost })
+  }
+
+  trimmed
+}
+
 // The worst thing that the pages' mins force, and that could be avoided without them.
 pub fn forced_by_mins(candidates: [Cut], heights: [PageHeight], rows: Size) -> Forced {
   require heights.size > 0
@@ -244,37 +315,54 @@ pub fn forced_by_mins(candidates: [Cut], heights: [PageHeight], rows: Size) -> F
   claim never panics except [add_costs]
 
   if heights.all(height => height.min == 1) { return :nothing }
-  damage = least_damage(candidates, heights, rows)
-  if damage == (0, 0, 0) { return :nothing }
-  unforced = least_damage(candidates, heights.map(height => PageHeight { max: height.max }), rows)
-  if damage <= unforced { return :nothing }
-  if damage.0 > unforced.0 {
+  toll = least_toll(candidates, heights, rows)
+  if toll == Toll {} { return :nothing }
+  unforced = least_toll(candidates, heights.map(height => PageHeight { max: height.max }), rows)
+  if toll <= unforced {
+    if toll.damage == (0, 0, 0) or candidates.all(cut => cut.gap == 0) { return :nothing }
+
+    // The steps that would be tried with no gaps have to be tried with them, or a gap could do
+    // harm.
+    gapless = candidates.map(cut => Cut { ..cut, lead: cut.lead - cut.gap, gap: 0 })
+    return if least_toll(gapless, heights, rows).damage > toll.damage { :gaps } else { :nothing }
+  }
+
+  if toll.damage.0 > unforced.damage.0 {
     :harm
-  } else if damage.1 > unforced.1 {
+  } else if toll.damage.1 > unforced.damage.1 {
     :tight_cuts
-  } else {
+  } else if toll.damage.2 > unforced.damage.2 {
     :backdrop
+  } else {
+    :gaps
   }
 }
 
-// The harm, the tight cuts and the backdrop of the best way. The harm is the greatest Int if
-// there's no way.
-pub fn least_damage(candidates: [Cut], heights: [PageHeight], rows: Size) -> (Int, Int, Int) {
+// The toll of the best way. Its harm is the greatest Int if there's no way.
+pub fn least_toll(candidates: [Cut], heights: [PageHeight], rows: Size) -> Toll {
   proved require heights.size > 0 and rows <= most_pixels
   proved require every height in heights { 1 <= height.min <= height.max }
   proved require are_candidates(candidates, rows)
   claim never panics except [add_costs]
 
-  cuts = choose_cuts(candidates, heights, rows) catch _ { return (Int.max_value(), 0, 0) }
+  cuts = choose_cuts(candidates, heights, rows) catch _ {
+    return Toll { damage: (Int.max_value(), 0, 0) }
+  }
+
   var total = Cost {}
-  for cut in cuts { total = total.plus(cut) }
-  total.damage()
+  for index, cut in cuts {
+    end = cuts.get(index + 1)?.bottom else rows
+    total = total.plus(cut).plus_page(cut, end, heights[min(index + 1, heights.size - 1)])
+  }
+
+  total.toll()
 }
 
 // Adds a page to the routes that have these costs, or one or more pages if it repeats.
 fn advance(
   cuts: [Cut],
   by_bottom: [Int],
+  gap: Size,
   costs: [Cost?],
   height: PageHeight,
   repeats: Bool,
@@ -283,6 +371,7 @@ fn advance(
   proved require cuts.size > 0 and is_in_order(cuts)
   proved require are_in_range(cuts) and 1 <= height.min <= height.max
   proved require is_by_bottom(cuts, by_bottom)
+    and every cut in cuts { cut.gap == 0 or cut.gap == gap }
   proved require costs.size == cuts.size
     and every entry in costs { entry is not some(cost) or cost.cuts == page }
   claim is_stage(cuts, costs, result.costs, result.previous, height, repeats, page)
@@ -296,7 +385,12 @@ fn advance(
 
   // This has the routes to the cuts that are wholly above the current one, filed by their origins.
   origins = Origins.new(cuts)
-  var above = RangeMin<Route>.new(origins.slot(cuts[cuts.size - 1].top) + 1), passed = 0
+  slots = origins.slot(cuts[cuts.size - 1].top) + 1
+  var above = RangeMin<Route>.new(slots), passed = 0
+
+  // This has those with a gap again, as if it gave way. A page then keeps a row of its gap for each
+  // row that its origin is lower, wherever it ends.
+  var squeezed = RangeMin<Route>.new(if gap > 0 { slots } else { 0 })
   for index, cut in cuts {
     invariant is_stage(cuts, costs, stage.costs, stage.previous, height, repeats, page)
     invariant misses_nothing(cuts, costs, stage.costs, height, repeats, index)
@@ -337,7 +431,11 @@ fn advance(
       passed += 1
       cost =
         (if repeats { lesser(costs[from], stage.costs[from]) } else { costs[from] }) else continue
-      above.offer(origins.slot(cuts[from].origin()), Route { cost, cut: from })
+      origin = cuts[from].origin()
+      above.offer(origins.slot(origin), Route { cost, cut: from })
+      if cuts[from].gap > 0 {
+        squeezed.offer(origins.slot(origin), Route { cost: cost.with_short_gap(origin), cut: from })
+      }
     }
 
     prove every from in 0..cuts.size {
@@ -354,7 +452,17 @@ fn advance(
       slots_keep_order(origins, upper.origin(), cut.bottom - height.min + 1)
     }
 
-    route = above.least(first, last) else continue
+    var best = above.least(first, last)
+    if gap > 0 and height.max < cut.bottom + most_lead {
+      // This is the origin of a page that keeps none of its gap.
+      highest = cut.bottom - height.max - gap
+      if squeezed.least(origins.slot(highest), first - 1) is some(short) {
+        gap_rows = add_costs(short.cost.gap_rows, highest)
+        best = lesser(best, Route { cost: Cost { ..short.cost, gap_rows }, cut: short.cut })
+      }
+    }
+
+    route = best else continue
     stage.costs[index] = route.cost.plus(cut)
     stage.previous[index] = route.cut
   }
@@ -375,9 +483,12 @@ fn finish(cuts: [Cut], costs: [Cost?], height: PageHeight, rows: Size) -> Route?
   var best: Route? = none
   for index, cut in cuts {
     cost = costs[index] else continue
-    if rows - cut.origin() > height.max { continue }
+    if cut.excess(rows, height) > cut.gap { continue }
     best = lesser(best, Route {
-      cost: Cost { ..cost, waste: add_costs(cost.waste, rows - cut.top) },
+      cost: Cost {
+        ..cost.plus_page(cut, rows, height),
+        waste: add_costs(cost.waste, rows - cut.top),
+      },
       cut: index,
     })
   }
@@ -387,6 +498,7 @@ fn finish(cuts: [Cut], costs: [Cost?], height: PageHeight, rows: Size) -> Route?
 
 fn Cost.plus(self, cut: Cut) -> Cost {
   Cost {
+    ..self,
     harm: add_costs(@harm, cut.harm),
     tight_cuts: add_costs(@tight_cuts, Int(cut.is_tight)),
     backdrop: add_costs(@backdrop, cut.backdrop),
@@ -395,4 +507,14 @@ fn Cost.plus(self, cut: Cut) -> Cost {
     waste: add_costs(@waste, cut.awkwardness),
     earliness: add_costs(@earliness, -cut.top),
   }
+}
+
+// Adds what it costs the gap below a cut if its page ends at this row.
+fn Cost.plus_page(self, upper: Cut, end: Int, height: PageHeight) -> Cost {
+  lost = upper.excess(end, height)
+  if lost > 0 { @with_short_gap(upper.gap - lost) } else { self }
+}
+
+fn Cost.with_short_gap(self, kept: Int) -> Cost {
+  Cost { ..self, short_gaps: add_costs(@short_gaps, 1), gap_rows: add_costs(@gap_rows, -kept) }
 }

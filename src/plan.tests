@@ -78,22 +78,34 @@ test "mins force backdrop only if there's a way with less" {
   expect forced_by_mins([upper, lower], heights, 12) == :nothing
 }
 
+test "mins force a gap to give way only if there's a way that keeps more of it" {
+  heights = [PageHeight { min: 5, max: 10 }]
+  spaced = Cut { ..straight(6), lead: 5, gap: 5 }
+  expect forced_by_mins([straight(4), spaced], heights, 12) == :gaps
+  expect forced_by_mins([spaced], heights, 12) == :nothing
+}
+
 // What these cuts cost, or none if they make a page that isn't allowed.
 fn score(cuts: [Cut], heights: [PageHeight], rows: Int) -> List<Int>? {
-  var upper = Cut { top: 0, bottom: 0 }
+  var upper = Cut { top: 0, bottom: 0 }, lost = List<Int>()
   for page, cut in cuts {
     height = heights[min(page, heights.size - 1)]
     if cut.top <= upper.bottom { return none }
-    if not (height.min <= cut.bottom - upper.top + upper.lead <= height.max) { return none }
+    full_height = cut.bottom - upper.top + upper.lead
+    if not (height.min <= full_height <= height.max + upper.gap) { return none }
+    lost.push(full_height - height.max)
     upper = cut
   }
 
-  if rows - upper.top + upper.lead > heights[min(cuts.size, heights.size - 1)].max { return none }
+  last_lost = rows - upper.top + upper.lead - heights[min(cuts.size, heights.size - 1)].max
+  if last_lost > upper.gap { return none }
+  lost = (lost + [last_lost]).filter(amount => amount > 0)
   stepping = cuts.sum(cut => cut.bottom - cut.top)
   waste = cuts.sum(cut => cut.awkwardness) + rows - upper.top
   tight_cuts = cuts.count(cut => cut.is_tight)
   (harm, backdrop) = (cuts.sum(cut => cut.harm), cuts.sum(cut => cut.backdrop))
-  [harm, tight_cuts, backdrop, cuts.size, stepping, waste, -cuts.sum(cut => cut.top)]
+  earliness = -cuts.sum(cut => cut.top)
+  [harm, tight_cuts, backdrop, lost.size, lost.sum(), cuts.size, stepping, waste, earliness]
 }
 
 fn expect_best(cuts: [Cut], heights: [PageHeight], rows: Size) {
@@ -139,4 +151,11 @@ test "no other choice of cuts is better" (seed: u64) {
   })
 
   expect_best(cuts.map(cut => Cut { ..cut, lead: cut.lead + rng.below(2) * extra }), taller, rows)
+
+  // And where some of the cuts have a gap.
+  gap = [1 + rng.below(6), extra][rng.below(2)]
+  spaced =
+    cuts.map(cut => if rng.below(4) > 0 { Cut { ..cut, lead: cut.lead + gap, gap } } else { cut })
+  expect_best(spaced, heights, rows)
+  expect_best(spaced, taller, rows)
 }

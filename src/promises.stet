@@ -105,11 +105,11 @@ spec fn Job.repeats_whole_headers(self, page: Page) -> Bool {
   }
 }
 
-// Whether all else on a page is at least header_gap rows below any header that it repeats.
-spec fn Job.leaves_gap(self, page: Page) -> Bool {
+// Whether all else on a page is at least this many rows below any header that it repeats.
+spec fn leaves_gap(page: Page, rows: Int) -> Bool {
   every header in page.regions {
     if header.kind is :header {
-      gap_end = header.page_y + header.source.height + @options.header_gap
+      gap_end = header.page_y + header.source.height + rows
       every region in page.regions { region == header or region.page_y >= gap_end }
     }
   }

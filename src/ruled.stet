@@ -10,7 +10,7 @@ pub spec fn is_ruled_as(ruled: Cut, cut: Cut, ink: InkMap) -> Bool {
   rows = ruled.lead - cut.lead
   cut.top == cut.bottom
     and cut.harm == 0
-    and (ruled.top, ruled.bottom, ruled.harm) == (cut.top, cut.bottom, 0)
+    and (ruled.top, ruled.bottom, ruled.harm, ruled.gap) == (cut.top, cut.bottom, 0, cut.gap)
     and ruled.backdrop >= 0
     and ink.lacks_detail_above(cut.top, rows)
 }

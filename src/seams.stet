@@ -52,22 +52,15 @@ pub spec fn is_seam_of(seam: Seam, cut: Cut, ink: InkMap, overlap: Int, min_gutt
     and seam.origin == cut.top - cut.lead
 }
 
-pub fn seam_of(
-  cut: Cut,
-  header: Rect?,
-  gap: Size,
-  ink: InkMap,
-  overlap: Size,
-  min_gutter: Size,
-) -> Seam {
+pub fn seam_of(cut: Cut, header: Rect?, ink: InkMap, overlap: Size, min_gutter: Size) -> Seam {
   proved require min_gutter >= 1 and is_inside(cut, ink.height) and is_priced(cut, ink, min_gutter)
-  proved require cut.harm > 0 or 0 <= cut.lead - room_for(header, gap) <= cut.top
+  proved require cut.harm > 0 or 0 <= cut.lead - room_for(header, cut.gap) <= cut.top
   claim is_seam_of(result, cut, ink, overlap, min_gutter)
-  claim result.header == header and result.gap == gap
+  claim result.header == header and result.gap == cut.gap
   claim never panics except [add_costs]
 
   // If a harmless cut leaves more room than the header and its gap need, that's for a rule.
-  header_room = if header is some(rect) { rect.height + gap } else { 0 }
+  header_room = if header is some(rect) { rect.height + cut.gap } else { 0 }
   rule = if cut.harm == 0 { cut.lead - header_room } else { 0 }
   treads = treads_of(cut, ink, min_gutter)
   var rows = List<Size>(), overlap_rows = List<Size>(), crosses_ink = false
@@ -106,7 +99,15 @@ pub fn seam_of(
     }
   }
 
-  Seam { rows, overlap_rows, crosses_ink, header, gap, end: cut.bottom, origin: cut.origin() }
+  Seam {
+    rows,
+    overlap_rows,
+    crosses_ink,
+    header,
+    gap: cut.gap,
+    end: cut.bottom,
+    origin: cut.origin(),
+  }
 }
 
 // Whether a cut at this row does no more harm than the whole cut's, at each x from left up to

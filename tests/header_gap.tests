@@ -99,11 +99,16 @@ test "a repeated rule goes below the gap" {
   expect layout(second) == [(:header, 35, 47, 0), (:overlap, 720, 722, 22), (:body, 722, 1500, 24)]
 }
 
-test "where there's no room for both, the rule is left out and the gap stays" {
-  heights = [PageHeight { min: 722, max: 722 }, PageHeight { max: 801 }]
+// The second page of a table that has to be cut just below a rule.
+fn below_rule(most: Int) -> List<(RegionKind, Int, Int, Int)> {
+  heights = [PageHeight { min: 722, max: 722 }, PageHeight { max: most }]
   options = Options { ..ruled, protected: [box(0, width, 722, 1500)] }
-  expect layout(split(statement(), heights, options)[1])
-    == [(:header, 35, 47, 0), (:body, 722, 1500, 22)]
+  layout(split(statement(), heights, options)[1])
+}
+
+test "the gap gives way to a rule, which is left out only if that leaves no room for it" {
+  expect below_rule(801) == [(:header, 35, 47, 0), (:overlap, 720, 722, 21), (:body, 722, 1500, 23)]
+  expect below_rule(791) == [(:header, 35, 47, 0), (:body, 722, 1500, 13)]
 }
 
 test "the columns after a stepped cut move down together" {
@@ -138,4 +143,12 @@ test "the gap doesn't give way to save a page" {
   expect pages[1..].all(
     page => layout(page)[1..].map(region => (region.0, region.3)) == [(:body, 22)]
   )
+}
+
+test "a gap that has to give way doesn't give more, to save a page" {
+  // Only the figure's page is too tall with its gap, by 2 rows. The last line would take 5 more.
+  boxes = [box(50, 550, 60, 900), box(50, 550, 902, 1882), box(50, 550, 1885, 1887)]
+  pages = split(drawn(1887, text(20) + boxes), free, spaced)
+  expect pages.size == 3 and not pages.any(page => page.starts_in_ink)
+  expect layout(pages[1]) == [(:header, 20, 32, 0), (:body, 902, 1882, 20)]
 }

@@ -353,10 +353,23 @@ fn Job.kept_whole(self) -> List<Rect> {
   @options.protected + @options.headers.map(header => @rect_of(header))
 }
 
-// The rows of the header and its gap, on a page that begins at this row.
+// The rows of the header, on a page that begins at this row.
 fn Job.header_rows(self, y: Int) -> Int {
-  if @header_at(y) is some(header) { header.bottom - header.top + @options.header_gap } else { 0 }
+  if @header_at(y) is some(header) { header.bottom - header.top } else { 0 }
 }
+
+// The gap that such a page has if there's room.
+fn Job.gap_at(self, y: Int) -> Int {
+  if @header_at(y) is none { 0 } else { @options.header_gap }
+}
+
+// Whether a page that has this many rows besides its gap can have an allowed height.
+fn is_allowed(rows: Int, gap: Int, allowed: PageHeight) -> Bool {
+  allowed.min - gap <= rows <= allowed.max
+}
+
+// How much of its gap such a page has to give up.
+fn gap_lost(rows: Int, gap: Int, allowed: PageHeight) -> Int { max(rows + gap - allowed.max, 0) }
 
 // The rows that a page repeats if it begins with a straight cut at this row, but for any rule.
 fn Job.repeated_at(self, y: Int) -> Int {
@@ -375,10 +388,10 @@ fn Job.can_divide(self, is_wanted: fn(Int) -> Bool) -> Bool {
     allowed = @height_of(page)
     var ends = Set<Int>()
     for start in starts {
-      origin = start - @repeated_at(start)
+      (origin, gap) = (start - @repeated_at(start), @gap_at(start))
       if @picture.height - origin <= allowed.max { return true }
       for end in start + 1..@picture.height {
-        if allowed.min <= end - origin <= allowed.max and is_usable[end] { ends.add(end) }
+        if is_allowed(end - origin, gap, allowed) and is_usable[end] { ends.add(end) }
       }
     }
 
@@ -486,10 +499,10 @@ fn Job.best_clean_division(self) -> (Int, Int)? {
     var lowers = Map<(Int, Int), Int>()
     for upper, tight_cuts in uppers {
       if best is some(found) and found.0 <= tight_cuts { continue }
-      origin = upper.0 - @header_rows(upper.0)
+      (origin, gap) = (upper.0 - @header_rows(upper.0), @gap_at(upper.0))
       if @picture.height - origin <= allowed.max { best = (tight_cuts, page + 1) }
       for (top, bottom, is_tight) in clean {
-        if upper.1 < top and allowed.min <= bottom - origin <= allowed.max {
+        if upper.1 < top and is_allowed(bottom - origin, gap, allowed) {
           count = tight_cuts + Int(is_tight)
           lowers[(top, bottom)] = min(count, lowers.get((top, bottom)) else count)
         }
@@ -546,6 +559,23 @@ fn severed(owner: [List<Int>], is_of_kind: fn(Int, Int) -> Bool) -> List<(Int, I
   found
 }
 
+// The empty rows on a page, besides any that are left for a stepped cut's overlap.
+fn Job.gap_on(self, page: Page) -> Int {
+  body = page.regions.filter(region => region.kind is :body)
+  first = body.min_by(region => region.page_y) else panic("a page has no body")
+  repeated = page.regions.filter(
+    region => region.kind is :header or (region.kind is :overlap and not page.starts_in_ink)
+  )
+  overlap = if page.starts_in_ink { min(@overlap(), first.source.y) } else { 0 }
+  first.page_y - overlap - repeated.sum(region => region.source.height)
+}
+
+// How much of its gap a page gave up.
+fn Job.gap_lost_on(self, page: Page) -> Int {
+  has_header = page.regions.any(region => region.kind is :header)
+  Int(has_header) * @options.header_gap - @gap_on(page)
+}
+
 fn expect_heights(job: Job, pages: [Page]) {
   for index, page in pages {
     expect page.height <= job.height_of(index).max
@@ -554,9 +584,10 @@ fn expect_heights(job: Job, pages: [Page]) {
 
     // It isn't padded to reach its min. Only a gap and the room for an overlap can be left empty.
     expect page.regions.any(r => r.page_y + r.source.height == page.height)
-    gap = job.options.header_gap
-    header_rows = page.regions.sum(r => Int(r.kind is :header) * (r.source.height + gap))
-    expect page.starts_in_ink or page.regions.any(r => r.page_y == header_rows)
+    expect job.gap_on(page) >= 0 and job.gap_lost_on(page) >= 0
+
+    // A gap that gives way keeps as many rows as fit.
+    expect job.gap_lost_on(page) == 0 or page.height == job.height_of(index).max
   }
 }
 
@@ -566,7 +597,8 @@ fn expect_rule(job: Job, pages: [Page], index: Int) {
   (top, bottom) = cuts_of(pages).get(index - 1) else (0, 0)
   rows = if top == bottom { job.rule_at(top) else 0 } else { 0 }
   if overlaps.is_empty() {
-    expect rows == 0 or pages[index].height + rows > job.height_of(index).max
+    expect rows == 0
+      or pages[index].height - job.gap_on(pages[index]) + rows > job.height_of(index).max
   } else {
     expect overlaps == [Rect { x: 0, y: top - rows, width: job.picture.width, height: rows }]
   }
@@ -627,7 +659,7 @@ fn expect_header(job: Job, page: Page) {
   expect shown.size == Int(wanted is not none)
   if wanted is some(header) {
     expect shown[0].source == job.rect_of(header) and shown[0].page_y == 0
-    gap_end = header.bottom - header.top + job.options.header_gap
+    gap_end = header.bottom - header.top + job.gap_on(page)
     expect page.regions.all(region => region.kind is :header or region.page_y >= gap_end)
   }
 }
@@ -657,7 +689,7 @@ fn Job.backdrop_beside_uprights(self, y: Int) -> Int {
   @crossed(List.filled_by(@picture.width, x => (x, y)).filter(((x, _)) => not @is_upright(x, y))).1
 }
 
-// A cut, with the rows that the next page needs above its top, and what the cut is judged by.
+// A cut, with the rows that the next page repeats above its top, and what the cut is judged by.
 data Place { top: Int, bottom: Int, lead: Int, detail: Int, is_tight: Bool, backdrop: Int }
 
 // The cut that has this row at each x, without any rule.
@@ -697,16 +729,36 @@ fn Job.stepped_place(self, top: Int, bottom: Int) -> Place? {
     choices.push(best)
   }
 
-  is_allowed = not ys.any(y => choices.all(best => best.has(y)))
+  is_step = not ys.any(y => choices.all(best => best.has(y)))
     and choices.any(best => best.has(top) and not best.has(bottom))
     and choices.any(best => best.has(bottom) and not best.has(top))
-  if is_allowed { @place(rows) } else { none }
+  if is_step { @place(rows) } else { none }
 }
 
-// The least detail, tight cuts, backdrop and pages, in that order, of all the ways to divide the
-// picture that keep the promise about blank bands.
-fn Job.best_score(self, max_step: Int) -> (Int, Int, Int, Int)? {
+// What a division is judged by, in order.
+data Score {
+  damage: (Int, Int, Int) = (0, 0, 0),  // Its detail, tight cuts and backdrop.
+  short_gaps: Int = 0,
+  lost_rows: Int = 0,
+  pages: Int = 0,
+}
+
+Score is Ordered
+
+// With one more page, which gives up this much of its gap.
+fn Score.with_page(self, lost: Int) -> Score {
+  Score {
+    ..self,
+    short_gaps: @short_gaps + Int(lost > 0),
+    lost_rows: @lost_rows + lost,
+    pages: @pages + 1,
+  }
+}
+
+// The best of all the ways to divide the picture that keep the promise about blank bands.
+fn Job.best_score(self, max_step: Int) -> Score? {
   has_bands = @can_divide(y => not @crosses_ink(y))
+  gaps = List.filled_by(@picture.height, y => @gap_at(y))
   var places = List<Place>()
   for top in 1..@picture.height {
     if not (has_bands and @crosses_ink(top)) { places.append(@straight_places(top)) }
@@ -716,24 +768,32 @@ fn Job.best_score(self, max_step: Int) -> (Int, Int, Int, Int)? {
     }
   }
 
-  // For each bottom and origin of a cut that a page can begin at, the least damage down to there.
-  var uppers = Map.of_pairs([((0, 0), (0, 0, 0))]), best: (Int, Int, Int, Int)? = none
+  // For each bottom, origin and gap of a cut that a page can begin at, the best way down to there.
+  var uppers = Map.of_pairs([((0, 0, 0), Score {})]), best: Score? = none
   for page in 0..@picture.height {
     allowed = @height_of(page)
-    var lowers = Map<(Int, Int), (Int, Int, Int)>()
-    for (end, origin), (detail, tight_cuts, backdrop) in uppers {
-      score = (detail, tight_cuts, backdrop, page + 1)
-      if best is some(found) and found <= score { continue }
-      if @picture.height - origin <= allowed.max { best = score }
+    var lowers = Map<(Int, Int, Int), Score>()
+    for (end, origin, gap), above in uppers {
+      if best is some(found) and found <= above.with_page(0) { continue }
+      if @picture.height - origin <= allowed.max {
+        score = above.with_page(gap_lost(@picture.height - origin, gap, allowed))
+        best = min(score, best else score)
+      }
+
+      (detail, tight_cuts, backdrop) = above.damage
       for place in places {
-        if end >= place.top or not (allowed.min <= place.bottom - origin <= allowed.max) {
-          continue
+        if end >= place.top or not is_allowed(place.bottom - origin, gap, allowed) { continue }
+        key = (place.bottom, place.top - place.lead, gaps[place.top])
+        score = Score {
+          ..above.with_page(gap_lost(place.bottom - origin, gap, allowed)),
+          damage: (
+            detail + place.detail,
+            tight_cuts + Int(place.is_tight),
+            backdrop + place.backdrop,
+          ),
         }
 
-        key = (place.bottom, place.top - place.lead)
-        damage =
-          (detail + place.detail, tight_cuts + Int(place.is_tight), backdrop + place.backdrop)
-        lowers[key] = min(damage, lowers.get(key) else damage)
+        lowers[key] = min(score, lowers.get(key) else score)
       }
     }
 
@@ -789,9 +849,10 @@ fn expect_filled(job: Job, pages: [Page], owner: [List<Int>]) {
     for y in top + job.typical_page() / 5 + 1..next_top {
       if not (allowed.min <= pages[index].height + y - cut.bottom <= allowed.max) { continue }
       could_be_here = job.straight_places(y).any(place => {
-        next_height = place.lead + next_bottom - y
-        next_height <= next_allowed.max
-          and (next_height >= next_allowed.min or index == cuts.size - 1)
+        (next_rows, gap) = (place.lead + next_bottom - y, job.gap_at(y))
+        next_rows <= next_allowed.max
+          and (next_rows + gap >= next_allowed.min or index == cuts.size - 1)
+          and gap_lost(next_rows, gap, next_allowed) <= job.gap_lost_on(pages[index + 1])
           and not (has_bands and job.crosses_ink(y))
           and place.detail <= cut.detail
           and (cut.is_tight or not place.is_tight)
@@ -892,18 +953,23 @@ fn expect_best_division(job: Job) {
     return
   }
 
-  damage = job.damage_of(pages)
+  var score = Score { damage: job.damage_of(pages) }
+  for page in pages { score = score.with_page(job.gap_lost_on(page)) }
 
   // A step isn't stretched to fit a header's room, or to save a page.
-  score = (damage.0, damage.1, damage.2, pages.size)
   if max_step == 0 {
     expect best == score
   } else if not job.options.headers.is_empty() {
     expect job.best_score(0) is not some(straight) or score <= straight
+
+    // It takes a second header for a step's higher top to leave more room.
+    if job.options.headers.size == 1 {
+      expect best.map(found => Score { ..found, pages: pages.size }) == score
+    }
   } else if job.heights.all(height => height.min == 1) {
     expect best == score
   } else {
-    expect best.map(found => (found.0, found.1, found.2)) == damage
+    expect best?.damage == score.damage
   }
 }
 
@@ -928,7 +994,9 @@ fn Job.with_gap(self, edit rng: Rng) -> Job {
 test "the rules and the order of choices hold with a gap below each header" (seed: u64) {
   var rng = random.new(seed)
   for job in [small_job(edit rng), tight_job(edit rng), lined_job(edit rng)] {
-    expect_fewest_tight_cuts(job.with_gap(edit rng))
+    spaced = job.with_gap(edit rng)
+    expect_fewest_tight_cuts(spaced)
+    expect_best_division(spaced)
   }
 
   for job in [table_job(edit rng), table_job(edit rng), small_job(edit rng).seeking_backdrop(2)] {
@@ -956,6 +1024,15 @@ test "a gap never brings a refusal, or worse cuts than there'd be without it" (s
   var rng = random.new(seed)
   for job in backdrop_jobs(edit rng) + [small_job(edit rng), tight_job(edit rng)] {
     expect_harmless_gap(job.with_gap(edit rng))
+  }
+
+  // Where a tall header takes over from a short one, a longer step can leave more room.
+  for _ in 0..10 {
+    job = tight_job(edit rng)
+    short = Header { top: 1, bottom: 2, until: 3 + rng.below(12) }
+    headers = [Header { top: 0, bottom: 2 + rng.below(3) }, short]
+    options = Options { ..job.options, protected: [], headers, header_gap: 1 + rng.below(4) }
+    expect_harmless_gap(Job { ..job, options })
   }
 }
 

@@ -14,19 +14,25 @@ spec fn is_candidate(
   is_inside(cut, ink.height)
     and is_priced(cut, ink, min_gutter)
     and cut.backdrop >= 0
+    and (cut.gap == 0 or header_map.at(cut.top) is not none)
     and (rule == 0
       or (cut.top == cut.bottom and cut.harm == 0 and ink.lacks_detail_above(cut.top, rule)))
 }
 
 spec fn least_lead(cut: Cut, header_map: HeaderMap, overlap: Int) -> Int {
-  header = header_map.at(cut.top)
-  gap = if header is none { 0 } else { header_map.gap }
-  rows_of(header) + gap + if cut.harm > 0 { min(overlap, cut.top) } else { 0 }
+  rows_of(header_map.at(cut.top)) + cut.gap + if cut.harm > 0 { min(overlap, cut.top) } else { 0 }
+}
+
+spec fn has_whole_gap(cut: Cut, header_map: HeaderMap) -> Bool {
+  cut.gap == if header_map.at(cut.top) is none { 0 } else { header_map.gap }
 }
 
 // Whether a cut is the straight one at this row, and leaves no room for a rule.
 spec fn is_plain_at(cut: Cut, row: Int, ink: InkMap, header_map: HeaderMap, overlap: Int) -> Bool {
-  cut.top == row and is_straight(cut, ink) and cut.lead == least_lead(cut, header_map, overlap)
+  cut.top == row
+    and is_straight(cut, ink)
+    and cut.lead == least_lead(cut, header_map, overlap)
+    and has_whole_gap(cut, header_map)
 }
 
 // Whether there's such a cut at each row where the harm is less than a limit.
@@ -62,7 +68,7 @@ spec fn are_seams_of(
   chosen.size == cuts.size and every index, cut in cuts {
     is_seam_of(chosen[index], cut, ink, overlap, min_gutter)
       and is_rect_of(chosen[index].header, header_map.at(cut.top), ink.width)
-      and chosen[index].gap == header_map.gap
+      and chosen[index].gap == cut.gap
   }
 }
 
@@ -76,6 +82,17 @@ spec fn make_allowed_pages(chosen: [Seam], heights: [PageHeight], rows: Int) -> 
   }
 }
 
+// Whether each header's gap is whole, unless its page is exactly its max tall.
+spec fn keep_gaps(chosen: [Seam], heights: [PageHeight], rows: Int, gap: Int) -> Bool {
+  require heights.size > 0
+
+  every index, seam in chosen {
+    seam.header is none
+      or seam.gap == gap
+      or height_between(chosen, rows, index + 1) == height_of(heights, index + 1).max
+  }
+}
+
 // Whether each page has at least a row of its own all the way across.
 spec fn are_apart(chosen: [Seam], rows: Int) -> Bool {
   every index, seam in chosen {
@@ -84,6 +101,7 @@ spec fn are_apart(chosen: [Seam], rows: Int) -> Bool {
 }
 
 proof fn seams_fit(
+  filled: [Cut],
   cuts: [Cut],
   chosen: [Seam],
   heights: [PageHeight],
@@ -92,11 +110,15 @@ proof fn seams_fit(
   overlap: Size,
   min_gutter: Int,
 ) {
-  require heights.size > 0 and divides(cuts, heights, ink.height)
+  require heights.size > 0 and divides(filled, heights, ink.height)
+  require every height in heights { height.min <= height.max }
+  require are_trimmed(cuts, filled, heights, ink.height)
+  require every cut in filled { has_whole_gap(cut, header_map) }
   require every cut in cuts { is_candidate(cut, ink, header_map, overlap, min_gutter) }
   require are_seams_of(chosen, cuts, ink, header_map, overlap, min_gutter)
   claim are_seams(chosen, ink.width, ink.height) and are_apart(chosen, ink.height)
   claim make_allowed_pages(chosen, heights, ink.height)
+  claim keep_gaps(chosen, heights, ink.height, header_map.gap)
 }
 
 spec fn shows_ink(ink: InkMap, picture: Picture, paper: Int, tolerance: Int) -> Bool {
@@ -226,7 +248,7 @@ proof fn seam_declares_nothing_else(
   require counts(ink, job, :all_ink) or counts(ink, job, :detail)
   require is_candidate(cut, ink, header_map, job.overlap, min_gutter)
   require is_seam_of(seam, cut, ink, job.overlap, min_gutter)
-  require is_rect_of(seam.header, header_map.at(cut.top), ink.width) and seam.gap == header_map.gap
+  require is_rect_of(seam.header, header_map.at(cut.top), ink.width) and seam.gap == cut.gap
   claim if counts(ink, job, :detail) or not seam.crosses_ink { declares_nothing_else(job, seam) }
 
   // The seam is level where detail touches across it, since neither pixel is in a gutter.
@@ -311,7 +333,6 @@ spec fn is_sound(job: Job, seam: Seam) -> Bool {
   declares(job, :detail, seam)
     and misses_protected(job, seam)
     and (seam.header is not some(rect) or job.is_header(rect))
-    and seam.gap == job.options.header_gap
 }
 
 // What depends on that.
@@ -397,7 +418,8 @@ proof fn division_is_a_rival(
     candidates.has(cut)
       and cut.top == row
       and cut.bottom == row
-      and cut.lead == job.repeated_at(row)
+      and cut.lead == job.repeated_at(row) + cut.gap
+      and cut.gap == job.gap_at(row)
       and (cut.harm != 0) == job.crosses(:detail, row)
   } by {
     harm_shows_crossing(job, ink, header_map, row)
@@ -421,7 +443,8 @@ proof fn harmless_cuts_are_clean(job: Job, cuts: [Cut], ink: InkMap, header_map:
   prove every cut in cuts {
     not job.crosses_protected(cut.top)
       and not job.crosses(:all_ink, cut.top)
-      and cut.lead == job.repeated_at(cut.top)
+      and cut.lead == job.repeated_at(cut.top) + cut.gap
+      and cut.gap == job.gap_at(cut.top)
   } by {
     harm_shows_crossing(job, ink, header_map, cut.top)
   }

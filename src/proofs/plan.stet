@@ -3,7 +3,7 @@ part of plan
 
 spec fn are_in_range(cuts: [Cut]) -> Bool {
   every cut in cuts {
-    cut.top <= cut.bottom <= most_pixels and 0 <= cut.lead <= most_lead
+    cut.top <= cut.bottom <= most_pixels and cut.gap <= cut.lead <= most_lead
   }
 }
 
