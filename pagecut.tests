@@ -548,6 +548,21 @@ test "any long list of heights is only read as far as it's needed" (seed: u64) {
   }
 }
 
+// So would one that went through the whole picture for each page.
+test "a page of a nearly exact height only takes time for the rows that it can reach" {
+  var rng = random.new(each(1, 2, 3))
+  picture = Picture.new(1, 200_000, List.filled(200_000, u8(255)))
+  heights = List.filled_by(20_000, page => {
+    most = 10 + rng.below(10)
+    PageHeight { min: most - Int(page % 200 == 0), max: most }
+  })
+
+  // No row is better than another, so each page is full.
+  made = heights_of(split(picture, heights))
+  expect made.sum() == 200_000
+  for page in 0..made.size - 1 { expect made[page] == heights[page].max }
+}
+
 // A vertical rule, and two columns whose gaps are never level.
 fn ruled_columns(rows: Int) -> Picture { sketch("#.#.. #.#.# #...# #.#.# ".repeat(rows / 4)) }
 
