@@ -110,14 +110,16 @@ Pixels can't always show what belongs together, so other lines can still be part
 
 A picture of 1,000 by 100,000 pixels takes about a second, and about as much memory again as the
 picture. The worst pictures of that size that were tried, with forty columns of noise or two of
-opposed wedges, took 5 s, and the wedges 2.5 GB. Staggered columns can take about as much if a `min`
-forces a cut through ink or a tight one, as it then searches again with longer steps. That search's
-memory grows with `max_step`.
+opposed wedges, took 5 s, and the wedges nearly 3 GB. Staggered columns can take about as much if a
+`min` forces a cut through ink or a tight one, as it then searches again with longer steps. That
+search's memory grows with `max_step`.
 
-Time also grows with `max_step`, up to a page, and by some 20 ms for each page of that picture if
-the heights vary. Heights that are left over cost nothing, unless the search is still hoping for one
-that will hold a tall figure whole, or avoid a tight cut or a short gap beside one. So don't list
-thousands if there may be such a figure.
+Time also grows with `max_step`, up to a page, and by some 10 ms for each page of that picture if
+the heights vary. Where that search with longer steps is needed, eighty exact heights that alternate
+take under twice as long as one exact height. What varied heights add grows as the square of the
+picture's height, so for 200,000 rows it's a little over twice as long. Heights that are left over
+cost nothing, unless the search is still hoping for one that will hold a tall figure whole, or avoid
+a tight cut or a short gap beside one. So don't list thousands if there may be such a figure.
 
 ## How headers are found
 `find_headers` looks for a line that recurs pixel for pixel. It takes the runs of rows between blank
@@ -269,8 +271,9 @@ library's own claims.
 - On random lines with marks, a header that's found has all of a line and its marks, or none.
 - Mostly by example: the estimate of the background, what else `find_headers` finds, which columns
   an overlap leaves out, the options' defaults, and which row or index a failure names.
-- The time that large pictures take is only measured, by test/large.stet. slow/compare.sh times
-  them without and with `seek_backdrop`.
+- The time that large pictures take is only measured, by test/large.stet. slow/compare.sh times them
+  without and with `seek_backdrop`, and slow/heights.stet compares exact heights that alternate with
+  one.
 
 None of the rules rests on a check at run time. But `render` checks its indexes as it runs, and may
 panic or draw the wrong pixels if it's given a page of some other picture.

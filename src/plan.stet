@@ -164,31 +164,55 @@ data Route { cost: Cost, cut: Int }
 
 Route is Ordered
 
-// Gives each cut's origin a slot, in order. A lead may be far taller than the picture, so a row
-// that's above the picture has a slot only if it's an origin.
-type Origins { outside: List<Int> }
-  claim @outside.is_sorted()
+// Gives each of some cuts' origins a slot, in order. A lead may be far taller than the picture, so
+// a row that's above the first cut's top has a slot only if it's an origin.
+type Origins { top: Size, outside: List<Int> }
+  claim @outside.is_sorted() and every origin in @outside { origin < @top }
 
 fn Origins.new(cuts: [Cut]) -> Origins {
-  proved require are_in_range(cuts)
-  claim every cut in cuts { cut.origin() >= 0 or result.outside.has(cut.origin()) }
+  proved require cuts.size > 0 and are_in_range(cuts)
+  claim result.top == cuts[0].top and every cut in cuts { result.has_slot(cut.origin()) }
   claim never panics
 
-  var outside = cuts.map(cut => cut.origin()).filter(origin => origin < 0)
+  top = cuts[0].top
+  var outside = cuts.map(cut => cut.origin()).filter(origin => origin < top)
   outside.sort()
   outside.dedup()
-  Origins { outside }
+  Origins { top, outside }
 }
+
+spec fn Origins.has_slot(self, row: Int) -> Bool { row >= @top or @outside.has(row) }
 
 // A row's slot, or the next one if it has none.
 fn Origins.slot(self, row: Int) -> Int {
-  if row < 0 { @outside.partition_point(origin => origin < row) } else { @outside.size + row }
+  if row < @top {
+    @outside.partition_point(origin => origin < row)
+  } else {
+    @outside.size + (row - @top)
+  }
+}
+
+// A value for some of the cuts, by their indexes. It only has room for those from `first` to its
+// end, since a given number of pages may reach just a small part of the picture.
+type Table<T: Plain> { first: Size = 0, values: List<T?> = [] }
+
+fn Table.end(self) -> Int { @first + @values.size }
+
+fn Table.at(self, index: Int) -> T? {
+  if @first <= index < @end() { @values[index - @first] } else { none }
+}
+
+// The first and last indexes that have a value.
+fn Table.bounds(self) -> (Int, Int)? {
+  lowest = try @values.find_where(value => value is not none)
+  highest = try @values.find_last_where(value => value is not none)
+  (@first + lowest, @first + highest)
 }
 
 // The cuts that one more page can end at.
 type Stage {
-  costs: List<Cost?>,
-  previous: List<Int>,  // For each cut that has a cost, the cut that its page begins at.
+  costs: Table<Cost>,
+  previous: Table<Int>,  // For each cut that has a cost, the cut that its page begins at.
 }
 
 // Returns the best cuts, from the top down. Each page takes the next of the heights, and the last
@@ -213,15 +237,14 @@ pub fn choose_cuts(candidates: [Cut], heights: [PageHeight], rows: Size) -> List
   cuts = [Cut { top: 0, bottom: 0 }] + candidates
   by_bottom = List.filled_by(cuts.size, i => i).sorted_by(i => cuts[i].bottom)
   gap = cuts.max_by(cut => cut.gap)?.gap else 0
-  var costs = List<Cost?>.filled(cuts.size, none), links = List<List<Int>>()
-  costs[0] = Cost {}
+  var costs = Table<Cost> { values: [Cost {}] }, links = List<Table<Int>>()
 
   // A run of equal heights at the end takes just one stage, which may hold any number of pages.
   repeated = heights[heights.size - 1]
   opening = (heights.find_last_where(height => height != repeated) else -1) + 1
   var best: Route? = none, furthest = 0
   prove every page in opening..heights.size { heights[page] == repeated }
-  spec var tables: [List<Cost?>] = [costs]
+  spec var tables: [Table<Cost>] = [costs]
   for page, height in heights[..opening + 1] {
     invariant links.size == page and are_stages(cuts, heights, opening, tables, links)
     invariant costs == tables[page]
@@ -234,12 +257,12 @@ pub fn choose_cuts(candidates: [Cut], heights: [PageHeight], rows: Size) -> List
     costs = reached
     spec tables = tables + [costs]
     links.push(previous)
-    last = costs.find_last_where(cost => cost is not none) else break
+    (_, last) = costs.bounds() else break
     furthest = max(furthest, cuts[last].top)
 
     // These routes have more cuts than the best one, so they could only win by a lesser toll.
     if best is some(route)
-        and costs.all(entry => entry is not some(cost) or cost.toll() >= route.cost.toll()) {
+        and costs.values.all(entry => entry is not some(cost) or cost.toll() >= route.cost.toll()) {
       break
     }
   }
@@ -261,7 +284,7 @@ pub fn choose_cuts(candidates: [Cut], heights: [PageHeight], rows: Size) -> List
     spec count = route.cost.cuts
 
     invariant chosen.size == count - page and 0 <= at < cuts.size
-    invariant tables[min(page, links.size)][at] is some(cost)
+    invariant tables[min(page, links.size)].at(at) is some(cost)
       and cost.cuts == page
       and cost.harm + total_harm(chosen) == route.cost.harm
       and cost.tight_cuts + total_tight(chosen) == route.cost.tight_cuts
@@ -273,7 +296,7 @@ pub fn choose_cuts(candidates: [Cut], heights: [PageHeight], rows: Size) -> List
     }
 
     chosen.push(cuts[at])
-    at = links[min(page, opening)][at]
+    at = links[min(page, opening)].at(at) else panic("each cut that was reached has a link")
   }
 
   chosen.reversed()
@@ -363,7 +386,7 @@ fn advance(
   cuts: [Cut],
   by_bottom: [Int],
   gap: Size,
-  costs: [Cost?],
+  costs: Table<Cost>,
   height: PageHeight,
   repeats: Bool,
   page: ProofOnly<Int>,
@@ -372,30 +395,40 @@ fn advance(
   proved require are_in_range(cuts) and 1 <= height.min <= height.max
   proved require is_by_bottom(cuts, by_bottom)
     and every cut in cuts { cut.gap == 0 or cut.gap == gap }
-  proved require costs.size == cuts.size
-    and every entry in costs { entry is not some(cost) or cost.cuts == page }
+  proved require costs.end() <= cuts.size
+    and every entry in costs.values { entry is not some(cost) or cost.cuts == page }
   claim is_stage(cuts, costs, result.costs, result.previous, height, repeats, page)
   claim misses_nothing(cuts, costs, result.costs, height, repeats, cuts.size)
   claim never panics except [add_costs]
 
+  // Only the cuts from start up to end can begin or end one of these pages.
+  (start, lowest) = costs.bounds() else return Stage { costs: Table {}, previous: Table {} }
+  end = if repeats {
+    cuts.size
+  } else {
+    cuts.partition_point(cut => cut.top - cuts[lowest].top <= height.max)
+  }
+
   var stage = Stage {
-    costs: List<Cost?>.filled(cuts.size, none),
-    previous: List.filled(cuts.size, 0),
+    costs: Table { first: start, values: List<Cost?>.filled(end - start, none) },
+    previous: Table { first: start, values: List<Int?>.filled(end - start, none) },
   }
 
   // This has the routes to the cuts that are wholly above the current one, filed by their origins.
-  origins = Origins.new(cuts)
-  slots = origins.slot(cuts[cuts.size - 1].top) + 1
-  var above = RangeMin<Route>.new(slots), passed = 0
+  origins = Origins.new(cuts[start..end])
+  slots = origins.slot(cuts[end - 1].top) + 1
+  var above = RangeMin<Route>.new(slots)
+  var passed = by_bottom.partition_point(from => cuts[from].bottom < cuts[start].top)
 
   // This has those with a gap again, as if it gave way. A page then keeps a row of its gap for each
   // row that its origin is lower, wherever it ends.
   var squeezed = RangeMin<Route>.new(if gap > 0 { slots } else { 0 })
-  for index, cut in cuts {
+  for index in start..end {
     invariant is_stage(cuts, costs, stage.costs, stage.previous, height, repeats, page)
     invariant misses_nothing(cuts, costs, stage.costs, height, repeats, index)
     invariant every i in 0..cuts.size {
-      stage.costs[i] is none or (i < index and stage.previous[i] < index)
+      stage.costs.at(i) is none
+        or (i < index and stage.previous.at(i) is some(from) and from < index)
     }
 
     invariant 0 <= passed <= cuts.size
@@ -413,6 +446,9 @@ fn advance(
       origins,
     )
 
+    // It will soon be filed, in an order that the processor can't foresee.
+    costs.values.prefetch(index - costs.first)
+    cut = cuts[index]
     while cuts[by_bottom[passed]].bottom < cut.top {
       invariant 0 <= passed <= cuts.size
       invariant every from in by_bottom[..passed] { cuts[from].bottom < cut.top and from < index }
@@ -429,8 +465,8 @@ fn advance(
 
       from = by_bottom[passed]
       passed += 1
-      cost =
-        (if repeats { lesser(costs[from], stage.costs[from]) } else { costs[from] }) else continue
+      cost = (if repeats { lesser(costs.at(from), stage.costs.at(from)) } else { costs.at(from) })
+        else continue
       origin = cuts[from].origin()
       above.offer(origins.slot(origin), Route { cost, cut: from })
       if cuts[from].gap > 0 {
@@ -463,16 +499,16 @@ fn advance(
     }
 
     route = best else continue
-    stage.costs[index] = route.cost.plus(cut)
-    stage.previous[index] = route.cut
+    stage.costs.values[index - start] = route.cost.plus(cut)
+    stage.previous.values[index - start] = route.cut
   }
 
   stage
 }
 
 // The best of the routes that leave no more than a last page.
-fn finish(cuts: [Cut], costs: [Cost?], height: PageHeight, rows: Size) -> Route? {
-  proved require costs.size == cuts.size and are_in_range(cuts)
+fn finish(cuts: [Cut], costs: Table<Cost>, height: PageHeight, rows: Size) -> Route? {
+  proved require costs.end() <= cuts.size and are_in_range(cuts) and is_in_order(cuts)
   claim is_best(cuts, costs, height, rows, result)
   claim if result is some(route) {
     ends_with(cuts, costs, route) and fits_last(cuts[route.cut], rows, height)
@@ -481,8 +517,9 @@ fn finish(cuts: [Cut], costs: [Cost?], height: PageHeight, rows: Size) -> Route?
   claim never panics except [add_costs]
 
   var best: Route? = none
-  for index, cut in cuts {
-    cost = costs[index] else continue
+  for index in cuts.partition_point(cut => rows - cut.top > height.max)..costs.end() {
+    cost = costs.at(index) else continue
+    cut = cuts[index]
     if cut.excess(rows, height) > cut.gap { continue }
     best = lesser(best, Route {
       cost: Cost {

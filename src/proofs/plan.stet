@@ -22,61 +22,54 @@ spec fn damage_with(start: Cost, cut: Cut) -> (Int, Int, Int) {
 }
 
 // The cost of reaching a cut, for a page of this stage that begins there.
-spec fn start_cost(costs: [Cost?], reached: [Cost?], repeats: Bool, index: Int) -> Cost? {
-  require 0 <= index < costs.size, index < reached.size
-
-  if repeats { lesser(costs[index], reached[index]) } else { costs[index] }
+spec fn start_cost(costs: Table<Cost>, reached: Table<Cost>, repeats: Bool, index: Int) -> Cost? {
+  if repeats { lesser(costs.at(index), reached.at(index)) } else { costs.at(index) }
 }
 
 // Whether each cut that a stage reached is one allowed page below the cut that it's linked to.
 spec fn is_stage(
   cuts: [Cut],
-  costs: [Cost?],
-  reached: [Cost?],
-  previous: [Int],
+  costs: Table<Cost>,
+  reached: Table<Cost>,
+  previous: Table<Int>,
   height: PageHeight,
   repeats: Bool,
   page: Int,
 ) -> Bool {
-  costs.size == cuts.size
-    and reached.size == cuts.size
-    and previous.size == cuts.size
-    and every i in 0..cuts.size {
-      if reached[i] is some(cost) {
-        0 <= previous[i] < cuts.size
-          and fits(cuts[previous[i]], cuts[i], height)
-          and start_cost(costs, reached, repeats, previous[i]) is some(start)
-          and cost.cuts == start.cuts + 1
-          and cost.damage() == damage_with(start, cuts[i])
-          and (cost.cuts == page + 1 or (repeats and cost.cuts > page))
-      }
+  reached.end() <= cuts.size and every i in 0..cuts.size {
+    if reached.at(i) is some(cost) {
+      previous.at(i) is some(from)
+        and 0 <= from < cuts.size
+        and fits(cuts[from], cuts[i], height)
+        and start_cost(costs, reached, repeats, from) is some(start)
+        and cost.cuts == start.cuts + 1
+        and cost.damage() == damage_with(start, cuts[i])
+        and (cost.cuts == page + 1 or (repeats and cost.cuts > page))
     }
+  }
 }
 
 // Whether no page that ends at one of the first few cuts would reach it with less damage.
 spec fn misses_nothing(
   cuts: [Cut],
-  costs: [Cost?],
-  reached: [Cost?],
+  costs: Table<Cost>,
+  reached: Table<Cost>,
   height: PageHeight,
   repeats: Bool,
   count: Int,
 ) -> Bool {
-  count <= cuts.size
-    and costs.size == cuts.size
-    and reached.size == cuts.size
-    and every i in 0..count {
-      every from in 0..cuts.size {
-        if fits(cuts[from], cuts[i], height)
-            and start_cost(costs, reached, repeats, from) is some(start) {
-          reached[i] is some(cost) and cost.damage() <= damage_with(start, cuts[i])
-        }
+  count <= cuts.size and every i in 0..count {
+    every from in 0..cuts.size {
+      if fits(cuts[from], cuts[i], height)
+          and start_cost(costs, reached, repeats, from) is some(start) {
+        reached.at(i) is some(cost) and cost.damage() <= damage_with(start, cuts[i])
       }
     }
+  }
 }
 
 proof fn slots_keep_order(origins: Origins, origin: Int, row: Int) {
-  require origin >= 0 or origins.outside.has(origin)
+  require origins.has_slot(origin)
   require origin <= most_pixels and row <= most_pixels
   claim (origin < row) == (origins.slot(origin) < origins.slot(row))
 }
@@ -85,14 +78,13 @@ proof fn slots_keep_order(origins: Origins, origin: Int, row: Int) {
 // least damaging one for each origin.
 spec fn are_filed(
   cuts: [Cut],
-  costs: [Cost?],
-  reached: [Cost?],
+  costs: Table<Cost>,
+  reached: Table<Cost>,
   repeats: Bool,
   passed: [Int],
   slots: [Route?],
   origins: Origins,
 ) -> Bool {
-  require costs.size == cuts.size, reached.size == cuts.size
   require every from in passed { 0 <= from < cuts.size }
 
   has_only_those = every slot, held in slots {
@@ -117,14 +109,14 @@ spec fn are_stages(
   cuts: [Cut],
   heights: [PageHeight],
   opening: Int,
-  tables: [List<Cost?>],
-  links: [List<Int>],
+  tables: [Table<Cost>],
+  links: [Table<Int>],
 ) -> Bool {
   tables.size == links.size + 1
     and links.size <= opening + 1 <= heights.size
-    and tables[0].size == cuts.size
+    and tables[0].end() <= cuts.size
     and (every i in 0..cuts.size {
-      tables[0][i] == if i == 0 { some(Cost {}) } else { none }
+      tables[0].at(i) == if i == 0 { some(Cost {}) } else { none }
     })
     and every page in 0..links.size {
       misses_nothing(
@@ -148,9 +140,9 @@ spec fn are_stages(
 }
 
 // Whether a route is the one that this table has for its last cut.
-spec fn ends_with(cuts: [Cut], costs: [Cost?], route: Route) -> Bool {
-  0 <= route.cut < min(cuts.size, costs.size)
-    and costs[route.cut] is some(cost)
+spec fn ends_with(cuts: [Cut], costs: Table<Cost>, route: Route) -> Bool {
+  0 <= route.cut < cuts.size
+    and costs.at(route.cut) is some(cost)
     and cost.cuts == route.cost.cuts
     and cost.damage() == route.cost.damage()
 }
@@ -160,7 +152,7 @@ spec fn is_finished(
   cuts: [Cut],
   heights: [PageHeight],
   rows: Int,
-  tables: [List<Cost?>],
+  tables: [Table<Cost>],
   route: Route,
 ) -> Bool {
   require heights.size > 0, tables.size > 0
@@ -171,9 +163,15 @@ spec fn is_finished(
 }
 
 // Whether no route in this table leaves just a last page, and does less damage than the best.
-spec fn is_best(cuts: [Cut], costs: [Cost?], height: PageHeight, rows: Int, best: Route?) -> Bool {
-  costs.size == cuts.size and every i in 0..cuts.size {
-    if costs[i] is some(cost) and fits_last(cuts[i], rows, height) {
+spec fn is_best(
+  cuts: [Cut],
+  costs: Table<Cost>,
+  height: PageHeight,
+  rows: Int,
+  best: Route?,
+) -> Bool {
+  every i in 0..cuts.size {
+    if costs.at(i) is some(cost) and fits_last(cuts[i], rows, height) {
       is_within(best, cost.damage())
     }
   }
@@ -190,8 +188,8 @@ spec fn is_searched(
   heights: [PageHeight],
   rows: Int,
   opening: Int,
-  tables: [List<Cost?>],
-  links: [List<Int>],
+  tables: [Table<Cost>],
+  links: [Table<Int>],
   best: Route?,
 ) -> Bool {
   0 <= opening < heights.size
@@ -199,7 +197,7 @@ spec fn is_searched(
     and cuts.size > 0
     and cuts[0] == Cut { top: 0, bottom: 0 }
     and are_stages(cuts, heights, opening, tables, links)
-    and (links.size == opening + 1 or every entry in tables[links.size] {
+    and (links.size == opening + 1 or every entry in tables[links.size].values {
       entry is not some(cost) or is_within(best, cost.damage())
     })
     and (every cut in cuts { cut.harm >= 0 and cut.backdrop >= 0 })
@@ -215,8 +213,8 @@ proof fn rival_is_reached(
   heights: [PageHeight],
   rows: Int,
   opening: Int,
-  tables: [List<Cost?>],
-  links: [List<Int>],
+  tables: [Table<Cost>],
+  links: [Table<Int>],
   best: Route?,
   rival: [Cut],
   page: Int,
@@ -227,7 +225,7 @@ proof fn rival_is_reached(
   decreases page
   claim is_within(best, total_damage(rival[..page])) or any i in 0..cuts.size {
     is_as_good(cuts[i], cut_above(rival, page))
-      and tables[min(page, links.size)][i] is some(cost)
+      and tables[min(page, links.size)].at(i) is some(cost)
       and cost.damage() <= total_damage(rival[..page])
   }
 
@@ -257,8 +255,8 @@ proof fn no_rival_is_missed(
   heights: [PageHeight],
   rows: Int,
   opening: Int,
-  tables: [List<Cost?>],
-  links: [List<Int>],
+  tables: [Table<Cost>],
+  links: [Table<Int>],
   best: Route?,
   rival: [Cut],
 ) {
