@@ -127,6 +127,7 @@ fn Slot.lower_place(self, candidates: [Cut], header_map: HeaderMap, leeway: Size
 
   proved require rows <= most_pixels and are_candidates(candidates, rows)
   proved require @upper.top <= @cut.top < @lower.top and @cut.top < rows
+  proved require @height.max >= 1 and @next_height.max >= 1
   proved require 0 <= @upper.lead <= most_lead and 0 <= @cut.lead <= most_lead
   claim if result is some(place) {
     candidates.has(place) and @cut.top < place.top < @lower.top and @allows(place)

@@ -92,18 +92,9 @@ pub fn HeaderMap.after(self, cut: Cut) -> Header? { @repeated[cut.top] }
 
 // Leaves room on the next page for its header and gap, and makes the cut more or less attractive.
 pub fn HeaderMap.adjust(self, cut: Cut) -> Cut {
-  (rows, gap) = if @after(cut) is some(header) {
-    (header.bottom - header.top, @gap)
-  } else {
-    (0, 0)
-  }
-
-  Cut {
-    ..cut,
-    lead: cut.lead + rows + gap,
-    gap,
-    awkwardness: add_costs(cut.awkwardness, @awkwardness[cut.top]),
-  }
+  awkwardness = add_costs(cut.awkwardness, @awkwardness[cut.top])
+  header = @after(cut) else return Cut { ..cut, gap: 0, awkwardness }
+  Cut { ..cut, lead: cut.lead + (header.bottom - header.top) + @gap, gap: @gap, awkwardness }
 }
 
 // The most awkwardness that headers may give a row, if a cut is to move there just to fill its

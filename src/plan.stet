@@ -24,9 +24,14 @@ pub data Cut {
 pub fn Cut.origin(self) -> Int { @top - @lead }
 
 // How much too tall the next page would be with all of its gap, if it ended at this row.
-pub fn Cut.excess(self, end: Int, height: PageHeight) -> Int {
+pub inline fn Cut.excess(self, end: Int, height: PageHeight) -> Int {
   rows = end - @origin()
   if rows > height.max { rows - height.max } else { 0 }
+}
+
+// The same cut, with this many rows of its gap given up.
+inline fn Cut.without(self, rows: Size) -> Cut {
+  Cut { ..self, lead: @lead - rows, gap: @gap - rows }
 }
 
 pub fn Cut.damage(self) -> (Int, Int, Int) { (@harm, Int(@is_tight), @backdrop) }
@@ -295,6 +300,8 @@ pub fn choose_cuts(candidates: [Cut], heights: [PageHeight], rows: Size) -> List
       candidates.has(chosen[i]) and fits(upper, chosen[i], height_of(heights, count - 1 - i))
     }
 
+    proof link_leads_back(cuts, heights, opening, tables, links, page, at)
+    prove at > 0 and cuts[at] == candidates[at - 1]
     chosen.push(cuts[at])
     at = links[min(page, opening)].at(at) else panic("each cut that was reached has a link")
   }
@@ -324,7 +331,7 @@ pub fn trim_gaps(cuts: [Cut], heights: [PageHeight], rows: Size) -> List<Cut> {
   for index, cut in cuts {
     end = cuts.get(index + 1)?.bottom else rows
     lost = cut.excess(end, heights[min(index + 1, heights.size - 1)])
-    trimmed.push(Cut { ..cut, lead: cut.lead - lost, gap: cut.gap - lost })
+    trimmed.push(cut.without(lost))
   }
 
   trimmed
@@ -346,7 +353,7 @@ pub fn forced_by_mins(candidates: [Cut], heights: [PageHeight], rows: Size) -> F
 
     // The steps that would be tried with no gaps have to be tried with them, or a gap could do
     // harm.
-    gapless = candidates.map(cut => Cut { ..cut, lead: cut.lead - cut.gap, gap: 0 })
+    gapless = candidates.map(cut => cut.without(cut.gap))
     return if least_toll(gapless, heights, rows).damage > toll.damage { :gaps } else { :nothing }
   }
 
@@ -423,7 +430,16 @@ fn advance(
   // This has those with a gap again, as if it gave way. A page then keeps a row of its gap for each
   // row that its origin is lower, wherever it ends.
   var squeezed = RangeMin<Route>.new(if gap > 0 { slots } else { 0 })
+  prove every i in 0..cuts.size { costs.at(i) is none or (start <= i <= lowest and i < end) }
+
+  prove every i in start..end {
+    origins.has_slot(cuts[i].origin()) and 0 <= origins.slot(cuts[i].origin()) < slots
+  }
+
   for index in start..end {
+    invariant stage.costs.first == start and stage.costs.values.size == end - start
+    invariant stage.previous.first == start and stage.previous.values.size == end - start
+    invariant above.slots().size == slots and (gap == 0 or squeezed.slots().size == slots)
     invariant is_stage(cuts, costs, stage.costs, stage.previous, height, repeats, page)
     invariant misses_nothing(cuts, costs, stage.costs, height, repeats, index)
     invariant every i in 0..cuts.size {
@@ -444,6 +460,17 @@ fn advance(
       by_bottom[..passed],
       above.slots(),
       origins,
+      0,
+    )
+    invariant are_filed(
+      cuts,
+      costs,
+      stage.costs,
+      repeats,
+      by_bottom[..passed],
+      squeezed.slots(),
+      origins,
+      1,
     )
 
     // It will soon be filed, in an order that the processor can't foresee.
@@ -451,6 +478,7 @@ fn advance(
     cut = cuts[index]
     while cuts[by_bottom[passed]].bottom < cut.top {
       invariant 0 <= passed <= cuts.size
+      invariant above.slots().size == slots and (gap == 0 or squeezed.slots().size == slots)
       invariant every from in by_bottom[..passed] { cuts[from].bottom < cut.top and from < index }
       invariant are_filed(
         cuts,
@@ -460,6 +488,17 @@ fn advance(
         by_bottom[..passed],
         above.slots(),
         origins,
+        0,
+      )
+      invariant are_filed(
+        cuts,
+        costs,
+        stage.costs,
+        repeats,
+        by_bottom[..passed],
+        squeezed.slots(),
+        origins,
+        1,
       )
       decreases cuts.size - passed
 
@@ -478,27 +517,7 @@ fn advance(
       if cuts[from].bottom < cut.top { by_bottom[..passed].has(from) }
     }
 
-    first = origins.slot(cut.bottom - height.max)
-    last = origins.slot(cut.bottom - height.min + 1) - 1
-    prove every upper in cuts {
-      (first <= origins.slot(upper.origin()) <= last)
-        == (height.min <= cut.bottom - upper.origin() <= height.max)
-    } by {
-      slots_keep_order(origins, upper.origin(), cut.bottom - height.max)
-      slots_keep_order(origins, upper.origin(), cut.bottom - height.min + 1)
-    }
-
-    var best = above.least(first, last)
-    if gap > 0 and height.max < cut.bottom + most_lead {
-      // This is the origin of a page that keeps none of its gap.
-      highest = cut.bottom - height.max - gap
-      if squeezed.least(origins.slot(highest), first - 1) is some(short) {
-        gap_rows = add_costs(short.cost.gap_rows, highest)
-        best = lesser(best, Route { cost: Cost { ..short.cost, gap_rows }, cut: short.cut })
-      }
-    }
-
-    route = best else continue
+    route = best_route(above, squeezed, origins, cut.bottom, height, gap) else continue
     stage.costs.values[index - start] = route.cost.plus(cut)
     stage.previous.values[index - start] = route.cut
   }
@@ -506,9 +525,60 @@ fn advance(
   stage
 }
 
+// The best of the routes that were filed, for a page that ends at this row.
+fn best_route(
+  above: RangeMin<Route>,
+  squeezed: RangeMin<Route>,
+  origins: Origins,
+  end: Size,
+  height: PageHeight,
+  gap: Size,
+) -> Route? {
+  proved require end <= most_pixels and 1 <= height.min <= height.max
+  claim if result is some(route) {
+    is_from(route, above.slots(), origins, end - height.max, end - height.min)
+      or is_from(route, squeezed.slots(), origins, end - height.max - gap, end - height.max - 1)
+  }
+
+  claim beats(result, above.slots(), origins, end - height.max, end - height.min)
+  claim beats(result, squeezed.slots(), origins, end - height.max - gap, end - height.max - 1)
+  claim never panics except [add_costs]
+
+  first = origins.slot(end - height.max)
+  prove every row in -most_lead..=most_pixels {
+    if origins.has_slot(row) {
+      (row < end - height.max) == (origins.slot(row) < first)
+        and (row <= end - height.min) == (origins.slot(row) < origins.slot(end - height.min + 1))
+    }
+  } by {
+    slots_keep_order(origins, row, end - height.max)
+    slots_keep_order(origins, row, end - height.min + 1)
+  }
+
+  whole = above.least(first, origins.slot(end - height.min + 1) - 1)
+
+  // No page is too tall for such a max, whatever its lead.
+  if gap == 0 or height.max >= end + most_lead { return whole }
+
+  // This is the origin of a page that keeps none of its gap.
+  highest = end - height.max - gap
+  prove every row in -most_lead..=most_pixels {
+    if origins.has_slot(row) {
+      (row < highest) == (origins.slot(row) < origins.slot(highest))
+    }
+  } by {
+    slots_keep_order(origins, row, highest)
+  }
+
+  short = squeezed.least(origins.slot(highest), first - 1) else return whole
+  gap_rows = add_costs(short.cost.gap_rows, highest)
+  lesser(whole, Route { cost: Cost { ..short.cost, gap_rows }, cut: short.cut })
+}
+
 // The best of the routes that leave no more than a last page.
 fn finish(cuts: [Cut], costs: Table<Cost>, height: PageHeight, rows: Size) -> Route? {
   proved require costs.end() <= cuts.size and are_in_range(cuts) and is_in_order(cuts)
+  proved require height.max >= 1
   claim is_best(cuts, costs, height, rows, result)
   claim if result is some(route) {
     ends_with(cuts, costs, route) and fits_last(cuts[route.cut], rows, height)
@@ -547,7 +617,7 @@ fn Cost.plus(self, cut: Cut) -> Cost {
 }
 
 // Adds what it costs the gap below a cut if its page ends at this row.
-fn Cost.plus_page(self, upper: Cut, end: Int, height: PageHeight) -> Cost {
+inline fn Cost.plus_page(self, upper: Cut, end: Int, height: PageHeight) -> Cost {
   lost = upper.excess(end, height)
   if lost > 0 { @with_short_gap(upper.gap - lost) } else { self }
 }

@@ -74,8 +74,12 @@ proof fn slots_keep_order(origins: Origins, origin: Int, row: Int) {
   claim (origin < row) == (origins.slot(origin) < origins.slot(row))
 }
 
+spec fn is_like(start: Cost?, other: Cost) -> Bool {
+  start is some(cost) and cost.cuts == other.cuts and cost.damage() == other.damage()
+}
+
 // Whether the slots hold only routes to the cuts that were passed, filed by their origins, and the
-// least damaging one for each origin.
+// least damaging one for each origin. Those whose gap is less than `least_gap` are left out.
 spec fn are_filed(
   cuts: [Cut],
   costs: Table<Cost>,
@@ -84,6 +88,7 @@ spec fn are_filed(
   passed: [Int],
   slots: [Route?],
   origins: Origins,
+  least_gap: Int,
 ) -> Bool {
   require every from in passed { 0 <= from < cuts.size }
 
@@ -91,14 +96,39 @@ spec fn are_filed(
     if held is some(route) {
       passed.has(route.cut)
         and slot == origins.slot(cuts[route.cut].origin())
-        and start_cost(costs, reached, repeats, route.cut) == route.cost
+        and cuts[route.cut].gap >= least_gap
+        and is_like(start_cost(costs, reached, repeats, route.cut), route.cost)
     }
   }
 
   has_only_those and every from in passed {
     slot = origins.slot(cuts[from].origin())
-    if start_cost(costs, reached, repeats, from) is some(start) {
+    if start_cost(costs, reached, repeats, from) is some(start) and cuts[from].gap >= least_gap {
       0 <= slot < slots.size and is_within(slots[slot], start.damage())
+    }
+  }
+}
+
+// Whether a route is like one in a slot that's only for origins from one row to another.
+spec fn is_from(route: Route, slots: [Route?], origins: Origins, top: Int, bottom: Int) -> Bool {
+  any slot, held in slots {
+    held is some(filed)
+      and filed.cut == route.cut
+      and is_like(filed.cost, route.cost)
+      and every row in -most_lead..=most_pixels {
+        if origins.has_slot(row) and origins.slot(row) == slot { top <= row <= bottom }
+      }
+  }
+}
+
+// Whether no route that's filed under an origin from one row to another does less damage.
+spec fn beats(best: Route?, slots: [Route?], origins: Origins, top: Int, bottom: Int) -> Bool {
+  every row in -most_lead..=most_pixels {
+    if top <= row <= bottom
+        and origins.has_slot(row)
+        and slots.get(origins.slot(row)) is some(held)
+        and held is some(filed) {
+      is_within(best, filed.cost.damage())
     }
   }
 }
@@ -137,6 +167,32 @@ spec fn are_stages(
           page,
         )
     }
+}
+
+// A cut that ends this page is linked to one that ends the page before.
+proof fn link_leads_back(
+  cuts: [Cut],
+  heights: [PageHeight],
+  opening: Int,
+  tables: [Table<Cost>],
+  links: [Table<Int>],
+  page: Int,
+  at: Int,
+) {
+  spec reached = tables[min(page + 1, links.size)]
+
+  require opening >= 0 and are_stages(cuts, heights, opening, tables, links)
+  require page >= 0 and 0 <= at < cuts.size
+  require reached.at(at) is some(cost) and cost.cuts == page + 1
+
+  claim min(page, opening) < links.size
+    and links[min(page, opening)].at(at) is some(from)
+    and 0 <= from < cuts.size
+    and fits(cuts[from], cuts[at], heights[min(page, opening)])
+    and tables[min(page, links.size)].at(from) is some(start)
+    and start.cuts == page
+    and reached.at(at) is some(cost)
+    and cost.damage() == damage_with(start, cuts[at])
 }
 
 // Whether a route is the one that this table has for its last cut.
