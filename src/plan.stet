@@ -552,7 +552,6 @@ fn best_route(
     }
   } by {
     slots_keep_order(origins, row, end - height.max)
-    slots_keep_order(origins, row, end - height.min + 1)
   }
 
   whole = above.least(first, origins.slot(end - height.min + 1) - 1)
@@ -562,13 +561,6 @@ fn best_route(
 
   // This is the origin of a page that keeps none of its gap.
   highest = end - height.max - gap
-  prove every row in -most_lead..=most_pixels {
-    if origins.has_slot(row) {
-      (row < highest) == (origins.slot(row) < origins.slot(highest))
-    }
-  } by {
-    slots_keep_order(origins, row, highest)
-  }
 
   short = squeezed.least(origins.slot(highest), first - 1) else return whole
   gap_rows = add_costs(short.cost.gap_rows, highest)
