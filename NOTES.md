@@ -49,6 +49,8 @@
   also in rule 3, and is never dropped to make room.
 - A gap counts toward its page's `min`, so it can let blank bands divide a picture that they
   otherwise couldn't. They then come first, as in rule 3, even if they're tight.
+- Where every cut crosses ink, as beside a sidebar, one cut fewer crosses less. So there a gap does
+  give way where that saves a page.
 - Keeping a gap whole can move a cut or add a page. So can keeping more rows of one that has to give
   way. For rule 9, a lower row doesn't count if either page would lose more of its gap.
 - A protected rectangle that can't fit, with any overlap that its page needs, fails the call. The

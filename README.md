@@ -110,7 +110,7 @@ Pixels can't always show what belongs together, so other lines can still be part
 
 A picture of 1,000 by 100,000 pixels takes about a second, and about as much memory again as the
 picture. The worst pictures of that size that were tried, with forty columns of noise or two of
-opposed wedges, took 5 s, and the wedges nearly 3 GB. Staggered columns can take about as much if a
+opposed wedges, took 5 s, and can take about 3 GB. Staggered columns can take about as much if a
 `min` forces a cut through ink or a tight one, as it then searches again with longer steps. That
 search's memory grows with `max_step`.
 

@@ -134,8 +134,8 @@ pub spec fn are_candidates(cuts: [Cut], rows: Int) -> Bool {
 // No pages of the allowed heights get any further down than this row.
 pub data Stuck { row: Int }
 
-// Having no way at all counts as harm. With `gaps`, they either give way or are needed to fill
-// pages.
+// Having no way at all counts as harm. `gaps` means shorter ones, or more damage if there were
+// none.
 pub type Forced = nothing | gaps | backdrop | tight_cuts | harm
 
 // The costs that are worth any number of pages.
@@ -209,9 +209,9 @@ fn Table.at(self, index: Int) -> T? {
 
 // The first and last indexes that have a value.
 fn Table.bounds(self) -> (Int, Int)? {
-  lowest = try @values.find_where(value => value is not none)
-  highest = try @values.find_last_where(value => value is not none)
-  (@first + lowest, @first + highest)
+  from = try @values.find_where(value => value is not none)
+  to = try @values.find_last_where(value => value is not none)
+  (@first + from, @first + to)
 }
 
 // The cuts that one more page can end at.
@@ -351,8 +351,7 @@ pub fn forced_by_mins(candidates: [Cut], heights: [PageHeight], rows: Size) -> F
   if toll <= unforced {
     if toll.damage == (0, 0, 0) or candidates.all(cut => cut.gap == 0) { return :nothing }
 
-    // The steps that would be tried with no gaps have to be tried with them, or a gap could do
-    // harm.
+    // A gap could do harm if it kept the search from steps that would be tried without it.
     gapless = candidates.map(cut => cut.without(cut.gap))
     return if least_toll(gapless, heights, rows).damage > toll.damage { :gaps } else { :nothing }
   }
@@ -427,8 +426,9 @@ fn advance(
   var above = RangeMin<Route>.new(slots)
   var passed = by_bottom.partition_point(from => cuts[from].bottom < cuts[start].top)
 
-  // This has those with a gap again, as if it gave way. A page then keeps a row of its gap for each
-  // row that its origin is lower, wherever it ends.
+  // This has those with a gap again, as if it gave way. Wherever its page ends, it then keeps one
+  // more row for each row that its origin is lower. So it's counted as keeping `origin` rows, and
+  // best_route takes off what the page's end makes the same for all of them.
   var squeezed = RangeMin<Route>.new(if gap > 0 { slots } else { 0 })
   prove every i in 0..cuts.size { costs.at(i) is none or (start <= i <= lowest and i < end) }
 
@@ -561,7 +561,6 @@ fn best_route(
 
   // This is the origin of a page that keeps none of its gap.
   highest = end - height.max - gap
-
   short = squeezed.least(origins.slot(highest), first - 1) else return whole
   gap_rows = add_costs(short.cost.gap_rows, highest)
   lesser(whole, Route { cost: Cost { ..short.cost, gap_rows }, cut: short.cut })

@@ -140,6 +140,7 @@ fn main() {
     timed("a header's gap of {header_gap}", ruled_table(), heights, :backdrop, header_gap)
   }
 
+  timed("a gap that gives way on each page", ruled_table(), same, :backdrop, 1 << 56)
   timed("2 strips of noise", noise(2), same, :detail)
   timed("40 strips of noise", noise(40), same, :detail)
 }
