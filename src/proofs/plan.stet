@@ -7,6 +7,11 @@ spec fn are_in_range(cuts: [Cut]) -> Bool {
   }
 }
 
+// The same as `at`, for an index that needn't fit in an Int.
+spec fn Table.entry(self, index: Int) -> T? {
+  if 0 <= index - @first < @values.size { @values[index - @first] } else { none }
+}
+
 // Whether these are the indexes of all the cuts, in order of their bottoms.
 spec fn is_by_bottom(cuts: [Cut], order: [Int]) -> Bool {
   order.size == cuts.size
@@ -23,7 +28,7 @@ spec fn damage_with(start: Cost, cut: Cut) -> (Int, Int, Int) {
 
 // The cost of reaching a cut, for a page of this stage that begins there.
 spec fn start_cost(costs: Table<Cost>, reached: Table<Cost>, repeats: Bool, index: Int) -> Cost? {
-  if repeats { lesser(costs.at(index), reached.at(index)) } else { costs.at(index) }
+  if repeats { lesser(costs.entry(index), reached.entry(index)) } else { costs.entry(index) }
 }
 
 // Whether each cut that a stage reached is one allowed page below the cut that it's linked to.
@@ -37,8 +42,8 @@ spec fn is_stage(
   page: Int,
 ) -> Bool {
   reached.end() <= cuts.size and every i in 0..cuts.size {
-    if reached.at(i) is some(cost) {
-      previous.at(i) is some(from)
+    if reached.entry(i) is some(cost) {
+      previous.entry(i) is some(from)
         and 0 <= from < cuts.size
         and fits(cuts[from], cuts[i], height)
         and start_cost(costs, reached, repeats, from) is some(start)
@@ -62,7 +67,7 @@ spec fn misses_nothing(
     every from in 0..cuts.size {
       if fits(cuts[from], cuts[i], height)
           and start_cost(costs, reached, repeats, from) is some(start) {
-        reached.at(i) is some(cost) and cost.damage() <= damage_with(start, cuts[i])
+        reached.entry(i) is some(cost) and cost.damage() <= damage_with(start, cuts[i])
       }
     }
   }
@@ -70,7 +75,7 @@ spec fn misses_nothing(
 
 proof fn slots_keep_order(origins: Origins, origin: Int, row: Int) {
   require origins.has_slot(origin)
-  require origin <= most_pixels and row <= most_pixels
+  require -most_lead <= origin <= most_pixels and Int.min_value() <= row <= most_pixels
   claim (origin < row) == (origins.slot(origin) < origins.slot(row))
 }
 
@@ -146,7 +151,7 @@ spec fn are_stages(
     and links.size <= opening + 1 <= heights.size
     and tables[0].end() <= cuts.size
     and (every i in 0..cuts.size {
-      tables[0].at(i) == if i == 0 { some(Cost {}) } else { none }
+      tables[0].entry(i) == if i == 0 { some(Cost {}) } else { none }
     })
     and every page in 0..links.size {
       misses_nothing(
@@ -183,22 +188,22 @@ proof fn link_leads_back(
 
   require opening >= 0 and are_stages(cuts, heights, opening, tables, links)
   require page >= 0 and 0 <= at < cuts.size
-  require reached.at(at) is some(cost) and cost.cuts == page + 1
+  require reached.entry(at) is some(cost) and cost.cuts == page + 1
 
   claim min(page, opening) < links.size
-    and links[min(page, opening)].at(at) is some(from)
+    and links[min(page, opening)].entry(at) is some(from)
     and 0 <= from < cuts.size
     and fits(cuts[from], cuts[at], heights[min(page, opening)])
-    and tables[min(page, links.size)].at(from) is some(start)
+    and tables[min(page, links.size)].entry(from) is some(start)
     and start.cuts == page
-    and reached.at(at) is some(cost)
+    and reached.entry(at) is some(cost)
     and cost.damage() == damage_with(start, cuts[at])
 }
 
 // Whether a route is the one that this table has for its last cut.
 spec fn ends_with(cuts: [Cut], costs: Table<Cost>, route: Route) -> Bool {
   0 <= route.cut < cuts.size
-    and costs.at(route.cut) is some(cost)
+    and costs.entry(route.cut) is some(cost)
     and cost.cuts == route.cost.cuts
     and cost.damage() == route.cost.damage()
 }
@@ -227,7 +232,7 @@ spec fn is_best(
   best: Route?,
 ) -> Bool {
   every i in 0..cuts.size {
-    if costs.at(i) is some(cost) and fits_last(cuts[i], rows, height) {
+    if costs.entry(i) is some(cost) and fits_last(cuts[i], rows, height) {
       is_within(best, cost.damage())
     }
   }
@@ -281,7 +286,7 @@ proof fn rival_is_reached(
   decreases page
   claim is_within(best, total_damage(rival[..page])) or any i in 0..cuts.size {
     is_as_good(cuts[i], cut_above(rival, page))
-      and tables[min(page, links.size)].at(i) is some(cost)
+      and tables[min(page, links.size)].entry(i) is some(cost)
       and cost.damage() <= total_damage(rival[..page])
   }
 
