@@ -126,8 +126,6 @@ fn main() {
   timed("4,000 alternating heights", level, left_and_right, :nothing)
   timed("staggered columns", text(9), same, :nothing)
   timed("stretched steps", text(9), [PageHeight { min: page_height, max: page_height }], :nothing)
-  exact_by_turns = left_and_right[..80].map(page => PageHeight { min: page.max, max: page.max })
-  timed("exact heights that alternate", text(9), exact_by_turns, :nothing)
   timed("accents and figures", accents_and_figures(), same, :nothing)
   timed("a sidebar", text(0, panel: 20), same, :backdrop)
   timed("a sidebar and staggered columns", text(9, panel: 20), same, :backdrop)
