@@ -1,44 +1,17 @@
-// Ruled tables, panels and sidebars of a realistic size, whose pages the owner has specified.
-import pagecut { Header, Options, Page, PageHeight, Picture, Rect, Region, find_headers, split }
-import ./drawings { Patch, box, drawn, lines, sidebar, text, width }
-
-const seeking = Options { background: 255, seek_backdrop: true }
-const free: List<PageHeight> = [PageHeight { max: 1000 }]
-
-fn ruled_table(top: Size, bottom: Size) -> List<Patch> {
-  var patches: List<Patch> = [
-    box(50, 52, top, bottom),
-    box(548, 550, top, bottom),
-    box(50, 550, bottom, bottom + 2),
-  ]
-  for y in top..bottom by 70 {
-    patches += [box(50, 550, y, y + 2)] + text(y + 15) + text(y + 40)
-  }
-
-  patches
+// Ruled tables, panels and sidebars, in pictures of a realistic size.
+import pagecut { Header, Options, PageHeight, Picture, Region, find_headers, split }
+import ./drawings {
+  Patch, box, cut_rows, drawn, free, heights_of, lines, on_white, overlaps, repeat_nothing,
+  ruled_table, sidebar, text, width,
 }
 
-// The row of each cut, all of which have to be straight.
-fn cut_rows(pages: [Page]) -> List<Int> {
-  pages[1..].map(page => {
-    [body] = page.regions.filter(region => region.kind is :body) else panic("a cut steps")
-    Int(body.source.y)
-  })
-}
+const seeking = Options { ..on_white, seek_backdrop: true }
 
-fn overlaps(page: Page) -> List<Rect> {
-  page.regions.filter(region => region.kind is :overlap).map(region => region.source)
-}
-
-fn repeat_nothing(pages: [Page]) -> Bool {
-  pages.all(page => not page.starts_in_ink and overlaps(page).is_empty())
-}
-
-fn statement() -> Picture { drawn(1900, ruled_table(20, 1840)) }
+fn long_table() -> Picture { drawn(1900, ruled_table(20, 1840)) }
 
 test "a table is cut below a rule, which the next page repeats" {
-  pages = split(statement(), free, seeking)
-  expect cut_rows(pages) == [932] and pages[1].height == 970
+  pages = split(long_table(), free, seeking)
+  expect cut_rows(pages) == [[932]] and pages[1].height == 970
   expect not pages.any(page => page.starts_in_ink)
   expect pages[1].regions[0]
     == Region { kind: :overlap, source: box(0, width, 930, 932).rect, page_y: 0 }
@@ -46,42 +19,42 @@ test "a table is cut below a rule, which the next page repeats" {
 }
 
 test "without seek_backdrop, a table's border counts as any other ink" {
-  pages = split(statement(), free, Options { background: 255 })
-  expect cut_rows(pages) == [1000] and pages[1].starts_in_ink
+  pages = split(long_table(), free, on_white)
+  expect cut_rows(pages) == [[1000]] and pages[1].starts_in_ink
   expect overlaps(pages[1]).map(rect => (rect.y, rect.height)) == [(980, 20)]
 }
 
 test "a rule isn't repeated below a header that ends with one" {
   options = Options { ..seeking, headers: [Header { top: 20, bottom: 92 }] }
-  pages = split(statement(), free + [PageHeight { max: each(1040, 1100) }], options)
-  expect cut_rows(pages) == [932] and pages[1].height == 1040 and repeat_nothing(pages)
+  pages = split(long_table(), free + [PageHeight { max: each(1040, 1100) }], options)
+  expect cut_rows(pages) == [[932]] and pages[1].height == 1040 and repeat_nothing(pages)
   expect pages[1].regions[0]
     == Region { kind: :header, source: box(0, width, 20, 92).rect, page_y: 0 }
 }
 
 test "a rule is repeated below any other header" {
   options = Options { ..seeking, headers: [Header { top: 20, bottom: 90 }] }
-  second = split(statement(), free + [PageHeight { max: 1040 }], options)[1]
+  second = split(long_table(), free + [PageHeight { max: 1040 }], options)[1]
   expect second.regions.map(region => (region.kind, region.source.y, region.page_y))
     == [(:header, 20, 0), (:overlap, 930, 70), (:body, 932, 72)]
 }
 
 test "a cut is still made below a rule if the overlap is 0, but nothing is repeated" {
-  pages = split(statement(), free, Options { ..seeking, overlap: 0 })
-  expect cut_rows(pages) == [932] and pages[1].height == 968 and repeat_nothing(pages)
+  pages = split(long_table(), free, Options { ..seeking, overlap: 0 })
+  expect cut_rows(pages) == [[932]] and pages[1].height == 968 and repeat_nothing(pages)
 }
 
 test "a rule is left out where there's no room for it" {
   options = Options { ..seeking, protected: [box(0, width, 932, 1900).rect] }
   heights = free + [PageHeight { max: 968 }]
-  pages = split(statement(), heights, options)
-  expect pages.map(page => page.height) == [932, 968] and repeat_nothing(pages)
-  expect split(statement(), heights, Options { ..options, seek_backdrop: false }) fails :stuck(_)
+  pages = split(long_table(), heights, options)
+  expect heights_of(pages) == [932, 968] and repeat_nothing(pages)
+  expect split(long_table(), heights, Options { ..options, seek_backdrop: false }) fails :stuck(_)
 }
 
 test "a rule counts toward a page's min" {
   heights = [PageHeight { min: 932, max: 932 }, PageHeight { min: 702, max: 702 }]
-  expect cut_rows(split(statement(), heights, seeking)) == [932, 1632]
+  expect cut_rows(split(long_table(), heights, seeking)) == [[932], [1632]]
 }
 
 fn dark_panel() -> Picture {
@@ -90,13 +63,14 @@ fn dark_panel() -> Picture {
 
 test "a cut between a panel's lines needs no overlap" {
   pages = split(dark_panel(), free, seeking)
-  expect pages.size == 2 and 990 <= cut_rows(pages)[0] < 1001 and repeat_nothing(pages)
-  expect split(dark_panel(), free, Options { background: 255 }).size == 3
+  [[row]] = cut_rows(pages) else panic("there isn't one straight cut")
+  expect 990 <= row < 1001 and repeat_nothing(pages)
+  expect split(dark_panel(), free, on_white).size == 3
 }
 
 test "a cut through a panel's text still gets one" {
   pages = split(dark_panel(), [PageHeight { min: 1010, max: 1010 }], seeking)
-  expect cut_rows(pages) == [1010] and pages[1].height == 1001 and pages[1].starts_in_ink
+  expect cut_rows(pages) == [[1010]] and pages[1].height == 1001 and pages[1].starts_in_ink
   expect overlaps(pages[1]) == [box(0, width, 989, 1010).rect]
 }
 
@@ -109,7 +83,7 @@ test "an overlap leaves out a column where only backdrop was crossed" {
 test "a table isn't cut if blank bands can divide the picture" {
   picture = drawn(1900, lines(20, 470, 30) + ruled_table(510, 1420) + lines(1450, 1870, 30))
   pages = split(picture, free, seeking)
-  [upper, lower] = cut_rows(pages) else panic("there aren't three pages")
+  [[upper], [lower]] = cut_rows(pages) else panic("there aren't two straight cuts")
   expect upper <= 510 and lower >= 1422 and repeat_nothing(pages)
 }
 
@@ -117,7 +91,7 @@ test "a tight cut in a blank band comes before a cut through backdrop" {
   sidebars = [box(0, 100, 0, 997, 200), box(0, 100, 1000, 1900, 200)]
   picture = drawn(1900, sidebars + [box(150, 156, 985, 997), box(150, 156, 998, 999)])
   pages = split(picture, [PageHeight { min: 950, max: 997 }], seeking)
-  expect cut_rows(pages) == [997] and repeat_nothing(pages)
+  expect cut_rows(pages) == [[997]] and repeat_nothing(pages)
 }
 
 // Two panels whose only gaps are at rows 960..970 and 980..990, with something in between.
@@ -132,21 +106,21 @@ test "a cut steps to miss backdrop, but only in a gutter that has none" {
   expect pages[1].regions.map(region => region.source.y) == [970, 980] and repeat_nothing(pages)
 
   joined = split(staggered_panels([box(250, 350, 0, 1900, 220)]), free, seeking)
-  expect cut_rows(joined).size == 1 and repeat_nothing(joined)
+  expect cut_rows(joined).map(rows => rows.size) == [1] and repeat_nothing(joined)
 }
 
 test "an accent isn't parted from its line to cross a sidebar less often" {
   accents = List.filled_by(99, i => box(150, 156, 17 + 20 * i, 19 + 20 * i))
   pages = split(drawn(2000, sidebar(2000) + lines(20, 1980, 20) + accents), free, seeking)
   expect pages.size == 3 and repeat_nothing(pages)
-  expect cut_rows(pages).all(row => 12 <= row % 20 <= 17)
+  expect cut_rows(pages).all(rows => rows is [row] and 12 <= row % 20 <= 17)
 }
 
 test "a page opens with its own header, though a sidebar comes before it" {
   headers = [Header { top: 20, bottom: 32 }, Header { top: 1010, bottom: 1022 }]
   picture = drawn(1900, sidebar(1900) + text(20) + text(1010))
   pages = split(picture, [PageHeight { min: 1000, max: 1000 }], Options { ..seeking, headers })
-  expect pages.map(page => page.height) == [1000, 900]
+  expect heights_of(pages) == [1000, 900]
 }
 
 fn two_sections() -> List<Patch> {
@@ -162,8 +136,8 @@ const their_headers: List<Header> = [
 test "a header is found beside a sidebar" {
   picture = drawn(1900, sidebar(1900) + two_sections())
   expect find_headers(picture, seeking) == their_headers
-  expect find_headers(picture, Options { background: 255 }).is_empty()
-  expect find_headers(drawn(1900, two_sections()), Options { background: 255 }) == their_headers
+  expect find_headers(picture, on_white).is_empty()
+  expect find_headers(drawn(1900, two_sections()), on_white) == their_headers
 }
 
 test "a smoothed dashed rule beside a sidebar isn't taken for the header" {
@@ -181,7 +155,8 @@ test "a chart's gridline doesn't draw the cut through its bars" {
   chart = bars + [box(140, 560, 760, 761)]
   picture = drawn(1700, sidebar(1700) + lines(20, 590, 30) + lines(940, 1660, 30) + chart)
   pages = split(picture, free, seeking)
-  expect pages.size == 2 and cut_rows(pages)[0] >= 900 and repeat_nothing(pages)
+  [[row]] = cut_rows(pages) else panic("there isn't one straight cut")
+  expect row >= 900 and repeat_nothing(pages)
 }
 
 test "underlined headings don't draw the cuts up, beside a sidebar or a line that they don't meet" {
@@ -193,9 +168,7 @@ test "underlined headings don't draw the cuts up, beside a sidebar or a line tha
 }
 
 test "a table beside a sidebar is still cut below a rule" {
-  var patches = sidebar(1900) + [box(110, 112, 20, 1840), box(548, 550, 20, 1840)]
-  for y in 20..=1840 by 70 { patches.push(box(110, 550, y, y + 2)) }
-  pages = split(drawn(1900, patches + lines(35, 1785, 70) + lines(60, 1810, 70)), free, seeking)
-  expect pages.map(page => page.height) == [932, 970] and not pages.any(page => page.starts_in_ink)
+  pages = split(drawn(1900, sidebar(1900) + ruled_table(20, 1840, left: 110)), free, seeking)
+  expect heights_of(pages) == [932, 970] and not pages.any(page => page.starts_in_ink)
   expect overlaps(pages[1]) == [box(0, width, 930, 932).rect]
 }

@@ -1,9 +1,7 @@
 // Headers that are found among lines with accents and dots.
-import pagecut { Header, Options, PageHeight, Picture, find_headers, split }
+import pagecut { Header, Options, Picture, find_headers, split }
 import random { Rng }
-import ./drawings { Patch, box, drawn, text }
-
-const on_white = Options { background: 255 }
+import ./drawings { Patch, box, drawn, free, on_white, text }
 
 fn heading(y: Size) -> List<Patch> { text(y) + [box(120, 130, y, y + 6)] }
 
@@ -18,7 +16,7 @@ test "a header is found with its dots, and isn't printed twice" {
   expect headers
     == [Header { top: 16, bottom: 32, until: 890 }, Header { top: 916, bottom: 932, until: 1800 }]
 
-  pages = split(picture, [PageHeight { max: 1000 }], Options { ..on_white, headers })
+  pages = split(picture, free, Options { ..on_white, headers })
   expect pages.size == 2 and not pages.any(page => page.starts_in_ink)
   expect pages.all(page => page.regions.all(region => region.kind is :body))
 }

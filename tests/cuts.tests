@@ -1,55 +1,37 @@
-// Pictures of a realistic size, whose pages the owner has specified.
-import pagecut { Options, Page, PageHeight, Picture, Rect, split }
+// Where the cuts go among lines, columns and figures, in pictures of a realistic size.
+import pagecut { Options, Page, PageHeight, Rect, split }
 import random
+import ./drawings { Patch, box, cut_rows, drawn, exact, free, on_white, repeat_nothing }
 
-const width = 600
-const free = [PageHeight { max: 1000 }]
-const exact = [PageHeight { min: 1000, max: 1000 }]
-
-fn box(left: Size, right: Size, top: Size, bottom: Size) -> Rect {
-  Rect { x: left, y: top, width: right - left, height: bottom - top }
-}
-
-// Splits a white picture that has these black boxes, and expects no ink to be crossed.
+// Splits a picture of these boxes, and expects no ink to be crossed.
 fn pages_of(
   rows: Size,
-  boxes: [Rect],
+  boxes: [Patch],
   heights: [PageHeight],
   protected: [Rect] = [],
 ) -> List<Page> {
-  var pixels = List.filled(width * rows, u8(255))
-  for rect in boxes {
-    for y in rect.y..rect.y + rect.height {
-      pixels[y * width + rect.x..y * width + rect.x + rect.width].fill(0)
-    }
-  }
-
-  pages = split(Picture.new(width, rows, pixels), heights, Options { background: 255, protected })
-  expect not pages.any(page => page.starts_in_ink)
+  pages = split(drawn(rows, boxes), heights, Options { ..on_white, protected })
+  expect repeat_nothing(pages)
   pages
 }
 
-// For each cut, the rows of its level parts from left to right.
-fn cut_rows(pages: [Page]) -> List<List<Int>> {
-  pages[1..].map(page => page.regions.map(region => Int(region.source.y)))
-}
-
-fn are_on_one_page(pages: [Page], boxes: [Rect]) -> Bool {
-  pages.any(page => boxes.all(rect => page.regions.any(region => {
+fn are_on_one_page(pages: [Page], boxes: [Patch]) -> Bool {
+  rects = boxes.map(patch => patch.rect)
+  pages.any(page => rects.all(rect => page.regions.any(region => {
     region.source.contains(rect.x, rect.y)
       and region.source.contains(rect.x + rect.width - 1, rect.y + rect.height - 1)
   })))
 }
 
 // Each item is followed by its price, which is a little lower.
-fn receipt() -> List<Rect> {
+fn receipt() -> List<Patch> {
   List
     .filled_by(99, line => 8 + 20 * line)
     .flat_map(y => [box(50, 250, y, y + 12), box(480, 550, y + 2, y + 15)])
 }
 
 // Each accent is followed by the line below it.
-fn accented_lines() -> List<Rect> {
+fn accented_lines() -> List<Patch> {
   List
     .filled_by(99, line => 17 + 20 * line)
     .flat_map(y => [box(50, 56, y, y + 2), box(50, 550, y + 3, y + 15)])
@@ -125,7 +107,7 @@ test "beside another column, a straight cut can part a line's dots unless it's p
   heights = [PageHeight { max: 985 }]
   expect cut_rows(pages_of(1500, columns + dots, heights)) == [[979]]
 
-  pages = pages_of(1500, columns + dots, heights, [box(50, 250, 976, 992)])
+  pages = pages_of(1500, columns + dots, heights, [box(50, 250, 976, 992).rect])
   expect pages.size == 2 and are_on_one_page(pages, [box(50, 250, 980, 992)] + dots)
   expect pages.all(page => page.regions.all(region => region.kind is :body))
 }

@@ -1,61 +1,18 @@
-// Pictures of a realistic size with a gap below their header, whose pages the owner has specified.
-import pagecut { Header, Options, Page, PageHeight, Picture, Rect, RegionKind, render, split }
-
-const width = 600
-
-const spaced = Options {
-  background: 255,
-  header_gap: 10,
-  headers: [Header { top: 20, bottom: 32 }],
+// Repeated headers and the gaps below them, in pictures of a realistic size.
+import pagecut { Header, Options, PageHeight, Picture, RegionKind, render, split }
+import ./drawings {
+  Patch, box, drawn, free, heights_of, layout, lines, on_white, ruled_table, text, width,
 }
 
-const free: List<PageHeight> = [PageHeight { max: 1000 }]
+const spaced = Options { ..on_white, header_gap: 10, headers: [Header { top: 20, bottom: 32 }] }
 
 fn first_page_of(rows: Int) -> List<PageHeight> { [PageHeight { min: rows, max: rows }] + free }
 
-fn box(left: Size, right: Size, top: Size, bottom: Size) -> Rect {
-  Rect { x: left, y: top, width: right - left, height: bottom - top }
-}
-
-fn text(y: Size) -> List<Rect> {
-  List.filled_by(18, i => box(150 + 20 * i, 165 + 20 * i, y, y + 12))
-}
-
-// A white picture with these black boxes.
-fn drawn(rows: Size, boxes: [Rect]) -> Picture {
-  var pixels = List.filled(width * rows, u8(255))
-  for rect in boxes {
-    for y in rect.y..rect.y + rect.height {
-      pixels[y * width + rect.x..y * width + rect.x + rect.width].fill(0)
-    }
-  }
-
-  Picture.new(width, rows, pixels)
-}
-
 fn the_list(rows: Size = 1500, last_line: Size = 1470) -> Picture {
-  var boxes = text(20)
-  for y in 60..=last_line by 30 { boxes += text(y) }
-  drawn(rows, boxes)
+  drawn(rows, text(20) + lines(60, last_line, 30))
 }
 
-fn statement() -> Picture {
-  var boxes: List<Rect> = [box(50, 52, 20, 1420), box(548, 550, 20, 1420), box(50, 550, 1420, 1422)]
-  for y in 20..1420 by 70 {
-    boxes += [box(50, 550, y, y + 2)] + text(y + 15) + text(y + 40)
-  }
-
-  drawn(1500, boxes)
-}
-
-// Each region's kind, the rows that it's from and up to, and its page_y.
-fn layout(page: Page) -> List<(RegionKind, Int, Int, Int)> {
-  page.regions.map(region => {
-    (region.kind, Int(region.source.y), region.source.y + region.source.height, region.page_y)
-  })
-}
-
-fn heights_of(pages: [Page]) -> List<Int> { pages.map(page => page.height) }
+fn short_table() -> Picture { drawn(1500, ruled_table(20, 1420)) }
 
 test "a gap is left below a repeated header, and is plain paper" {
   pages = split(the_list(), first_page_of(800), spaced)
@@ -66,7 +23,7 @@ test "a gap is left below a repeated header, and is plain paper" {
 }
 
 test "there's no gap by default" {
-  options = Options { background: 255, headers: spaced.headers }
+  options = Options { ..on_white, headers: spaced.headers }
   second = split(the_list(), first_page_of(800), options)[1]
   expect second.height == 712 and layout(second) == [(:header, 20, 32, 0), (:body, 800, 1500, 12)]
 }
@@ -84,7 +41,8 @@ test "a page that repeats no header has no gap" {
 }
 
 test "each page that repeats the header has one gap" {
-  protected = [box(0, width, 0, 800), box(0, width, 800, 1500), box(0, width, 1500, 2200)]
+  protected =
+    [(0, 800), (800, 1500), (1500, 2200)].map(((top, end)) => box(0, width, top, end).rect)
   pages = split(the_list(2200, 2160), free, Options { ..spaced, protected })
   expect heights_of(pages) == [800, 722, 722]
   expect layout(pages[1]) == [(:header, 20, 32, 0), (:body, 800, 1500, 22)]
@@ -94,7 +52,7 @@ test "each page that repeats the header has one gap" {
 const ruled = Options { ..spaced, headers: [Header { top: 35, bottom: 47 }], seek_backdrop: true }
 
 test "a repeated rule goes below the gap" {
-  second = split(statement(), first_page_of(722), ruled)[1]
+  second = split(short_table(), first_page_of(722), ruled)[1]
   expect second.height == 802 and not second.starts_in_ink
   expect layout(second) == [(:header, 35, 47, 0), (:overlap, 720, 722, 22), (:body, 722, 1500, 24)]
 }
@@ -102,8 +60,8 @@ test "a repeated rule goes below the gap" {
 // The second page of a table that has to be cut just below a rule.
 fn below_rule(most: Int) -> List<(RegionKind, Int, Int, Int)> {
   heights = [PageHeight { min: 722, max: 722 }, PageHeight { max: most }]
-  options = Options { ..ruled, protected: [box(0, width, 722, 1500)] }
-  layout(split(statement(), heights, options)[1])
+  options = Options { ..ruled, protected: [box(0, width, 722, 1500).rect] }
+  layout(split(short_table(), heights, options)[1])
 }
 
 test "the gap gives way to a rule, which is left out only if that leaves no room for it" {
@@ -112,7 +70,7 @@ test "the gap gives way to a rule, which is left out only if that leaves no room
 }
 
 test "the columns after a stepped cut move down together" {
-  left: List<Rect> = [box(50, 250, 60, 800), box(50, 250, 810, 1480)]
+  left: List<Patch> = [box(50, 250, 60, 800), box(50, 250, 810, 1480)]
   right = [box(350, 550, 60, 780), box(350, 550, 790, 1480)]
   pages = split(drawn(1500, text(20) + left + right), free, spaced)
   expect heights_of(pages) == [800, 732]
@@ -132,7 +90,7 @@ const short_pages: List<PageHeight> = [PageHeight { min: 800, max: 800 }, PageHe
 
 test "the gap gives way to avoid a refusal, and keeps the rows that fit" {
   pages =
-    split(the_list(), short_pages, Options { ..spaced, protected: [box(0, width, 800, 1500)] })
+    split(the_list(), short_pages, Options { ..spaced, protected: [box(0, width, 800, 1500).rect] })
   expect heights_of(pages) == [800, 716] and not pages[1].starts_in_ink
   expect layout(pages[1]) == [(:header, 20, 32, 0), (:body, 800, 1500, 16)]
 }
