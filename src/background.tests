@@ -29,6 +29,15 @@ test "noisy paper outvotes ink of one exact shade" {
   expect estimate_background(picture, 16) == 230
 }
 
+test "near shades count together, so the estimate needn't be the commonest brightness" {
+  pixels = List.filled_by(600 * 2000, i => {
+    row = i / 600 % 100
+    u8(if row < 45 { 255 } else if row < 70 { 236 } else { 226 })
+  })
+
+  expect estimate_background(Picture.new(600, 2000, pixels), 16) == 236
+}
+
 test "an empty picture is white" { expect estimate_background(Picture.new(0, 5, []), 16) == 255 }
 
 test "paper that covers most of a picture and its margins is found" (level: u8, marks: List<u8>) {

@@ -1,8 +1,8 @@
 // Ruled tables, panels and sidebars, in pictures of a realistic size.
 import pagecut { Header, Options, PageHeight, Picture, Region, find_headers, split }
 import ./drawings {
-  Patch, box, cut_rows, drawn, free, heights_of, lines, on_white, overlaps, repeat_nothing,
-  ruled_table, sidebar, text, width,
+  Patch, box, cut_rows, drawn, exact, free, layout, heights_of, lines, on_white, overlaps,
+  repeat_nothing, ruled_table, sidebar, text, width,
 }
 
 const seeking = Options { ..on_white, seek_backdrop: true }
@@ -44,6 +44,12 @@ test "a cut is still made below a rule if the overlap is 0, but nothing is repea
   expect cut_rows(pages) == [[932]] and pages[1].height == 968 and repeat_nothing(pages)
 }
 
+test "all of a rule is repeated, even if the overlap is fewer rows" {
+  pages = split(long_table(), free, Options { ..seeking, overlap: 1 })
+  expect heights_of(pages) == [932, 970] and not pages.any(page => page.starts_in_ink)
+  expect layout(pages[1]) == [(:overlap, 930, 932, 0), (:body, 932, 1900, 2)]
+}
+
 test "a rule is left out where there's no room for it" {
   options = Options { ..seeking, protected: [box(0, width, 932, 1900).rect] }
   heights = free + [PageHeight { max: 968 }]
@@ -72,6 +78,17 @@ test "a cut through a panel's text still gets one" {
   pages = split(dark_panel(), [PageHeight { min: 1010, max: 1010 }], seeking)
   expect cut_rows(pages) == [[1010]] and pages[1].height == 1001 and pages[1].starts_in_ink
   expect overlaps(pages[1]) == [box(0, width, 989, 1010).rect]
+}
+
+// Such letters aren't ink, so they aren't detail either. README.md gives this as a limit.
+test "a min can get letters of the background's brightness cut on a panel, without warning" {
+  picture = drawn(1990, [box(0, width, 500, 1500, 40)] + lines(515, 1475, 30, 255))
+  pages = split(picture, exact, seeking)
+  expect heights_of(pages) == [1000, 990] and repeat_nothing(pages)
+
+  plain = split(picture, exact, on_white)
+  expect heights_of(plain) == [1000, 1000, 10] and repeat_nothing([plain[0], plain[2]])
+  expect plain[1].starts_in_ink and overlaps(plain[1]) == [box(0, width, 980, 1000).rect]
 }
 
 test "an overlap leaves out a column where only backdrop was crossed" {

@@ -1,7 +1,9 @@
 // Where the cuts go among lines, columns and figures, in pictures of a realistic size.
-import pagecut { Options, Page, PageHeight, Rect, split }
+import pagecut { Options, Page, PageHeight, Rect, Region, render, split }
 import random
-import ./drawings { Patch, box, cut_rows, drawn, exact, free, on_white, repeat_nothing }
+import ./drawings {
+  Patch, box, cut_rows, drawn, exact, free, heights_of, lines, on_white, repeat_nothing,
+}
 
 // Splits a picture of these boxes, and expects no ink to be crossed.
 fn pages_of(
@@ -58,7 +60,7 @@ test "no receipt's line is parted, whatever its pitch and however full its pages
   item = 2 * accent
   pitch = item + capital + 8 + rng.below(6)
   top = rng.below(pitch)
-  lines = List.filled_by(60, line => {
+  entries = List.filled_by(60, line => {
     y = top + pitch * line
     accent_top = y + rng.below(accent + 1)
     price = y + item + rng.below(4)
@@ -71,8 +73,8 @@ test "no receipt's line is parted, whatever its pitch and however full its pages
 
   rows = top + 60 * pitch
   pages =
-    pages_of(rows, lines.flat_map(line => line), [PageHeight { max: rows / 2 + rng.below(4) }])
-  for line in lines { expect are_on_one_page(pages, line) }
+    pages_of(rows, entries.flat_map(line => line), [PageHeight { max: rows / 2 + rng.below(4) }])
+  for line in entries { expect are_on_one_page(pages, line) }
 }
 
 test "a tight cut is still made where it avoids ink" {
@@ -90,9 +92,9 @@ test "a step that's far from any clean straight cut still saves a page" {
 
 test "the page that a tall figure leaves short is the one just before it" {
   full_pages: Size = each(1, 3)
-  lines = List.filled_by(50 * full_pages - 1, line => box(50, 550, 40 + 20 * line, 56 + 20 * line))
+  above = List.filled_by(50 * full_pages - 1, line => box(50, 550, 40 + 20 * line, 56 + 20 * line))
   figure = box(50, 550, 1000 * full_pages + 20, 1000 * full_pages + 1010)
-  pages = pages_of(1000 * full_pages + 1010, lines + [figure], free)
+  pages = pages_of(1000 * full_pages + 1010, above + [figure], free)
   expect pages.size == full_pages + 2
   expect pages[..full_pages].all(page => page.height >= 800)
   expect are_on_one_page(pages[full_pages + 1..], [figure])
@@ -110,4 +112,23 @@ test "beside another column, a straight cut can part a line's dots unless it's p
   pages = pages_of(1500, columns + dots, heights, [box(50, 250, 976, 992).rect])
   expect pages.size == 2 and are_on_one_page(pages, [box(50, 250, 980, 992)] + dots)
   expect pages.all(page => page.regions.all(region => region.kind is :body))
+}
+
+test "blank rows aren't dropped, even where they make a page of their own" {
+  picture = drawn(1010, lines(20, 950, 30))
+  pages = split(picture, exact, on_white)
+  expect heights_of(pages) == [1000, 10] and repeat_nothing(pages)
+  expect render(picture, pages[1], 0).pixels.all(pixel => pixel == 255)
+}
+
+test "room for an overlap is left above a step's highest part" {
+  left: List<Patch> = [box(50, 250, 0, 1000), box(50, 250, 1010, 1500)]
+  right = [box(350, 550, 0, 980), box(350, 550, 990, 1500)]
+  pages = split(drawn(1500, left + right + [box(10, 12, 0, 1500)]), free, on_white)
+  expect heights_of(pages) == [1000, 530] and repeat_nothing(pages[..1]) and pages[1].starts_in_ink
+  expect pages[1].regions == [
+    Region { kind: :overlap, source: box(0, 31, 980, 1000).rect, page_y: 10 },
+    Region { kind: :body, source: box(0, 300, 1000, 1500).rect, page_y: 30 },
+    Region { kind: :body, source: box(300, 600, 990, 1500).rect, page_y: 20 },
+  ]
 }

@@ -1,7 +1,8 @@
 // Repeated headers and the gaps below them, in pictures of a realistic size.
-import pagecut { Header, Options, PageHeight, Picture, RegionKind, render, split }
+import pagecut { Header, Options, Page, PageHeight, Picture, RegionKind, render, split }
 import ./drawings {
-  Patch, box, drawn, free, heights_of, layout, lines, on_white, ruled_table, text, width,
+  Patch, box, cut_rows, drawn, exact, repeat_nothing, sidebar, free, heights_of, layout, lines,
+  on_white, overlaps, ruled_table, text, width,
 }
 
 const spaced = Options { ..on_white, header_gap: 10, headers: [Header { top: 20, bottom: 32 }] }
@@ -13,6 +14,14 @@ fn the_list(rows: Size = 1500, last_line: Size = 1470) -> Picture {
 }
 
 fn short_table() -> Picture { drawn(1500, ruled_table(20, 1420)) }
+
+test "of two headers with the same top, the one that was given later is repeated" {
+  (short, tall) = (Header { top: 20, bottom: 32 }, Header { top: 20, bottom: 72 })
+  (earlier, later, height) = each((short, tall, 752), (tall, short, 712))
+  pages = split(the_list(), first_page_of(800), Options { ..on_white, headers: [earlier, later] })
+  expect heights_of(pages) == [800, height] and repeat_nothing(pages)
+  expect layout(pages[1])[0] == (:header, 20, later.bottom, 0)
+}
 
 test "a gap is left below a repeated header, and is plain paper" {
   pages = split(the_list(), first_page_of(800), spaced)
@@ -109,4 +118,31 @@ test "a gap that has to give way doesn't give more, to save a page" {
   pages = split(drawn(1887, text(20) + boxes), free, spaced)
   expect pages.size == 3 and not pages.any(page => page.starts_in_ink)
   expect layout(pages[1]) == [(:header, 20, 32, 0), (:body, 902, 1882, 20)]
+}
+
+test "a gap can help pages to their min, so that blank bands divide the picture" {
+  figures = [box(50, 550, 60, 999), box(50, 550, 1001, 1977), box(50, 550, 1979, 2500)]
+  picture = drawn(2500, text(20) + figures)
+  pages = split(picture, exact, spaced)
+  expect heights_of(pages) == [1000, 1000, 544] and repeat_nothing(pages)
+  expect cut_rows(pages) == [[1000], [1978]]
+
+  cramped = split(picture, exact, Options { ..spaced, header_gap: 0 })
+  expect cut_rows(cramped) == [[1000], [1988]] and repeat_nothing(cramped[..2])
+  expect cramped[2].starts_in_ink and overlaps(cramped[2]) == [box(0, width, 1968, 1988).rect]
+}
+
+// The page_y of each page's body.
+fn body_offsets(pages: [Page]) -> List<Int> {
+  pages.flat_map(page => page.regions.filter(r => r.kind is :body).map(r => r.page_y))
+}
+
+test "beside a sidebar, a gap gives way to save a cut" {
+  options = Options { ..spaced, seek_backdrop: true }
+  pages = split(drawn(1975, sidebar(1975) + text(20) + lines(60, 1950, 30)), free, options)
+  expect heights_of(pages) == [990, 1000] and repeat_nothing(pages)
+  expect body_offsets(pages) == [0, 15]
+
+  without_sidebar = split(the_list(1975, 1950), free, options)
+  expect body_offsets(without_sidebar) == [0, 22, 22] and repeat_nothing(without_sidebar)
 }
