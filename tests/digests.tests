@@ -3,7 +3,9 @@ import pagecut { WrongSize, find_headers }
 import random { Rng }
 import ./checks { answer_to }
 import ./model { Job }
-import ./random_jobs { backdrop_jobs, plain_jobs }
+import ./random_jobs {
+  backdrop_jobs, lined_job, plain_jobs, small_job, staggered_job, table_job, with_gap,
+}
 
 // A hash of all that's returned for the jobs of some seeds.
 fn digest_of_answers(seeds: Int, jobs_of: fn(edit Rng) -> List<Job> fails WrongSize) -> Int {
@@ -40,4 +42,13 @@ fn upright_jobs(edit rng: Rng) -> List<Job> {
 // These don't depend on how the rest of a ruled cut's backdrop is counted.
 test "the answers stay the same where rules have only uprights below them" {
   expect digest_of_answers(300, upright_jobs) == 161_402_719
+}
+
+fn gap_jobs(edit rng: Rng) -> List<Job> {
+  jobs = [small_job(edit rng), staggered_job(edit rng), lined_job(edit rng), table_job(edit rng)]
+  jobs.map(job => with_gap(job, edit rng))
+}
+
+test "the answers with a header_gap stay the same" {
+  expect digest_of_answers(300, gap_jobs) == 387_838_370
 }
