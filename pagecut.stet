@@ -6,15 +6,15 @@ import ./src/backdrop { without_backdrop }
 import ./src/background
 import ./src/columns { Band, is_priced }
 import ./src/costs { add_costs }
+import ./src/cuts { Cut, divides, is_in_order, is_inside, is_offered, total_harm }
 import ./src/fill { fill_pages }
+import ./src/gaps { are_trimmed, trim_gaps }
 import ./src/headers { HeaderMap, header_at, rows_of }
 import ./src/ink { Counted, InkMap }
+import ./src/page_heights { height_of }
 import ./src/pages { Seam, are_laid_out, are_seams, height_between, lay_out, times_printed }
 import ./src/pictures
-import ./src/plan {
-  Cut, choose_cuts, divides, forced_by_mins, height_of, is_in_order, is_inside, is_offered,
-  least_toll, total_harm, trim_gaps, are_trimmed,
-}
+import ./src/plan { choose_cuts, forced_by_mins, least_toll }
 import ./src/recurring { recurring_header }
 import ./src/ruled { ruled_cuts }
 import ./src/seams { is_seam_of, seam_of, with_overlap }
@@ -27,7 +27,7 @@ part src/promises, src/proofs/pagecut
 pub type Picture = pictures.Picture
 pub type Rect = pictures.Rect
 pub type WrongSize = pictures.WrongSize
-pub type PageHeight = plan.PageHeight
+pub type PageHeight = page_heights.PageHeight
 pub type Header = headers.Header
 pub type Page = pages.Page
 pub type Region = pages.Region

@@ -1,6 +1,6 @@
 // Finds the side-by-side columns in a stretch of rows.
+import ./cuts { Cut }
 import ./ink { InkMap, is_occupied }
-import ./plan { Cut }
 
 // Every x from left up to right.
 pub data Column { left: Int, right: Int }

@@ -4,11 +4,10 @@
 // moves an earlier one up any distance for a slightly wider band. Charging each cut for its height
 // would stop that, but a long picture's first cuts would then never move to a wider band at all.
 import ./costs { add_costs }
+import ./cuts { Cut, are_candidates, cut_above, divides, gap_lost, is_no_worse, total_harm }
 import ./headers { HeaderMap }
+import ./page_heights { PageHeight }
 import ./pictures { most_lead, most_pixels }
-import ./plan {
-  Cut, PageHeight, are_candidates, cut_above, divides, gap_lost, is_no_worse, total_harm,
-}
 
 // A cut, with the ones on either side of it and the heights of the two pages between them.
 data Slot { upper: Cut, cut: Cut, lower: Cut, height: PageHeight, next_height: PageHeight }

@@ -1,7 +1,7 @@
 // Says which header a page repeats, and steers cuts to just above headers.
 import ./costs { add_costs }
+import ./cuts { Cut }
 import ./pictures { Rect }
-import ./plan { Cut }
 
 // The rows from top up to bottom, which head the rows from there up to `until`.
 pub data Header { top: Size, bottom: Size, until: Int = Int.max_value() }

@@ -1,8 +1,8 @@
 // Finds the cuts that are just below a table's rules.
 import ./costs { add_costs }
+import ./cuts { Cut, is_inside }
 import ./headers { HeaderMap }
 import ./ink { InkMap }
-import ./plan { Cut, is_inside }
 
 // Whether a cut is the same as a harmless straight one, but for its backdrop and its room for some
 // rows that have no detail.

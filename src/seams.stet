@@ -1,10 +1,10 @@
 // Works out the path of a cut that was chosen, and what the next page repeats.
 import ./columns { Band, Column, columns_at, is_priced }
 import ./costs { add_costs }
+import ./cuts { Cut, is_inside }
 import ./ink { Crossing, InkMap }
 import ./pages { Seam, room_for }
 import ./pictures { Rect }
-import ./plan { Cut, is_inside }
 
 // A level part of a cut, from x = left up to x = right.
 data Tread { left: Int, right: Int, row: Size }

@@ -10,8 +10,8 @@
 // straight cuts within its rows, and to have a column that favors each of its ends.
 import ./columns { Band, is_priced }
 import ./costs { add_costs }
+import ./cuts { Cut, is_inside }
 import ./ink { Crossing, InkMap, harms_add_up, is_occupied }
-import ./plan { Cut, is_inside }
 
 part proofs/stepped
 

@@ -1,8 +1,8 @@
 // Lists the straight cuts, and says how good a place each one is.
 import ./columns { is_priced }
 import ./costs { add_costs }
+import ./cuts { Cut, is_inside }
 import ./ink { Crossing, InkMap, harms_add_up }
-import ./plan { Cut, is_inside }
 
 // A cut may move up by this many rows for each row of clearance that it gains.
 const rows_per_clearance = 16

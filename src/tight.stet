@@ -1,6 +1,6 @@
 // Says which cuts are tight, and so likely to part a line even if they cross no ink.
+import ./cuts { Cut }
 import ./ink { Counted, InkMap }
-import ./plan { Cut }
 
 // Inked rows that no straight cut can divide without crossing ink.
 data Run { top: Size, bottom: Size }

@@ -1,7 +1,7 @@
 // Ruled tables, panels and sidebars, in pictures of a realistic size.
 import pagecut { Header, Options, PageHeight, Picture, Region, find_headers, split }
 import ./drawings {
-  Patch, box, cut_rows, drawn, exact, free, layout, heights_of, lines, on_white, overlaps,
+  Patch, box, cut_rows, drawn, exact, free, heights_of, layout, lines, on_white, overlaps,
   repeat_nothing, ruled_table, sidebar, text, width,
 }
 

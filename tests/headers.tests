@@ -1,8 +1,8 @@
 // Repeated headers and the gaps below them, in pictures of a realistic size.
 import pagecut { Header, Options, Page, PageHeight, Picture, RegionKind, render, split }
 import ./drawings {
-  Patch, box, cut_rows, drawn, exact, repeat_nothing, sidebar, free, heights_of, layout, lines,
-  on_white, overlaps, ruled_table, text, width,
+  Patch, box, cut_rows, drawn, exact, free, heights_of, layout, lines, on_white, overlaps,
+  repeat_nothing, ruled_table, sidebar, text, width,
 }
 
 const spaced = Options { ..on_white, header_gap: 10, headers: [Header { top: 20, bottom: 32 }] }
