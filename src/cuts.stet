@@ -28,7 +28,14 @@ pub inline fn Cut.without(self, rows: Size) -> Cut {
   Cut { ..self, lead: @lead - rows, gap: @gap - rows }
 }
 
-pub fn Cut.damage(self) -> (Int, Int, Int) { (@harm, Int(@is_tight), @backdrop) }
+// What some cuts do to the picture. Any amount of one field outweighs all of those after it.
+pub data Damage { harm: Int = 0, tight_cuts: Int = 0, backdrop: Int = 0 }
+
+pub Damage is Ordered
+
+pub fn Cut.damage(self) -> Damage {
+  Damage { harm: @harm, tight_cuts: Int(@is_tight), backdrop: @backdrop }
+}
 
 // The cut that a page begins at.
 pub spec fn cut_above(cuts: [Cut], page: Int) -> Cut {
@@ -99,7 +106,7 @@ pub spec fn total_tight(cuts: [Cut]) -> Int { cuts.sum(cut => Int(cut.is_tight))
 
 pub spec fn total_backdrop(cuts: [Cut]) -> Int { cuts.sum(cut => cut.backdrop) }
 
-// Any harm outweighs any number of tight cuts, and one of those outweighs any backdrop.
+// This is compared as a Damage is. It's a tuple only because a claim's sums needn't fit in an Int.
 pub spec fn total_damage(cuts: [Cut]) -> (Int, Int, Int) {
   (total_harm(cuts), total_tight(cuts), total_backdrop(cuts))
 }

@@ -1,8 +1,8 @@
 // Chooses all the cuts together, as the cheapest route from the top of the picture to its bottom.
-import ./costs { add_costs }
+import ./costs { Cost, Toll, add_costs }
 import ./cuts {
-  Cut, are_candidates, cut_above, divides, fits, fits_last, is_as_good, is_in_order, is_offered,
-  total_backdrop, total_damage, total_harm, total_tight,
+  Cut, Damage, are_candidates, cut_above, divides, fits, fits_last, is_as_good, is_in_order,
+  is_offered, total_backdrop, total_damage, total_harm, total_tight,
 }
 import ./page_heights { PageHeight, height_of }
 import ./pictures { most_lead, most_pixels }
@@ -16,32 +16,6 @@ pub data Stuck { row: Int }
 // Having no way at all counts as harm. `gaps` means shorter ones, or more damage if there were
 // none.
 pub type Forced = nothing | gaps | backdrop | tight_cuts | harm
-
-// The costs that are worth any number of pages.
-pub data Toll { damage: (Int, Int, Int) = (0, 0, 0), short_gaps: Int = 0, gap_rows: Int = 0 }
-
-pub Toll is Ordered
-
-// Costs are compared field by field, so any amount of one outweighs all of those after it.
-data Cost {
-  harm: Int = 0,
-  tight_cuts: Int = 0,
-  backdrop: Int = 0,
-  short_gaps: Int = 0,
-  gap_rows: Int = 0,  // Minus the rows that those keep. The rows that they lose could overflow.
-  cuts: Int = 0,
-  stepping: Int = 0,
-  waste: Int = 0,      // Each cut's awkwardness, and the rows that are left over for the last page.
-  earliness: Int = 0,  // This settles ties in favor of filling the first pages.
-}
-
-Cost is Ordered
-
-fn Cost.damage(self) -> (Int, Int, Int) { (@harm, @tight_cuts, @backdrop) }
-
-fn Cost.toll(self) -> Toll {
-  Toll { damage: @damage(), short_gaps: @short_gaps, gap_rows: @gap_rows }
-}
 
 // The cheapest way to reach the cut with this index.
 data Route { cost: Cost, cut: Int }
@@ -146,7 +120,7 @@ pub fn choose_cuts(candidates: [Cut], heights: [PageHeight], rows: Size) -> List
 
     // These routes have more cuts than the best one, so they could only win by a lesser toll.
     if best is some(route)
-        and costs.values.all(entry => entry is not some(cost) or cost.toll() >= route.cost.toll()) {
+        and costs.values.all(entry => entry is not some(cost) or cost.toll >= route.cost.toll) {
       break
     }
   }
@@ -170,9 +144,9 @@ pub fn choose_cuts(candidates: [Cut], heights: [PageHeight], rows: Size) -> List
     invariant chosen.size == count - page and 0 <= at < cuts.size
     invariant tables[min(page, links.size)].at(at) is some(cost)
       and cost.cuts == page
-      and cost.harm + total_harm(chosen) == route.cost.harm
-      and cost.tight_cuts + total_tight(chosen) == route.cost.tight_cuts
-      and cost.backdrop + total_backdrop(chosen) == route.cost.backdrop
+      and cost.toll.damage.harm + total_harm(chosen) == route.cost.toll.damage.harm
+      and cost.toll.damage.tight_cuts + total_tight(chosen) == route.cost.toll.damage.tight_cuts
+      and cost.toll.damage.backdrop + total_backdrop(chosen) == route.cost.toll.damage.backdrop
     invariant cuts[route.cut] == if page == count { cuts[at] } else { chosen[0] }
     invariant every i in 0..chosen.size {
       upper = if i + 1 < chosen.size { chosen[i + 1] } else { cuts[at] }
@@ -200,18 +174,18 @@ pub fn forced_by_mins(candidates: [Cut], heights: [PageHeight], rows: Size) -> F
   if toll == Toll {} { return :nothing }
   unforced = least_toll(candidates, heights.map(height => PageHeight { max: height.max }), rows)
   if toll <= unforced {
-    if toll.damage == (0, 0, 0) or candidates.all(cut => cut.gap == 0) { return :nothing }
+    if toll.damage == Damage {} or candidates.all(cut => cut.gap == 0) { return :nothing }
 
     // A gap could do harm if it kept the search from steps that would be tried without it.
     gapless = candidates.map(cut => cut.without(cut.gap))
     return if least_toll(gapless, heights, rows).damage > toll.damage { :gaps } else { :nothing }
   }
 
-  if toll.damage.0 > unforced.damage.0 {
+  if toll.damage.harm > unforced.damage.harm {
     :harm
-  } else if toll.damage.1 > unforced.damage.1 {
+  } else if toll.damage.tight_cuts > unforced.damage.tight_cuts {
     :tight_cuts
-  } else if toll.damage.2 > unforced.damage.2 {
+  } else if toll.damage.backdrop > unforced.damage.backdrop {
     :backdrop
   } else {
     :gaps
@@ -226,7 +200,7 @@ pub fn least_toll(candidates: [Cut], heights: [PageHeight], rows: Size) -> Toll 
   claim never panics except [add_costs]
 
   cuts = choose_cuts(candidates, heights, rows) catch _ {
-    return Toll { damage: (Int.max_value(), 0, 0) }
+    return Toll { damage: Damage { harm: Int.max_value() } }
   }
 
   var total = Cost {}
@@ -235,7 +209,7 @@ pub fn least_toll(candidates: [Cut], heights: [PageHeight], rows: Size) -> Toll 
     total = total.plus(cut).plus_page(cut, end, heights[min(index + 1, heights.size - 1)])
   }
 
-  total.toll()
+  total.toll
 }
 
 // Adds a page to the routes that have these costs, or one or more pages if it repeats.
@@ -413,8 +387,11 @@ fn best_route(
   // This is the origin of a page that keeps none of its gap.
   highest = end - height.max - gap
   short = squeezed.least(origins.slot(highest), first - 1) else return whole
-  gap_rows = add_costs(short.cost.gap_rows, highest)
-  lesser(whole, Route { cost: Cost { ..short.cost, gap_rows }, cut: short.cut })
+  gap_rows = add_costs(short.cost.toll.gap_rows, highest)
+  lesser(whole, Route {
+    cost: Cost { ..short.cost, toll: Toll { ..short.cost.toll, gap_rows } },
+    cut: short.cut,
+  })
 }
 
 // The best of the routes that leave no more than a last page.
@@ -443,27 +420,4 @@ fn finish(cuts: [Cut], costs: Table<Cost>, height: PageHeight, rows: Size) -> Ro
   }
 
   best
-}
-
-fn Cost.plus(self, cut: Cut) -> Cost {
-  Cost {
-    ..self,
-    harm: add_costs(@harm, cut.harm),
-    tight_cuts: add_costs(@tight_cuts, Int(cut.is_tight)),
-    backdrop: add_costs(@backdrop, cut.backdrop),
-    cuts: add_costs(@cuts, 1),
-    stepping: add_costs(@stepping, cut.bottom - cut.top),
-    waste: add_costs(@waste, cut.awkwardness),
-    earliness: add_costs(@earliness, -cut.top),
-  }
-}
-
-// Adds what it costs the gap below a cut if its page ends at this row.
-inline fn Cost.plus_page(self, upper: Cut, end: Int, height: PageHeight) -> Cost {
-  lost = upper.excess(end, height)
-  if lost > 0 { @with_short_gap(upper.gap - lost) } else { self }
-}
-
-fn Cost.with_short_gap(self, kept: Int) -> Cost {
-  Cost { ..self, short_gaps: add_costs(@short_gaps, 1), gap_rows: add_costs(@gap_rows, -kept) }
 }

@@ -23,7 +23,8 @@ spec fn is_by_bottom(cuts: [Cut], order: [Int]) -> Bool {
 }
 
 spec fn damage_with(start: Cost, cut: Cut) -> (Int, Int, Int) {
-  (start.harm + cut.harm, start.tight_cuts + Int(cut.is_tight), start.backdrop + cut.backdrop)
+  Damage { harm, tight_cuts, backdrop } = start.toll.damage
+  (harm + cut.harm, tight_cuts + Int(cut.is_tight), backdrop + cut.backdrop)
 }
 
 // The cost of reaching a cut, for a page of this stage that begins there.
