@@ -4,7 +4,8 @@ pub module
 
 import ./src/backdrop { without_backdrop }
 import ./src/background
-import ./src/columns { Band, is_priced }
+import ./src/candidates { has_plain_cuts, has_whole_gap, is_candidate, is_plain_at }
+import ./src/columns { Band }
 import ./src/costs { add_costs }
 import ./src/cuts { Cut, divides, is_in_order, is_inside, is_offered, total_harm }
 import ./src/fill { fill_pages }
@@ -14,13 +15,11 @@ import ./src/ink { Counted, InkMap }
 import ./src/page_heights { height_of }
 import ./src/pages { Seam, are_laid_out, are_seams, height_between, lay_out, times_printed }
 import ./src/pictures
-import ./src/plan { choose_cuts, forced_by_mins, least_toll }
+import ./src/plan { choose_cuts }
 import ./src/recurring { recurring_header }
-import ./src/ruled { ruled_cuts }
-import ./src/seams { is_seam_of, seam_of, with_overlap }
-import ./src/stepped { stepped_cuts }
-import ./src/straight { is_straight, straight_cuts, straight_is_priced }
-import ./src/tight { TightMap }
+import ./src/seams { is_seam_of, seam_of }
+import ./src/sizes { Sizes }
+import ./src/stretching { choose_candidates }
 
 part src/promises, src/proofs/pagecut
 
@@ -290,10 +289,7 @@ fn find_seams(
     ink,
     header_map,
     heights,
-    page_height,
-    overlap,
-    min_gutter,
-    max_step,
+    Sizes { page_height, overlap, min_gutter, max_step },
     proof_only(job),
   )
 }
@@ -302,14 +298,13 @@ fn choose_seams(
   ink: InkMap,
   header_map: HeaderMap,
   heights: [PageHeight],
-  page_height: Size,
-  overlap: Size,
-  min_gutter: Size,
-  max_step: Size,
+  sizes: Sizes,
   job: ProofOnly<Job>,
 ) -> List<Seam> {
-  proved require job.heights == heights and job.overlap == overlap and job.has_valid_arguments()
-  proved require min_gutter >= 1 and are_maps_of(ink, header_map, job)
+  proved require job.heights == heights
+    and job.overlap == sizes.overlap
+    and job.has_valid_arguments()
+  proved require sizes.min_gutter >= 1 and are_maps_of(ink, header_map, job)
   claim if succeeds {
     are_seams(result, ink.width, ink.height)
       and are_apart(result, ink.height)
@@ -331,32 +326,8 @@ fn choose_seams(
 
   claim never panics except [add_costs]
 
-  var candidates =
-    list_candidates(ink, header_map, page_height, overlap, min_gutter, max_step, stretches: false)
-  forced = forced_by_mins(candidates, heights, ink.height)
-  if forced is not :nothing {
-    // A stretched step has a shorter one within it that's no worse. So it's no use to search again
-    // if each step that was found does more damage than all of the best way.
-    toll = least_toll(candidates, heights, ink.height)
-    if candidates.any(cut => cut.top < cut.bottom and cut.damage() <= toll.damage) {
-      stretched = list_candidates(
-        ink,
-        header_map,
-        page_height,
-        overlap,
-        min_gutter,
-        max_step,
-        stretches: true,
-      )
-
-      // Where they avoid no tight cut, backdrop or short gap either, longer steps could only save a
-      // page.
-      if forced is :harm or least_toll(stretched, heights, ink.height) < toll {
-        candidates = stretched
-      }
-    }
-  }
-
+  Sizes { page_height, overlap, min_gutter, .. } = sizes
+  candidates = choose_candidates(ink, header_map, heights, sizes)
   prove every rows: List<Size> {
     if is_division_on(ink, job, rows) {
       is_rival(job, rows, rival_at(rows, candidates, ink, header_map, overlap), candidates)
@@ -454,53 +425,6 @@ fn blank_bands_divide(
   _cuts = choose_cuts(clean, heights, ink.height) catch _ { return false }
   proof harmless_cuts_are_clean(job, _cuts, ink, header_map)
   true
-}
-
-// All the places where a cut could go, in order of their tops.
-fn list_candidates(
-  ink: InkMap,
-  header_map: HeaderMap,
-  page_height: Size,
-  overlap: Size,
-  min_gutter: Size,
-  max_step: Size,
-  stretches: Bool,
-) -> List<Cut> {
-  proved require min_gutter >= 1 and header_map.rows() == ink.height
-  claim is_in_order(result) and has_plain_cuts(result, ink.barred_harm(), ink, header_map, overlap)
-  claim every cut in result {
-    is_candidate(cut, ink, header_map, overlap, min_gutter) and has_whole_gap(cut, header_map)
-  }
-
-  claim never panics except [add_costs]
-
-  straight = straight_cuts(ink, page_height)
-  prove every cut in straight { is_priced(cut, ink, min_gutter) } by {
-    straight_is_priced(cut, ink, min_gutter)
-  }
-
-  spec unadjusted = straight
-  tight_map = TightMap.new(ink, straight, page_height)
-  places = straight + stepped_cuts(ink, max_step, min_gutter, stretches)
-  var candidates = places.map(cut => {
-    Cut { ..header_map.adjust(with_overlap(cut, overlap)), is_tight: tight_map.is_tight(cut) }
-  })
-
-  prove has_plain_cuts(candidates, ink.barred_harm(), ink, header_map, overlap) by {
-    prove every index, cut in unadjusted {
-      is_plain_at(candidates[index], cut.top, ink, header_map, overlap)
-    }
-  }
-
-  prove every cut in candidates {
-    is_candidate(cut, ink, header_map, overlap, min_gutter)
-      and cut.lead == least_lead(cut, header_map, overlap)
-      and has_whole_gap(cut, header_map)
-  }
-
-  candidates.append(ruled_cuts(candidates, ink, header_map, overlap, page_height))
-  candidates.sort_by_int(cut => cut.top)
-  candidates
 }
 
 fn seams_of(

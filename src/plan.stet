@@ -13,10 +13,6 @@ part proofs/plan
 // No pages of the allowed heights get any further down than this row.
 pub data Stuck { row: Int }
 
-// Having no way at all counts as harm. `gaps` means shorter ones, or more damage if there were
-// none.
-pub type Forced = nothing | gaps | backdrop | tight_cuts | harm
-
 // The cheapest way to reach the cut with this index.
 data Route { cost: Cost, cut: Int }
 
@@ -160,56 +156,6 @@ pub fn choose_cuts(candidates: [Cut], heights: [PageHeight], rows: Size) -> List
   }
 
   chosen.reversed()
-}
-
-// The worst thing that the pages' mins force, and that could be avoided without them.
-pub fn forced_by_mins(candidates: [Cut], heights: [PageHeight], rows: Size) -> Forced {
-  require heights.size > 0
-  proved require rows <= most_pixels and every height in heights { 1 <= height.min <= height.max }
-  proved require are_candidates(candidates, rows)
-  claim never panics except [add_costs]
-
-  if heights.all(height => height.min == 1) { return :nothing }
-  toll = least_toll(candidates, heights, rows)
-  if toll == Toll {} { return :nothing }
-  unforced = least_toll(candidates, heights.map(height => PageHeight { max: height.max }), rows)
-  if toll <= unforced {
-    if toll.damage == Damage {} or candidates.all(cut => cut.gap == 0) { return :nothing }
-
-    // A gap could do harm if it kept the search from steps that would be tried without it.
-    gapless = candidates.map(cut => cut.without(cut.gap))
-    return if least_toll(gapless, heights, rows).damage > toll.damage { :gaps } else { :nothing }
-  }
-
-  if toll.damage.harm > unforced.damage.harm {
-    :harm
-  } else if toll.damage.tight_cuts > unforced.damage.tight_cuts {
-    :tight_cuts
-  } else if toll.damage.backdrop > unforced.damage.backdrop {
-    :backdrop
-  } else {
-    :gaps
-  }
-}
-
-// The toll of the best way. Its harm is the greatest Int if there's no way.
-pub fn least_toll(candidates: [Cut], heights: [PageHeight], rows: Size) -> Toll {
-  proved require heights.size > 0 and rows <= most_pixels
-  proved require every height in heights { 1 <= height.min <= height.max }
-  proved require are_candidates(candidates, rows)
-  claim never panics except [add_costs]
-
-  cuts = choose_cuts(candidates, heights, rows) catch _ {
-    return Toll { damage: Damage { harm: Int.max_value() } }
-  }
-
-  var total = Cost {}
-  for index, cut in cuts {
-    end = cuts.get(index + 1)?.bottom else rows
-    total = total.plus(cut).plus_page(cut, end, heights[min(index + 1, heights.size - 1)])
-  }
-
-  total.toll
 }
 
 // Adds a page to the routes that have these costs, or one or more pages if it repeats.

@@ -56,35 +56,6 @@ test "a failure gives the lowest row that any number of pages reached" {
   expect rows_chosen([straight(2), straight(3), straight(9)], heights, 20) fails Stuck { row: 9 }
 }
 
-test "mins do harm only if they rule out every best way" {
-  cuts = [straight(4, harm: 1), straight(6, harm: 1), straight(8, harm: 2)]
-  least = each(1, 5, 7, 9)
-  heights = [PageHeight { min: least, max: 10 }]
-  expect forced_by_mins(cuts, heights, 12) == if least > 6 { :harm } else { :nothing }
-  expect forced_by_mins(cuts, heights, 30) == :nothing
-}
-
-test "mins force a tight cut only if there's a way without one" {
-  heights = [PageHeight { min: 5, max: 10 }]
-  tight = Cut { top: 6, bottom: 6, is_tight: true }
-  expect forced_by_mins([straight(4), tight], heights, 12) == :tight_cuts
-  expect forced_by_mins([straight(4, harm: 1), tight], heights, 12) == :nothing
-}
-
-test "mins force backdrop only if there's a way with less" {
-  heights = [PageHeight { min: 5, max: 10 }]
-  (upper, lower) = (Cut { ..straight(4), backdrop: 2 }, Cut { ..straight(6), backdrop: 2 })
-  expect forced_by_mins([straight(4), lower], heights, 12) == :backdrop
-  expect forced_by_mins([upper, lower], heights, 12) == :nothing
-}
-
-test "mins force a gap to give way only if there's a way that keeps more of it" {
-  heights = [PageHeight { min: 5, max: 10 }]
-  spaced = Cut { ..straight(6), lead: 5, gap: 5 }
-  expect forced_by_mins([straight(4), spaced], heights, 12) == :gaps
-  expect forced_by_mins([spaced], heights, 12) == :nothing
-}
-
 // What these cuts cost, or none if they make a page that isn't allowed.
 fn score(cuts: [Cut], heights: [PageHeight], rows: Int) -> List<Int>? {
   var upper = Cut { top: 0, bottom: 0 }, lost = List<Int>()

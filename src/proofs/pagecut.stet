@@ -1,54 +1,6 @@
 // How the claims of split follow from those of its stages.
 part of pagecut
 
-// Whether a cut is in the picture, doesn't understate its harm, and leaves just the room that the
-// next page needs, with or without a rule.
-spec fn is_candidate(
-  cut: Cut,
-  ink: InkMap,
-  header_map: HeaderMap,
-  overlap: Int,
-  min_gutter: Int,
-) -> Bool {
-  rule = cut.lead - least_lead(cut, header_map, overlap)
-  is_inside(cut, ink.height)
-    and is_priced(cut, ink, min_gutter)
-    and cut.backdrop >= 0
-    and (cut.gap == 0 or header_map.at(cut.top) is not none)
-    and (rule == 0
-      or (cut.top == cut.bottom and cut.harm == 0 and ink.lacks_detail_above(cut.top, rule)))
-}
-
-spec fn least_lead(cut: Cut, header_map: HeaderMap, overlap: Int) -> Int {
-  rows_of(header_map.at(cut.top)) + cut.gap + if cut.harm > 0 { min(overlap, cut.top) } else { 0 }
-}
-
-spec fn has_whole_gap(cut: Cut, header_map: HeaderMap) -> Bool {
-  cut.gap == if header_map.at(cut.top) is none { 0 } else { header_map.gap }
-}
-
-// Whether a cut is the straight one at this row, and leaves no room for a rule.
-spec fn is_plain_at(cut: Cut, row: Int, ink: InkMap, header_map: HeaderMap, overlap: Int) -> Bool {
-  cut.top == row
-    and is_straight(cut, ink)
-    and cut.lead == least_lead(cut, header_map, overlap)
-    and has_whole_gap(cut, header_map)
-}
-
-// Whether there's such a cut at each row where the harm is less than a limit.
-spec fn has_plain_cuts(
-  cuts: [Cut],
-  limit: Int,
-  ink: InkMap,
-  header_map: HeaderMap,
-  overlap: Int,
-) -> Bool {
-  every row in 1..ink.height {
-    ink.harm_along(row, 0, ink.width) >= limit
-      or any cut in cuts { is_plain_at(cut, row, ink, header_map, overlap) }
-  }
-}
-
 spec fn is_rect_of(rect: Rect?, header: Header?, width: Int) -> Bool {
   source = rect else return header is none
   source.x == 0
