@@ -1,50 +1,18 @@
 // Chooses all the cuts together, as the cheapest route from the top of the picture to its bottom.
 import ./costs { Cost, Toll, add_costs }
 import ./cuts {
-  Cut, Damage, are_candidates, cut_above, divides, fits, fits_last, is_as_good, is_in_order,
-  is_offered, total_backdrop, total_damage, total_harm, total_tight,
+  Cut, Damage, are_candidates, are_in_range, cut_above, divides, fits, fits_last, is_as_good,
+  is_in_order, is_offered, total_backdrop, total_damage, total_harm, total_tight,
 }
 import ./page_heights { PageHeight, height_of }
 import ./pictures { most_lead, most_pixels }
-import ./range_min { RangeMin, lesser }
+import ./range_min { lesser }
+import ./starts { Filed, Route, Starts, is_within }
 
 part proofs/plan
 
 // No pages of the allowed heights get any further down than this row.
 pub data Stuck { row: Int }
-
-// The cheapest way to reach the cut with this index.
-data Route { cost: Cost, cut: Int }
-
-Route is Ordered
-
-// Gives each of some cuts' origins a slot, in order. A lead may be far taller than the picture, so
-// a row that's above the first cut's top has a slot only if it's an origin.
-type Origins { top: Size, outside: List<Int> }
-  claim @outside.is_sorted() and every origin in @outside { origin < @top }
-
-fn Origins.new(cuts: [Cut]) -> Origins {
-  proved require cuts.size > 0 and are_in_range(cuts)
-  claim result.top == cuts[0].top and every cut in cuts { result.has_slot(cut.origin()) }
-  claim never panics
-
-  top = cuts[0].top
-  var outside = cuts.map(cut => cut.origin()).filter(origin => origin < top)
-  outside.sort()
-  outside.dedup()
-  Origins { top, outside }
-}
-
-spec fn Origins.has_slot(self, row: Int) -> Bool { row >= @top or @outside.has(row) }
-
-// A row's slot, or the next one if it has none.
-fn Origins.slot(self, row: Int) -> Int {
-  if row < @top {
-    @outside.partition_point(origin => origin < row)
-  } else {
-    @outside.size + (row - @top)
-  }
-}
 
 // A value for some of the cuts, by their indexes. It only has room for those from `first` to its
 // end, since a given number of pages may reach just a small part of the picture.
@@ -67,6 +35,14 @@ fn Table.bounds(self) -> (Int, Int)? {
 type Stage {
   costs: Table<Cost>,
   previous: Table<Int>,  // For each cut that has a cost, the cut that its page begins at.
+}
+
+// It has room for the cuts from start up to end, and has reached none yet.
+fn Stage.new(start: Size, end: Size) -> Stage {
+  Stage {
+    costs: Table { first: start, values: List<Cost?>.filled(end - start, none) },
+    previous: Table { first: start, values: List<Int?>.filled(end - start, none) },
+  }
 }
 
 // Returns the best cuts, from the top down. Each page takes the next of the heights, and the last
@@ -179,165 +155,50 @@ fn advance(
   claim never panics except [add_costs]
 
   // Only the cuts from start up to end can begin or end one of these pages.
-  (start, lowest) = costs.bounds() else return Stage { costs: Table {}, previous: Table {} }
+  (start, lowest) = costs.bounds() else return Stage.new(0, 0)
   end = if repeats {
     cuts.size
   } else {
     cuts.partition_point(cut => cut.top - cuts[lowest].top <= height.max)
   }
 
-  var stage = Stage {
-    costs: Table { first: start, values: List<Cost?>.filled(end - start, none) },
-    previous: Table { first: start, values: List<Int?>.filled(end - start, none) },
-  }
-
-  // This has the routes to the cuts that are wholly above the current one, filed by their origins.
-  origins = Origins.new(cuts[start..end])
-  slots = origins.slot(cuts[end - 1].top) + 1
-  var above = RangeMin<Route>.new(slots)
+  // The routes to the cuts that are wholly above the current one are filed in `starts`.
+  var stage = Stage.new(start, end), starts = Starts.new(cuts[start..end], gap)
   var passed = by_bottom.partition_point(from => cuts[from].bottom < cuts[start].top)
-
-  // This has those with a gap again, as if it gave way. Wherever its page ends, it then keeps one
-  // more row for each row that its origin is lower. So it's counted as keeping `origin` rows, and
-  // best_route takes off what the page's end makes the same for all of them.
-  var squeezed = RangeMin<Route>.new(if gap > 0 { slots } else { 0 })
   prove every i in 0..cuts.size { costs.at(i) is none or (start <= i <= lowest and i < end) }
-
-  prove every i in start..end {
-    origins.has_slot(cuts[i].origin()) and 0 <= origins.slot(cuts[i].origin()) < slots
-  }
-
   for index in start..end {
-    invariant stage.costs.first == start and stage.costs.values.size == end - start
-    invariant stage.previous.first == start and stage.previous.values.size == end - start
-    invariant above.slots().size == slots and (gap == 0 or squeezed.slots().size == slots)
+    invariant stage.is_filled_to(index, start, end)
+      and every i in start..end { starts.accepts(cuts[i]) }
     invariant is_stage(cuts, costs, stage.costs, stage.previous, height, repeats, page)
     invariant misses_nothing(cuts, costs, stage.costs, height, repeats, index)
-    invariant every i in 0..cuts.size {
-      stage.costs.at(i) is none
-        or (i < index and stage.previous.at(i) is some(from) and from < index)
-    }
-
-    invariant 0 <= passed <= cuts.size
-    invariant every from in by_bottom[..passed] {
-      cuts[from].bottom < cuts[min(index, cuts.size - 1)].top and from < index
-    }
-
-    invariant are_filed(
-      cuts,
-      costs,
-      stage.costs,
-      repeats,
-      by_bottom[..passed],
-      above.slots(),
-      origins,
-      0,
-    )
-    invariant are_filed(
-      cuts,
-      costs,
-      stage.costs,
-      repeats,
-      by_bottom[..passed],
-      squeezed.slots(),
-      origins,
-      1,
-    )
+    invariant are_above(by_bottom, passed, cuts, index)
+    invariant are_filed(starts.filed, by_bottom[..passed], cuts, costs, stage.costs, repeats)
 
     // It will soon be filed, in an order that the processor can't foresee.
     costs.values.prefetch(index - costs.first)
     cut = cuts[index]
     while cuts[by_bottom[passed]].bottom < cut.top {
-      invariant 0 <= passed <= cuts.size
-      invariant above.slots().size == slots and (gap == 0 or squeezed.slots().size == slots)
-      invariant every from in by_bottom[..passed] { cuts[from].bottom < cut.top and from < index }
-      invariant are_filed(
-        cuts,
-        costs,
-        stage.costs,
-        repeats,
-        by_bottom[..passed],
-        above.slots(),
-        origins,
-        0,
-      )
-      invariant are_filed(
-        cuts,
-        costs,
-        stage.costs,
-        repeats,
-        by_bottom[..passed],
-        squeezed.slots(),
-        origins,
-        1,
-      )
+      invariant are_above(by_bottom, passed, cuts, index)
+        and every i in start..end { starts.accepts(cuts[i]) }
+      invariant are_filed(starts.filed, by_bottom[..passed], cuts, costs, stage.costs, repeats)
       decreases cuts.size - passed
 
       from = by_bottom[passed]
       passed += 1
-      cost = (if repeats { lesser(costs.at(from), stage.costs.at(from)) } else { costs.at(from) })
-        else continue
-      origin = cuts[from].origin()
-      above.offer(origins.slot(origin), Route { cost, cut: from })
-      if cuts[from].gap > 0 {
-        squeezed.offer(origins.slot(origin), Route { cost: cost.with_short_gap(origin), cut: from })
-      }
+      cost = if repeats { lesser(costs.at(from), stage.costs.at(from)) } else { costs.at(from) }
+      if cost is some(least) { starts.file(cuts[from], Route { cost: least, cut: from }) }
     }
 
     prove every from in 0..cuts.size {
       if cuts[from].bottom < cut.top { by_bottom[..passed].has(from) }
     }
 
-    route = best_route(above, squeezed, origins, cut.bottom, height, gap) else continue
+    route = starts.best(cut.bottom, height) else continue
     stage.costs.values[index - start] = route.cost.plus(cut)
     stage.previous.values[index - start] = route.cut
   }
 
   stage
-}
-
-// The best of the routes that were filed, for a page that ends at this row.
-fn best_route(
-  above: RangeMin<Route>,
-  squeezed: RangeMin<Route>,
-  origins: Origins,
-  end: Size,
-  height: PageHeight,
-  gap: Size,
-) -> Route? {
-  proved require end <= most_pixels and 1 <= height.min <= height.max
-  claim if result is some(route) {
-    is_from(route, above.slots(), origins, end - height.max, end - height.min)
-      or is_from(route, squeezed.slots(), origins, end - height.max - gap, end - height.max - 1)
-  }
-
-  claim beats(result, above.slots(), origins, end - height.max, end - height.min)
-  claim beats(result, squeezed.slots(), origins, end - height.max - gap, end - height.max - 1)
-  claim never panics except [add_costs]
-
-  first = origins.slot(end - height.max)
-  prove every row in -most_lead..=most_pixels {
-    if origins.has_slot(row) {
-      (row < end - height.max) == (origins.slot(row) < first)
-        and (row <= end - height.min) == (origins.slot(row) < origins.slot(end - height.min + 1))
-    }
-  } by {
-    slots_keep_order(origins, row, end - height.max)
-  }
-
-  whole = above.least(first, origins.slot(end - height.min + 1) - 1)
-
-  // No page is too tall for such a max, whatever its lead.
-  if gap == 0 or height.max >= end + most_lead { return whole }
-
-  // This is the origin of a page that keeps none of its gap.
-  highest = end - height.max - gap
-  short = squeezed.least(origins.slot(highest), first - 1) else return whole
-  gap_rows = add_costs(short.cost.toll.gap_rows, highest)
-  lesser(whole, Route {
-    cost: Cost { ..short.cost, toll: Toll { ..short.cost.toll, gap_rows } },
-    cut: short.cut,
-  })
 }
 
 // The best of the routes that leave no more than a last page.

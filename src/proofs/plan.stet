@@ -1,12 +1,6 @@
 // What the planner's tables hold.
 part of plan
 
-spec fn are_in_range(cuts: [Cut]) -> Bool {
-  every cut in cuts {
-    cut.top <= cut.bottom <= most_pixels and cut.gap <= cut.lead <= most_lead
-  }
-}
-
 // The same as `at`, for an index that needn't fit in an Int.
 spec fn Table.entry(self, index: Int) -> T? {
   if 0 <= index - @first < @values.size { @values[index - @first] } else { none }
@@ -74,68 +68,43 @@ spec fn misses_nothing(
   }
 }
 
-proof fn slots_keep_order(origins: Origins, origin: Int, row: Int) {
-  require origins.has_slot(origin)
-  require -most_lead <= origin <= most_pixels and Int.min_value() <= row <= most_pixels
-  claim (origin < row) == (origins.slot(origin) < origins.slot(row))
+// Whether a stage has room for the cuts from start up to end, and has reached none from `index` on.
+spec fn Stage.is_filled_to(self, index: Int, start: Int, end: Int) -> Bool {
+  (@costs.first, @costs.values.size) == (start, end - start)
+    and (@previous.first, @previous.values.size) == (start, end - start)
+    and every i in start..end {
+      @costs.entry(i) is none or (i < index and @previous.entry(i) is some(from) and from < index)
+    }
 }
 
-spec fn is_like(start: Cost?, other: Cost) -> Bool {
-  start is some(cost) and cost.cuts == other.cuts and cost.damage() == other.damage()
+// Whether the first few cuts in an order are wholly above the one with this index, or the last one.
+spec fn are_above(order: [Int], count: Int, cuts: [Cut], index: Int) -> Bool {
+  0 <= count <= order.size and every from in order[..count] {
+    0 <= from < min(index, cuts.size) and cuts[from].bottom < cuts[min(index, cuts.size - 1)].top
+  }
 }
 
-// Whether the slots hold only routes to the cuts that were passed, filed by their origins, and the
-// least damaging one for each origin. Those whose gap is less than `least_gap` are left out.
+// Whether what's filed is just the routes to the cuts that were passed.
 spec fn are_filed(
+  filed: [Filed],
+  passed: [Int],
   cuts: [Cut],
   costs: Table<Cost>,
   reached: Table<Cost>,
   repeats: Bool,
-  passed: [Int],
-  slots: [Route?],
-  origins: Origins,
-  least_gap: Int,
 ) -> Bool {
   require every from in passed { 0 <= from < cuts.size }
 
-  has_only_those = every slot, held in slots {
-    if held is some(route) {
-      passed.has(route.cut)
-        and slot == origins.slot(cuts[route.cut].origin())
-        and cuts[route.cut].gap >= least_gap
-        and is_like(start_cost(costs, reached, repeats, route.cut), route.cost)
-    }
+  has_only_those = every entry in filed {
+    from = entry.route.cut
+    passed.has(from)
+      and entry.cut == cuts[from]
+      and start_cost(costs, reached, repeats, from) == entry.route.cost
   }
 
   has_only_those and every from in passed {
-    slot = origins.slot(cuts[from].origin())
-    if start_cost(costs, reached, repeats, from) is some(start) and cuts[from].gap >= least_gap {
-      0 <= slot < slots.size and is_within(slots[slot], start.damage())
-    }
-  }
-}
-
-// Whether a route is like one in a slot that's only for origins from one row to another.
-spec fn is_from(route: Route, slots: [Route?], origins: Origins, top: Int, bottom: Int) -> Bool {
-  any slot, held in slots {
-    held is some(filed)
-      and filed.cut == route.cut
-      and is_like(filed.cost, route.cost)
-      and every row in -most_lead..=most_pixels {
-        if origins.has_slot(row) and origins.slot(row) == slot { top <= row <= bottom }
-      }
-  }
-}
-
-// Whether no route that's filed under an origin from one row to another does less damage.
-spec fn beats(best: Route?, slots: [Route?], origins: Origins, top: Int, bottom: Int) -> Bool {
-  every row in -most_lead..=most_pixels {
-    if top <= row <= bottom
-        and origins.has_slot(row)
-        and slots.get(origins.slot(row)) is some(held)
-        and held is some(filed) {
-      is_within(best, filed.cost.damage())
-    }
+    start_cost(costs, reached, repeats, from) is none
+      or any entry in filed { entry.route.cut == from }
   }
 }
 
@@ -237,10 +206,6 @@ spec fn is_best(
       is_within(best, cost.damage())
     }
   }
-}
-
-spec fn is_within(best: Route?, damage: (Int, Int, Int)) -> Bool {
-  best is some(route) and route.cost.damage() <= damage
 }
 
 // What's known when the search has been through all the stages, or one that can't improve on the
