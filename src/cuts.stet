@@ -1,6 +1,6 @@
 // A cut, and what it takes for some cuts to divide a picture into pages.
 import ./page_heights { PageHeight, height_of }
-import ./pictures { most_lead, most_pixels }
+import ./pictures { most_lead }
 
 // A place where the picture could be divided. It's straight if its top and bottom are the same row.
 pub data Cut {
@@ -81,12 +81,6 @@ pub spec fn divides(cuts: [Cut], heights: [PageHeight], rows: Int) -> Bool {
 
 pub spec fn is_inside(cut: Cut, rows: Int) -> Bool {
   0 < cut.top <= cut.bottom < rows and cut.gap <= cut.lead <= most_lead
-}
-
-pub spec fn are_in_range(cuts: [Cut]) -> Bool {
-  every cut in cuts {
-    cut.top <= cut.bottom <= most_pixels and cut.gap <= cut.lead <= most_lead
-  }
 }
 
 // Whether one of the candidates is in the same place as a cut, and is no worse.

@@ -1,11 +1,12 @@
 // Chooses all the cuts together, as the cheapest route from the top of the picture to its bottom.
 import ./costs { Cost, Toll, add_costs }
 import ./cuts {
-  Cut, Damage, are_candidates, are_in_range, cut_above, divides, fits, fits_last, is_as_good,
-  is_in_order, is_offered, total_backdrop, total_damage, total_harm, total_tight,
+  Cut, Damage, are_candidates, cut_above, divides, fits, fits_last, is_as_good, is_in_order,
+  is_offered, total_backdrop, total_damage, total_harm, total_tight,
 }
 import ./page_heights { PageHeight, height_of }
 import ./pictures { most_lead, most_pixels }
+import ./places { Places }
 import ./range_min { lesser }
 import ./starts { Filed, Route, Starts, is_within }
 
@@ -64,9 +65,8 @@ pub fn choose_cuts(candidates: [Cut], heights: [PageHeight], rows: Size) -> List
 
   claim never panics except [add_costs]
 
-  cuts = [Cut { top: 0, bottom: 0 }] + candidates
-  by_bottom = List.filled_by(cuts.size, i => i).sorted_by(i => cuts[i].bottom)
-  gap = cuts.max_by(cut => cut.gap)?.gap else 0
+  places = Places.new(candidates, proof_only(rows))
+  spec cuts = places.cuts()
   var costs = Table<Cost> { values: [Cost {}] }, links = List<Table<Int>>()
 
   // A run of equal heights at the end takes just one stage, which may hold any number of pages.
@@ -81,14 +81,14 @@ pub fn choose_cuts(candidates: [Cut], heights: [PageHeight], rows: Size) -> List
     invariant every done in 0..page { is_best(cuts, tables[done], heights[done], rows, best) }
     invariant if best is some(route) { is_finished(cuts, heights, rows, tables, route) }
 
-    best = lesser(best, finish(cuts, costs, height, rows))
+    best = lesser(best, finish(places, costs, height, rows))
     Stage { costs: reached, previous } =
-      advance(cuts, by_bottom, gap, costs, height, page == opening, proof_only(page))
+      advance(places, costs, height, page == opening, proof_only(page))
     costs = reached
     spec tables = tables + [costs]
     links.push(previous)
     (_, last) = costs.bounds() else break
-    furthest = max(furthest, cuts[last].top)
+    furthest = max(furthest, places.at(last).top)
 
     // These routes have more cuts than the best one, so they could only win by a lesser toll.
     if best is some(route)
@@ -97,7 +97,7 @@ pub fn choose_cuts(candidates: [Cut], heights: [PageHeight], rows: Size) -> List
     }
   }
 
-  best = lesser(best, finish(cuts, costs, heights[min(links.size, opening)], rows))
+  best = lesser(best, finish(places, costs, heights[min(links.size, opening)], rows))
   prove is_searched(cuts, heights, rows, opening, tables, links, best)
   prove every rival: List<Cut> {
     if divides(rival, heights, rows) and every cut in rival { is_offered(cut, candidates) } {
@@ -127,7 +127,7 @@ pub fn choose_cuts(candidates: [Cut], heights: [PageHeight], rows: Size) -> List
 
     proof link_leads_back(cuts, heights, opening, tables, links, page, at)
     prove at > 0 and cuts[at] == candidates[at - 1]
-    chosen.push(cuts[at])
+    chosen.push(places.at(at))
     at = links[min(page, opening)].at(at) else panic("each cut that was reached has a link")
   }
 
@@ -136,18 +136,15 @@ pub fn choose_cuts(candidates: [Cut], heights: [PageHeight], rows: Size) -> List
 
 // Adds a page to the routes that have these costs, or one or more pages if it repeats.
 fn advance(
-  cuts: [Cut],
-  by_bottom: [Int],
-  gap: Size,
+  places: Places,
   costs: Table<Cost>,
   height: PageHeight,
   repeats: Bool,
   page: ProofOnly<Int>,
 ) -> Stage {
-  proved require cuts.size > 0 and is_in_order(cuts)
-  proved require are_in_range(cuts) and 1 <= height.min <= height.max
-  proved require is_by_bottom(cuts, by_bottom)
-    and every cut in cuts { cut.gap == 0 or cut.gap == gap }
+  spec cuts = places.cuts()
+
+  proved require 1 <= height.min <= height.max
   proved require costs.end() <= cuts.size
     and every entry in costs.values { entry is not some(cost) or cost.cuts == page }
   claim is_stage(cuts, costs, result.costs, result.previous, height, repeats, page)
@@ -156,15 +153,13 @@ fn advance(
 
   // Only the cuts from start up to end can begin or end one of these pages.
   (start, lowest) = costs.bounds() else return Stage.new(0, 0)
-  end = if repeats {
-    cuts.size
-  } else {
-    cuts.partition_point(cut => cut.top - cuts[lowest].top <= height.max)
-  }
+  reach = places.at(lowest).top + min(height.max, most_pixels)
+  end = if repeats { places.size() } else { places.count_above(reach + 1) }
+  by_bottom = places.by_bottom
 
   // The routes to the cuts that are wholly above the current one are filed in `starts`.
-  var stage = Stage.new(start, end), starts = Starts.new(cuts[start..end], gap)
-  var passed = by_bottom.partition_point(from => cuts[from].bottom < cuts[start].top)
+  var stage = Stage.new(start, end), starts = Starts.new(places, start, end)
+  var passed = by_bottom.partition_point(from => places.at(from).bottom < places.at(start).top)
   prove every i in 0..cuts.size { costs.at(i) is none or (start <= i <= lowest and i < end) }
   for index in start..end {
     invariant stage.is_filled_to(index, start, end)
@@ -176,8 +171,8 @@ fn advance(
 
     // It will soon be filed, in an order that the processor can't foresee.
     costs.values.prefetch(index - costs.first)
-    cut = cuts[index]
-    while cuts[by_bottom[passed]].bottom < cut.top {
+    cut = places.at(index)
+    while places.at(by_bottom[passed]).bottom < cut.top {
       invariant are_above(by_bottom, passed, cuts, index)
         and every i in start..end { starts.accepts(cuts[i]) }
       invariant are_filed(starts.filed, by_bottom[..passed], cuts, costs, stage.costs, repeats)
@@ -186,7 +181,9 @@ fn advance(
       from = by_bottom[passed]
       passed += 1
       cost = if repeats { lesser(costs.at(from), stage.costs.at(from)) } else { costs.at(from) }
-      if cost is some(least) { starts.file(cuts[from], Route { cost: least, cut: from }) }
+      if cost is some(least) {
+        starts.file(places.at(from), Route { cost: least, cut: from })
+      }
     }
 
     prove every from in 0..cuts.size {
@@ -202,9 +199,10 @@ fn advance(
 }
 
 // The best of the routes that leave no more than a last page.
-fn finish(cuts: [Cut], costs: Table<Cost>, height: PageHeight, rows: Size) -> Route? {
-  proved require costs.end() <= cuts.size and are_in_range(cuts) and is_in_order(cuts)
-  proved require height.max >= 1
+fn finish(places: Places, costs: Table<Cost>, height: PageHeight, rows: Size) -> Route? {
+  spec cuts = places.cuts()
+
+  proved require costs.end() <= cuts.size and height.max >= 1
   claim is_best(cuts, costs, height, rows, result)
   claim if result is some(route) {
     ends_with(cuts, costs, route) and fits_last(cuts[route.cut], rows, height)
@@ -213,9 +211,9 @@ fn finish(cuts: [Cut], costs: Table<Cost>, height: PageHeight, rows: Size) -> Ro
   claim never panics except [add_costs]
 
   var best: Route? = none
-  for index in cuts.partition_point(cut => rows - cut.top > height.max)..costs.end() {
+  for index in places.count_above(rows - height.max)..costs.end() {
     cost = costs.at(index) else continue
-    cut = cuts[index]
+    cut = places.at(index)
     if cut.excess(rows, height) > cut.gap { continue }
     best = lesser(best, Route {
       cost: Cost {

@@ -1,8 +1,9 @@
 // Keeps the routes that a page could follow, and finds the best one for a page that ends at a row.
 import ./costs { Cost, Toll, add_costs }
-import ./cuts { Cut, are_in_range, is_in_order }
+import ./cuts { Cut }
 import ./page_heights { PageHeight }
 import ./pictures { most_lead, most_pixels }
+import ./places { Places }
 import ./range_min { RangeMin, lesser }
 
 part proofs/starts
@@ -47,15 +48,14 @@ pub spec fn Starts.accepts(self, cut: Cut) -> Bool {
     and 0 <= @origins.slot(origin) < @whole.slots().size
 }
 
-// Makes room for routes to these cuts, each of which has this gap or none.
-pub fn Starts.new(cuts: [Cut], gap: Size) -> Starts {
-  proved require cuts.size > 0 and is_in_order(cuts) and are_in_range(cuts)
-  proved require every cut in cuts { cut.gap == 0 or cut.gap == gap }
-  claim result.filed.is_empty() and every cut in cuts { result.accepts(cut) }
+// Makes room for routes to the cuts from start up to end.
+pub fn Starts.new(places: Places, start: Size, end: Size) -> Starts {
+  proved require start < end <= places.cuts().size
+  claim result.filed.is_empty() and every i in start..end { result.accepts(places.cuts()[i]) }
   claim never panics
 
-  origins = Origins.new(cuts)
-  slots = origins.slot(cuts[cuts.size - 1].top) + 1
+  (origins, gap) = (Origins.new(places, start, end), places.gap)
+  slots = origins.slot(places.at(end - 1).top) + 1
   Starts {
     origins,
     gap,
@@ -144,13 +144,17 @@ inline fn Squeezed.cost(self) -> Cost {
 type Origins { top: Size, outside: List<Int> }
   claim @outside.is_sorted() and every origin in @outside { origin < @top }
 
-fn Origins.new(cuts: [Cut]) -> Origins {
-  proved require cuts.size > 0 and are_in_range(cuts)
-  claim result.top == cuts[0].top and every cut in cuts { result.has_slot(cut.origin()) }
+fn Origins.new(places: Places, start: Size, end: Size) -> Origins {
+  spec cuts = places.cuts()
+
+  proved require start < end <= cuts.size
+  claim result.top == cuts[start].top
+  claim every i in start..end { result.has_slot(cuts[i].top - cuts[i].lead) }
   claim never panics
 
-  top = cuts[0].top
-  var outside = cuts.map(cut => cut.origin()).filter(origin => origin < top)
+  top = places.at(start).top
+  var outside =
+    List.filled_by(end - start, i => places.at(start + i).origin()).filter(origin => origin < top)
   outside.sort()
   outside.dedup()
   Origins { top, outside }

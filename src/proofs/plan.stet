@@ -6,16 +6,6 @@ spec fn Table.entry(self, index: Int) -> T? {
   if 0 <= index - @first < @values.size { @values[index - @first] } else { none }
 }
 
-// Whether these are the indexes of all the cuts, in order of their bottoms.
-spec fn is_by_bottom(cuts: [Cut], order: [Int]) -> Bool {
-  order.size == cuts.size
-    and (every index in order { 0 <= index < cuts.size })
-    and (every index in 0..cuts.size { order.has(index) })
-    and every j in 0..order.size {
-      every i in 0..j { cuts[order[i]].bottom <= cuts[order[j]].bottom }
-    }
-}
-
 spec fn damage_with(start: Cost, cut: Cut) -> (Int, Int, Int) {
   Damage { harm, tight_cuts, backdrop } = start.toll.damage
   (harm + cut.harm, tight_cuts + Int(cut.is_tight), backdrop + cut.backdrop)
