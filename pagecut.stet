@@ -4,12 +4,12 @@ pub module
 
 import ./src/backdrop { without_backdrop }
 import ./src/background
-import ./src/candidates { has_plain_cuts, has_whole_gap, is_candidate, is_plain_at }
+import ./src/candidates { has_plain_cuts, is_candidate, is_plain_at, lead_after }
 import ./src/columns { Band }
 import ./src/costs { add_costs }
 import ./src/cuts { Cut, divides, is_in_order, is_inside, is_offered, total_harm }
 import ./src/fill { fill_pages }
-import ./src/gaps { are_trimmed, trim_gaps }
+import ./src/gaps { are_kept_gaps, kept_gaps }
 import ./src/headers { HeaderMap, header_at, rows_of }
 import ./src/ink { Counted, InkMap }
 import ./src/page_heights { height_of }
@@ -338,10 +338,10 @@ fn choose_seams(
 
   planned = choose_cuts(candidates, heights, ink.height) catch e { fail SplitError.stuck(e.row) }
 
-  filled = fill_pages(planned, candidates, heights, ink.height, header_map, page_height)
-  cuts = trim_gaps(filled, heights, ink.height)
-  chosen = seams_of(cuts, ink, header_map, overlap, min_gutter)
-  proof seams_fit(filled, cuts, chosen, heights, ink, header_map, overlap, min_gutter)
+  cuts = fill_pages(planned, candidates, heights, ink.height, header_map, page_height)
+  gaps = kept_gaps(cuts, heights, ink.height)
+  chosen = seams_of(cuts, gaps, ink, header_map, overlap, min_gutter)
+  proof seams_fit(cuts, gaps, chosen, heights, ink, header_map, overlap, min_gutter)
   prove every index, seam in chosen { cuts[index].harm > 0 or not seam.crosses_ink }
   prove if total_harm(planned) <= 0 {
     every index, seam in chosen { cuts[index].harm == 0 and not seam.crosses_ink }
@@ -410,7 +410,8 @@ fn blank_bands_divide(
     }
 
     if ink.harm(row, 0, ink.width) == 0 {
-      clean.push(header_map.adjust(Cut { top: row, bottom: row }))
+      cut = Cut { top: row, bottom: row }
+      clean.push(Cut { ..cut, lead: lead_after(cut, header_map, overlap: 0) })
     }
   }
 
@@ -429,21 +430,22 @@ fn blank_bands_divide(
 
 fn seams_of(
   cuts: [Cut],
+  gaps: [Size],
   ink: InkMap,
   header_map: HeaderMap,
   overlap: Size,
   min_gutter: Size,
 ) -> List<Seam> {
-  proved require min_gutter >= 1 and header_map.rows() == ink.height
+  proved require min_gutter >= 1 and header_map.rows() == ink.height and gaps.size == cuts.size
   proved require every cut in cuts { is_candidate(cut, ink, header_map, overlap, min_gutter) }
-  claim are_seams_of(result, cuts, ink, header_map, overlap, min_gutter)
+  claim are_seams_of(result, cuts, gaps, ink, header_map, overlap, min_gutter)
   claim never panics except [add_costs]
 
   // With `map` in place of this loop, the proof fails in a program that imports the package.
   var chosen = List<Seam>()
-  for cut in cuts {
+  for index, cut in cuts {
     header = header_map.after(cut).map(repeated => repeated.rect(ink.width))
-    chosen.push(seam_of(cut, header, ink, overlap, min_gutter))
+    chosen.push(seam_of(cut, header, gaps[index], ink, overlap, min_gutter))
   }
 
   chosen

@@ -1,11 +1,10 @@
 // Lists the places where a cut could go, each with all that the planner needs to know of it.
 import ./columns { is_priced }
 import ./costs { add_costs }
-import ./cuts { Cut, is_in_order, is_inside }
+import ./cuts { Cut, Lead, is_in_order, is_inside }
 import ./headers { HeaderMap, rows_of }
 import ./ink { InkMap }
 import ./ruled { ruled_cuts }
-import ./seams { with_overlap }
 import ./sizes { Sizes }
 import ./stepped { stepped_cuts }
 import ./straight { is_straight, straight_cuts, straight_is_priced }
@@ -20,21 +19,21 @@ pub spec fn is_candidate(
   overlap: Int,
   min_gutter: Int,
 ) -> Bool {
-  rule = cut.lead - least_lead(cut, header_map, overlap)
+  rule = cut.lead.rule
   is_inside(cut, ink.height)
     and is_priced(cut, ink, min_gutter)
     and cut.backdrop >= 0
-    and (cut.gap == 0 or header_map.at(cut.top) is not none)
+    and has_its_lead(cut, header_map, overlap)
     and (rule == 0
       or (cut.top == cut.bottom and cut.harm == 0 and ink.lacks_detail_above(cut.top, rule)))
 }
 
-pub spec fn least_lead(cut: Cut, header_map: HeaderMap, overlap: Int) -> Int {
-  rows_of(header_map.at(cut.top)) + cut.gap + if cut.harm > 0 { min(overlap, cut.top) } else { 0 }
-}
-
-pub spec fn has_whole_gap(cut: Cut, header_map: HeaderMap) -> Bool {
-  cut.gap == if header_map.at(cut.top) is none { 0 } else { header_map.gap }
+// Whether the next page has room for just its header, its whole gap and the usual overlap.
+spec fn has_its_lead(cut: Cut, header_map: HeaderMap, overlap: Int) -> Bool {
+  header = header_map.at(cut.top)
+  cut.lead.header == rows_of(header)
+    and cut.lead.gap == (if header is none { 0 } else { header_map.gap })
+    and cut.lead.overlap == (if cut.harm > 0 { min(overlap, cut.top) } else { 0 })
 }
 
 // Whether a cut is the straight one at this row, and leaves no room for a rule.
@@ -47,8 +46,8 @@ pub spec fn is_plain_at(
 ) -> Bool {
   cut.top == row
     and is_straight(cut, ink)
-    and cut.lead == least_lead(cut, header_map, overlap)
-    and has_whole_gap(cut, header_map)
+    and has_its_lead(cut, header_map, overlap)
+    and cut.lead.rule == 0
 }
 
 // Whether there's such a cut at each row where the harm is less than a limit.
@@ -71,7 +70,6 @@ pub spec fn are_listed(cuts: [Cut], ink: InkMap, header_map: HeaderMap, sizes: S
     and has_plain_cuts(cuts, ink.barred_harm(), ink, header_map, sizes.overlap)
     and every cut in cuts {
       is_candidate(cut, ink, header_map, sizes.overlap, sizes.min_gutter)
-        and has_whole_gap(cut, header_map)
     }
 }
 
@@ -96,7 +94,12 @@ pub fn list_candidates(
   tight_map = TightMap.new(ink, straight, page_height)
   places = straight + stepped_cuts(ink, max_step, min_gutter, stretches)
   var candidates = places.map(cut => {
-    Cut { ..header_map.adjust(with_overlap(cut, overlap)), is_tight: tight_map.is_tight(cut) }
+    Cut {
+      ..cut,
+      is_tight: tight_map.is_tight(cut),
+      lead: lead_after(cut, header_map, overlap),
+      awkwardness: add_costs(cut.awkwardness, header_map.awkwardness[cut.top]),
+    }
   })
 
   prove has_plain_cuts(candidates, ink.barred_harm(), ink, header_map, overlap) by {
@@ -105,13 +108,16 @@ pub fn list_candidates(
     }
   }
 
-  prove every cut in candidates {
-    is_candidate(cut, ink, header_map, overlap, min_gutter)
-      and cut.lead == least_lead(cut, header_map, overlap)
-      and has_whole_gap(cut, header_map)
-  }
+  prove every cut in candidates { is_candidate(cut, ink, header_map, overlap, min_gutter) }
 
   candidates.append(ruled_cuts(candidates, ink, header_map, overlap, page_height))
   candidates.sort_by_int(cut => cut.top)
   candidates
+}
+
+// What the page after a cut needs above it, if the cut isn't ruled.
+pub inline fn lead_after(cut: Cut, header_map: HeaderMap, overlap: Size) -> Lead {
+  repeated_rows = if cut.harm > 0 { min(overlap, cut.top) } else { 0 }
+  header = header_map.after(cut) else return Lead { overlap: repeated_rows }
+  Lead { header: header.bottom - header.top, gap: header_map.gap, overlap: repeated_rows }
 }

@@ -51,7 +51,7 @@ pub fn Cost.plus(self, cut: Cut) -> Cost {
 // Adds what it costs the gap below a cut if its page ends at this row.
 pub inline fn Cost.plus_page(self, upper: Cut, end: Int, height: PageHeight) -> Cost {
   lost = upper.excess(end, height)
-  if lost > 0 { @with_short_gap(upper.gap - lost) } else { self }
+  if lost > 0 { @with_short_gap(upper.lead.gap - lost) } else { self }
 }
 
 pub fn Cost.with_short_gap(self, kept: Int) -> Cost {

@@ -1,31 +1,34 @@
 // A cut, and what it takes for some cuts to divide a picture into pages.
 import ./page_heights { PageHeight, height_of }
-import ./pictures { most_lead }
+
+// The rows that a page needs above the top of the cut that it begins at, from the page's top down.
+pub data Lead {
+  header: Size = 0,
+  gap: Size = 0,      // All of the gap that's wanted. It's the only part that can give way.
+  overlap: Size = 0,  // The usual one, if the cut crosses detail.
+  rule: Size = 0,     // A table's rule, if the cut is ruled.
+}
+
+pub inline fn Lead.rows(self) -> Int { @header + @gap + @overlap + @rule }
 
 // A place where the picture could be divided. It's straight if its top and bottom are the same row.
 pub data Cut {
   top: Size,
   bottom: Size,
-  harm: Int = 0,  // This is 0 unless it crosses detail.
+  harm: Int = 0,           // This is 0 unless it crosses detail.
   is_tight: Bool = false,  // Whether it's likely to part a line.
-  backdrop: Int = 0,  // How much backdrop it crosses, not counting a ruled cut's uprights.
-  lead: Int = 0,  // The rows that the next page needs above the cut's top, for what it repeats.
-  gap: Size = 0,  // How many of those are the gap below a header, and so can give way.
-  awkwardness: Int = 0,  // How many rows of paper it's worth wasting to avoid it.
+  backdrop: Int = 0,       // How much backdrop it crosses, not counting a ruled cut's uprights.
+  lead: Lead = Lead {},    // That of the next page.
+  awkwardness: Int = 0,    // How many rows of paper it's worth wasting to avoid it.
 }
 
-// The row that lines up with the top of the page that follows the cut.
-pub fn Cut.origin(self) -> Int { @top - @lead }
+// The row that lines up with the top of the page that follows the cut, with all of its gap.
+pub fn Cut.origin(self) -> Int { @top - @lead.rows() }
 
 // How much too tall the next page would be with all of its gap, if it ended at this row.
 pub inline fn Cut.excess(self, end: Int, height: PageHeight) -> Int {
   rows = end - @origin()
   if rows > height.max { rows - height.max } else { 0 }
-}
-
-// The same cut, with this many rows of its gap given up.
-pub inline fn Cut.without(self, rows: Size) -> Cut {
-  Cut { ..self, lead: @lead - rows, gap: @gap - rows }
 }
 
 // What some cuts do to the picture. Any amount of one field outweighs all of those after it.
@@ -48,11 +51,11 @@ pub spec fn cut_above(cuts: [Cut], page: Int) -> Cut {
 // its gap has given way.
 pub spec fn fits(upper: Cut, lower: Cut, height: PageHeight) -> Bool {
   upper.bottom < lower.top
-    and height.min <= lower.bottom - upper.top + upper.lead <= height.max + upper.gap
+    and height.min <= lower.bottom - upper.top + upper.lead.rows() <= height.max + upper.lead.gap
 }
 
 pub spec fn fits_last(upper: Cut, rows: Int, height: PageHeight) -> Bool {
-  rows - upper.top + upper.lead <= height.max + upper.gap
+  rows - upper.top + upper.lead.rows() <= height.max + upper.lead.gap
 }
 
 // The height of a page with all of its gap.
@@ -60,7 +63,7 @@ pub spec fn full_height(cuts: [Cut], page: Int, rows: Int) -> Int {
   require 0 <= page <= cuts.size
 
   upper = cut_above(cuts, page)
-  (cuts.get(page)?.bottom else rows) - upper.top + upper.lead
+  (cuts.get(page)?.bottom else rows) - upper.top + upper.lead.rows()
 }
 
 // How much of its gap a page has to give up.
@@ -79,9 +82,7 @@ pub spec fn divides(cuts: [Cut], heights: [PageHeight], rows: Int) -> Bool {
   }) and fits_last(cut_above(cuts, cuts.size), rows, height_of(heights, cuts.size))
 }
 
-pub spec fn is_inside(cut: Cut, rows: Int) -> Bool {
-  0 < cut.top <= cut.bottom < rows and cut.gap <= cut.lead <= most_lead
-}
+pub spec fn is_inside(cut: Cut, rows: Int) -> Bool { 0 < cut.top <= cut.bottom < rows }
 
 // Whether one of the candidates is in the same place as a cut, and is no worse.
 pub spec fn is_offered(cut: Cut, candidates: [Cut]) -> Bool {
@@ -91,8 +92,8 @@ pub spec fn is_offered(cut: Cut, candidates: [Cut]) -> Bool {
 pub spec fn is_as_good(a: Cut, b: Cut) -> Bool {
   a.top == b.top
     and a.bottom == b.bottom
-    and a.lead == b.lead
-    and a.gap == b.gap
+    and a.lead.rows() == b.lead.rows()
+    and a.lead.gap == b.lead.gap
     and is_no_worse(a, b)
 }
 
@@ -120,7 +121,9 @@ pub spec fn is_in_order(cuts: [Cut]) -> Bool {
 pub spec fn are_candidates(cuts: [Cut], rows: Int) -> Bool {
   is_in_order(cuts)
     and (every a in cuts {
-      every b in cuts { a.gap == b.gap or a.gap == 0 or b.gap == 0 }
+      every b in cuts {
+        a.lead.gap == b.lead.gap or a.lead.gap == 0 or b.lead.gap == 0
+      }
     })
     and every cut in cuts { is_inside(cut, rows) and cut.harm >= 0 and cut.backdrop >= 0 }
 }

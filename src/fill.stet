@@ -7,7 +7,7 @@ import ./costs { add_costs }
 import ./cuts { Cut, are_candidates, cut_above, divides, gap_lost, is_no_worse, total_harm }
 import ./headers { HeaderMap }
 import ./page_heights { PageHeight }
-import ./pictures { most_lead, most_pixels }
+import ./pictures { most_pixels }
 
 // A cut, with the ones on either side of it and the heights of the two pages between them.
 data Slot { upper: Cut, cut: Cut, lower: Cut, height: PageHeight, next_height: PageHeight }
@@ -127,7 +127,6 @@ fn Slot.lower_place(self, candidates: [Cut], header_map: HeaderMap, leeway: Size
   proved require rows <= most_pixels and are_candidates(candidates, rows)
   proved require @upper.top <= @cut.top < @lower.top and @cut.top < rows
   proved require @height.max >= 1 and @next_height.max >= 1
-  proved require 0 <= @upper.lead <= most_lead and 0 <= @cut.lead <= most_lead
   claim if result is some(place) {
     candidates.has(place) and @cut.top < place.top < @lower.top and @allows(place)
   }
@@ -159,5 +158,5 @@ fn Slot.allows(self, place: Cut) -> Bool {
     and @upper.excess(place.bottom, @height) <= @upper.excess(@cut.bottom, @height)
     and @next_height.min <= @lower.bottom - place.origin()
     and place.excess(@lower.bottom, @next_height)
-      <= min(place.gap, @cut.excess(@lower.bottom, @next_height))
+      <= min(place.lead.gap, @cut.excess(@lower.bottom, @next_height))
 }

@@ -1,3 +1,5 @@
+import ./cuts { Lead }
+
 fn straight(row: Size) -> Cut { Cut { top: row, bottom: row } }
 
 // Where these cuts end up, in a picture that has no headers.
@@ -24,7 +26,7 @@ test "a cut doesn't move to more ink, a tight place, a step, or where the next p
     Cut { top: 9, bottom: 9, backdrop: 1 },
     Cut { top: 9, bottom: 9, is_tight: true },
     Cut { top: 8, bottom: 9 },
-    Cut { top: 9, bottom: 9, lead: 8 },
+    Cut { top: 9, bottom: 9, lead: Lead { header: 8 } },
   )
 
   expect rows_filled([2], [straight(2), worse], PageHeight { max: 10 }, 12) == [2]
@@ -32,10 +34,10 @@ test "a cut doesn't move to more ink, a tight place, a step, or where the next p
 
 test "a cut doesn't move to where either page would lose more of its gap" {
   height = PageHeight { max: 10 }
-  spaced = Cut { ..straight(9), lead: 8, gap: 7 }
+  spaced = Cut { ..straight(9), lead: Lead { header: 1, gap: 7 } }
   expect rows_filled([2], [straight(2), spaced], height, 12) == [2]
 
-  cuts = [Cut { ..straight(2), lead: 5, gap: 4 }, straight(4), straight(8)]
+  cuts = [Cut { ..straight(2), lead: Lead { header: 1, gap: 4 } }, straight(4), straight(8)]
   no_headers = HeaderMap.new([], [], List.filled(12, true), 10)
   expect fill_pages(cuts[..2], cuts, [height], 12, no_headers, 10) == cuts[..2]
 }

@@ -1,5 +1,4 @@
 // Says which header a page repeats, and steers cuts to just above headers.
-import ./costs { add_costs }
 import ./cuts { Cut }
 import ./pictures { Rect }
 
@@ -89,13 +88,6 @@ pub spec fn rows_of(header: Header?) -> Int {
 
 // The header that's repeated on the page after a cut.
 pub fn HeaderMap.after(self, cut: Cut) -> Header? { @repeated[cut.top] }
-
-// Leaves room on the next page for its header and gap, and makes the cut more or less attractive.
-pub fn HeaderMap.adjust(self, cut: Cut) -> Cut {
-  awkwardness = add_costs(cut.awkwardness, @awkwardness[cut.top])
-  header = @after(cut) else return Cut { ..cut, gap: 0, awkwardness }
-  Cut { ..cut, lead: cut.lead + (header.bottom - header.top) + @gap, gap: @gap, awkwardness }
-}
 
 // The most awkwardness that headers may give a row, if a cut is to move there just to fill its
 // page. So it doesn't move to strand a header, or leave the place above one unless its page is

@@ -3,8 +3,8 @@
 // No list is longer than this.
 pub const most_pixels = 1 << 48
 
-// No page needs more rows than this above its body. It's enough for two pictures and any Size.
-pub const most_lead = 1 << 57
+// No page needs more rows than this above its body. It's enough for any four Sizes.
+pub const most_lead = 1 << 58
 
 // The origin is the top left corner, and y grows downward.
 pub data Rect { x: Size, y: Size, width: Size, height: Size }

@@ -1,6 +1,6 @@
 // Numbers the cuts that a page can begin at, for the planner.
 import ./cuts { Cut, are_candidates, is_in_order }
-import ./pictures { most_lead, most_pixels }
+import ./pictures { most_pixels }
 
 const top_edge = Cut { top: 0, bottom: 0 }
 
@@ -12,14 +12,12 @@ pub type Places {
   pub readonly gap: Size,             // The gap of each cut that has one.
 }
   claim is_in_order(@cuts()) and are_in_range(@cuts()) and is_by_bottom(@cuts(), @by_bottom)
-  claim every cut in @cuts() { cut.gap == 0 or cut.gap == @gap }
+  claim every cut in @cuts() { cut.lead.gap == 0 or cut.lead.gap == @gap }
 
 pub spec fn Places.cuts(self) -> [Cut] { [top_edge] + @candidates }
 
 spec fn are_in_range(cuts: [Cut]) -> Bool {
-  every cut in cuts {
-    cut.top <= cut.bottom <= most_pixels and cut.gap <= cut.lead <= most_lead
-  }
+  every cut in cuts { cut.top <= cut.bottom <= most_pixels }
 }
 
 // Whether these are the indexes of all the cuts, in order of their bottoms.
@@ -39,7 +37,7 @@ pub fn Places.new(candidates: [Cut], rows: ProofOnly<Int>) -> Places {
 
   by_bottom =
     List.filled_by(candidates.size + 1, i => i).sorted_by(i => cut_at(candidates, i).bottom)
-  Places { candidates, by_bottom, gap: candidates.max_by(cut => cut.gap)?.gap else 0 }
+  Places { candidates, by_bottom, gap: candidates.max_by(cut => cut.lead.gap)?.lead.gap else 0 }
 }
 
 pub inline fn Places.size(self) -> Int { @candidates.size + 1 }

@@ -214,7 +214,7 @@ fn finish(places: Places, costs: Table<Cost>, height: PageHeight, rows: Size) ->
   for index in places.count_above(rows - height.max)..costs.end() {
     cost = costs.at(index) else continue
     cut = places.at(index)
-    if cut.excess(rows, height) > cut.gap { continue }
+    if cut.excess(rows, height) > cut.lead.gap { continue }
     best = lesser(best, Route {
       cost: Cost {
         ..cost.plus_page(cut, rows, height),

@@ -1,4 +1,5 @@
 import random
+import ./cuts { Lead }
 
 fn straight(row: Size, harm: Int = 0) -> Cut { Cut { top: row, bottom: row, harm } }
 
@@ -38,7 +39,8 @@ test "backdrop is worth any number of pages, but no tight cut" {
 
 test "a lead that's far taller than the picture counts toward its page, and takes no memory" {
   huge = 1 << 56
-  cuts = [Cut { ..straight(2), lead: huge }, straight(3), Cut { ..straight(6), lead: huge }]
+  lead = Lead { header: huge }
+  cuts = [Cut { ..straight(2), lead }, straight(3), Cut { ..straight(6), lead }]
   exactly = PageHeight { min: huge + 4, max: huge + 4 }
   expect rows_chosen(cuts, [PageHeight { max: 2 }, exactly], 10) == [2, 6]
   expect rows_chosen(cuts, [PageHeight { max: 2 }, exactly], 11) fails Stuck { row: 6 }
@@ -56,20 +58,22 @@ test "a failure gives the lowest row that any number of pages reached" {
   expect rows_chosen([straight(2), straight(3), straight(9)], heights, 20) fails Stuck { row: 9 }
 }
 
+fn rows_in(lead: Lead) -> Int { lead.header + lead.gap + lead.overlap + lead.rule }
+
 // What these cuts cost, or none if they make a page that isn't allowed.
 fn score(cuts: [Cut], heights: [PageHeight], rows: Int) -> List<Int>? {
   var upper = Cut { top: 0, bottom: 0 }, lost = List<Int>()
   for page, cut in cuts {
     height = heights[min(page, heights.size - 1)]
     if cut.top <= upper.bottom { return none }
-    full_height = cut.bottom - upper.top + upper.lead
-    if not (height.min <= full_height <= height.max + upper.gap) { return none }
+    full_height = cut.bottom - upper.top + rows_in(upper.lead)
+    if not (height.min <= full_height <= height.max + upper.lead.gap) { return none }
     lost.push(full_height - height.max)
     upper = cut
   }
 
-  last_lost = rows - upper.top + upper.lead - heights[min(cuts.size, heights.size - 1)].max
-  if last_lost > upper.gap { return none }
+  last_lost = rows - upper.top + rows_in(upper.lead) - heights[min(cuts.size, heights.size - 1)].max
+  if last_lost > upper.lead.gap { return none }
   lost = (lost + [last_lost]).filter(amount => amount > 0)
   stepping = cuts.sum(cut => cut.bottom - cut.top)
   waste = cuts.sum(cut => cut.awkwardness) + rows - upper.top
@@ -102,7 +106,7 @@ test "no other choice of cuts is better" (seed: u64) {
         harm: rng.below(3),
         is_tight: rng.below(3) == 0,
         backdrop: rng.below(2) * rng.below(4),
-        lead: rng.below(3),
+        lead: Lead { overlap: rng.below(3) },
         awkwardness: rng.below(5),
       }
     })
@@ -121,12 +125,13 @@ test "no other choice of cuts is better" (seed: u64) {
     PageHeight { min: height.min + raised / 2 * extra, max: height.max + min(raised, 1) * extra }
   })
 
-  expect_best(cuts.map(cut => Cut { ..cut, lead: cut.lead + rng.below(2) * extra }), taller, rows)
+  headed = cuts.map(cut => Cut { ..cut, lead: Lead { ..cut.lead, header: rng.below(2) * extra } })
+  expect_best(headed, taller, rows)
 
   // And where some of the cuts have a gap.
   gap = [1 + rng.below(6), extra][rng.below(2)]
   spaced =
-    cuts.map(cut => if rng.below(4) > 0 { Cut { ..cut, lead: cut.lead + gap, gap } } else { cut })
+    cuts.map(cut => Cut { ..cut, lead: Lead { ..cut.lead, gap: gap * Int(rng.below(4) > 0) } })
   expect_best(spaced, heights, rows)
   expect_best(spaced, taller, rows)
 }

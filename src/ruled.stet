@@ -1,18 +1,18 @@
 // Finds the cuts that are just below a table's rules.
 import ./costs { add_costs }
-import ./cuts { Cut, is_inside }
+import ./cuts { Cut, Lead, is_inside }
 import ./headers { HeaderMap }
 import ./ink { InkMap }
 
-// Whether a cut is the same as a harmless straight one, but for its backdrop and its room for some
-// rows that have no detail.
+// Whether a cut is the same as a harmless straight one, but for its backdrop and for a rule that
+// has no detail.
 pub spec fn is_ruled_as(ruled: Cut, cut: Cut, ink: InkMap) -> Bool {
-  rows = ruled.lead - cut.lead
   cut.top == cut.bottom
     and cut.harm == 0
-    and (ruled.top, ruled.bottom, ruled.harm, ruled.gap) == (cut.top, cut.bottom, 0, cut.gap)
+    and (ruled.top, ruled.bottom, ruled.harm) == (cut.top, cut.bottom, 0)
+    and ruled.lead == Lead { ..cut.lead, rule: ruled.lead.rule }
     and ruled.backdrop >= 0
-    and ink.lacks_detail_above(cut.top, rows)
+    and ink.lacks_detail_above(cut.top, ruled.lead.rule)
 }
 
 // Returns a ruled cut for each of these that could be one. Its uprights count as nothing, and it
@@ -43,8 +43,8 @@ pub fn ruled_cuts(
     rows = rule_above(cut.top, is_spanned, ink, small) else continue
     backdrop = backdrop_beside_uprights(cut.top, ink, small) else continue
     header_has_rule = header_map.after(cut) is some(header) and is_spanned[header.bottom - 1]
-    room = if overlap == 0 or header_has_rule { 0 } else { rows }
-    found.push(Cut { ..cut, backdrop, lead: cut.lead + room })
+    rule = if overlap == 0 or header_has_rule { 0 } else { rows }
+    found.push(Cut { ..cut, backdrop, lead: Lead { ..cut.lead, rule } })
   }
 
   found

@@ -13,7 +13,7 @@ fn cuts_in(drawing: Str, page_height: Size) -> List<Cut> {
 
 // The row of each ruled cut and the rows that it repeats.
 fn ruled_in(drawing: Str, page_height: Size) -> List<(Int, Int)> {
-  cuts_in(drawing, page_height).map(cut => (Int(cut.top), cut.lead))
+  cuts_in(drawing, page_height).map(cut => (Int(cut.top), cut.lead.rows()))
 }
 
 test ruled_in {

@@ -1,18 +1,13 @@
 // Works out the path of a cut that was chosen, and what the next page repeats.
 import ./columns { Band, Column, columns_at, is_priced }
 import ./costs { add_costs }
-import ./cuts { Cut, is_inside }
+import ./cuts { Cut, Lead, is_inside }
 import ./ink { Crossing, InkMap }
-import ./pages { Seam, room_for }
+import ./pages { Seam }
 import ./pictures { Rect }
 
 // A level part of a cut, from x = left up to x = right.
 data Tread { left: Int, right: Int, row: Size }
-
-// Leaves room on the next page for the overlap that a cut needs.
-pub fn with_overlap(cut: Cut, overlap: Size) -> Cut {
-  Cut { ..cut, lead: if cut.harm > 0 { min(overlap, cut.top) } else { 0 } }
-}
 
 // Whether a seam stays between a cut's top and bottom, does no more harm at any x than the whole
 // cut was said to, and steps only in gutters.
@@ -40,28 +35,32 @@ pub spec fn is_overlap(
 }
 
 pub spec fn is_seam_of(seam: Seam, cut: Cut, ink: InkMap, overlap: Int, min_gutter: Int) -> Bool {
-  rule = if cut.harm == 0 { cut.lead - room_for(seam.header, seam.gap) } else { 0 }
   seam.rows.size == ink.width
     and seam.overlap_rows.size == ink.width
     and follows(seam.rows, cut, ink, min_gutter)
     and (every x, row in seam.rows {
-      is_overlap(seam.overlap_rows[x], x, row, seam.crosses_ink, ink, overlap, rule)
+      is_overlap(seam.overlap_rows[x], x, row, seam.crosses_ink, ink, overlap, cut.lead.rule)
     })
     and seam.crosses_ink == (any x in 0..ink.width { ink.is_crossed(x, seam.rows[x]) })
     and seam.end == cut.bottom
-    and seam.origin == cut.top - cut.lead
+    and seam.origin == cut.top - (cut.lead.header + seam.gap + cut.lead.overlap + cut.lead.rule)
 }
 
-pub fn seam_of(cut: Cut, header: Rect?, ink: InkMap, overlap: Size, min_gutter: Size) -> Seam {
+pub fn seam_of(
+  cut: Cut,
+  header: Rect?,
+  kept_gap: Size,
+  ink: InkMap,
+  overlap: Size,
+  min_gutter: Size,
+) -> Seam {
   proved require min_gutter >= 1 and is_inside(cut, ink.height) and is_priced(cut, ink, min_gutter)
-  proved require cut.harm > 0 or 0 <= cut.lead - room_for(header, cut.gap) <= cut.top
+  proved require cut.lead.rule <= cut.top and (cut.harm == 0 or cut.lead.rule == 0)
   claim is_seam_of(result, cut, ink, overlap, min_gutter)
-  claim result.header == header and result.gap == cut.gap
+  claim result.header == header and result.gap == kept_gap
   claim never panics except [add_costs]
 
-  // If a harmless cut leaves more room than the header and its gap need, that's for a rule.
-  header_room = if header is some(rect) { rect.height + cut.gap } else { 0 }
-  rule = if cut.harm == 0 { cut.lead - header_room } else { 0 }
+  rule = cut.lead.rule
   treads = treads_of(cut, ink, min_gutter)
   var rows = List<Size>(), overlap_rows = List<Size>(), crosses_ink = false
   for index, tread in treads {
@@ -104,9 +103,9 @@ pub fn seam_of(cut: Cut, header: Rect?, ink: InkMap, overlap: Size, min_gutter: 
     overlap_rows,
     crosses_ink,
     header,
-    gap: cut.gap,
+    gap: kept_gap,
     end: cut.bottom,
-    origin: cut.origin(),
+    origin: cut.top - Lead { ..cut.lead, gap: kept_gap }.rows(),
   }
 }
 

@@ -23,7 +23,7 @@ pub data Filed { cut: Cut, route: Route }
 
 // Whether a page from this cut down to `end` has an allowed height once its gap has given way.
 pub spec fn Filed.suits(self, end: Int, height: PageHeight) -> Bool {
-  height.min <= end - @cut.top + @cut.lead <= height.max + @cut.gap
+  height.min <= end - @cut.top + @cut.lead.rows() <= height.max + @cut.lead.gap
 }
 
 // The routes are filed by their cuts' origins, so that those that suit a page are side by side.
@@ -41,8 +41,8 @@ pub type Starts {
 
 // Whether a route to this cut can be filed.
 pub spec fn Starts.accepts(self, cut: Cut) -> Bool {
-  origin = cut.top - cut.lead
-  (cut.gap == 0 or cut.gap == @gap)
+  origin = cut.top - cut.lead.rows()
+  (cut.lead.gap == 0 or cut.lead.gap == @gap)
     and -most_lead <= origin <= most_pixels
     and @origins.has_slot(origin)
     and 0 <= @origins.slot(origin) < @whole.slots().size
@@ -73,7 +73,7 @@ pub fn Starts.file(edit self, cut: Cut, route: Route) {
   origin = cut.origin()
   slot = @origins.slot(origin)
   @whole.offer(slot, route)
-  if cut.gap > 0 { @squeezed.offer(slot, Squeezed.new(route, origin)) }
+  if cut.lead.gap > 0 { @squeezed.offer(slot, Squeezed.new(route, origin)) }
   @filed = proof_only(@filed + [Filed { cut, route }])
 }
 
@@ -149,7 +149,7 @@ fn Origins.new(places: Places, start: Size, end: Size) -> Origins {
 
   proved require start < end <= cuts.size
   claim result.top == cuts[start].top
-  claim every i in start..end { result.has_slot(cuts[i].top - cuts[i].lead) }
+  claim every i in start..end { result.has_slot(cuts[i].top - cuts[i].lead.rows()) }
   claim never panics
 
   top = places.at(start).top

@@ -4,7 +4,7 @@
 // stretched one, but those take far more time and memory to list.
 import ./candidates { are_listed, list_candidates }
 import ./costs { Cost, Toll, add_costs }
-import ./cuts { Cut, Damage, are_candidates }
+import ./cuts { Cut, Damage, Lead, are_candidates }
 import ./headers { HeaderMap }
 import ./ink { InkMap }
 import ./page_heights { PageHeight }
@@ -69,8 +69,9 @@ fn forced_by_mins(toll: Toll?, candidates: [Cut], heights: [PageHeight], rows: S
 
   // A gap can help a page to its min. It mustn't keep the search from steps that would be tried
   // without it, or it could do harm.
-  if paid.damage == Damage {} or candidates.all(cut => cut.gap == 0) { return :nothing }
-  gapless = least_toll(candidates.map(cut => cut.without(cut.gap)), heights, rows)
+  if paid.damage == Damage {} or candidates.all(cut => cut.lead.gap == 0) { return :nothing }
+  without_gaps = candidates.map(cut => Cut { ..cut, lead: Lead { ..cut.lead, gap: 0 } })
+  gapless = least_toll(without_gaps, heights, rows)
   if gapless is some(other) and other.damage <= paid.damage { :nothing } else { :milder_toll }
 }
 

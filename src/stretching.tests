@@ -30,7 +30,7 @@ test "mins force backdrop only if there's a way with less" {
 
 test "mins force a gap to give way only if there's a way that keeps more of it" {
   heights = [PageHeight { min: 5, max: 10 }]
-  spaced = Cut { ..straight(6), lead: 5, gap: 5 }
+  spaced = Cut { ..straight(6), lead: Lead { gap: 5 } }
   expect forced([straight(4), spaced], heights, 12) == :milder_toll
   expect least_toll([straight(4), spaced], heights, 12) == Toll { short_gaps: 1, gap_rows: -4 }
   expect forced([spaced], heights, 12) == :nothing

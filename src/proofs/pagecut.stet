@@ -12,15 +12,16 @@ spec fn is_rect_of(rect: Rect?, header: Header?, width: Int) -> Bool {
 spec fn are_seams_of(
   chosen: [Seam],
   cuts: [Cut],
+  gaps: [Size],
   ink: InkMap,
   header_map: HeaderMap,
   overlap: Int,
   min_gutter: Int,
 ) -> Bool {
-  chosen.size == cuts.size and every index, cut in cuts {
+  chosen.size == cuts.size and gaps.size == cuts.size and every index, cut in cuts {
     is_seam_of(chosen[index], cut, ink, overlap, min_gutter)
       and is_rect_of(chosen[index].header, header_map.at(cut.top), ink.width)
-      and chosen[index].gap == cut.gap
+      and chosen[index].gap == gaps[index]
   }
 }
 
@@ -53,8 +54,8 @@ spec fn are_apart(chosen: [Seam], rows: Int) -> Bool {
 }
 
 proof fn seams_fit(
-  filled: [Cut],
   cuts: [Cut],
+  gaps: [Size],
   chosen: [Seam],
   heights: [PageHeight],
   ink: InkMap,
@@ -62,12 +63,11 @@ proof fn seams_fit(
   overlap: Size,
   min_gutter: Int,
 ) {
-  require heights.size > 0 and divides(filled, heights, ink.height)
+  require heights.size > 0 and divides(cuts, heights, ink.height)
   require every height in heights { height.min <= height.max }
-  require are_trimmed(cuts, filled, heights, ink.height)
-  require every cut in filled { has_whole_gap(cut, header_map) }
+  require are_kept_gaps(gaps, cuts, heights, ink.height)
   require every cut in cuts { is_candidate(cut, ink, header_map, overlap, min_gutter) }
-  require are_seams_of(chosen, cuts, ink, header_map, overlap, min_gutter)
+  require are_seams_of(chosen, cuts, gaps, ink, header_map, overlap, min_gutter)
   claim are_seams(chosen, ink.width, ink.height) and are_apart(chosen, ink.height)
   claim make_allowed_pages(chosen, heights, ink.height)
   claim keep_gaps(chosen, heights, ink.height, header_map.gap)
@@ -200,7 +200,6 @@ proof fn seam_declares_nothing_else(
   require counts(ink, job, :all_ink) or counts(ink, job, :detail)
   require is_candidate(cut, ink, header_map, job.overlap, min_gutter)
   require is_seam_of(seam, cut, ink, job.overlap, min_gutter)
-  require is_rect_of(seam.header, header_map.at(cut.top), ink.width) and seam.gap == cut.gap
   claim if counts(ink, job, :detail) or not seam.crosses_ink { declares_nothing_else(job, seam) }
 
   // The seam is level where detail touches across it, since neither pixel is in a gutter.
@@ -370,8 +369,8 @@ proof fn division_is_a_rival(
     candidates.has(cut)
       and cut.top == row
       and cut.bottom == row
-      and cut.lead == job.repeated_at(row) + cut.gap
-      and cut.gap == job.gap_at(row)
+      and cut.lead.rows() == job.repeated_at(row) + cut.lead.gap
+      and cut.lead.gap == job.gap_at(row)
       and (cut.harm != 0) == job.crosses(:detail, row)
   } by {
     harm_shows_crossing(job, ink, header_map, row)
@@ -395,8 +394,8 @@ proof fn harmless_cuts_are_clean(job: Job, cuts: [Cut], ink: InkMap, header_map:
   prove every cut in cuts {
     not job.crosses_protected(cut.top)
       and not job.crosses(:all_ink, cut.top)
-      and cut.lead == job.repeated_at(cut.top) + cut.gap
-      and cut.gap == job.gap_at(cut.top)
+      and cut.lead.rows() == job.repeated_at(cut.top) + cut.lead.gap
+      and cut.lead.gap == job.gap_at(cut.top)
   } by {
     harm_shows_crossing(job, ink, header_map, cut.top)
   }

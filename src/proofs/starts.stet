@@ -27,16 +27,16 @@ spec fn has_squeezed_routes(slots: [Squeezed?], origins: Origins, filed: [Filed]
   has_only_those = every slot, held in slots {
     if held is some(short) {
       any entry in filed {
-        entry.cut.gap > 0
+        entry.cut.lead.gap > 0
           and entry.slot(origins) == slot
-          and short.origin == entry.cut.top - entry.cut.lead
+          and short.origin == entry.cut.top - entry.cut.lead.rows()
           and is_like(Route { cost: short.rank, cut: short.cut }, entry.route)
       }
     }
   }
 
   has_only_those and every entry in filed {
-    if entry.cut.gap > 0 {
+    if entry.cut.lead.gap > 0 {
       0 <= entry.slot(origins) < slots.size
         and slots[entry.slot(origins)] is some(short)
         and short.rank.damage() <= entry.route.cost.damage()
@@ -44,4 +44,4 @@ spec fn has_squeezed_routes(slots: [Squeezed?], origins: Origins, filed: [Filed]
   }
 }
 
-spec fn Filed.slot(self, origins: Origins) -> Int { origins.slot(@cut.top - @cut.lead) }
+spec fn Filed.slot(self, origins: Origins) -> Int { origins.slot(@cut.top - @cut.lead.rows()) }
