@@ -7,18 +7,11 @@ import ./page_heights { PageHeight }
 // billion rows.
 pub inline fn add_costs(a: Int, b: Int) -> Int { a + b }
 
-// The costs that are worth any number of pages.
-pub data Toll {
+// Costs are compared field by field, so any amount of one outweighs all of those after it.
+pub data Cost {
   damage: Damage = Damage {},
   short_gaps: Int = 0,
   gap_rows: Int = 0,  // Minus the rows that those keep. The rows that they lose could overflow.
-}
-
-pub Toll is Ordered
-
-// Costs are compared field by field, so any amount of one outweighs all of those after it.
-pub data Cost {
-  toll: Toll = Toll {},
   cuts: Int = 0,
   stepping: Int = 0,
   waste: Int = 0,      // Each cut's awkwardness, and the rows that are left over for the last page.
@@ -27,20 +20,31 @@ pub data Cost {
 
 pub Cost is Ordered
 
+// The part of a cost that's worth any number of pages.
+pub data Toll { damage: Damage = Damage {}, short_gaps: Int = 0, gap_rows: Int = 0 }
+
+pub Toll is Ordered
+
+// A Cost doesn't hold a Toll, as a second level of records makes the planner's comparisons slower.
+pub fn Cost.toll(self) -> Toll {
+  Toll { damage: @damage, short_gaps: @short_gaps, gap_rows: @gap_rows }
+}
+
 // Its damage, in the form that total_damage gives.
-pub spec fn Cost.damage(self) -> (Int, Int, Int) {
-  (@toll.damage.harm, @toll.damage.tight_cuts, @toll.damage.backdrop)
+pub spec fn Cost.total_damage(self) -> (Int, Int, Int) {
+  (@damage.harm, @damage.tight_cuts, @damage.backdrop)
 }
 
 pub fn Cost.plus(self, cut: Cut) -> Cost {
   damage = Damage {
-    harm: add_costs(@toll.damage.harm, cut.harm),
-    tight_cuts: add_costs(@toll.damage.tight_cuts, Int(cut.is_tight)),
-    backdrop: add_costs(@toll.damage.backdrop, cut.backdrop),
+    harm: add_costs(@damage.harm, cut.harm),
+    tight_cuts: add_costs(@damage.tight_cuts, Int(cut.is_tight)),
+    backdrop: add_costs(@damage.backdrop, cut.backdrop),
   }
 
   Cost {
-    toll: Toll { ..@toll, damage },
+    ..self,
+    damage,
     cuts: add_costs(@cuts, 1),
     stepping: add_costs(@stepping, cut.bottom - cut.top),
     waste: add_costs(@waste, cut.awkwardness),
@@ -55,6 +59,5 @@ pub inline fn Cost.plus_page(self, upper: Cut, end: Int, height: PageHeight) -> 
 }
 
 pub fn Cost.with_short_gap(self, kept: Int) -> Cost {
-  (short_gaps, gap_rows) = (add_costs(@toll.short_gaps, 1), add_costs(@toll.gap_rows, -kept))
-  Cost { ..self, toll: Toll { ..@toll, short_gaps, gap_rows } }
+  Cost { ..self, short_gaps: add_costs(@short_gaps, 1), gap_rows: add_costs(@gap_rows, -kept) }
 }

@@ -49,6 +49,8 @@ pub inline fn Places.at(self, index: Int) -> Cut {
   cut_at(@candidates, index)
 }
 
+pub inline fn Places.prefetch(self, index: Int) { @candidates.prefetch(index - 1) }
+
 // How many of the cuts have their tops above this row.
 pub fn Places.count_above(self, row: Int) -> Size {
   claim result <= @cuts().size

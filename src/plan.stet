@@ -1,5 +1,5 @@
 // Chooses all the cuts together, as the cheapest route from the top of the picture to its bottom.
-import ./costs { Cost, Toll, add_costs }
+import ./costs { Cost, add_costs }
 import ./cuts {
   Cut, Damage, are_candidates, cut_above, divides, fits, fits_last, is_as_good, is_in_order,
   is_offered, total_backdrop, total_damage, total_harm, total_tight,
@@ -92,7 +92,7 @@ pub fn choose_cuts(candidates: [Cut], heights: [PageHeight], rows: Size) -> List
 
     // These routes have more cuts than the best one, so they could only win by a lesser toll.
     if best is some(route)
-        and costs.values.all(entry => entry is not some(cost) or cost.toll >= route.cost.toll) {
+        and costs.values.all(entry => entry is not some(cost) or cost.toll() >= route.cost.toll()) {
       break
     }
   }
@@ -116,9 +116,9 @@ pub fn choose_cuts(candidates: [Cut], heights: [PageHeight], rows: Size) -> List
     invariant chosen.size == count - page and 0 <= at < cuts.size
     invariant tables[min(page, links.size)].at(at) is some(cost)
       and cost.cuts == page
-      and cost.toll.damage.harm + total_harm(chosen) == route.cost.toll.damage.harm
-      and cost.toll.damage.tight_cuts + total_tight(chosen) == route.cost.toll.damage.tight_cuts
-      and cost.toll.damage.backdrop + total_backdrop(chosen) == route.cost.toll.damage.backdrop
+      and cost.damage.harm + total_harm(chosen) == route.cost.damage.harm
+      and cost.damage.tight_cuts + total_tight(chosen) == route.cost.damage.tight_cuts
+      and cost.damage.backdrop + total_backdrop(chosen) == route.cost.damage.backdrop
     invariant cuts[route.cut] == if page == count { cuts[at] } else { chosen[0] }
     invariant every i in 0..chosen.size {
       upper = if i + 1 < chosen.size { chosen[i + 1] } else { cuts[at] }
@@ -169,14 +169,18 @@ fn advance(
     invariant are_above(by_bottom, passed, cuts, index)
     invariant are_filed(starts.filed, by_bottom[..passed], cuts, costs, stage.costs, repeats)
 
-    // It will soon be filed, in an order that the processor can't foresee.
-    costs.values.prefetch(index - costs.first)
     cut = places.at(index)
     while places.at(by_bottom[passed]).bottom < cut.top {
       invariant are_above(by_bottom, passed, cuts, index)
         and every i in start..end { starts.accepts(cuts[i]) }
       invariant are_filed(starts.filed, by_bottom[..passed], cuts, costs, stage.costs, repeats)
       decreases cuts.size - passed
+
+      // The processor can't foresee this order.
+      if by_bottom.get(passed + 16) is some(soon) {
+        places.prefetch(soon)
+        costs.values.prefetch(soon - costs.first)
+      }
 
       from = by_bottom[passed]
       passed += 1

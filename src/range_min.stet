@@ -69,8 +69,8 @@ pub fn RangeMin.least(self, first: Int, last: Int) -> T? {
         or any node in low..high { is_at_most(@nodes[node], @slots()[slot]) }
     }
 
-    if low % 2 == 1 { best = lesser(best, @nodes[low]) }
-    if high % 2 == 1 { best = lesser(best, @nodes[high - 1]) }
+    if low % 2 == 1 and is_less(@nodes[low], best) { best = @nodes[low] }
+    if high % 2 == 1 and is_less(@nodes[high - 1], best) { best = @nodes[high - 1] }
     prove every node in low..high {
       is_at_most(best, @nodes[node])
         or ((low + 1) / 2 <= node / 2 < high / 2 and is_at_most(@nodes[node / 2], @nodes[node]))
@@ -88,6 +88,10 @@ pub spec fn is_at_most<T: Ordered + Plain>(a: T?, b: T?) -> Bool {
   if b is some(y) { a is some(x) and x <= y } else { true }
 }
 
-pub fn lesser<T: Ordered + Plain>(a: T?, b: T?) -> T? {
+pub inline fn is_less<T: Ordered + Plain>(a: T?, b: T?) -> Bool {
+  a is some(x) and (b is not some(y) or x < y)
+}
+
+pub inline fn lesser<T: Ordered + Plain>(a: T?, b: T?) -> T? {
   if a is some(x) and b is some(y) and y < x { b } else { a else b }
 }

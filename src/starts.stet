@@ -1,5 +1,5 @@
 // Keeps the routes that a page could follow, and finds the best one for a page that ends at a row.
-import ./costs { Cost, Toll, add_costs }
+import ./costs { Cost, add_costs }
 import ./cuts { Cut }
 import ./page_heights { PageHeight }
 import ./pictures { most_lead, most_pixels }
@@ -15,7 +15,7 @@ pub Route is Ordered
 
 // Whether there's a route, and it does no more than this damage.
 pub spec fn is_within(best: Route?, damage: (Int, Int, Int)) -> Bool {
-  best is some(route) and route.cost.damage() <= damage
+  best is some(route) and route.cost.total_damage() <= damage
 }
 
 // A route, and the cut that it reaches.
@@ -86,7 +86,7 @@ pub fn Starts.best(self, end: Size, height: PageHeight) -> Route? {
   }
 
   claim every entry in @filed {
-    if entry.suits(end, height) { is_within(result, entry.route.cost.damage()) }
+    if entry.suits(end, height) { is_within(result, entry.route.cost.total_damage()) }
   }
 
   claim never panics except [add_costs]
@@ -117,7 +117,7 @@ pub fn Starts.best(self, end: Size, height: PageHeight) -> Route? {
 
 // Whether two routes reach the same cut, by as many cuts and with the same damage.
 pub spec fn is_like(a: Route, b: Route) -> Bool {
-  a.cut == b.cut and a.cost.cuts == b.cost.cuts and a.cost.damage() == b.cost.damage()
+  a.cut == b.cut and a.cost.cuts == b.cost.cuts and a.cost.total_damage() == b.cost.total_damage()
 }
 
 // A route, in a form that can be ranked before it's known how much of its gap the next page keeps.
@@ -128,15 +128,12 @@ data Squeezed { rank: Cost, cut: Int, origin: Int }
 Squeezed is Ordered
 
 inline fn Squeezed.new(route: Route, origin: Int) -> Squeezed {
-  var rank = route.cost
-  rank.toll.gap_rows = add_costs(rank.toll.gap_rows, -origin)
+  rank = Cost { ..route.cost, gap_rows: add_costs(route.cost.gap_rows, -origin) }
   Squeezed { rank, cut: route.cut, origin }
 }
 
 inline fn Squeezed.cost(self) -> Cost {
-  var cost = @rank
-  cost.toll.gap_rows = add_costs(cost.toll.gap_rows, @origin)
-  cost
+  Cost { ..@rank, gap_rows: add_costs(@rank.gap_rows, @origin) }
 }
 
 // Gives each of some cuts' origins a slot, in order. A lead may be far taller than the picture, so
@@ -153,8 +150,12 @@ fn Origins.new(places: Places, start: Size, end: Size) -> Origins {
   claim never panics
 
   top = places.at(start).top
-  var outside =
-    List.filled_by(end - start, i => places.at(start + i).origin()).filter(origin => origin < top)
+  var outside = List<Int>()
+  for index in start..end {
+    origin = places.at(index).origin()
+    if origin < top { outside.push(origin) }
+  }
+
   outside.sort()
   outside.dedup()
   Origins { top, outside }

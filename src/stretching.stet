@@ -10,6 +10,7 @@ import ./ink { InkMap }
 import ./page_heights { PageHeight }
 import ./pictures { most_pixels }
 import ./plan { choose_cuts }
+import ./range_min { is_less }
 import ./sizes { Sizes }
 
 // The worst thing that the pages' mins force, and so what stretched steps might avoid.
@@ -89,10 +90,5 @@ fn least_toll(candidates: [Cut], heights: [PageHeight], rows: Size) -> Toll? {
     total = total.plus(cut).plus_page(cut, end, heights[min(index + 1, heights.size - 1)])
   }
 
-  total.toll
-}
-
-// Having no way is worse than any toll.
-fn is_less(toll: Toll?, other: Toll?) -> Bool {
-  toll is some(a) and (other is not some(b) or a < b)
+  total.toll()
 }

@@ -7,7 +7,7 @@ spec fn Table.entry(self, index: Int) -> T? {
 }
 
 spec fn damage_with(start: Cost, cut: Cut) -> (Int, Int, Int) {
-  Damage { harm, tight_cuts, backdrop } = start.toll.damage
+  Damage { harm, tight_cuts, backdrop } = start.damage
   (harm + cut.harm, tight_cuts + Int(cut.is_tight), backdrop + cut.backdrop)
 }
 
@@ -33,7 +33,7 @@ spec fn is_stage(
         and fits(cuts[from], cuts[i], height)
         and start_cost(costs, reached, repeats, from) is some(start)
         and cost.cuts == start.cuts + 1
-        and cost.damage() == damage_with(start, cuts[i])
+        and cost.total_damage() == damage_with(start, cuts[i])
         and (cost.cuts == page + 1 or (repeats and cost.cuts > page))
     }
   }
@@ -52,7 +52,7 @@ spec fn misses_nothing(
     every from in 0..cuts.size {
       if fits(cuts[from], cuts[i], height)
           and start_cost(costs, reached, repeats, from) is some(start) {
-        reached.entry(i) is some(cost) and cost.damage() <= damage_with(start, cuts[i])
+        reached.entry(i) is some(cost) and cost.total_damage() <= damage_with(start, cuts[i])
       }
     }
   }
@@ -157,7 +157,7 @@ proof fn link_leads_back(
     and tables[min(page, links.size)].entry(from) is some(start)
     and start.cuts == page
     and reached.entry(at) is some(cost)
-    and cost.damage() == damage_with(start, cuts[at])
+    and cost.total_damage() == damage_with(start, cuts[at])
 }
 
 // Whether a route is the one that this table has for its last cut.
@@ -165,7 +165,7 @@ spec fn ends_with(cuts: [Cut], costs: Table<Cost>, route: Route) -> Bool {
   0 <= route.cut < cuts.size
     and costs.entry(route.cut) is some(cost)
     and cost.cuts == route.cost.cuts
-    and cost.damage() == route.cost.damage()
+    and cost.total_damage() == route.cost.total_damage()
 }
 
 // Whether a route is in the tables, and leaves no more than a last page.
@@ -193,7 +193,7 @@ spec fn is_best(
 ) -> Bool {
   every i in 0..cuts.size {
     if costs.entry(i) is some(cost) and fits_last(cuts[i], rows, height) {
-      is_within(best, cost.damage())
+      is_within(best, cost.total_damage())
     }
   }
 }
@@ -215,7 +215,7 @@ spec fn is_searched(
     and cuts[0] == Cut { top: 0, bottom: 0 }
     and are_stages(cuts, heights, opening, tables, links)
     and (links.size == opening + 1 or every entry in tables[links.size].values {
-      entry is not some(cost) or is_within(best, cost.damage())
+      entry is not some(cost) or is_within(best, cost.total_damage())
     })
     and (every cut in cuts { cut.harm >= 0 and cut.backdrop >= 0 })
     and every page in 0..tables.size {
@@ -243,7 +243,7 @@ proof fn rival_is_reached(
   claim is_within(best, total_damage(rival[..page])) or any i in 0..cuts.size {
     is_as_good(cuts[i], cut_above(rival, page))
       and tables[min(page, links.size)].entry(i) is some(cost)
-      and cost.damage() <= total_damage(rival[..page])
+      and cost.total_damage() <= total_damage(rival[..page])
   }
 
   if page > 0 {

@@ -18,7 +18,7 @@ spec fn has_whole_routes(slots: [Route?], origins: Origins, filed: [Filed]) -> B
 
   has_only_those and every entry in filed {
     0 <= entry.slot(origins) < slots.size
-      and is_within(slots[entry.slot(origins)], entry.route.cost.damage())
+      and is_within(slots[entry.slot(origins)], entry.route.cost.total_damage())
   }
 }
 
@@ -39,7 +39,7 @@ spec fn has_squeezed_routes(slots: [Squeezed?], origins: Origins, filed: [Filed]
     if entry.cut.lead.gap > 0 {
       0 <= entry.slot(origins) < slots.size
         and slots[entry.slot(origins)] is some(short)
-        and short.rank.damage() <= entry.route.cost.damage()
+        and short.rank.total_damage() <= entry.route.cost.total_damage()
     }
   }
 }
