@@ -37,7 +37,7 @@ test found_in {
 fn line_heights(rows: [Size], tallest_mark: Size) -> List<Int> {
   var is_blank = List<Bool>()
   for index, count in rows { is_blank.grow_by(count, index % 2 == 1) }
-  lines_of(runs_of(is_blank), tallest_mark).map(line => line.height())
+  lines_of(runs_between_blank_rows(is_blank), tallest_mark).map(line => line.height())
 }
 
 test line_heights {

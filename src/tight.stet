@@ -1,9 +1,7 @@
 // Says which cuts are tight, and so likely to part a line even if they cross no ink.
 import ./cuts { Cut }
 import ./ink { Counted, InkMap }
-
-// Inked rows that no straight cut can divide without crossing ink.
-data Run { top: Size, bottom: Size }
+import ./runs { Run, runs_between_cuts }
 
 // What makes a cut tight, for each row that it could be at, going by the ink that's counted.
 type Layer {
@@ -42,7 +40,7 @@ fn Layer.new(ink: InkMap, counted: Counted, straight: [Cut], small: Size) -> Lay
   claim never panics
 
   var parts_runs = List.filled(ink.height, false)
-  runs = runs_of(ink, counted)
+  runs = runs_between_cuts(ink, counted)
   for index in 1..runs.size {
     (upper, lower) = (runs[index - 1], runs[index])
     if belong_together(upper, lower, small) { parts_runs[upper.bottom..=lower.top].fill(true) }
@@ -62,26 +60,8 @@ fn Layer.is_tight(self, cut: Cut, small: Size) -> Bool {
   @next_clean[max(cut.top - small, 0)] <= cut.bottom + small
 }
 
-// Whether one of two neighbors is like an accent or an underline of the other.
-fn belong_together(upper: Run, lower: Run, small: Int) -> Bool {
-  shorter = min(upper.bottom - upper.top, lower.bottom - lower.top)
-  taller = max(upper.bottom - upper.top, lower.bottom - lower.top)
-  shorter <= small and 3 * shorter <= taller and lower.top - upper.bottom <= shorter
-}
-
-fn runs_of(ink: InkMap, counted: Counted) -> List<Run> {
-  claim every index, run in result {
-    run.top < run.bottom <= ink.height and (index == 0 or result[index - 1].bottom <= run.top)
-  }
-
-  claim never panics
-
-  var runs = List<Run>()
-  for y in 0..ink.height {
-    if not ink.row_has(counted, y) { continue }
-    if runs.is_empty() or not ink.crosses(counted, y) { runs.push(Run { top: y, bottom: y }) }
-    runs[runs.size - 1].bottom = y + 1
-  }
-
-  runs
+// Whether one of two neighbors is a mark of the other, like an accent or an underline.
+fn belong_together(upper: Run, lower: Run, small: Size) -> Bool {
+  upper.distance_as_mark(lower, small) is not none
+    or lower.distance_as_mark(upper, small) is not none
 }
