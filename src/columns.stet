@@ -1,9 +1,7 @@
 // Finds the side-by-side columns in a stretch of rows.
 import ./cuts { Cut }
 import ./ink { InkMap, is_occupied }
-
-// Every x from left up to right.
-pub data Column { left: Int, right: Int }
+import ./pictures { Extent }
 
 // The rows that a cut runs between, and the least width of a gutter there.
 pub spec data Band { top: Int, bottom: Int, min_gutter: Int }
@@ -25,7 +23,7 @@ pub spec fn Band.is_one_column(self, ink: InkMap, left: Int, right: Int) -> Bool
 }
 
 // Whether these columns follow each other, from the left edge up to an end.
-pub spec fn Band.are_columns(self, ink: InkMap, columns: [Column], end: Int) -> Bool {
+pub spec fn Band.are_columns(self, ink: InkMap, columns: [Extent], end: Int) -> Bool {
   end == (columns.last()?.right else 0) and every i, column in columns {
     column.left == (if i == 0 { 0 } else { columns[i - 1].right })
       and 0 <= column.left <= column.right <= end
@@ -52,7 +50,7 @@ pub spec fn is_priced(cut: Cut, ink: InkMap, min_gutter: Int) -> Bool {
 // A gutter is at least min_gutter wide, and has no ink and nothing protected from min_gutter rows
 // above the top to min_gutter rows below the bottom. Without those extra rows, the space between
 // two letters' tails would pass for one.
-pub fn columns_at(ink: InkMap, top: Int, bottom: Int, min_gutter: Size) -> List<Column> {
+pub fn columns_at(ink: InkMap, top: Int, bottom: Int, min_gutter: Size) -> List<Extent> {
   require min_gutter >= 1
   proved require 0 <= top <= bottom < ink.height
   spec band = Band { top, bottom, min_gutter }
@@ -68,7 +66,7 @@ pub fn columns_at(ink: InkMap, top: Int, bottom: Int, min_gutter: Size) -> List<
     merge_marks(ink.row(y), edit marks)
   }
 
-  var columns = List<Column>(), left = 0, gap_start: Int? = none
+  var columns = List<Extent>(), left = 0, gap_start: Int? = none
   for x, mark in marks {
     spec end = gap_start else 0
 
@@ -80,14 +78,14 @@ pub fn columns_at(ink: InkMap, top: Int, bottom: Int, min_gutter: Size) -> List<
     if not is_occupied(mark) { continue }
     if gap_start is some(start) and x - start >= min_gutter {
       middle = (start + x) / 2
-      columns.push(Column { left, right: middle })
+      columns.push(Extent { left, right: middle })
       left = middle
     }
 
     gap_start = x + 1
   }
 
-  columns.push(Column { left, right: ink.width })
+  columns.push(Extent { left, right: ink.width })
   columns
 }
 

@@ -6,7 +6,7 @@
 import ./backdrop { line_through }
 import ./background { differs }
 import ./costs { add_costs }
-import ./pictures { Picture, Rect, most_pixels }
+import ./pictures { Extent, Picture, Rect, most_pixels }
 
 // The bits of a pixel's mark.
 const is_ink: u8 = 1
@@ -30,9 +30,6 @@ pub data Crossing { harm: Int = 0, backdrop: Int = 0 }
 pub Crossing is Ordered
 
 pub type Counted = all_ink | detail
-
-// Unbroken ink in one row, from left up to right.
-pub data Stretch { left: Int, right: Int }
 
 pub type InkMap {
   pub readonly width: Size,
@@ -346,24 +343,24 @@ pub simd fn InkMap.row_has(self, counted: Counted, y: Int) -> Bool {
 
 // A row's unbroken line of ink that's at least half as wide as the picture, if it has one. Any such
 // line reaches the middle.
-pub simd fn InkMap.span(self, y: Int) -> Stretch? {
+pub simd fn InkMap.span(self, y: Int) -> Extent? {
   require 0 <= y < @height
 
   (left, right) = line_through(@row(y), @width / 2, mark => (mark & is_ink) != 0)
-  if 2 * (right - left) >= @width { Stretch { left, right } } else { none }
+  if 2 * (right - left) >= @width { Extent { left, right } } else { none }
 }
 
-// All of a row's ink, from left to right.
-pub fn InkMap.stretches(self, y: Int) -> List<Stretch> {
+// A row's unbroken stretches of ink, from left to right.
+pub fn InkMap.stretches(self, y: Int) -> List<Extent> {
   require 0 <= y < @height
   claim every stretch in result { 0 <= stretch.left < stretch.right <= @width }
   claim never panics
 
   marks = @row(y)
-  var found = List<Stretch>(), left = 0
+  var found = List<Extent>(), left = 0
   for x in 0..marks.size + 1 {
     if x < marks.size and (marks[x] & is_ink) != 0 { continue }
-    if left < x { found.push(Stretch { left, right: x }) }
+    if left < x { found.push(Extent { left, right: x }) }
     left = x + 1
   }
 

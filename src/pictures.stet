@@ -13,6 +13,9 @@ pub fn Rect.contains(self, x: Int, y: Int) -> Bool {
   @x <= x < @x + @width and @y <= y < @y + @height
 }
 
+// Every x from left up to right, such as a column or a stretch of ink.
+pub data Extent { left: Int, right: Int }
+
 // One byte for each pixel, row by row from the top.
 pub type Picture {
   pub readonly width: Size,

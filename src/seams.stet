@@ -1,10 +1,10 @@
 // Works out the path of a cut that was chosen, and what the next page repeats.
-import ./columns { Band, Column, columns_at, is_priced }
+import ./columns { Band, columns_at, is_priced }
 import ./costs { add_costs }
 import ./cuts { Cut, Lead, is_inside }
 import ./ink { Crossing, InkMap }
 import ./pages { Seam }
-import ./pictures { Rect }
+import ./pictures { Extent, Rect }
 
 // A level part of a cut, from x = left up to x = right.
 data Tread { left: Int, right: Int, row: Size }
@@ -163,7 +163,7 @@ fn treads_of(cut: Cut, ink: InkMap, min_gutter: Size) -> List<Tread> {
 }
 
 // The rows that each column may be cut at.
-fn choices_of(cut: Cut, columns: [Column], ink: InkMap) -> List<List<Int>> {
+fn choices_of(cut: Cut, columns: [Extent], ink: InkMap) -> List<List<Int>> {
   proved require is_inside(cut, ink.height)
   proved require every column in columns { 0 <= column.left <= column.right <= ink.width }
   claim result.size == columns.size
@@ -196,7 +196,7 @@ fn pin_end(edit choices: List<List<Int>>, end: Int, other_end: Int) {
   if favoring.min_by(i => choices[i].size) is some(at) { choices[at] = [end] }
 }
 
-spec fn are_best_rows(rows: [Int], cut: Cut, column: Column, ink: InkMap) -> Bool {
+spec fn are_best_rows(rows: [Int], cut: Cut, column: Extent, ink: InkMap) -> Bool {
   every row in rows {
     cut.top <= row <= cut.bottom and every other in cut.top..=cut.bottom {
       ink.harm_along(row, column.left, column.right)
@@ -205,7 +205,7 @@ spec fn are_best_rows(rows: [Int], cut: Cut, column: Column, ink: InkMap) -> Boo
   }
 }
 
-fn best_rows(cut: Cut, column: Column, ink: InkMap) -> List<Int> {
+fn best_rows(cut: Cut, column: Extent, ink: InkMap) -> List<Int> {
   proved require is_inside(cut, ink.height) and 0 <= column.left <= column.right <= ink.width
   claim not result.is_empty()
   claim are_best_rows(result, cut, column, ink)

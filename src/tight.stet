@@ -2,6 +2,7 @@
 import ./cuts { Cut }
 import ./ink { Counted, InkMap }
 import ./runs { Run, runs_between_cuts }
+import ./sizes { small_size_of }
 
 // What makes a cut tight, for each row that it could be at, going by the ink that's counted.
 type Layer {
@@ -10,7 +11,7 @@ type Layer {
 }
   claim @parts_runs.size == @next_clean.size
 
-pub type TightMap { small: Size, all_ink: Layer, detail: Layer? }
+pub type TightMap { small_size: Size, all_ink: Layer, detail: Layer? }
   claim @detail is not some(layer) or layer.parts_runs.size == @all_ink.parts_runs.size
 
 pub spec fn TightMap.rows(self) -> Int { @all_ink.parts_runs.size }
@@ -20,21 +21,21 @@ pub fn TightMap.new(ink: InkMap, straight: [Cut], page_height: Size) -> TightMap
   claim result.rows() == ink.height
   claim never panics
 
-  small = page_height.ceil_div(100)
+  small_size = small_size_of(page_height)
   TightMap {
-    small,
-    all_ink: Layer.new(ink, :all_ink, straight, small),
-    detail: if ink.has_backdrop { Layer.new(ink, :detail, straight, small) } else { none },
+    small_size,
+    all_ink: Layer.new(ink, :all_ink, straight, small_size),
+    detail: if ink.has_backdrop { Layer.new(ink, :detail, straight, small_size) } else { none },
   }
 }
 
 // A cut that crosses backdrop is also tight if it would be with detail as the only ink.
 pub fn TightMap.is_tight(self, cut: Cut) -> Bool {
-  @all_ink.is_tight(cut, @small)
-    or (cut.backdrop > 0 and @detail is some(layer) and layer.is_tight(cut, @small))
+  @all_ink.is_tight(cut, @small_size)
+    or (cut.backdrop > 0 and @detail is some(layer) and layer.is_tight(cut, @small_size))
 }
 
-fn Layer.new(ink: InkMap, counted: Counted, straight: [Cut], small: Size) -> Layer {
+fn Layer.new(ink: InkMap, counted: Counted, straight: [Cut], small_size: Size) -> Layer {
   proved require every cut in straight { cut.top < ink.height }
   claim result.parts_runs.size == ink.height
   claim never panics
@@ -43,7 +44,7 @@ fn Layer.new(ink: InkMap, counted: Counted, straight: [Cut], small: Size) -> Lay
   runs = runs_between_cuts(ink, counted)
   for index in 1..runs.size {
     (upper, lower) = (runs[index - 1], runs[index])
-    if belong_together(upper, lower, small) { parts_runs[upper.bottom..=lower.top].fill(true) }
+    if belong_together(upper, lower, small_size) { parts_runs[upper.bottom..=lower.top].fill(true) }
   }
 
   var next_clean = List.filled(ink.height, Int.max_value())
@@ -55,13 +56,13 @@ fn Layer.new(ink: InkMap, counted: Counted, straight: [Cut], small: Size) -> Lay
   Layer { parts_runs, next_clean }
 }
 
-fn Layer.is_tight(self, cut: Cut, small: Size) -> Bool {
+fn Layer.is_tight(self, cut: Cut, small_size: Size) -> Bool {
   if cut.top == cut.bottom { return @parts_runs[cut.top] }
-  @next_clean[max(cut.top - small, 0)] <= cut.bottom + small
+  @next_clean[max(cut.top - small_size, 0)] <= cut.bottom + small_size
 }
 
 // Whether one of two neighbors is a mark of the other, like an accent or an underline.
-fn belong_together(upper: Run, lower: Run, small: Size) -> Bool {
-  upper.distance_as_mark(lower, small) is not none
-    or lower.distance_as_mark(upper, small) is not none
+fn belong_together(upper: Run, lower: Run, small_size: Size) -> Bool {
+  upper.distance_as_mark(lower, small_size) is not none
+    or lower.distance_as_mark(upper, small_size) is not none
 }
