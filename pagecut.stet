@@ -52,7 +52,7 @@ pub data Options {
   background: u8? = none,
   // How far a pixel's brightness may be from the background's without being ink.
   tolerance: u8 = default_tolerance,
-  // The rows to repeat where a cut crosses ink. By default it's a fiftieth of a page.
+  // The rows to repeat where a cut crosses detail. By default it's a fiftieth of a page.
   overlap: Size? = none,
   // The least blank space that separates two columns. By default it's an eightieth of the width.
   min_gutter: GutterWidth? = none,
@@ -245,7 +245,7 @@ fn find_seams(
 
   claim every rows: List<Size> {
     if succeeds and job.is_divided_cleanly_at(rows) {
-      every seam in result { not seam.crosses_ink and declares(job, :all_ink, seam) }
+      every seam in result { not seam.crosses_detail and declares(job, :all_ink, seam) }
     }
   }
 
@@ -253,7 +253,7 @@ fn find_seams(
     if succeeds
         and job.is_divided_at(rows)
         and every row in rows { not job.crosses(:detail, row) } {
-      every seam in result { not seam.crosses_ink }
+      every seam in result { not seam.crosses_detail }
     }
   }
 
@@ -320,7 +320,7 @@ fn choose_seams(
     if is_division_on(ink, job, rows) {
       succeeds
         and ((any row in rows { job.crosses(:detail, row) })
-          or every seam in result { not seam.crosses_ink })
+          or every seam in result { not seam.crosses_detail })
     }
   }
 
@@ -342,9 +342,9 @@ fn choose_seams(
   gaps = kept_gaps(cuts, heights, ink.height)
   chosen = seams_of(cuts, gaps, ink, header_map, overlap, min_gutter)
   proof seams_fit(cuts, gaps, chosen, heights, ink, header_map, overlap, min_gutter)
-  prove every index, seam in chosen { cuts[index].harm > 0 or not seam.crosses_ink }
+  prove every index, seam in chosen { cuts[index].harm > 0 or not seam.crosses_detail }
   prove if total_harm(planned) <= 0 {
-    every index, seam in chosen { cuts[index].harm == 0 and not seam.crosses_ink }
+    every index, seam in chosen { cuts[index].harm == 0 and not seam.crosses_detail }
   }
 
   prove every index, seam in chosen { is_sound(job, seam) and is_as_counted(job, seam, ink) } by {

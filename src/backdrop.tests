@@ -9,7 +9,7 @@ test "a line is backdrop if it's long enough, across or down, and of one brightn
     // A slanted line isn't one, and nor are two that meet at a corner.
     ("#.. .#. ..#", "#.. .#. ..#"),
     ("##. .#. ...", "##. .#. ..."),
-    // A mark on a panel is detail, and so is the panel where it's hemmed in.
+    // A speck on a panel is detail, and so is the panel where it's hemmed in.
     ("+++#+ ++##+ ++#+# +++#+", "...#+ ..##+ ..#+# ...#+"),
   ] {
     expect without_backdrop(sketch(drawing), 255, 3) == sketch(detail)

@@ -40,7 +40,7 @@ test "near shades count together, so the estimate needn't be the commonest brigh
 
 test "an empty picture is white" { expect estimate_background(Picture.new(0, 5, []), 16) == 255 }
 
-test "paper that covers most of a picture and its margins is found" (level: u8, marks: List<u8>) {
-  pixels = marks.flat_map(mark => [level, mark, level]) + [level, level, level]
-  expect estimate_background(Picture.new(3, marks.size + 1, pixels), 16) == level
+test "paper that covers most of a picture and its margins is found" (level: u8, specks: List<u8>) {
+  pixels = specks.flat_map(speck => [level, speck, level]) + [level, level, level]
+  expect estimate_background(Picture.new(3, specks.size + 1, pixels), 16) == level
 }

@@ -57,17 +57,17 @@ pub fn columns_at(ink: InkMap, top: Int, bottom: Int, min_gutter: Size) -> List<
   claim result.size > 0 and band.are_columns(ink, result, ink.width)
   claim never panics
 
-  var marks = List.filled(ink.width, u8(0))
+  var cells = List.filled(ink.width, u8(0))
   for y in max(top - min_gutter, 0)..min(bottom + min_gutter, ink.height) {
-    invariant every x, mark in marks {
-      is_occupied(mark) != every above in top - min_gutter..y { ink.is_free(x, above) }
+    invariant every x, cell in cells {
+      is_occupied(cell) != every above in top - min_gutter..y { ink.is_free(x, above) }
     }
 
-    merge_marks(ink.row(y), edit marks)
+    merge_cells(ink.row(y), edit cells)
   }
 
   var columns = List<Extent>(), left = 0, gap_start: Int? = none
-  for x, mark in marks {
+  for x, cell in cells {
     spec end = gap_start else 0
 
     invariant 0 <= left <= end <= x and band.are_columns(ink, columns, left)
@@ -75,7 +75,7 @@ pub fn columns_at(ink: InkMap, top: Int, bottom: Int, min_gutter: Size) -> List<
     invariant gap_start is none or (left < end and not band.is_open(ink, end - 1))
     invariant band.are_open(ink, end, x) and band.is_one_column(ink, left, end)
 
-    if not is_occupied(mark) { continue }
+    if not is_occupied(cell) { continue }
     if gap_start is some(start) and x - start >= min_gutter {
       middle = (start + x) / 2
       columns.push(Extent { left, right: middle })
@@ -89,11 +89,11 @@ pub fn columns_at(ink: InkMap, top: Int, bottom: Int, min_gutter: Size) -> List<
   columns
 }
 
-simd fn merge_marks(row: [u8], edit marks: [u8]) {
-  require row.size == marks.size
-  claim every x, mark in marks {
-    is_occupied(mark) == (is_occupied((old marks)[x]) or is_occupied(row[x]))
+simd fn merge_cells(row: [u8], edit cells: [u8]) {
+  require row.size == cells.size
+  claim every x, cell in cells {
+    is_occupied(cell) == (is_occupied((old cells)[x]) or is_occupied(row[x]))
   }
 
-  for x, mark in row { marks[x] |= mark }
+  for x, cell in row { cells[x] |= cell }
 }

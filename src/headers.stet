@@ -10,17 +10,17 @@ pub fn Header.rect(self, width: Size) -> Rect {
 }
 
 // The header that a page repeats if it begins at this row. A page that opens with a header of its
-// own, after nothing but blank rows, needs no other.
-pub spec fn header_at(given: [Header], is_blank: [Bool], row: Int) -> Header? {
-  if given.any(header => opens_with(header, is_blank, row)) {
+// own, after only rows with no detail, needs no other.
+pub spec fn header_at(given: [Header], lacks_detail: [Bool], row: Int) -> Header? {
+  if given.any(header => opens_with(header, lacks_detail, row)) {
     none
   } else {
     lowest_over(given, row)
   }
 }
 
-spec fn opens_with(header: Header, is_blank: [Bool], row: Int) -> Bool {
-  row <= header.top and every between in row..header.top { is_blank.get(between) == true }
+spec fn opens_with(header: Header, lacks_detail: [Bool], row: Int) -> Bool {
+  row <= header.top and every between in row..header.top { lacks_detail.get(between) == true }
 }
 
 // The lowest of the headers that head this row. The later one wins a tie.
@@ -50,28 +50,28 @@ pub spec fn HeaderMap.rows(self) -> Int { @repeated.size }
 pub fn HeaderMap.new(
   given: [Header],
   found: [Header],
-  is_blank: [Bool],
+  lacks_detail: [Bool],
   page_height: Size,
   gap: Size = 0,
 ) -> HeaderMap {
-  proved require every header in given { header.top < header.bottom <= is_blank.size }
-  proved require every header in found { header.top < header.bottom <= is_blank.size }
-  claim result.rows() == is_blank.size and result.gap == gap
-  claim every row in 0..is_blank.size { result.at(row) == header_at(given, is_blank, row) }
+  proved require every header in given { header.top < header.bottom <= lacks_detail.size }
+  proved require every header in found { header.top < header.bottom <= lacks_detail.size }
+  claim result.rows() == lacks_detail.size and result.gap == gap
+  claim every row in 0..lacks_detail.size { result.at(row) == header_at(given, lacks_detail, row) }
   claim never panics
 
-  rows = is_blank.size
-  repeated = repeated_headers(given, is_blank)
+  rows = lacks_detail.size
+  repeated = repeated_headers(given, lacks_detail)
   headers = given + found
   worth = page_height.ceil_div(4)
   var awkwardness = List.filled(rows, 0)
   for header in headers {
-    for row in first_cut_above(header, is_blank)..=header.top { awkwardness[row] = -worth }
+    for row in first_cut_above(header, lacks_detail)..=header.top { awkwardness[row] = -worth }
   }
 
   // A header shouldn't be stranded at the foot of a page.
   for header in headers {
-    for row in header.top + 1..last_cut_below(header, is_blank) + 1 { awkwardness[row] = worth }
+    for row in header.top + 1..last_cut_below(header, lacks_detail) + 1 { awkwardness[row] = worth }
   }
 
   HeaderMap { repeated, awkwardness, gap }
@@ -98,15 +98,15 @@ pub fn HeaderMap.most_awkwardness(self, upper: Cut, cut: Cut) -> Int {
 }
 
 // The header that a page repeats, for each row that it could begin at.
-fn repeated_headers(given: [Header], is_blank: [Bool]) -> List<Header?> {
-  proved require every header in given { header.top < header.bottom <= is_blank.size }
-  claim result.size == is_blank.size
-  claim every row, entry in result { entry == header_at(given, is_blank, row) }
+fn repeated_headers(given: [Header], lacks_detail: [Bool]) -> List<Header?> {
+  proved require every header in given { header.top < header.bottom <= lacks_detail.size }
+  claim result.size == lacks_detail.size
+  claim every row, entry in result { entry == header_at(given, lacks_detail, row) }
   claim never panics
 
-  var repeated = List<Header?>.filled(is_blank.size, none)
+  var repeated = List<Header?>.filled(lacks_detail.size, none)
   for header in given {
-    for row in header.bottom..min(header.until, is_blank.size) {
+    for row in header.bottom..min(header.until, lacks_detail.size) {
       if repeated[row] is not some(other) or other.top <= header.top { repeated[row] = header }
     }
   }
@@ -114,29 +114,29 @@ fn repeated_headers(given: [Header], is_blank: [Bool]) -> List<Header?> {
   for index, header in given {
     invariant every row, entry in repeated {
       entry
-        == if given[..index].any(done => opens_with(done, is_blank, row)) {
+        == if given[..index].any(done => opens_with(done, lacks_detail, row)) {
           none
         } else {
           lowest_over(given, row)
         }
     }
 
-    repeated[first_cut_above(header, is_blank)..=header.top].fill(none)
+    repeated[first_cut_above(header, lacks_detail)..=header.top].fill(none)
   }
 
   repeated
 }
 
-// The highest cut that has no ink between it and the header.
-fn first_cut_above(header: Header, is_blank: [Bool]) -> Int {
+// The highest cut that has no detail between it and the header.
+fn first_cut_above(header: Header, lacks_detail: [Bool]) -> Int {
   claim 0 <= result <= header.top
-  claim every row in 0..=header.top { (row >= result) == opens_with(header, is_blank, row) }
+  claim every row in 0..=header.top { (row >= result) == opens_with(header, lacks_detail, row) }
 
-  (is_blank[..header.top].find_last_where(blank => not blank) else -1) + 1
+  (lacks_detail[..header.top].find_last_where(lacks => not lacks) else -1) + 1
 }
 
-// The lowest cut that has no ink between the header and it.
-fn last_cut_below(header: Header, is_blank: [Bool]) -> Int {
-  gap = is_blank[header.bottom..].find(false) else return is_blank.size - 1
+// The lowest cut that has no detail between the header and it.
+fn last_cut_below(header: Header, lacks_detail: [Bool]) -> Int {
+  gap = lacks_detail[header.bottom..].find(false) else return lacks_detail.size - 1
   header.bottom + gap
 }

@@ -8,7 +8,7 @@ import ./background { differs }
 import ./costs { add_costs }
 import ./pictures { Extent, Picture, Rect, most_pixels }
 
-// The bits of a pixel's mark.
+// The map has a cell for each pixel, which holds these flags.
 const is_ink: u8 = 1
 const joins_above: u8 = 2  // It's detail, and touches detail in the row above.
 const is_outline: u8 = 4   // It joins the row above, and differs from a pixel beside it.
@@ -34,13 +34,13 @@ pub type Counted = all_ink | detail
 pub type InkMap {
   pub readonly width: Size,
   pub readonly height: Size,
-  marks: List<u8>,
-  pub readonly has_backdrop: Bool = false,  // Whether any may have been set aside.
+  cells: List<u8>,
+  pub readonly is_backdrop_set_aside: Bool = false,  // Even then, the picture may have none.
   // For a cut at each row from 0 to the height, the rows between it and the nearest place where the
   // picture changes from one row to the next. It's greatest in the middle of a wide quiet band.
   pub readonly clearance: List<Int>,
 }
-  claim @marks.size == @width * @height and @clearance.size == @height + 1
+  claim @cells.size == @width * @height and @clearance.size == @height + 1
   claim 0 < @width <= most_pixels and @height <= most_pixels
   claim every rows in @clearance { rows >= 0 }
   claim every x: Int, y: Int { @has(joins_above, x, y) == @is_crossed(x, y) }
@@ -48,12 +48,12 @@ pub type InkMap {
   claim every x: Int, y: Int { @has(is_protected, x, y) or not @has(is_tied, x, y) }
 
 spec fn InkMap.has(self, bit: u8, x: Int, y: Int) -> Bool {
-  (mark_at(@marks, @width, @height, x, y) & bit) != 0
+  (cell_at(@cells, @width, @height, x, y) & bit) != 0
 }
 
-// There are no marks outside the picture.
-spec fn mark_at(marks: [u8], width: Int, height: Int, x: Int, y: Int) -> u8 {
-  if 0 <= x < width and 0 <= y < height { marks.get(y * width + x) else 0 } else { 0 }
+// There are no cells outside the picture.
+spec fn cell_at(cells: [u8], width: Int, height: Int, x: Int, y: Int) -> u8 {
+  if 0 <= x < width and 0 <= y < height { cells.get(y * width + x) else 0 } else { 0 }
 }
 
 pub spec fn InkMap.is_inked(self, x: Int, y: Int) -> Bool { @has(is_ink, x, y) }
@@ -83,9 +83,9 @@ pub spec fn InkMap.is_free(self, x: Int, y: Int) -> Bool {
   not @has(is_ink, x, y) and not @has(is_protected, x, y)
 }
 
-// The mark that a pixel has before anything is protected.
-spec fn is_first_mark(
-  mark: u8,
+// The cell that a pixel has before anything is protected.
+spec fn is_first_cell(
+  cell: u8,
   picture: Picture,
   paper: u8,
   tolerance: u8,
@@ -96,7 +96,7 @@ spec fn is_first_mark(
   touches = picture.has_ink(paper, tolerance, x - 1, y - 1)
     or picture.has_ink(paper, tolerance, x, y - 1)
     or picture.has_ink(paper, tolerance, x + 1, y - 1)
-  if not inked { mark == 0 } else if not touches { mark == 1 } else { mark == 3 or mark == 7 }
+  if not inked { cell == 0 } else if not touches { cell == 1 } else { cell == 3 or cell == 7 }
 }
 
 pub fn InkMap.new(picture: Picture, background: u8, tolerance: u8) -> InkMap {
@@ -111,28 +111,28 @@ pub fn InkMap.new(picture: Picture, background: u8, tolerance: u8) -> InkMap {
   claim never panics
 
   width = picture.width
-  var marks = List.filled(picture.pixels.size, u8(0))
+  var cells = List.filled(picture.pixels.size, u8(0))
   var changes = List.filled(picture.height + 1, true)
   for y in 0..picture.height {
     invariant every row in 0..y {
       every x in 0..width {
-        is_first_mark(marks[row * width + x], picture, background, tolerance, x, row)
+        is_first_cell(cells[row * width + x], picture, background, tolerance, x, row)
       }
     }
 
     start = y * width
-    mark_ink(picture.row(y), background, tolerance, edit marks[start..start + width])
+    flag_ink(picture.row(y), background, tolerance, edit cells[start..start + width])
     if y == 0 { continue }
-    mark_joins(
+    flag_joins(
       picture.row(y),
       tolerance,
-      marks[start - width..start],
-      edit marks[start..start + width],
+      cells[start - width..start],
+      edit cells[start..start + width],
     )
     changes[y] = ink_changes(picture.row(y - 1), picture.row(y), background, tolerance)
   }
 
-  InkMap { width, height: picture.height, marks, clearance: distances_to(changes) }
+  InkMap { width, height: picture.height, cells, clearance: distances_to(changes) }
 }
 
 // Forbids any cut through the part of a rectangle that's in the picture.
@@ -154,40 +154,40 @@ pub fn InkMap.protect(edit self, rect: Rect) {
   for y in rect.y..min(rect.y + rect.height, @height) {
     invariant every row in 0..@height {
       every x in 0..@width {
-        @marks[row * @width + x]
+        @cells[row * @width + x]
           == if row < y {
-            protected_mark((old @marks)[row * @width + x], rect, x, row)
+            protected_cell((old @cells)[row * @width + x], rect, x, row)
           } else {
-            (old @marks)[row * @width + x]
+            (old @cells)[row * @width + x]
           }
       }
     }
 
-    for edit mark in @marks[y * @width + rect.x..y * @width + right] { mark |= is_protected }
-    if y > rect.y { @marks[y * @width + rect.x] |= is_tied }
+    for edit cell in @cells[y * @width + rect.x..y * @width + right] { cell |= is_protected }
+    if y > rect.y { @cells[y * @width + rect.x] |= is_tied }
   }
 
   prove every x: Int, y: Int {
-    before = mark_at(old @marks, @width, @height, x, y)
+    before = cell_at(old @cells, @width, @height, x, y)
     is_inside = 0 <= x < @width and 0 <= y < @height
-    mark_at(@marks, @width, @height, x, y)
-      == if is_inside { protected_mark(before, rect, x, y) } else { 0 }
+    cell_at(@cells, @width, @height, x, y)
+      == if is_inside { protected_cell(before, rect, x, y) } else { 0 }
   }
 }
 
-spec fn protected_mark(mark: u8, rect: Rect, x: Int, y: Int) -> u8 {
+spec fn protected_cell(cell: u8, rect: Rect, x: Int, y: Int) -> u8 {
   opaque
   spec is_inside = rect.x <= x < rect.x + rect.width and rect.y <= y < rect.y + rect.height
-  claim (result & is_ink) == (mark & is_ink)
-  claim (result & is_backdrop) == (mark & is_backdrop)
-  claim (result & joins_above) == (mark & joins_above)
-  claim (result & is_outline) == (mark & is_outline)
-  claim ((result & is_protected) != 0) == (is_inside or (mark & is_protected) != 0)
+  claim (result & is_ink) == (cell & is_ink)
+  claim (result & is_backdrop) == (cell & is_backdrop)
+  claim (result & joins_above) == (cell & joins_above)
+  claim (result & is_outline) == (cell & is_outline)
+  claim ((result & is_protected) != 0) == (is_inside or (cell & is_protected) != 0)
   claim ((result & is_tied) != 0)
-    == ((is_inside and x == rect.x and y > rect.y) or (mark & is_tied) != 0)
+    == ((is_inside and x == rect.x and y > rect.y) or (cell & is_tied) != 0)
 
-  if not (rect.x <= x < rect.x + rect.width and rect.y <= y < rect.y + rect.height) { return mark }
-  if x == rect.x and y > rect.y { mark | is_protected | is_tied } else { mark | is_protected }
+  if not (rect.x <= x < rect.x + rect.width and rect.y <= y < rect.y + rect.height) { return cell }
+  if x == rect.x and y > rect.y { cell | is_protected | is_tied } else { cell | is_protected }
 }
 
 // Makes backdrop of all the ink that another map, of just the picture's detail, doesn't have.
@@ -204,49 +204,49 @@ pub fn InkMap.set_aside_backdrop(edit self, detail: InkMap) {
 
   claim never panics
 
-  mark_backdrop(detail.marks, edit @marks)
-  @has_backdrop = true
+  flag_backdrop(detail.cells, edit @cells)
+  @is_backdrop_set_aside = true
   prove every x: Int, y: Int {
-    before = mark_at(old @marks, @width, @height, x, y)
+    before = cell_at(old @cells, @width, @height, x, y)
     is_set_aside(
-      mark_at(@marks, @width, @height, x, y),
+      cell_at(@cells, @width, @height, x, y),
       before,
-      mark_at(detail.marks, @width, @height, x, y),
+      cell_at(detail.cells, @width, @height, x, y),
     )
   }
 
   prove every x: Int, y: Int { @is_detail(x, y) == detail.is_detail(x, y) }
 }
 
-// Whether a mark keeps just the detail and the joins that another has too.
-spec fn is_set_aside(mark: u8, before: u8, detail: u8) -> Bool {
+// Whether a cell keeps just the detail and the joins that another has too.
+spec fn is_set_aside(cell: u8, before: u8, detail: u8) -> Bool {
   joins = (before & joins_above) != 0 and (detail & joins_above) != 0
-  ((mark & is_ink) != 0) == ((before & is_ink) != 0)
-    and ((mark & is_tied) != 0) == ((before & is_tied) != 0)
-    and ((mark & is_protected) != 0) == ((before & is_protected) != 0)
-    and ((mark & joins_above) != 0) == joins
-    and ((mark & is_outline) != 0) == ((before & is_outline) != 0 and (detail & joins_above) != 0)
-    and ((mark & is_backdrop) != 0)
+  ((cell & is_ink) != 0) == ((before & is_ink) != 0)
+    and ((cell & is_tied) != 0) == ((before & is_tied) != 0)
+    and ((cell & is_protected) != 0) == ((before & is_protected) != 0)
+    and ((cell & joins_above) != 0) == joins
+    and ((cell & is_outline) != 0) == ((before & is_outline) != 0 and (detail & joins_above) != 0)
+    and ((cell & is_backdrop) != 0)
       == ((before & is_backdrop) != 0
         or ((before & is_ink) != 0 and ((detail & is_ink) == 0 or (detail & is_backdrop) != 0)))
 }
 
-simd fn mark_backdrop(detail: [u8], edit marks: [u8]) {
-  require marks.size == detail.size
-  claim every i, mark in marks { is_set_aside(mark, (old marks)[i], detail[i]) }
+simd fn flag_backdrop(detail: [u8], edit cells: [u8]) {
+  require cells.size == detail.size
+  claim every i, cell in cells { is_set_aside(cell, (old cells)[i], detail[i]) }
 
-  for i, detail_mark in detail { marks[i] = with_backdrop(marks[i], detail_mark) }
+  for i, detail_cell in detail { cells[i] = with_backdrop(cells[i], detail_cell) }
 }
 
-inline fn with_backdrop(mark: u8, detail_mark: u8) -> u8 {
-  claim is_set_aside(result, mark, detail_mark)
+inline fn with_backdrop(cell: u8, detail_cell: u8) -> u8 {
+  claim is_set_aside(result, cell, detail_cell)
 
-  kind = if is_detail(detail_mark) { 0 } else { (mark & is_ink) * is_backdrop }
-  joins = if (detail_mark & joins_above) != 0 { 0 } else { mark & (joins_above | is_outline) }
-  (mark ^ joins) | (joins * (joins_backdrop / joins_above)) | kind
+  kind = if is_detail(detail_cell) { 0 } else { (cell & is_ink) * is_backdrop }
+  joins = if (detail_cell & joins_above) != 0 { 0 } else { cell & (joins_above | is_outline) }
+  (cell ^ joins) | (joins * (joins_backdrop / joins_above)) | kind
 }
 
-inline fn is_detail(mark: u8) -> Bool { (mark & (is_ink | is_backdrop)) == is_ink }
+inline fn is_detail(cell: u8) -> Bool { (cell & (is_ink | is_backdrop)) == is_ink }
 
 // The least harm of a cut through a protected rectangle, which is more than any other cut can do.
 pub fn InkMap.forbidden(self) -> Int {
@@ -294,9 +294,9 @@ pub simd fn InkMap.harm(self, y: Int, left: Int, right: Int) -> Int {
 
   forbidden = @forbidden()
   var total = 0
-  for x, mark in @row(y)[left..right] {
-    prove harm_of(mark, forbidden) == @harm_at(left + x, y)
-    total = add_costs(total, harm_of(mark, forbidden))
+  for x, cell in @row(y)[left..right] {
+    prove harm_of(cell, forbidden) == @harm_at(left + x, y)
+    total = add_costs(total, harm_of(cell, forbidden))
   }
 
   total
@@ -316,9 +316,9 @@ simd fn InkMap.backdrop(self, y: Int, left: Int, right: Int) -> Int {
   claim result >= 0
   claim never panics except [add_costs]
 
-  if not @has_backdrop { return 0 }
+  if not @is_backdrop_set_aside { return 0 }
   var total = 0
-  for mark in @row(y)[left..right] { total = add_costs(total, backdrop_of(mark)) }
+  for cell in @row(y)[left..right] { total = add_costs(total, backdrop_of(cell)) }
   total
 }
 
@@ -327,7 +327,7 @@ pub simd fn InkMap.crosses(self, counted: Counted, y: Int) -> Bool {
   require 0 <= y < @height
 
   joins = if counted is :detail { joins_above } else { joins_above | joins_backdrop }
-  @row(y).any(mark => (mark & joins) != 0)
+  @row(y).any(cell => (cell & joins) != 0)
 }
 
 // Whether a row has any ink that counts.
@@ -338,7 +338,7 @@ pub simd fn InkMap.row_has(self, counted: Counted, y: Int) -> Bool {
   }
 
   bits = if counted is :detail { is_ink | is_backdrop } else { is_ink }
-  @row(y).any(mark => (mark & bits) == is_ink)
+  @row(y).any(cell => (cell & bits) == is_ink)
 }
 
 // A row's unbroken line of ink that's at least half as wide as the picture, if it has one. Any such
@@ -346,7 +346,7 @@ pub simd fn InkMap.row_has(self, counted: Counted, y: Int) -> Bool {
 pub simd fn InkMap.span(self, y: Int) -> Extent? {
   require 0 <= y < @height
 
-  (left, right) = line_through(@row(y), @width / 2, mark => (mark & is_ink) != 0)
+  (left, right) = line_through(@row(y), @width / 2, cell => (cell & is_ink) != 0)
   if 2 * (right - left) >= @width { Extent { left, right } } else { none }
 }
 
@@ -356,10 +356,10 @@ pub fn InkMap.stretches(self, y: Int) -> List<Extent> {
   claim every stretch in result { 0 <= stretch.left < stretch.right <= @width }
   claim never panics
 
-  marks = @row(y)
+  cells = @row(y)
   var found = List<Extent>(), left = 0
-  for x in 0..marks.size + 1 {
-    if x < marks.size and (marks[x] & is_ink) != 0 { continue }
+  for x in 0..cells.size + 1 {
+    if x < cells.size and (cells[x] & is_ink) != 0 { continue }
     if left < x { found.push(Extent { left, right: x }) }
     left = x + 1
   }
@@ -377,11 +377,11 @@ pub fn InkMap.total_harms(self, y: Int, edit totals: List<Int>) {
   forbidden = @forbidden()
   totals.grow_to(@width + 1, 0)
   var total = 0
-  for x, mark in @row(y) {
+  for x, cell in @row(y) {
     invariant totals.size == @width + 1 and total == @harm_along(y, 0, x)
 
-    prove harm_of(mark, forbidden) == @harm_at(x, y)
-    total = add_costs(total, harm_of(mark, forbidden))
+    prove harm_of(cell, forbidden) == @harm_at(x, y)
+    total = add_costs(total, harm_of(cell, forbidden))
     totals[x + 1] = total
   }
 }
@@ -390,20 +390,20 @@ pub spec fn InkMap.are_totals(self, y: Int, totals: [Int]) -> Bool {
   totals.size == @width + 1 and every x, total in totals { total == @harm_along(y, 0, x) }
 }
 
-// Does the same for the backdrop that's crossed, but leaves no totals if there's no backdrop.
+// Does the same for the backdrop that's crossed, but leaves no totals unless it's set aside.
 pub fn InkMap.total_backdrops(self, y: Int, edit totals: List<Int>) {
   require 0 <= y < @height
   require totals.is_empty() or (totals.size == @width + 1 and totals[0] == 0)
   claim @are_backdrop_totals(totals)
   claim never panics except [add_costs]
 
-  if not @has_backdrop { return totals.clear() }
+  if not @is_backdrop_set_aside { return totals.clear() }
   totals.grow_to(@width + 1, 0)
   var total = 0
-  for x, mark in @row(y) {
+  for x, cell in @row(y) {
     invariant totals.size == @width + 1 and totals[0] == 0 and total == totals[x]
 
-    total = add_costs(total, backdrop_of(mark))
+    total = add_costs(total, backdrop_of(cell))
     totals[x + 1] = total
   }
 }
@@ -415,41 +415,41 @@ pub spec fn InkMap.are_backdrop_totals(self, totals: [Int]) -> Bool {
     })
 }
 
-inline fn harm_of(mark: u8, forbidden: Int) -> Int {
-  ink_harm = Int((mark & joins_above) != 0) + Int((mark & is_outline) != 0) * outline_harm
-  if (mark & is_tied) != 0 { forbidden } else { ink_harm }
+inline fn harm_of(cell: u8, forbidden: Int) -> Int {
+  ink_harm = Int((cell & joins_above) != 0) + Int((cell & is_outline) != 0) * outline_harm
+  if (cell & is_tied) != 0 { forbidden } else { ink_harm }
 }
 
-inline fn backdrop_of(mark: u8) -> Int {
-  Int((mark & joins_backdrop) != 0) + Int((mark & is_backdrop_outline) != 0) * outline_harm
+inline fn backdrop_of(cell: u8) -> Int {
+  Int((cell & joins_backdrop) != 0) + Int((cell & is_backdrop_outline) != 0) * outline_harm
 }
 
-// The marks of a row's pixels.
+// The cells of a row's pixels.
 pub fn InkMap.row(self, y: Int) -> [u8] {
   require 0 <= y < @height
   claim result.size == @width
-  claim every x, mark in result { mark == mark_at(@marks, @width, @height, x, y) }
-  claim every x, mark in result { is_occupied(mark) != @is_free(x, y) }
+  claim every x, cell in result { cell == cell_at(@cells, @width, @height, x, y) }
+  claim every x, cell in result { is_occupied(cell) != @is_free(x, y) }
   claim never panics
 
-  @marks[y * @width..(y + 1) * @width]
+  @cells[y * @width..(y + 1) * @width]
 }
 
-pub inline fn is_occupied(mark: u8) -> Bool { (mark & (is_ink | is_protected)) != 0 }
+pub inline fn is_occupied(cell: u8) -> Bool { (cell & (is_ink | is_protected)) != 0 }
 
-simd fn mark_ink(pixels: [u8], background: u8, tolerance: u8, edit marks: [u8]) {
-  require marks.size == pixels.size
-  claim every x, pixel in pixels { marks[x] == u8((Int(pixel) - background).abs() > tolerance) }
+simd fn flag_ink(pixels: [u8], background: u8, tolerance: u8, edit cells: [u8]) {
+  require cells.size == pixels.size
+  claim every x, pixel in pixels { cells[x] == u8((Int(pixel) - background).abs() > tolerance) }
 
   for x, pixel in pixels {
-    marks[x] = if differs(pixel, background, tolerance) { is_ink } else { 0 }
+    cells[x] = if differs(pixel, background, tolerance) { is_ink } else { 0 }
   }
 }
 
-simd fn mark_joins(pixels: [u8], tolerance: u8, above: [u8], edit marks: [u8]) {
-  require above.size == pixels.size, marks.size == pixels.size
-  proved require every mark in marks { mark <= is_ink }
-  claim every x in 0..marks.size { is_joined(marks[x], (old marks)[x], above, x) }
+simd fn flag_joins(pixels: [u8], tolerance: u8, above: [u8], edit cells: [u8]) {
+  require above.size == pixels.size, cells.size == pixels.size
+  proved require every cell in cells { cell <= is_ink }
+  claim every x in 0..cells.size { is_joined(cells[x], (old cells)[x], above, x) }
   claim never panics
 
   last = pixels.size - 1
@@ -457,30 +457,30 @@ simd fn mark_joins(pixels: [u8], tolerance: u8, above: [u8], edit marks: [u8]) {
 
   // The two ends are done apart, so that the loop between them can be vectorized.
   for x in [0, last] {
-    marks[x] = joined(marks[x], pixels, tolerance, above, max(x - 1, 0), x, min(x + 1, last))
+    cells[x] = joined(cells[x], pixels, tolerance, above, max(x - 1, 0), x, min(x + 1, last))
   }
 
   for x in 1..last {
-    invariant every i in 0..marks.size {
+    invariant every i in 0..cells.size {
       if i < x or i == last {
-        is_joined(marks[i], (old marks)[i], above, i)
+        is_joined(cells[i], (old cells)[i], above, i)
       } else {
-        marks[i] == (old marks)[i]
+        cells[i] == (old cells)[i]
       }
     }
 
-    marks[x] = joined(marks[x], pixels, tolerance, above, x - 1, x, x + 1)
+    cells[x] = joined(cells[x], pixels, tolerance, above, x - 1, x, x + 1)
   }
 }
 
-spec fn is_joined(mark: u8, before: u8, above: [u8], x: Int) -> Bool {
+spec fn is_joined(cell: u8, before: u8, above: [u8], x: Int) -> Bool {
   touches = any near in max(x - 1, 0)..min(x + 2, above.size) { (above[near] & is_ink) != 0 }
-  if before == 1 and touches { mark == 3 or mark == 7 } else { mark == before }
+  if before == 1 and touches { cell == 3 or cell == 7 } else { cell == before }
 }
 
-// The mark of the pixel at x, whose neighbors are at left and right, with its joins added.
+// The cell of the pixel at x, whose neighbors are at left and right, with its joins added.
 inline fn joined(
-  mark: u8,
+  cell: u8,
   pixels: [u8],
   tolerance: u8,
   above: [u8],
@@ -488,11 +488,11 @@ inline fn joined(
   x: Int,
   right: Int,
 ) -> u8 {
-  touches = (mark & (above[left] | above[x] | above[right]) & is_ink) != 0
+  touches = (cell & (above[left] | above[x] | above[right]) & is_ink) != 0
   stands_out =
     differs(pixels[x], pixels[left], tolerance) | differs(pixels[x], pixels[right], tolerance)
   joins = if stands_out { joins_above | is_outline } else { joins_above }
-  if touches { mark | joins } else { mark }
+  if touches { cell | joins } else { cell }
 }
 
 // Whether any ink begins, ends or changes its shade between two rows.

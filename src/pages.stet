@@ -20,7 +20,7 @@ pub type RegionKind =
 pub data Seam {
   rows: List<Size>,          // For each x, the first row that belongs to the later page.
   overlap_rows: List<Size>,  // For each x, the first row that the later page shows.
-  crosses_ink: Bool,
+  crosses_detail: Bool,
   header: Rect? = none,  // What the later page repeats at its very top.
   gap: Size = 0,         // The empty rows below that, if there's a header.
   end: Int,              // The earlier page's height reaches down to this row.
@@ -135,7 +135,7 @@ spec fn Page.is_clear_of_header(self, seam: Seam) -> Bool {
 }
 
 spec fn Page.begins_at(self, seam: Seam) -> Bool {
-  @starts_in_ink == seam.crosses_ink
+  @starts_in_ink == seam.crosses_detail
     and @has_only_header(seam.header)
     and @is_clear_of_header(seam)
     and every x: Int, y: Int {
@@ -185,12 +185,16 @@ pub fn lay_out(width: Size, height: Size, seams: [Seam]) -> List<Page> {
 }
 
 spec fn Seam.is_edge(self, row: Int) -> Bool {
-  @origin == row and @end == row and @header is none and not @crosses_ink and @overlap_rows == @rows
+  @origin == row
+    and @end == row
+    and @header is none
+    and not @crosses_detail
+    and @overlap_rows == @rows
 }
 
 fn edge(width: Size, row: Size) -> Seam {
   rows = List.filled(width, row)
-  Seam { rows, overlap_rows: rows, crosses_ink: false, end: row, origin: row }
+  Seam { rows, overlap_rows: rows, crosses_detail: false, end: row, origin: row }
 }
 
 fn page_between(upper: Seam, lower: Seam) -> Page {
@@ -220,7 +224,7 @@ fn page_between(upper: Seam, lower: Seam) -> Page {
   Page {
     height: lower.end - upper.origin,
     regions: headers + overlaps + body,
-    starts_in_ink: upper.crosses_ink,
+    starts_in_ink: upper.crosses_detail,
   }
 }
 

@@ -3,7 +3,7 @@ fn body(x: Size, y: Size, width: Size, height: Size, page_y: Int) -> Region {
 }
 
 fn clean_seam(rows: [Size], end: Int, origin: Int) -> Seam {
-  Seam { rows, overlap_rows: rows, crosses_ink: false, end, origin }
+  Seam { rows, overlap_rows: rows, crosses_detail: false, end, origin }
 }
 
 test "a straight seam leaves one region on each page" {

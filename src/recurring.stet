@@ -20,17 +20,17 @@ const section_ratio = 4
 pub fn recurring_header(
   picture: Picture,
   detail: Picture,
-  is_blank: [Bool],
+  lacks_detail: [Bool],
   paper: u8,
   tolerance: u8,
 ) -> List<Header> {
-  proved require is_blank.size == picture.height and detail.height == picture.height
+  proved require lacks_detail.size == picture.height and detail.height == picture.height
   claim every header in result { header.top < header.bottom <= picture.height }
   claim never panics
 
   // This goes by the width, and not by a page as for tight cuts, since find_headers has no pages.
   tallest_mark = picture.width.ceil_div(100)
-  lines = lines_of(runs_between_blank_rows(is_blank), tallest_mark)
+  lines = lines_of(runs_between_blank_rows(lacks_detail), tallest_mark)
   var occurrences = Map<[u8], List<Int>>()
   for index, line in lines {
     invariant every _, starts in occurrences { are_starts(starts, index) }

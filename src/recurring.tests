@@ -35,9 +35,9 @@ test found_in {
 
 // The height of each line, given the rows of run, blank, run, blank and so on.
 fn line_heights(rows: [Size], tallest_mark: Size) -> List<Int> {
-  var is_blank = List<Bool>()
-  for index, count in rows { is_blank.grow_by(count, index % 2 == 1) }
-  lines_of(runs_between_blank_rows(is_blank), tallest_mark).map(line => line.height())
+  var lacks_detail = List<Bool>()
+  for index, count in rows { lacks_detail.grow_by(count, index % 2 == 1) }
+  lines_of(runs_between_blank_rows(lacks_detail), tallest_mark).map(line => line.height())
 }
 
 test line_heights {

@@ -34,7 +34,7 @@ pub fn ruled_cuts(
 
   claim never panics except [add_costs]
 
-  if not ink.has_backdrop { return [] }
+  if not ink.is_backdrop_set_aside { return [] }
 
   small_size = small_size_of(page_height)
   is_spanned = List.filled_by(ink.height, y => ink.span(y) is not none)

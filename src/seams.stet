@@ -25,12 +25,12 @@ pub spec fn is_overlap(
   from: Int,
   x: Int,
   row: Int,
-  crosses_ink: Bool,
+  crosses_detail: Bool,
   ink: InkMap,
   overlap: Int,
   rule: Int,
 ) -> Bool {
-  (from == max(row - overlap, 0) and crosses_ink)
+  (from == max(row - overlap, 0) and crosses_detail)
     or (from == row - rule and not ink.is_crossed(x, row))
 }
 
@@ -39,9 +39,9 @@ pub spec fn is_seam_of(seam: Seam, cut: Cut, ink: InkMap, overlap: Int, min_gutt
     and seam.overlap_rows.size == ink.width
     and follows(seam.rows, cut, ink, min_gutter)
     and (every x, row in seam.rows {
-      is_overlap(seam.overlap_rows[x], x, row, seam.crosses_ink, ink, overlap, cut.lead.rule)
+      is_overlap(seam.overlap_rows[x], x, row, seam.crosses_detail, ink, overlap, cut.lead.rule)
     })
-    and seam.crosses_ink == (any x in 0..ink.width { ink.is_crossed(x, seam.rows[x]) })
+    and seam.crosses_detail == (any x in 0..ink.width { ink.is_crossed(x, seam.rows[x]) })
     and seam.end == cut.bottom
     and seam.origin == cut.top - (cut.lead.header + seam.gap + cut.lead.overlap + cut.lead.rule)
 }
@@ -62,20 +62,20 @@ pub fn seam_of(
 
   rule = cut.lead.rule
   treads = treads_of(cut, ink, min_gutter)
-  var rows = List<Size>(), overlap_rows = List<Size>(), crosses_ink = false
+  var rows = List<Size>(), overlap_rows = List<Size>(), crosses_detail = false
   for index, tread in treads {
     invariant rows.size == (if index == 0 { 0 } else { treads[index - 1].right })
       and overlap_rows.size == rows.size
     invariant every x, row in rows {
-      is_overlap(overlap_rows[x], x, row, crosses_ink, ink, overlap, rule)
+      is_overlap(overlap_rows[x], x, row, crosses_detail, ink, overlap, rule)
     }
 
-    invariant crosses_ink == any x in 0..rows.size { ink.is_crossed(x, rows[x]) }
+    invariant crosses_detail == any x in 0..rows.size { ink.is_crossed(x, rows[x]) }
 
     rows.grow_to(tread.right, tread.row)
     overlap_rows.grow_to(tread.right, tread.row - rule)
     if ink.harm(tread.row, tread.left, tread.right) == 0 { continue }
-    crosses_ink = true
+    crosses_detail = true
 
     // Only the columns whose detail is crossed are repeated, or the rest would show slices of
     // lines.
@@ -86,7 +86,7 @@ pub fn seam_of(
 
       invariant overlap_rows.size == rows.size
       invariant every x, row in rows {
-        is_overlap(overlap_rows[x], x, row, crosses_ink, ink, overlap, rule)
+        is_overlap(overlap_rows[x], x, row, crosses_detail, ink, overlap, rule)
           or (x >= max(done, tread.left) and overlap_rows[x] == row)
       }
 
@@ -101,7 +101,7 @@ pub fn seam_of(
   Seam {
     rows,
     overlap_rows,
-    crosses_ink,
+    crosses_detail,
     header,
     gap: kept_gap,
     end: cut.bottom,

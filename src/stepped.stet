@@ -23,7 +23,7 @@ data Lane {
   best: Crossing,  // That of its best row so far.
 }
 
-// Running totals of what's crossed along a row. There are no backdrops if the picture has none.
+// Running totals of what's crossed along a row. There are no backdrops unless it's set aside.
 data Totals { harms: List<Int> = [], backdrops: List<Int> = [] }
 
 // The totals of each of the last few rows that were added. Row y is in slot y % slots.size.
@@ -128,14 +128,14 @@ fn favor_each_end(
   favors_top and favors_bottom
 }
 
-simd fn limit_reach(marks: [u8], limit: Int, edit reach: [Int]) {
-  require marks.size == reach.size
-  claim every x, mark in marks {
-    reach[x] == if is_occupied(mark) { limit } else { (old reach)[x] }
+simd fn limit_reach(cells: [u8], limit: Int, edit reach: [Int]) {
+  require cells.size == reach.size
+  claim every x, cell in cells {
+    reach[x] == if is_occupied(cell) { limit } else { (old reach)[x] }
   }
 
-  for x, mark in marks {
-    reach[x] = if is_occupied(mark) { limit } else { reach[x] }
+  for x, cell in cells {
+    reach[x] = if is_occupied(cell) { limit } else { reach[x] }
   }
 }
 

@@ -25,7 +25,11 @@ pub fn TightMap.new(ink: InkMap, straight: [Cut], page_height: Size) -> TightMap
   TightMap {
     small_size,
     all_ink: Layer.new(ink, :all_ink, straight, small_size),
-    detail: if ink.has_backdrop { Layer.new(ink, :detail, straight, small_size) } else { none },
+    detail: if ink.is_backdrop_set_aside {
+      Layer.new(ink, :detail, straight, small_size)
+    } else {
+      none
+    },
   }
 }
 

@@ -129,7 +129,7 @@ pub fn lined_job(edit rng: Rng) -> Job {
   while top < height {
     rows = [1 + rng.below(4), 3 + rng.below(10), 1 + rng.below(page)][rng.below(9) / 4]
 
-    // Two marks with no row between them don't touch if they're at different x's.
+    // Two specks with no row between them don't touch if they're at different x's.
     for x in [2 * rng.below(2), 5].first_items(1 + rng.below(2)) {
       start = top + if x == 5 { rng.below(2) * rng.below(6) } else { 0 }
       for y in start..min(start + rows, height) { inked[y * width + x] = true }
@@ -181,8 +181,8 @@ pub fn table_job(edit rng: Rng) -> Job {
     }
 
     if rng.below(text_rarity) == 0 {
-      mark = Rect { x: rng.below(width), y, width: 1 + rng.below(2), height: 1 + rng.below(4) }
-      patches.push((mark, u8(rng.below(3))))
+      speck = Rect { x: rng.below(width), y, width: 1 + rng.below(2), height: 1 + rng.below(4) }
+      patches.push((speck, u8(rng.below(3))))
     }
   }
 

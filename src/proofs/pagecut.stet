@@ -122,7 +122,9 @@ spec fn declares(job: Job, counted: Counted, seam: Seam) -> Bool {
     and seam.overlap_rows.size == seam.rows.size
     and every x: Int, y: Int, near_x: Int, near_y: Int {
       if severs(job, counted, seam, x, y, near_x, near_y) {
-        seam.crosses_ink and y == seam.rows[x] and seam.overlap_rows[x] == max(y - job.overlap, 0)
+        seam.crosses_detail
+          and y == seam.rows[x]
+          and seam.overlap_rows[x] == max(y - job.overlap, 0)
       }
     }
 }
@@ -175,7 +177,7 @@ proof fn pages_declare(job: Job, counted: Counted, chosen: [Seam], laid_out: [Pa
 spec fn declares_nothing_else(job: Job, seam: Seam) -> Bool {
   seam.rows.size == job.picture.width
     and seam.overlap_rows.size == seam.rows.size
-    and if seam.crosses_ink {
+    and if seam.crosses_detail {
       any x in 0..seam.rows.size {
         any near_x in x - 1..=x + 1 {
           severs(job, :detail, seam, x, seam.rows[x], near_x, seam.rows[x] - 1)
@@ -200,7 +202,7 @@ proof fn seam_declares_nothing_else(
   require counts(ink, job, :all_ink) or counts(ink, job, :detail)
   require is_candidate(cut, ink, header_map, job.overlap, min_gutter)
   require is_seam_of(seam, cut, ink, job.overlap, min_gutter)
-  claim if counts(ink, job, :detail) or not seam.crosses_ink { declares_nothing_else(job, seam) }
+  claim if counts(ink, job, :detail) or not seam.crosses_detail { declares_nothing_else(job, seam) }
 
   // The seam is level where detail touches across it, since neither pixel is in a gutter.
   prove every x, row in seam.rows {
@@ -289,7 +291,8 @@ spec fn is_sound(job: Job, seam: Seam) -> Bool {
 // What depends on that.
 spec fn is_as_counted(job: Job, seam: Seam, ink: InkMap) -> Bool {
   (declares(job, :all_ink, seam) or not counts(ink, job, :all_ink))
-    and (declares_nothing_else(job, seam) or (seam.crosses_ink and not counts(ink, job, :detail)))
+    and (declares_nothing_else(job, seam)
+      or (seam.crosses_detail and not counts(ink, job, :detail)))
 }
 
 // The straight candidates at these rows.
