@@ -3,7 +3,7 @@
 pub module
 
 import ./src/backdrop { without_backdrop }
-import ./src/background
+import ./src/background { blank_rows, estimate }
 import ./src/candidates { has_plain_cuts, is_candidate, is_plain_at, lead_after }
 import ./src/columns { Band }
 import ./src/costs { add_costs }
@@ -48,7 +48,7 @@ pub data Options {
   header_gap: Size = 0,
   // Whether cuts favor the places just above what find_headers finds. That alone repeats nothing.
   seek_headers: Bool = true,
-  // The paper's brightness, which is estimated if it isn't given.
+  // The brightness of the picture's paper, which is estimated if it isn't given.
   background: u8? = none,
   // How far a pixel's brightness may be from the background's without being ink.
   tolerance: u8 = default_tolerance,
@@ -88,7 +88,7 @@ SplitError is Shown {
 pub fn estimate_background(picture: Picture, tolerance: u8 = default_tolerance) -> u8 {
   claim never panics
 
-  background.estimate_background(picture, tolerance)
+  estimate(picture, tolerance)
 }
 
 // Finds a header that recurs pixel for pixel, with blank rows above and below it, and returns each
@@ -101,10 +101,10 @@ pub fn find_headers(picture: Picture, options: Options = Options {}) -> List<Hea
   claim terminates
 
   if picture.pixels.is_empty() { return [] }
-  paper = paper_of(picture, options)
-  detail = if options.seek_backdrop { detail_of(picture, paper, options) } else { picture }
-  lacks_detail = background.blank_rows(detail, paper, options.tolerance)
-  recurring_header(picture, detail, lacks_detail, paper, options.tolerance)
+  background = background_of(picture, options)
+  detail = if options.seek_backdrop { detail_of(picture, background, options) } else { picture }
+  lacks_detail = blank_rows(detail, background, options.tolerance)
+  recurring_header(picture, detail, lacks_detail, background, options.tolerance)
 }
 
 // Divides a picture into pages. Each page takes the next of the heights, and the last of those is
@@ -115,7 +115,7 @@ pub fn split(picture: Picture, heights: [PageHeight], options: Options = Options
     picture,
     heights,
     options,
-    paper: paper_of(picture, options),
+    background: background_of(picture, options),
     overlap: overlap_of(picture, heights, options),
   }
 
@@ -192,9 +192,9 @@ pub fn split(picture: Picture, heights: [PageHeight], options: Options = Options
   if picture.pixels.is_empty() { return [] }
   if picture.height <= heights[0].max { return lay_out(picture.width, picture.height, []) }
 
-  paper = paper_of(picture, options)
+  background = background_of(picture, options)
   overlap = overlap_of(picture, heights, options)
-  chosen = find_seams(picture, heights, options, paper, overlap)
+  chosen = find_seams(picture, heights, options, background, overlap)
   laid_out = lay_out(picture.width, picture.height, chosen)
   proof pages_declare(job, :all_ink, chosen, laid_out)
   proof pages_declare(job, :detail, chosen, laid_out)
@@ -202,7 +202,8 @@ pub fn split(picture: Picture, heights: [PageHeight], options: Options = Options
   laid_out
 }
 
-// Draws one of a picture's pages. Whatever its regions don't cover has the paper's brightness.
+// Draws one of a picture's pages on a blank sheet. `paper` is that sheet's brightness, which shows
+// wherever the regions don't cover it. It needn't be the picture's background.
 pub fn render(picture: Picture, page: Page, paper: u8) -> Picture {
   var pixels = List.filled(picture.width * page.height, paper)
   for region in page.regions {
@@ -221,10 +222,10 @@ fn find_seams(
   picture: Picture,
   heights: [PageHeight],
   options: Options,
-  paper: u8,
+  background: u8,
   overlap: Size,
 ) -> List<Seam> {
-  spec job = Job { picture, heights, options, paper, overlap }
+  spec job = Job { picture, heights, options, background, overlap }
 
   proved require job.has_valid_arguments()
   proved require not picture.pixels.is_empty()
@@ -263,15 +264,15 @@ fn find_seams(
   min_gutter = min_gutter_of(picture, options)
   max_step = max_step_of(picture, heights, options)
 
-  var ink = map_ink(picture, paper, options, proof_only(job))
-  detail = if options.seek_backdrop { detail_of(picture, paper, options) } else { picture }
+  var ink = map_ink(picture, background, options, proof_only(job))
+  detail = if options.seek_backdrop { detail_of(picture, background, options) } else { picture }
   prove every x: Int, y: Int {
-    detail.has_ink(paper, options.tolerance, x, y) == job.has(:detail, x, y)
+    detail.has_ink(background, options.tolerance, x, y) == job.has(:detail, x, y)
   }
 
-  lacks_detail = background.blank_rows(detail, paper, options.tolerance)
+  lacks_detail = blank_rows(detail, background, options.tolerance)
   found = if options.seek_headers {
-    recurring_header(picture, detail, lacks_detail, paper, options.tolerance)
+    recurring_header(picture, detail, lacks_detail, background, options.tolerance)
   } else {
     []
   }
@@ -282,7 +283,7 @@ fn find_seams(
 
   // Blank bands come first. Where they'll do, all ink stays detail, so that none is crossed.
   if options.seek_backdrop and not blank_bands_divide(ink, header_map, heights, proof_only(job)) {
-    ink.set_aside_backdrop(InkMap.new(detail, paper, options.tolerance))
+    ink.set_aside_backdrop(InkMap.new(detail, background, options.tolerance))
   }
 
   choose_seams(
@@ -357,10 +358,10 @@ fn choose_seams(
   chosen
 }
 
-fn map_ink(picture: Picture, paper: u8, options: Options, job: ProofOnly<Job>) -> InkMap {
-  proved require job.picture == picture and job.paper == paper and job.options == options
+fn map_ink(picture: Picture, background: u8, options: Options, job: ProofOnly<Job>) -> InkMap {
+  proved require job.picture == picture and job.background == background and job.options == options
   proved require job.has_valid_arguments() and not picture.pixels.is_empty()
-  claim shows_ink(result, picture, paper, options.tolerance) and counts(result, job, :all_ink)
+  claim shows_ink(result, picture, background, options.tolerance) and counts(result, job, :all_ink)
   claim every rect: Rect {
     if job.protects(rect) { guards(result, rect) }
   }
@@ -372,7 +373,7 @@ fn map_ink(picture: Picture, paper: u8, options: Options, job: ProofOnly<Job>) -
   claim never panics
 
   rects = options.protected + options.headers.map(header => header.rect(picture.width))
-  var ink = InkMap.new(picture, paper, options.tolerance)
+  var ink = InkMap.new(picture, background, options.tolerance)
   for rect in rects {
     invariant every x: Int, y: Int {
       if ink.is_barred(x, y) { job.crosses_protected(y) }
@@ -451,7 +452,7 @@ fn seams_of(
   chosen
 }
 
-fn paper_of(picture: Picture, options: Options) -> u8 {
+fn background_of(picture: Picture, options: Options) -> u8 {
   claim if options.background is some(given) { result == given }
   claim never panics
   claim terminates
@@ -459,8 +460,12 @@ fn paper_of(picture: Picture, options: Options) -> u8 {
   options.background else estimate_background(picture, options.tolerance)
 }
 
-fn detail_of(picture: Picture, paper: u8, options: Options) -> Picture {
-  without_backdrop(picture, paper, options.min_backdrop else max(picture.width.ceil_div(12), 2))
+fn detail_of(picture: Picture, background: u8, options: Options) -> Picture {
+  without_backdrop(
+    picture,
+    background,
+    options.min_backdrop else max(picture.width.ceil_div(12), 2),
+  )
 }
 
 fn overlap_of(picture: Picture, heights: [PageHeight], options: Options) -> Size {

@@ -470,17 +470,20 @@ test "a rule with a smoothed edge isn't taken for the header" {
 
 test "the header is found below any rule, however it's dashed or smoothed" (seed: u64) {
   var rng = random.new(seed)
-  paper = rng.below(256)
-  ink = (paper + 17 + rng.below(223)) % 256
+  background = rng.below(256)
+  ink = (background + 17 + rng.below(223)) % 256
 
   // A renderer shades each pixel by how much of it is covered, here in tenths across and down.
   across = List.filled_by(8, _ => rng.below(11))
   down = List.filled_by(1 + rng.below(4), _ => rng.below(11))
-  rule = down.flat_map(tall => across.map(wide => u8(paper + (ink - paper) * tall * wide / 100)))
-  gap = List.filled(8, u8(paper))
-  text = two_sections().pixels.map(pixel => u8(if pixel == 0 { ink } else { paper }))
+  rule = down.flat_map(
+    tall => across.map(wide => u8(background + (ink - background) * tall * wide / 100))
+  )
+  gap = List.filled(8, u8(background))
+  text = two_sections().pixels.map(pixel => u8(if pixel == 0 { ink } else { background }))
   pixels = rule + gap + text[..17 * 8] + rule + gap + text[17 * 8..]
-  found = find_headers(Picture.new(8, pixels.size / 8, pixels), Options { background: u8(paper) })
+  found =
+    find_headers(Picture.new(8, pixels.size / 8, pixels), Options { background: u8(background) })
   expect found.map(header => header.top) == [down.size + 1, 2 * down.size + 19]
 }
 

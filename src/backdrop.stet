@@ -3,44 +3,44 @@ import ./pictures { Picture }
 
 part proofs/backdrop
 
-// Paints the paper's brightness over each horizontal or vertical line of at least `length` equal
+// Paints the background over each horizontal or vertical line of at least `length` equal
 // pixels. The ink that's left is the detail.
-pub fn without_backdrop(picture: Picture, paper: u8, length: Size) -> Picture {
+pub fn without_backdrop(picture: Picture, background: u8, length: Size) -> Picture {
   require length >= 1
   claim result.width == picture.width and result.height == picture.height
   claim every y in 0..picture.height {
     every x in 0..picture.width {
       is_erased = picture.is_in_line_across(x, y, length) or picture.is_in_line_down(x, y, length)
-      result.level(x, y) == if is_erased { Int(paper) } else { picture.level(x, y) }
+      result.level(x, y) == if is_erased { Int(background) } else { picture.level(x, y) }
     }
   }
 
   claim never panics
 
   width = picture.width
-  var pixels = without_lines_down(picture, paper, length)
+  var pixels = without_lines_down(picture, background, length)
   for y in 0..picture.height {
     invariant pixels.size == picture.pixels.size and every row in 0..picture.height {
       every x in 0..width {
         is_erased = (row < y and picture.is_in_line_across(x, row, length))
           or picture.is_in_line_down(x, row, length)
-        pixels[row * width + x] == erased_if(is_erased, picture, x, row, paper)
+        pixels[row * width + x] == erased_if(is_erased, picture, x, row, background)
       }
     }
 
     proof row_has_the_lines(picture, y, length)
-    erase_across(picture.row(y), length, paper, edit pixels[y * width..(y + 1) * width])
+    erase_across(picture.row(y), length, background, edit pixels[y * width..(y + 1) * width])
   }
 
   Picture.new(width, picture.height, pixels) catch _ { panic("the size hasn't changed") }
 }
 
-fn without_lines_down(picture: Picture, paper: u8, length: Size) -> List<u8> {
+fn without_lines_down(picture: Picture, background: u8, length: Size) -> List<u8> {
   require length >= 1
   claim result.size == picture.pixels.size and every y in 0..picture.height {
     every x in 0..picture.width {
       result[y * picture.width + x]
-        == erased_if(picture.is_in_line_down(x, y, length), picture, x, y, paper)
+        == erased_if(picture.is_in_line_down(x, y, length), picture, x, y, background)
     }
   }
 
@@ -55,13 +55,13 @@ fn without_lines_down(picture: Picture, paper: u8, length: Size) -> List<u8> {
     invariant pixels.size == picture.pixels.size and every row in 0..height {
       every x in 0..width {
         pixels[row * width + x]
-          == erased_if(row < y and ends_line(picture, x, row, length), picture, x, row, paper)
+          == erased_if(row < y and ends_line(picture, x, row, length), picture, x, row, background)
       }
     }
 
     above = picture.row(max(y - 1, 0))
     extend_runs(above, picture.row(y), edit runs)
-    erase_long_runs(runs, length, paper, edit pixels[y * width..(y + 1) * width])
+    erase_long_runs(runs, length, background, edit pixels[y * width..(y + 1) * width])
   }
 
   // So its first rows are erased on the way back up.
@@ -74,7 +74,7 @@ fn without_lines_down(picture: Picture, paper: u8, length: Size) -> List<u8> {
           ends_line(picture, x, row, length)
         }
 
-        pixels[row * width + x] == erased_if(is_erased, picture, x, row, paper)
+        pixels[row * width + x] == erased_if(is_erased, picture, x, row, background)
       }
     }
 
@@ -90,7 +90,7 @@ fn without_lines_down(picture: Picture, paper: u8, length: Size) -> List<u8> {
     erase_upward(
       picture.row(y - 1),
       picture.row(y),
-      paper,
+      background,
       edit pixels[start - width..start],
       pixels[start..start + width],
     )
@@ -111,36 +111,50 @@ simd fn extend_runs(above: [u8], row: [u8], edit runs: [Int]) {
   }
 }
 
-simd fn erase_long_runs(runs: [Int], length: Int, paper: u8, edit detail: [u8]) {
+simd fn erase_long_runs(runs: [Int], length: Int, background: u8, edit detail: [u8]) {
   require detail.size == runs.size
   claim every x, run in runs {
-    detail[x] == if run >= length { paper } else { (old detail)[x] }
+    detail[x] == if run >= length { background } else { (old detail)[x] }
   }
 
   for x, run in runs {
-    detail[x] = if run >= length { paper } else { detail[x] }
+    detail[x] = if run >= length { background } else { detail[x] }
   }
 }
 
 // Erases each pixel that's the same as an erased one just below it.
-simd fn erase_upward(row: [u8], below: [u8], paper: u8, edit detail: [u8], detail_below: [u8]) {
+simd fn erase_upward(
+  row: [u8],
+  below: [u8],
+  background: u8,
+  edit detail: [u8],
+  detail_below: [u8],
+) {
   require below.size == row.size, detail.size == row.size, detail_below.size == row.size
   claim every x, pixel in row {
     detail[x]
-      == if pixel == below[x] and detail_below[x] == paper { paper } else { (old detail)[x] }
+      == if pixel == below[x] and detail_below[x] == background {
+        background
+      } else {
+        (old detail)[x]
+      }
   }
 
   for x, pixel in row {
-    detail[x] = if (pixel == below[x]) & (detail_below[x] == paper) { paper } else { detail[x] }
+    detail[x] = if (pixel == below[x]) & (detail_below[x] == background) {
+      background
+    } else {
+      detail[x]
+    }
   }
 }
 
 // A line that begins in the next `length` pixels has to include the last of them. So only that
 // one's line is measured, and most of a row of text is never looked at.
-simd fn erase_across(row: [u8], length: Size, paper: u8, edit detail: [u8]) {
+simd fn erase_across(row: [u8], length: Size, background: u8, edit detail: [u8]) {
   require length >= 1, detail.size == row.size
   claim every x in 0..row.size {
-    detail[x] == if is_in_line(row, x, length) { paper } else { (old detail)[x] }
+    detail[x] == if is_in_line(row, x, length) { background } else { (old detail)[x] }
   }
 
   claim never panics
@@ -150,14 +164,15 @@ simd fn erase_across(row: [u8], length: Size, paper: u8, edit detail: [u8]) {
     invariant 0 <= start <= row.size
       and (start == 0 or start == row.size or row[start - 1] != row[start])
     invariant every x in 0..row.size {
-      detail[x] == if x < start and is_in_line(row, x, length) { paper } else { (old detail)[x] }
+      detail[x]
+        == if x < start and is_in_line(row, x, length) { background } else { (old detail)[x] }
     }
 
     decreases row.size - start
 
     (left, right) = line_through(row, start + length - 1, pixel => pixel == row[start + length - 1])
     proof run_is_line(row, left, right, length)
-    if right - left >= length { detail[left..right].fill(paper) }
+    if right - left >= length { detail[left..right].fill(background) }
     start = right
   }
 }

@@ -37,10 +37,10 @@ test "the lines that are erased are those that a look at each pixel finds" (seed
   })
 
   picture = Picture.new(width, height, pixels)
-  (paper, length) = (u8(rng.below(4)), 2 + rng.below(12))
-  expect without_backdrop(picture, paper, length).pixels == List.filled_by(pixels.size, i => {
+  (background, length) = (u8(rng.below(4)), 2 + rng.below(12))
+  expect without_backdrop(picture, background, length).pixels == List.filled_by(pixels.size, i => {
     (x, y) = (i % width, i / width)
     is_erased = is_in_line(picture, x, y, 1, 0, length) or is_in_line(picture, x, y, 0, 1, length)
-    if is_erased { paper } else { pixels[i] }
+    if is_erased { background } else { pixels[i] }
   })
 }

@@ -1,4 +1,4 @@
-// Estimates the brightness of a picture's paper.
+// Estimates a picture's background, which is the brightness of its paper.
 import ./pictures { Picture, most_pixels }
 
 // How many pixels have each brightness.
@@ -19,7 +19,7 @@ pub inline fn differs(a: u8, b: u8, tolerance: u8) -> Bool { max(a, b) - min(a, 
 // The background is usually the commonest brightness. But cards, chat bubbles or a large figure can
 // cover more than the paper does, so a brightness that fills both side margins wins if it also runs
 // clear across the picture between two things.
-pub fn estimate_background(picture: Picture, tolerance: u8) -> u8 {
+pub fn estimate(picture: Picture, tolerance: u8) -> u8 {
   claim never panics
 
   if picture.pixels.is_empty() { return 255 }

@@ -87,15 +87,15 @@ pub spec fn InkMap.is_free(self, x: Int, y: Int) -> Bool {
 spec fn is_first_cell(
   cell: u8,
   picture: Picture,
-  paper: u8,
+  background: u8,
   tolerance: u8,
   x: Int,
   y: Int,
 ) -> Bool {
-  inked = picture.has_ink(paper, tolerance, x, y)
-  touches = picture.has_ink(paper, tolerance, x - 1, y - 1)
-    or picture.has_ink(paper, tolerance, x, y - 1)
-    or picture.has_ink(paper, tolerance, x + 1, y - 1)
+  inked = picture.has_ink(background, tolerance, x, y)
+  touches = picture.has_ink(background, tolerance, x - 1, y - 1)
+    or picture.has_ink(background, tolerance, x, y - 1)
+    or picture.has_ink(background, tolerance, x + 1, y - 1)
   if not inked { cell == 0 } else if not touches { cell == 1 } else { cell == 3 or cell == 7 }
 }
 

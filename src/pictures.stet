@@ -75,12 +75,15 @@ pub spec fn Picture.is_in_line_down(self, x: Int, y: Int, length: Int) -> Bool {
   }
 }
 
-// Whether a pixel is in the picture, and further than the tolerance from the paper's brightness.
-pub spec fn Picture.has_ink(self, paper: Int, tolerance: Int, x: Int, y: Int) -> Bool {
-  0 <= x < @width and 0 <= y < @height and (Int(@pixels[y * @width + x]) - paper).abs() > tolerance
+// Whether a pixel is in the picture, and further than the tolerance from the background.
+pub spec fn Picture.has_ink(self, background: Int, tolerance: Int, x: Int, y: Int) -> Bool {
+  0 <= x < @width
+    and 0 <= y < @height
+    and (Int(@pixels[y * @width + x]) - background).abs() > tolerance
 }
 
 // Whether each row has no ink.
-pub spec fn Picture.blank_rows(self, paper: Int, tolerance: Int) -> [Bool] {
-  range_list(0, @height).map(y => every x in 0..@width { not @has_ink(paper, tolerance, x, y) })
+pub spec fn Picture.blank_rows(self, background: Int, tolerance: Int) -> [Bool] {
+  range_list(0, @height)
+    .map(y => every x in 0..@width { not @has_ink(background, tolerance, x, y) })
 }

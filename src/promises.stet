@@ -1,17 +1,17 @@
 // The words that the claims of split use. They speak only of pixels, options and pages.
 part of pagecut
 
-// A call of split, with the paper's brightness and the overlap settled.
+// A call of split, with the background and the overlap settled.
 spec data Job {
   picture: Picture,
   heights: List<PageHeight>,
   options: Options,
-  paper: Int,
+  background: Int,
   overlap: Int,
 }
 
 spec fn Job.has_ink(self, x: Int, y: Int) -> Bool {
-  @picture.has_ink(@paper, @options.tolerance, x, y)
+  @picture.has_ink(@background, @options.tolerance, x, y)
 }
 
 spec fn Job.is_backdrop(self, x: Int, y: Int) -> Bool {
@@ -124,7 +124,7 @@ spec fn Job.has_valid_arguments(self) -> Bool {
 // Whether a straight cut above this row parts two counted pixels that touch. One that's in a blank
 // band, or at its edge, doesn't.
 spec fn Job.crosses(self, counted: Counted, y: Int) -> Bool {
-  spec is_blank = @picture.blank_rows(@paper, @options.tolerance)
+  spec is_blank = @picture.blank_rows(@background, @options.tolerance)
   claim if is_blank.get(y - 1) == true or is_blank.get(y) == true { not result }
 
   any x in 0..@picture.width {
@@ -175,7 +175,7 @@ spec fn Job.is_divided_at(self, rows: [Size]) -> Bool {
 
 spec fn Job.is_divided_cleanly_at(self, rows: [Size]) -> Bool {
   // A slip above could leave no rows that count. So this says in plain terms that some do.
-  spec is_blank = @picture.blank_rows(@paper, @options.tolerance)
+  spec is_blank = @picture.blank_rows(@background, @options.tolerance)
   spec is_plain =
     @heights.size == 1 and @options.protected.is_empty() and @options.headers.is_empty()
   spec are_in_bands = every row in rows { is_blank.get(row) == true and row > 0 }

@@ -21,7 +21,7 @@ pub fn recurring_header(
   picture: Picture,
   detail: Picture,
   lacks_detail: [Bool],
-  paper: u8,
+  background: u8,
   tolerance: u8,
 ) -> List<Header> {
   proved require lacks_detail.size == picture.height and detail.height == picture.height
@@ -39,7 +39,7 @@ pub fn recurring_header(
   }
 
   for _, starts in occurrences {
-    if starts.size < 2 or is_plain(detail, lines[starts[0]], paper, tolerance) { continue }
+    if starts.size < 2 or is_plain(detail, lines[starts[0]], background, tolerance) { continue }
     count = header_lines(picture, lines, starts)
     if count == 0 { continue }
 
@@ -91,25 +91,27 @@ fn owner_of(runs: [Run], index: Int, tallest_mark: Size) -> Int? {
 
 // A rule or a line of dashes is the same all the way down, except that smoothing makes some of its
 // rows fainter. So each row is compared with the boldest one, faded to match it at the boldest x.
-fn is_plain(picture: Picture, line: Run, paper: u8, tolerance: u8) -> Bool {
+fn is_plain(picture: Picture, line: Run, background: u8, tolerance: u8) -> Bool {
   proved require line.top < line.bottom <= picture.height
   claim never panics
 
   var boldest_row = picture.row(line.top), boldest_x = 0, boldest = 0
   for y in line.top..line.bottom {
     for x, pixel in picture.row(y) {
-      if (Int(pixel) - paper).abs() <= boldest.abs() { continue }
+      if (Int(pixel) - background).abs() <= boldest.abs() { continue }
       boldest_row = picture.row(y)
       boldest_x = x
-      boldest = Int(pixel) - paper
+      boldest = Int(pixel) - background
     }
   }
 
   for y in line.top..line.bottom {
     row = picture.row(y)
     for x, pixel in row {
-      faded = (Int(boldest_row[x]) - paper) * (Int(row[boldest_x]) - paper)
-      if ((Int(pixel) - paper) * boldest - faded).abs() > tolerance * boldest.abs() { return false }
+      faded = (Int(boldest_row[x]) - background) * (Int(row[boldest_x]) - background)
+      if ((Int(pixel) - background) * boldest - faded).abs() > tolerance * boldest.abs() {
+        return false
+      }
     }
   }
 

@@ -15,8 +15,8 @@ spec fn are_runs(runs: [Int], picture: Picture, y: Int) -> Bool {
   }
 }
 
-spec fn erased_if(is_erased: Bool, picture: Picture, x: Int, y: Int, paper: u8) -> Int {
-  if is_erased { Int(paper) } else { picture.level(x, y) }
+spec fn erased_if(is_erased: Bool, picture: Picture, x: Int, y: Int, background: u8) -> Int {
+  if is_erased { Int(background) } else { picture.level(x, y) }
 }
 
 spec fn is_in_line(row: [u8], x: Int, length: Int) -> Bool {

@@ -73,9 +73,9 @@ proof fn seams_fit(
   claim keep_gaps(chosen, heights, ink.height, header_map.gap)
 }
 
-spec fn shows_ink(ink: InkMap, picture: Picture, paper: Int, tolerance: Int) -> Bool {
+spec fn shows_ink(ink: InkMap, picture: Picture, background: Int, tolerance: Int) -> Bool {
   ink.width == picture.width and ink.height == picture.height and every x: Int, y: Int {
-    ink.is_inked(x, y) == picture.has_ink(paper, tolerance, x, y)
+    ink.is_inked(x, y) == picture.has_ink(background, tolerance, x, y)
   }
 }
 
@@ -86,7 +86,7 @@ spec fn counts(ink: InkMap, job: Job, counted: Counted) -> Bool {
 
 // Whether the maps are of this job's picture, headers and protected rectangles.
 spec fn are_maps_of(ink: InkMap, header_map: HeaderMap, job: Job) -> Bool {
-  shows_ink(ink, job.picture, job.paper, job.options.tolerance)
+  shows_ink(ink, job.picture, job.background, job.options.tolerance)
     and (counts(ink, job, :all_ink) or counts(ink, job, :detail))
     and (every rect: Rect { not job.protects(rect) or guards(ink, rect) })
     and (every x: Int, y: Int { not ink.is_barred(x, y) or job.crosses_protected(y) })
