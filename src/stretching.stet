@@ -13,14 +13,13 @@ import ./plan { choose_cuts }
 import ./range_min { is_less }
 import ./sizes { Sizes }
 
-// The worst thing that the pages' mins force, and so what stretched steps might avoid.
-type Forced =
-  | nothing
-  | milder_toll  // Tight cuts, backdrop or short gaps, or any damage that only the gaps hold off.
-  | harm         // More detail crossed, or no way at all.
+// Whether to use stretched steps.
+type Stretching =
+  | unneeded
+  | if_cheaper  // Only if they lessen the toll, as they aren't stretched just to save a page.
+  | needed
 
-// The places for the planner to choose from. Their steps are stretched only where the mins call for
-// it.
+// The places for the planner to choose from, with stretched steps if the mins call for them.
 pub fn choose_candidates(
   ink: InkMap,
   header_map: HeaderMap,
@@ -36,12 +35,11 @@ pub fn choose_candidates(
   if heights.all(height => height.min == 1) { return usual }
   toll = least_toll(usual, heights, ink.height)
   if not usual.any(cut => is_worth_stretching(cut, toll)) { return usual }
-  forced = forced_by_mins(toll, usual, heights, ink.height)
-  if forced is :nothing { return usual }
+  stretching = stretching_for(toll, usual, heights, ink.height)
+  if stretching is :unneeded { return usual }
 
-  // Against a milder toll, they have to lessen it. Otherwise they could only save a page.
   stretched = list_candidates(ink, header_map, sizes, stretches: true)
-  if forced is :harm or is_less(least_toll(stretched, heights, ink.height), toll) {
+  if stretching is :needed or is_less(least_toll(stretched, heights, ink.height), toll) {
     stretched
   } else {
     usual
@@ -54,26 +52,27 @@ fn is_worth_stretching(cut: Cut, toll: Toll?) -> Bool {
   cut.top < cut.bottom and (toll is not some(best) or cut.damage() <= best.damage)
 }
 
-// Compares the candidates' least toll with what it would be without the mins.
-fn forced_by_mins(toll: Toll?, candidates: [Cut], heights: [PageHeight], rows: Size) -> Forced {
+// Stretched steps are needed if the mins bring a refusal or more detail crossed, and are worth a
+// try if the mins add anything else to `toll`, which is the least that these candidates allow.
+fn stretching_for(toll: Toll?, candidates: [Cut], heights: [PageHeight], rows: Size) -> Stretching {
   proved require heights.size > 0 and rows <= most_pixels
   proved require every height in heights { 1 <= height.min <= height.max }
   proved require are_candidates(candidates, rows)
   claim never panics except [add_costs]
 
-  if toll == Toll {} { return :nothing }
+  if toll == Toll {} { return :unneeded }
   without_mins = heights.map(height => PageHeight { max: height.max })
-  unforced = least_toll(candidates, without_mins, rows) else return :nothing
-  paid = toll else return :harm
-  if paid.damage.harm > unforced.damage.harm { return :harm }
-  if paid > unforced { return :milder_toll }
+  unforced = least_toll(candidates, without_mins, rows) else return :unneeded
+  paid = toll else return :needed
+  if paid.damage.harm > unforced.damage.harm { return :needed }
+  if paid > unforced { return :if_cheaper }
 
   // A gap can help a page to its min. It mustn't keep the search from steps that would be tried
   // without it, or it could do harm.
-  if paid.damage == Damage {} or candidates.all(cut => cut.lead.gap == 0) { return :nothing }
+  if paid.damage == Damage {} or candidates.all(cut => cut.lead.gap == 0) { return :unneeded }
   without_gaps = candidates.map(cut => Cut { ..cut, lead: Lead { ..cut.lead, gap: 0 } })
   gapless = least_toll(without_gaps, heights, rows)
-  if gapless is some(other) and other.damage <= paid.damage { :nothing } else { :milder_toll }
+  if gapless is some(other) and other.damage <= paid.damage { :unneeded } else { :if_cheaper }
 }
 
 // The toll of the best way to divide the picture, or none if there's no way.
