@@ -1,11 +1,11 @@
 // Chooses all the cuts together, as the cheapest route from the top of the picture to its bottom.
 import ./costs { Cost, add_costs }
 import ./cuts {
-  Cut, Damage, are_candidates, cut_above, divides, fits, fits_last, is_as_good, is_in_order,
-  is_offered, total_backdrop, total_damage, total_harm, total_tight,
+  Cut, Damage, are_candidates, cut_above, divides, fits, fits_last, is_as_good, is_offered,
+  total_backdrop, total_damage, total_harm, total_tight,
 }
 import ./page_heights { PageHeight, height_of }
-import ./pictures { most_lead, most_pixels }
+import ./pictures { most_pixels }
 import ./places { Places }
 import ./range_min { lesser }
 import ./starts { Filed, Route, Starts, is_within }
@@ -153,7 +153,7 @@ fn advance(
 
   // Only the cuts from start up to end can begin or end one of these pages.
   (start, lowest) = costs.bounds() else return Stage.new(0, 0)
-  reach = places.at(lowest).top + min(height.max, most_pixels)
+  reach = places.at(lowest).top + min(height.max, most_pixels)  // A max may be the greatest Int.
   end = if repeats { places.size() } else { places.count_above(reach + 1) }
   by_bottom = places.by_bottom
 

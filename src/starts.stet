@@ -165,6 +165,10 @@ spec fn Origins.has_slot(self, row: Int) -> Bool { row >= @top or @outside.has(r
 
 // A row's slot, or the next one if it has none.
 fn Origins.slot(self, row: Int) -> Int {
+  proved require row <= most_pixels
+  claim never panics
+  claim terminates
+
   if row < @top {
     @outside.partition_point(origin => origin < row)
   } else {

@@ -2,7 +2,7 @@
 import ./columns { is_priced }
 import ./costs { add_costs }
 import ./cuts { Cut, is_inside }
-import ./ink { Crossing, InkMap, harms_add_up }
+import ./ink { Crossing, InkMap }
 
 // A cut may move up by this many rows for each row of clearance that it gains.
 const rows_per_clearance = 16
