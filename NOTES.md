@@ -30,8 +30,7 @@ README.md defines the words that are used here.
 - Another brightness wins if it fills the side margins, and also runs clear across the picture
   between two things. So cards or solid blocks that cover most of the picture are taken for the
   background if their side margins are less than about a fortieth of its width.
-- A "page", as a size, is the shortest height after the first, or the only one, or the picture's
-  height if that's less. The options' defaults round up, but the overlap's is less than a page.
+- The options' defaults round up, but the overlap's is less than a page.
 
 ### Pages and overlaps
 - A picture with no pixels has no pages. Blank rows are never dropped, so a page can be all blank.
