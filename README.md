@@ -152,8 +152,8 @@ page. Headers and overlaps never shrink, and a header is never dropped to make r
 ones. A run is a *mark* of its neighbor, like an accent or a row of dots, if it's at most a third as
 tall, has no more blank rows between them than its own height, and is no taller than a hundredth of
 the picture's width, rounded up. If both neighbors qualify, it goes with the nearer, or the lower on
-a tie. A line and its marks count as one line, so a header has all of them or none. For headers, a row
-with no detail counts as blank.
+a tie. A line and its marks count as one line, so a header has all of them or none. For headers, a
+row with no detail counts as blank.
 
 ## Ruled tables and colored panels
 A table's border, a sidebar, a dark panel and a card on a darker page are all ink. So a cut between

@@ -406,6 +406,7 @@ fn blank_bands_divide(
         and is_plain_at(cut, cut.top, ink, header_map, job.overlap)
     }
 
+    // No harmless row is left out.
     invariant every above in 1..row {
       ink.harm_along(above, 0, ink.width) > 0 or any cut in clean { cut.top == above }
     }
